@@ -1,0 +1,56 @@
+// which-rule PAGE
+//
+// Shows which style rule won each property of a page's elements, and why.
+import cli
+import io
+import screen_io { ScreenIo }
+import system
+import terminal
+import extra/term_ui as ui
+import ./app { App }
+import ./page
+import ./view
+
+// Shows which style rule won each property of a page's elements, and why.
+data Options { page: cli.File }
+
+Options is cli.Cli { page as "PAGE" }
+
+// How long the program has to finish after a signal such as SIGTERM.
+const time_to_stop = 5s
+
+// Takes over the terminal, runs the view until it ends, and then puts the terminal back.
+fn run_on_screen(edit app: App) -> ui.Ending {
+  (ending, received) = terminal.full_screen(time_to_stop, screen => with ScreenIo = screen.io() {
+    ui.run(edit app, (edit draft, edit provider) => with ui.View = edit provider {
+      view.show(edit draft)
+    })
+  })
+
+  // If a signal stopped the program, it exits by that signal once main has returned.
+  if received is some(signal) { Signals.exit_with_signal(signal) }
+  ending
+}
+
+fn main() -> u8 {
+  options = cli.read<Options>("which-rule") catch e { return cli.report(e) }
+  tree = page.parse(io.read_text(options.page.path())) catch e {
+    return match e {
+      io.Error(problem) => io.report(1, "which-rule: {problem}")
+      page.NotWellFormed(problem) => {
+        message = system.unquoted_line(problem.message)
+        io.report(1, "which-rule: {options.page}:{problem.line}: not well formed: {message}")
+      }
+    }
+  }
+
+  var app = App.new(tree)
+  ending = run_on_screen(edit app) catch e {
+    return io.report(1, "which-rule: can't use the terminal: {e}")
+  }
+
+  match ending {
+    :quit => 0
+    :interrupted => 130  // as a shell reports Ctrl-C
+  }
+}

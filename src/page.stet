@@ -1,0 +1,134 @@
+// Reads a well-formed page into a tree of elements.
+import html
+import scan
+
+pub data Element {
+  tag: Text,
+  attributes: List<(Text, Text)> = [],
+  classes: List<Text> = [],
+  parent: Size? = none,
+  depth: Size = 0,
+  line: Int = 1,       // where its start tag begins
+  text_line: Int = 1,  // where its start tag ends
+  text: Text = "",     // without the text of its children
+}
+
+// The elements are in document order, and each is known by its position.
+pub type Page { pub readonly elements: List<Element> }
+  // A parent comes before its children, so following parents always ends at the root.
+  claim every at, element in @elements {
+    if element.parent is some(parent) { parent < at }
+  }
+
+pub data NotWellFormed { line: Int, message: Text }
+
+const whitespace = ascii_set(" \t\n\r\x0c")
+
+pub fn Element.attribute(self, name: Str) -> Str? {
+  from self
+
+  (try @attributes.first_where(((key, _)) => key == name)).1
+}
+
+// Names the element as a selector would, as in `p#intro.note`.
+pub fn Element.label(self) -> Text {
+  var label = @tag
+  if @attribute("id") is some(id) { label.add("#{id}") }
+  for class in @classes { label.add(".{class}") }
+  label
+}
+
+// Splits the value of an attribute such as `class` or `rel`.
+pub fn words_of(value: Str) -> List<Text> {
+  var words = List<Text>()
+  for word in value.split_in(whitespace) {
+    if not word.is_empty() { words.push(word) }
+  }
+
+  words
+}
+
+// Returns the new element's position.
+fn Page.add(edit self, tag: html.Tag, parent: Size?, line: Int, text_line: Int) -> Size {
+  require if parent is some(at) { at < @elements.size }
+
+  @elements.push(Element {
+    tag: tag.name,
+    attributes: tag.attributes,
+    classes: words_of(tag.get("class") else ""),
+    parent,
+    depth: if parent is some(at) { @elements[at].depth + 1 } else { 0 },
+    line,
+    text_line,
+  })
+
+  @elements.size - 1
+}
+
+fn Page.add_text(edit self, at: Size, text: Str) { @elements[at].text.add(text) }
+
+// `position` is none for what's inside a <template>, which is no part of the tree.
+type OpenTag { name: Text, line: Int, position: Size? }
+
+type Builder { page: Page, open: List<OpenTag> = [] }
+
+fn Builder.start(edit self, tag: html.Tag, line: Int, text_line: Int) {
+  position: Size? = match @open.last() {
+    none if @page.elements.is_empty() => @page.add(tag, none, line, text_line)
+    none => fail NotWellFormed { line, message: "<{tag.name}> is outside the root element" }
+    some(outer) if outer.name == "template" or outer.position is none => none
+    some(outer) => @page.add(tag, outer.position, line, text_line)
+  }
+
+  if not tag.is_self_closing and not html.is_void(tag.name) {
+    @open.push(OpenTag { name: tag.name, line, position })
+  }
+}
+
+fn Builder.end(edit self, name: Str, line: Int) {
+  if html.is_void(name) { return }  // XHTML may write <br></br>.
+  inner = @open.pop() else fail NotWellFormed { line, message: "</{name}> closes nothing" }
+  if inner.name != name {
+    message = "found </{name}>, but <{inner.name}> from line {inner.line} is still open"
+    fail NotWellFormed { line, message }
+  }
+}
+
+fn Builder.finish(take self) -> Page {
+  if @open.last() is some(inner) {
+    fail NotWellFormed { line: inner.line, message: "<{inner.name}> is never closed" }
+  }
+
+  if @page.elements.is_empty() {
+    fail NotWellFormed { line: 1, message: "there are no elements" }
+  }
+
+  @page
+}
+
+pub fn parse(source: Str) -> Page {
+  lines = scan.LineIndex.new(source)
+  var builder = Builder { page: Page { elements: [] } }
+  var tokens = html.tokenizer(source), start = 0
+  loop {
+    line = lines.line_at(start + tokens.position)
+    token = tokens.next() else return builder.finish()
+    end = start + tokens.position
+    match token {
+      :start(tag) => {
+        builder.start(tag, line, lines.line_at(end))
+
+        // HTML's tokenizer would take all that follows XHTML's <script/> for a script.
+        if tag.is_self_closing and not tag.foreign {
+          start = end
+          tokens = html.tokenizer(source[end..])
+        }
+      }
+      :end(name) => builder.end(name, line)
+      :text(text) => if builder.open.last()?.position is some(at) {
+        builder.page.add_text(at, text)
+      }
+      :comment(_) => {}
+    }
+  }
+}
