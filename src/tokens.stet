@@ -1,0 +1,176 @@
+// Splits CSS into tokens, so that nothing inside a comment, a string or an escape is taken for
+// punctuation.
+import scan { Scanner }
+
+// The texts have their escapes decoded.
+pub type Kind =
+  | space
+  | name(Text)
+  | id(Text)       // such as #intro
+  | at_rule(Text)  // such as @media, in lower case
+  | string(Text)
+  | symbol(Char)
+  | other  // a number, an unquoted url(…) or a string that isn't closed
+
+pub data Token { kind: Kind, source: Text, line: Int }
+
+const whitespace = ascii_set(" \t\n\r\x0c")
+const max_escape_digits = 6
+
+fn is_name_start(byte: u8) -> Bool { byte.is_letter() or byte == '_' or byte >= 0x80 }
+
+fn is_newline(byte: u8) -> Bool { byte is '\n' | '\r' | '\x0c' }
+
+fn starts_escape(rest: [u8]) -> Bool { rest is ['\\', next, ..] and not is_newline(next) }
+
+fn starts_word(rest: [u8]) -> Bool {
+  first = rest.first() else return false
+  is_name_start(first) or first.is_digit() or first == '-' or starts_escape(rest)
+}
+
+// Unlike other words, a name can't begin as a number does.
+fn starts_name(rest: [u8]) -> Bool {
+  if rest.starts_with("--") { return true }
+  unsigned = rest.strip_prefix("-") else rest
+  (unsigned.first() is some(first) and is_name_start(first)) or starts_escape(unsigned)
+}
+
+type Reader { css: Str, input: Scanner }
+
+fn Reader.rest(self) -> [u8] { @css.bytes[@input.offset()..] }
+
+// Reads what follows a backslash.
+fn Reader.escape(edit self) -> Char {
+  var code: u32 = 0, digits = 0
+  while digits < max_escape_digits and @input.peek_byte()?.to_digit(16) is some(digit) {
+    code = code * 16 + u32(digit)
+    digits += 1
+    _ = @input.next()
+  }
+
+  // CSS reads an escape that stands for no character as the replacement character.
+  if digits == 0 { return @input.next() else '\u{fffd}' }
+  if not @input.eat("\r\n") and @input.peek()?.is_space() == true { _ = @input.next() }
+  if code == 0 { '\u{fffd}' } else { Char.of(code) else '\u{fffd}' }
+}
+
+fn Reader.word(edit self) -> Text {
+  var word = ""
+  while starts_word(@rest()) and @input.next() is some(char) {
+    word.push_char(if char == '\\' { @escape() } else { char })
+  }
+
+  word
+}
+
+// Reads what follows an opening quote.
+fn Reader.string(edit self, quote: Char) -> Kind {
+  var text = ""
+  loop {
+    if @input.peek_byte() is some(byte) and is_newline(byte) { return :other }
+    char = @input.next() else return :string(text)
+    if char == quote { return :string(text) }
+    if char != '\\' {
+      text.push_char(char)
+    } else if not (@input.eat("\r\n") or @input.eat("\n")) {
+      text.push_char(@escape())
+    }
+  }
+}
+
+fn Reader.name_or_url(edit self) -> Kind {
+  name = @word()
+  is_unquoted_url = name.equals_no_case_ascii("url")
+    and @rest().strip_prefix("(") is some(inside)
+    and inside.trim_start() is not ['"' | '\'', ..]
+  if not is_unquoted_url { return :name(name) }
+
+  while @input.next() is some(char) and char != ')' {
+    if char == '\\' { _ = @input.next() }
+  }
+
+  :other
+}
+
+// Returns none at the end.
+fn Reader.kind(edit self) -> Kind? {
+  if not @input.eat_while(whitespace).is_empty() { return :space }
+  if starts_name(@rest()) { return @name_or_url() }
+  if not @word().is_empty() { return :other }
+  char = try @input.next()
+  match char {
+    '"' | '\'' => @string(char)
+    '#' if starts_name(@rest()) => :id(@word())
+    '@' if starts_name(@rest()) => :at_rule(@word().lower_ascii())
+    else => :symbol(char)
+  }
+}
+
+// Comments leave no token. `first_line` is the line of its file that `css` begins on.
+pub fn read(css: Str, first_line: Int = 1) -> List<Token> {
+  var reader = Reader { css, input: scan.new(css) }, tokens = List<Token>(), line = first_line
+  loop {
+    start = reader.input.offset()
+    if reader.input.eat("/*") {
+      _ = reader.input.eat_until_text("*/")
+      _ = reader.input.eat("*/")
+    } else {
+      kind = reader.kind() else return tokens
+      tokens.push(Token { kind, source: css[start..reader.input.offset()], line })
+    }
+
+    line += css[start..reader.input.offset()].count("\n")
+  }
+}
+
+pub fn Token.is_symbol(self, char: Char) -> Bool { @kind is :symbol(own) and own == char }
+
+pub fn trim(tokens: [Token]) -> [Token] {
+  first = tokens.find_where(token => token.kind is not :space) else return tokens[..0]
+  last = tokens.find_last_where(token => token.kind is not :space) else first
+  tokens[first..last + 1]
+}
+
+// Writes the tokens on one line, without comments or extra spaces.
+pub fn text_of(tokens: [Token]) -> Text {
+  var text = "", follows_space = false
+  for token in trim(tokens) {
+    if token.kind is not :space {
+      text.add(token.source)
+    } else if not follows_space {
+      text.add(" ")
+    }
+
+    follows_space = token.kind is :space
+  }
+
+  text
+}
+
+// Returns the position of the first token outside all brackets that `is_wanted`, or else the size.
+pub fn find_outside(tokens: [Token], is_wanted: fn(Token) -> Bool) -> Size {
+  var closers = List<Char>()
+  for at, token in tokens {
+    if closers.is_empty() and is_wanted(token) { return at }
+    match token.kind {
+      :symbol('(') => closers.push(')')
+      :symbol('[') => closers.push(']')
+      :symbol('{') => closers.push('}')
+      :symbol(char) if closers.last() == char => _ = closers.pop()
+      else => {}
+    }
+  }
+
+  tokens.size
+}
+
+// Splits at the separators that are outside all brackets, and trims each part.
+pub fn split_outside(tokens: [Token], is_separator: fn(Token) -> Bool) -> List<[Token]> {
+  var parts = List<[Token]>(), rest = tokens
+  loop {
+    end = find_outside(rest, is_separator)
+    parts.push(trim(rest[..end]))
+    if end == rest.size { return parts }
+    rest = rest[end + 1..]
+  }
+}

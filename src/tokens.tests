@@ -1,0 +1,40 @@
+fn kinds(css: Str) -> List<Kind> { read(css).map(token => token.kind) }
+
+test "names, ids, numbers and symbols are told apart" {
+  expect kinds("a.b-c #d") == [:name("a"), :symbol('.'), :name("b-c"), :space, :id("d")]
+  expect kinds("--x,-y,-1px") == [:name("--x"), :symbol(','), :name("-y"), :symbol(','), :other]
+  expect kinds("#1a@MEDIA") == [:symbol('#'), :other, :at_rule("media")]
+}
+
+test "escapes are decoded" {
+  expect kinds(`md\:é`) == [:name("md:é")]
+  expect kinds(`#\31 0`) == [:id("10")]
+  expect kinds(`\0000411\0 \110000`) == [:name("A1\u{fffd}\u{fffd}")]
+}
+
+test "punctuation inside a comment, a string or a url isn't punctuation" {
+  expect kinds("a/* ; } */.") == [:name("a"), :symbol('.')]
+  expect kinds(`"/*;\"" '}'`) == [:string(`/*;"`), :space, :string("}")]
+  expect kinds("url(a/*;'b);") == [:other, :symbol(';')]
+  expect kinds("url(')')") == [:name("url"), :symbol('('), :string(")"), :symbol(')')]
+  expect kinds("a/* b") == [:name("a")]
+}
+
+test "a string that isn't closed ends with its line" {
+  expect kinds("'a\nb") == [:other, :space, :name("b")]
+  expect kinds("'a\\\nb'") == [:string("ab")]
+}
+
+test "lines are counted through comments" {
+  expect read("a/*\n\n*/b\r\nc", 10).map(token => token.line) == [10, 12, 12, 13]
+}
+
+test "a list is split only outside brackets" {
+  parts = split_outside(read(" a  /**/ b , :is(c, [d)]) ,"), token => token.is_symbol(','))
+  expect parts.map(part => text_of(part)) == ["a b", ":is(c, [d)])", ""]
+}
+
+test "nothing but comments is lost" (css: Text) {
+  kept = read(css).map(token => token.source).join("")
+  expect kept == css or css.contains("/*")
+}
