@@ -1,0 +1,162 @@
+// The small set of selectors that we support, and how specific each is.
+import ./tokens { Kind, Token }
+
+pub type Condition =
+  | tag(Text)
+  | id(Text)
+  | class(Text)
+  | has_attribute(Text)
+  | attribute_is(Text, Text)
+  | root
+
+pub type Combinator = descendant | child
+
+// What one element has to be like, such as `p.note`. `combinator` joins it to the step before, so
+// it means nothing in the first step. `*` has no conditions.
+pub data Step { combinator: Combinator, conditions: List<Condition> }
+
+// `unsupported` may be good CSS that a browser would match, and `malformed` isn't.
+pub type Problem = unsupported(Text) | malformed(Text)
+
+pub type Form = supported(List<Step>) | refused(Problem)
+
+pub data Selector { text: Text, form: Form }
+
+// `classes` counts attributes and `:root` too.
+pub data Specificity { ids: Size = 0, classes: Size = 0, tags: Size = 0 }
+
+Specificity is Ordered
+
+pub fn Specificity.text(self) -> Text { "({@ids},{@classes},{@tags})" }
+
+pub fn specificity_of(steps: [Step]) -> Specificity {
+  conditions = steps.flat_map(step => step.conditions)
+  Specificity {
+    ids: conditions.count(condition => condition is :id(_)),
+    classes: conditions.count(condition => condition is not :id(_) | :tag(_)),
+    tags: conditions.count(condition => condition is :tag(_)),
+  }
+}
+
+pub fn Problem.text(self) -> Text {
+  match self {
+    :unsupported(what) => "{what} isn't supported"
+    :malformed(why) => "malformed: {why}"
+  }
+}
+
+type Parser { rest: [Token] }
+
+fn Parser.next(edit self) -> Kind? {
+  kind = (try @rest.first()).kind
+  @rest = @rest[1..]
+  kind
+}
+
+fn Parser.eat(edit self, char: Char) -> Bool {
+  is_next = @rest.first() is some(token) and token.is_symbol(char)
+  if is_next { @rest = @rest[1..] }
+  is_next
+}
+
+fn Parser.skip_spaces(edit self) {
+  while @rest.first()?.kind is some(:space) { @rest = @rest[1..] }
+}
+
+// Reads what follows `[`.
+fn Parser.attribute(edit self) -> Condition {
+  inside = @rest[..@rest.find_where(token => token.is_symbol(']')) else @rest.size]
+  @rest = @rest[inside.size..]
+  if not @eat(']') { fail Problem.malformed("[ isn't closed") }
+
+  match inside.map(token => token.kind).filter(kind => kind is not :space) {
+    [:name(name)] => :has_attribute(name.lower_ascii())
+    [:name(name), :symbol('='), :name(value) | :string(value)] => {
+      :attribute_is(name.lower_ascii(), value)
+    }
+    [:name(_), :symbol('='), :name(_) | :string(_), :name(_)] => {
+      fail Problem.unsupported("an attribute's flag")
+    }
+    [:name(_), :symbol(operator), :symbol('='), ..] => fail Problem.unsupported("[a{operator}=b]")
+    _ if inside.any(token => token.is_symbol('|')) => fail Problem.unsupported("a namespace")
+    else => fail Problem.malformed("expected [name] or [name=value]")
+  }
+}
+
+// Reads what follows `:`.
+fn Parser.pseudo_class(edit self) -> Condition {
+  colons = if @eat(':') { "::" } else { ":" }
+  some(:name(name)) = @next() else fail Problem.malformed("expected a name after {colons}")
+  if colons == ":" and name.equals_no_case_ascii("root") { return :root }
+  fail Problem.unsupported("{colons}{name}")
+}
+
+fn Parser.condition(edit self) -> Condition {
+  written = @rest[0].source
+  match @next() {
+    some(:id(id)) => :id(id)
+    some(:symbol('.')) => {
+      some(:name(class)) = @next() else fail Problem.malformed("expected a class after .")
+      :class(class)
+    }
+    some(:symbol('[')) => @attribute()
+    some(:symbol(':')) => @pseudo_class()
+    some(:symbol('+' | '~')) => fail Problem.unsupported("the {written} combinator")
+    some(:symbol('|')) => fail Problem.unsupported("a namespace")
+    some(:symbol('&')) => fail Problem.unsupported("&")
+    some(:symbol('#')) => fail Problem.malformed("expected an id after #")
+    else => fail Problem.malformed("didn't expect {written}")
+  }
+}
+
+fn Parser.is_at_step_end(self) -> Bool { @rest.first()?.kind is none | some(:space | :symbol('>')) }
+
+fn Parser.step(edit self, combinator: Combinator) -> Step {
+  if @is_at_step_end() { fail Problem.malformed("expected a tag, a class or an id") }
+
+  var conditions = List<Condition>()
+  if @rest[0].kind is :name(tag) {
+    conditions.push(:tag(tag.lower_ascii()))
+    @rest = @rest[1..]
+  } else {
+    _ = @eat('*')
+  }
+
+  while not @is_at_step_end() { conditions.push(@condition()) }
+  Step { combinator, conditions }
+}
+
+fn parse_steps(written: [Token]) -> List<Step> {
+  var parser = Parser { rest: written }
+  var steps: List<Step> = [parser.step(:descendant)]
+  while not parser.rest.is_empty() {
+    parser.skip_spaces()
+    combinator: Combinator = if parser.eat('>') { :child } else { :descendant }
+    parser.skip_spaces()
+    steps.push(parser.step(combinator))
+  }
+
+  steps
+}
+
+fn parse_one(written: [Token]) -> Selector {
+  text = tokens.text_of(written)
+  steps = parse_steps(written) catch problem { return Selector { text, form: :refused(problem) } }
+  Selector { text, form: :supported(steps) }
+}
+
+// Reads selectors that are separated by commas. As in CSS, a malformed one spoils them all.
+pub fn parse_list(written: [Token]) -> List<Selector> {
+  var list = tokens.split_outside(written, token => token.is_symbol(',')).map(parse_one)
+  if list.any(selector => selector.form is :refused(:malformed(_))) {
+    for edit selector in list {
+      if selector.form is :supported(_) {
+        selector.form = :refused(:malformed("it shares a list with a malformed selector"))
+      }
+    }
+  }
+
+  list
+}
+
+pub fn parse(text: Str) -> List<Selector> { parse_list(tokens.read(text)) }

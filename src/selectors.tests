@@ -1,0 +1,60 @@
+// Gives each selector's specificity, or else why it's refused.
+fn verdicts(text: Str) -> List<Text> {
+  parse(text).map(selector => match selector.form {
+    :supported(steps) => specificity_of(steps).text()
+    :refused(problem) => problem.text()
+  })
+}
+
+test "a selector is read into steps" {
+  expect parse(`:ROOT>DIV.A  *#b[Lang = "en"][x]`)[0].form == :supported([
+    Step { combinator: :descendant, conditions: [:root] },
+    Step { combinator: :child, conditions: [:tag("div"), :class("A")] },
+    Step {
+      combinator: :descendant,
+      conditions: [:id("b"), :attribute_is("lang", "en"), :has_attribute("x")],
+    },
+  ])
+}
+
+test "specificity counts ids, classes and tags apart" {
+  expect verdicts("*, li, ul > li, ul ol li.red, #x34y, .a.a, [id=a], :root")
+    == ["(0,0,0)", "(0,0,1)", "(0,0,2)", "(0,1,3)", "(1,0,0)", "(0,2,0)", "(0,1,0)", "(0,1,0)"]
+}
+
+test "a comment doesn't count as a space" {
+  expect parse(".a/**/.b")[0].form == parse(".a.b")[0].form
+}
+
+test "an unsupported selector says what we lack, and leaves the rest of its list alone" {
+  expect verdicts("a:hover, p::before, :is(a, b), h1")
+    == [":hover isn't supported", "::before isn't supported", ":is isn't supported", "(0,0,1)"]
+  expect verdicts("a + b, a~b")
+    == ["the + combinator isn't supported", "the ~ combinator isn't supported"]
+  expect verdicts("[a^=b], [a=b i], svg|a") == [
+    "[a^=b] isn't supported",
+    "an attribute's flag isn't supported",
+    "a namespace isn't supported",
+  ]
+}
+
+test "a malformed selector spoils its list" {
+  bad = each(
+    "",
+    "a >",
+    "> a",
+    "a > > b",
+    ".",
+    ". a",
+    ".1",
+    "#1",
+    "a*",
+    "[a",
+    "[a=1]",
+    "a:",
+    "a/**/b",
+  )
+  expect verdicts("h1, {bad}").map(verdict => verdict.starts_with("malformed")) == [true, true]
+}
+
+test "any text is read without a panic" (text: Text) { expect parse(text).size > 0 }
