@@ -132,3 +132,29 @@ pub fn parse(source: Str) -> Page {
     }
   }
 }
+
+// Returns the element and then its ancestors, so the root is last.
+pub fn Page.lineage(self, element: Size) -> List<Size> {
+  require element < @elements.size
+  claim result.size > 0 and result[0] == element
+  claim @is_lineage(result)
+
+  var lineage: List<Size> = [element], top = element
+  while @elements[top].parent is some(parent) {
+    invariant lineage.size > 0 and lineage[0] == element and lineage[lineage.size - 1] == top
+    invariant every member in lineage { member < @elements.size }
+    invariant every at in 1..lineage.size { @elements[lineage[at - 1]].parent == lineage[at] }
+
+    lineage.push(parent)
+    top = parent
+  }
+
+  lineage
+}
+
+// Each one is the parent of the one before, and the last has no parent.
+pub spec fn Page.is_lineage(self, lineage: [Size]) -> Bool {
+  every at, member in lineage {
+    member < @elements.size and @elements[member].parent == lineage.get(at + 1)
+  }
+}

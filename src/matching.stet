@@ -1,0 +1,152 @@
+// Decides which elements a selector matches. It works down from the root and never backtracks, so
+// each element costs one test for each of the selector's steps.
+import ./page { Element, Page }
+import ./selectors { Condition, Selector, Step }
+
+// What CSS means by matching. The functions below are proved to agree with this.
+pub spec fn matches(page: Page, selector: Selector, at: Size) -> Bool {
+  selector.form is :supported(steps) and matches_up_to(page, steps, steps.size - 1, at)
+}
+
+// The element fits step `last`, and the steps before that are matched above it.
+spec fn matches_up_to(page: Page, steps: [Step], last: Int, at: Size) -> Bool {
+  decreases (at, 0)
+
+  if not (0 <= last < steps.size and at < page.elements.size) { return false }
+  if not fits(page.elements[at], steps[last]) { return false }
+  if last == 0 { return true }
+  parent = page.elements[at].parent else return false
+  match steps[last].combinator {
+    :child => matches_up_to(page, steps, last - 1, parent)
+    :descendant => matches_at_or_above(page, steps, last - 1, parent)
+  }
+}
+
+spec fn matches_at_or_above(page: Page, steps: [Step], last: Int, at: Size) -> Bool {
+  decreases (at, 1)
+
+  if at >= page.elements.size { return false }
+  if matches_up_to(page, steps, last, at) { return true }
+  page.elements[at].parent is some(parent) and matches_at_or_above(page, steps, last, parent)
+}
+
+fn meets(element: Element, condition: Condition) -> Bool {
+  match condition {
+    :tag(tag) => element.tag == tag
+    :id(id) => element.attribute("id") == id
+    :class(class) => element.classes.has(class)
+    :has_attribute(name) => element.attribute(name) is not none
+    :attribute_is(name, value) => element.attribute(name) == value
+    :root => element.parent is none
+  }
+}
+
+fn fits(element: Element, step: Step) -> Bool {
+  step.conditions.all(condition => meets(element, condition))
+}
+
+// An element's progress has one of these for each step. It says where the selector is matched as
+// far as that step: at the element, only at an ancestor, or at neither.
+type Reach = here | above | nowhere
+
+// `at` is none for the parent that the root doesn't have.
+spec fn is_progress(progress: [Reach], page: Page, steps: [Step], at: Size?) -> Bool {
+  progress.size == steps.size and every last, reach in progress {
+    (reach is :here) == (at is some(element) and matches_up_to(page, steps, last, element))
+      and (reach is not :nowhere)
+        == (at is some(element) and matches_at_or_above(page, steps, last, element))
+  }
+}
+
+fn no_progress(steps: [Step]) -> List<Reach> { List.filled(steps.size, Reach.nowhere) }
+
+fn progress_at(page: Page, steps: [Step], at: Size, of_parent: [Reach]) -> List<Reach> {
+  require at < page.elements.size
+  proved require is_progress(of_parent, page, steps, page.elements[at].parent)
+  claim is_progress(result, page, steps, at)
+
+  var progress = List<Reach>()
+  for last, step in steps {
+    invariant progress.size == last
+    invariant every done, reach in progress {
+      (reach is :here) == matches_up_to(page, steps, done, at)
+        and (reach is not :nowhere) == matches_at_or_above(page, steps, done, at)
+    }
+
+    is_in_place = last == 0 or match step.combinator {
+      :child => of_parent[last - 1] is :here
+      :descendant => of_parent[last - 1] is not :nowhere
+    }
+
+    if is_in_place and fits(page.elements[at], step) {
+      progress.push(:here)
+    } else {
+      progress.push(if of_parent[last] is :nowhere { :nowhere } else { :above })
+    }
+  }
+
+  progress
+}
+
+// Says whether the selector matches each element of the page.
+pub fn everywhere(page: Page, selector: Selector) -> List<Bool> {
+  claim result.size == page.elements.size
+  claim every at, is_match in result { is_match == matches(page, selector, at) }
+  claim if selector.form is :refused(_) { not result.has(true) }
+
+  :supported(steps) = selector.form else return List.filled(page.elements.size, false)
+  var known = List<List<Reach>>()
+  for at, element in page.elements {
+    invariant known.size == at
+    invariant every done, progress in known { is_progress(progress, page, steps, done) }
+
+    known.push(match element.parent {
+      some(parent) => progress_at(page, steps, at, known[parent])
+      none => progress_at(page, steps, at, no_progress(steps))
+    })
+  }
+
+  known.map(progress => progress.last() is some(:here))
+}
+
+// Says whether the selector matches each element of a lineage, and looks at no others.
+pub fn along(page: Page, selector: Selector, lineage: [Size]) -> List<Bool> {
+  proved require page.is_lineage(lineage)
+  claim result.size == lineage.size
+  claim every distance, is_match in result {
+    is_match == matches(page, selector, lineage[distance])
+  }
+
+  claim if selector.form is :refused(_) { not result.has(true) }
+
+  var found = List.filled(lineage.size, false)
+  :supported(steps) = selector.form else return found
+  var progress = no_progress(steps)
+  for distance in reverse 0..lineage.size {
+    invariant found.size == lineage.size
+      and is_progress(progress, page, steps, lineage.get(distance))
+    invariant every done in distance..lineage.size {
+      found[done] == matches(page, selector, lineage[done])
+    }
+
+    progress = progress_at(page, steps, lineage[distance], progress)
+    found[distance] = progress.last() is some(:here)
+  }
+
+  found
+}
+
+// Returns the elements that any of the selectors matches, in document order.
+pub fn select(page: Page, list: [Selector]) -> List<Size> {
+  claim every at in 0..page.elements.size {
+    result.has(at) == any selector in list { matches(page, selector, at) }
+  }
+
+  answers = list.map(selector => everywhere(page, selector))
+  var selected = List<Size>()
+  for at in 0..page.elements.size {
+    if answers.any(answer => answer[at]) { selected.push(at) }
+  }
+
+  selected
+}
