@@ -1,11 +1,83 @@
 // A Session runs the view with no terminal.
+import extra/tui { Frame }
 import ./page
 
+const up = "\x1b[A"
+const down = "\x1b[B"
+const escape = "\x1b"
+
+const sample = `
+  <html>
+    <body>
+      <div id="main"><p class="note">Read <em>this</em></p></div>
+      <p>Footer</p>
+    </body>
+  </html>
+  `
+
+type Tester { app: App, session: ui.Session }
+
+fn Tester.new(source: Str = sample) -> Tester {
+  Tester { app: App.new(page.parse(source)), session: ui.Session.new((80, 24)) }
+}
+
+fn Tester.press(edit self, keys: Str) -> Frame {
+  @session.send_keys(keys, uses_alt: false)
+  @session.render((edit provider) => with ui.View = edit provider { show(edit @app) })
+}
+
+// The rows between the two separators, with each wide gap inside a row written as " | ".
+fn body(frame: Frame) -> List<Text> {
+  lines = frame.text().lines().map(line => copy line)
+  var rows = List<Text>()
+  for line in lines.split_where(line => line.starts_with("──"))[1] {
+    indent = line[..line.size - line.trim_start().size]
+    cells = line.split_text("  ").map(cell => cell.trim()).filter(cell => not cell.is_empty())
+    if not cells.is_empty() { rows.push(indent + cells.join(" | ")) }
+  }
+
+  rows
+}
+
+fn selection(frame: Frame) -> Text { ui.highlighted_text(frame).words().list().join(" ") }
+
 test "the page is shown as a tree, and the arrows move through it" {
-  var app = App.new(page.parse("<body><p id=a><b></b></p></body>"))
-  var session = ui.Session.new((40, 10))
-  session.send_keys("\x1b[B")
-  frame = session.render((edit provider) => with ui.View = edit provider { show(edit app) })
-  expect frame.text().lines()[..3].map(line => line.trim_end()) == ["body", "  p#a", "    b"]
-  expect ui.highlighted_text(frame).trim() == "p#a"
+  var tester = Tester.new()
+  frame = tester.press(down + down)
+  expect body(frame) == [
+    "html",
+    "  body",
+    "    div#main",
+    "      p.note | “Read”",
+    "        em | “this”",
+    "    p | “Footer”",
+  ]
+  expect selection(frame) == "div#main"
+}
+
+test "the tree narrows to the matches and their ancestors as a selector is typed" {
+  var tester = Tester.new()
+  expect tester.press("/p").text().contains("2 matches")
+  frame = tester.press(".note")
+  expect body(frame) == ["html", "  body", "    div#main", "      p.note ● | “Read”"]
+  expect selection(tester.press("\r")) == "p.note ● “Read”"
+  expect selection(tester.press(up)) == "div#main"
+  expect body(tester.press(escape)).size == 6
+}
+
+test "q is a letter while a selector is being typed" {
+  var tester = Tester.new()
+  expect tester.press("/q").text().contains("0 matches") and not tester.session.has_quit()
+  expect body(tester.press(escape + "q")).size == 6 and tester.session.has_quit()
+}
+
+test "an unsupported filter says so, and matches nothing" {
+  var tester = Tester.new()
+  frame = tester.press("/p:hover")
+  expect body(frame) == [] and frame.text().contains("matches nothing: :hover isn't supported")
+}
+
+test "a deep element stays on the screen" {
+  var tester = Tester.new("<b>".repeat(99) + "<i></i>" + "</b>".repeat(99))
+  expect selection(tester.press("/i\r")).starts_with("99: i ●")
 }
