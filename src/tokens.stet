@@ -10,7 +10,8 @@ pub type Kind =
   | at_rule(Text)  // such as @media, in lower case
   | string(Text)
   | symbol(Char)
-  | other  // a number, an unquoted url(…) or a string that isn't closed
+  | unclosed_string
+  | other  // a number, or an unquoted url(…)
 
 pub data Token { kind: Kind, source: Text, line: Int }
 
@@ -67,7 +68,7 @@ fn Reader.word(edit self) -> Text {
 fn Reader.string(edit self, quote: Char) -> Kind {
   var text = ""
   loop {
-    if @input.peek_byte() is some(byte) and is_newline(byte) { return :other }
+    if @input.peek_byte() is some(byte) and is_newline(byte) { return :unclosed_string }
     char = @input.next() else return :string(text)
     if char == quote { return :string(text) }
     if char != '\\' {
@@ -95,6 +96,9 @@ fn Reader.name_or_url(edit self) -> Kind {
 // Returns none at the end.
 fn Reader.kind(edit self) -> Kind? {
   if not @input.eat_while(whitespace).is_empty() { return :space }
+
+  // Old pages hide their style sheets in an HTML comment, and CSS ignores its markers.
+  if @input.eat("<!--") or @input.eat("-->") { return :space }
   if starts_name(@rest()) { return @name_or_url() }
   if not @word().is_empty() { return :other }
   char = try @input.next()

@@ -1,0 +1,144 @@
+// Reads style sheets and style attributes into rules, and lists whatever it can't use.
+import ./selectors { Selector }
+import ./tokens { Token }
+
+pub data Location { file: Text, line: Int }
+
+pub data Declaration { property: Text, value: Text, is_important: Bool = false, line: Int = 1 }
+
+// A style attribute is kept as a rule for its one element.
+pub type Subject = selectors(List<Selector>) | attribute_of(element: Size)
+
+pub data Rule { location: Location, subject: Subject, declarations: List<Declaration> }
+
+// Something that takes no part in the cascade. `rule` is the rule of a refused selector.
+pub data Skipped { location: Location, text: Text, reason: Text, rule: Size? = none }
+
+// Both lists are in source order.
+pub type Styles { pub readonly rules: List<Rule> = [], pub readonly skipped: List<Skipped> = [] }
+
+pub fn Styles.new() -> Styles { Styles {} }
+
+pub fn Location.text(self) -> Text { "{@file}:{@line}" }
+
+pub fn is_custom(property: Str) -> Bool { property.starts_with("--") }
+
+pub fn Styles.skip(edit self, location: Location, text: Str, reason: Str) {
+  @skipped.push(Skipped { location, text, reason })
+}
+
+// A rule or a declaration: the tokens before its `{` or `;`, and those inside its braces.
+type Statement { line: Int, head: [Token], block: [Token]? }
+
+// At the top of a sheet, a semicolon ends only an at-rule. The end of the input closes a block.
+fn split_statements(written: [Token], is_top_level: Bool) -> List<Statement> {
+  var statements = List<Statement>(), rest = tokens.trim(written)
+  while rest.first() is some(first) {
+    ends_at_semicolon = not is_top_level or first.kind is :at_rule(_)
+    ends_at_brace = is_top_level or not (first.kind is :name(name) and is_custom(name))
+    head_end = tokens.find_outside(rest, token => {
+      (ends_at_semicolon and token.is_symbol(';')) or (ends_at_brace and token.is_symbol('{'))
+    })
+
+    var block: [Token]? = none, end = head_end
+    if rest.get(head_end) is some(stop) and stop.is_symbol('{') {
+      inside = rest[head_end + 1..]
+      size = tokens.find_outside(inside, token => token.is_symbol('}'))
+      block = inside[..size]
+      end += size + 1
+    }
+
+    head = tokens.trim(rest[..head_end])
+    if not head.is_empty() or block is not none {
+      statements.push(Statement { line: first.line, head, block })
+    }
+
+    rest = tokens.trim(rest[min(end + 1, rest.size)..])
+  }
+
+  statements
+}
+
+type Unusable { reason: Text }
+
+fn parse_declaration(statement: Statement) -> Declaration {
+  if statement.block is not none { fail Unusable { reason: "nested rules aren't supported" } }
+
+  head = statement.head
+  colon = head.find_where(token => token.is_symbol(':')) else head.size
+  written_name = tokens.trim(head[..colon]).map(token => token.kind)
+  [:name(name)] = written_name else fail Unusable { reason: "malformed: expected a property" }
+  if colon == head.size { fail Unusable { reason: "malformed: expected a colon" } }
+
+  after = head[colon + 1..]
+  bang = tokens.find_outside(after, token => token.is_symbol('!'))
+  is_important = bang < after.size
+  if is_important and not tokens.text_of(after[bang + 1..]).equals_no_case_ascii("important") {
+    fail Unusable { reason: "malformed: only “important” may follow !" }
+  }
+
+  if after.any(token => token.kind is :unclosed_string) {
+    fail Unusable { reason: "malformed: a string isn't closed" }
+  }
+
+  value = tokens.text_of(after[..bang])
+  if value.is_empty() and not is_custom(name) {
+    fail Unusable { reason: "malformed: expected a value" }
+  }
+
+  property = if is_custom(name) { copy name } else { name.lower_ascii() }
+  Declaration { property, value, is_important, line: statement.line }
+}
+
+fn Styles.add_rule(edit self, location: Location, take subject: Subject, block: [Token]) {
+  var declarations = List<Declaration>()
+  for statement in split_statements(block, is_top_level: false) {
+    declaration = parse_declaration(statement) catch unusable {
+      @skip(
+        Location { ..location, line: statement.line },
+        tokens.text_of(statement.head),
+        unusable.reason,
+      )
+      continue
+    }
+
+    declarations.push(declaration)
+  }
+
+  @rules.push(Rule { location, subject, declarations })
+}
+
+fn Styles.add_statement(edit self, location: Location, statement: Statement) {
+  text = tokens.text_of(statement.head)
+  if statement.head.first()?.kind is some(:at_rule(name)) {
+    if name != "charset" { @skip(location, text, "@{name} isn't supported") }
+    return
+  }
+
+  block = statement.block else return @skip(location, text, "malformed: expected \{")
+  list = selectors.parse_list(statement.head)
+  for selector in list {
+    if selector.form is :refused(problem) {
+      @skipped.push(Skipped {
+        location,
+        text: selector.text,
+        reason: problem.text(),
+        rule: @rules.size,
+      })
+    }
+  }
+
+  @add_rule(location, :selectors(list), block)
+}
+
+// Adds a sheet after all the earlier ones. `start` is where its text begins.
+pub fn Styles.add_sheet(edit self, start: Location, css: Str) {
+  written = tokens.read(css.trim_prefix("\u{feff}"), start.line)
+  for statement in split_statements(written, is_top_level: true) {
+    @add_statement(Location { ..start, line: statement.line }, statement)
+  }
+}
+
+pub fn Styles.add_attribute(edit self, start: Location, element: Size, css: Str) {
+  @add_rule(start, :attribute_of(element), tokens.read(css, start.line))
+}
