@@ -1,5 +1,5 @@
 // What the tester is looking at. This module knows nothing about the terminal.
-import ./page { Page }
+import ./document { Document }
 import ./screens { Row }
 import ./selectors { Selector }
 
@@ -10,15 +10,15 @@ pub data Screen { rows: Frozen<List<Row>>, selected: Size = 0 }
 
 // The event loop copies this for each key, so what's large is Frozen.
 pub type App {
-  pub readonly page: Frozen<Page>,
+  pub readonly document: Frozen<Document>,
   pub readonly screen: Screen,
   pub readonly filter: Filter = Filter {},
   pub is_typing: Bool = false,
 }
 
-pub fn App.new(take page: Page) -> App {
-  screen = Screen { rows: Frozen.of(screens.tree(page, [])) }
-  App { page: Frozen.of(page), screen }
+pub fn App.new(take document: Document) -> App {
+  screen = Screen { rows: Frozen.of(screens.tree(document.page, [])) }
+  App { document: Frozen.of(document), screen }
 }
 
 pub fn App.select(edit self, row: Size) { @screen.selected = row }
@@ -26,7 +26,7 @@ pub fn App.select(edit self, row: Size) { @screen.selected = row }
 // Narrows the tree, and selects the first match.
 pub fn App.set_filter(edit self, text: Str) {
   list: List<Selector> = if text.is_blank() { [] } else { selectors.parse(text) }
-  rows = screens.tree(@page.value, list)
+  rows = screens.tree(@document.page, list)
   @filter = Filter {
     text,
     selectors: list,

@@ -1,4 +1,4 @@
-// which-rule PAGE
+// which-rule PAGE [SHEET...]
 //
 // Shows which style rule won each property of a page's elements, and why.
 import cli
@@ -8,13 +8,17 @@ import system
 import terminal
 import extra/term_ui as ui
 import ./app { App }
+import ./load
 import ./page
 import ./view
 
 // Shows which style rule won each property of a page's elements, and why.
-data Options { page: cli.File }
+data Options {
+  page: cli.File,          // a well-formed HTML or XHTML page
+  sheets: List<cli.File>,  // more style sheets, which come after the page's own
+}
 
-Options is cli.Cli { page as "PAGE" }
+Options is cli.Cli { page as "PAGE", sheets as "SHEET" }
 
 // How long the program has to finish after a signal such as SIGTERM.
 const time_to_stop = 5s
@@ -34,7 +38,9 @@ fn run_on_screen(edit app: App) -> ui.Ending {
 
 fn main() -> u8 {
   options = cli.read<Options>("which-rule") catch e { return cli.report(e) }
-  tree = page.parse(io.read_text(options.page.path())) catch e {
+  folder: Path = "{options.page.setting().parent_folder()}"
+  sheet_paths = options.sheets.map(sheet => sheet.path())
+  loaded = load.from_files(options.page.path(), folder, sheet_paths) catch e {
     return match e {
       io.Error(problem) => io.report(1, "which-rule: {problem}")
       page.NotWellFormed(problem) => {
@@ -44,7 +50,7 @@ fn main() -> u8 {
     }
   }
 
-  var app = App.new(tree)
+  var app = App.new(loaded)
   ending = run_on_screen(edit app) catch e {
     return io.report(1, "which-rule: can't use the terminal: {e}")
   }

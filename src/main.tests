@@ -10,7 +10,7 @@ fn disk_with_page() -> FakeDisk {
 }
 
 with Env = FakeEnv { vars: Map(), arguments: ["page.html"] },
-  Fs, Disk = disk_with_page(),
+  Fs, Disk, FileInfo, FileControl = disk_with_page(),
   Log = FakeLog.new(),
   Signals = FakeSignals.new(),
   Stdin = FakeStdin { input: [], stays_open: true },

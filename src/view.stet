@@ -44,7 +44,7 @@ fn row_list(edit app: App) {
     screen.selected,
     takes_focus: not app.is_typing,
     at => {
-      ui.styled_text(wording.runs_of(app.page.value, screen.rows[at]), wraps: false)
+      ui.styled_text(wording.runs_of(app.document.page, screen.rows[at]), wraps: false)
     },
   )
   app.select(selected)

@@ -1,6 +1,6 @@
 // A Session runs the view with no terminal.
 import extra/tui { Frame }
-import ./page
+import ./samples
 
 const up = "\x1b[A"
 const down = "\x1b[B"
@@ -18,7 +18,7 @@ const sample = `
 type Tester { app: App, session: ui.Session }
 
 fn Tester.new(source: Str = sample) -> Tester {
-  Tester { app: App.new(page.parse(source)), session: ui.Session.new((80, 24)) }
+  Tester { app: App.new(samples.document_of(source)), session: ui.Session.new((80, 24)) }
 }
 
 fn Tester.press(edit self, keys: Str) -> Frame {

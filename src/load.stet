@@ -1,0 +1,54 @@
+// Reads the page and its style sheets from files.
+import io
+import system
+import url
+import ./document { Document, LeftOut }
+import ./sheets { Location }
+
+// The page chooses this file. Test suites share sheets between folders, so it may lead upward.
+fn path_of_link(folder: Path, href: Str) -> Path {
+  target = href.cut('#').0.cut('?').0
+  if target.starts_with("/") or url.parse(target)?.raw_scheme is not none {
+    fail LeftOut { reason: "only relative links are followed" }
+  }
+
+  name = target.percent_decode() else fail LeftOut { reason: "its address isn't UTF-8" }
+  system.any_path("{folder.display()}/{name}")
+}
+
+// A pipe or a device might never end, so it's refused.
+fn read_linked(path: Path) -> Text {
+  {
+    if io.stat(path) is some(stat) and stat.kind is not :file {
+      fail LeftOut { reason: "can't read {path.display()}: not a regular file" }
+    }
+
+    io.read_text(path)
+  } catch io.Error(e) {
+    fail LeftOut { reason: "can't read {e.unquoted()}" }
+  }
+}
+
+// `sheet_paths` come after all of the page's own sheets. One that the page has already linked to
+// keeps the place that the page gave it.
+pub fn from_files(page_path: Path, folder: Path, sheet_paths: [Path]) -> Document {
+  var linked = List<Path>()
+  var loaded = document.parse(short_name(page_path), io.read_text(page_path), href => {
+    path = path_of_link(folder, href)
+    css = read_linked(path)
+    linked.push(path)
+    css
+  })
+
+  for path in sheet_paths {
+    if linked.any(other => io.is_same_file(path, other)) { continue }
+    loaded.styles.add_sheet(Location { file: path.display(), line: 1 }, io.read_text(path))
+  }
+
+  loaded
+}
+
+fn short_name(path: Path) -> Text {
+  whole = path.display()
+  whole.cut_last('/').1 else whole
+}
