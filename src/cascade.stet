@@ -11,6 +11,7 @@ pub data Entry {
   is_attribute: Bool = false,  // A style attribute is more specific than any selector.
   specificity: Specificity = Specificity {},
   rule: Size = 0,         // its rule's place in source order
+  selector: Size = 0,     // the place in that rule of the selector that matched
   declaration: Size = 0,  // its place in that rule
   effect: Effect = :sets_value,
 }

@@ -20,7 +20,7 @@ pub type Problem = unsupported(Text) | malformed(Text)
 
 pub type Form = supported(List<Step>) | refused(Problem)
 
-pub data Selector { text: Text, form: Form }
+pub data Selector { text: Text, form: Form, specificity: Specificity = Specificity {} }
 
 // `classes` counts attributes and `:root` too.
 pub data Specificity { ids: Size = 0, classes: Size = 0, tags: Size = 0 }
@@ -29,7 +29,7 @@ Specificity is Ordered
 
 pub fn Specificity.text(self) -> Text { "({@ids},{@classes},{@tags})" }
 
-pub fn specificity_of(steps: [Step]) -> Specificity {
+fn specificity_of(steps: [Step]) -> Specificity {
   conditions = steps.flat_map(step => step.conditions)
   Specificity {
     ids: conditions.count(condition => condition is :id(_)),
@@ -142,7 +142,7 @@ fn parse_steps(written: [Token]) -> List<Step> {
 fn parse_one(written: [Token]) -> Selector {
   text = tokens.text_of(written)
   steps = parse_steps(written) catch problem { return Selector { text, form: :refused(problem) } }
-  Selector { text, form: :supported(steps) }
+  Selector { text, specificity: specificity_of(steps), form: :supported(steps) }
 }
 
 // Reads selectors that are separated by commas. As in CSS, a malformed one spoils them all.

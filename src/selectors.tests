@@ -1,7 +1,7 @@
 // Gives each selector's specificity, or else why it's refused.
 fn verdicts(text: Str) -> List<Text> {
   parse(text).map(selector => match selector.form {
-    :supported(steps) => specificity_of(steps).text()
+    :supported(_) => selector.specificity.text()
     :refused(problem) => problem.text()
   })
 }

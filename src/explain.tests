@@ -1,0 +1,71 @@
+import ./samples
+
+const sample = `<html><body class=page><div id=main><p id=it class="a b" style="top: 9px"></p></div></body></html>`
+const paragraph = 3
+
+fn contest_for(sample_document: Document, property: Str) -> Contest? {
+  explain(sample_document, paragraph).contests.first_where(contest => contest.property == property)
+}
+
+// The values that compete on the paragraph itself, with the winner first.
+fn ranked(css: Str, property: Str = "color") -> List<Text> {
+  loaded = samples.document_of(sample, css)
+  contest = contest_for(loaded, property) else return []
+  own = contest.ranking.entries.filter(entry => entry.distance == 0)
+  own.map(entry => declaration_of(loaded, entry).value)
+}
+
+// The paragraph's value, and the element that's responsible for it.
+fn origin(css: Str, property: Str = "color") -> Text {
+  loaded = samples.document_of(sample, css)
+  contest = contest_for(loaded, property) else return "unlisted"
+  entry = contest.ranking.entries[contest.responsible else return "initial"]
+  owner = loaded.page.elements[loaded.page.lineage(paragraph)[entry.distance]]
+  "{declaration_of(loaded, entry).value} from {owner.tag}"
+}
+
+test "importance, then specificity, then source order" {
+  css = `* { color: a !important } #it { color: b } .a { color: c } .b { color: d; color: e } p { color: f }`
+  expect ranked(css) == ["a", "b", "e", "d", "c", "f"]
+  expect ranked("#it \{ color: id } " + ".a".repeat(300) + ` { color: classes }`)
+    == ["id", "classes"]
+}
+
+test "a style attribute beats any selector, but not importance" {
+  expect ranked(`#main #it { top: 1px } * { top: 2px !important }`, "top") == ["2px", "9px", "1px"]
+}
+
+test "a list competes once, as its most specific selector that matches" {
+  expect ranked(`p, .a, #other { color: list } p.a { color: above } div p { color: below }`)
+    == ["above", "list", "below"]
+}
+
+test "an unsupported selector never competes" {
+  expect ranked(`p:first-child { color: a !important } p:hover, p { color: b } p, .1 { color: c }`)
+    == ["b"]
+}
+
+test "the weakest declaration on the element beats the strongest inherited one" {
+  expect origin(`* { color: own } #main { color: parent !important }`) == "own from p"
+}
+
+test "an inherited value comes from the nearest ancestor that has one" {
+  expect origin(`html { color: a !important } body { color: b } .page { color: c }`)
+    == "c from body"
+  expect origin(`div { width: 1px }`, "width") == "unlisted"
+}
+
+test "inherit leads past the elements that defer, and initial stops there" {
+  expect origin(`body { color: a } div { color: b; color: inherit } p { color: unset }`)
+    == "a from body"
+  expect origin(`body { color: a } div { color: initial }`) == "initial from div"
+  expect origin(`div { width: 1px } p { width: inherit }`, "width") == "1px from div"
+  expect origin(`body { width: 1px } p { width: inherit }`, "width") == "initial"
+  expect origin(`* { color: inherit }`) == "initial"
+}
+
+test "color and fonts are listed first" {
+  loaded = samples.document_of(sample, `p { --a: 1; clear: both; font-size: 1em; color: red }`)
+  expect explain(loaded, paragraph).contests.map(contest => contest.property)
+    == ["color", "font-size", "clear", "top", "--a"]
+}

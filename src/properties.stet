@@ -1,0 +1,57 @@
+// What CSS says about each property.
+import ./cascade { Effect }
+import ./sheets
+
+// The prefixes are of families whose members are all inherited.
+const inherited_prefixes: List<Text> = [
+  "font-", "list-style-", "text-emphasis-", "text-wrap-", "stroke-", "fill-", "marker-", "ruby-",
+]
+
+const inherited_names: List<Text> = [
+  "accent-color", "border-collapse", "border-spacing", "caption-side", "caret-color", "clip-rule",
+  "color", "color-interpolation", "color-interpolation-filters", "color-scheme", "cursor",
+  "direction", "dominant-baseline", "empty-cells", "fill", "font", "forced-color-adjust",
+  "hanging-punctuation", "hyphenate-character", "hyphenate-limit-chars", "hyphens",
+  "image-orientation", "image-rendering", "letter-spacing", "line-break", "line-height",
+  "list-style", "marker", "math-depth", "math-shift", "math-style", "orphans", "overflow-wrap",
+  "paint-order", "pointer-events", "print-color-adjust", "quotes", "scrollbar-color",
+  "shape-rendering", "stroke", "tab-size", "text-align", "text-align-last", "text-anchor",
+  "text-combine-upright", "text-decoration-skip-ink", "text-emphasis", "text-indent",
+  "text-justify", "text-orientation", "text-rendering", "text-shadow", "text-size-adjust",
+  "text-transform", "text-underline-offset", "text-underline-position", "text-wrap", "visibility",
+  "white-space", "white-space-collapse", "widows", "word-break", "word-spacing", "word-wrap",
+  "writing-mode",
+]
+
+pub fn is_inherited(property: Str) -> Bool {
+  sheets.is_custom(property)
+    or inherited_names.any(name => name == property)
+    or inherited_prefixes.any(prefix => property.starts_with(prefix))
+}
+
+// With no browser's defaults to go back to, `revert` is the same as `unset`.
+pub fn effect_of(property: Str, value: Str) -> Effect {
+  match value.lower_ascii() {
+    "inherit" => :takes_parents
+    "initial" => :takes_initial
+    "unset" | "revert" | "revert-layer" => if is_inherited(property) {
+      :takes_parents
+    } else {
+      :takes_initial
+    }
+    "currentcolor" if property == "color" => :takes_parents
+    else => :sets_value
+  }
+}
+
+expect is_inherited("color") and is_inherited("font-size") and is_inherited("--brand")
+expect not is_inherited("background-color") and not is_inherited("text-decoration")
+
+expect effect_of("width", "INHERIT") == :takes_parents
+  and effect_of("color", "initial") == :takes_initial
+
+expect effect_of("color", "unset") == :takes_parents
+  and effect_of("width", "unset") == :takes_initial
+
+expect effect_of("color", "currentColor") == :takes_parents
+  and effect_of("fill", "currentColor") == :sets_value
