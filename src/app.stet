@@ -1,17 +1,19 @@
 // What the tester is looking at. This module knows nothing about the terminal.
 import ./document { Document }
-import ./screens { Row }
+import ./screens { Place, Row }
 import ./selectors { Selector }
 
 // The selector that narrows the tree.
 pub data Filter { text: Text = "", selectors: List<Selector> = [], match_count: Size = 0 }
 
-pub data Screen { rows: Frozen<List<Row>>, selected: Size = 0 }
+// `place` is none for the tree.
+pub data Screen { place: Place? = none, rows: Frozen<List<Row>>, selected: Size = 0 }
 
 // The event loop copies this for each key, so what's large is Frozen.
 pub type App {
   pub readonly document: Frozen<Document>,
   pub readonly screen: Screen,
+  pub readonly trail: List<Screen> = [],  // the screens to go back to, beginning with the tree
   pub readonly filter: Filter = Filter {},
   pub is_typing: Bool = false,
 }
@@ -23,8 +25,25 @@ pub fn App.new(take document: Document) -> App {
 
 pub fn App.select(edit self, row: Size) { @screen.selected = row }
 
+pub fn App.selected_row(self) -> read Row? { @screen.rows.get(@screen.selected) }
+
+pub fn App.open(edit self, place: Place) {
+  rows = Frozen.of(screens.rows_of(@document.value, place))
+  @trail.push(replace(edit @screen, Screen { place, rows }))
+}
+
+pub fn App.go_back(edit self) {
+  if @trail.pop() is some(earlier) { @screen = earlier }
+}
+
+pub fn App.go_to_tree(edit self) {
+  while not @trail.is_empty() { @go_back() }
+}
+
 // Narrows the tree, and selects the first match.
 pub fn App.set_filter(edit self, text: Str) {
+  require @trail.is_empty()
+
   list: List<Selector> = if text.is_blank() { [] } else { selectors.parse(text) }
   rows = screens.tree(@document.page, list)
   @filter = Filter {

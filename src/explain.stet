@@ -10,6 +10,14 @@ import ./sheets { Declaration, Rule }
 // `responsible` is the position of the entry that the element's value comes from.
 pub data Contest { property: Text, ranking: Ranking, responsible: Size? }
 
+pub fn Contest.source(self) -> Entry? { @ranking.entries[try @responsible] }
+
+// The entry that the element would inherit if it had no declarations of its own.
+pub fn Contest.on_offer(self) -> Entry? {
+  above = Ranking.new(@ranking.entries.filter(entry => entry.distance > 0))
+  above.entries[try above.responsible(properties.is_inherited(@property))]
+}
+
 // An entry's `distance` is a position in `lineage`.
 pub data Explanation { lineage: List<Size>, contests: List<Contest> }
 

@@ -1,10 +1,42 @@
 // The rows that each screen lists. They're data, and only those in sight are ever worded.
+import ./cascade { Entry }
+import ./document { Document }
+import ./explain { Contest }
 import ./matching
 import ./page { Page }
 import ./selectors { Selector }
 
+// What a row opens into.
+pub type Place =
+  | element(Size, first: Text?)  // `first` is a property to list before the others.
+
+// `lost_to` is the winner on the same element, if that's another entry.
+pub data Competitor { property: Text, entry: Entry, lost_to: Entry?, is_source: Bool }
+
+// A value that an ancestor passes down. It isn't used if the element's own declaration beats it.
+pub data Inheritance { property: Text, ancestor: Size, entry: Entry, is_used: Bool }
+
 pub type Row =
   | branch(element: Size, is_match: Bool)  // of the tree
+  | heading(Text)
+  | element(Size)
+  | property(element: Size, name: Text, source: Entry?)
+  | competitor(Competitor)
+  | inheritance(Inheritance)
+
+pub fn Row.target(self) -> Place? {
+  match self {
+    :branch(at, _) | :element(at) => :element(at, none)
+    :inheritance(passed) => :element(passed.ancestor, passed.property)
+    :heading(_) | :property(_, _, _) | :competitor(_) => none
+  }
+}
+
+pub fn rows_of(document: Document, place: Place) -> List<Row> {
+  match place {
+    :element(at, first) => element_rows(document, at, first)
+  }
+}
 
 // The elements that the filter matches, and their ancestors. An empty filter keeps every element.
 pub fn tree(page: Page, filter: [Selector]) -> List<Row> {
@@ -25,4 +57,56 @@ pub fn tree(page: Page, filter: [Selector]) -> List<Row> {
   }
 
   rows
+}
+
+// The declarations on one element of the lineage, with the winner first.
+fn competitors(contest: Contest, distance: Size) -> List<Row> {
+  var rows = List<Row>(), winner: Entry? = none
+  for at, entry in contest.ranking.entries {
+    if entry.distance != distance { continue }
+    is_source = contest.responsible == at
+    rows.push(:competitor(Competitor {
+      property: contest.property,
+      entry,
+      lost_to: winner,
+      is_source,
+    }))
+
+    if winner is none { winner = entry }
+  }
+
+  rows
+}
+
+fn contest_rows(contest: Contest, lineage: [Size]) -> List<Row> {
+  source = contest.source()
+  var rows: List<Row> = [:property(lineage[0], contest.property, source)]
+  rows += competitors(contest, 0)
+
+  is_used = source is some(used) and used.distance > 0
+  if (if is_used { source } else { contest.on_offer() }) is some(entry) {
+    ancestor = lineage[entry.distance]
+    rows.push(:inheritance(Inheritance { property: contest.property, ancestor, entry, is_used }))
+    if is_used { rows += competitors(contest, entry.distance) }
+  }
+
+  rows
+}
+
+fn element_rows(document: Document, element: Size, first: Text?) -> List<Row> {
+  explanation = explain.explain(document, element)
+  var rows = List<Row>()
+  for contest in explanation.contests.sorted_by(contest => first != contest.property) {
+    rows += contest_rows(contest, explanation.lineage)
+  }
+
+  if rows.is_empty() { rows.push(:heading("No declaration reaches this element.")) }
+
+  var children = List<Row>()
+  for at, other in document.page.elements {
+    if other.parent == element { children.push(:element(at)) }
+  }
+
+  if not children.is_empty() { rows.push(:heading("Children")) }
+  rows + children
 }

@@ -1,11 +1,16 @@
 // How the screen is laid out, and what each key does.
 import extra/term_ui as ui
+import extra/tui { Run, Style }
 import ./app { App }
-import ./wording
+import ./wording { Cell }
 
 // This runs again after every key, so change the state only inside a handler.
 pub fn show(edit app: App) {
-  filter_bar(edit app)
+  match app.screen.place {
+    none => filter_bar(edit app)
+    some(place) => ui.text(wording.title_of(app.document.value, place), style: Style { bold: true })
+  }
+
   ui.separator()
   row_list(edit app)
   ui.separator()
@@ -38,16 +43,28 @@ fn filter_bar(edit app: App) {
 
 fn row_list(edit app: App) {
   screen = app.screen
+
+  // Each screen of the trail has a list of its own, so a new one starts at its top.
+  name = "rows {app.trail.size}"
   selected = ui.list(
-    "rows",
+    name,
     screen.rows.size,
     screen.selected,
     takes_focus: not app.is_typing,
     at => {
-      ui.styled_text(wording.runs_of(app.document.page, screen.rows[at]), wraps: false)
+      cells = wording.cells_of(app.document.value, screen.rows[at])
+      ui.row(gap: 2, () => {
+        for cell in cells { draw_cell(cell, is_selected: at == screen.selected) }
+      })
     },
   )
   app.select(selected)
+}
+
+// The selection is in reverse video, where colors would make it a patchwork.
+fn draw_cell(cell: Cell, is_selected: Bool) {
+  runs = if is_selected { cell.runs.map(run => Run { text: run.text }) } else { cell.runs }
+  ui.styled_text(runs, wraps: false, width: cell.width)
 }
 
 fn typing_keys(edit app: App) {
@@ -60,8 +77,29 @@ fn typing_keys(edit app: App) {
 }
 
 fn browsing_keys(edit app: App) {
-  if ui.is_pressed(:char('/'), help: "selector") { app.is_typing = true }
-  if not app.filter.text.is_empty() and ui.is_pressed(:escape, help: "clear") { app.set_filter("") }
+  if app.selected_row()?.target() is some(place)
+      and (ui.is_pressed(:enter, help: "open") or ui.is_pressed(:right)) {
+    app.open(place)
+  }
+
+  if not app.trail.is_empty() {
+    if ui.is_pressed(:escape, help: "back") or ui.is_pressed(:left) { app.go_back() }
+    if ui.is_pressed(:char('t'), help: "tree") { app.go_to_tree() }
+  } else if not app.filter.text.is_empty() and ui.is_pressed(:escape, help: "clear") {
+    app.set_filter("")
+  }
+
+  if app.screen.place is some(:element(at, _))
+      and app.document.page.elements[at].parent is some(parent)
+      and ui.is_pressed(:char('p'), help: "parent") {
+    app.open(:element(parent, none))
+  }
+
+  if ui.is_pressed(:char('/'), help: "selector") {
+    app.go_to_tree()
+    app.is_typing = true
+  }
+
   if ui.is_pressed(:char('q'), help: "quit") { ui.quit() }
   ui.key_help()
 }

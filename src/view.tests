@@ -15,10 +15,20 @@ const sample = `
   </html>
   `
 
+const sample_css = `
+  body { color: gray !important; font-size: 12px }
+  #main p { color: navy }
+  p.note, a:hover { color: teal }
+  p { color: red !important; width: inherit }
+  * > body { font-size: 14px }
+  em, body { font-size: inherit }
+  html body { font-size: 16px }
+  `
+
 type Tester { app: App, session: ui.Session }
 
-fn Tester.new(source: Str = sample) -> Tester {
-  Tester { app: App.new(samples.document_of(source)), session: ui.Session.new((80, 24)) }
+fn Tester.new(source: Str = sample, css: Str = sample_css) -> Tester {
+  Tester { app: App.new(samples.document_of(source, css)), session: ui.Session.new((100, 30)) }
 }
 
 fn Tester.press(edit self, keys: Str) -> Frame {
@@ -80,4 +90,46 @@ test "an unsupported filter says so, and matches nothing" {
 test "a deep element stays on the screen" {
   var tester = Tester.new("<b>".repeat(99) + "<i></i>" + "</b>".repeat(99))
   expect selection(tester.press("/i\r")).starts_with("99: i ●")
+}
+
+fn title(frame: Frame) -> Text { frame.text().lines()[0].trim() }
+
+test "an element shows each property's winner above those it beat" {
+  var tester = Tester.new()
+  frame = tester.press("/.note\r\r")
+  expect title(frame) == "html › body › div#main › p.note"
+  expect body(frame) == [
+    "color: red ██",
+    "  ✓ red !important | (0,0,1) p | wins | a.css:4",
+    "  ✗ navy | (1,0,1) #main p | not important | a.css:2",
+    "  ✗ teal | (0,1,1) p.note | not important | a.css:3",
+    "  ✗ gray !important | only inherited from body",
+    "font-size: 16px",
+    "  ↑ inherited from body",
+    "    ✓ 16px | (0,0,2) html body | wins | a.css:7",
+    "    ✗ inherit | (0,0,1) body | fewer tags | a.css:6",
+    "    ✗ 14px | (0,0,1) * > body | fewer tags | a.css:5",
+    "    ✗ 12px | (0,0,1) body | fewer tags | a.css:1",
+    "width: its initial value",
+    "  ✓ inherit | (0,0,1) p | wins, inherits | a.css:4",
+    "Children",
+    "  em | “this” | page.html:3",
+  ]
+}
+
+test "an inherited value leads to the ancestor responsible, and Esc leads back" {
+  var tester = Tester.new()
+  expect selection(tester.press("/em\r\r" + down.repeat(7))) == "↑ inherited from body"
+  frame = tester.press("\r")
+  expect title(frame) == "html › body" and selection(frame) == "font-size: 16px"
+  expect selection(tester.press(escape)) == "↑ inherited from body"
+  expect selection(tester.press(escape)) == "em ● “this”"
+}
+
+test "an element leads to its children and its parent" {
+  var tester = Tester.new()
+  expect body(tester.press("\r"))[0] == "No declaration reaches this element."
+  expect title(tester.press(down + down + "\r")) == "html › body"
+  expect title(tester.press("p")) == "html"
+  expect title(tester.press("t")) == "Selector:"
 }

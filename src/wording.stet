@@ -1,16 +1,28 @@
 // Turns a screen's rows into styled text.
+import colors
+import extra/term_ui { Length }
 import extra/tui { Run, Style }
+import ./cascade { Entry }
+import ./document { Document }
+import ./explain
 import ./page { Element, Page }
-import ./screens { Row }
+import ./screens { Competitor, Inheritance, Place, Row }
+import ./sheets { Location }
+
+pub data Cell { runs: List<Run>, width: Length = :fill }
 
 pub const muted = Style { dim: true }
 pub const warning = Style { color: :yellow }
 const plain = Style {}
+const strong = Style { bold: true }
+const ancestral = Style { color: :cyan }
+const beaten = Style { color: :red }
 const matched = Style { color: :green, bold: true }
 
 // A deeper element shows its depth as a number, so that it stays on the screen.
 const max_indent = 16
 const preview_bytes = 60
+const path_size = 4
 
 fn run(text: Str, style: Style = Style {}) -> Run { Run { text, style } }
 
@@ -33,8 +45,127 @@ fn branch(element: Element, is_match: Bool) -> List<Run> {
   ]
 }
 
-pub fn runs_of(page: Page, row: Row) -> List<Run> {
+fn swatch(value: Str) -> List<Run> {
+  color = colors.parse(value) else return []
+  if color.alpha() == 0 { return [] }
+  [run(" ██", Style { color: :rgb(color.red(), color.green(), color.blue()) })]
+}
+
+fn value_of(document: Document, entry: Entry) -> Text {
+  explain.declaration_of(document, entry).value
+}
+
+fn written_value(document: Document, entry: Entry) -> Text {
+  value_of(document, entry) + if entry.is_important { " !important" } else { "" }
+}
+
+fn selector_of(document: Document, entry: Entry) -> Text {
+  match document.styles.rules[entry.rule].subject {
+    :selectors(list) => list[entry.selector].text
+    :attribute_of(_) => "style attribute"
+  }
+}
+
+fn location_of(document: Document, entry: Entry) -> Location {
+  line = explain.declaration_of(document, entry).line
+  Location { ..document.styles.rules[entry.rule].location, line }
+}
+
+// Leaves out the file's folders, so that the line stays in sight.
+fn location_cell(location: Location) -> Cell {
+  text = location.text()
+  Cell { runs: [run(text.cut_last('/').1 else text, muted)], width: :weighted(3) }
+}
+
+fn property(document: Document, name: Str, source: Entry?) -> List<Run> {
+  start = run("{name}: ", strong)
+  if source is some(entry) and entry.effect is :sets_value {
+    value = value_of(document, entry)
+    return [start, run(value, strong)] + swatch(value)
+  }
+
+  [start, run("its initial value", muted)]
+}
+
+table defeat(criterion: cascade.Criterion) -> Str {
+  :nearness        => "inherited"
+  :importance      => "not important"
+  :style_attribute => "not inline"
+  :ids             => "fewer ids"
+  :classes         => "fewer classes"
+  :tags            => "fewer tags"
+  :source_order    => "earlier"
+}
+
+fn competitor(document: Document, row: Competitor) -> List<Cell> {
+  entry = row.entry
+  (mark, outcome, style) = match row.lost_to {
+    some(winner) => ("✗", defeat(cascade.deciding_criterion(winner, entry)), beaten)
+    none if row.is_source => ("✓", "wins", matched)
+    none if entry.effect is :takes_parents => ("✓", "wins, inherits", ancestral)
+    none => ("·", "wins only there", muted)
+  }
+
+  indent = if entry.distance == 0 { "  " } else { "    " }
+  specificity = if entry.is_attribute { "" } else { entry.specificity.text() + " " }
+  [
+    Cell {
+      runs: [run("{indent}{mark} ", style), run(written_value(document, entry))],
+      width: :weighted(5),
+    },
+    Cell {
+      runs: [run(specificity, muted), run(selector_of(document, entry))],
+      width: :weighted(5),
+    },
+    Cell { runs: [run(outcome, style)], width: :fixed(15) },
+    location_cell(location_of(document, entry)),
+  ]
+}
+
+fn inheritance(document: Document, row: Inheritance) -> List<Run> {
+  ancestor = document.page.elements[row.ancestor].label()
+  if row.is_used { return [run("  ↑ inherited from {ancestor}", ancestral)] }
+  [
+    run("  ✗ ", beaten),
+    run(written_value(document, row.entry)),
+    run("  only inherited from {ancestor}", beaten),
+  ]
+}
+
+fn element_cells(document: Document, at: Size) -> List<Cell> {
+  element = document.page.elements[at]
+  [
+    Cell {
+      runs: [run("  " + element.label()), run(preview(element), muted)],
+      width: :weighted(13),
+    },
+    location_cell(Location { file: document.name, line: element.line }),
+  ]
+}
+
+fn whole(take runs: List<Run>) -> List<Cell> { [Cell { runs }] }
+
+pub fn cells_of(document: Document, row: Row) -> List<Cell> {
   match row {
-    :branch(at, is_match) => branch(page.elements[at], is_match)
+    :branch(at, is_match) => whole(branch(document.page.elements[at], is_match))
+    :heading(text) => whole([run(text, Style { underline: true })])
+    :element(at) => element_cells(document, at)
+    :property(_, name, source) => whole(property(document, name, source))
+    :competitor(entry) => competitor(document, entry)
+    :inheritance(passed) => whole(inheritance(document, passed))
+  }
+}
+
+// The element, after as many of its ancestors as fit in a title.
+fn path_to(tree: Page, element: Size) -> Text {
+  lineage = tree.lineage(element)
+  nearest =
+    lineage.first_items(path_size).reversed().map(at => tree.elements[at].label()).join(" › ")
+  if lineage.size > path_size { "… › {nearest}" } else { nearest }
+}
+
+pub fn title_of(document: Document, place: Place) -> Text {
+  match place {
+    :element(at, _) => path_to(document.page, at)
   }
 }
