@@ -29,7 +29,8 @@ pub fn App.selected_row(self) -> read Row? { @screen.rows.get(@screen.selected) 
 
 pub fn App.open(edit self, place: Place) {
   rows = Frozen.of(screens.rows_of(@document.value, place))
-  @trail.push(replace(edit @screen, Screen { place, rows }))
+  selected = if rows.value is [:heading(_), :element(_), ..] { 1 } else { 0 }
+  @trail.push(replace(edit @screen, Screen { place, rows, selected }))
 }
 
 pub fn App.go_back(edit self) {

@@ -5,10 +5,14 @@ import ./explain { Contest }
 import ./matching
 import ./page { Page }
 import ./selectors { Selector }
+import ./sheets { Declaration, Skipped }
 
 // What a row opens into.
 pub type Place =
   | element(Size, first: Text?)  // `first` is a property to list before the others.
+  | rule(Size)
+  | all_rules
+  | skipped
 
 // `lost_to` is the winner on the same element, if that's another entry.
 pub data Competitor { property: Text, entry: Entry, lost_to: Entry?, is_source: Bool }
@@ -23,18 +27,28 @@ pub type Row =
   | property(element: Size, name: Text, source: Entry?)
   | competitor(Competitor)
   | inheritance(Inheritance)
+  | rule(Size)
+  | selector(Selector)
+  | declaration(Declaration)
+  | skipped(Skipped)
 
 pub fn Row.target(self) -> Place? {
   match self {
     :branch(at, _) | :element(at) => :element(at, none)
     :inheritance(passed) => :element(passed.ancestor, passed.property)
-    :heading(_) | :property(_, _, _) | :competitor(_) => none
+    :competitor(competitor) => :rule(competitor.entry.rule)
+    :rule(at) => :rule(at)
+    :skipped(item) => :rule(try item.rule)
+    :heading(_) | :property(_, _, _) | :selector(_) | :declaration(_) => none
   }
 }
 
 pub fn rows_of(document: Document, place: Place) -> List<Row> {
   match place {
     :element(at, first) => element_rows(document, at, first)
+    :rule(at) => rule_rows(document, at)
+    :all_rules => List.filled_by(document.styles.rules.size, at => Row.rule(at))
+    :skipped => document.styles.skipped.map(item => Row.skipped(item))
   }
 }
 
@@ -109,4 +123,18 @@ fn element_rows(document: Document, element: Size, first: Text?) -> List<Row> {
 
   if not children.is_empty() { rows.push(:heading("Children")) }
   rows + children
+}
+
+fn rule_rows(document: Document, position: Size) -> List<Row> {
+  rule = document.styles.rules[position]
+  elements = explain.elements_of(document.page, rule)
+  var rows: List<Row> = [:heading("Matches " + elements.size.with_noun("element", "elements"))]
+  rows += elements.map(at => Row.element(at))
+  if rule.subject is :selectors(list) {
+    rows.push(:heading("Selectors"))
+    rows += list.map(selector => Row.selector(selector))
+  }
+
+  rows.push(:heading("Declarations"))
+  rows + rule.declarations.map(declaration => Row.declaration(declaration))
 }

@@ -8,7 +8,8 @@ import ./wording { Cell }
 pub fn show(edit app: App) {
   match app.screen.place {
     none => filter_bar(edit app)
-    some(place) => ui.text(wording.title_of(app.document.value, place), style: Style { bold: true })
+    some(place) =>
+      ui.label(wording.title_of(app.document.value, place), style: Style { bold: true })
   }
 
   ui.separator()
@@ -98,6 +99,15 @@ fn browsing_keys(edit app: App) {
   if ui.is_pressed(:char('/'), help: "selector") {
     app.go_to_tree()
     app.is_typing = true
+  }
+
+  if app.screen.place != :all_rules and ui.is_pressed(:char('r'), help: "rules") {
+    app.open(:all_rules)
+  }
+
+  skipped_help = "unsupported ({app.document.styles.skipped.size})"
+  if app.screen.place != :skipped and ui.is_pressed(:char('u'), help: skipped_help) {
+    app.open(:skipped)
   }
 
   if ui.is_pressed(:char('q'), help: "quit") { ui.quit() }

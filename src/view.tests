@@ -133,3 +133,41 @@ test "an element leads to its children and its parent" {
   expect title(tester.press("p")) == "html"
   expect title(tester.press("t")) == "Selector:"
 }
+
+test "a declaration opens into its rule, and that into the elements that it matches" {
+  var tester = Tester.new()
+  frame = tester.press("/.note\r\r" + down + "\r")
+  expect title(frame) == "Rule at a.css:4: p"
+  expect body(frame) == [
+    "Matches 2 elements",
+    "  p.note | “Read” | page.html:3",
+    "  p | “Footer” | page.html:4",
+    "Selectors",
+    "  p | (0,0,1)",
+    "Declarations",
+    "  color: red !important",
+    "  width: inherit",
+  ]
+  expect title(tester.press(down + "\r")) == "html › body › p"
+}
+
+test "every rule can be opened, even a style attribute or one that matches nothing" {
+  var tester = Tester.new(`<p style="top: 0"></p>`, `b { top: 1px }`)
+  expect body(tester.press("r"))
+    == [`style attribute of p { top: 0 } | page.html:1`, `b { top: 1px } | a.css:1`]
+  expect body(tester.press("\r"))[..2] == ["Matches 1 element", "  p | page.html:1"]
+  expect body(tester.press(escape + down + "\r"))[0] == "Matches 0 elements"
+}
+
+test "unsupported selectors are counted and listed, and lead to their rules" {
+  var tester = Tester.new()
+  expect tester.press("").text().contains("unsupported (1)")
+  expect body(tester.press("u")) == ["a:hover | :hover isn't supported | a.css:3"]
+  expect body(tester.press("\r"))[..5] == [
+    "Matches 1 element",
+    "  p.note | “Read” | page.html:3",
+    "Selectors",
+    "  p.note | (0,1,1)",
+    "  a:hover | never matches: :hover isn't supported",
+  ]
+}

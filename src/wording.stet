@@ -7,7 +7,8 @@ import ./document { Document }
 import ./explain
 import ./page { Element, Page }
 import ./screens { Competitor, Inheritance, Place, Row }
-import ./sheets { Location }
+import ./selectors { Selector }
+import ./sheets { Declaration, Location, Rule, Skipped }
 
 pub data Cell { runs: List<Run>, width: Length = :fill }
 
@@ -55,8 +56,16 @@ fn value_of(document: Document, entry: Entry) -> Text {
   explain.declaration_of(document, entry).value
 }
 
+fn with_importance(declaration: Declaration) -> Text {
+  declaration.value + if declaration.is_important { " !important" } else { "" }
+}
+
+fn declaration_text(declaration: Declaration) -> Text {
+  "{declaration.property}: {with_importance(declaration)}"
+}
+
 fn written_value(document: Document, entry: Entry) -> Text {
-  value_of(document, entry) + if entry.is_important { " !important" } else { "" }
+  with_importance(explain.declaration_of(document, entry))
 }
 
 fn selector_of(document: Document, entry: Entry) -> Text {
@@ -143,6 +152,41 @@ fn element_cells(document: Document, at: Size) -> List<Cell> {
   ]
 }
 
+fn subject_of(document: Document, rule: Rule) -> Text {
+  match rule.subject {
+    :selectors(list) => list.map(selector => selector.text).join(", ")
+    :attribute_of(at) => "style attribute of {document.page.elements[at].label()}"
+  }
+}
+
+fn rule_cells(document: Document, rule: Rule) -> List<Cell> {
+  block = rule.declarations.map(declaration_text).join("; ")
+  [
+    Cell {
+      runs: [run(subject_of(document, rule)), run(" \{ {block} }", muted)],
+      width: :weighted(13),
+    },
+    location_cell(rule.location),
+  ]
+}
+
+fn selector_runs(selector: Selector) -> List<Run> {
+  verdict = match selector.form {
+    :supported(_) => run(selector.specificity.text(), muted)
+    :refused(problem) => run("never matches: {problem.text()}", warning)
+  }
+
+  [run("  {selector.text}  "), verdict]
+}
+
+fn skipped_cells(item: Skipped) -> List<Cell> {
+  [
+    Cell { runs: [run(item.text)], width: :weighted(6) },
+    Cell { runs: [run(item.reason, warning)], width: :weighted(7) },
+    location_cell(item.location),
+  ]
+}
+
 fn whole(take runs: List<Run>) -> List<Cell> { [Cell { runs }] }
 
 pub fn cells_of(document: Document, row: Row) -> List<Cell> {
@@ -153,6 +197,10 @@ pub fn cells_of(document: Document, row: Row) -> List<Cell> {
     :property(_, name, source) => whole(property(document, name, source))
     :competitor(entry) => competitor(document, entry)
     :inheritance(passed) => whole(inheritance(document, passed))
+    :rule(at) => rule_cells(document, document.styles.rules[at])
+    :selector(selector) => whole(selector_runs(selector))
+    :declaration(declaration) => whole([run("  " + declaration_text(declaration))])
+    :skipped(item) => skipped_cells(item)
   }
 }
 
@@ -167,5 +215,12 @@ fn path_to(tree: Page, element: Size) -> Text {
 pub fn title_of(document: Document, place: Place) -> Text {
   match place {
     :element(at, _) => path_to(document.page, at)
+    :rule(at) => {
+      rule = document.styles.rules[at]
+      "Rule at {rule.location.text()}: {subject_of(document, rule)}"
+    }
+    :all_rules => document.styles.rules.size.with_noun("rule", "rules") + ", in source order"
+    :skipped if document.styles.skipped.is_empty() => "Nothing is unsupported or was skipped"
+    :skipped => "Unsupported or skipped: none of these matches or applies"
   }
 }
