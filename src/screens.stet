@@ -4,12 +4,14 @@ import ./document { Document }
 import ./explain { Contest }
 import ./matching
 import ./page { Page }
+import ./properties
 import ./selectors { Selector }
 import ./sheets { Declaration, Skipped }
 
 // What a row opens into.
 pub type Place =
   | element(Size, first: Text?)  // `first` is a property to list before the others.
+  | property(element: Size, name: Text)
   | rule(Size)
   | all_rules
   | skipped
@@ -39,13 +41,15 @@ pub fn Row.target(self) -> Place? {
     :competitor(competitor) => :rule(competitor.entry.rule)
     :rule(at) => :rule(at)
     :skipped(item) => :rule(try item.rule)
-    :heading(_) | :property(_, _, _) | :selector(_) | :declaration(_) => none
+    :property(at, name, _) => :property(at, name)
+    :heading(_) | :selector(_) | :declaration(_) => none
   }
 }
 
 pub fn rows_of(document: Document, place: Place) -> List<Row> {
   match place {
     :element(at, first) => element_rows(document, at, first)
+    :property(at, name) => property_rows(document, at, name)
     :rule(at) => rule_rows(document, at)
     :all_rules => List.filled_by(document.styles.rules.size, at => Row.rule(at))
     :skipped => document.styles.skipped.map(item => Row.skipped(item))
@@ -123,6 +127,32 @@ fn element_rows(document: Document, element: Size, first: Text?) -> List<Row> {
 
   if not children.is_empty() { rows.push(:heading("Children")) }
   rows + children
+}
+
+// The whole contest: on the element, and then on each ancestor that has a declaration.
+fn property_rows(document: Document, element: Size, property: Str) -> List<Row> {
+  explanation = explain.explain(document, element)
+  contest = explanation.contests.first_where(each => each.property == property)
+    else panic("a property is opened from its element")
+  kind = if properties.is_inherited(property) { "inherited" } else { "inherited only by asking" }
+  var rows: List<Row> = [:heading("Declarations, nearest first. This property is {kind}.")]
+  for distance, member in explanation.lineage {
+    declared = competitors(contest, distance)
+    if distance == 0 or not declared.is_empty() { rows.push(:element(member)) }
+    rows += declared
+  }
+
+  // A browser that supports these selectors may disagree with us, so the tester should see them.
+  doubtful = document.styles.skipped.filter(item => {
+    item.rule is some(at)
+      and document.styles.rules[at].declarations.any(each => each.property == property)
+  })
+
+  if not doubtful.is_empty() {
+    rows.push(:heading("Left out, though their rules set {property}"))
+  }
+
+  rows + doubtful.map(item => Row.skipped(item))
 }
 
 fn rule_rows(document: Document, position: Size) -> List<Row> {

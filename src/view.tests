@@ -100,10 +100,10 @@ test "an element shows each property's winner above those it beat" {
   expect title(frame) == "html › body › div#main › p.note"
   expect body(frame) == [
     "color: red ██",
-    "  ✓ red !important | (0,0,1) p | wins | a.css:4",
-    "  ✗ navy | (1,0,1) #main p | not important | a.css:2",
-    "  ✗ teal | (0,1,1) p.note | not important | a.css:3",
-    "  ✗ gray !important | only inherited from body",
+    "    ✓ red !important | (0,0,1) p | wins | a.css:4",
+    "    ✗ navy | (1,0,1) #main p | not important | a.css:2",
+    "    ✗ teal | (0,1,1) p.note | not important | a.css:3",
+    "    ✗ gray !important | only inherited from body",
     "font-size: 16px",
     "  ↑ inherited from body",
     "    ✓ 16px | (0,0,2) html body | wins | a.css:7",
@@ -111,7 +111,7 @@ test "an element shows each property's winner above those it beat" {
     "    ✗ 14px | (0,0,1) * > body | fewer tags | a.css:5",
     "    ✗ 12px | (0,0,1) body | fewer tags | a.css:1",
     "width: its initial value",
-    "  ✓ inherit | (0,0,1) p | wins, inherits | a.css:4",
+    "    ✓ inherit | (0,0,1) p | wins, inherits | a.css:4",
     "Children",
     "  em | “this” | page.html:3",
   ]
@@ -169,5 +169,23 @@ test "unsupported selectors are counted and listed, and lead to their rules" {
     "Selectors",
     "  p.note | (0,1,1)",
     "  a:hover | never matches: :hover isn't supported",
+  ]
+}
+
+test "a property opens into every rule that competed, on the element and above it" {
+  var tester = Tester.new()
+  frame = tester.press("/em\r\r\r")
+  expect title(frame) == "color of … › body › div#main › p.note › em"
+  expect body(frame) == [
+    "Declarations, nearest first. This property is inherited.",
+    "  em | “this” | page.html:3",
+    "  p.note | “Read” | page.html:3",
+    "    ✓ red !important | (0,0,1) p | wins | a.css:4",
+    "    ✗ navy | (1,0,1) #main p | not important | a.css:2",
+    "    ✗ teal | (0,1,1) p.note | not important | a.css:3",
+    "  body | page.html:2",
+    "    · gray !important | (0,0,1) body | wins only there | a.css:1",
+    "Left out, though their rules set color",
+    "a:hover | :hover isn't supported | a.css:3",
   ]
 }

@@ -115,11 +115,10 @@ fn competitor(document: Document, row: Competitor) -> List<Cell> {
     none => ("·", "wins only there", muted)
   }
 
-  indent = if entry.distance == 0 { "  " } else { "    " }
   specificity = if entry.is_attribute { "" } else { entry.specificity.text() + " " }
   [
     Cell {
-      runs: [run("{indent}{mark} ", style), run(written_value(document, entry))],
+      runs: [run("    {mark} ", style), run(written_value(document, entry))],
       width: :weighted(5),
     },
     Cell {
@@ -135,7 +134,7 @@ fn inheritance(document: Document, row: Inheritance) -> List<Run> {
   ancestor = document.page.elements[row.ancestor].label()
   if row.is_used { return [run("  ↑ inherited from {ancestor}", ancestral)] }
   [
-    run("  ✗ ", beaten),
+    run("    ✗ ", beaten),
     run(written_value(document, row.entry)),
     run("  only inherited from {ancestor}", beaten),
   ]
@@ -215,6 +214,7 @@ fn path_to(tree: Page, element: Size) -> Text {
 pub fn title_of(document: Document, place: Place) -> Text {
   match place {
     :element(at, _) => path_to(document.page, at)
+    :property(at, name) => "{name} of {path_to(document.page, at)}"
     :rule(at) => {
       rule = document.styles.rules[at]
       "Rule at {rule.location.text()}: {subject_of(document, rule)}"
