@@ -105,12 +105,14 @@ pub fn explain(document: Document, element: Size) -> Explanation {
   for position, rule in document.styles.rules {
     for applied in applications(document.page, rule, position, lineage) {
       for at, declaration in rule.declarations {
-        by_property.get_or_insert(declaration.property, []).push(Entry {
-          ..applied,
-          declaration: at,
-          is_important: declaration.is_important,
-          effect: properties.effect_of(declaration.property, declaration.value),
-        })
+        for longhand in declaration.sets {
+          by_property.get_or_insert(longhand.property, []).push(Entry {
+            ..applied,
+            declaration: at,
+            is_important: declaration.is_important,
+            effect: properties.effect_of(longhand.property, declaration.value),
+          })
+        }
       }
     }
   }

@@ -64,6 +64,14 @@ test "inherit leads past the elements that defer, and initial stops there" {
   expect origin(`* { color: inherit }`) == "initial"
 }
 
+test "a shorthand competes with its longhands" {
+  expect ranked(`p { font-weight: bold; font: 1em a }`, "font-weight") == ["1em a", "bold"]
+  expect ranked(`p { font: 1em a !important } #it { font-size: 2em }`, "font-size")
+    == ["1em a", "2em"]
+  expect origin(`body { font: 1em/2 a } div { font: inherit }`, "line-height")
+    == "1em/2 a from body"
+}
+
 test "color and fonts are listed first" {
   loaded = samples.document_of(sample, `p { --a: 1; clear: both; font-size: 1em; color: red }`)
   expect explain(loaded, paragraph).contests.map(contest => contest.property)

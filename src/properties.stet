@@ -10,10 +10,10 @@ const inherited_prefixes: List<Text> = [
 const inherited_names: List<Text> = [
   "accent-color", "border-collapse", "border-spacing", "caption-side", "caret-color", "clip-rule",
   "color", "color-interpolation", "color-interpolation-filters", "color-scheme", "cursor",
-  "direction", "dominant-baseline", "empty-cells", "fill", "font", "forced-color-adjust",
+  "direction", "dominant-baseline", "empty-cells", "fill", "forced-color-adjust",
   "hanging-punctuation", "hyphenate-character", "hyphenate-limit-chars", "hyphens",
   "image-orientation", "image-rendering", "letter-spacing", "line-break", "line-height",
-  "list-style", "marker", "math-depth", "math-shift", "math-style", "orphans", "overflow-wrap",
+  "marker", "math-depth", "math-shift", "math-style", "orphans", "overflow-wrap",
   "paint-order", "pointer-events", "print-color-adjust", "quotes", "scrollbar-color",
   "shape-rendering", "stroke", "tab-size", "text-align", "text-align-last", "text-anchor",
   "text-combine-upright", "text-decoration-skip-ink", "text-emphasis", "text-indent",

@@ -145,7 +145,7 @@ fn property_rows(document: Document, element: Size, property: Str) -> List<Row> 
   // A browser that supports these selectors may disagree with us, so the tester should see them.
   doubtful = document.styles.skipped.filter(item => {
     item.rule is some(at)
-      and document.styles.rules[at].declarations.any(each => each.property == property)
+      and document.styles.rules[at].declarations.any(each => each.longhand(property) is not none)
   })
 
   if not doubtful.is_empty() {

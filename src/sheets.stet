@@ -1,10 +1,24 @@
 // Reads style sheets and style attributes into rules, and lists whatever it can't use.
 import ./selectors { Selector }
+import ./shorthands { Longhand }
 import ./tokens { Token }
 
 pub data Location { file: Text, line: Int }
 
-pub data Declaration { property: Text, value: Text, is_important: Bool = false, line: Int = 1 }
+// `property` and `value` are as written, and `sets` is what it competes for.
+pub data Declaration {
+  property: Text,
+  value: Text,
+  is_important: Bool,
+  line: Int,
+  sets: List<Longhand>,
+}
+
+pub fn Declaration.longhand(self, name: Str) -> read Longhand? {
+  from self
+
+  @sets.first_where(longhand => longhand.property == name)
+}
 
 // A style attribute is kept as a rule for its one element.
 pub type Subject = selectors(List<Selector>) | attribute_of(element: Size)
@@ -87,7 +101,12 @@ fn parse_declaration(statement: Statement) -> Declaration {
   }
 
   property = if is_custom(name) { copy name } else { name.lower_ascii() }
-  Declaration { property, value, is_important, line: statement.line }
+  if property == "all" {
+    fail Unusable { reason: "the all shorthand isn't supported" }
+  }
+
+  sets = shorthands.expand(property, tokens.trim(after[..bang]))
+  Declaration { property, value, is_important, line: statement.line, sets }
 }
 
 fn Styles.add_rule(edit self, location: Location, take subject: Subject, block: [Token]) {

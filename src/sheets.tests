@@ -18,10 +18,9 @@ test "rules and declarations keep their order and their lines" {
   rules = read_sheet("\u{feff}p \{ color: red }\n\n/* b */ b \{\n  top: 0;;\n  top: 1px\n}").rules
   expect rules.map(rule => rule.location.text()) == ["a.css:1", "a.css:3"]
   expect rules[0].subject == :selectors(selectors.parse("p"))
-  expect rules[1].declarations == [
-    Declaration { property: "top", value: "0", line: 4 },
-    Declaration { property: "top", value: "1px", line: 5 },
-  ]
+  expect rules[1].declarations.map(
+    each => (each.property, each.value, each.is_important, each.line)
+  ) == [("top", "0", false, 4), ("top", "1px", false, 5)]
 }
 
 test "importance is read however it's spaced, but not from a string" {
@@ -50,6 +49,10 @@ test "a bad declaration is listed, and its neighbors are kept" {
     "1 i: 'j: malformed: a string isn't closed",
     "2 b: nested rules aren't supported",
   ]
+}
+
+test "all is listed, since we don't know every property" {
+  expect skipped_in(`p { all: unset }`) == ["1 all: unset: the all shorthand isn't supported"]
 }
 
 test "an at-rule is listed, and nothing in it applies" {

@@ -189,3 +189,14 @@ test "a property opens into every rule that competed, on the element and above i
     "a:hover | :hover isn't supported | a.css:3",
   ]
 }
+
+test "a shorthand is shown as written, below the part of it that won" {
+  var tester = Tester.new("<p></p>", `p { font-weight: bold; font: 1em a; outline: auto }`)
+  rows = body(tester.press("\r"))
+  at = try rows.find("font-weight: normal")
+  expect rows[at + 1..at + 3] == [
+    "    ✓ font: 1em a | (0,0,1) p | wins | a.css:1",
+    "    ✗ bold | (0,0,1) p | earlier | a.css:1",
+  ]
+  expect rows.has("outline-color: as set by outline: auto")
+}

@@ -52,10 +52,6 @@ fn swatch(value: Str) -> List<Run> {
   [run(" ██", Style { color: :rgb(color.red(), color.green(), color.blue()) })]
 }
 
-fn value_of(document: Document, entry: Entry) -> Text {
-  explain.declaration_of(document, entry).value
-}
-
 fn with_importance(declaration: Declaration) -> Text {
   declaration.value + if declaration.is_important { " !important" } else { "" }
 }
@@ -64,8 +60,14 @@ fn declaration_text(declaration: Declaration) -> Text {
   "{declaration.property}: {with_importance(declaration)}"
 }
 
+// A shorthand keeps its name, since it isn't the name of the property that it's listed under.
 fn written_value(document: Document, entry: Entry) -> Text {
-  with_importance(explain.declaration_of(document, entry))
+  declaration = explain.declaration_of(document, entry)
+  if declaration.sets.size > 1 {
+    declaration_text(declaration)
+  } else {
+    with_importance(declaration)
+  }
 }
 
 fn selector_of(document: Document, entry: Entry) -> Text {
@@ -89,7 +91,9 @@ fn location_cell(location: Location) -> Cell {
 fn property(document: Document, name: Str, source: Entry?) -> List<Run> {
   start = run("{name}: ", strong)
   if source is some(entry) and entry.effect is :sets_value {
-    value = value_of(document, entry)
+    declaration = explain.declaration_of(document, entry)
+    longhand = declaration.longhand(name) else panic("an entry sets its contest's property")
+    value = longhand.value else return [start, run("as set by {declaration_text(declaration)}")]
     return [start, run(value, strong)] + swatch(value)
   }
 

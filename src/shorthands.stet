@@ -1,0 +1,170 @@
+// A shorthand such as `font` competes for each of the longhands that it sets, even those that it
+// doesn't mention.
+import colors
+import ./tokens { Token }
+
+// `value` is none if we can't tell which words of the shorthand are this property's.
+pub data Longhand { property: Text, value: Text? }
+
+const sides: List<Text> = ["top", "right", "bottom", "left"]
+const line_parts: List<Text> = ["width", "style", "color"]
+
+fn prefixed(prefix: Str, parts: Str) -> List<Text> { parts.words().map(part => "{prefix}-{part}") }
+
+// Returns an empty list for a property that isn't a shorthand.
+fn longhands_of(property: Str) -> List<Text> {
+  match property {
+    "font" => prefixed("font", "style variant weight stretch size family") + ["line-height"]
+    "margin" | "padding" => sides.map(side => "{property}-{side}")
+    "inset" => sides
+    "border" => sides.flat_map(side => line_parts.map(part => "border-{side}-{part}"))
+    "border-width" | "border-style" | "border-color" =>
+      sides.map(side => property.replace("-", "-{side}-"))
+    "border-top" | "border-right" | "border-bottom" | "border-left" | "outline" | "column-rule" => {
+      line_parts.map(part => "{property}-{part}")
+    }
+    "border-radius" =>
+      prefixed("border", "top-left-radius top-right-radius bottom-right-radius bottom-left-radius")
+    "background" => prefixed(property, "color image position size repeat attachment origin clip")
+    "list-style" => prefixed(property, "type position image")
+    "text-decoration" => prefixed(property, "line style color thickness")
+    "overflow" => prefixed(property, "x y")
+    "gap" => ["row-gap", "column-gap"]
+    "flex" => prefixed(property, "grow shrink basis")
+    "flex-flow" => prefixed("flex", "direction wrap")
+    else => []
+  }
+}
+
+fn is_one_of(word: Str, keywords: Str) -> Bool {
+  keywords.words().any(keyword => word.equals_no_case_ascii(keyword))
+}
+
+fn words_of(written: [Token]) -> List<Text> {
+  parts = tokens.split_outside(written, token => token.kind is :space)
+  parts.map(part => tokens.text_of(part)).filter(word => not word.is_empty())
+}
+
+// The values go clockwise from the top, and a missing one copies the opposite side's.
+fn split_sides(words: [Text]) -> List<Text>? {
+  match words {
+    [all] => [all, all, all, all]
+    [vertical, horizontal] => [vertical, horizontal, vertical, horizontal]
+    [top, horizontal, bottom] => [top, horizontal, bottom, horizontal]
+    [top, right, bottom, left] => [top, right, bottom, left]
+    else => none
+  }
+}
+
+fn is_color(word: Str) -> Bool {
+  colors.parse(word) is not none or is_one_of(word, "currentcolor")
+}
+
+fn is_number_or_length(word: Str) -> Bool { word.get(0) is some('0'..='9' | '.') }
+
+// Returns the position in `line_parts` that this word is for.
+fn line_part_of(word: Str) -> Size? {
+  if is_number_or_length(word) or is_one_of(word, "thin medium thick") { return 0 }
+  if is_one_of(word, "none hidden dotted dashed solid double groove ridge inset outset") {
+    return 1
+  }
+
+  if is_color(word) { 2 } else { none }
+}
+
+// Gives each word to its part, and the defaults to the others. Returns none if a word has no part,
+// or two have the same one.
+fn assign(words: [Text], defaults: [Text], part_of: fn(Str) -> Size?) -> List<Text>? {
+  var given = List<Text?>.filled(defaults.size, none)
+  for word in words {
+    part = try part_of(word)
+    if given[part] is not none { return none }
+    given[part] = word
+  }
+
+  List.filled_by(defaults.size, part => given[part] else defaults[part])
+}
+
+fn split_line(words: [Text]) -> List<Text>? {
+  assign(words, ["medium", "none", "currentcolor"], line_part_of)
+}
+
+// Returns the position among `font`'s longhands of a word that may come before the size.
+fn font_part_of(word: Str) -> Size? {
+  if is_one_of(word, "italic oblique") { return 0 }
+  if is_one_of(word, "small-caps") { return 1 }
+  if is_one_of(word, "bold bolder lighter")
+      or (word.to_int() is some(weight) and 1 <= weight <= 1000) {
+    return 2
+  }
+
+  lower = word.lower_ascii()
+  if lower.ends_with("condensed") or lower.ends_with("expanded") { 3 } else { none }
+}
+
+fn is_font_size(word: Str) -> Bool {
+  (is_number_or_length(word) and not word.ends_with("deg"))
+    or word.ends_with(")")
+    or is_one_of(
+      word,
+      "xx-small x-small small medium large x-large xx-large xxx-large smaller larger",
+    )
+}
+
+// Reads: style, variant, weight and stretch in any order, then size, `/` line height and family.
+fn split_font(written: [Token]) -> List<Text>? {
+  slash = tokens.find_outside(written, token => token.is_symbol('/'))
+  before = words_of(written[..slash])
+  size_at =
+    try before.find_where(word => font_part_of(word) is none and not is_one_of(word, "normal"))
+  if not is_font_size(before[size_at]) { return none }
+
+  var line_height = "normal", family = before[size_at + 1..].join(" ")
+  if slash < written.size {
+    after = words_of(written[slash + 1..])
+    if not family.is_empty() or after.is_empty() { return none }
+    (line_height, family) = (after[0], after[1..].join(" "))
+  }
+
+  if family.is_empty() { return none }
+  keywords = before[..size_at].filter(word => not is_one_of(word, "normal"))
+  parts = try assign(keywords, ["normal", "normal", "normal", "normal"], font_part_of)
+  parts + [before[size_at], family, line_height]
+}
+
+// Returns a value for each longhand, in the order of `longhands_of`.
+fn split(property: Str, written: [Token]) -> List<Text>? {
+  // What var() stands for could be any of the parts, or several.
+  if written.any(token => token.kind is :name(name) and is_one_of(name, "var")) { return none }
+
+  words = words_of(written)
+  match property {
+    "font" => split_font(written)
+    "margin" | "padding" | "inset" | "border-width" | "border-style" | "border-color" =>
+      split_sides(words)
+    "border-top" | "border-right" | "border-bottom" | "border-left" | "column-rule" =>
+      split_line(words)
+    "border" => {
+      line = try split_line(words)
+      sides.flat_map(_ => line)
+    }
+    "background" if words is [color] and is_color(color) => {
+      [color, "none", "0% 0%", "auto", "repeat", "scroll", "padding-box", "border-box"]
+    }
+    else => none
+  }
+}
+
+// Returns all that a declaration sets, which is just its own property unless that's a shorthand.
+pub fn expand(property: Str, written: [Token]) -> List<Longhand> {
+  value = tokens.text_of(written)
+  names = longhands_of(property)
+  if names.is_empty() { return [Longhand { property, value }] }
+  if is_one_of(value, "inherit initial unset revert revert-layer") {
+    return names.map(name => Longhand { property: name, value })
+  }
+
+  values =
+    split(property, written) else return names.map(name => Longhand { property: name, value: none })
+  List.filled_by(names.size, at => Longhand { property: names[at], value: values[at] })
+}

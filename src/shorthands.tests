@@ -1,0 +1,59 @@
+fn values(property: Str, value: Str) -> Text {
+  expand(property, tokens.read(value)).map(longhand => longhand.value else "?").join("|")
+}
+
+fn names(property: Str) -> Text {
+  expand(property, tokens.read("0")).map(longhand => longhand.property).join(" ")
+}
+
+test "a shorthand sets each of its longhands, and any other property sets itself" {
+  expect names("font")
+    == "font-style font-variant font-weight font-stretch font-size font-family line-height"
+  expect names("border-color")
+    == "border-top-color border-right-color border-bottom-color border-left-color"
+  expect names("border-left") == "border-left-width border-left-style border-left-color"
+  expect names("color") == "color" and values("color", "rgb(1,  2, 3)") == "rgb(1, 2, 3)"
+}
+
+test "font resets the parts that it leaves out" {
+  expect values("font", "12px serif") == "normal|normal|normal|normal|12px|serif|normal"
+  expect values("font", `700 normal italic 1.5em / 2 "A / B", Times New Roman`)
+    == `italic|normal|700|normal|1.5em|"A / B", Times New Roman|2`
+  expect values("font", "small-caps condensed large/1.2 bold")
+    == "normal|small-caps|normal|condensed|large|bold|1.2"
+}
+
+test "a font that we can't split isn't guessed at" {
+  value = each(
+    "menu",
+    "12px",
+    "bold serif",
+    "bold bold 1em a",
+    "1em a/2 b",
+    "1em/",
+    "var(--f) a",
+    "oblique 9deg 1em a",
+  )
+  expect values("font", value) == "?|?|?|?|?|?|?"
+}
+
+test "sides go clockwise" {
+  expect values("margin", "1") == "1|1|1|1" and values("margin", "1 2") == "1|2|1|2"
+  expect values("padding", "1 calc(2 + 2) 3") == "1|calc(2 + 2)|3|calc(2 + 2)"
+  expect values("inset", "1 2 3 4") == "1|2|3|4" and values("margin", "1 2 3 4 5") == "?|?|?|?"
+}
+
+test "a border's parts come in any order" {
+  expect values("border-top", "red thin") == "thin|none|red"
+  expect values("border", "solid 1px") == "1px|solid|currentcolor|".repeat(4).trim_suffix("|")
+  expect values("border-top", "1px 2px") == "?|?|?"
+}
+
+test "a background is split only if it's just a color" {
+  expect values("background", "#0f0").starts_with("#0f0|none|")
+  expect values("background", "url(a) red").starts_with("?|?|")
+}
+
+test "inherit goes to every longhand" {
+  expect values("list-style", "inherit") == "inherit|inherit|inherit"
+}
