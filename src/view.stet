@@ -2,7 +2,10 @@
 import extra/term_ui as ui
 import extra/tui { Run, Style }
 import ./app { App }
+import ./details
 import ./wording { Cell }
+
+const detail_rows = 3
 
 // This runs again after every key, so change the state only inside a handler.
 pub fn show(edit app: App) {
@@ -15,6 +18,10 @@ pub fn show(edit app: App) {
   ui.separator()
   row_list(edit app)
   ui.separator()
+  ui.column(height: :fixed(detail_rows), () => {
+    if app.selected_row() is some(row) { ui.text(details.of_row(app.document.value, row)) }
+  })
+
   if app.is_typing { typing_keys(edit app) } else { browsing_keys(edit app) }
 }
 

@@ -200,3 +200,33 @@ test "a shorthand is shown as written, below the part of it that won" {
   ]
   expect rows.has("outline-color: as set by outline: auto")
 }
+
+// The sentences below the list, without the line of keys.
+fn detail(frame: Frame) -> Text {
+  lines = frame.text().lines().map(line => copy line)
+  below = lines.split_where(line => line.starts_with("──"))[2]
+  below[..detail_rows].join(" ").words().list().join(" ")
+}
+
+test "the selected row is explained in full" {
+  var tester = Tester.new()
+  expect detail(tester.press("/.note\r")) == `<p class="note"> at page.html:3`
+  expect detail(tester.press("\r" + down + down))
+    == `It lost to p, whose declaration is important, which counts before specificity. #main p { color: navy } at a.css:2`
+  expect detail(tester.press(down + down)).starts_with("A declaration on the element always beats")
+  expect detail(tester.press(down + down))
+    == "The ancestor responsible for font-size is body, 2 levels up."
+  expect detail(tester.press(down + down)).contains("more tags: (0,0,2) beats (0,0,1)")
+}
+
+test "no run of keys panics, at any size" (choices: List<u8>, columns: u8, rows: u8) {
+  var tester = Tester.new()
+  tester.session.resize((Int(columns), Int(rows) % 40))
+  keys = ["\r", "\r", down, down, down, up, "\x1b[F", escape, "p", "r", "u", "t", "/", "*", ">"]
+  for choice in choices.first_items(40) {
+    _ = tester.press(keys[choice % keys.size])
+    screen = tester.app.screen
+    expect screen.selected < screen.rows.size or screen.rows.is_empty()
+    expect (screen.place is none) == tester.app.trail.is_empty()
+  }
+}

@@ -56,7 +56,7 @@ fn with_importance(declaration: Declaration) -> Text {
   declaration.value + if declaration.is_important { " !important" } else { "" }
 }
 
-fn declaration_text(declaration: Declaration) -> Text {
+pub fn declaration_text(declaration: Declaration) -> Text {
   "{declaration.property}: {with_importance(declaration)}"
 }
 
@@ -70,14 +70,14 @@ fn written_value(document: Document, entry: Entry) -> Text {
   }
 }
 
-fn selector_of(document: Document, entry: Entry) -> Text {
+pub fn selector_of(document: Document, entry: Entry) -> Text {
   match document.styles.rules[entry.rule].subject {
     :selectors(list) => list[entry.selector].text
     :attribute_of(_) => "style attribute"
   }
 }
 
-fn location_of(document: Document, entry: Entry) -> Location {
+pub fn location_of(document: Document, entry: Entry) -> Location {
   line = explain.declaration_of(document, entry).line
   Location { ..document.styles.rules[entry.rule].location, line }
 }
@@ -155,7 +155,7 @@ fn element_cells(document: Document, at: Size) -> List<Cell> {
   ]
 }
 
-fn subject_of(document: Document, rule: Rule) -> Text {
+pub fn subject_of(document: Document, rule: Rule) -> Text {
   match rule.subject {
     :selectors(list) => list.map(selector => selector.text).join(", ")
     :attribute_of(at) => "style attribute of {document.page.elements[at].label()}"
