@@ -1,3 +1,4 @@
+import ./model { Block, Node, Property, World }
 import ./samples
 
 const sample = `<html><body class=page><div id=main><p id=it class="a b" style="top: 9px"></p></div></body></html>`
@@ -76,4 +77,44 @@ test "color and fonts are listed first" {
   loaded = samples.document_of(sample, `p { --a: 1; clear: both; font-size: 1em; color: red }`)
   expect explain(loaded, paragraph).contests.map(contest => contest.property)
     == ["color", "font-size", "clear", "top", "--a"]
+}
+
+fn name_of(loaded: Document, entry: Entry) -> Text {
+  loaded.styles.rules[entry.rule].location.text()
+}
+
+test "from text to winner, the program agrees with a plain model" (
+  root: Node,
+  nodes: List<Node>,
+  blocks: List<Block>,
+) {
+  var world = World { nodes: [root], blocks: blocks.first_items(30) }
+  world.nodes.extend(nodes.first_items(8))
+  loaded = samples.document_of(world.markup(), world.css())
+
+  for at in 0..world.nodes.size {
+    explanation = explain(loaded, at)
+    for property in Property.all {
+      contest = explanation.contests.first_where(each => each.property == property.name)
+      own: List<Entry> = if contest is some(found) {
+        found.ranking.entries.filter(entry => entry.distance == 0)
+      } else {
+        []
+      }
+
+      expect own.map(entry => name_of(loaded, entry))
+        == world.ranked(at, property).map(named => named.name)
+
+      source = contest?.source()
+        .map(entry => (explanation.lineage[entry.distance], name_of(loaded, entry)))
+      expect source == world.source(at, property)
+    }
+  }
+
+  sheet_rules = loaded.styles.rules.filter(rule => rule.subject is :selectors(_))
+  for order, block in world.blocks {
+    everyone: List<Size> = List.filled_by(world.nodes.size, at => at)
+    expect elements_of(loaded.page, sheet_rules[order])
+      == everyone.filter(at => world.weight_of(block, at) is not none)
+  }
 }
