@@ -40,6 +40,11 @@ fn filter_bar(edit app: App) {
     if not app.filter.selectors.is_empty() {
       ui.label(app.filter.match_count.with_noun("match", "matches"), width: :fit)
     }
+
+    skipped = app.document.styles.skipped.size
+    if skipped > 0 {
+      ui.label(" {skipped} unsupported or skipped", style: wording.warning, width: :fit)
+    }
   })
 
   for selector in app.filter.selectors {
@@ -103,7 +108,7 @@ fn browsing_keys(edit app: App) {
     app.open(:element(parent, none))
   }
 
-  if ui.is_pressed(:char('/'), help: "selector") {
+  if ui.is_pressed(:char('/'), help: "find") {
     app.go_to_tree()
     app.is_typing = true
   }
@@ -112,8 +117,7 @@ fn browsing_keys(edit app: App) {
     app.open(:all_rules)
   }
 
-  skipped_help = "unsupported ({app.document.styles.skipped.size})"
-  if app.screen.place != :skipped and ui.is_pressed(:char('u'), help: skipped_help) {
+  if app.screen.place != :skipped and ui.is_pressed(:char('u'), help: "skipped") {
     app.open(:skipped)
   }
 

@@ -131,7 +131,7 @@ test "an element leads to its children and its parent" {
   expect body(tester.press("\r"))[0] == "No declaration reaches this element."
   expect title(tester.press(down + down + "\r")) == "html › body"
   expect title(tester.press("p")) == "html"
-  expect title(tester.press("t")) == "Selector:"
+  expect title(tester.press("t")).words().list().join(" ") == "Selector: 1 unsupported or skipped"
 }
 
 test "a declaration opens into its rule, and that into the elements that it matches" {
@@ -161,7 +161,7 @@ test "every rule can be opened, even a style attribute or one that matches nothi
 
 test "unsupported selectors are counted and listed, and lead to their rules" {
   var tester = Tester.new()
-  expect tester.press("").text().contains("unsupported (1)")
+  expect tester.press("").text().contains("1 unsupported or skipped")
   expect body(tester.press("u")) == ["a:hover | :hover isn't supported | a.css:3"]
   expect body(tester.press("\r"))[..5] == [
     "Matches 1 element",
