@@ -5,3 +5,9 @@ limits src/main.stet
   // A page's links may lead to a sheet in any folder.
   may read anything
   only src/load may use files, system.any_path
+
+// The script writes its own page and sheets.
+limits test/run.stet
+  may edit page.html, big.css, last.css
+  may run $PROGRAM *
+  only test/run may use files

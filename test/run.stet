@@ -1,0 +1,66 @@
+// Types into the built program, PROGRAM, on a terminal of its own. The page has 100,000 elements,
+// a branch that's 2,000 deep, and 10,000 rules in a linked sheet.
+import exec
+import io
+import net
+import settings
+import tasks
+import extra/tui
+
+fn write_files() {
+  var markup = "<html><link rel=stylesheet href=big.css><body>\n"
+  for row in 0..50_000 {
+    markup.add("<p class=c{row % 10_000}><b>row {row}</b></p>\n")
+  }
+
+  markup.add("<div>".repeat(2000) + "<em>deep</em>" + "</div>".repeat(2000) + "</body></html>")
+  io.save("page.html", markup)
+
+  var css = `body { color: teal } div { margin: 0 } a:hover { color: red }`
+  for class in 0..10_000 {
+    css.add("\nbody .c{class} > b \{ color: navy; top: {class}px }")
+  }
+
+  io.save("big.css", css)
+  io.save("last.css", `html > body { color: olive }`)
+}
+
+// Types `keys`, and plays the output on `screen`, a terminal emulator, until that shows `text`.
+fn press(terminal: net.Conn, edit screen: tui.Pane, keys: Str, text: Str) {
+  terminal.add(keys.bytes)
+  while not screen.frame(0).text().contains(text) {
+    output = tasks.limit_waits(30s, () => terminal.next()) catch _ { none }
+    _ = screen.push(output else panic("it didn't show {text}, but {screen.frame(0).text()}"))
+  }
+}
+
+fn main() {
+  write_files()
+  program = settings.program("PROGRAM") else panic("PROGRAM isn't set")
+  options = exec.Start {
+    input: :terminal,
+    output: :terminal,
+    rows: 24,
+    columns: 80,
+    input_permit: exec.any_input(),
+  }
+
+  :started(child) =
+    exec.start("{program} page.html last.css", options) else panic("it didn't start")
+  terminal = Exec.stream(child, :input) else panic("it has no terminal")
+  var screen = tui.Pane.new(80, 24, 0)
+  press(terminal, edit screen, "", "1 unsupported")
+  press(terminal, edit screen, "/.c7 b", "5 matches")
+  press(terminal, edit screen, "\r\r", "top: 7px")
+  press(terminal, edit screen, "\x1b[B\r", "Matches 5 elements")
+  press(terminal, edit screen, "/\x15div em\r\r", "color: olive")
+  press(terminal, edit screen, "\x1b[B", "2,001 levels up")
+  press(terminal, edit screen, "\r", "html › body")
+  press(terminal, edit screen, "r", "10,004 rules")
+  press(terminal, edit screen, "u", ":hover isn't supported")
+  terminal.add("q".bytes)
+
+  // Read to the end, since it can't end while the terminal's buffer is full.
+  while tasks.limit_waits(10s, () => terminal.next()) is not none {}
+  if not exec.wait_for_end(child) is :exited(0) { panic("it didn't end cleanly") }
+}
