@@ -18,3 +18,29 @@
 4. An inherited value leads to the ancestor that is responsible for it.
 5. A rule competes on exactly the elements that it matches, and opens into those same elements.
 6. An unsupported selector is listed, and never matches anything.
+
+## Other rules
+- A well-formed page has one root, and closes each element in order, apart from void ones such as
+  `<br>`. `<div/>` is an empty element. Any other page is refused with its line, and exit code 1.
+- The tree is the page as written: no `<body>` or `<tbody>` is added. What's inside a `<template>` is
+  left out.
+- Tag and attribute names match in any case. Ids, classes and attribute values match exactly.
+- A `style` attribute is more specific than any selector, and still loses to `!important`.
+- A link is relative to the page's folder, whatever `<base>` says, and may lead out of it. One that
+  can't be read is listed as skipped. A sheet on the command line that can't be read is an error.
+- A sheet that's both linked and named on the command line counts once, where it's linked.
+- A `<style>` or `<link>` is skipped if its `media` lists neither plain `all` nor plain `screen`, if
+  its `type` isn't CSS, or if it's an alternate or disabled link.
+- Nested rules, malformed declarations and the `all` shorthand are listed as skipped. `@charset` is
+  ignored.
+- `inherit` takes the parent's value for any property, as does `color: currentcolor`. `initial` stops
+  inheritance. `unset`, `revert` and `revert-layer` inherit only if the property is inherited.
+- Custom properties are inherited, and so are the standard ones in src/properties.stet. No other is.
+- Values are shown as written: `2em` and `var(--x)` aren't worked out.
+- A shorthand competes for each of its longhands. That covers `font`, `background`, `margin`,
+  `padding`, `inset`, the borders, `outline`, `column-rule`, `list-style`, `text-decoration`,
+  `overflow`, `gap`, `flex` and `flex-flow`. Any other, and a logical property such as
+  `margin-inline`, competes only under its own name.
+- If a shorthand's value can't be split, the longhand is shown "as set by" the whole of it.
+- An element lists the properties that are declared on it or that it could inherit: color, fonts,
+  the rest by name, and then custom ones. If an inherited value led there, that property is first.
