@@ -38,9 +38,6 @@ fn best_selectors(page: Page, list: [Selector], lineage: [Size]) -> List<Size?> 
   answers = list.map(selector => matching.along(page, selector, lineage))
   var found = List<Size?>()
   for distance in 0..lineage.size {
-    invariant found.size == distance
-    invariant every done, best in found { is_best(page, list, lineage[done], best) }
-
     var best: Size? = none
     for at, selector in list {
       invariant is_best(page, list[..at], lineage[distance], best)

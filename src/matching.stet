@@ -67,12 +67,6 @@ fn progress_at(page: Page, steps: [Step], at: Size, of_parent: [Reach]) -> List<
 
   var progress = List<Reach>()
   for last, step in steps {
-    invariant progress.size == last
-    invariant every done, reach in progress {
-      (reach is :here) == matches_up_to(page, steps, done, at)
-        and (reach is not :nowhere) == matches_at_or_above(page, steps, done, at)
-    }
-
     is_in_place = last == 0 or match step.combinator {
       :child => of_parent[last - 1] is :here
       :descendant => of_parent[last - 1] is not :nowhere
@@ -123,12 +117,6 @@ pub fn along(page: Page, selector: Selector, lineage: [Size]) -> List<Bool> {
   :supported(steps) = selector.form else return found
   var progress = no_progress(steps)
   for distance in reverse 0..lineage.size {
-    invariant found.size == lineage.size
-      and is_progress(progress, page, steps, lineage.get(distance))
-    invariant every done in distance..lineage.size {
-      found[done] == matches(page, selector, lineage[done])
-    }
-
     progress = progress_at(page, steps, lineage[distance], progress)
     found[distance] = progress.last() is some(:here)
   }

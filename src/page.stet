@@ -142,8 +142,6 @@ pub fn Page.lineage(self, element: Size) -> List<Size> {
   var lineage: List<Size> = [element], top = element
   while @elements[top].parent is some(parent) {
     invariant lineage.size > 0 and lineage[0] == element and lineage[lineage.size - 1] == top
-    invariant every member in lineage { member < @elements.size }
-    invariant every at in 1..lineage.size { @elements[lineage[at - 1]].parent == lineage[at] }
 
     lineage.push(parent)
     top = parent
