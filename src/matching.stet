@@ -3,7 +3,8 @@
 import ./page { Element, Page }
 import ./selectors { Condition, Selector, Step }
 
-// What CSS means by matching. The functions below are proved to agree with this.
+// What CSS means by matching. The functions below are proved to agree with this, so it calls none
+// of them.
 pub spec fn matches(page: Page, selector: Selector, at: Size) -> Bool {
   selector.form is :supported(steps) and matches_up_to(page, steps, steps.size - 1, at)
 }
@@ -13,7 +14,7 @@ spec fn matches_up_to(page: Page, steps: [Step], last: Int, at: Size) -> Bool {
   decreases (at, 0)
 
   if not (0 <= last < steps.size and at < page.elements.size) { return false }
-  if not fits(page.elements[at], steps[last]) { return false }
+  if not is_described_by(page.elements[at], steps[last]) { return false }
   if last == 0 { return true }
   parent = page.elements[at].parent else return false
   match steps[last].combinator {
@@ -30,7 +31,33 @@ spec fn matches_at_or_above(page: Page, steps: [Step], last: Int, at: Size) -> B
   page.elements[at].parent is some(parent) and matches_at_or_above(page, steps, last, parent)
 }
 
+spec fn is_described_by(element: Element, step: Step) -> Bool {
+  every condition in step.conditions { is_true_of(element, condition) }
+}
+
+spec fn is_true_of(element: Element, condition: Condition) -> Bool {
+  match condition {
+    :tag(tag) => element.tag == tag
+    :id(id) => has_value(element, "id", id)
+    :class(class) => any own in element.classes { own == class }
+    :has_attribute(name) => any attribute in element.attributes { attribute.0 == name }
+    :attribute_is(name, value) => has_value(element, name, value)
+    :root => element.parent is none
+  }
+}
+
+// As in HTML, only the first attribute with a name counts.
+spec fn has_value(element: Element, name: Str, value: Str) -> Bool {
+  any at, attribute in element.attributes {
+    attribute.0 == name
+      and attribute.1 == value
+      and every earlier in 0..at { element.attributes[earlier].0 != name }
+  }
+}
+
 fn meets(element: Element, condition: Condition) -> Bool {
+  claim result == is_true_of(element, condition)
+
   match condition {
     :tag(tag) => element.tag == tag
     :id(id) => element.attribute("id") == id
@@ -42,6 +69,8 @@ fn meets(element: Element, condition: Condition) -> Bool {
 }
 
 fn fits(element: Element, step: Step) -> Bool {
+  claim result == is_described_by(element, step)
+
   step.conditions.all(condition => meets(element, condition))
 }
 

@@ -45,3 +45,15 @@ test "a selector that would make a backtracking matcher hang is quick" {
   nested = "<div>".repeat(200) + "</div>".repeat(200)
   expect found("p " + "div ".repeat(50), nested) == ""
 }
+
+test "names match in any case, even in SVG, and only the first of two attributes counts" {
+  source = `<svg id=a viewBox=b><linearGradient ID=c Class=d class=e x=1 X=2 /></svg>`
+  expect found("[viewbox], LINEARgradient", source) == "a c" and found("[viewBox=b]", source) == "a"
+  expect found(".d[x='1']", source) == "c" and found(".e, [x='2'], [viewbox=B]", source) == ""
+}
+
+test "an empty value is a value, and a class is a whole word" {
+  source = "<p id=a><b id=b x class='c\td\ne'></b><i id=c x=' ' class='c\u{a0}d'></i></p>"
+  expect found("[x]", source) == "b c" and found("[x='']", source) == "b"
+  expect found(".c", source) == "b" and found(".d.e", source) == "b"
+}
