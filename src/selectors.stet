@@ -20,7 +20,12 @@ pub type Problem = unsupported(Text) | malformed(Text)
 
 pub type Form = supported(List<Step>) | refused(Problem)
 
-pub data Selector { text: Text, form: Form, specificity: Specificity = Specificity {} }
+pub type Selector {
+  pub readonly text: Text,
+  pub readonly form: Form,
+  pub readonly specificity: Specificity = Specificity {},
+}
+  claim if @form is :supported(steps) { is_specificity_of(steps, @specificity) }
 
 // `classes` counts attributes and `:root` too.
 pub data Specificity { ids: Size = 0, classes: Size = 0, tags: Size = 0 }
@@ -29,13 +34,28 @@ Specificity is Ordered
 
 pub fn Specificity.text(self) -> Text { "({@ids},{@classes},{@tags})" }
 
+// CSS's definition. Each condition of each step counts once, and `*` and the combinators don't.
+spec fn is_specificity_of(steps: [Step], specificity: Specificity) -> Bool {
+  specificity.ids == steps.sum(step => step.conditions.count(each => each is :id(_)))
+    and specificity.classes == steps.sum(step => step.conditions.count(each => {
+      each is :class(_) | :has_attribute(_) | :attribute_is(_, _) | :root
+    }))
+    and specificity.tags == steps.sum(step => step.conditions.count(each => each is :tag(_)))
+}
+
 fn specificity_of(steps: [Step]) -> Specificity {
-  conditions = steps.flat_map(step => step.conditions)
-  Specificity {
-    ids: conditions.count(condition => condition is :id(_)),
-    classes: conditions.count(condition => condition is not :id(_) | :tag(_)),
-    tags: conditions.count(condition => condition is :tag(_)),
+  claim is_specificity_of(steps, result)
+
+  var total = Specificity {}
+  for at, step in steps {
+    invariant is_specificity_of(steps[..at], total)
+
+    total.ids += step.conditions.count(condition => condition is :id(_))
+    total.classes += step.conditions.count(condition => condition is not :id(_) | :tag(_))
+    total.tags += step.conditions.count(condition => condition is :tag(_))
   }
+
+  total
 }
 
 pub fn Problem.text(self) -> Text {
