@@ -32,7 +32,7 @@
 - A `<style>` or `<link>` is skipped if its `media` lists neither plain `all` nor plain `screen`, if
   its `type` isn't CSS, or if it's an alternate or disabled link.
 - Nested rules, malformed declarations and the `all` shorthand are listed as skipped. `@charset` is
-  ignored.
+  ignored, and so are `<!--` and `-->` between rules.
 - `inherit` takes the parent's value for any property, as does `color: currentcolor`. `initial` stops
   inheritance. `unset`, `revert` and `revert-layer` inherit only if the property is inherited.
 - Custom properties are inherited, and so are the standard ones in src/properties.stet. No other is.

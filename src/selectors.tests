@@ -58,3 +58,59 @@ test "a malformed selector spoils its list" {
 }
 
 test "any text is read without a panic" (text: Text) { expect parse(text).size > 0 }
+
+test "no form of CSS that we lack is supported, wherever it stands" {
+  form = each(
+    ":hover",
+    ":first-child",
+    ":only-child",
+    ":empty",
+    ":link",
+    ":scope",
+    ":host",
+    ":rooted",
+    ":not(a)",
+    ":not(:root)",
+    ":is(a, b)",
+    ":where(a)",
+    ":has(> a)",
+    ":nth-child(1)",
+    ":lang(en)",
+    ":before",
+    "::before",
+    "::root",
+    ":root:hover",
+    ":HOVER",
+    `:\68over`,
+    "&",
+    "[a~=b]",
+    "[a|=b]",
+    "[a^=b]",
+    "[a$=b]",
+    "[a*=b]",
+    "[a *= 'b']",
+    "[a=b i]",
+    "[a='b's]",
+    "[n|a]",
+    "[*|a]",
+    "[|a]",
+    "[n|a=b]",
+    "|b",
+    " *|b",
+    " n|*",
+    "+b",
+    " + b",
+    "~b",
+    " ~ b",
+    " || b",
+  )
+  (before, after) = each(("a", ""), ("*", ".c"), ("#c > a", " d"), (":root [c]", " > d"))
+
+  [refused, other] = parse("{before}{form}{after}, h1") else panic("there are two selectors")
+  expect refused.form is :refused(:unsupported(_)) and other.form is :supported(_)
+}
+
+test "what only looks like a combinator isn't one" {
+  combinator = each(">>", ">>>", "/deep/", "<", "-", "-->", "<!--", "!", "/", "\\\n")
+  expect parse("a {combinator} b").map(selector => selector.form is :refused(_)) == [true]
+}

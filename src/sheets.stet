@@ -48,6 +48,12 @@ type Statement { line: Int, head: [Token], block: [Token]? }
 fn split_statements(written: [Token], is_top_level: Bool) -> List<Statement> {
   var statements = List<Statement>(), rest = tokens.trim(written)
   while rest.first() is some(first) {
+    // Old pages hide their sheets in an HTML comment. CSS ignores its markers only between rules.
+    if is_top_level and first.kind is :html_comment_marker {
+      rest = tokens.trim(rest[1..])
+      continue
+    }
+
     ends_at_semicolon = not is_top_level or first.kind is :at_rule(_)
     ends_at_brace = is_top_level or not (first.kind is :name(name) and is_custom(name))
     head_end = tokens.find_outside(rest, token => {

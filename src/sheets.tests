@@ -38,6 +38,11 @@ test "HTML's comment markers are ignored, and the end of a sheet closes its last
   expect skipped_in("<!--p \{ a: b }--> q \{ c: d") == []
 }
 
+test "an HTML comment's marker inside a rule isn't a space" {
+  expect skipped_in(`<!-- --> div --> p { a: b } q { <!-- c: d; e: f }`)
+    == ["1 div --> p: malformed: didn't expect -->", "1 <!-- c: d: malformed: expected a property"]
+}
+
 test "a bad declaration is listed, and its neighbors are kept" {
   css = "p \{ a: b; c; d:; *e: f; g: h !ie; i: 'j\n; b \{ k: l } m: n }"
   expect declarations_of(css) == ["a=b", "m=n"]

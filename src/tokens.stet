@@ -11,7 +11,8 @@ pub type Kind =
   | string(Text)
   | symbol(Char)
   | unclosed_string
-  | other  // a number, or an unquoted url(…)
+  | html_comment_marker  // <!-- or -->
+  | other                // a number, or an unquoted url(…)
 
 pub data Token { kind: Kind, source: Text, line: Int }
 
@@ -96,9 +97,7 @@ fn Reader.name_or_url(edit self) -> Kind {
 // Returns none at the end.
 fn Reader.kind(edit self) -> Kind? {
   if not @input.eat_while(whitespace).is_empty() { return :space }
-
-  // Old pages hide their style sheets in an HTML comment, and CSS ignores its markers.
-  if @input.eat("<!--") or @input.eat("-->") { return :space }
+  if @input.eat("<!--") or @input.eat("-->") { return :html_comment_marker }
   if starts_name(@rest()) { return @name_or_url() }
   if not @word().is_empty() { return :other }
   char = try @input.next()
