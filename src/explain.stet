@@ -107,7 +107,7 @@ pub fn explain(document: Document, element: Size) -> Explanation {
             ..applied,
             declaration: at,
             is_important: declaration.is_important,
-            effect: properties.effect_of(longhand.property, declaration.value),
+            effect: properties.effect_of(longhand.property, declaration.keyword),
           })
         }
       }

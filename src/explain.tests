@@ -65,6 +65,15 @@ test "inherit leads past the elements that defer, and initial stops there" {
   expect origin(`* { color: inherit }`) == "initial"
 }
 
+test "a keyword counts in any case, and with escapes" {
+  expect ranked(`* { color: a !\69mportant } #it { color: b }`) == ["a", "b"]
+  keyword = each("INHERIT", "currentColor", `\69nherit`, `Un\set`, "revert", "revert-layer")
+  expect origin("body \{ color: a } p \{ color: {keyword} }") == "a from body"
+  expect origin(`div { top: 1px } p { inset: \69nherit !important }`, "top") == "1px from div"
+  expect origin(`body { color: a } p { color: "inherit" }`) == `"inherit" from p`
+  expect origin(`body { color: a } p { color: inherit b }`) == "inherit b from p"
+}
+
 test "a shorthand competes with its longhands" {
   expect ranked(`p { font-weight: bold; font: 1em a }`, "font-weight") == ["1em a", "bold"]
   expect ranked(`p { font: 1em a !important } #it { font-size: 2em }`, "font-size")

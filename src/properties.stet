@@ -30,8 +30,8 @@ pub fn is_inherited(property: Str) -> Bool {
 }
 
 // With no browser's defaults to go back to, `revert` is the same as `unset`.
-pub fn effect_of(property: Str, value: Str) -> Effect {
-  match value.lower_ascii() {
+pub fn effect_of(property: Str, keyword: Text?) -> Effect {
+  match keyword else "" {
     "inherit" => :takes_parents
     "initial" => :takes_initial
     "unset" | "revert" | "revert-layer" => if is_inherited(property) {
@@ -47,11 +47,11 @@ pub fn effect_of(property: Str, value: Str) -> Effect {
 expect is_inherited("color") and is_inherited("font-size") and is_inherited("--brand")
 expect not is_inherited("background-color") and not is_inherited("text-decoration")
 
-expect effect_of("width", "INHERIT") == :takes_parents
+expect effect_of("width", "inherit") == :takes_parents
   and effect_of("color", "initial") == :takes_initial
 
 expect effect_of("color", "unset") == :takes_parents
   and effect_of("width", "unset") == :takes_initial
 
-expect effect_of("color", "currentColor") == :takes_parents
-  and effect_of("fill", "currentColor") == :sets_value
+expect effect_of("color", "currentcolor") == :takes_parents
+  and effect_of("fill", "currentcolor") == :sets_value

@@ -9,6 +9,7 @@ pub data Location { file: Text, line: Int }
 pub data Declaration {
   property: Text,
   value: Text,
+  keyword: Text?,  // the value, if it's one name, as `tokens.keyword_of` reads it
   is_important: Bool,
   line: Int,
   sets: List<Longhand>,
@@ -93,7 +94,7 @@ fn parse_declaration(statement: Statement) -> Declaration {
   after = head[colon + 1..]
   bang = tokens.find_outside(after, token => token.is_symbol('!'))
   is_important = bang < after.size
-  if is_important and not tokens.text_of(after[bang + 1..]).equals_no_case_ascii("important") {
+  if is_important and tokens.keyword_of(after[bang + 1..]) != "important" {
     fail Unusable { reason: "malformed: only “important” may follow !" }
   }
 
@@ -112,7 +113,8 @@ fn parse_declaration(statement: Statement) -> Declaration {
   }
 
   sets = shorthands.expand(property, tokens.trim(after[..bang]))
-  Declaration { property, value, is_important, line: statement.line, sets }
+  keyword = tokens.keyword_of(after[..bang])
+  Declaration { property, value, keyword, is_important, line: statement.line, sets }
 }
 
 fn Styles.add_rule(edit self, location: Location, take subject: Subject, block: [Token]) {

@@ -160,7 +160,8 @@ pub fn expand(property: Str, written: [Token]) -> List<Longhand> {
   value = tokens.text_of(written)
   names = longhands_of(property)
   if names.is_empty() { return [Longhand { property, value }] }
-  if is_one_of(value, "inherit initial unset revert revert-layer") {
+  if tokens.keyword_of(written)
+      is some("inherit" | "initial" | "unset" | "revert" | "revert-layer") {
     return names.map(name => Longhand { property: name, value })
   }
 

@@ -52,7 +52,10 @@ fn Reader.escape(edit self) -> Char {
 
   // CSS reads an escape that stands for no character as the replacement character.
   if digits == 0 { return @input.next() else '\u{fffd}' }
-  if not @input.eat("\r\n") and @input.peek()?.is_space() == true { _ = @input.next() }
+  if not @input.eat("\r\n") and @input.peek_byte() is some(byte) and whitespace.has(byte) {
+    _ = @input.next()
+  }
+
   if code == 0 { '\u{fffd}' } else { Char.of(code) else '\u{fffd}' }
 }
 
@@ -148,6 +151,12 @@ pub fn text_of(tokens: [Token]) -> Text {
   }
 
   text
+}
+
+// If the tokens are one name, returns it without its escapes and in lower case.
+pub fn keyword_of(tokens: [Token]) -> Text? {
+  [Token { kind: :name(name), .. }] = trim(tokens) else return none
+  name.lower_ascii()
 }
 
 // Returns the position of the first token outside all brackets that `is_wanted`, or else the size.

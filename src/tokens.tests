@@ -10,12 +10,16 @@ test "escapes are decoded" {
   expect kinds(`md\:é`) == [:name("md:é")]
   expect kinds(`#\31 0`) == [:id("10")]
   expect kinds(`\0000411\0 \110000`) == [:name("A1\u{fffd}\u{fffd}")]
+
+  // Only one of CSS's own spaces ends an escape, and a no-break space is part of the name.
+  expect kinds("\\61\r\nb\\61\u{a0}b") == [:name("aba\u{a0}b")]
 }
 
 test "punctuation inside a comment, a string or a url isn't punctuation" {
   expect kinds("a/* ; } */.") == [:name("a"), :symbol('.')]
   expect kinds(`"/*;\"" '}'`) == [:string(`/*;"`), :space, :string("}")]
   expect kinds("url(a/*;'b);") == [:other, :symbol(';')]
+  expect kinds(`url(a\);b);`) == [:other, :symbol(';')]
   expect kinds("url(')')") == [:name("url"), :symbol('('), :string(")"), :symbol(')')]
   expect kinds("a/* b") == [:name("a")]
 }
