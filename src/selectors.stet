@@ -1,4 +1,5 @@
 // The small set of selectors that we support, and how specific each is.
+import ./small_set { State, finishes }
 import ./tokens { Kind, Token }
 
 pub type Condition =
@@ -80,31 +81,49 @@ fn Parser.eat(edit self, char: Char) -> Bool {
 }
 
 fn Parser.skip_spaces(edit self) {
+  claim @rest.first()?.kind is not some(:space)
+  claim every state: State {
+    if small_set.state_after(state, :space) == state {
+      finishes(state, @rest) == finishes(state, old @rest)
+    }
+  }
+
   while @rest.first()?.kind is some(:space) { @rest = @rest[1..] }
+}
+
+// Says why what follows `[` isn't `name]` or `name=value]`.
+fn attribute_problem(written: [Token]) -> Problem {
+  end = written.find_where(token => token.is_symbol(']')) else return :malformed("[ isn't closed")
+  inside = written[..end]
+  match inside.map(token => token.kind).filter(kind => kind is not :space) {
+    [:name(_), :symbol('='), :name(_) | :string(_), :name(_)] => :unsupported("an attribute's flag")
+    [:name(_), :symbol(operator), :symbol('='), ..] => :unsupported("[a{operator}=b]")
+    _ if inside.any(token => token.is_symbol('|')) => :unsupported("a namespace")
+    else => :malformed("expected [name] or [name=value]")
+  }
 }
 
 // Reads what follows `[`.
 fn Parser.attribute(edit self) -> Condition {
-  inside = @rest[..@rest.find_where(token => token.is_symbol(']')) else @rest.size]
-  @rest = @rest[inside.size..]
-  if not @eat(']') { fail Problem.malformed("[ isn't closed") }
+  claim finishes(:bracket, old @rest) == (succeeds and finishes(:step, @rest))
 
-  match inside.map(token => token.kind).filter(kind => kind is not :space) {
-    [:name(name)] => :has_attribute(name.lower_ascii())
-    [:name(name), :symbol('='), :name(value) | :string(value)] => {
-      :attribute_is(name.lower_ascii(), value)
-    }
-    [:name(_), :symbol('='), :name(_) | :string(_), :name(_)] => {
-      fail Problem.unsupported("an attribute's flag")
-    }
-    [:name(_), :symbol(operator), :symbol('='), ..] => fail Problem.unsupported("[a{operator}=b]")
-    _ if inside.any(token => token.is_symbol('|')) => fail Problem.unsupported("a namespace")
-    else => fail Problem.malformed("expected [name] or [name=value]")
-  }
+  start = @rest
+  @skip_spaces()
+  some(:name(name)) = @next() else fail attribute_problem(start)
+  @skip_spaces()
+  if @eat(']') { return :has_attribute(name.lower_ascii()) }
+  if not @eat('=') { fail attribute_problem(start) }
+  @skip_spaces()
+  some(:name(value) | :string(value)) = @next() else fail attribute_problem(start)
+  @skip_spaces()
+  if not @eat(']') { fail attribute_problem(start) }
+  :attribute_is(name.lower_ascii(), value)
 }
 
 // Reads what follows `:`.
 fn Parser.pseudo_class(edit self) -> Condition {
+  claim finishes(:colon, old @rest) == (succeeds and finishes(:step, @rest))
+
   colons = if @eat(':') { "::" } else { ":" }
   some(:name(name)) = @next() else fail Problem.malformed("expected a name after {colons}")
   if colons == ":" and name.equals_no_case_ascii("root") { return :root }
@@ -112,6 +131,9 @@ fn Parser.pseudo_class(edit self) -> Condition {
 }
 
 fn Parser.condition(edit self) -> Condition {
+  require not @is_at_step_end()
+  claim finishes(:step, old @rest) == (succeeds and finishes(:step, @rest))
+
   written = @rest[0].source
   match @next() {
     some(:id(id)) => :id(id)
@@ -132,6 +154,9 @@ fn Parser.condition(edit self) -> Condition {
 fn Parser.is_at_step_end(self) -> Bool { @rest.first()?.kind is none | some(:space | :symbol('>')) }
 
 fn Parser.step(edit self, combinator: Combinator) -> Step {
+  claim finishes(:nothing, old @rest) == (succeeds and finishes(:step, @rest))
+  claim if succeeds { @is_at_step_end() }
+
   if @is_at_step_end() { fail Problem.malformed("expected a tag, a class or an id") }
 
   var conditions = List<Condition>()
@@ -142,14 +167,24 @@ fn Parser.step(edit self, combinator: Combinator) -> Step {
     _ = @eat('*')
   }
 
-  while not @is_at_step_end() { conditions.push(@condition()) }
+  while not @is_at_step_end() {
+    invariant finishes(:nothing, old @rest) == finishes(:step, @rest)
+
+    conditions.push(@condition())
+  }
+
   Step { combinator, conditions }
 }
 
 fn parse_steps(written: [Token]) -> List<Step> {
+  claim succeeds == small_set.has(written)
+
   var parser = Parser { rest: written }
   var steps: List<Step> = [parser.step(:descendant)]
   while not parser.rest.is_empty() {
+    invariant parser.is_at_step_end()
+    invariant small_set.has(written) == finishes(:step, parser.rest)
+
     parser.skip_spaces()
     combinator: Combinator = if parser.eat('>') { :child } else { :descendant }
     parser.skip_spaces()
@@ -160,14 +195,32 @@ fn parse_steps(written: [Token]) -> List<Step> {
 }
 
 fn parse_one(written: [Token]) -> Selector {
+  claim (result.form is :supported(_)) == small_set.has(written)
+
   text = tokens.text_of(written)
   steps = parse_steps(written) catch problem { return Selector { text, form: :refused(problem) } }
   Selector { text, specificity: specificity_of(steps), form: :supported(steps) }
 }
 
+fn split_list(written: [Token]) -> List<[Token]> {
+  tokens.split_outside(written, token => token.is_symbol(','))
+}
+
 // Reads selectors that are separated by commas. As in CSS, a malformed one spoils them all.
 pub fn parse_list(written: [Token]) -> List<Selector> {
-  var list = tokens.split_outside(written, token => token.is_symbol(',')).map(parse_one)
+  spec parts = split_list(written)
+  claim result.size == parts.size
+
+  // Nothing outside the small set is taken for something in it.
+  claim every at, selector in result {
+    if selector.form is :supported(_) { small_set.has(parts[at]) }
+  }
+
+  claim if every part in parts { small_set.has(part) } {
+    every selector in result { selector.form is :supported(_) }
+  }
+
+  var list = split_list(written).map(parse_one)
   if list.any(selector => selector.form is :refused(:malformed(_))) {
     for edit selector in list {
       if selector.form is :supported(_) {

@@ -114,3 +114,51 @@ test "what only looks like a combinator isn't one" {
   combinator = each(">>", ">>>", "/deep/", "<", "-", "-->", "<!--", "!", "/", "\\\n")
   expect parse("a {combinator} b").map(selector => selector.form is :refused(_)) == [true]
 }
+
+table Joint    | text: Str     | combinator: Combinator {
+  space        | " "           | :descendant
+  long_space   | "\t/* > */\n" | :descendant
+  child        | ">"           | :child
+  spaced_child | " > "         | :child
+}
+
+type Start = tag | star | none_written
+type Part = id | class | attribute | bare_value | quoted_value | root
+
+fn spelling(part: Part) -> (Text, Condition) {
+  match part {
+    :id => ("#A", :id("A"))
+    :class => (`.B\:c`, :class("B:c"))
+    :attribute => ("[ D ]", :has_attribute("d"))
+    :bare_value => ("[E=F]", :attribute_is("e", "F"))
+    :quoted_value => ("[g = '], > h']", :attribute_is("g", "], > h"))
+    :root => (":Root", :root)
+  }
+}
+
+test "any selector of the small set is read as it was meant" (
+  drawn: List<(Joint, Start, List<Part>)>,
+) {
+  var text = "html"
+  var steps: List<Step> = [Step { combinator: :descendant, conditions: [:tag("html")] }]
+  for (joint, start, parts) in drawn {
+    var conditions = List<Condition>()
+    text.add(joint.text)
+    if start is :tag {
+      text.add("Div")
+      conditions.push(:tag("div"))
+    } else if start is :star or parts.is_empty() {
+      text.add("*")
+    }
+
+    for part in parts {
+      (written, condition) = spelling(part)
+      text.add(written)
+      conditions.push(condition)
+    }
+
+    steps.push(Step { combinator: joint.combinator, conditions })
+  }
+
+  expect parse(text).map(selector => selector.form) == [:supported(steps)]
+}
