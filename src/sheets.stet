@@ -31,6 +31,17 @@ pub data Skipped { location: Location, text: Text, reason: Text, rule: Size? = n
 
 // Both lists are in source order.
 pub type Styles { pub readonly rules: List<Rule> = [], pub readonly skipped: List<Skipped> = [] }
+  // Every refused selector is listed, with its rule.
+  claim every at, rule in @rules { is_listed(rule.subject, at, @skipped) }
+
+pub spec fn is_listed(subject: Subject, position: Int, skipped: [Skipped]) -> Bool {
+  :selectors(list) = subject else return true
+  every selector in list {
+    if selector.form is :refused(_) {
+      any item in skipped { item.rule == position and item.text == selector.text }
+    }
+  }
+}
 
 pub fn Styles.new() -> Styles { Styles {} }
 
@@ -118,6 +129,8 @@ fn parse_declaration(statement: Statement) -> Declaration {
 }
 
 fn Styles.add_rule(edit self, location: Location, take subject: Subject, block: [Token]) {
+  proved require is_listed(subject, @rules.size, @skipped)
+
   var declarations = List<Declaration>()
   for statement in split_statements(block, is_top_level: false) {
     declaration = parse_declaration(statement) catch unusable {
