@@ -2,10 +2,15 @@
 import ./cascade { Entry, Ranking }
 import ./document { Document }
 import ./matching
-import ./page { Page }
+import ./page as pages { Page }
 import ./properties
 import ./selectors { Selector }
 import ./sheets { Declaration, Rule }
+import ./standard { applies, competes, is_application, is_best, is_declared }
+
+spec fn once_if(condition: Bool) -> Int {
+  if condition { 1 } else { 0 }
+}
 
 // `responsible` is the position of the entry that the element's value comes from.
 pub data Contest { property: Text, ranking: Ranking, responsible: Size? }
@@ -18,11 +23,27 @@ pub fn Contest.on_offer(self) -> Entry? {
   above.entries[try above.responsible(properties.is_inherited(@property))]
 }
 
+// The contest has each declaration that competes for its property, once, and nothing else.
+pub spec fn Contest.is_complete(self, document: Document, lineage: [Size]) -> Bool {
+  every entry: Entry {
+    @ranking.entries.count_of(entry) == once_if(competes(document, lineage, @property, entry))
+  }
+}
+
+pub spec fn has_no_repeats(contests: [Contest]) -> Bool {
+  every a in 0..contests.size, b in 0..contests.size {
+    a == b or contests[a].property != contests[b].property
+  }
+}
+
 // An entry's `distance` is a position in `lineage`.
 pub data Explanation { lineage: List<Size>, contests: List<Contest> }
 
 // Returns the elements that a rule applies to, in document order.
 pub fn elements_of(page: Page, rule: Rule) -> List<Size> {
+  claim every at in 0..page.elements.size { result.has(at) == applies(page, rule, at) }
+  claim every later in 1..result.size { result[later - 1] < result[later] }
+
   match rule.subject {
     :selectors(list) => matching.select(page, list)
     :attribute_of(element) => [element]
@@ -53,22 +74,31 @@ fn best_selectors(page: Page, list: [Selector], lineage: [Size]) -> List<Size?> 
   found
 }
 
-spec fn is_best(page: Page, list: [Selector], element: Size, best: Size?) -> Bool {
-  match best {
-    none => every selector in list { not matching.matches(page, selector, element) }
-    some(at) => at < list.size
-      and matching.matches(page, list[at], element)
-      and every other in list {
-        if matching.matches(page, other, element) { other.specificity <= list[at].specificity }
-      }
-  }
+// The entries are for one rule on one element, whichever of its declarations they're for.
+spec fn is_same_application(a: Entry, b: Entry) -> Bool {
+  a.distance == b.distance
+    and a.rule == b.rule
+    and a.selector == b.selector
+    and a.is_attribute == b.is_attribute
+    and a.specificity == b.specificity
 }
 
 // Returns an entry for each element of the lineage that the rule applies to. What depends on the
 // declaration is left for the caller.
 fn applications(page: Page, rule: Rule, position: Size, lineage: [Size]) -> List<Entry> {
   proved require page.is_lineage(lineage)
+  claim every entry: Entry {
+    (any applied in result { is_same_application(applied, entry) })
+      == (entry.rule == position
+        and entry.distance < lineage.size
+        and is_application(page, rule, lineage[entry.distance], entry))
+  }
 
+  claim every later in 0..result.size {
+    every earlier in 0..later { result[earlier].distance < result[later].distance }
+  }
+
+  proof pages.lineage_never_repeats(page, lineage)
   var entries = List<Entry>()
   match rule.subject {
     :attribute_of(element) => if lineage.find(element) is some(distance) {
@@ -88,6 +118,83 @@ fn applications(page: Page, rule: Rule, position: Size, lineage: [Size]) -> List
   entries
 }
 
+type ByProperty = Map<Text, List<Entry>>
+
+spec fn times_gathered(by_property: ByProperty, property: Str, entry: Entry) -> Int {
+  if by_property.get(property) is some(entries) { entries.count_of(entry) } else { 0 }
+}
+
+// Adds an entry for each property that each of the rule's declarations sets.
+fn add_declarations(edit by_property: ByProperty, rule: Rule, applied: Entry) {
+  claim every property: Text, entry: Entry {
+    times_gathered(by_property, property, entry)
+      == times_gathered(old by_property, property, entry)
+        + once_if(is_same_application(applied, entry) and is_declared(rule, property, entry))
+  }
+
+  for at, declaration in rule.declarations {
+    invariant every property: Text, entry: Entry {
+      times_gathered(by_property, property, entry)
+        == times_gathered(old by_property, property, entry) + once_if(
+          entry.declaration < at
+            and is_same_application(applied, entry)
+            and is_declared(rule, property, entry)
+        )
+    }
+
+    spec before = by_property
+    for done, longhand in declaration.sets {
+      invariant every property: Text, entry: Entry {
+        times_gathered(by_property, property, entry)
+          == times_gathered(before, property, entry) + once_if(
+            entry.declaration == at
+              and is_same_application(applied, entry)
+              and is_declared(rule, property, entry)
+              and any earlier in 0..done { declaration.sets[earlier].property == property }
+          )
+      }
+
+      by_property.get_or_insert(longhand.property, []).push(Entry {
+        ..applied,
+        declaration: at,
+        is_important: declaration.is_important,
+        effect: properties.effect_of(longhand.property, declaration.keyword),
+      })
+    }
+  }
+}
+
+fn gather(document: Document, lineage: [Size]) -> ByProperty {
+  proved require document.page.is_lineage(lineage)
+  claim every property: Text, entry: Entry {
+    times_gathered(result, property, entry) == once_if(competes(document, lineage, property, entry))
+  }
+
+  var by_property: ByProperty = Map()
+  for position, rule in document.styles.rules {
+    invariant every property: Text, entry: Entry {
+      times_gathered(by_property, property, entry)
+        == once_if(entry.rule < position and competes(document, lineage, property, entry))
+    }
+
+    spec before = by_property
+    found = applications(document.page, rule, position, lineage)
+    for done, applied in found {
+      invariant every property: Text, entry: Entry {
+        times_gathered(by_property, property, entry)
+          == times_gathered(before, property, entry) + once_if(
+            is_declared(rule, property, entry)
+              and any earlier in 0..done { is_same_application(found[earlier], entry) }
+          )
+      }
+
+      add_declarations(edit by_property, rule, applied)
+    }
+  }
+
+  by_property
+}
+
 // Testers come for colors and fonts, so those are first, and custom properties are last.
 fn group_of(property: Str) -> Int {
   if property == "color" { return 0 }
@@ -97,29 +204,43 @@ fn group_of(property: Str) -> Int {
 
 // Has a contest for each property that's declared on the element, or that it could inherit.
 pub fn explain(document: Document, element: Size) -> Explanation {
-  lineage = document.page.lineage(element)
-  var by_property = Map<Text, List<Entry>>()
-  for position, rule in document.styles.rules {
-    for applied in applications(document.page, rule, position, lineage) {
-      for at, declaration in rule.declarations {
-        for longhand in declaration.sets {
-          by_property.get_or_insert(longhand.property, []).push(Entry {
-            ..applied,
-            declaration: at,
-            is_important: declaration.is_important,
-            effect: properties.effect_of(longhand.property, declaration.keyword),
-          })
-        }
-      }
+  claim result.lineage == document.page.lineage(element)
+  claim every contest in result.contests { contest.is_complete(document, result.lineage) }
+  claim every property: Text, entry: Entry {
+    if competes(document, result.lineage, property, entry)
+        and (entry.distance == 0 or properties.is_inherited(property)) {
+      any contest in result.contests { contest.property == property }
     }
   }
 
+  claim has_no_repeats(result.contests)
+
+  lineage = document.page.lineage(element)
   var contests = List<Contest>()
+  by_property = gather(document, lineage)
   for property, entries in by_property {
+    invariant every contest in contests {
+      not _rest.has(contest.property) and by_property.has(contest.property)
+    }
+
+    invariant has_no_repeats(contests)
+    invariant every name, gathered in by_property {
+      if not _rest.has(name)
+          and (properties.is_inherited(name) or gathered.any(entry => entry.distance == 0)) {
+        any contest in contests { contest.property == name }
+      }
+    }
+
     is_inherited = properties.is_inherited(property)
     if is_inherited or entries.any(entry => entry.distance == 0) {
       ranking = Ranking.new(entries)
       contests.push(Contest { property, responsible: ranking.responsible(is_inherited), ranking })
+    }
+  }
+
+  prove every property: Text, entry: Entry {
+    if competes(document, lineage, property, entry) {
+      by_property.get(property) is some(entries) and entries.has(entry)
     }
   }
 

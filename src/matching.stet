@@ -159,6 +159,9 @@ pub fn select(page: Page, list: [Selector]) -> List<Size> {
     result.has(at) == any selector in list { matches(page, selector, at) }
   }
 
+  claim every at in result { at < page.elements.size }
+  claim every later in 1..result.size { result[later - 1] < result[later] }
+
   answers = list.map(selector => everywhere(page, selector))
   var selected = List<Size>()
   for at in 0..page.elements.size {

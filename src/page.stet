@@ -156,3 +156,11 @@ pub spec fn Page.is_lineage(self, lineage: [Size]) -> Bool {
     member < @elements.size and @elements[member].parent == lineage.get(at + 1)
   }
 }
+
+// No element is its own ancestor.
+pub proof fn lineage_never_repeats(page: Page, lineage: [Size]) {
+  require page.is_lineage(lineage)
+  claim every far in 0..lineage.size {
+    every near in 0..far { lineage[far] < lineage[near] }
+  }
+}

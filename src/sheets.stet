@@ -6,14 +6,15 @@ import ./tokens { Token }
 pub data Location { file: Text, line: Int }
 
 // `property` and `value` are as written, and `sets` is what it competes for.
-pub data Declaration {
-  property: Text,
-  value: Text,
-  keyword: Text?,  // the value, if it's one name, as `tokens.keyword_of` reads it
-  is_important: Bool,
-  line: Int,
-  sets: List<Longhand>,
+pub type Declaration {
+  pub readonly property: Text,
+  pub readonly value: Text,
+  pub readonly keyword: Text?,  // the value, if it's one name, as `tokens.keyword_of` reads it
+  pub readonly is_important: Bool,
+  pub readonly line: Int,
+  pub readonly sets: List<Longhand>,
 }
+  claim @sets.size > 0 and shorthands.has_no_repeats(@sets)
 
 pub fn Declaration.longhand(self, name: Str) -> read Longhand? {
   from self

@@ -11,8 +11,14 @@ const line_parts: List<Text> = ["width", "style", "color"]
 
 fn prefixed(prefix: Str, parts: Str) -> List<Text> { parts.words().map(part => "{prefix}-{part}") }
 
+// A name that was repeated would have its declaration compete with itself.
+type Names = List<Text>
+  where every later in 0..it.size {
+    every earlier in 0..later { it[earlier] != it[later] }
+  }
+
 // Returns an empty list for a property that isn't a shorthand.
-fn longhands_of(property: Str) -> List<Text> {
+fn longhands_of(property: Str) -> Names {
   match property {
     "font" => prefixed("font", "style variant weight stretch size family") + ["line-height"]
     "margin" | "padding" => sides.map(side => "{property}-{side}")
@@ -155,8 +161,16 @@ fn split(property: Str, written: [Token]) -> List<Text>? {
   }
 }
 
+pub spec fn has_no_repeats(longhands: [Longhand]) -> Bool {
+  every later in 0..longhands.size {
+    every earlier in 0..later { longhands[earlier].property != longhands[later].property }
+  }
+}
+
 // Returns all that a declaration sets, which is just its own property unless that's a shorthand.
 pub fn expand(property: Str, written: [Token]) -> List<Longhand> {
+  claim result.size > 0 and has_no_repeats(result)
+
   value = tokens.text_of(written)
   names = longhands_of(property)
   if names.is_empty() { return [Longhand { property, value }] }

@@ -12,6 +12,25 @@ test "a shorthand sets each of its longhands, and any other property sets itself
   expect names("border-color")
     == "border-top-color border-right-color border-bottom-color border-left-color"
   expect names("border-left") == "border-left-width border-left-style border-left-color"
+  expect names("margin") == "margin-top margin-right margin-bottom margin-left"
+  expect names("padding") == "padding-top padding-right padding-bottom padding-left"
+  expect names("inset") == "top right bottom left"
+  expect names("border")
+    == ["top", "right", "bottom", "left"].map(side => names("border-{side}")).join(" ")
+  expect names("border-width") == names("border-color").replace("color", "width")
+  expect names("border-style") == names("border-color").replace("color", "style")
+  expect names("border-radius")
+    == "border-top-left-radius border-top-right-radius border-bottom-right-radius border-bottom-left-radius"
+  expect names("outline") == "outline-width outline-style outline-color"
+  expect names("column-rule") == "column-rule-width column-rule-style column-rule-color"
+  expect names("background").replace("background-", "")
+    == "color image position size repeat attachment origin clip"
+  expect names("list-style") == "list-style-type list-style-position list-style-image"
+  expect names("text-decoration").replace("text-decoration-", "") == "line style color thickness"
+  expect names("overflow") == "overflow-x overflow-y" and names("gap") == "row-gap column-gap"
+  expect names("flex") == "flex-grow flex-shrink flex-basis"
+  expect names("flex-flow") == "flex-direction flex-wrap"
+  expect names("margin-inline") == "margin-inline"
   expect names("color") == "color" and values("color", "rgb(1,  2, 3)") == "rgb(1, 2, 3)"
 }
 

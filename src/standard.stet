@@ -1,0 +1,58 @@
+// What CSS says about a page, in terms of its elements and rules. Only claims use this.
+//
+// A `lineage` is an element and then its ancestors, and an entry's `distance` is a position in it.
+import ./cascade { Entry }
+import ./document { Document }
+import ./matching { matches }
+import ./page { Page }
+import ./properties
+import ./selectors { Selector, Specificity }
+import ./sheets { Rule }
+
+pub spec fn applies(page: Page, rule: Rule, element: Size) -> Bool {
+  match rule.subject {
+    :selectors(list) => any selector in list { matches(page, selector, element) }
+    :attribute_of(owner) => owner == element
+  }
+}
+
+// The selector at `best` is the most specific one that matches, and the first of any that tie.
+pub spec fn is_best(page: Page, list: [Selector], element: Size, best: Size?) -> Bool {
+  match best {
+    none => every selector in list { not matches(page, selector, element) }
+    some(at) => at < list.size and matches(page, list[at], element) and every place, other in list {
+      if matches(page, other, element) {
+        other.specificity < list[at].specificity
+          or (other.specificity == list[at].specificity and at <= place)
+      }
+    }
+  }
+}
+
+// The rule applies to the element, and the entry is as specific as the rule is there.
+pub spec fn is_application(page: Page, rule: Rule, element: Size, entry: Entry) -> Bool {
+  match rule.subject {
+    :selectors(list) => not entry.is_attribute
+      and is_best(page, list, element, entry.selector)
+      and entry.specificity == list[entry.selector].specificity
+    :attribute_of(owner) => entry.is_attribute
+      and owner == element
+      and entry.selector == 0
+      and entry.specificity == Specificity {}
+  }
+}
+
+// The entry is one of the rule's declarations of the property, with its importance and its effect.
+pub spec fn is_declared(rule: Rule, property: Str, entry: Entry) -> Bool {
+  declaration = rule.declarations.get(entry.declaration) else return false
+  (any longhand in declaration.sets { longhand.property == property })
+    and entry.is_important == declaration.is_important
+    and entry.effect == properties.effect_of(property, declaration.keyword)
+}
+
+// The entry is a true record of a declaration of the property, in a rule that applies.
+pub spec fn competes(document: Document, lineage: [Size], property: Str, entry: Entry) -> Bool {
+  rule = document.styles.rules.get(entry.rule) else return false
+  element = lineage.get(entry.distance) else return false
+  is_application(document.page, rule, element, entry) and is_declared(rule, property, entry)
+}
