@@ -253,3 +253,29 @@ pub fn declaration_of(document: Document, entry: Entry) -> read Declaration {
 
   document.styles.rules[entry.rule].declarations[entry.declaration]
 }
+
+// Each of a rule's declarations competes on exactly the elements that the rule opens into.
+pub proof fn competes_where_it_opens(
+  document: Document,
+  element: Size,
+  position: Size,
+  declaration: Size,
+  property: Text,
+) {
+  require element < document.page.elements.size and position < document.styles.rules.size
+
+  spec rule = document.styles.rules[position]
+
+  require declaration < rule.declarations.size
+  require any longhand in rule.declarations[declaration].sets { longhand.property == property }
+
+  claim if explain(document, element) returns explanation {
+    elements_of(document.page, rule).has(element) == any contest in explanation.contests {
+      contest.property == property and any entry in contest.ranking.entries {
+        entry.distance == 0 and entry.rule == position and entry.declaration == declaration
+      }
+    }
+  }
+
+  standard.applying_is_competing(document.page, rule, element, position, declaration, property)
+}

@@ -56,3 +56,55 @@ pub spec fn competes(document: Document, lineage: [Size], property: Str, entry: 
   element = lineage.get(entry.distance) else return false
   is_application(document.page, rule, element, entry) and is_declared(rule, property, entry)
 }
+
+// If a rule applies to an element, each of its declarations has an entry there.
+pub proof fn applying_is_competing(
+  page: Page,
+  rule: Rule,
+  element: Size,
+  position: Size,
+  declaration: Size,
+  property: Text,
+) {
+  require declaration < rule.declarations.size
+
+  spec written = rule.declarations[declaration]
+
+  require any longhand in written.sets { longhand.property == property }
+
+  claim applies(page, rule, element) == any entry: Entry {
+    entry.distance == 0
+      and entry.rule == position
+      and entry.declaration == declaration
+      and is_application(page, rule, element, entry)
+      and is_declared(rule, property, entry)
+  }
+
+  spec start = Entry {
+    rule: position,
+    declaration,
+    is_important: written.is_important,
+    effect: properties.effect_of(property, written.keyword),
+  }
+
+  spec witness = match rule.subject {
+    :attribute_of(_) => Entry { ..start, is_attribute: true }
+    :selectors(list) => match best_of(page, list, element) {
+      some(selector) => Entry { ..start, selector, specificity: list[selector].specificity }
+      none => start
+    }
+  }
+
+  prove is_declared(rule, property, witness)
+  prove applies(page, rule, element) == is_application(page, rule, element, witness)
+}
+
+// Shows that there's a best selector whenever any matches.
+spec fn best_of(page: Page, list: [Selector], element: Size) -> Size? {
+  claim is_best(page, list, element, result)
+
+  last = list.last() else return none
+  best = best_of(page, list[..list.size - 1], element)
+  is_better = best is none or (best is some(other) and last.specificity > list[other].specificity)
+  if matches(page, last, element) and is_better { list.size - 1 } else { best }
+}
