@@ -107,36 +107,42 @@ pub spec fn Ranking.passes_down(self, distance: Int, is_inherited: Bool) -> Bool
     }
 }
 
-// The entry won on its element, doesn't defer to the parent, and is passed down all the way.
-pub spec fn Ranking.is_responsible(self, at: Int, is_inherited: Bool) -> Bool {
+// The entry won on its element, doesn't defer to the parent, and is passed down all the way to the
+// element at distance `start`.
+pub spec fn Ranking.is_responsible(self, at: Int, is_inherited: Bool, start: Int) -> Bool {
   @is_winner(at)
     and @entries[at].effect is not :takes_parents
-    and every distance in 0..@entries[at].distance { @passes_down(distance, is_inherited) }
+    and start <= @entries[at].distance
+    and every distance in start..@entries[at].distance { @passes_down(distance, is_inherited) }
 }
 
-// Returns the position of the declaration that's responsible for the element's value. Without one,
-// the element has the property's initial value.
-pub fn Ranking.responsible(self, is_inherited: Bool) -> Size? {
-  claim if result is some(at) { @is_responsible(at, is_inherited) }
-  claim if result is none {
-    every at in 0..@entries.size { not @is_responsible(at, is_inherited) }
+// Returns the position of the declaration that's responsible for the value of the element at
+// distance `start`. Without one, that element has the property's initial value.
+pub fn Ranking.responsible(self, is_inherited: Bool, start: Size = 0) -> Size? {
+  claim if result is some(at) { @is_responsible(at, is_inherited, start) }
+  claim every at in 0..@entries.size {
+    if @is_responsible(at, is_inherited, start) { result == at }
   }
 
   // The element's own winner is never passed over, unless it asks to inherit.
-  claim if @entries.size > 0
+  claim if start == 0
+      and @entries.size > 0
       and @entries[0].distance == 0
       and @entries[0].effect is not :takes_parents {
     result == 0
   }
 
-  var wanted = 0  // the distance of the nearest element that hasn't yet deferred to its parent
+  // the distance of the nearest element that hasn't yet deferred to its parent
+  var wanted: Int = start
   for at, entry in @entries {
-    invariant wanted == if at == 0 { 0 } else { @entries[at - 1].distance + 1 }
+    invariant wanted == if at == 0 { start } else { max(start, @entries[at - 1].distance + 1) }
     invariant every done in 0..at {
-      if @is_winner(done) { @entries[done].effect is :takes_parents }
+      if @is_winner(done) and @entries[done].distance >= start {
+        @entries[done].effect is :takes_parents
+      }
     }
 
-    invariant every distance in 0..wanted { @passes_down(distance, is_inherited) }
+    invariant every distance in start..wanted { @passes_down(distance, is_inherited) }
 
     if entry.distance < wanted { continue }
     if entry.distance > wanted and not is_inherited {
@@ -144,7 +150,11 @@ pub fn Ranking.responsible(self, is_inherited: Bool) -> Size? {
       return none
     }
 
-    if entry.effect is not :takes_parents { return at }
+    if entry.effect is not :takes_parents {
+      prove not @passes_down(entry.distance, is_inherited)
+      return at
+    }
+
     wanted = entry.distance + 1
   }
 

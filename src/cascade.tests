@@ -25,6 +25,14 @@ test "the nearest ancestor's winner is inherited, if the property is" {
   expect Ranking.new([]).responsible(is_inherited: true) is none
 }
 
+test "an ancestor's value is found without what's declared below it" {
+  ranking =
+    Ranking.new([Entry {}, Entry { distance: 1, effect: :takes_parents }, Entry { distance: 3 }])
+  expect ranking.responsible(is_inherited: true, start: 1) == 2
+  expect ranking.responsible(is_inherited: false, start: 1) is none
+  expect ranking.responsible(is_inherited: true, start: 4) is none
+}
+
 test "inherit passes over what it beat, and goes up one level" {
   own = [Entry { rule: 1, effect: :takes_parents }, Entry {}]
   expect Ranking.new([own[0], own[1], Entry { distance: 1 }]).responsible(is_inherited: false) == 2

@@ -1,4 +1,6 @@
 // Gathers the declarations that compete for each of an element's properties.
+part proofs/explain
+
 import ./cascade { Entry, Ranking }
 import ./document { Document }
 import ./matching
@@ -6,21 +8,28 @@ import ./page as pages { Page }
 import ./properties
 import ./selectors { Selector }
 import ./sheets { Declaration, Rule }
-import ./standard { applies, competes, is_application, is_best, is_declared }
+import ./standard { applies, competes, is_application, is_best, is_declared, reaches, wins }
 
 spec fn once_if(condition: Bool) -> Int {
   if condition { 1 } else { 0 }
 }
 
 // `responsible` is the position of the entry that the element's value comes from.
-pub data Contest { property: Text, ranking: Ranking, responsible: Size? }
+pub type Contest {
+  pub readonly property: Text,
+  pub readonly ranking: Ranking,
+  pub readonly responsible: Size?,
+}
+  claim every at: Size {
+    (@responsible == at) == @ranking.is_responsible(at, properties.is_inherited(@property), 0)
+  }
 
 pub fn Contest.source(self) -> Entry? { @ranking.entries[try @responsible] }
 
 // The entry that the element would inherit if it had no declarations of its own.
 pub fn Contest.on_offer(self) -> Entry? {
-  above = Ranking.new(@ranking.entries.filter(entry => entry.distance > 0))
-  above.entries[try above.responsible(properties.is_inherited(@property))]
+  if not properties.is_inherited(@property) { return none }
+  @ranking.entries[try @ranking.responsible(is_inherited: true, start: 1)]
 }
 
 // The contest has each declaration that competes for its property, once, and nothing else.
@@ -278,4 +287,21 @@ pub proof fn competes_where_it_opens(
   }
 
   standard.applying_is_competing(document.page, rule, element, position, declaration, property)
+}
+
+// What a contest says of its ranking is true of the page and its rules.
+pub proof fn finds_the_source(document: Document, lineage: [Size], contest: Contest) {
+  require contest.is_complete(document, lineage)
+  claim every entry: Entry {
+    (contest.source() == entry) == reaches(document, lineage, contest.property, entry, 0)
+  }
+
+  claim every entry: Entry {
+    (contest.on_offer() == entry)
+      == (properties.is_inherited(contest.property)
+        and reaches(document, lineage, contest.property, entry, 1))
+  }
+
+  responsible_reaches(document, lineage, contest, 0)
+  responsible_reaches(document, lineage, contest, 1)
 }

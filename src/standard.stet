@@ -1,7 +1,7 @@
 // What CSS says about a page, in terms of its elements and rules. Only claims use this.
 //
 // A `lineage` is an element and then its ancestors, and an entry's `distance` is a position in it.
-import ./cascade { Entry }
+import ./cascade { Entry, beats }
 import ./document { Document }
 import ./matching { matches }
 import ./page { Page }
@@ -55,6 +55,44 @@ pub spec fn competes(document: Document, lineage: [Size], property: Str, entry: 
   rule = document.styles.rules.get(entry.rule) else return false
   element = lineage.get(entry.distance) else return false
   is_application(document.page, rule, element, entry) and is_declared(rule, property, entry)
+}
+
+// Nothing that competes on the entry's own element beats it.
+pub spec fn wins(document: Document, lineage: [Size], property: Str, entry: Entry) -> Bool {
+  competes(document, lineage, property, entry) and every other: Entry {
+    if other.distance == entry.distance and competes(document, lineage, property, other) {
+      not beats(other, entry)
+    }
+  }
+}
+
+// The element at this distance has its parent's value: because its winner asks for that, or because
+// nothing competes there and the property is inherited.
+pub spec fn inherits(document: Document, lineage: [Size], property: Str, distance: Int) -> Bool {
+  is_asked = any entry: Entry {
+    entry.distance == distance
+      and entry.effect is :takes_parents
+      and wins(document, lineage, property, entry)
+  }
+
+  is_asked
+    or (properties.is_inherited(property) and every entry: Entry {
+      if entry.distance == distance { not competes(document, lineage, property, entry) }
+    })
+}
+
+// The entry is responsible for the value of the element at distance `start`.
+pub spec fn reaches(
+  document: Document,
+  lineage: [Size],
+  property: Str,
+  entry: Entry,
+  start: Int,
+) -> Bool {
+  wins(document, lineage, property, entry)
+    and entry.effect is not :takes_parents
+    and start <= entry.distance
+    and every distance in start..entry.distance { inherits(document, lineage, property, distance) }
 }
 
 // If a rule applies to an element, each of its declarations has an entry there.
