@@ -31,8 +31,28 @@ pub spec fn beats(a: Entry, b: Entry) -> Bool {
 
 pub type Criterion = nearness | importance | style_attribute | ids | classes | tags | source_order
 
+// The winner really is ahead on this criterion, and the two are level on all that count before it.
+spec fn is_reason(criterion: Criterion, winner: Entry, loser: Entry) -> Bool {
+  (w, l) = (winner.specificity, loser.specificity)
+  is_as_near = winner.distance == loser.distance
+  is_as_important = is_as_near and winner.is_important == loser.is_important
+  is_level = is_as_important and winner.is_attribute == loser.is_attribute
+  match criterion {
+    :nearness => winner.distance < loser.distance
+    :importance => is_as_near and winner.is_important and not loser.is_important
+    :style_attribute => is_as_important and winner.is_attribute and not loser.is_attribute
+    :ids => is_level and w.ids > l.ids
+    :classes => is_level and w.ids == l.ids and w.classes > l.classes
+    :tags => is_level and w.ids == l.ids and w.classes == l.classes and w.tags > l.tags
+    :source_order =>
+      is_level and w == l and (winner.rule, winner.declaration) > (loser.rule, loser.declaration)
+  }
+}
+
 // What the screen gives as the reason that one declaration beat another.
 pub fn deciding_criterion(a: Entry, b: Entry) -> Criterion {
+  claim if beats(a, b) { is_reason(result, a, b) }
+
   if a.distance != b.distance { return :nearness }
   if a.is_important != b.is_important { return :importance }
   if a.is_attribute != b.is_attribute { return :style_attribute }
