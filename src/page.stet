@@ -157,6 +157,56 @@ pub spec fn Page.is_lineage(self, lineage: [Size]) -> Bool {
   }
 }
 
+// `outer` is `inner`, or one of its ancestors.
+pub spec fn Page.is_within(self, inner: Size, outer: Size) -> Bool {
+  decreases inner
+  claim if result { outer <= inner }
+
+  if inner >= @elements.size { return false }
+  inner == outer or (@elements[inner].parent is some(parent) and @is_within(parent, outer))
+}
+
+// Says of each element whether it's marked, or has a marked one inside it.
+pub fn Page.with_ancestors(self, is_marked: [Bool]) -> List<Bool> {
+  require is_marked.size == @elements.size
+  claim result.size == @elements.size
+  claim every outer, is_kept in result {
+    is_kept == any inner in 0..@elements.size { is_marked[inner] and @is_within(inner, outer) }
+  }
+
+  var kept = copy is_marked
+  for at, element in reverse @elements {
+    invariant kept.size == @elements.size
+    invariant every marked in 0..kept.size {
+      if is_marked[marked] { kept[marked] }
+    }
+
+    invariant every done in at..kept.size {
+      if kept[done] and @elements[done].parent is some(parent) { kept[parent] }
+    }
+
+    invariant every outer in 0..kept.size {
+      if kept[outer] {
+        any inner in 0..kept.size { is_marked[inner] and @is_within(inner, outer) }
+      }
+    }
+
+    if kept[at] and element.parent is some(parent) {
+      prove every inner in 0..kept.size {
+        if @is_within(inner, at) { @is_within(inner, parent) }
+      }
+
+      kept[parent] = true
+    }
+  }
+
+  prove every inner in 0..kept.size, outer in 0..kept.size {
+    if kept[inner] and @is_within(inner, outer) { kept[outer] }
+  }
+
+  kept
+}
+
 // No element is its own ancestor.
 pub proof fn lineage_never_repeats(page: Page, lineage: [Size]) {
   require page.is_lineage(lineage)

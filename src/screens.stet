@@ -7,6 +7,7 @@ import ./page { Page }
 import ./properties
 import ./selectors { Selector }
 import ./sheets { Declaration, Skipped }
+import ./standard
 
 // What a row opens into.
 pub type Place =
@@ -47,6 +48,20 @@ pub fn Row.target(self) -> Place? {
 }
 
 pub fn rows_of(document: Document, place: Place) -> List<Row> {
+  claim if place is :skipped {
+    every position, rule in document.styles.rules {
+      if rule.subject is :selectors(list) {
+        every selector in list {
+          if selector.form is :refused(_) {
+            any row in result {
+              row is :skipped(item) and item.rule == position and item.text == selector.text
+            }
+          }
+        }
+      }
+    }
+  }
+
   match place {
     :element(at, first) => element_rows(document, at, first)
     :property(at, name) => property_rows(document, at, name)
@@ -56,19 +71,38 @@ pub fn rows_of(document: Document, place: Place) -> List<Row> {
   }
 }
 
+spec fn is_found(page: Page, filter: [Selector], at: Size) -> Bool {
+  any selector in filter { matching.matches(page, selector, at) }
+}
+
+spec fn has_found_inside(page: Page, filter: [Selector], at: Size) -> Bool {
+  any inner in 0..page.elements.size { is_found(page, filter, inner) and page.is_within(inner, at) }
+}
+
 // The elements that the filter matches, and their ancestors. An empty filter keeps every element.
 pub fn tree(page: Page, filter: [Selector]) -> List<Row> {
+  claim every row in result {
+    row is :branch(at, is_match)
+      and at < page.elements.size
+      and is_match == is_found(page, filter, at)
+  }
+
+  claim every at in 0..page.elements.size {
+    (any row in result { row is :branch(shown, _) and shown == at })
+      == (filter.is_empty() or has_found_inside(page, filter, at))
+  }
+
+  claim every later in 1..result.size {
+    result[later - 1] is :branch(a, _) and result[later] is :branch(b, _) and a < b
+  }
+
   count = page.elements.size
   if filter.is_empty() { return List.filled_by(count, at => Row.branch(at, false)) }
 
   var is_match = List.filled(count, false)
   for at in matching.select(page, filter) { is_match[at] = true }
 
-  var is_shown = copy is_match
-  for at, element in reverse page.elements {
-    if is_shown[at] and element.parent is some(parent) { is_shown[parent] = true }
-  }
-
+  is_shown = page.with_ancestors(is_match)
   var rows = List<Row>()
   for at in 0..count {
     if is_shown[at] { rows.push(:branch(at, is_match[at])) }
@@ -156,6 +190,11 @@ fn property_rows(document: Document, element: Size, property: Str) -> List<Row> 
 }
 
 fn rule_rows(document: Document, position: Size) -> List<Row> {
+  claim every at in 0..document.page.elements.size {
+    (any row in result { row is :element(listed) and listed == at })
+      == standard.applies(document.page, document.styles.rules[position], at)
+  }
+
   rule = document.styles.rules[position]
   elements = explain.elements_of(document.page, rule)
   var rows: List<Row> = [:heading("Matches " + elements.size.with_noun("element", "elements"))]
