@@ -113,6 +113,13 @@ pub proof fn no_wrong_winner(ranking: Ranking, high: Size, low: Size) {
   }
 }
 
+// No two entries tie.
+pub spec fn Ranking.is_strict(self) -> Bool {
+  every low in 0..@entries.size {
+    every high in 0..low { beats(@entries[high], @entries[low]) }
+  }
+}
+
 // The entry at this position beat all the others on its own element.
 pub spec fn Ranking.is_winner(self, at: Int) -> Bool {
   0 <= at < @entries.size and (at == 0 or @entries[at - 1].distance != @entries[at].distance)

@@ -7,7 +7,8 @@ import ./page { Page }
 import ./properties
 import ./selectors { Selector }
 import ./sheets { Declaration, Skipped }
-import ./standard
+import ./standard { competes, reaches }
+import ./true_rows { are_grouped, are_ranked, cover, has_competitor, is_about, is_true }
 
 // What a row opens into.
 pub type Place =
@@ -36,6 +37,12 @@ pub type Row =
   | skipped(Skipped)
 
 pub fn Row.target(self) -> Place? {
+  claim if self is :inheritance(passed) {
+    result is some(:element(at, _)) and at == passed.ancestor
+  }
+
+  claim if self is :competitor(listed) { result is some(:rule(at)) and at == listed.entry.rule }
+
   match self {
     :branch(at, _) | :element(at) => :element(at, none)
     :inheritance(passed) => :element(passed.ancestor, passed.property)
@@ -48,18 +55,13 @@ pub fn Row.target(self) -> Place? {
 }
 
 pub fn rows_of(document: Document, place: Place) -> List<Row> {
-  claim if place is :skipped {
-    every position, rule in document.styles.rules {
-      if rule.subject is :selectors(list) {
-        every selector in list {
-          if selector.form is :refused(_) {
-            any row in result {
-              row is :skipped(item) and item.rule == position and item.text == selector.text
-            }
-          }
-        }
-      }
-    }
+  claim match place {
+    :element(at, _) => true_rows.explain_element(document, document.page.lineage(at), result)
+    :property(at, name) =>
+      true_rows.explain_property(document, document.page.lineage(at), result, name)
+    :rule(at) => true_rows.list_matches(document.page, result, document.styles.rules[at])
+    :skipped => true_rows.list_refused(document, result)
+    :all_rules => true
   }
 
   match place {
@@ -112,9 +114,40 @@ pub fn tree(page: Page, filter: [Selector]) -> List<Row> {
 }
 
 // The declarations on one element of the lineage, with the winner first.
-fn competitors(contest: Contest, distance: Size) -> List<Row> {
+fn competitors(document: Document, lineage: [Size], contest: Contest, distance: Size) -> List<Row> {
+  proved require contest.is_complete(document, lineage)
+  claim every row in result {
+    row is :competitor(listed)
+      and listed.property == contest.property
+      and listed.entry.distance == distance
+      and is_true(document, lineage, row)
+  }
+
+  claim every entry in contest.ranking.entries {
+    if entry.distance == distance { has_competitor(result, contest.property, entry) }
+  }
+
+  claim are_ranked(result)
+
+  proof explain.ranks_strictly(document, lineage, contest)
+  proof explain.first_wins(document, lineage, contest)
+  proof explain.finds_the_source(document, lineage, contest)
   var rows = List<Row>(), winner: Entry? = none
   for at, entry in contest.ranking.entries {
+    invariant match winner {
+      none => every done in 0..at { contest.ranking.entries[done].distance != distance }
+      some(best) => any first in 0..at {
+        contest.ranking.is_winner(first)
+          and contest.ranking.entries[first] == best
+          and best.distance == distance
+      }
+    }
+
+    invariant every row in rows {
+      row is :competitor(listed)
+        and any done in 0..at { contest.ranking.entries[done] == listed.entry }
+    }
+
     if entry.distance != distance { continue }
     is_source = contest.responsible == at
     rows.push(:competitor(Competitor {
@@ -130,28 +163,68 @@ fn competitors(contest: Contest, distance: Size) -> List<Row> {
   rows
 }
 
-fn contest_rows(contest: Contest, lineage: [Size]) -> List<Row> {
+fn contest_rows(document: Document, lineage: [Size], contest: Contest) -> List<Row> {
+  proved require lineage.size > 0 and contest.is_complete(document, lineage)
+  claim every row in result {
+    is_about(row, contest.property) and is_true(document, lineage, row)
+  }
+
+  claim are_ranked(result)
+  claim are_grouped(result)
+  claim cover(document, lineage, result, contest.property)
+
+  proof explain.ranks_strictly(document, lineage, contest)
+  proof explain.finds_the_source(document, lineage, contest)
+  proof standard.comes_from_the_parent(document, lineage, contest.property)
   source = contest.source()
   var rows: List<Row> = [:property(lineage[0], contest.property, source)]
-  rows += competitors(contest, 0)
+  rows += competitors(document, lineage, contest, 0)
 
   is_used = source is some(used) and used.distance > 0
   if (if is_used { source } else { contest.on_offer() }) is some(entry) {
     ancestor = lineage[entry.distance]
     rows.push(:inheritance(Inheritance { property: contest.property, ancestor, entry, is_used }))
-    if is_used { rows += competitors(contest, entry.distance) }
+    if is_used {
+      rows += competitors(document, lineage, contest, entry.distance)
+    }
+  }
+
+  rows
+}
+
+fn rows_of_properties(document: Document, element: Size, first: Text?) -> List<Row> {
+  claim true_rows.explain_element(document, document.page.lineage(element), result)
+
+  explanation = explain.explain(document, element)
+  lineage = explanation.lineage
+  contests = explanation.contests.sorted_by(contest => first != contest.property)
+  prove explain.has_no_repeats(contests)
+  var rows = List<Row>()
+  for at, contest in contests {
+    invariant every row in rows { is_true(document, lineage, row) }
+    invariant every row in rows, later in at..contests.size {
+      not is_about(row, contests[later].property)
+    }
+
+    invariant are_ranked(rows) and are_grouped(rows)
+    invariant every done in 0..at { cover(document, lineage, rows, contests[done].property) }
+
+    more = contest_rows(document, lineage, contest)
+    proof true_rows.joining(document, lineage, rows, more)
+    rows += more
+  }
+
+  prove every property: Text { cover(document, lineage, rows, property) } by {
+    cases any contest in contests { contest.property == property }
   }
 
   rows
 }
 
 fn element_rows(document: Document, element: Size, first: Text?) -> List<Row> {
-  explanation = explain.explain(document, element)
-  var rows = List<Row>()
-  for contest in explanation.contests.sorted_by(contest => first != contest.property) {
-    rows += contest_rows(contest, explanation.lineage)
-  }
+  claim true_rows.explain_element(document, document.page.lineage(element), result)
 
+  var rows = rows_of_properties(document, element, first)
   if rows.is_empty() { rows.push(:heading("No declaration reaches this element.")) }
 
   var children = List<Row>()
@@ -165,13 +238,26 @@ fn element_rows(document: Document, element: Size, first: Text?) -> List<Row> {
 
 // The whole contest: on the element, and then on each ancestor that has a declaration.
 fn property_rows(document: Document, element: Size, property: Str) -> List<Row> {
+  claim true_rows.explain_property(document, document.page.lineage(element), result, property)
+
   explanation = explain.explain(document, element)
   contest = explanation.contests.first_where(each => each.property == property)
     else panic("a property is opened from its element")
   kind = if properties.is_inherited(property) { "inherited" } else { "inherited only by asking" }
   var rows: List<Row> = [:heading("Declarations, nearest first. This property is {kind}.")]
   for distance, member in explanation.lineage {
-    declared = competitors(contest, distance)
+    invariant every row in rows { is_true(document, explanation.lineage, row) }
+    invariant every row in rows {
+      if row is :competitor(listed) { listed.entry.distance < distance }
+    }
+
+    invariant are_ranked(rows)
+    invariant true_rows.are_under_their_elements(explanation.lineage, rows, property)
+    invariant every entry in contest.ranking.entries {
+      if entry.distance < distance { has_competitor(rows, property, entry) }
+    }
+
+    declared = competitors(document, explanation.lineage, contest, distance)
     if distance == 0 or not declared.is_empty() { rows.push(:element(member)) }
     rows += declared
   }
@@ -190,10 +276,7 @@ fn property_rows(document: Document, element: Size, property: Str) -> List<Row> 
 }
 
 fn rule_rows(document: Document, position: Size) -> List<Row> {
-  claim every at in 0..document.page.elements.size {
-    (any row in result { row is :element(listed) and listed == at })
-      == standard.applies(document.page, document.styles.rules[position], at)
-  }
+  claim true_rows.list_matches(document.page, result, document.styles.rules[position])
 
   rule = document.styles.rules[position]
   elements = explain.elements_of(document.page, rule)

@@ -95,6 +95,16 @@ pub spec fn reaches(
     and every distance in start..entry.distance { inherits(document, lineage, property, distance) }
 }
 
+// An ancestor's declaration reaches the element just if it reaches the parent, and the element
+// inherits.
+pub proof fn comes_from_the_parent(document: Document, lineage: [Size], property: Str) {
+  claim every entry: Entry {
+    (entry.distance > 0 and reaches(document, lineage, property, entry, 0))
+      == (inherits(document, lineage, property, 0)
+        and reaches(document, lineage, property, entry, 1))
+  }
+}
+
 // If a rule applies to an element, each of its declarations has an entry there.
 pub proof fn applying_is_competing(
   page: Page,

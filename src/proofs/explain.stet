@@ -21,9 +21,7 @@ pub proof fn ranks_strictly(document: Document, lineage: [Size], contest: Contes
     entries.has(entry) == competes(document, lineage, contest.property, entry)
   }
 
-  claim every low in 0..entries.size {
-    every high in 0..low { cascade.beats(entries[high], entries[low]) }
-  }
+  claim contest.ranking.is_strict()
 
   prove every entry: Entry {
     entries.has(entry) == competes(document, lineage, contest.property, entry)

@@ -1,0 +1,193 @@
+// What it means for a screen's rows to be true. Only claims use this.
+import ./cascade { Entry, beats }
+import ./document { Document }
+import ./page { Page }
+import ./properties
+import ./screens { Competitor, Inheritance, Row }
+import ./sheets { Rule }
+import ./standard { competes, reaches, wins }
+
+// A declaration is marked as its element's winner only if it is. Otherwise it names the one that
+// is, and really lost to it.
+spec fn is_true_competitor(document: Document, lineage: [Size], row: Competitor) -> Bool {
+  competes(document, lineage, row.property, row.entry)
+    and row.is_source == reaches(document, lineage, row.property, row.entry, 0)
+    and match row.lost_to {
+      none => wins(document, lineage, row.property, row.entry)
+      some(winner) => wins(document, lineage, row.property, winner)
+        and winner.distance == row.entry.distance
+        and beats(winner, row.entry)
+    }
+}
+
+// The ancestor is the one responsible for the parent's value, and the row says that it's used only
+// if the element has that value too.
+spec fn is_true_inheritance(document: Document, lineage: [Size], row: Inheritance) -> Bool {
+  reaches(document, lineage, row.property, row.entry, 1)
+    and lineage.get(row.entry.distance) == row.ancestor
+    and row.is_used == standard.inherits(document, lineage, row.property, 0)
+    and (row.is_used or properties.is_inherited(row.property))
+}
+
+pub spec fn is_true(document: Document, lineage: [Size], row: Row) -> Bool {
+  match row {
+    :property(element, name, source) => lineage.first() == element and every entry: Entry {
+      (source == entry) == reaches(document, lineage, name, entry, 0)
+    }
+    :competitor(competitor) => is_true_competitor(document, lineage, competitor)
+    :inheritance(passed) => is_true_inheritance(document, lineage, passed)
+    else => true
+  }
+}
+
+// Each declaration is below those that beat it, so it's only listed once.
+pub spec fn are_ranked(rows: [Row]) -> Bool {
+  every low in 0..rows.size, high in 0..low {
+    if rows[high] is :competitor(upper)
+        and rows[low] is :competitor(lower)
+        and upper.property == lower.property {
+      beats(upper.entry, lower.entry)
+    }
+  }
+}
+
+pub spec fn is_about(row: Row, property: Str) -> Bool {
+  match row {
+    :property(_, name, _) => name == property
+    :competitor(competitor) => competitor.property == property
+    :inheritance(passed) => passed.property == property
+    else => false
+  }
+}
+
+// A declaration or an inherited value doesn't name its property, so it has to be under that one's
+// row.
+pub spec fn are_grouped(rows: [Row]) -> Bool {
+  every at, row in rows {
+    match row {
+      :competitor(competitor) => at > 0 and is_about(rows[at - 1], competitor.property)
+      :inheritance(passed) => at > 0 and is_about(rows[at - 1], passed.property)
+      else => true
+    }
+  }
+}
+
+pub spec fn has_competitor(rows: [Row], property: Str, entry: Entry) -> Bool {
+  any row in rows {
+    row is :competitor(listed) and listed.property == property and listed.entry == entry
+  }
+}
+
+spec fn has_inheritance(rows: [Row], property: Str, entry: Entry) -> Bool {
+  any row in rows {
+    row is :inheritance(passed) and passed.property == property and passed.entry == entry
+  }
+}
+
+// The rows have every declaration of the property on the element, and the value that it inherits or
+// would have inherited.
+pub spec fn cover(document: Document, lineage: [Size], rows: [Row], property: Str) -> Bool {
+  can_inherit =
+    properties.is_inherited(property) or standard.inherits(document, lineage, property, 0)
+  every entry: Entry {
+    (if entry.distance == 0 and competes(document, lineage, property, entry) {
+      has_competitor(rows, property, entry)
+    })
+      and (if can_inherit and reaches(document, lineage, property, entry, 1) {
+        has_inheritance(rows, property, entry)
+      })
+  }
+}
+
+// The rows have every declaration of the property, on the element and on each ancestor.
+pub spec fn explain_property(
+  document: Document,
+  lineage: [Size],
+  rows: [Row],
+  property: Str,
+) -> Bool {
+  (every row in rows { is_true(document, lineage, row) })
+    and are_ranked(rows)
+    and are_under_their_elements(lineage, rows, property)
+    and every entry: Entry {
+      if competes(document, lineage, property, entry) { has_competitor(rows, property, entry) }
+    }
+}
+
+// The declarations on each element of the lineage follow that element's row.
+pub spec fn are_under_their_elements(lineage: [Size], rows: [Row], property: Str) -> Bool {
+  every at, row in rows {
+    if row is :competitor(listed) {
+      listed.property == property and at > 0 and match rows[at - 1] {
+        :element(element) => lineage.get(listed.entry.distance) == element
+        :competitor(above) => above.entry.distance == listed.entry.distance
+        else => false
+      }
+    }
+  }
+}
+
+// The rows explain each of the element's properties, and say nothing false.
+pub spec fn explain_element(document: Document, lineage: [Size], rows: [Row]) -> Bool {
+  (every row in rows { is_true(document, lineage, row) })
+    and are_ranked(rows)
+    and are_grouped(rows)
+    and every property: Text { cover(document, lineage, rows, property) }
+}
+
+// The elements in the rows are just those that the rule applies to.
+pub spec fn list_matches(page: Page, rows: [Row], rule: Rule) -> Bool {
+  every at in 0..page.elements.size {
+    (any row in rows { row is :element(listed) and listed == at })
+      == standard.applies(page, rule, at)
+  }
+}
+
+// The rows have every refused selector of every rule.
+pub spec fn list_refused(document: Document, rows: [Row]) -> Bool {
+  every position, rule in document.styles.rules {
+    if rule.subject is :selectors(list) {
+      every selector in list {
+        if selector.form is :refused(_) {
+          any row in rows {
+            row is :skipped(item) and item.rule == position and item.text == selector.text
+          }
+        }
+      }
+    }
+  }
+}
+
+// The harms, stated of two rows that are true.
+pub proof fn never_misleads(
+  document: Document,
+  lineage: [Size],
+  own: Competitor,
+  passed: Inheritance,
+) {
+  require is_true_competitor(document, lineage, own)
+
+  // A selector that was refused is never shown competing.
+  claim if document.styles.rules[own.entry.rule].subject is :selectors(list) {
+    list[own.entry.selector].form is :supported(_)
+  }
+
+  // An inherited value is never shown as used when the element's winner gives a value.
+  claim if is_true_inheritance(document, lineage, passed)
+      and passed.property == own.property
+      and own.entry.distance == 0
+      and own.lost_to is none
+      and own.entry.effect is not :takes_parents {
+    own.is_source and not passed.is_used
+  }
+}
+
+// What holds of two runs of rows still does when they're joined.
+pub proof fn joining(document: Document, lineage: [Size], a: [Row], b: [Row]) {
+  claim if are_grouped(a) and are_grouped(b) { are_grouped(a + b) }
+  claim every property: Text {
+    if cover(document, lineage, a, property) or cover(document, lineage, b, property) {
+      cover(document, lineage, a + b, property)
+    }
+  }
+}
