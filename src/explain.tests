@@ -1,5 +1,9 @@
-import ./model { Block, Node, Property, World }
+import system { FakeDisk }
+import ./crowds
+import ./model { Plan, World }
 import ./samples
+
+with Fs, Disk, FileInfo, FileControl = FakeDisk.new()
 
 const sample = `<html><body class=page><div id=main><p id=it class="a b" style="top: 9px"></p></div></body></html>`
 const paragraph = 3
@@ -89,22 +93,18 @@ test "color and fonts are listed first" {
 }
 
 fn name_of(loaded: Document, entry: Entry) -> Text {
-  loaded.styles.rules[entry.rule].location.text()
+  "{loaded.styles.rules[entry.rule].location.file}:{declaration_of(loaded, entry).line}"
 }
 
-test "from text to winner, the program agrees with a plain model" (
-  root: Node,
-  nodes: List<Node>,
-  blocks: List<Block>,
-) {
-  var world = World { nodes: [root], blocks: blocks.first_items(30) }
-  world.nodes.extend(nodes.first_items(8))
-  loaded = samples.document_of(world.markup(), world.css())
+fn check_against_model(plan: Plan) {
+  run_as_written()
+  world = World.new(plan)
+  loaded = samples.load_world(world)
 
-  for at in 0..world.nodes.size {
+  for at in world.everyone() {
     explanation = explain(loaded, at)
-    for property in Property.all {
-      contest = explanation.contests.first_where(each => each.property == property.name)
+    for property in model.all_properties {
+      contest = explanation.contests.first_where(each => each.property == property)
       own: List<Entry> = if contest is some(found) {
         found.ranking.entries.filter(entry => entry.distance == 0)
       } else {
@@ -112,18 +112,25 @@ test "from text to winner, the program agrees with a plain model" (
       }
 
       expect own.map(entry => name_of(loaded, entry))
-        == world.ranked(at, property).map(named => named.name)
+        == world.ranked(at, property).map(candidate => candidate.declared.location)
 
       source = contest?.source()
         .map(entry => (explanation.lineage[entry.distance], name_of(loaded, entry)))
       expect source == world.source(at, property)
+        .map(owner => (owner, world.ranked(owner, property)[0].declared.location))
     }
   }
 
-  sheet_rules = loaded.styles.rules.filter(rule => rule.subject is :selectors(_))
-  for order, block in world.blocks {
-    everyone: List<Size> = List.filled_by(world.nodes.size, at => at)
-    expect elements_of(loaded.page, sheet_rules[order])
-      == everyone.filter(at => world.weight_of(block, at) is not none)
-  }
+  expect loaded.styles.rules.map(rule => (rule.location.text(), elements_of(loaded.page, rule)))
+    == world.rules.map(rule => {
+      (rule.location, world.everyone().filter(at => world.applies(rule, at)))
+    })
+}
+
+test "from files to winner, the program agrees with a plain model" (plan: Plan) {
+  check_against_model(plan)
+}
+
+test "it agrees with the model on crowded pages too" (seed: u64) {
+  check_against_model(crowds.plan(seed))
 }

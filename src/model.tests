@@ -1,35 +1,113 @@
 // A slow, plain cascade, written from the spec. It calls none of the program's code, and can write
-// itself out as a page and a sheet for the program to read.
+// itself out as a page and its sheets for the program to read.
 
 pub type Tag = div | p
 pub type Class = a | b
-pub type Value = own | inherit | initial
-pub type Property = color | width  // Only color is inherited.
+pub type Language = en | fr
+pub type Value = own | inherit | initial | unset
 
-pub data Setting { property: Property, value: Value, is_important: Bool }
+// What a declaration may name, and the properties that it then sets.
+pub table Name | text: Str    | sets: Str {
+  color        | "color"      | "color"
+  font         | "font"       | "font-family font-size font-stretch font-style font-variant font-weight line-height"
+  font_size    | "font-size"  | "font-size"
+  overflow     | "overflow"   | "overflow-x overflow-y"
+  overflow_x   | "overflow-x" | "overflow-x"
+}
 
-// An element goes inside the one before it, after `closes` of the open ones have been closed.
-pub data Node { tag: Tag, class: Class?, has_id: Bool, closes: Closes, style: Setting? }
-type Closes = Int where 0 <= it <= 2
+// In the order that an element lists them.
+pub const all_properties: List<Text> =
+  [Name.color, :font, :overflow].flat_map(name => name.sets.words().map(word => copy word))
 
-pub type Simple = anything | tag(Tag) | class(Class) | both(Tag, Class) | id | hover
+pub fn is_inherited(property: Str) -> Bool { not property.starts_with("overflow") }
+
+pub data Setting { name: Name, value: Value, is_important: Bool }
+
+pub table Unsupported | text: Str {
+  hover               | ":hover"
+  first_child         | ":first-child"
+  negation            | ":not(i, .z)"
+  before              | "*::before"
+  prefix              | "[lang^=e]"
+  any_case            | "[lang=en i]"
+  namespace           | "*|*"
+  next                | "* + *"
+  later               | "* ~ *"
+}
+
+pub type Simple =
+  | anything
+  | tag(Tag)
+  | class(Class)
+  | both(Tag, Class)
+  | id
+  | has_language
+  | language(Language)
+  | root
+  | unsupported(Unsupported)
+
 pub data Pattern { subject: Simple, above: Above }
 pub type Above = nothing | parent(Simple) | ancestor(Simple) | two(far: Simple, near: Simple)
-pub data Block { first: Pattern, second: Pattern?, setting: Setting }
+pub data Block { first: Pattern, second: Pattern?, settings: List<Setting> }
 
-pub data World { nodes: List<Node>, blocks: List<Block> }
+// A <style> or a <link> has a sheet in place of children. A link's may also be on the command line.
+pub type Kind = plain(Tag) | style(List<Block>) | link(List<Block>, is_also_named: Bool)
+
+// An element goes inside the one before it, after `closes` of the open ones have been closed.
+pub data Node {
+  kind: Kind,
+  class: Class?,
+  has_id: Bool,
+  language: Language?,
+  closes: Closes,
+  style: List<Setting>,
+}
+
+type Closes = Int where 0 <= it <= 2
+
+// What a test draws. `named` is the sheets that are only on the command line.
+pub data Plan { root: Node, nodes: List<Node>, named: List<List<Block>> }
+
+const max_nodes = 8
+const max_named = 2
+const max_blocks = 10
+const max_settings = 3
+
+// Each rule and each declaration has a line of its own, so a location such as 1.css:3 names it.
+pub data Declared { location: Text, setting: Setting, value: Text }
+pub data Rule { location: Text, patterns: List<Pattern>, owner: Size?, declared: List<Declared> }
+
+// `lines` has the line of each node, `named` is the command line, and `rules` is in source order.
+pub data World {
+  nodes: List<Node>,
+  lines: List<Int> = [],
+  files: Map<Text, Text> = Map(),
+  named: List<Text> = [],
+  rules: List<Rule> = [],
+}
 
 pub fn World.parent(self, at: Size) -> Size? {
   if at == 0 { return none }
   var parent = at - 1
+  if @nodes[parent].kind is not :plain(_) { parent = @parent(parent) else 0 }
   for _ in 0..@nodes[at].closes { parent = @parent(parent) else 0 }
   parent
 }
 
-fn World.ancestors(self, at: Size) -> List<Size> {
+pub fn World.ancestors(self, at: Size) -> List<Size> {
   parent = @parent(at) else return []
   var ancestors: List<Size> = [parent]
   ancestors + @ancestors(parent)
+}
+
+pub fn World.everyone(self) -> List<Size> { List.filled_by(@nodes.size, at => at) }
+
+pub fn Node.tag(self) -> Text {
+  match @kind {
+    :plain(tag) => tag.name
+    :style(_) => "style"
+    :link(_, _) => "link"
+  }
 }
 
 fn Simple.text(self) -> Text {
@@ -39,33 +117,40 @@ fn Simple.text(self) -> Text {
     :class(class) => ".{class.name}"
     :both(tag, class) => "{tag.name}.{class.name}"
     :id => "#x"
-    :hover => ":hover"
+    :has_language => "[lang]"
+    :language(language) => "[lang={language.name}]"
+    :root => ":root"
+    :unsupported(form) => form.text
   }
 }
 
-// No pattern has ten of anything, so one number can stand for the three parts.
+// No pattern has ten of anything, so the digits of one number can stand for the three parts.
 fn Simple.weight(self) -> Int {
   match self {
-    :anything => 0
+    :anything | :unsupported(_) => 0
     :tag(_) => 1
-    :class(_) | :hover => 10
+    :class(_) | :has_language | :language(_) | :root => 10
     :both(_, _) => 11
     :id => 100
   }
 }
 
-fn Simple.fits(self, node: Node) -> Bool {
-  match self {
+fn World.fits(self, simple: Simple, at: Size) -> Bool {
+  node = @nodes[at]
+  match simple {
     :anything => true
-    :tag(tag) => node.tag == tag
+    :tag(tag) => node.tag() == tag.name
     :class(class) => node.class == class
-    :both(tag, class) => node.tag == tag and node.class == class
+    :both(tag, class) => node.tag() == tag.name and node.class == class
     :id => node.has_id
-    :hover => false
+    :has_language => node.language is not none
+    :language(language) => node.language == language
+    :root => at == 0
+    :unsupported(_) => false
   }
 }
 
-fn Pattern.text(self) -> Text {
+pub fn Pattern.text(self) -> Text {
   start = match @above {
     :nothing => ""
     :parent(simple) => "{simple.text()} > "
@@ -76,94 +161,144 @@ fn Pattern.text(self) -> Text {
   start + @subject.text()
 }
 
-// Returns the pattern's weight if it matches.
-fn World.weigh(self, pattern: Pattern, at: Size) -> Int? {
-  (is_placed, weight) = match pattern.above {
-    :nothing => (true, 0)
-    :parent(simple) => (@has_parent(at, simple), simple.weight())
-    :ancestor(simple) => (@ancestors(at).any(up => simple.fits(@nodes[up])), simple.weight())
-    :two(far, near) => (
-      @ancestors(at).any(up => near.fits(@nodes[up]) and @has_parent(up, far)),
-      far.weight() + near.weight(),
-    )
+pub fn Pattern.parts(self) -> List<Simple> {
+  match @above {
+    :nothing => [@subject]
+    :parent(simple) | :ancestor(simple) => [simple, @subject]
+    :two(far, near) => [far, near, @subject]
   }
+}
 
-  if is_placed and pattern.subject.fits(@nodes[at]) {
-    weight + pattern.subject.weight()
-  } else {
-    none
+pub fn Pattern.weight(self) -> Int { @parts().sum(simple => simple.weight()) }
+
+pub fn World.matches(self, pattern: Pattern, at: Size) -> Bool {
+  @fits(pattern.subject, at) and match pattern.above {
+    :nothing => true
+    :parent(simple) => @has_parent(at, simple)
+    :ancestor(simple) => @ancestors(at).any(up => @fits(simple, up))
+    :two(far, near) => @ancestors(at).any(up => @fits(near, up) and @has_parent(up, far))
   }
 }
 
 fn World.has_parent(self, at: Size, simple: Simple) -> Bool {
-  @parent(at) is some(parent) and simple.fits(@nodes[parent])
+  @parent(at) is some(parent) and @fits(simple, parent)
 }
 
-fn Block.patterns(self) -> List<Pattern> {
-  if @second is some(second) { [@first, second] } else { [@first] }
+pub fn World.applies(self, rule: Rule, at: Size) -> Bool {
+  rule.owner == at or rule.patterns.any(pattern => @matches(pattern, at))
 }
 
-pub fn World.weight_of(self, block: Block, at: Size) -> Int? {
-  block.patterns().filter_map(pattern => @weigh(pattern, at)).max()
+// A declaration on one element. `pattern` is none for a style attribute.
+pub data Candidate { rule: Rule, pattern: Pattern?, declared: Declared }
+
+// The digits are importance, a style attribute, ids, classes and tags.
+pub fn Candidate.strength(self) -> Int {
+  (@pattern?.weight() else 1000) + if @declared.setting.is_important { 10_000 } else { 0 }
 }
 
-// Each declaration has a line of its own, so a location such as a.css:3 names it.
-pub data Named { name: Text, value: Value, strength: Int }
-
-pub fn World.ranked(self, at: Size, property: Property) -> List<Named> {
-  var found = List<Named>()
-  for order, block in @blocks {
-    if block.setting.property == property and @weight_of(block, at) is some(weight) {
-      found.push(block.setting.named("a.css:{order + 1}", weight * 1000 + order))
+// The winner is first.
+pub fn World.ranked(self, at: Size, property: Str) -> List<Candidate> {
+  var found = List<Candidate>()
+  for rule in @rules {
+    if not @applies(rule, at) { continue }
+    matched = rule.patterns.filter(each => @matches(each, at))
+    pattern = matched.sorted_by(each => -each.weight()).first()
+    for declared in rule.declared {
+      if declared.setting.name.sets.words().has(property) {
+        found.push(Candidate { rule, pattern, declared })
+      }
     }
   }
 
-  if @nodes[at].style is some(setting) and setting.property == property {
-    found.push(setting.named("page.html:{at + 1}", 1_000_000))
-  }
-
-  found.sorted_by(named => -named.strength)
+  found.sorted_by(candidate => candidate.strength()).reversed()
 }
 
-fn Setting.named(self, name: Str, strength: Int) -> Named {
-  Named { name, value: @value, strength: strength + if @is_important { 10_000_000 } else { 0 } }
+pub fn Candidate.defers(self, property: Str) -> Bool {
+  value = @declared.setting.value
+  value is :inherit or (value is :unset and is_inherited(property))
 }
 
-// The element that's responsible for the value, and its declaration.
-pub fn World.source(self, at: Size, property: Property) -> (Size, Text)? {
+// The element that's responsible for the value. Its winner is the declaration.
+pub fn World.source(self, at: Size, property: Str) -> Size? {
   if @ranked(at, property).first() is some(winner) {
-    if winner.value is not :inherit { return (at, winner.name) }
-  } else if property is :width {
+    if not winner.defers(property) { return at }
+  } else if not is_inherited(property) {
     return none
   }
 
   @source(try @parent(at), property)
 }
 
-fn Setting.text(self) -> Text {
-  "{@property.name}: {@value.name}" + if @is_important { " !important" } else { "" }
+// Adds a line to a file, and returns its location.
+fn World.write(edit self, file: Str, line: Str) -> Text {
+  edit text = @files.get_or_insert(file, "")
+  text.add("{line}\n")
+  "{file}:{text.count("\n")}"
 }
 
-pub fn World.css(self) -> Text {
-  @blocks
-    .map(block => {
-      "{block.patterns().map(pattern => pattern.text()).join(", ")} \{ {block.setting.text()} }\n"
-    })
-    .join("")
-}
-
-fn World.markup_of(self, at: Size) -> Text {
-  node = @nodes[at]
-  var markup = "<{node.tag.name}"
-  if node.class is some(class) { markup.add(" class={class.name}") }
-  if node.has_id { markup.add(" id=x") }
-  if node.style is some(setting) { markup.add(" style='{setting.text()}'") }
-  markup.add(">\n")
-  for child in at + 1..@nodes.size {
-    if @parent(child) == at { markup.add(@markup_of(child)) }
+fn World.write_settings(edit self, file: Str, settings: [Setting]) -> List<Declared> {
+  var declared = List<Declared>()
+  for setting in settings.first_items(max_settings) {
+    own = "{@rules.size}{declared.size}px" + if setting.name is :font { " serif" } else { "" }
+    value = if setting.value is :own { own } else { setting.value.name }
+    importance = if setting.is_important { " !important" } else { "" }
+    location = @write(file, "{setting.name.text}: {value}{importance};")
+    declared.push(Declared { location, setting, value })
   }
 
-  markup + "</{node.tag.name}>"
+  declared
 }
 
-pub fn World.markup(self) -> Text { @markup_of(0) }
+fn World.write_sheet(edit self, file: Str, blocks: [Block]) {
+  _ = @write(file, "")
+  for block in blocks.first_items(max_blocks) {
+    var patterns: List<Pattern> = [block.first]
+    if block.second is some(second) { patterns.push(second) }
+    location = @write(file, patterns.map(pattern => pattern.text()).join(", ") + " \{")
+    declared = @write_settings(file, block.settings)
+    _ = @write(file, "}")
+    @rules.push(Rule { location, patterns, owner: none, declared })
+  }
+}
+
+fn World.write_element(edit self, at: Size) {
+  node = @nodes[at]
+  var start = "<{node.tag()}"
+  if node.class is some(class) { start.add(" class={class.name}") }
+  if node.has_id { start.add(" id=x") }
+  if node.language is some(language) { start.add(" lang={language.name}") }
+  if node.kind is :link(_, _) { start.add(" rel=stylesheet href={at}.css") }
+
+  location = @write("page.html", start + if node.style.is_empty() { ">" } else { " style='" })
+  @lines.push(@files["page.html"].count("\n"))
+  if not node.style.is_empty() {
+    declared = @write_settings("page.html", node.style)
+    _ = @write("page.html", "'>")
+    @rules.push(Rule { location, patterns: [], owner: at, declared })
+  }
+
+  match node.kind {
+    :style(blocks) => @write_sheet("page.html", blocks)
+    :link(blocks, is_also_named) => {
+      @write_sheet("{at}.css", blocks)
+      if is_also_named { @named.push("{at}.css") }
+    }
+    :plain(_) => for child in @everyone().filter(other => @parent(other) == at) {
+      @write_element(child)
+    }
+  }
+
+  _ = @write("page.html", "</{node.tag()}>")
+}
+
+pub fn World.new(plan: Plan) -> World {
+  var world = World { nodes: [Node { ..plan.root, kind: :plain(:div) }] }
+  world.nodes.extend(plan.nodes.first_items(max_nodes))
+  world.write_element(0)
+  for at, blocks in plan.named.first_items(max_named) {
+    world.write_sheet("named-{at}.css", blocks)
+    world.named.push("named-{at}.css")
+  }
+
+  world
+}

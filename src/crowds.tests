@@ -1,0 +1,76 @@
+// Generated plans shrink well, but are sparse: they seldom have a deep tree and a long contest at
+// once. This draws crowded ones from a seed.
+import random { Rng }
+import ./model {
+  Above, Block, Class, Kind, Language, Name, Node, Pattern, Plan, Setting, Simple, Tag, Unsupported,
+  Value,
+}
+
+fn pick<T: Copy>(edit rng: Rng, choices: [T]) -> T { choices[rng.below(choices.size)] }
+
+fn simple(edit rng: Rng) -> Simple {
+  match rng.below(12) {
+    0..=2 => :anything
+    3 | 4 => :tag(pick(edit rng, Tag.all))
+    5 => :class(pick(edit rng, Class.all))
+    6 => :both(pick(edit rng, Tag.all), pick(edit rng, Class.all))
+    7 => :id
+    8 => :has_language
+    9 => :language(pick(edit rng, Language.all))
+    10 => :root
+    else => :unsupported(pick(edit rng, Unsupported.all))
+  }
+}
+
+fn pattern(edit rng: Rng) -> Pattern {
+  above: Above = match rng.below(6) {
+    0 => :parent(simple(edit rng))
+    1 => :ancestor(simple(edit rng))
+    2 => :two(simple(edit rng), simple(edit rng))
+    else => :nothing
+  }
+
+  Pattern { subject: simple(edit rng), above }
+}
+
+fn settings(edit rng: Rng) -> List<Setting> {
+  List.filled_by(rng.between(1, 3), _ => Setting {
+    name: pick(edit rng, Name.all),
+    value: if rng.chance(0.5) { :own } else { pick(edit rng, Value.all) },
+    is_important: rng.chance(0.2),
+  })
+}
+
+fn sheet(edit rng: Rng) -> List<Block> {
+  List.filled_by(rng.between(1, 3), _ => Block {
+    first: pattern(edit rng),
+    second: if rng.chance(0.3) { pattern(edit rng) } else { none },
+    settings: settings(edit rng),
+  })
+}
+
+fn node(edit rng: Rng) -> Node {
+  kind: Kind = match rng.below(6) {
+    0 => :style(sheet(edit rng))
+    1 => :link(sheet(edit rng), rng.chance(0.3))
+    else => :plain(pick(edit rng, Tag.all))
+  }
+
+  Node {
+    kind,
+    class: if rng.chance(0.6) { pick(edit rng, Class.all) } else { none },
+    has_id: rng.chance(0.3),
+    language: if rng.chance(0.4) { pick(edit rng, Language.all) } else { none },
+    closes: if rng.chance(0.7) { 0 } else { rng.between(1, 2) },
+    style: if rng.chance(0.2) { settings(edit rng) } else { [] },
+  }
+}
+
+pub fn plan(seed: u64) -> Plan {
+  var rng = random.new(seed)
+  Plan {
+    root: node(edit rng),
+    nodes: List.filled_by(7, _ => node(edit rng)),
+    named: List.filled_by(2, _ => sheet(edit rng)),
+  }
+}
