@@ -22,7 +22,7 @@ fn simple(edit rng: Rng) -> Simple {
   }
 }
 
-fn pattern(edit rng: Rng) -> Pattern {
+pub fn pattern(edit rng: Rng) -> Pattern {
   above: Above = match rng.below(6) {
     0 => :parent(simple(edit rng))
     1 => :ancestor(simple(edit rng))

@@ -23,16 +23,16 @@ pub fn is_inherited(property: Str) -> Bool { not property.starts_with("overflow"
 
 pub data Setting { name: Name, value: Value, is_important: Bool }
 
-pub table Unsupported | text: Str {
-  hover               | ":hover"
-  first_child         | ":first-child"
-  negation            | ":not(i, .z)"
-  before              | "*::before"
-  prefix              | "[lang^=e]"
-  any_case            | "[lang=en i]"
-  namespace           | "*|*"
-  next                | "* + *"
-  later               | "* ~ *"
+pub table Unsupported | text: Str      | what: Str {
+  hover               | ":hover"       | ":hover"
+  first_child         | ":first-child" | ":first-child"
+  negation            | ":not(i, .z)"  | ":not"
+  before              | "*::before"    | "::before"
+  prefix              | "[lang^=e]"    | "[a^=b]"
+  any_case            | "[lang=en i]"  | "an attribute's flag"
+  namespace           | "*|*"          | "a namespace"
+  next                | "* + *"        | "the + combinator"
+  later               | "* ~ *"        | "the ~ combinator"
 }
 
 pub type Simple =

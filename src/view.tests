@@ -1,6 +1,13 @@
 // A Session runs the view with no terminal.
+import random
+import system { FakeDisk }
 import extra/tui { Frame }
+import ./crowds
+import ./model { World }
+import ./model_screens { Screen }
 import ./samples
+
+with Fs, Disk, FileInfo, FileControl = FakeDisk.new()
 
 const up = "\x1b[A"
 const down = "\x1b[B"
@@ -228,5 +235,49 @@ test "no run of keys panics, at any size" (choices: List<u8>, columns: u8, rows:
     screen = tester.app.screen
     expect screen.selected < screen.rows.size or screen.rows.is_empty()
     expect (screen.place is none) == tester.app.trail.is_empty()
+  }
+}
+
+// Presses the keys, on a terminal with room for all that the model expects, and compares the two.
+fn Tester.expect_screen(edit self, keys: Str, world: World, screen: Screen) {
+  lines = model_screens.lines_of(world, screen)
+  @session.resize((200, lines.size + 10))
+  expect body(@press(keys)) == lines.map(line => line.text)
+  for at, line in lines {
+    expect details.of_row(@app.document.value, @app.screen.rows[at]).contains(line.detail)
+  }
+}
+
+test "every screen on a walk through a crowded page says what the model does" (seed: u64) {
+  run_as_written()
+  world = World.new(crowds.plan(seed))
+  var tester = Tester {
+    app: App.new(samples.load_world(world)),
+    session: ui.Session.new((200, 20)),
+  }
+
+  var rng = random.new(~seed)
+
+  filter = List.filled_by(rng.between(1, 2), _ => crowds.pattern(edit rng))
+  typed = filter.map(pattern => pattern.text()).join(", ")
+  tester.expect_screen("/{typed}\r", world, :tree(filter))
+  tester.expect_screen("u", world, :skipped)
+  tester.expect_screen(escape, world, :tree(filter))
+  tester.expect_screen(escape, world, :tree([]))
+
+  var screen: Screen = :tree([])
+  for _ in 0..12 {
+    lines = model_screens.lines_of(world, screen)
+    row = rng.below(lines.size)
+    next = lines[row].opens else screen
+    tester.app.select(row)
+    tester.expect_screen("\r", world, next)
+
+    // Some rules lead nowhere, so it sometimes goes back.
+    if next != screen and rng.chance(0.3) {
+      tester.expect_screen(escape, world, screen)
+    } else {
+      screen = next
+    }
   }
 }

@@ -1,0 +1,240 @@
+// What each screen should say of a model's world. Like the model, it calls none of the program.
+import ./model { Candidate, Pattern, Rule, World }
+
+pub type Screen =
+  | tree(filter: List<Pattern>)
+  | element(Size, first: Text?)
+  | property(Size, Text)
+  | rule(Rule)
+  | skipped
+
+// `text` has " | " between its columns, and `detail` is part of the sentences below the list.
+pub data Line { text: Text, opens: Screen? = none, detail: Text = "" }
+
+fn label(world: World, at: Size) -> Text {
+  node = world.nodes[at]
+  node.tag()
+    + (if node.has_id { "#x" } else { "" })
+    + (node.class.map(class => ".{class.name}") else "")
+}
+
+fn element_line(world: World, at: Size) -> Line {
+  Line { text: "  {label(world, at)} | page.html:{world.lines[at]}", opens: :element(at, none) }
+}
+
+fn specificity(pattern: Pattern) -> Text {
+  weight = pattern.weight()
+  "({weight / 100},{weight / 10 % 10},{weight % 10})"
+}
+
+fn importance(setting: model.Setting) -> Str {
+  if setting.is_important { " !important" } else { "" }
+}
+
+fn written(candidate: Candidate) -> Text {
+  setting = candidate.declared.setting
+  start = if setting.name is :font | :overflow { "{setting.name.text}: " } else { "" }
+  "{start}{candidate.declared.value}{importance(setting)}"
+}
+
+fn selector(candidate: Candidate) -> Text { candidate.pattern?.text() else "style attribute" }
+
+// The first digit of their strengths that differs is the reason, in brief and in full.
+fn reason(winner: Candidate, loser: Candidate) -> (Text, Text) {
+  (high, low) = (winner.strength(), loser.strength())
+  if high / 10_000 > low / 10_000 { return ("not important", "is important") }
+  if high / 1000 > low / 1000 { return ("not inline", "is more specific than any selector") }
+  if high == low {
+    return ("earlier", "is as important and as specific, and comes later")
+  }
+
+  (some(upper), some(lower)) = (winner.pattern, loser.pattern) else panic("both are selectors")
+  parts = "{specificity(upper)} beats {specificity(lower)}"
+  if high / 100 > low / 100 { return ("fewer ids", "has more ids: {parts}") }
+  if high / 10 > low / 10 {
+    return ("fewer classes", "has as many ids and more classes: {parts}")
+  }
+
+  ("fewer tags", "has as many ids and classes, and more tags: {parts}")
+}
+
+// The declarations on `owner`, as they're shown for `subject`, which is it or inside it.
+fn contest(world: World, subject: Size, owner: Size, property: Str) -> List<Line> {
+  ranked = world.ranked(owner, property)
+  List.filled_by(ranked.size, place => {
+    candidate = ranked[place]
+    (mark, outcome, detail): (Text, Text, Text) = if place > 0 {
+      (brief, full) = reason(ranked[0], candidate)
+      ("✗", brief, "It lost to {selector(ranked[0])}, whose declaration {full}")
+    } else if candidate.defers(property) {
+      ("✓", "wins, inherits", "asks for the parent's value")
+    } else if world.source(subject, property) != owner {
+      ("·", "wins only there", "its value doesn't reach this one")
+    } else if candidate.declared.setting.value is not :own {
+      ("✓", "wins", "asks for the property's initial value")
+    } else {
+      ("✓", "wins", if owner == subject { "It won." } else { "It won on an ancestor" })
+    }
+
+    weight = candidate.pattern.map(pattern => "{specificity(pattern)} ") else ""
+    columns = [
+      written(candidate),
+      weight + selector(candidate),
+      outcome,
+      candidate.declared.location,
+    ]
+    Line { text: "    {mark} {columns.join(" | ")}", opens: :rule(candidate.rule), detail }
+  })
+}
+
+fn value(world: World, at: Size, property: Str) -> Text {
+  owner = world.source(at, property) else return "its initial value"
+  declared = world.ranked(owner, property)[0].declared
+  if declared.setting.value is not :own { return "its initial value" }
+  match (declared.setting.name, property) {
+    (:font, "font-size") => declared.value.trim_suffix(" serif")
+    (:font, "font-family") => "serif"
+    (:font, _) => "normal"
+    (:overflow, _) => "as set by overflow: {declared.value}{importance(declared.setting)}"
+    else => declared.value
+  }
+}
+
+fn property_lines(world: World, at: Size, property: Str) -> List<Line> {
+  source = world.source(at, property)
+  var lines: List<Line> = [
+    Line {
+      text: "{property}: {value(world, at, property)}",
+      opens: :property(at, property),
+      detail: match source {
+        none => "No declaration gives"
+        some(owner) => if owner == at {
+          "from a declaration on the element"
+        } else {
+          "from an ancestor"
+        }
+      },
+    },
+  ]
+  lines += contest(world, at, at, property)
+
+  parent = world.parent(at) else return lines
+  ancestor = world.source(parent, property) else return lines
+  name = label(world, ancestor)
+  levels = world.ancestors(at).size - world.ancestors(ancestor).size
+  opens: Screen = :element(ancestor, property)
+  if source == ancestor {
+    lines.push(Line {
+      text: "  ↑ inherited from {name}",
+      opens,
+      detail: "responsible for {property} is {name}, {levels} level",
+    })
+
+    lines += contest(world, at, ancestor, property)
+  } else if model.is_inherited(property) {
+    lines.push(Line {
+      text: "    ✗ {written(world.ranked(ancestor, property)[0])} | only inherited from {name}",
+      opens,
+      detail: "so this one, from {name}, {levels} level",
+    })
+  }
+
+  lines
+}
+
+fn element(world: World, at: Size, first: Text?) -> List<Line> {
+  listed = model.all_properties.filter(property => {
+    not world.ranked(at, property).is_empty()
+      or (model.is_inherited(property)
+        and world.ancestors(at).any(up => not world.ranked(up, property).is_empty()))
+  })
+
+  in_order =
+    listed.filter(property => first == property) + listed.filter(property => first != property)
+  var lines = in_order.flat_map(property => property_lines(world, at, property))
+  if lines.is_empty() {
+    lines.push(Line { text: "No declaration reaches this element." })
+  }
+
+  children = world.everyone().filter(other => world.parent(other) == at)
+  if not children.is_empty() { lines.push(Line { text: "Children" }) }
+  lines + children.map(child => element_line(world, child))
+}
+
+fn problem(pattern: Pattern) -> Text? {
+  for part in pattern.parts() {
+    if part is :unsupported(form) { return "{form.what} isn't supported" }
+  }
+
+  none
+}
+
+fn refused(rule: Rule) -> List<Line> {
+  rule.patterns.filter_map(pattern => {
+    Line { text: "{pattern.text()} | {try problem(pattern)} | {rule.location}", opens: :rule(rule) }
+  })
+}
+
+fn whole_contest(world: World, at: Size, property: Str) -> List<Line> {
+  kind = if model.is_inherited(property) { "inherited" } else { "inherited only by asking" }
+  var lines: List<Line> = [Line { text: "Declarations, nearest first. This property is {kind}." }]
+  lines.push(element_line(world, at))
+  lines += contest(world, at, at, property)
+  for up in world.ancestors(at) {
+    declared = contest(world, at, up, property)
+    if not declared.is_empty() { lines.push(element_line(world, up)) }
+    lines += declared
+  }
+
+  doubtful = world.rules
+    .filter(rule => rule.declared.any(each => each.setting.name.sets.words().has(property)))
+    .flat_map(refused)
+  if not doubtful.is_empty() {
+    lines.push(Line { text: "Left out, though their rules set {property}" })
+  }
+
+  lines + doubtful
+}
+
+fn opened_rule(world: World, rule: Rule) -> List<Line> {
+  matched = world.everyone().filter(at => world.applies(rule, at))
+  var lines: List<Line> = [
+    Line { text: "Matches " + matched.size.with_noun("element", "elements") },
+  ]
+  lines += matched.map(at => element_line(world, at))
+  if rule.owner is none { lines.push(Line { text: "Selectors" }) }
+  for pattern in rule.patterns {
+    verdict = problem(pattern).map(why => "never matches: {why}") else specificity(pattern)
+    lines.push(Line { text: "  {pattern.text()} | {verdict}" })
+  }
+
+  lines.push(Line { text: "Declarations" })
+  lines + rule.declared.map(each => {
+    Line { text: "  {each.setting.name.text}: {each.value}{importance(each.setting)}" }
+  })
+}
+
+fn tree(world: World, filter: [Pattern]) -> List<Line> {
+  found = world.everyone().filter(at => filter.any(pattern => world.matches(pattern, at)))
+  shown = world.everyone().filter(at => {
+    filter.is_empty() or found.has(at) or found.any(inner => world.ancestors(inner).has(at))
+  })
+
+  shown.map(at => Line {
+    text: "  ".repeat(world.ancestors(at).size)
+      + label(world, at)
+      + if found.has(at) { " ●" } else { "" },
+    opens: :element(at, none),
+    detail: "at page.html:{world.lines[at]}",
+  })
+}
+
+pub fn lines_of(world: World, screen: Screen) -> List<Line> {
+  match screen {
+    :tree(filter) => tree(world, filter)
+    :element(at, first) => element(world, at, first)
+    :property(at, property) => whole_contest(world, at, property)
+    :rule(rule) => opened_rule(world, rule)
+    :skipped => world.rules.flat_map(refused)
+  }
+}
