@@ -58,6 +58,13 @@ test "a sheet that a screen wouldn't use is listed" {
   expect sources(loaded) == [] and reasons(loaded).size == 1
 }
 
+test "a sheet that a screen would use is read" {
+  run_as_written()
+  attribute = each("media=ALL", "media=' '", "media='print ,all'", "type=''", "type=Text/CSS")
+  loaded = load_page("<style {attribute}>p \{}</style><link rel=stylesheet href=a.css {attribute}>")
+  expect sources(loaded) == ["page.html:1", "a.css:1"] and reasons(loaded) == []
+}
+
 test "XHTML's CDATA section is no part of a sheet" {
   run_as_written()
   loaded = load_page("<style><![CDATA[\np \{}\n]]></style>")

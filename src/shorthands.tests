@@ -73,6 +73,7 @@ test "a background is split only if it's just a color" {
   expect values("background", "url(a) red").starts_with("?|?|")
 }
 
-test "inherit goes to every longhand" {
-  expect values("list-style", "inherit") == "inherit|inherit|inherit"
+test "a keyword such as inherit goes to every longhand" {
+  keyword = each("inherit", "Initial", "unset", "revert", "revert-layer")
+  expect values("list-style", keyword) == "{keyword}|{keyword}|{keyword}"
 }

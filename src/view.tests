@@ -139,6 +139,7 @@ test "an element leads to its children and its parent" {
   expect title(tester.press(down + down + "\r")) == "html › body"
   expect title(tester.press("p")) == "html"
   expect title(tester.press("t")).words().list().join(" ") == "Selector: 1 unsupported or skipped"
+  expect title(tester.press("/em\r\rp")) == "html › body › div#main › p.note"
 }
 
 test "a declaration opens into its rule, and that into the elements that it matches" {
