@@ -16,13 +16,19 @@ pub spec fn applies(page: Page, rule: Rule, element: Size) -> Bool {
   }
 }
 
+// Spelled out, so that it doesn't depend on the order of Specificity's fields as the code's `>`
+// does.
+spec fn is_less_specific(a: Specificity, b: Specificity) -> Bool {
+  (a.ids, a.classes, a.tags) < (b.ids, b.classes, b.tags)
+}
+
 // The selector at `best` is the most specific one that matches, and the first of any that tie.
 pub spec fn is_best(page: Page, list: [Selector], element: Size, best: Size?) -> Bool {
   match best {
     none => every selector in list { not matches(page, selector, element) }
     some(at) => at < list.size and matches(page, list[at], element) and every place, other in list {
       if matches(page, other, element) {
-        other.specificity < list[at].specificity
+        is_less_specific(other.specificity, list[at].specificity)
           or (other.specificity == list[at].specificity and at <= place)
       }
     }
@@ -153,6 +159,7 @@ spec fn best_of(page: Page, list: [Selector], element: Size) -> Size? {
 
   last = list.last() else return none
   best = best_of(page, list[..list.size - 1], element)
-  is_better = best is none or (best is some(other) and last.specificity > list[other].specificity)
+  is_better = best is none
+    or (best is some(other) and is_less_specific(list[other].specificity, last.specificity))
   if matches(page, last, element) and is_better { list.size - 1 } else { best }
 }
