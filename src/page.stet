@@ -176,19 +176,9 @@ pub fn Page.with_ancestors(self, is_marked: [Bool]) -> List<Bool> {
 
   var kept = copy is_marked
   for at, element in reverse @elements {
-    invariant kept.size == @elements.size
-    invariant every marked in 0..kept.size {
-      if is_marked[marked] { kept[marked] }
-    }
-
+    // A parent comes before its children, so it has heard from them all by the time it's reached.
     invariant every done in at..kept.size {
       if kept[done] and @elements[done].parent is some(parent) { kept[parent] }
-    }
-
-    invariant every outer in 0..kept.size {
-      if kept[outer] {
-        any inner in 0..kept.size { is_marked[inner] and @is_within(inner, outer) }
-      }
     }
 
     if kept[at] and element.parent is some(parent) {

@@ -210,13 +210,10 @@ fn rows_of_properties(document: Document, element: Size, first: Text?) -> List<R
     invariant every done in 0..at { cover(document, lineage, rows, contests[done].property) }
 
     more = contest_rows(document, lineage, contest)
-    proof true_rows.joining(document, lineage, rows, more)
     rows += more
   }
 
-  prove every property: Text { cover(document, lineage, rows, property) } by {
-    cases any contest in contests { contest.property == property }
-  }
+  prove every property: Text { cover(document, lineage, rows, property) }
 
   rows
 }

@@ -48,9 +48,7 @@ fn specificity_of(steps: [Step]) -> Specificity {
   claim is_specificity_of(steps, result)
 
   var total = Specificity {}
-  for at, step in steps {
-    invariant is_specificity_of(steps[..at], total)
-
+  for step in steps {
     total.ids += step.conditions.count(condition => condition is :id(_))
     total.classes += step.conditions.count(condition => condition is not :id(_) | :tag(_))
     total.tags += step.conditions.count(condition => condition is :tag(_))

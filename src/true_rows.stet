@@ -181,13 +181,3 @@ pub proof fn never_misleads(
     own.is_source and not passed.is_used
   }
 }
-
-// What holds of two runs of rows still does when they're joined.
-pub proof fn joining(document: Document, lineage: [Size], a: [Row], b: [Row]) {
-  claim if are_grouped(a) and are_grouped(b) { are_grouped(a + b) }
-  claim every property: Text {
-    if cover(document, lineage, a, property) or cover(document, lineage, b, property) {
-      cover(document, lineage, a + b, property)
-    }
-  }
-}

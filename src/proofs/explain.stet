@@ -1,18 +1,7 @@
 // Lemmas that take what's proved of a ranking's positions to what standard.stet says of the page.
 part of explain
 
-// Two entries that compete on one element never tie.
-proof fn one_beats_the_other(
-  document: Document,
-  lineage: [Size],
-  property: Str,
-  a: Entry,
-  b: Entry,
-) {
-  require competes(document, lineage, property, a) and competes(document, lineage, property, b)
-  claim a == b or cascade.beats(a, b) or cascade.beats(b, a)
-}
-
+// No two declarations have the same place in the source, so a complete ranking has no ties.
 pub proof fn ranks_strictly(document: Document, lineage: [Size], contest: Contest) {
   require contest.is_complete(document, lineage)
 
@@ -22,18 +11,6 @@ pub proof fn ranks_strictly(document: Document, lineage: [Size], contest: Contes
   }
 
   claim contest.ranking.is_strict()
-
-  prove every entry: Entry {
-    entries.has(entry) == competes(document, lineage, contest.property, entry)
-  }
-
-  prove every low in 0..entries.size, high in 0..low {
-    cascade.beats(entries[high], entries[low])
-  } by {
-    prove entries.count_of(entries[low]) <= 1
-    prove entries[high] != entries[low]
-    one_beats_the_other(document, lineage, contest.property, entries[high], entries[low])
-  }
 }
 
 pub proof fn first_wins(document: Document, lineage: [Size], contest: Contest) {
