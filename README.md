@@ -37,22 +37,42 @@ by a space or `>`, in lists with commas. Any other is listed and never matches. 
 `@media` and `@import` are listed and never apply. NOTES.md has the finer points.
 
 ## What's proved
-- Of the declarations that were gathered for a property, none is lost in ranking, and none is ranked
-  below one that it beats by importance, then specificity part by part, then source order.
-- A declaration on the element ranks above every inherited one, and the element's winner is the one
-  used unless it asks to inherit.
-- Otherwise the value is traced to the nearest ancestor whose winner doesn't ask to inherit, if every
-  element in between passes it down.
-- Given which elements fit each part of a selector, such as `p.note`, its spaces and `>`s match just
-  what CSS says. A list competes as its most specific selector that matches.
-- A selector that was read as unsupported matches nothing.
+The proofs begin once the page and its sheets have been read into elements and rules, and end at each
+screen's rows, before those are put into words. They don't rule out a panic.
+
+- **What competes.** A property's contest has every declaration of it from every rule that matches the
+  element or an ancestor, once, and no other, with its own importance, specificity and place. A rule
+  competes on exactly the elements that it opens into.
+- **What wins.** An element's screen has all the declarations on it, and a property's has its
+  ancestors' too. Each is below those that beat it: the nearer element, then importance, then a `style`
+  attribute, then specificity part by part, then source order. A loser names the real winner on its
+  element, and the reason that's picked is the first of those on which they differ.
+- **What's inherited.** The element's own winner is used unless it asks to inherit. Otherwise the
+  value is traced to the nearest ancestor whose winner doesn't ask to, if every element in between
+  passes it down, and its row leads to that ancestor. A value that's shown as beaten is the one that
+  the element would have inherited, and is shown whenever there is one.
+- **What matches.** Tags, ids, classes, attributes, `:root`, spaces and `>`s match as defined at the
+  top of src/matching.stet. Specificity counts each id, each class, attribute or `:root`, and each
+  tag. A list competes as its most specific selector that matches.
+- **What's refused.** A selector is supported only if its tokens spell one of the small set, as
+  src/small_set.stet defines it, and a list of only those is never refused. A rule's refused selectors
+  match nothing, and are all on the `u` screen.
+- **The narrowed tree** is exactly the matches and their ancestors, in order, with just the matches
+  marked.
+
+That a shorthand never names a longhand twice is checked on every call, and the first proof relies on it.
 
 ## What's only tested
-Reading pages, sheets and selectors, whether an element fits one part of a selector, counting
-specificity, listing what's skipped, gathering the declarations, shorthands, which properties are
-inherited, and the screens. Generated pages and sheets are compared with a plain model of the cascade,
-and test/run.stet types into the built program with 100,000 elements and 10,000 rules. Nothing has
-been compared with a browser.
+- Reading: the page's tree and classes, CSS's tokens, splitting a sheet into rules and a list at its
+  commas, what each part of a supported selector stands for, and reading `!important`.
+- Which sheets apply, that their rules are put in source order, and listing all else that's skipped.
+- What each shorthand sets, which properties are inherited, and what `inherit`, `initial` and `unset`
+  mean. The claims take those from the code.
+- The words on the screen, including those for a reason, the order of properties, and the keys.
+
+Generated pages with `<style>`, linked and named sheets are compared with a plain model of the cascade,
+and so is every row on a walk through their screens. test/run.stet types into the built program with
+100,000 elements and 10,000 rules. Nothing has been compared with a browser.
 
 ## Where things are
 | In src/ | What they have |
@@ -62,3 +82,5 @@ been compared with a browser.
 | matching, cascade, properties, explain | Which rules apply, which wins, and what's inherited |
 | screens, app | Each screen's rows, and the way between screens |
 | wording, details, view, main | The text, the layout and keys, and the terminal |
+| standard, small_set, true_rows, proofs/ | The definitions and lemmas that only claims use |
+| model, model_screens and crowds (.tests) | The plain model, what it expects on screen, and pages to try |
