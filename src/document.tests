@@ -32,3 +32,63 @@ test "an xml-stylesheet instruction before the root is a link" {
   expect rules_of(loaded) == ["a.css:1 linked", "page.xht:3 p"]
   expect loaded.styles.skipped.map(item => item.text) == ["<?xml-stylesheet> b.css"]
 }
+
+// Most of these mean something special to HTML, and none does to XML.
+type XmlTag = p | style | script | title | textarea | iframe | noframes | br | svg
+
+table Words | text: Str {
+  plain     | "a é"
+  angles    | "a > b < c"
+  reference | "&amp;"
+  start_tag | "<b>"
+  end_tags  | "</script></style></title>"
+  comment   | "<!-- a -->"
+}
+
+type Spelling = by_name | by_number | cdata
+
+fn spelled(text: Str, spelling: Spelling) -> Text {
+  match spelling {
+    :by_name => text.replace("&", "&amp;").replace("<", "&lt;").replace(">", "&gt;")
+    :by_number => text.char_list().map(char => "&#{Int(char)};").join("")
+    :cdata => "<![CDATA[{text}]]>"
+  }
+}
+
+type XmlStep =
+  | open(XmlTag)
+  | empty(XmlTag)
+  | close
+  | text(Words, Spelling)
+  | comment(Words)
+  | instruction(Words)
+
+test "an XHTML page has the elements and the text that were written, however they're spelled" (
+  steps: List<XmlStep>,
+) {
+  var source = "<html>", open: List<Size> = [0]
+  var written: List<Element> = [Element { tag: "html" }]
+  for step in steps {
+    inner = open[open.size - 1]
+    match step {
+      :open(tag) | :empty(tag) => {
+        source.add(if step is :open(_) { "<{tag.name}>" } else { "<{tag.name}/>" })
+        written.push(Element { tag: tag.name, parent: inner, depth: open.size })
+        if step is :open(_) { open.push(written.size - 1) }
+      }
+      :close => if open.size > 1 {
+        source.add("</{written[inner].tag}>")
+        _ = open.pop()
+      }
+      :text(words, spelling) => {
+        source.add(spelled(words.text, spelling))
+        written[inner].text.add(words.text)
+      }
+      :comment(words) => source.add("<!--{words.text.replace("--", "")}-->")
+      :instruction(words) => source.add("<?note {words.text}?>")
+    }
+  }
+
+  for at in open.reversed() { source.add("</{written[at].tag}>") }
+  expect xhtml(source).page.elements == written
+}
