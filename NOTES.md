@@ -22,6 +22,9 @@
 ## Other rules
 - A well-formed page has one root, and closes each element in order, apart from void ones such as
   `<br>`. `<div/>` is an empty element. Any other page is refused with its line, and exit code 1.
+- As in a browser, a page is XHTML if its name ends in `.xht`, `.xhtml`, `.xml` or `.svg`. It then has
+  no void elements, its `<style>`s are read as XML, and `<?xml-stylesheet?>` before the root is a link.
+  In HTML, a `<style>` may still be wrapped in one CDATA section.
 - The tree is the page as written: no `<body>` or `<tbody>` is added. What's inside a `<template>` is
   left out.
 - Tag and attribute names match in any case. Ids, classes and attribute values match exactly.

@@ -33,6 +33,19 @@ test "an xml-stylesheet instruction before the root is a link" {
   expect loaded.styles.skipped.map(item => item.text) == ["<?xml-stylesheet> b.css"]
 }
 
+test "the page's name says whether it's XHTML" {
+  source = "<?xml version='1.0'?><style>a &gt; b \{}</style>"
+  (name, selector) = each(("a.XHTML", "a > b"), ("a.svg", "a > b"), ("a.html", "a &gt; b"))
+  expect rules_of(parse(name, source, _ => "")) == ["{name}:1 {selector}"]
+}
+
+test "XHTML may have a byte order mark and a doctype, but has to close all that it opens" {
+  prolog = "\u{feff}<?xml-stylesheet href='a.css'?><!DOCTYPE html [<!ENTITY a 'b'>]>"
+  expect rules_of(xhtml("{prolog}<html>&nbsp;</html>")) == ["a.css:1 linked"]
+  unclosed = each("<br>", "<!-- a", "<![CDATA[ a", "<?a >")
+  expect xhtml("<html>{unclosed}</html>") fails page.NotWellFormed { line: 1, .. }
+}
+
 // Most of these mean something special to HTML, and none does to XML.
 type XmlTag = p | style | script | title | textarea | iframe | noframes | br | svg
 

@@ -14,11 +14,17 @@ pub data Element {
 }
 
 // The elements are in document order, and each is known by its position.
-pub type Page { pub readonly elements: List<Element> }
+pub type Page {
+  pub readonly elements: List<Element>,
+  pub readonly instructions: List<Element> = [],  // XML's, before the root. Each tag begins with ?.
+}
   // A parent comes before its children, so following parents always ends at the root.
   claim every at, element in @elements {
     if element.parent is some(parent) { parent < at }
   }
+
+// Unlike HTML, XML has no void elements, and reads a <style> or a <script> like any other.
+pub type Syntax = html | xml
 
 pub data NotWellFormed { line: Int, message: Text }
 
@@ -70,7 +76,16 @@ fn Page.add_text(edit self, at: Size, text: Str) { @elements[at].text.add(text) 
 // `position` is none for what's inside a <template>, which is no part of the tree.
 type OpenTag { name: Text, line: Int, position: Size? }
 
-type Builder { page: Page, open: List<OpenTag> = [] }
+// An instruction such as <?xml-stylesheet href="a.css"?> is written like a start tag.
+fn Page.add_instruction(edit self, written: Str, line: Int) {
+  if html.tokenizer("<{written}>").first() is some(:start(tag)) {
+    @instructions.push(Element { tag: "?{tag.name}", attributes: tag.attributes, line })
+  }
+}
+
+type Builder { syntax: Syntax, page: Page, open: List<OpenTag> = [] }
+
+fn Builder.is_void(self, name: Str) -> Bool { @syntax is :html and html.is_void(name) }
 
 fn Builder.start(edit self, tag: html.Tag, line: Int, text_line: Int) {
   position: Size? = match @open.last() {
@@ -80,18 +95,43 @@ fn Builder.start(edit self, tag: html.Tag, line: Int, text_line: Int) {
     some(outer) => @page.add(tag, outer.position, line, text_line)
   }
 
-  if not tag.is_self_closing and not html.is_void(tag.name) {
+  if not tag.is_self_closing and not @is_void(tag.name) {
     @open.push(OpenTag { name: tag.name, line, position })
   }
 }
 
 fn Builder.end(edit self, name: Str, line: Int) {
-  if html.is_void(name) { return }  // XHTML may write <br></br>.
+  if @is_void(name) { return }  // A page in the style of XHTML may write <br></br>.
   inner = @open.pop() else fail NotWellFormed { line, message: "</{name}> closes nothing" }
   if inner.name != name {
     message = "found </{name}>, but <{inner.name}> from line {inner.line} is still open"
     fail NotWellFormed { line, message }
   }
+}
+
+fn Builder.text(edit self, text: Str) {
+  if @open.last()?.position is some(at) { @page.add_text(at, text) }
+}
+
+// The parts of XML that HTML's tokenizer would misread.
+table Section | opener: Str | closer: Str {
+  cdata       | "<![CDATA[" | "]]>"
+  comment     | "<!--"      | "-->"
+  instruction | "<?"        | "?>"
+}
+
+// Reads the section that `rest` begins with, and returns its size.
+fn Builder.section(edit self, section: Section, rest: Str, line: Int) -> Int {
+  (inside, some(after)) = rest.trim_prefix(section.opener).cut_text(section.closer)
+    else fail NotWellFormed { line, message: "{section.opener} is never closed" }
+  match section {
+    :cdata => @text(inside)
+    :instruction if @page.elements.is_empty() => @page.add_instruction(inside, line)
+    // The rules that follow it in a <style> stay on their lines.
+    :comment | :instruction => @text("\n".repeat(inside.count("\n")))
+  }
+
+  rest.size - after.size
 }
 
 fn Builder.finish(take self) -> Page {
@@ -106,28 +146,35 @@ fn Builder.finish(take self) -> Page {
   @page
 }
 
-pub fn parse(source: Str) -> Page {
+pub fn parse(source: Str, syntax: Syntax = :html) -> Page {
   lines = scan.LineIndex.new(source)
-  var builder = Builder { page: Page { elements: [] } }
+  var builder = Builder { syntax, page: Page { elements: [] } }
   var tokens = html.tokenizer(source), start = 0
   loop {
-    line = lines.line_at(start + tokens.position)
+    at = start + tokens.position
+    line = lines.line_at(at)
+    if syntax is :xml
+        and Section.all.first_where(each => source[at..].starts_with(each.opener))
+          is some(section) {
+      start = at + builder.section(section, source[at..], line)
+      tokens = html.tokenizer(source[start..])
+      continue
+    }
+
     token = tokens.next() else return builder.finish()
     end = start + tokens.position
     match token {
       :start(tag) => {
         builder.start(tag, line, lines.line_at(end))
 
-        // HTML's tokenizer would take all that follows XHTML's <script/> for a script.
-        if tag.is_self_closing and not tag.foreign {
+        // Starting afresh keeps HTML's tokenizer from taking what follows <script/> for a script.
+        if syntax is :xml or (tag.is_self_closing and not tag.foreign) {
           start = end
-          tokens = html.tokenizer(source[end..])
+          tokens = html.tokenizer(source[start..])
         }
       }
       :end(name) => builder.end(name, line)
-      :text(text) => if builder.open.last()?.position is some(at) {
-        builder.page.add_text(at, text)
-      }
+      :text(text) => builder.text(text)
       :comment(_) => {}
     }
   }
