@@ -57,6 +57,11 @@ test "a malformed selector spoils its list" {
   expect verdicts("h1, {bad}").map(verdict => verdict.starts_with("malformed")) == [true, true]
 }
 
+test "a malformed selector spoils its list even if it has a part that we lack" {
+  bad = each("a:hover..b", "a:hover >", "a +", "+ a", "a:not(b) %", "[a!=b]", "[a^=]", "[a=b x]")
+  expect verdicts("h1, {bad}").map(verdict => verdict.starts_with("malformed")) == [true, true]
+}
+
 test "any text is read without a panic" (text: Text) { expect parse(text).size > 0 }
 
 test "no form of CSS that we lack is supported, wherever it stands" {
