@@ -167,3 +167,45 @@ test "any selector of the small set is read as it was meant" (
 
   expect parse(text).map(selector => selector.form) == [:supported(steps)]
 }
+
+// CSS's grammar allows `lacked` just where it allows `supported`. The rest are the same in both.
+table Piece | lacked: Str    | supported: Str {
+  hover     | ":hover"       | ":root"
+  function  | ":not(a, [b])" | "[a]"
+  nesting   | "&"            | "[a]"
+  next      | "+"            | ">"
+  later     | "~ "           | "> "
+  namespace | " n|b.c"       | " b.c"
+  prefixed  | "[*|a"         | "[a"
+  operator  | "^="           | "="
+  flag      | "'b' i]"       | "'b']"
+  name      | "a"            | "a"
+  star      | " * "          | " * "
+  dot       | "."            | "."
+  child     | ">"            | ">"
+  space     | " "            | " "
+  bracket   | "[a"           | "[a"
+  equals    | "="            | "="
+  closer    | "]"            | "]"
+  percent   | "%"            | "%"
+}
+
+fn spoils_its_list(selector: Str) -> Bool { parse("h1, {selector}")[0].form is :refused(_) }
+
+test "what we lack has no bearing on whether a selector spoils its list" (pieces: List<Piece>) {
+  // A long run is nearly always malformed, so each part of it is tried as well.
+  drawn = pieces.first_items(12)
+  for end in 0..=drawn.size {
+    for start in 0..end {
+      run = drawn[start..end]
+      expect spoils_its_list(run.map(piece => piece.lacked).join(""))
+        == spoils_its_list(run.map(piece => piece.supported).join(""))
+    }
+  }
+}
+
+test "an attribute takes only the operators and flags that CSS has" {
+  char = Char(u8(each(33..127)))
+  expect spoils_its_list("[a {char}='b']") != "~|^$*".contains("{char}")
+  expect spoils_its_list("[a='b'{char}]") != "iIsS".contains("{char}")
+}
