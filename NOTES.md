@@ -4,7 +4,9 @@
 - **Which selectors are in the "small set"?** We chose `*`, `tag`, `.class`, `#id`, `[name]`,
   `[name=value]` and `:root`, joined by a space or `>`, in lists with commas.
 - **Does an unsupported selector spoil the rest of its list?** We say no: `h1, a:hover` still styles
-  `h1`, as in a browser. A selector that we can tell is malformed drops its whole rule, as CSS says.
+  `h1`, as in a browser. A selector that breaks CSS's grammar drops its whole rule, as CSS says. But
+  we don't judge a pseudo-class or a pseudo-element, so `h1, a:bogus` styles `h1` too, where a browser
+  would drop the rule. The alternative is a list of those that browsers know.
 - **Should a value that a browser would reject, such as `color: bluish`, compete?** The spec names
   only importance, specificity and order, so it competes, and can win.
 - **Do a browser's default styles count?** The spec reads only the page and its sheets, so they

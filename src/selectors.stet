@@ -64,7 +64,19 @@ pub fn Problem.text(self) -> Text {
   }
 }
 
-type Parser { rest: [Token] }
+// The parser reads on past what we lack, since a mistake after that still spoils the list.
+type Parser { rest: [Token], first_lacked: Text? = none }
+
+// Nothing has been lacked, and the rest finishes a selector of the small set from this state.
+spec fn Parser.can_finish(self, state: State) -> Bool {
+  @first_lacked is none and finishes(state, @rest)
+}
+
+fn Parser.lack(edit self, what: Str) {
+  claim @first_lacked is not none
+
+  if @first_lacked is none { @first_lacked = copy what }
+}
 
 fn Parser.next(edit self) -> Kind? {
   kind = (try @rest.first()).kind
@@ -72,8 +84,12 @@ fn Parser.next(edit self) -> Kind? {
   kind
 }
 
+fn Parser.is_at(self, char: Char, ahead: Size = 0) -> Bool {
+  @rest.get(ahead) is some(token) and token.is_symbol(char)
+}
+
 fn Parser.eat(edit self, char: Char) -> Bool {
-  is_next = @rest.first() is some(token) and token.is_symbol(char)
+  is_next = @is_at(char)
   if is_next { @rest = @rest[1..] }
   is_next
 }
@@ -89,48 +105,68 @@ fn Parser.skip_spaces(edit self) {
   while @rest.first()?.kind is some(:space) { @rest = @rest[1..] }
 }
 
-// Says why what follows `[` isn't `name]` or `name=value]`.
-fn attribute_problem(written: [Token]) -> Problem {
-  end = written.find_where(token => token.is_symbol(']')) else return :malformed("[ isn't closed")
-  inside = written[..end]
-  match inside.map(token => token.kind).filter(kind => kind is not :space) {
-    [:name(_), :symbol('='), :name(_) | :string(_), :name(_)] => :unsupported("an attribute's flag")
-    [:name(_), :symbol(operator), :symbol('='), ..] => :unsupported("[a{operator}=b]")
-    _ if inside.any(token => token.is_symbol('|')) => :unsupported("a namespace")
-    else => :malformed("expected [name] or [name=value]")
+fn Parser.is_at_name_or_star(self, ahead: Size) -> Bool {
+  @rest.get(ahead)?.kind is some(:name(_) | :symbol('*'))
+}
+
+// Passes over `svg|`, `*|` or `|` before a tag or an attribute.
+fn Parser.skip_namespace(edit self) {
+  bar = if @is_at_name_or_star(0) { 1 } else { 0 }
+  if @is_at('|', bar) and @is_at_name_or_star(bar + 1) {
+    @lack("a namespace")
+    @rest = @rest[bar + 1..]
   }
 }
 
 // Reads what follows `[`.
 fn Parser.attribute(edit self) -> Condition {
-  claim finishes(:bracket, old @rest) == (succeeds and finishes(:step, @rest))
+  claim (old self).can_finish(:bracket) == (succeeds and @can_finish(:step))
 
-  start = @rest
+  malformed = Problem.malformed("expected [name] or [name=value]")
   @skip_spaces()
-  some(:name(name)) = @next() else fail attribute_problem(start)
+  @skip_namespace()
+  some(:name(name)) = @next() else fail malformed
   @skip_spaces()
   if @eat(']') { return :has_attribute(name.lower_ascii()) }
-  if not @eat('=') { fail attribute_problem(start) }
+  if @rest.first()?.kind is some(:symbol('~' | '|' | '^' | '$' | '*')) {
+    @lack("[a{@rest[0].source}=b]")
+    @rest = @rest[1..]
+  }
+
+  if not @eat('=') { fail malformed }
   @skip_spaces()
-  some(:name(value) | :string(value)) = @next() else fail attribute_problem(start)
+  some(:name(value) | :string(value)) = @next() else fail malformed
   @skip_spaces()
-  if not @eat(']') { fail attribute_problem(start) }
+  if @rest.first()?.kind is some(:name("i" | "I" | "s" | "S")) {
+    @lack("an attribute's flag")
+    @rest = @rest[1..]
+    @skip_spaces()
+  }
+
+  if not @eat(']') { fail malformed }
   :attribute_is(name.lower_ascii(), value)
 }
 
-// Reads what follows `:`.
-fn Parser.pseudo_class(edit self) -> Condition {
-  claim finishes(:colon, old @rest) == (succeeds and finishes(:step, @rest))
+// Reads what follows `:`. Returns none for one that we lack.
+fn Parser.pseudo_class(edit self) -> Condition? {
+  claim (old self).can_finish(:colon) == (succeeds and @can_finish(:step))
 
   colons = if @eat(':') { "::" } else { ":" }
   some(:name(name)) = @next() else fail Problem.malformed("expected a name after {colons}")
   if colons == ":" and name.equals_no_case_ascii("root") { return :root }
-  fail Problem.unsupported("{colons}{name}")
+  @lack("{colons}{name}")
+  if @eat('(') {
+    @rest = @rest[tokens.find_outside(@rest, token => token.is_symbol(')'))..]
+    if not @eat(')') { fail Problem.malformed("( isn't closed") }
+  }
+
+  none
 }
 
-fn Parser.condition(edit self) -> Condition {
+// Returns none for one that we lack.
+fn Parser.condition(edit self) -> Condition? {
   require not @is_at_step_end()
-  claim finishes(:step, old @rest) == (succeeds and finishes(:step, @rest))
+  claim (old self).can_finish(:step) == (succeeds and @can_finish(:step))
 
   written = @rest[0].source
   match @next() {
@@ -141,23 +177,34 @@ fn Parser.condition(edit self) -> Condition {
     }
     some(:symbol('[')) => @attribute()
     some(:symbol(':')) => @pseudo_class()
-    some(:symbol('+' | '~')) => fail Problem.unsupported("the {written} combinator")
-    some(:symbol('|')) => fail Problem.unsupported("a namespace")
-    some(:symbol('&')) => fail Problem.unsupported("&")
+    some(:symbol('&')) => {
+      @lack("&")
+      none
+    }
     some(:symbol('#')) => fail Problem.malformed("expected an id after #")
     else => fail Problem.malformed("didn't expect {written}")
   }
 }
 
-fn Parser.is_at_step_end(self) -> Bool { @rest.first()?.kind is none | some(:space | :symbol('>')) }
+// Returns the combinator that comes next, if it's one that we lack.
+fn Parser.lacked_combinator(self) -> Text? {
+  if @is_at('+') { return "+" }
+  if @is_at('~') { return "~" }
+  if @is_at('|') and @is_at('|', 1) { "||" } else { none }
+}
+
+fn Parser.is_at_step_end(self) -> Bool {
+  @rest.first()?.kind is none | some(:space | :symbol('>')) or @lacked_combinator() is not none
+}
 
 fn Parser.step(edit self, combinator: Combinator) -> Step {
-  claim finishes(:nothing, old @rest) == (succeeds and finishes(:step, @rest))
+  claim (old self).can_finish(:nothing) == (succeeds and @can_finish(:step))
   claim if succeeds { @is_at_step_end() }
 
   if @is_at_step_end() { fail Problem.malformed("expected a tag, a class or an id") }
 
   var conditions = List<Condition>()
+  @skip_namespace()
   if @rest[0].kind is :name(tag) {
     conditions.push(:tag(tag.lower_ascii()))
     @rest = @rest[1..]
@@ -166,12 +213,30 @@ fn Parser.step(edit self, combinator: Combinator) -> Step {
   }
 
   while not @is_at_step_end() {
-    invariant finishes(:nothing, old @rest) == finishes(:step, @rest)
+    invariant (old self).can_finish(:nothing) == @can_finish(:step)
 
-    conditions.push(@condition())
+    if @condition() is some(condition) { conditions.push(condition) }
   }
 
   Step { combinator, conditions }
+}
+
+// Reads what's between two steps.
+fn Parser.combinator(edit self) -> Combinator {
+  require @is_at_step_end() and not @rest.is_empty()
+  claim (old self).can_finish(:step) == @can_finish(:nothing)
+
+  @skip_spaces()
+  is_child = @is_at('>')
+  if @lacked_combinator() is some(signs) {
+    @lack("the {signs} combinator")
+    @rest = @rest[signs.size..]
+  } else if is_child {
+    @rest = @rest[1..]
+  }
+
+  @skip_spaces()
+  if is_child { :child } else { :descendant }
 }
 
 fn parse_steps(written: [Token]) -> List<Step> {
@@ -181,14 +246,13 @@ fn parse_steps(written: [Token]) -> List<Step> {
   var steps: List<Step> = [parser.step(:descendant)]
   while not parser.rest.is_empty() {
     invariant parser.is_at_step_end()
-    invariant small_set.has(written) == finishes(:step, parser.rest)
+    invariant small_set.has(written) == parser.can_finish(:step)
 
-    parser.skip_spaces()
-    combinator: Combinator = if parser.eat('>') { :child } else { :descendant }
-    parser.skip_spaces()
+    combinator = parser.combinator()
     steps.push(parser.step(combinator))
   }
 
+  if parser.first_lacked is some(what) { fail Problem.unsupported(what) }
   steps
 }
 

@@ -100,7 +100,7 @@ test "no form of CSS that we lack is supported, wherever it stands" {
     "[*|a]",
     "[|a]",
     "[n|a=b]",
-    "|b",
+    " |b",
     " *|b",
     " n|*",
     "+b",
@@ -113,6 +113,11 @@ test "no form of CSS that we lack is supported, wherever it stands" {
 
   [refused, other] = parse("{before}{form}{after}, h1") else panic("there are two selectors")
   expect refused.form is :refused(:unsupported(_)) and other.form is :supported(_)
+}
+
+test "a namespace is a name or a star, at the start of a step" {
+  expect verdicts(each("a|b", "*|b.c", "#c > a|b d")) == ["a namespace isn't supported"]
+  expect verdicts(":root [c]|b > d") == ["malformed: didn't expect |"]
 }
 
 test "what only looks like a combinator isn't one" {
