@@ -56,6 +56,22 @@ test "a font that we can't split isn't guessed at" {
   expect values("font", value) == "?|?|?|?|?|?|?"
 }
 
+test "a shorthand's parts needn't have spaces between them" {
+  expect values("font", `12px/1.5"A B", serif`)
+    == `normal|normal|normal|normal|12px|"A B", serif|1.5`
+  expect values("margin", "1px/**/2px") == "1px|2px|1px|2px"
+  expect values("margin", "10%-5%") == "10%|-5%|10%|-5%"
+}
+
+test "a font's weight or slant isn't taken for its size" {
+  expect values("font", "550.5 12px serif") == "normal|normal|550.5|normal|12px|serif|normal"
+  expect values("font", each("oblique 0.1rad 12px a", "calc(400) large a")) == "?|?|?|?|?|?|?"
+}
+
+test "a comment doesn't join two words into one" {
+  expect values("color", "re/* a */d") == "re/**/d"
+}
+
 test "sides go clockwise" {
   expect values("margin", "1") == "1|1|1|1" and values("margin", "1 2") == "1|2|1|2"
   expect values("padding", "1 calc(2 + 2) 3") == "1|calc(2 + 2)|3|calc(2 + 2)"
