@@ -93,3 +93,87 @@ test "a keyword such as inherit goes to every longhand" {
   keyword = each("inherit", "Initial", "unset", "revert", "revert-layer")
   expect values("list-style", keyword) == "{keyword}|{keyword}|{keyword}"
 }
+
+type Gap = space | comment | nothing
+
+// CSS needs no gap after a bracket, a quote or a `%`, or before a quote, a `#` or a `+`.
+fn joined(parts: [Text], gaps: [Gap]) -> Text {
+  var text = ""
+  for at, part in parts {
+    can_touch = text.is_empty()
+      or text[text.size - 1] is ')' | '"' | '%' | '/'
+      or part[0] is '"' | '#' | '+' | '/'
+    text.add(match gaps[at] {
+      :nothing if can_touch => ""
+      :comment => "/* a */"
+      else => " "
+    })
+
+    text.add(part)
+  }
+
+  text
+}
+
+table Length | text: Str {
+  zero       | "0"
+  pixels     | "12px"
+  fraction   | ".5em"
+  exponent   | "1.5e+1px"
+  percent    | "10%"
+  signed     | "+2px"
+  negative   | "-5%"
+  calculated | "calc((1px + 2%) / 2)"
+}
+
+test "each side gets the length that was written for it" (sides: [Length; 4], gaps: [Gap; 4]) {
+  parts = sides.map(side => copy side.text)
+  expect values("margin", joined(parts, gaps)) == parts.join("|")
+}
+
+test "each part of a border gets what was written for it" (gaps: [Gap; 3]) {
+  parts: List<Text> = [each("0", ".5em", "thin"), "solid", each("#00f", "#f00", "rgb(1 2 3)")]
+  order = each([0, 1, 2], [0, 2, 1], [1, 0, 2], [1, 2, 0], [2, 0, 1], [2, 1, 0])
+  expect values("border-top", joined(order.map(at => parts[at]), gaps)) == parts.join("|")
+}
+
+// What may come before a font's size, and the style and weight that it gives if we can split it.
+table Lead | text: Str       | style_to_weight: Str? {
+  normal   | "normal"        | "normal|normal|normal"
+  keywords | "bold italic"   | "italic|normal|bold"
+  whole    | "400"           | "normal|normal|400"
+  fraction | "550.5"         | "normal|normal|550.5"
+  sum      | "calc(400)"     | none
+  degrees  | "oblique 9DEG"  | none
+  radians  | "oblique .1rad" | none
+  turns    | "oblique 0turn" | none
+}
+
+table FontSize | text: Str {
+  pixels       | "12px"
+  percent      | "10%"
+  keyword      | "large"
+  calculated   | "calc(1em / 2)"
+}
+
+table Family | text: Str {
+  generic    | "serif"
+  quoted     | `"A / B",serif`
+  words      | "Times New Roman, serif"
+}
+
+test "each part of a font gets what was written for it, or else none does" (
+  lead: Lead,
+  size: FontSize,
+  line_height: Length?,
+  family: Family,
+  gaps: [Gap; 5],
+) {
+  var parts: List<Text> = [lead.text, size.text]
+  if line_height is some(height) { parts += ["/", height.text] }
+  parts.push(family.text)
+  expect values("font", joined(parts, gaps)) == match lead.style_to_weight {
+    some(start) => "{start}|normal|{size.text}|{family.text}|{line_height?.text else "normal"}"
+    none => "?|?|?|?|?|?|?"
+  }
+}

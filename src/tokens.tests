@@ -42,3 +42,24 @@ test "nothing but comments is lost" (css: Text) {
   kept = read(css).map(token => token.source).join("")
   expect kept == css or css.contains("/*")
 }
+
+table Piece | text: Str {
+  name      | "a"
+  number    | "1"
+  dot       | "."
+  hash      | "#"
+  minus     | "-"
+  percent   | "%"
+  comma     | ","
+  space     | " "
+  comment   | "/* a */"
+}
+
+fn sources(css: Str) -> List<Text> {
+  read(css).filter(token => token.kind is not :space).map(token => token.source)
+}
+
+test "the text that's shown for some CSS reads as the same tokens" (pieces: List<Piece>) {
+  css = pieces.map(piece => piece.text).join("")
+  expect sources(text_of(read(css))) == sources(css)
+}
