@@ -46,13 +46,9 @@ fn is_one_of(word: Str, keywords: Str) -> Bool {
   keywords.words().any(keyword => word.equals_no_case_ascii(keyword))
 }
 
-fn words_of(written: [Token]) -> List<Text> {
-  parts = tokens.split_outside(written, token => token.kind is :space)
-  parts.map(part => tokens.text_of(part)).filter(word => not word.is_empty())
-}
-
 // The values go clockwise from the top, and a missing one copies the opposite side's.
 fn split_sides(words: [Text]) -> List<Text>? {
+  if words.any(word => word is "," | "/") { return none }
   match words {
     [all] => [all, all, all, all]
     [vertical, horizontal] => [vertical, horizontal, vertical, horizontal]
@@ -100,7 +96,7 @@ fn font_part_of(word: Str) -> Size? {
   if is_one_of(word, "italic oblique") { return 0 }
   if is_one_of(word, "small-caps") { return 1 }
   if is_one_of(word, "bold bolder lighter")
-      or (word.to_int() is some(weight) and 1 <= weight <= 1000) {
+      or (word.to_float() is some(weight) and 1.0 <= weight <= 1000.0) {
     return 2
   }
 
@@ -108,34 +104,37 @@ fn font_part_of(word: Str) -> Size? {
   if lower.ends_with("condensed") or lower.ends_with("expanded") { 3 } else { none }
 }
 
-fn is_font_size(word: Str) -> Bool {
-  (is_number_or_length(word) and not word.ends_with("deg"))
-    or word.ends_with(")")
-    or is_one_of(
-      word,
-      "xx-small x-small small medium large x-large xx-large xxx-large smaller larger",
-    )
+fn is_size_keyword(word: Str) -> Bool {
+  is_one_of(word, "xx-small x-small small medium large x-large xx-large xxx-large smaller larger")
+}
+
+// An angle is an oblique style's. A call such as calc() may be a weight, if a size could follow it.
+fn is_font_size(word: Str, later: [Text]) -> Bool {
+  is_angle = ["deg", "rad", "turn"].any(unit => word.lower_ascii().ends_with(unit))
+  (is_number_or_length(word) and not is_angle)
+    or (word.ends_with(")") and not later.any(other => is_size_keyword(other)))
+    or is_size_keyword(word)
+}
+
+fn is_family(written: [Token]) -> Bool {
+  not written.is_empty()
+    and written.all(token => token.kind is :name(_) | :string(_) | :symbol(',') | :space)
 }
 
 // Reads: style, variant, weight and stretch in any order, then size, `/` line height and family.
-fn split_font(written: [Token]) -> List<Text>? {
-  slash = tokens.find_outside(written, token => token.is_symbol('/'))
-  before = words_of(written[..slash])
+fn split_font(written: [Token], words: [Text]) -> List<Text>? {
   size_at =
-    try before.find_where(word => font_part_of(word) is none and not is_one_of(word, "normal"))
-  if not is_font_size(before[size_at]) { return none }
+    try words.find_where(word => font_part_of(word) is none and not is_one_of(word, "normal"))
+  if not is_font_size(words[size_at], words[size_at + 1..]) { return none }
 
-  var line_height = "normal", family = before[size_at + 1..].join(" ")
-  if slash < written.size {
-    after = words_of(written[slash + 1..])
-    if not family.is_empty() or after.is_empty() { return none }
-    (line_height, family) = (after[0], after[1..].join(" "))
-  }
+  has_line_height = words.get(size_at + 1) == "/"
+  line_height = if has_line_height { try words.get(size_at + 2) } else { "normal" }
+  family = tokens.after_words(written, size_at + if has_line_height { 3 } else { 1 })
+  if not is_family(family) { return none }
 
-  if family.is_empty() { return none }
-  keywords = before[..size_at].filter(word => not is_one_of(word, "normal"))
+  keywords = words[..size_at].filter(word => not is_one_of(word, "normal"))
   parts = try assign(keywords, ["normal", "normal", "normal", "normal"], font_part_of)
-  parts + [before[size_at], family, line_height]
+  parts + [words[size_at], tokens.text_of(family), line_height]
 }
 
 // Returns a value for each longhand, in the order of `longhands_of`.
@@ -143,9 +142,9 @@ fn split(property: Str, written: [Token]) -> List<Text>? {
   // What var() stands for could be any of the parts, or several.
   if written.any(token => token.kind is :name(name) and is_one_of(name, "var")) { return none }
 
-  words = words_of(written)
+  words = tokens.words_of(written)
   match property {
-    "font" => split_font(written)
+    "font" => split_font(written, words)
     "margin" | "padding" | "inset" | "border-width" | "border-style" | "border-color" =>
       split_sides(words)
     "border-top" | "border-right" | "border-bottom" | "border-left" | "column-rule" =>

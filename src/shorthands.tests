@@ -76,6 +76,7 @@ test "sides go clockwise" {
   expect values("margin", "1") == "1|1|1|1" and values("margin", "1 2") == "1|2|1|2"
   expect values("padding", "1 calc(2 + 2) 3") == "1|calc(2 + 2)|3|calc(2 + 2)"
   expect values("inset", "1 2 3 4") == "1|2|3|4" and values("margin", "1 2 3 4 5") == "?|?|?|?"
+  expect values("margin", each("1,2", "1 / 2")) == "?|?|?|?"
 }
 
 test "a border's parts come in any order" {

@@ -12,11 +12,12 @@ pub type Kind =
   | symbol(Char)
   | unclosed_string
   | html_comment_marker  // <!-- or -->
-  | other                // a number, or an unquoted url(…)
+  | other                // a number with its unit, a hash such as #00f, or an unquoted url(…)
 
-pub data Token { kind: Kind, source: Text, line: Int }
+pub data Token { kind: Kind, source: Text, line: Int, follows_comment: Bool }
 
 const whitespace = ascii_set(" \t\n\r\x0c")
+const digits = ascii_set("0123456789")
 const max_escape_digits = 6
 
 fn is_name_start(byte: u8) -> Bool { byte.is_letter() or byte == '_' or byte >= 0x80 }
@@ -37,21 +38,29 @@ fn starts_name(rest: [u8]) -> Bool {
   (unsigned.first() is some(first) and is_name_start(first)) or starts_escape(unsigned)
 }
 
+fn without_sign(rest: [u8]) -> [u8] {
+  if rest is ['+' | '-', ..] { rest[1..] } else { rest }
+}
+
+fn starts_number(rest: [u8]) -> Bool {
+  without_sign(rest) is ['0'..='9', ..] | ['.', '0'..='9', ..]
+}
+
 type Reader { css: Str, input: Scanner }
 
 fn Reader.rest(self) -> [u8] { @css.bytes[@input.offset()..] }
 
 // Reads what follows a backslash.
 fn Reader.escape(edit self) -> Char {
-  var code: u32 = 0, digits = 0
-  while digits < max_escape_digits and @input.peek_byte()?.to_digit(16) is some(digit) {
+  var code: u32 = 0, count = 0
+  while count < max_escape_digits and @input.peek_byte()?.to_digit(16) is some(digit) {
     code = code * 16 + u32(digit)
-    digits += 1
+    count += 1
     _ = @input.next()
   }
 
   // CSS reads an escape that stands for no character as the replacement character.
-  if digits == 0 { return @input.next() else '\u{fffd}' }
+  if count == 0 { return @input.next() else '\u{fffd}' }
   if not @input.eat("\r\n") and @input.peek_byte() is some(byte) and whitespace.has(byte) {
     _ = @input.next()
   }
@@ -66,6 +75,27 @@ fn Reader.word(edit self) -> Text {
   }
 
   word
+}
+
+fn Reader.skip_signed_digits(edit self) {
+  _ = @input.eat("+") or @input.eat("-")
+  @input.skip_while(digits)
+}
+
+fn Reader.number(edit self) -> Kind {
+  @skip_signed_digits()
+  if @rest() is ['.', '0'..='9', ..] {
+    _ = @input.next()
+    @input.skip_while(digits)
+  }
+
+  if @rest() is ['e' | 'E', ..] and without_sign(@rest()[1..]) is ['0'..='9', ..] {
+    _ = @input.next()
+    @skip_signed_digits()
+  }
+
+  if starts_name(@rest()) { _ = @word() } else { _ = @input.eat("%") }
+  :other
 }
 
 // Reads what follows an opening quote.
@@ -102,11 +132,15 @@ fn Reader.kind(edit self) -> Kind? {
   if not @input.eat_while(whitespace).is_empty() { return :space }
   if @input.eat("<!--") or @input.eat("-->") { return :html_comment_marker }
   if starts_name(@rest()) { return @name_or_url() }
-  if not @word().is_empty() { return :other }
+  if starts_number(@rest()) { return @number() }
   char = try @input.next()
   match char {
     '"' | '\'' => @string(char)
     '#' if starts_name(@rest()) => :id(@word())
+    '#' if starts_word(@rest()) => {
+      _ = @word()
+      :other
+    }
     '@' if starts_name(@rest()) => :at_rule(@word().lower_ascii())
     else => :symbol(char)
   }
@@ -115,14 +149,17 @@ fn Reader.kind(edit self) -> Kind? {
 // Comments leave no token. `first_line` is the line of its file that `css` begins on.
 pub fn read(css: Str, first_line: Int = 1) -> List<Token> {
   var reader = Reader { css, input: scan.new(css) }, tokens = List<Token>(), line = first_line
+  var follows_comment = false
   loop {
     start = reader.input.offset()
     if reader.input.eat("/*") {
       _ = reader.input.eat_until_text("*/")
       _ = reader.input.eat("*/")
+      follows_comment = true
     } else {
       kind = reader.kind() else return tokens
-      tokens.push(Token { kind, source: css[start..reader.input.offset()], line })
+      tokens.push(Token { kind, source: css[start..reader.input.offset()], line, follows_comment })
+      follows_comment = false
     }
 
     line += css[start..reader.input.offset()].count("\n")
@@ -137,11 +174,13 @@ pub fn trim(tokens: [Token]) -> [Token] {
   tokens[first..last + 1]
 }
 
-// Writes the tokens on one line, without comments or extra spaces.
+// Writes the tokens on one line, without extra spaces. A comment is kept, emptied, only where
+// nothing else parts two tokens.
 pub fn text_of(tokens: [Token]) -> Text {
-  var text = "", follows_space = false
+  var text = "", follows_space = true
   for token in trim(tokens) {
     if token.kind is not :space {
+      if token.follows_comment and not follows_space { text.add("/**/") }
       text.add(token.source)
     } else if not follows_space {
       text.add(" ")
@@ -174,6 +213,34 @@ pub fn find_outside(tokens: [Token], is_wanted: fn(Token) -> Bool) -> Size {
   }
 
   tokens.size
+}
+
+// A word of a value is one token, or a whole call such as `rgb(1 2 3)`.
+fn first_word(tokens: [Token]) -> [Token] {
+  if tokens is not [Token { kind: :name(_), .. }, Token { kind: :symbol('('), .. }, ..] {
+    return tokens.first_items(1)
+  }
+
+  closer = 2 + find_outside(tokens[2..], token => token.is_symbol(')'))
+  tokens.first_items(closer + 1)  // The end of a sheet closes a call.
+}
+
+// Returns what's left of a value without its first `count` words.
+pub fn after_words(tokens: [Token], count: Int) -> [Token] {
+  var rest = trim(tokens)
+  for _ in 0..count { rest = trim(rest[first_word(rest).size..]) }
+  rest
+}
+
+// The words needn't have spaces between them.
+pub fn words_of(tokens: [Token]) -> List<Text> {
+  var words = List<Text>(), rest = trim(tokens)
+  while not rest.is_empty() {
+    words.push(text_of(first_word(rest)))
+    rest = after_words(rest, 1)
+  }
+
+  words
 }
 
 // Splits at the separators that are outside all brackets, and trims each part.

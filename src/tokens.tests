@@ -3,7 +3,7 @@ fn kinds(css: Str) -> List<Kind> { read(css).map(token => token.kind) }
 test "names, ids, numbers and symbols are told apart" {
   expect kinds("a.b-c #d") == [:name("a"), :symbol('.'), :name("b-c"), :space, :id("d")]
   expect kinds("--x,-y,-1px") == [:name("--x"), :symbol(','), :name("-y"), :symbol(','), :other]
-  expect kinds("#1a@MEDIA") == [:symbol('#'), :other, :at_rule("media")]
+  expect kinds("#1a@MEDIA") == [:other, :at_rule("media")]
 }
 
 test "escapes are decoded" {
@@ -57,6 +57,11 @@ table Piece | text: Str {
 
 fn sources(css: Str) -> List<Text> {
   read(css).filter(token => token.kind is not :space).map(token => token.source)
+}
+
+test "a number ends with its unit" {
+  expect sources("1.5e+3px-2.5.5%-1e+a#00f+1")
+    == ["1.5e+3px-2", ".5", ".5%", "-1e", "+", "a", "#00f", "+1"]
 }
 
 test "the text that's shown for some CSS reads as the same tokens" (pieces: List<Piece>) {
