@@ -86,6 +86,16 @@ test "a shorthand competes with its longhands" {
     == "1em/2 a from body"
 }
 
+test "a shorthand beats even the longhands that it can only reset" {
+  expect origin(`body { font-kerning: none } p { font: 1em a }`, "font-kerning") == "1em a from p"
+  expect ranked(`p { font-variant-caps: small-caps; font: 1em a }`, "font-variant-caps")
+    == ["1em a", "small-caps"]
+  expect ranked(`p { border-image-source: url(a); border: 0 }`, "border-image-source")
+    == ["0", "url(a)"]
+  expect ranked(`p { background-position-x: 1px; background: red }`, "background-position-x")
+    == ["red", "1px"]
+}
+
 test "color and fonts are listed first" {
   loaded = samples.document_of(sample, `p { --a: 1; clear: both; font-size: 1em; color: red }`)
   expect explain(loaded, paragraph).contests.map(contest => contest.property)
