@@ -144,3 +144,43 @@ test "from files to winner, the program agrees with a plain model" (plan: Plan) 
 test "it agrees with the model on crowded pages too" (seed: u64) {
   check_against_model(crowds.plan(seed))
 }
+
+// The shorthands for fonts, backgrounds and borders, each with just the properties directly below
+// it, as CSS Fonts 4 and Backgrounds 4 define them.
+const shorthand_tree = `
+  font: font-style font-variant font-weight font-stretch font-size line-height font-family
+  font: font-feature-settings font-kerning font-language-override font-optical-sizing
+  font: font-size-adjust font-variation-settings
+  font-variant: font-variant-alternates font-variant-caps font-variant-east-asian
+  font-variant: font-variant-emoji font-variant-ligatures font-variant-numeric font-variant-position
+  font-synthesis: font-synthesis-weight font-synthesis-style font-synthesis-small-caps
+  font-synthesis: font-synthesis-position
+  background: background-color background-image background-position background-size
+  background: background-repeat background-attachment background-origin background-clip
+  background-position: background-position-x background-position-y
+  border: border-top border-right border-bottom border-left border-image
+  border-top: border-top-width border-top-style border-top-color
+  border-right: border-right-width border-right-style border-right-color
+  border-bottom: border-bottom-width border-bottom-style border-bottom-color
+  border-left: border-left-width border-left-style border-left-color
+  border-width: border-top-width border-right-width border-bottom-width border-left-width
+  border-style: border-top-style border-right-style border-bottom-style border-left-style
+  border-color: border-top-color border-right-color border-bottom-color border-left-color
+  border-image: border-image-source border-image-slice border-image-width border-image-outset
+  border-image: border-image-repeat
+  `
+
+fn longhands_below(property: Str) -> List<Text> {
+  lines = shorthand_tree.lines().filter_map(line => line.strip_prefix("{property}:"))
+  if lines.is_empty() { return [property] }
+  lines.flat_map(line => line.words().list().flat_map(below => longhands_below(below)))
+}
+
+test "a declaration competes for every longhand below its property, and for no other" {
+  for word in shorthand_tree.words() {
+    property = word.trim_suffix(":")
+    loaded = samples.document_of("<p></p>", "p \{ {property}: a }")
+    expect explain(loaded, 0).contests.map(contest => contest.property).sorted()
+      == longhands_below(property).sorted()
+  }
+}
