@@ -42,10 +42,12 @@
   inheritance. `unset`, `revert` and `revert-layer` inherit only if the property is inherited.
 - Custom properties are inherited, and so are the standard ones in src/properties.stet. No other is.
 - Values are shown as written: `2em` and `var(--x)` aren't worked out.
-- A shorthand competes for each of its longhands. That covers `font`, `background`, `margin`,
-  `padding`, `inset`, the borders, `outline`, `column-rule`, `list-style`, `text-decoration`,
-  `overflow`, `gap`, `flex` and `flex-flow`. Any other, and a logical property such as
-  `margin-inline`, competes only under its own name.
+- A shorthand competes for each of its longhands, even those that it can only reset. That covers
+  `font`, `font-variant`, `font-synthesis`, `background`, `background-position`, `margin`, `padding`,
+  `inset`, the borders, `outline`, `column-rule`, `list-style`, `text-decoration`, `overflow`, `gap`,
+  `flex` and `flex-flow`. Any other, and a logical property such as `margin-inline`, competes only
+  under its own name.
 - If a shorthand's value can't be split, the longhand is shown "as set by" the whole of it.
-- An element lists the properties that are declared on it or that it could inherit: color, fonts,
-  the rest by name, and then custom ones. If an inherited value led there, that property is first.
+- An element lists the properties that are declared on it or that it could inherit: color, the main
+  font properties, the rest by name, finer ones such as `font-kerning`, and then custom ones. If an
+  inherited value led there, that property is first.

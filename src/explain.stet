@@ -204,11 +204,17 @@ fn gather(document: Document, lineage: [Size]) -> ByProperty {
   by_property
 }
 
-// Testers come for colors and fonts, so those are first, and custom properties are last.
+const main_font_properties: List<Text> = [
+  "font-family", "font-size", "font-stretch", "font-style", "font-variant-caps", "font-weight",
+]
+
+// Testers come for colors and fonts, so those are first. Each `font` also resets a dozen finer
+// properties, which would push all the others off the screen.
 fn group_of(property: Str) -> Int {
   if property == "color" { return 0 }
-  if property.starts_with("font") { return 1 }
-  if sheets.is_custom(property) { 3 } else { 2 }
+  if main_font_properties.any(name => name == property) { return 1 }
+  if property.starts_with("font-") { return 3 }
+  if sheets.is_custom(property) { 4 } else { 2 }
 }
 
 // Has a contest for each property that's declared on the element, or that it could inherit.

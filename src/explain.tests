@@ -97,9 +97,12 @@ test "a shorthand beats even the longhands that it can only reset" {
 }
 
 test "color and fonts are listed first" {
-  loaded = samples.document_of(sample, `p { --a: 1; clear: both; font-size: 1em; color: red }`)
+  loaded = samples.document_of(
+    sample,
+    `p { --a: 1; clear: both; font-kerning: none; font-size: 1em; color: red }`,
+  )
   expect explain(loaded, paragraph).contests.map(contest => contest.property)
-    == ["color", "font-size", "clear", "top", "--a"]
+    == ["color", "font-size", "clear", "top", "font-kerning", "--a"]
 }
 
 fn name_of(loaded: Document, entry: Entry) -> Text {

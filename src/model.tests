@@ -6,10 +6,19 @@ pub type Class = a | b
 pub type Language = en | fr
 pub type Value = own | inherit | initial | unset
 
+const main_font_parts =
+  "font-family font-size font-stretch font-style font-variant-caps font-weight line-height"
+
+const finer_font_parts = `
+  font-feature-settings font-kerning font-language-override font-optical-sizing font-size-adjust
+  font-variant-alternates font-variant-east-asian font-variant-emoji font-variant-ligatures
+  font-variant-numeric font-variant-position font-variation-settings
+  `
+
 // What a declaration may name, and the properties that it then sets.
 pub table Name | text: Str    | sets: Str {
   color        | "color"      | "color"
-  font         | "font"       | "font-family font-size font-stretch font-style font-variant font-weight line-height"
+  font         | "font"       | "{main_font_parts} {finer_font_parts}"
   font_size    | "font-size"  | "font-size"
   overflow     | "overflow"   | "overflow-x overflow-y"
   overflow_x   | "overflow-x" | "overflow-x"
@@ -17,7 +26,7 @@ pub table Name | text: Str    | sets: Str {
 
 // In the order that an element lists them.
 pub const all_properties: List<Text> =
-  [Name.color, :font, :overflow].flat_map(name => name.sets.words().map(word => copy word))
+  "color {main_font_parts} overflow-x overflow-y {finer_font_parts}".words().map(word => copy word)
 
 pub fn is_inherited(property: Str) -> Bool { not property.starts_with("overflow") }
 

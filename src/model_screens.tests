@@ -94,6 +94,8 @@ fn value(world: World, at: Size, property: Str) -> Text {
   match (declared.setting.name, property) {
     (:font, "font-size") => declared.value.trim_suffix(" serif")
     (:font, "font-family") => "serif"
+    (:font, "font-kerning" | "font-optical-sizing") => "auto"
+    (:font, "font-size-adjust") => "none"
     (:font, _) => "normal"
     (:overflow, _) => "as set by overflow: {declared.value}{importance(declared.setting)}"
     else => declared.value

@@ -9,7 +9,28 @@ pub data Longhand { property: Text, value: Text? }
 const sides: List<Text> = ["top", "right", "bottom", "left"]
 const line_parts: List<Text> = ["width", "style", "color"]
 
+const other_variants: List<Text> =
+  prefixed("font-variant", "alternates east-asian emoji ligatures numeric position")
+
 fn prefixed(prefix: Str, parts: Str) -> List<Text> { parts.words().map(part => "{prefix}-{part}") }
+
+// A shorthand has no words for these, but sets them to their initial values.
+const reset_by_font: List<(Text, Text)> = [
+  ("font-feature-settings", "normal"),
+  ("font-kerning", "auto"),
+  ("font-language-override", "normal"),
+  ("font-optical-sizing", "auto"),
+  ("font-size-adjust", "none"),
+  ("font-variation-settings", "normal"),
+] + other_variants.map(name => (name, "normal"))
+
+const reset_by_border: List<(Text, Text)> = [
+  ("border-image-source", "none"),
+  ("border-image-slice", "100%"),
+  ("border-image-width", "1"),
+  ("border-image-outset", "0"),
+  ("border-image-repeat", "stretch"),
+]
 
 // A name that was repeated would have its declaration compete with itself.
 type Names = List<Text>
@@ -20,10 +41,16 @@ type Names = List<Text>
 // Returns an empty list for a property that isn't a shorthand.
 fn longhands_of(property: Str) -> Names {
   match property {
-    "font" => prefixed("font", "style variant weight stretch size family") + ["line-height"]
+    "font" => prefixed("font", "style variant-caps weight stretch size family")
+      + ["line-height"]
+      + reset_by_font.map(reset => reset.0)
+    "font-variant" => prefixed(property, "caps") + other_variants
+    "font-synthesis" => prefixed(property, "weight style small-caps position")
     "margin" | "padding" => sides.map(side => "{property}-{side}")
     "inset" => sides
     "border" => sides.flat_map(side => line_parts.map(part => "border-{side}-{part}"))
+      + reset_by_border.map(reset => reset.0)
+    "border-image" => reset_by_border.map(reset => reset.0)
     "border-width" | "border-style" | "border-color" =>
       sides.map(side => property.replace("-", "-{side}-"))
     "border-top" | "border-right" | "border-bottom" | "border-left" | "outline" | "column-rule" => {
@@ -31,7 +58,9 @@ fn longhands_of(property: Str) -> Names {
     }
     "border-radius" =>
       prefixed("border", "top-left-radius top-right-radius bottom-right-radius bottom-left-radius")
-    "background" => prefixed(property, "color image position size repeat attachment origin clip")
+    "background" =>
+      prefixed(property, "color image position-x position-y size repeat attachment origin clip")
+    "background-position" => prefixed(property, "x y")
     "list-style" => prefixed(property, "type position image")
     "text-decoration" => prefixed(property, "line style color thickness")
     "overflow" => prefixed(property, "x y")
@@ -134,7 +163,9 @@ fn split_font(written: [Token], words: [Text]) -> List<Text>? {
 
   keywords = words[..size_at].filter(word => not is_one_of(word, "normal"))
   parts = try assign(keywords, ["normal", "normal", "normal", "normal"], font_part_of)
-  parts + [words[size_at], tokens.text_of(family), line_height]
+  parts
+    + [words[size_at], tokens.text_of(family), line_height]
+    + reset_by_font.map(reset => reset.1)
 }
 
 // Returns a value for each longhand, in the order of `longhands_of`.
@@ -145,16 +176,18 @@ fn split(property: Str, written: [Token]) -> List<Text>? {
   words = tokens.words_of(written)
   match property {
     "font" => split_font(written, words)
+    "font-variant" if words is [caps] and is_one_of(caps, "normal small-caps") =>
+      words + other_variants.map(_ => "normal")
     "margin" | "padding" | "inset" | "border-width" | "border-style" | "border-color" =>
       split_sides(words)
     "border-top" | "border-right" | "border-bottom" | "border-left" | "column-rule" =>
       split_line(words)
     "border" => {
       line = try split_line(words)
-      sides.flat_map(_ => line)
+      sides.flat_map(_ => line) + reset_by_border.map(reset => reset.1)
     }
     "background" if words is [color] and is_color(color) => {
-      [color, "none", "0% 0%", "auto", "repeat", "scroll", "padding-box", "border-box"]
+      [color, "none", "0%", "0%", "auto", "repeat", "scroll", "padding-box", "border-box"]
     }
     else => none
   }

@@ -1,5 +1,12 @@
+fn is_only_reset(shorthand: Str, longhand: Longhand) -> Bool {
+  shorthand is "font" | "border"
+    and (reset_by_font + reset_by_border).any(reset => reset.0 == longhand.property)
+}
+
+// Leaves out the longhands that a shorthand has no words for, which have a test of their own.
 fn values(property: Str, value: Str) -> Text {
-  expand(property, tokens.read(value)).map(longhand => longhand.value else "?").join("|")
+  longhands = expand(property, tokens.read(value)).filter(each => not is_only_reset(property, each))
+  longhands.map(longhand => longhand.value else "?").join("|")
 }
 
 fn names(property: Str) -> Text {
@@ -7,8 +14,8 @@ fn names(property: Str) -> Text {
 }
 
 test "a shorthand sets each of its longhands, and any other property sets itself" {
-  expect names("font")
-    == "font-style font-variant font-weight font-stretch font-size font-family line-height"
+  expect names("font").words().list()[..7].join(" ")
+    == "font-style font-variant-caps font-weight font-stretch font-size font-family line-height"
   expect names("border-color")
     == "border-top-color border-right-color border-bottom-color border-left-color"
   expect names("border-left") == "border-left-width border-left-style border-left-color"
@@ -16,7 +23,7 @@ test "a shorthand sets each of its longhands, and any other property sets itself
   expect names("padding") == "padding-top padding-right padding-bottom padding-left"
   expect names("inset") == "top right bottom left"
   expect names("border")
-    == ["top", "right", "bottom", "left"].map(side => names("border-{side}")).join(" ")
+    == ["top", "right", "bottom", "left", "image"].map(side => names("border-{side}")).join(" ")
   expect names("border-width") == names("border-color").replace("color", "width")
   expect names("border-style") == names("border-color").replace("color", "style")
   expect names("border-radius")
@@ -24,7 +31,7 @@ test "a shorthand sets each of its longhands, and any other property sets itself
   expect names("outline") == "outline-width outline-style outline-color"
   expect names("column-rule") == "column-rule-width column-rule-style column-rule-color"
   expect names("background").replace("background-", "")
-    == "color image position size repeat attachment origin clip"
+    == "color image position-x position-y size repeat attachment origin clip"
   expect names("list-style") == "list-style-type list-style-position list-style-image"
   expect names("text-decoration").replace("text-decoration-", "") == "line style color thickness"
   expect names("overflow") == "overflow-x overflow-y" and names("gap") == "row-gap column-gap"
@@ -40,6 +47,20 @@ test "font resets the parts that it leaves out" {
     == `italic|normal|700|normal|1.5em|"A / B", Times New Roman|2`
   expect values("font", "small-caps condensed large/1.2 bold")
     == "normal|small-caps|normal|condensed|large|bold|1.2"
+}
+
+test "what a shorthand has no words for gets its initial value" {
+  (property, value, expected) = each(
+    ("font", "1em a", "normal auto normal auto none" + " normal".repeat(7)),
+    ("border", "0", "none 100% 1 0 stretch"),
+  )
+  resets = expand(property, tokens.read(value)).filter(each => is_only_reset(property, each))
+  expect resets.map(longhand => longhand.value else "?").join(" ") == expected
+}
+
+test "a font-variant is split only if it's one of CSS 2.1's" {
+  expect values("font-variant", "small-caps") == "small-caps" + "|normal".repeat(6)
+  expect values("font-variant", "oldstyle-nums") == "?|?|?|?|?|?|?"
 }
 
 test "a font that we can't split isn't guessed at" {
@@ -86,7 +107,7 @@ test "a border's parts come in any order" {
 }
 
 test "a background is split only if it's just a color" {
-  expect values("background", "#0f0").starts_with("#0f0|none|")
+  expect values("background", "#0f0") == "#0f0|none|0%|0%|auto|repeat|scroll|padding-box|border-box"
   expect values("background", "url(a) red").starts_with("?|?|")
 }
 

@@ -200,6 +200,7 @@ test "a property opens into every rule that competed, on the element and above i
 
 test "a shorthand is shown as written, below the part of it that won" {
   var tester = Tester.new("<p></p>", `p { font-weight: bold; font: 1em a; outline: auto }`)
+  tester.session.resize((100, 60))
   rows = body(tester.press("\r"))
   at = try rows.find("font-weight: normal")
   expect rows[at + 1..at + 3] == [
