@@ -65,6 +65,20 @@ test "a sheet that a screen would use is read" {
   expect sources(loaded) == ["page.html:1", "a.css:1"] and reasons(loaded) == []
 }
 
+test "a sheet with a second title is an alternate" {
+  run_as_written()
+  loaded = load_page(`<link rel=stylesheet title=A href=a.css><style title=B>p {}</style>`)
+  expect sources(loaded) == ["a.css:1"] and reasons(loaded).size == 1
+}
+
+test "a link's type may have parameters, and its address a % that's no escape" {
+  run_as_written()
+  Fs.write_file("t/é 50%.css", `p {}`)
+  loaded = load_page(`<link rel=stylesheet type="text/css; charset=utf-8" href=a.css>`)
+  expect sources(loaded) == ["a.css:1"]
+  expect sources(load_page(`<link rel=stylesheet href="é%2050%.css">`)) == ["é%2050%.css:1"]
+}
+
 test "XHTML's CDATA section is no part of a sheet" {
   run_as_written()
   loaded = load_page("<style><![CDATA[\np \{}\n]]></style>")
