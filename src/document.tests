@@ -105,3 +105,39 @@ test "an XHTML page has the elements and the text that were written, however the
   for at in open.reversed() { source.add("</{written[at].tag}>") }
   expect xhtml(source).page.elements == written
 }
+
+type Title = light | dark
+
+table Kind    | start_tag: Str                        | is_used: Bool {
+  style       | "style"                               | true
+  link        | "link rel=stylesheet"                 | true
+  typed_link  | "link rel=stylesheet type='Text/CSS ;charset=utf-8'" | true
+  typed_style | "style type='text/css;charset=utf-8'" | false
+  not_css     | "link rel=stylesheet type=text/less"  | false
+  alternate   | "link rel='alternate stylesheet'"     | false
+  disabled    | "link rel=stylesheet disabled"        | false
+  icon        | "link rel=icon"                       | false
+}
+
+test "a page uses its untitled sheets and those with the first title, and lists the others" (
+  drawn: List<(Kind, Title?)>,
+) {
+  var source = "<html>", chosen: Title? = none, used = List<Text>(), listed = List<Int>()
+  for at, (kind, title) in drawn {
+    line = at + 2
+    source.add("\n<{kind.start_tag} href={line} title='{title?.name else ""}'>")
+    is_style = kind is :style | :typed_style
+    if is_style { source.add(`p {}</style>`) }
+
+    if kind.is_used and chosen is none { chosen = title }
+    if kind.is_used and (title is none or title == chosen) {
+      used.push(if is_style { "page.html:{line} p" } else { "{line}:1 linked" })
+    } else if kind is not :icon {
+      listed.push(line)
+    }
+  }
+
+  loaded = parse("page.html", "{source}</html>", _ => `linked {}`)
+  expect rules_of(loaded) == used
+  expect loaded.styles.skipped.map(item => item.location.line) == listed
+}
