@@ -35,7 +35,8 @@
   can't be read is listed as skipped. A sheet on the command line that can't be read is an error.
 - A sheet that's both linked and named on the command line counts once, where it's linked.
 - A `<style>` or `<link>` is skipped if its `media` lists neither plain `all` nor plain `screen`, if
-  its `type` isn't CSS, or if it's an alternate or disabled link.
+  its `type` isn't CSS, if it's an alternate or disabled link, or if its `title` isn't the first one
+  that a sheet has.
 - Nested rules, malformed declarations and the `all` shorthand are listed as skipped. `@charset` is
   ignored, and so are `<!--` and `-->` between rules.
 - `inherit` takes the parent's value for any property, as does `color: currentcolor`. `initial` stops

@@ -24,22 +24,38 @@ fn is_switched_off(element: Element) -> Bool {
   }
 }
 
-fn check_applies(element: Element) {
-  media = (element.attribute("media") else "").lower_ascii()
-  if not media.is_blank() and not media.split(',').any(query => query.trim() is "all" | "screen") {
-    fail LeftOut { reason: "media=“{media}” isn't supported" }
-  }
+// A link's type may have parameters, such as a charset, but a <style>'s may not.
+fn is_css(element: Element, kind: Str) -> Bool {
+  essence = if element.tag == "style" { kind } else { kind.cut(';').0.trim() }
+  kind.is_empty() or essence.equals_no_case_ascii("text/css")
+}
 
-  if element.attribute("type") is some(kind)
-      and not kind.is_empty()
-      and not kind.equals_no_case_ascii("text/css") {
+// `title` is that of the first sheet to have one. Sheets with any other are alternates.
+type Collector { name: Str, styles: Styles, title: Text? = none }
+
+fn Collector.check_applies(edit self, element: Element) {
+  if element.attribute("type") is some(kind) and not is_css(element, kind) {
     fail LeftOut { reason: "type=“{kind}” isn't CSS" }
   }
 
   if is_switched_off(element) {
     fail LeftOut { reason: "it's an alternate or disabled sheet" }
   }
+
+  if element.attribute("title") is some(title) and not title.is_empty() {
+    if @title is none { @title = copy title }
+    if @title != title {
+      fail LeftOut { reason: "an earlier sheet has another title" }
+    }
+  }
+
+  media = (element.attribute("media") else "").lower_ascii()
+  if not media.is_blank() and not media.split(',').any(query => query.trim() is "all" | "screen") {
+    fail LeftOut { reason: "media=“{media}” isn't supported" }
+  }
 }
+
+fn Collector.at_line(self, line: Int) -> Location { Location { file: @name, line } }
 
 // A page in the style of XHTML wraps a sheet in a CDATA section. The lines stay where they were.
 fn without_cdata(css: Str) -> Text {
@@ -48,31 +64,19 @@ fn without_cdata(css: Str) -> Text {
 }
 
 // Adds the sheet that the element holds or links to, or else lists why that's left out.
-fn add_sheet_of(
-  edit styles: Styles,
-  name: Str,
-  element: Element,
-  read_link: fn(Str) -> Text fails LeftOut,
-) {
+fn Collector.add_sheet_of(edit self, element: Element, read_link: fn(Str) -> Text fails LeftOut) {
   {
     if element.tag == "style" {
-      check_applies(element)
-      styles.add_sheet(
-        Location { file: name, line: element.text_line },
-        without_cdata(element.text),
-      )
+      @check_applies(element)
+      @styles.add_sheet(@at_line(element.text_line), without_cdata(element.text))
     } else if is_link_to_sheet(element) {
-      check_applies(element)
+      @check_applies(element)
       href = (element.attribute("href") else "").trim()
-      styles.add_sheet(Location { file: href, line: 1 }, read_link(href))
+      @styles.add_sheet(Location { file: href, line: 1 }, read_link(href))
     }
   } catch left_out {
     href = if element.attribute("href") is some(target) { " {target}" } else { "" }
-    styles.skip(
-      Location { file: name, line: element.line },
-      "<{element.tag}>{href}",
-      left_out.reason,
-    )
+    @styles.skip(@at_line(element.line), "<{element.tag}>{href}", left_out.reason)
   }
 }
 
@@ -86,15 +90,15 @@ fn syntax_of(name: Str) -> Syntax {
 // href.
 pub fn parse(name: Str, source: Str, read_link: fn(Str) -> Text fails LeftOut) -> Document {
   tree = page.parse(source, syntax_of(name))
-  var styles = Styles.new()
-  for instruction in tree.instructions { add_sheet_of(edit styles, name, instruction, read_link) }
+  var found = Collector { name, styles: Styles.new() }
+  for instruction in tree.instructions { found.add_sheet_of(instruction, read_link) }
   for at, element in tree.elements {
     if element.attribute("style") is some(css) {
-      styles.add_attribute(Location { file: name, line: element.line }, at, css)
+      found.styles.add_attribute(found.at_line(element.line), at, css)
     }
 
-    add_sheet_of(edit styles, name, element, read_link)
+    found.add_sheet_of(element, read_link)
   }
 
-  Document { name, page: tree, styles }
+  Document { name, page: tree, styles: found.styles }
 }

@@ -12,7 +12,9 @@ fn path_of_link(folder: Path, href: Str) -> Path {
     fail LeftOut { reason: "only relative links are followed" }
   }
 
-  name = target.percent_decode() else fail LeftOut { reason: "its address isn't UTF-8" }
+  // As in a browser, a % that begins no escape stands for itself.
+  name = (url.repair(target) else copy target).percent_decode()
+    else fail LeftOut { reason: "its address isn't UTF-8" }
   system.any_path("{folder.display()}/{name}")
 }
 
