@@ -46,6 +46,16 @@ test "XHTML may have a byte order mark and a doctype, but has to close all that 
   expect xhtml("<html>{unclosed}</html>") fails page.NotWellFormed { line: 1, .. }
 }
 
+fn lines_of_declarations(source: Str, linked: Str = "") -> List<Int> {
+  rules = parse("page.html", source, _ => linked).styles.rules
+  rules.flat_map(rule => rule.declarations.map(declaration => declaration.line))
+}
+
+test "a style attribute is located on its own line, and a lone CR ends one" {
+  expect lines_of_declarations("<p\n  class=a\n  style='color: red'></p>") == [3]
+  expect lines_of_declarations("<link rel=stylesheet>", "p \{\r  top: 0\r}") == [2]
+}
+
 // Most of these mean something special to HTML, and none does to XML.
 type XmlTag = p | style | script | title | textarea | iframe | noframes | br | svg
 
