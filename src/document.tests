@@ -151,3 +151,33 @@ test "a page uses its untitled sheets and those with the first title, and lists 
   expect rules_of(loaded) == used
   expect loaded.styles.skipped.map(item => item.location.line) == listed
 }
+
+table Gap | text: Str {
+  space   | " "
+  lf      | "\n"
+  cr_lf   | "\r\n"
+  cr      | " \r "
+}
+
+// Each _ becomes a gap, and each `top` is a declaration. The first line is the linked sheet.
+const spaced_files = `
+  _p_{_top:_0;_/*_*/_top: 0_}
+  _<html_><link_rel='stylesheet'_/><style_id='a'_>_/*_*/_p_{_top: 0_}</style>_<!--_-->_<p_title='_style=_'_STYLE_=_'_top: 0;_top: 0'_/></html>
+  `
+
+test "each declaration is located on the line that it was written on" (gaps: [Gap; 32]) {
+  var files = List<Text>(), lines = List<Int>()
+  for template in spaced_files.lines() {
+    var file = "", line = 1
+    for at, piece in template.split('_').list() {
+      if piece.starts_with("top") { lines.push(line) }
+      file.add(piece + gaps[at].text)
+      if gaps[at] is not :space { line += 1 }
+    }
+
+    files.push(file)
+  }
+
+  rules = parse(each("page.html", "page.xht"), files[1], _ => files[0]).styles.rules
+  expect rules.flat_map(rule => rule.declarations.map(declaration => declaration.line)) == lines
+}
