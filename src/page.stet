@@ -1,6 +1,7 @@
 // Reads a well-formed page into a tree of elements.
 import html
 import scan
+import html/scan as html_scan
 
 pub data Element {
   tag: Text,
@@ -8,9 +9,10 @@ pub data Element {
   classes: List<Text> = [],
   parent: Size? = none,
   depth: Size = 0,
-  line: Int = 1,       // where its start tag begins
-  text_line: Int = 1,  // where its start tag ends
-  text: Text = "",     // without the text of its children
+  line: Int = 1,        // where its start tag begins
+  text_line: Int = 1,   // where its start tag ends
+  style_line: Int = 1,  // where its style attribute's value begins
+  text: Text = "",      // without the text of its children
 }
 
 // The elements are in document order, and each is known by its position.
@@ -54,8 +56,25 @@ pub fn words_of(value: Str) -> List<Text> {
   words
 }
 
+// The lines on which a start tag begins, has its style attribute's value, and ends.
+data TagLines { first: Int, style: Int, last: Int }
+
+fn lines_of_tag(written: Str, first: Int) -> TagLines {
+  last = first + written.count("\n")
+  if last == first { return TagLines { first, style: first, last } }
+
+  // The tokenizer doesn't say where an attribute is.
+  var attributes = List<html_scan.Attribute>()
+  _ = html_scan.tag(written.bytes, 1, edit attributes)
+  style = attributes.first_where(each => {
+    written[each.name_start..each.name_end].equals_no_case_ascii("style")
+  })
+
+  TagLines { first, style: first + written[..style?.value_start else 0].count("\n"), last }
+}
+
 // Returns the new element's position.
-fn Page.add(edit self, tag: html.Tag, parent: Size?, line: Int, text_line: Int) -> Size {
+fn Page.add(edit self, tag: html.Tag, parent: Size?, lines: TagLines) -> Size {
   require if parent is some(at) { at < @elements.size }
 
   @elements.push(Element {
@@ -64,8 +83,9 @@ fn Page.add(edit self, tag: html.Tag, parent: Size?, line: Int, text_line: Int) 
     classes: words_of(tag.get("class") else ""),
     parent,
     depth: if parent is some(at) { @elements[at].depth + 1 } else { 0 },
-    line,
-    text_line,
+    line: lines.first,
+    text_line: lines.last,
+    style_line: lines.style,
   })
 
   @elements.size - 1
@@ -87,12 +107,13 @@ type Builder { syntax: Syntax, page: Page, open: List<OpenTag> = [] }
 
 fn Builder.is_void(self, name: Str) -> Bool { @syntax is :html and html.is_void(name) }
 
-fn Builder.start(edit self, tag: html.Tag, line: Int, text_line: Int) {
+fn Builder.start(edit self, tag: html.Tag, lines: TagLines) {
+  line = lines.first
   position: Size? = match @open.last() {
-    none if @page.elements.is_empty() => @page.add(tag, none, line, text_line)
+    none if @page.elements.is_empty() => @page.add(tag, none, lines)
     none => fail NotWellFormed { line, message: "<{tag.name}> is outside the root element" }
     some(outer) if outer.name == "template" or outer.position is none => none
-    some(outer) => @page.add(tag, outer.position, line, text_line)
+    some(outer) => @page.add(tag, outer.position, lines)
   }
 
   if not tag.is_self_closing and not @is_void(tag.name) {
@@ -146,7 +167,8 @@ fn Builder.finish(take self) -> Page {
   @page
 }
 
-pub fn parse(source: Str, syntax: Syntax = :html) -> Page {
+pub fn parse(written: Str, syntax: Syntax = :html) -> Page {
+  source = html_scan.normalize_text(written)  // Every line now ends in LF.
   lines = scan.LineIndex.new(source)
   var builder = Builder { syntax, page: Page { elements: [] } }
   var tokens = html.tokenizer(source), start = 0
@@ -165,7 +187,7 @@ pub fn parse(source: Str, syntax: Syntax = :html) -> Page {
     end = start + tokens.position
     match token {
       :start(tag) => {
-        builder.start(tag, line, lines.line_at(end))
+        builder.start(tag, lines_of_tag(source[at..end], line))
 
         // Starting afresh keeps HTML's tokenizer from taking what follows <script/> for a script.
         if syntax is :xml or (tag.is_self_closing and not tag.foreign) {

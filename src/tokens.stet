@@ -107,7 +107,7 @@ fn Reader.string(edit self, quote: Char) -> Kind {
     if char == quote { return :string(text) }
     if char != '\\' {
       text.push_char(char)
-    } else if not (@input.eat("\r\n") or @input.eat("\n")) {
+    } else if not (@input.eat("\r\n") or @input.eat("\n") or @input.eat("\r")) {
       text.push_char(@escape())
     }
   }
@@ -146,6 +146,16 @@ fn Reader.kind(edit self) -> Kind? {
   }
 }
 
+// A line ends in LF, CR LF or CR.
+fn line_ends(css: Str, start: Size, end: Size) -> Int {
+  var count = 0
+  for at in start..end {
+    if css[at] == '\n' or (css[at] == '\r' and css.get(at + 1) != '\n') { count += 1 }
+  }
+
+  count
+}
+
 // Comments leave no token. `first_line` is the line of its file that `css` begins on.
 pub fn read(css: Str, first_line: Int = 1) -> List<Token> {
   var reader = Reader { css, input: scan.new(css) }, tokens = List<Token>(), line = first_line
@@ -162,7 +172,7 @@ pub fn read(css: Str, first_line: Int = 1) -> List<Token> {
       follows_comment = false
     }
 
-    line += css[start..reader.input.offset()].count("\n")
+    line += line_ends(css, start, reader.input.offset())
   }
 }
 

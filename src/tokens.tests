@@ -26,7 +26,7 @@ test "punctuation inside a comment, a string or a url isn't punctuation" {
 
 test "a string that isn't closed ends with its line" {
   expect kinds("'a\nb") == [:unclosed_string, :space, :name("b")]
-  expect kinds("'a\\\nb'") == [:string("ab")]
+  expect kinds("'a\\{each("\n", "\r\n", "\r")}b'") == [:string("ab")]
 }
 
 test "lines are counted through comments" {
