@@ -60,6 +60,12 @@ test "an inherited value comes from the nearest ancestor that has one" {
   expect origin(`div { width: 1px }`, "width") == "unlisted"
 }
 
+test "a text's fill color and its voice are inherited, and a marker's offset isn't" {
+  expect origin(`body { -webkit-text-fill-color: a }`, "-webkit-text-fill-color") == "a from body"
+  expect origin(`body { voice-family: a }`, "voice-family") == "a from body"
+  expect origin(`body { marker-offset: 1px }`, "marker-offset") == "unlisted"
+}
+
 test "inherit leads past the elements that defer, and initial stops there" {
   expect origin(`body { color: a } div { color: b; color: inherit } p { color: unset }`)
     == "a from body"
