@@ -4,23 +4,27 @@ import ./sheets
 
 // The prefixes are of families whose members are all inherited.
 const inherited_prefixes: List<Text> = [
-  "font-", "list-style-", "text-emphasis-", "text-wrap-", "stroke-", "fill-", "marker-", "ruby-",
+  "font-", "list-style-", "text-emphasis-", "text-wrap-", "stroke-", "fill-", "ruby-", "speak-",
+  "glyph-orientation-", "-webkit-text-stroke-",
 ]
 
 const inherited_names: List<Text> = [
-  "accent-color", "border-collapse", "border-spacing", "caption-side", "caret-color", "clip-rule",
-  "color", "color-interpolation", "color-interpolation-filters", "color-scheme", "cursor",
-  "direction", "dominant-baseline", "empty-cells", "fill", "forced-color-adjust",
-  "hanging-punctuation", "hyphenate-character", "hyphenate-limit-chars", "hyphens",
-  "image-orientation", "image-rendering", "letter-spacing", "line-break", "line-height",
-  "marker", "math-depth", "math-shift", "math-style", "orphans", "overflow-wrap",
-  "paint-order", "pointer-events", "print-color-adjust", "quotes", "scrollbar-color",
-  "shape-rendering", "stroke", "tab-size", "text-align", "text-align-last", "text-anchor",
-  "text-combine-upright", "text-decoration-skip-ink", "text-emphasis", "text-indent",
-  "text-justify", "text-orientation", "text-rendering", "text-shadow", "text-size-adjust",
-  "text-transform", "text-underline-offset", "text-underline-position", "text-wrap", "visibility",
-  "white-space", "white-space-collapse", "widows", "word-break", "word-spacing", "word-wrap",
-  "writing-mode",
+  "-webkit-text-fill-color", "-webkit-text-size-adjust", "-webkit-text-stroke", "accent-color",
+  "azimuth", "border-collapse", "border-spacing", "caption-side", "caret-color", "caret-shape",
+  "clip-rule", "color", "color-interpolation", "color-interpolation-filters", "color-profile",
+  "color-rendering", "color-scheme", "cursor", "direction", "dominant-baseline", "elevation",
+  "empty-cells", "fill", "forced-color-adjust", "hanging-punctuation", "hyphenate-character",
+  "hyphenate-limit-chars", "hyphens", "image-orientation", "image-rendering", "kerning",
+  "letter-spacing", "line-break", "line-height", "marker", "marker-end", "marker-mid",
+  "marker-side", "marker-start", "math-depth", "math-shift", "math-style", "orphans",
+  "overflow-wrap", "paint-order", "pitch", "pitch-range", "pointer-events", "print-color-adjust",
+  "quotes", "richness", "scrollbar-color", "shape-rendering", "speak", "speech-rate", "stress",
+  "stroke", "tab-size", "text-align", "text-align-all", "text-align-last", "text-anchor",
+  "text-autospace", "text-combine-upright", "text-decoration-skip-ink", "text-emphasis",
+  "text-indent", "text-justify", "text-orientation", "text-rendering", "text-shadow",
+  "text-size-adjust", "text-spacing-trim", "text-transform", "text-underline-offset",
+  "text-underline-position", "text-wrap", "visibility", "voice-family", "volume", "white-space",
+  "white-space-collapse", "widows", "word-break", "word-spacing", "word-wrap", "writing-mode",
 ]
 
 pub fn is_inherited(property: Str) -> Bool {
