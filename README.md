@@ -42,11 +42,12 @@ screen's rows, before those are put into words. They don't rule out a panic.
 
 - **What competes.** A property's contest has every declaration of it from every rule that matches the
   element or an ancestor, once, and no other, with its own importance, specificity and place. A rule
-  competes on exactly the elements that it opens into.
-- **What wins.** An element's screen has all the declarations on it, and a property's has its
-  ancestors' too. Each is below those that beat it: the nearer element, then importance, then a `style`
-  attribute, then specificity part by part, then source order. A loser names the real winner on its
-  element, and the reason that's picked is the first of those on which they differ.
+  competes on exactly the elements that it opens into, and lists each once, in order.
+- **What wins.** An element's screen has all the declarations on it and on the ancestor that it
+  inherits from, and a property's has every ancestor's. Each is below those that beat it: the nearer
+  element, then importance, then a `style` attribute, then specificity part by part, then source order.
+  An inherited value is below all of the element's own. A loser names the real winner on its element,
+  and the reason that's picked is the first of those on which they differ.
 - **What's inherited.** The element's own winner is used unless it asks to inherit. Otherwise the
   value is traced to the nearest ancestor whose winner doesn't ask to, if every element in between
   passes it down, and its row leads to that ancestor. A value that's shown as beaten is the one that

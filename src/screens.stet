@@ -8,7 +8,9 @@ import ./properties
 import ./selectors { Selector }
 import ./sheets { Declaration, Skipped }
 import ./standard { competes, reaches }
-import ./true_rows { are_grouped, are_ranked, cover, has_competitor, is_about, is_true }
+import ./true_rows {
+  are_grouped, are_own_first, are_ranked, cover, has_competitor, is_about, is_true,
+}
 
 // What a row opens into.
 pub type Place =
@@ -60,6 +62,7 @@ pub fn rows_of(document: Document, place: Place) -> List<Row> {
     :property(at, name) =>
       true_rows.explain_property(document, document.page.lineage(at), result, name)
     :rule(at) => true_rows.list_matches(document.page, result, document.styles.rules[at])
+      and true_rows.are_in_document_order(result)
     :skipped => true_rows.list_refused(document, result)
     :all_rules => true
   }
@@ -170,6 +173,7 @@ fn contest_rows(document: Document, lineage: [Size], contest: Contest) -> List<R
   }
 
   claim are_ranked(result)
+  claim are_own_first(result)
   claim are_grouped(result)
   claim cover(document, lineage, result, contest.property)
 
@@ -207,6 +211,7 @@ fn rows_of_properties(document: Document, element: Size, first: Text?) -> List<R
     }
 
     invariant are_ranked(rows) and are_grouped(rows)
+    invariant are_own_first(rows)
     invariant every done in 0..at { cover(document, lineage, rows, contests[done].property) }
 
     more = contest_rows(document, lineage, contest)
@@ -274,6 +279,7 @@ fn property_rows(document: Document, element: Size, property: Str) -> List<Row> 
 
 fn rule_rows(document: Document, position: Size) -> List<Row> {
   claim true_rows.list_matches(document.page, result, document.styles.rules[position])
+  claim true_rows.are_in_document_order(result)
 
   rule = document.styles.rules[position]
   elements = explain.elements_of(document.page, rule)

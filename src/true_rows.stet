@@ -51,6 +51,17 @@ pub spec fn are_ranked(rows: [Row]) -> Bool {
   }
 }
 
+// An inherited value is below all of the element's own declarations, and above its ancestor's.
+pub spec fn are_own_first(rows: [Row]) -> Bool {
+  every at, row in rows, place, other in rows {
+    if row is :inheritance(passed)
+        and other is :competitor(listed)
+        and listed.property == passed.property {
+      (place < at) == (listed.entry.distance == 0)
+    }
+  }
+}
+
 pub spec fn is_about(row: Row, property: Str) -> Bool {
   match row {
     :property(_, name, _) => name == property
@@ -84,13 +95,21 @@ spec fn has_inheritance(rows: [Row], property: Str, entry: Entry) -> Bool {
   }
 }
 
-// The rows have every declaration of the property on the element, and the value that it inherits or
-// would have inherited.
+// The entry is on the same element as the one that's responsible for the value.
+spec fn is_beside_source(document: Document, lineage: [Size], property: Str, entry: Entry) -> Bool {
+  any source: Entry {
+    source.distance == entry.distance and reaches(document, lineage, property, source, 0)
+  }
+}
+
+// The rows have every declaration of the property on the element and on the ancestor that its value
+// comes from, and the value that it inherits or would have inherited.
 pub spec fn cover(document: Document, lineage: [Size], rows: [Row], property: Str) -> Bool {
   can_inherit =
     properties.is_inherited(property) or standard.inherits(document, lineage, property, 0)
   every entry: Entry {
-    (if entry.distance == 0 and competes(document, lineage, property, entry) {
+    is_due = entry.distance == 0 or is_beside_source(document, lineage, property, entry)
+    (if is_due and competes(document, lineage, property, entry) {
       has_competitor(rows, property, entry)
     })
       and (if can_inherit and reaches(document, lineage, property, entry, 1) {
@@ -131,6 +150,7 @@ pub spec fn are_under_their_elements(lineage: [Size], rows: [Row], property: Str
 pub spec fn explain_element(document: Document, lineage: [Size], rows: [Row]) -> Bool {
   (every row in rows { is_true(document, lineage, row) })
     and are_ranked(rows)
+    and are_own_first(rows)
     and are_grouped(rows)
     and every property: Text { cover(document, lineage, rows, property) }
 }
@@ -140,6 +160,13 @@ pub spec fn list_matches(page: Page, rows: [Row], rule: Rule) -> Bool {
   every at in 0..page.elements.size {
     (any row in rows { row is :element(listed) and listed == at })
       == standard.applies(page, rule, at)
+  }
+}
+
+// The elements are in document order, so none is listed twice.
+pub spec fn are_in_document_order(rows: [Row]) -> Bool {
+  every low in 0..rows.size, high in 0..low {
+    if rows[high] is :element(upper) and rows[low] is :element(lower) { upper < lower }
   }
 }
 
