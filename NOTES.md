@@ -7,10 +7,23 @@
   `h1`, as in a browser. A selector that breaks CSS's grammar drops its whole rule, as CSS says. But
   we don't judge a pseudo-class or a pseudo-element, so `h1, a:bogus` styles `h1` too, where a browser
   would drop the rule. The alternative is a list of those that browsers know.
-- **Should a value that a browser would reject, such as `color: bluish`, compete?** The spec names
-  only importance, specificity and order, so it competes, and can win.
+- **Should a value that a browser would reject compete?** The spec names only importance, specificity
+  and order, so it does: in `color: green; color: bluish`, bluish wins, with no warning. The same goes
+  for a `var()` that's undefined. The alternative is to check values, at least colors and fonts.
 - **Do a browser's default styles count?** The spec reads only the page and its sheets, so they
-  don't. An `h1` isn't bold unless a sheet says so.
+  don't. An `h1` isn't bold unless a sheet says so, and is shown inheriting the body's weight.
+- **Should a property's screen warn of all that was skipped?** It names only refused selectors. A color
+  set inside `@media screen`, by an `@import`, by a nested rule or by `all` is just on the `u` screen,
+  so the winner that's shown may not be a browser's. The alternative is to warn there, or apply them.
+- **Should the page be read just as a browser reads it?** It's read as written. So `table > tr` can
+  match, `<base>` is ignored, and valid HTML that omits `<html>` or `</p>` is refused. `[type=text]`
+  misses `type=TEXT`. In XHTML, `P` matches `<p>`, `rect` misses `<svg:rect>`, and a doctype's own
+  entities aren't expanded. A file that isn't UTF-8 isn't read.
+- **Should every shorthand, alias and logical property compete with what it overrides?** Only the
+  shorthands listed below do. So `columns` and `column-count`, `word-wrap` and `overflow-wrap`, or
+  `margin-inline` and `margin-left` are both shown as winning. The alternative is a table of them all.
+- **Should `revert-layer` in a `style` attribute go back to the sheets' winner?** It does in CSS. Layers
+  aren't supported, so here it's `unset`.
 
 ## Rules that must always hold
 1. Importance, then specificity, then source order decide which declaration wins.

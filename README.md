@@ -19,8 +19,9 @@ Type `/`, `.note`, Enter and Enter, and the screen begins:
     font-family: Georgia, serif
       ↑ inherited from body
 
-The arguments are `PAGE [SHEET...]`. The page is well-formed HTML or XHTML in UTF-8. Its `<style>`
-elements, relative `<link>`s and `style` attributes are read, and then any other sheets that you name.
+The arguments are `PAGE [SHEET...]`. The page is well-formed HTML in UTF-8, or XHTML if it has a name
+such as `page.xht`. Its `<style>` elements, relative `<link>`s and `style` attributes are read, and
+then any other sheets that you name.
 
 | Key | What it does |
 |-|-|
@@ -65,15 +66,17 @@ That a shorthand never names a longhand twice is checked on every call, and the 
 
 ## What's only tested
 - Reading: the page's tree and classes, CSS's tokens, splitting a sheet into rules and a list at its
-  commas, what each part of a supported selector stands for, and reading `!important`.
+  commas, what each part of a supported selector stands for, whether a refused one spoils its list,
+  reading `!important`, and line numbers.
 - Which sheets apply, that their rules are put in source order, and listing all else that's skipped.
-- What each shorthand sets, which properties are inherited, and what `inherit`, `initial` and `unset`
-  mean. The claims take those from the code.
+- What each shorthand sets and how its value is split, which properties are inherited, and what
+  `inherit`, `initial` and `unset` mean. The claims take those from the code.
 - The words on the screen, including those for a reason, the order of properties, and the keys.
 
 Generated pages with `<style>`, linked and named sheets are compared with a plain model of the cascade,
 and so is every row on a walk through their screens. test/run.stet types into the built program with
-100,000 elements and 10,000 rules. Nothing has been compared with a browser.
+100,000 elements and 10,000 rules. Nothing has been compared with a browser, and the tables of
+properties and their tests were written from memory of the standards.
 
 ## Where things are
 | In src/ | What they have |
