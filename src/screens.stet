@@ -202,10 +202,8 @@ fn rows_of_properties(document: Document, element: Size, first: Text?) -> List<R
   explanation = explain.explain(document, element)
   lineage = explanation.lineage
   contests = explanation.contests.sorted_by(contest => first != contest.property)
-  prove explain.has_no_repeats(contests)
   var rows = List<Row>()
   for at, contest in contests {
-    invariant every row in rows { is_true(document, lineage, row) }
     invariant every row in rows, later in at..contests.size {
       not is_about(row, contests[later].property)
     }

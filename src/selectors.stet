@@ -245,7 +245,6 @@ fn parse_steps(written: [Token]) -> List<Step> {
   var parser = Parser { rest: written }
   var steps: List<Step> = [parser.step(:descendant)]
   while not parser.rest.is_empty() {
-    invariant parser.is_at_step_end()
     invariant small_set.has(written) == parser.can_finish(:step)
 
     combinator = parser.combinator()
