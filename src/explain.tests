@@ -30,10 +30,9 @@ fn origin(css: Str, property: Str = "color") -> Text {
 }
 
 test "importance, then specificity, then source order" {
-  css = `* { color: a !important } #it { color: b } .a { color: c } .b { color: d; color: e } p { color: f }`
-  expect ranked(css) == ["a", "b", "e", "d", "c", "f"]
-  expect ranked("#it \{ color: id } " + ".a".repeat(300) + ` { color: classes }`)
-    == ["id", "classes"]
+  css = `* { color: red !important } #it { color: blue } .a { color: teal } .b { color: gray; color: navy } p { color: lime }`
+  expect ranked(css) == ["red", "blue", "navy", "gray", "teal", "lime"]
+  expect ranked("#it \{ color: red } " + ".a".repeat(300) + ` { color: blue }`) == ["red", "blue"]
 }
 
 test "a style attribute beats any selector, but not importance" {
@@ -41,22 +40,23 @@ test "a style attribute beats any selector, but not importance" {
 }
 
 test "a list competes once, as its most specific selector that matches" {
-  expect ranked(`p, .a, #other { color: list } p.a { color: above } div p { color: below }`)
-    == ["above", "list", "below"]
+  expect ranked(`p, .a, #other { color: teal } p.a { color: red } div p { color: blue }`)
+    == ["red", "teal", "blue"]
 }
 
 test "an unsupported selector never competes" {
-  expect ranked(`p:first-child { color: a !important } p:hover, p { color: b } p, .1 { color: c }`)
-    == ["b"]
+  expect ranked(
+    `p:first-child { color: red !important } p:hover, p { color: blue } p, .1 { color: teal }`
+  ) == ["blue"]
 }
 
 test "the weakest declaration on the element beats the strongest inherited one" {
-  expect origin(`* { color: own } #main { color: parent !important }`) == "own from p"
+  expect origin(`* { color: red } #main { color: blue !important }`) == "red from p"
 }
 
 test "an inherited value comes from the nearest ancestor that has one" {
-  expect origin(`html { color: a !important } body { color: b } .page { color: c }`)
-    == "c from body"
+  expect origin(`html { color: red !important } body { color: blue } .page { color: teal }`)
+    == "teal from body"
   expect origin(`div { width: 1px }`, "width") == "unlisted"
 }
 
@@ -67,21 +67,21 @@ test "a text's fill color and its voice are inherited, and a marker's offset isn
 }
 
 test "inherit leads past the elements that defer, and initial stops there" {
-  expect origin(`body { color: a } div { color: b; color: inherit } p { color: unset }`)
-    == "a from body"
-  expect origin(`body { color: a } div { color: initial }`) == "initial from div"
+  expect origin(`body { color: red } div { color: blue; color: inherit } p { color: unset }`)
+    == "red from body"
+  expect origin(`body { color: red } div { color: initial }`) == "initial from div"
   expect origin(`div { width: 1px } p { width: inherit }`, "width") == "1px from div"
   expect origin(`body { width: 1px } p { width: inherit }`, "width") == "initial"
   expect origin(`* { color: inherit }`) == "initial"
 }
 
 test "a keyword counts in any case, and with escapes" {
-  expect ranked(`* { color: a !\69mportant } #it { color: b }`) == ["a", "b"]
+  expect ranked(`* { color: red !\69mportant } #it { color: blue }`) == ["red", "blue"]
   keyword = each("INHERIT", "currentColor", `\69nherit`, `Un\set`, "revert", "revert-layer")
-  expect origin("body \{ color: a } p \{ color: {keyword} }") == "a from body"
+  expect origin("body \{ color: red } p \{ color: {keyword} }") == "red from body"
   expect origin(`div { top: 1px } p { inset: \69nherit !important }`, "top") == "1px from div"
-  expect origin(`body { color: a } p { color: "inherit" }`) == `"inherit" from p`
-  expect origin(`body { color: a } p { color: inherit b }`) == "inherit b from p"
+  expect origin(`body { fill: red } p { fill: "inherit" }`, "fill") == `"inherit" from p`
+  expect origin(`body { fill: red } p { fill: inherit b }`, "fill") == "inherit b from p"
 }
 
 test "a shorthand competes with its longhands" {
@@ -188,7 +188,7 @@ fn longhands_below(property: Str) -> List<Text> {
 test "a declaration competes for every longhand below its property, and for no other" {
   for word in shorthand_tree.words() {
     property = word.trim_suffix(":")
-    loaded = samples.document_of("<p></p>", "p \{ {property}: a }")
+    loaded = samples.document_of("<p></p>", "p \{ {property}: var(--a) }")
     expect explain(loaded, 0).contests.map(contest => contest.property).sorted()
       == longhands_below(property).sorted()
   }

@@ -248,7 +248,13 @@ fn World.write(edit self, file: Str, line: Str) -> Text {
 fn World.write_settings(edit self, file: Str, settings: [Setting]) -> List<Declared> {
   var declared = List<Declared>()
   for setting in settings.first_items(max_settings) {
-    own = "{@rules.size}{declared.size}px" + if setting.name is :font { " serif" } else { "" }
+    number = "{@rules.size}{declared.size}"
+    own = match setting.name {
+      :color => "#{number.pad_start(6, '0')}"
+      :font => "{number}px serif"
+      else => "{number}px"
+    }
+
     value = if setting.value is :own { own } else { setting.value.name }
     importance = if setting.is_important { " !important" } else { "" }
     location = @write(file, "{setting.name.text}: {value}{importance};")

@@ -92,6 +92,7 @@ fn value(world: World, at: Size, property: Str) -> Text {
   declared = world.ranked(owner, property)[0].declared
   if declared.setting.value is not :own { return "its initial value" }
   match (declared.setting.name, property) {
+    (:color, _) => "{declared.value} ██"
     (:font, "font-size") => declared.value.trim_suffix(" serif")
     (:font, "font-family") => "serif"
     (:font, "font-kerning" | "font-optical-sizing") => "auto"
