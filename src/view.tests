@@ -210,6 +210,63 @@ test "a shorthand is shown as written, below the part of it that won" {
   expect rows.has("outline-color: as set by outline: auto")
 }
 
+// Opens the paragraph of a page that has this sheet, on a terminal with room for all its rows.
+fn Tester.at_paragraph(css: Str, attributes: Str = "", link: Str = "") -> Tester {
+  source = "<html><style>{css}</style>{link}<body><p {attributes}>x</p></body></html>"
+  var tester = Tester.new(source, "")
+  tester.session.resize((160, 100))
+  _ = tester.press("/p\r\r")
+  tester
+}
+
+fn Tester.rows(edit self, keys: Str = "") -> List<Text> { body(@press(keys)) }
+
+test "an invalid value is listed, and the rest of its rule applies" {
+  var tester = Tester.at_paragraph(`p{color:green} p{color:bluish; font-weight:bold}`)
+  expect tester.rows() == [
+    "color: green ██",
+    "    ✓ green | (0,0,1) p | wins | page.html:1",
+    "font-weight: bold",
+    "    ✓ bold | (0,0,1) p | wins | page.html:1",
+  ]
+  expect tester.rows("u") == ["color:bluish | invalid value | page.html:1"]
+}
+
+test "an inherited value shows through invalid ones, even if they're important or inline" {
+  var tester =
+    Tester.at_paragraph(`body{color:green} p{color:#ff !important}`, `style="color:'red'"`)
+  expect tester.rows()[..2] == ["color: green ██", "  ↑ inherited from body"]
+  frame = tester.press(down + "\r")
+  expect title(frame) == "html › body" and body(frame)[0] == "color: green ██"
+}
+
+test "an invalid font sets none of its longhands" {
+  var tester = Tester.at_paragraph(
+    `p{font:bold 20px serif} p{font:12px} p{font-size:-1px; font-size:12; font-weight:1001}`
+  )
+  rows = tester.rows()
+  expect rows.has("font-size: 20px") and rows.has("font-weight: bold")
+  expect rows.has("font-family: serif")
+  expect tester.rows("u").size == 4
+}
+
+test "a valid value competes, and so does one that isn't judged" {
+  var tester = Tester.at_paragraph(`
+    p{color:RebeccaPurple; color:#0F08; color:ButtonFace; color:rgb(1,2); font:caption;
+    font-size:0; font-size:1.5REM; font-weight:550.5; font-style:oblique 10deg; width:bluish}
+    `)
+  rows = tester.rows()
+  expect rows[..5].map(row => copy row.cut_text(" | ").0) == [
+    "color: rgb(1,2)",
+    "    ✓ rgb(1,2)",
+    "    ✗ ButtonFace",
+    "    ✗ #0F08",
+    "    ✗ RebeccaPurple",
+  ]
+  expect rows.has("font-size: 1.5REM") and rows.has("width: bluish")
+  expect tester.rows("u") == []
+}
+
 // The sentences below the list, without the line of keys.
 fn detail(frame: Frame) -> Text {
   lines = frame.text().lines().map(line => copy line)
