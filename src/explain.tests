@@ -154,6 +154,28 @@ test "it agrees with the model on crowded pages too" (seed: u64) {
   check_against_model(crowds.plan(seed))
 }
 
+// Every element's contests, each with its declarations' locations and the position of its winner.
+fn outcomes(world: World) -> List<(Size, Text, List<Text>, Size?)> {
+  loaded = samples.load_world(world)
+  world.everyone().flat_map(at => explain(loaded, at).contests.map(contest => {
+    locations = contest.ranking.entries.map(entry => name_of(loaded, entry))
+    (at, contest.property, locations, contest.responsible)
+  }))
+}
+
+test "deleting the invalid declarations changes no contest on any element" (seed: u64) {
+  run_as_written()
+  world = World.new(crowds.plan(seed))
+  var cleaned = copy world
+  for omission in world.omissions {
+    if omission.cause is not :invalid(_, _) { continue }
+    edit file = cleaned.files[omission.location.cut(':').0]
+    file = file.replace("\n{omission.text};", "\n")
+  }
+
+  expect outcomes(cleaned) == outcomes(world)
+}
+
 // The shorthands for fonts, backgrounds and borders, each with just the properties directly below
 // it, as CSS Fonts 4 and Backgrounds 4 define them.
 const shorthand_tree = `

@@ -4,7 +4,7 @@
 pub type Tag = div | p
 pub type Class = a | b
 pub type Language = en | fr
-pub type Value = own | inherit | initial | unset
+pub type Value = own | inherit | initial | unset | invalid
 
 const main_font_parts =
   "font-family font-size font-stretch font-style font-variant-caps font-weight line-height"
@@ -86,13 +86,19 @@ const max_settings = 3
 pub data Declared { location: Text, setting: Setting, value: Text }
 pub data Rule { location: Text, patterns: List<Pattern>, owner: Size?, declared: List<Declared> }
 
-// `lines` has the line of each node, `named` is the command line, and `rules` is in source order.
+// Why something takes no part. `rule` is a position in the world's rules.
+pub type Cause = refused(rule: Size) | invalid(Name, rule: Size)
+pub data Omission { text: Text, reason: Text, location: Text, cause: Cause }
+
+// `lines` has the line of each node, and `named` is the command line. `rules` and `omissions` are
+// in source order.
 pub data World {
   nodes: List<Node>,
   lines: List<Int> = [],
   files: Map<Text, Text> = Map(),
   named: List<Text> = [],
   rules: List<Rule> = [],
+  omissions: List<Omission> = [],
 }
 
 pub fn World.parent(self, at: Size) -> Size? {
@@ -178,6 +184,14 @@ pub fn Pattern.parts(self) -> List<Simple> {
   }
 }
 
+pub fn Pattern.problem(self) -> Text? {
+  for part in @parts() {
+    if part is :unsupported(form) { return "{form.what} isn't supported" }
+  }
+
+  none
+}
+
 pub fn Pattern.weight(self) -> Int { @parts().sum(simple => simple.weight()) }
 
 pub fn World.matches(self, pattern: Pattern, at: Size) -> Bool {
@@ -255,10 +269,24 @@ fn World.write_settings(edit self, file: Str, settings: [Setting]) -> List<Decla
       else => "{number}px"
     }
 
-    value = if setting.value is :own { own } else { setting.value.name }
+    value = match setting.value {
+      :own => own
+      :invalid => "bogus{number}"
+      else => setting.value.name
+    }
+
     importance = if setting.is_important { " !important" } else { "" }
-    location = @write(file, "{setting.name.text}: {value}{importance};")
-    declared.push(Declared { location, setting, value })
+    text = "{setting.name.text}: {value}{importance}"
+    location = @write(file, "{text};")
+    if setting.value is not :invalid {
+      declared.push(Declared { location, setting, value })
+    } else if setting.name is :overflow | :overflow_x {
+      // These aren't judged.
+      declared.push(Declared { location, setting: Setting { ..setting, value: :own }, value })
+    } else {
+      cause: Cause = :invalid(setting.name, @rules.size)
+      @omissions.push(Omission { text, reason: "invalid value", location, cause })
+    }
   }
 
   declared
@@ -270,6 +298,16 @@ fn World.write_sheet(edit self, file: Str, blocks: [Block]) {
     var patterns: List<Pattern> = [block.first]
     if block.second is some(second) { patterns.push(second) }
     location = @write(file, patterns.map(pattern => pattern.text()).join(", ") + " \{")
+    for pattern in patterns {
+      reason = pattern.problem() else continue
+      @omissions.push(Omission {
+        text: pattern.text(),
+        reason,
+        location,
+        cause: :refused(@rules.size),
+      })
+    }
+
     declared = @write_settings(file, block.settings)
     _ = @write(file, "}")
     @rules.push(Rule { location, patterns, owner: none, declared })

@@ -1,5 +1,5 @@
 // What each screen should say of a model's world. Like the model, it calls none of the program.
-import ./model { Candidate, Pattern, Rule, World }
+import ./model { Candidate, Omission, Pattern, Rule, World }
 
 pub type Screen =
   | tree(filter: List<Pattern>)
@@ -164,17 +164,18 @@ fn element(world: World, at: Size, first: Text?) -> List<Line> {
   lines + children.map(child => element_line(world, child))
 }
 
-fn problem(pattern: Pattern) -> Text? {
-  for part in pattern.parts() {
-    if part is :unsupported(form) { return "{form.what} isn't supported" }
+fn omitted(world: World, omission: Omission) -> Line {
+  Line {
+    text: "{omission.text} | {omission.reason} | {omission.location}",
+    opens: if omission.cause is :refused(rule) { :rule(world.rules[rule]) } else { none },
   }
-
-  none
 }
 
-fn refused(rule: Rule) -> List<Line> {
-  rule.patterns.filter_map(pattern => {
-    Line { text: "{pattern.text()} | {try problem(pattern)} | {rule.location}", opens: :rule(rule) }
+fn left_out(world: World, property: Str) -> List<Omission> {
+  world.omissions.filter(omission => match omission.cause {
+    :refused(rule) =>
+      world.rules[rule].declared.any(each => each.setting.name.sets.words().has(property))
+    :invalid(_, _) => false
   })
 }
 
@@ -189,9 +190,7 @@ fn whole_contest(world: World, at: Size, property: Str) -> List<Line> {
     lines += declared
   }
 
-  doubtful = world.rules
-    .filter(rule => rule.declared.any(each => each.setting.name.sets.words().has(property)))
-    .flat_map(refused)
+  doubtful = left_out(world, property).map(omission => omitted(world, omission))
   if not doubtful.is_empty() {
     lines.push(Line { text: "Left out, though their rules set {property}" })
   }
@@ -207,7 +206,7 @@ fn opened_rule(world: World, rule: Rule) -> List<Line> {
   lines += matched.map(at => element_line(world, at))
   if rule.owner is none { lines.push(Line { text: "Selectors" }) }
   for pattern in rule.patterns {
-    verdict = problem(pattern).map(why => "never matches: {why}") else specificity(pattern)
+    verdict = pattern.problem().map(why => "never matches: {why}") else specificity(pattern)
     lines.push(Line { text: "  {pattern.text()} | {verdict}" })
   }
 
@@ -238,6 +237,6 @@ pub fn lines_of(world: World, screen: Screen) -> List<Line> {
     :element(at, first) => element(world, at, first)
     :property(at, property) => whole_contest(world, at, property)
     :rule(rule) => opened_rule(world, rule)
-    :skipped => world.rules.flat_map(refused)
+    :skipped => world.omissions.map(omission => omitted(world, omission))
   }
 }
