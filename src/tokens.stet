@@ -7,12 +7,16 @@ pub type Kind =
   | space
   | name(Text)
   | id(Text)       // such as #intro
+  | hash(Text)     // one that can't be an id, such as #00f
   | at_rule(Text)  // such as @media, in lower case
   | string(Text)
   | symbol(Char)
   | unclosed_string
   | html_comment_marker  // <!-- or -->
-  | other                // a number with its unit, a hash such as #00f, or an unquoted url(…)
+  | number(Text)
+  | percentage(Text)
+  | dimension(Text, unit: Text)  // The unit is in lower case.
+  | unquoted_url
 
 pub data Token { kind: Kind, source: Text, line: Int, follows_comment: Bool }
 
@@ -83,6 +87,7 @@ fn Reader.skip_signed_digits(edit self) {
 }
 
 fn Reader.number(edit self) -> Kind {
+  start = @input.offset()
   @skip_signed_digits()
   if @rest() is ['.', '0'..='9', ..] {
     _ = @input.next()
@@ -94,8 +99,9 @@ fn Reader.number(edit self) -> Kind {
     @skip_signed_digits()
   }
 
-  if starts_name(@rest()) { _ = @word() } else { _ = @input.eat("%") }
-  :other
+  number = copy @css[start..@input.offset()]
+  if starts_name(@rest()) { return :dimension(number, @word().lower_ascii()) }
+  if @input.eat("%") { :percentage(number) } else { :number(number) }
 }
 
 // Reads what follows an opening quote.
@@ -124,7 +130,7 @@ fn Reader.name_or_url(edit self) -> Kind {
     if char == '\\' { _ = @input.next() }
   }
 
-  :other
+  :unquoted_url
 }
 
 // Returns none at the end.
@@ -137,10 +143,7 @@ fn Reader.kind(edit self) -> Kind? {
   match char {
     '"' | '\'' => @string(char)
     '#' if starts_name(@rest()) => :id(@word())
-    '#' if starts_word(@rest()) => {
-      _ = @word()
-      :other
-    }
+    '#' if starts_word(@rest()) => :hash(@word())
     '@' if starts_name(@rest()) => :at_rule(@word().lower_ascii())
     else => :symbol(char)
   }

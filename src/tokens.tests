@@ -2,8 +2,10 @@ fn kinds(css: Str) -> List<Kind> { read(css).map(token => token.kind) }
 
 test "names, ids, numbers and symbols are told apart" {
   expect kinds("a.b-c #d") == [:name("a"), :symbol('.'), :name("b-c"), :space, :id("d")]
-  expect kinds("--x,-y,-1px") == [:name("--x"), :symbol(','), :name("-y"), :symbol(','), :other]
-  expect kinds("#1a@MEDIA") == [:other, :at_rule("media")]
+  expect kinds("--x,-y,-1px")
+    == [:name("--x"), :symbol(','), :name("-y"), :symbol(','), :dimension("-1", "px")]
+  expect kinds(`+.5e1.5%1\%`) == [:number("+.5e1"), :percentage(".5"), :dimension("1", "%")]
+  expect kinds("#1a@MEDIA") == [:hash("1a"), :at_rule("media")]
 }
 
 test "escapes are decoded" {
@@ -18,8 +20,8 @@ test "escapes are decoded" {
 test "punctuation inside a comment, a string or a url isn't punctuation" {
   expect kinds("a/* ; } */.") == [:name("a"), :symbol('.')]
   expect kinds(`"/*;\"" '}'`) == [:string(`/*;"`), :space, :string("}")]
-  expect kinds("url(a/*;'b);") == [:other, :symbol(';')]
-  expect kinds(`url(a\);b);`) == [:other, :symbol(';')]
+  expect kinds("url(a/*;'b);") == [:unquoted_url, :symbol(';')]
+  expect kinds(`url(a\);b);`) == [:unquoted_url, :symbol(';')]
   expect kinds("url(')')") == [:name("url"), :symbol('('), :string(")"), :symbol(')')]
   expect kinds("a/* b") == [:name("a")]
 }
