@@ -7,9 +7,8 @@
   `h1`, as in a browser. A selector that breaks CSS's grammar drops its whole rule, as CSS says. But
   we don't judge a pseudo-class or a pseudo-element, so `h1, a:bogus` styles `h1` too, where a browser
   would drop the rule. The alternative is a list of those that browsers know.
-- **Should a value that a browser would reject compete?** The spec names only importance, specificity
-  and order, so it does: in `color: green; color: bluish`, bluish wins, with no warning. The same goes
-  for a `var()` that's undefined. The alternative is to check values, at least colors and fonts.
+- **Should `oblique 100deg` be invalid?** CSS allows only -90 to 90 degrees, but the ticket on invalid
+  values gives no range and forbids dropping what it calls valid. So any angle competes.
 - **Do a browser's default styles count?** The spec reads only the page and its sheets, so they
   don't. An `h1` isn't bold unless a sheet says so, and is shown inheriting the body's weight.
 - **Should a property's screen warn of all that was skipped?** It names only refused selectors. A color
@@ -33,6 +32,8 @@
 4. An inherited value leads to the ancestor that is responsible for it.
 5. A rule competes on exactly the elements that it matches, and opens into those same elements.
 6. An unsupported selector is listed, and never matches anything.
+7. An invalid declaration competes nowhere, so deleting it changes no winner on any element.
+8. A value that's valid by the rules below is never dropped.
 
 ## Other rules
 - A well-formed page has one root, and closes each element in order, apart from void ones such as
@@ -52,6 +53,17 @@
   that a sheet has.
 - Nested rules, malformed declarations and the `all` shorthand are listed as skipped. `@charset` is
   ignored, and so are `<!--` and `-->` between rules.
+- An invalid declaration is listed as skipped, and the rest of its rule applies. Only these properties
+  are judged, with keywords and units in any case, and only if the value has no function in it, such
+  as `rgb()`, `var()` or `url()`. Each also takes `inherit`, `initial`, `unset`, `revert` or
+  `revert-layer`, alone.
+  - `color`, `background-color`: a named or system color (even a deprecated one), `transparent`,
+    `currentcolor`, or `#` with 3, 4, 6 or 8 hex digits.
+  - `font-size`: a size keyword, or a length or percentage that isn't negative. Only zero needs no unit.
+  - `font-weight`: `normal`, `bold`, `bolder`, `lighter`, or a number from 1 to 1000.
+  - `font-style`: `normal`, `italic`, or `oblique` with an optional angle, which needs a unit.
+  - `font`: a system font's keyword alone, or CSS's full form, with a size and then families. An
+    unquoted family can't be `default`, or go on after a generic name, as `cursive serif` does.
 - `inherit` takes the parent's value for any property, as does `color: currentcolor`. `initial` stops
   inheritance. `unset`, `revert` and `revert-layer` inherit only if the property is inherited.
 - Custom properties are inherited, and so are the standard ones in src/properties.stet. No other is.

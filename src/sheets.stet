@@ -2,6 +2,7 @@
 import ./selectors { Selector }
 import ./shorthands { Longhand }
 import ./tokens { Token }
+import ./values
 
 pub data Location { file: Text, line: Int }
 
@@ -123,6 +124,8 @@ fn parse_declaration(statement: Statement) -> Declaration {
   if property == "all" {
     fail Unusable { reason: "the all shorthand isn't supported" }
   }
+
+  if values.is_invalid(property, after[..bang]) { fail Unusable { reason: "invalid value" } }
 
   sets = shorthands.expand(property, tokens.trim(after[..bang]))
   keyword = tokens.keyword_of(after[..bang])

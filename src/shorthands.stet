@@ -1,7 +1,7 @@
 // A shorthand such as `font` competes for each of the longhands that it sets, even those that it
 // doesn't mention.
 import colors
-import ./tokens { Token }
+import ./tokens { Token, is_one_of }
 
 // `value` is none if we can't tell which words of the shorthand are this property's.
 pub data Longhand { property: Text, value: Text? }
@@ -69,10 +69,6 @@ fn longhands_of(property: Str) -> Names {
     "flex-flow" => prefixed("flex", "direction wrap")
     else => []
   }
-}
-
-fn is_one_of(word: Str, keywords: Str) -> Bool {
-  keywords.words().any(keyword => word.equals_no_case_ascii(keyword))
 }
 
 // The values go clockwise from the top, and a missing one copies the opposite side's.

@@ -211,6 +211,11 @@ pub fn keyword_of(tokens: [Token]) -> Text? {
   name.lower_ascii()
 }
 
+// Ignores case. `keywords` has spaces between them.
+pub fn is_one_of(word: Str, keywords: Str) -> Bool {
+  keywords.words().any(keyword => word.equals_no_case_ascii(keyword))
+}
+
 // Returns the position of the first token outside all brackets that `is_wanted`, or else the size.
 pub fn find_outside(tokens: [Token], is_wanted: fn(Token) -> Bool) -> Size {
   var closers = List<Char>()

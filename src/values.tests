@@ -113,7 +113,7 @@ table Number    | text: Str | sign: Int | is_weight: Bool {
 const lengths = `
   % px cm mm Q in pt pc em rem ex rex cap rcap ch rch ic ric lh rlh vw svw lvw dvw vh svh lvh dvh vi
   svi lvi dvi vb svb lvb dvb vmin svmin lvmin dvmin vmax svmax lvmax dvmax cqw cqh cqi cqb cqmin
-  cqmax p\78
+  cqmax \70x
   `
 
 const angles = "deg grad rad turn"
@@ -183,7 +183,7 @@ test "a font is valid only if each of its parts is" {
       for (height, has_height) in heights {
         expect verdict("font", "{lead} {size}{height} serif")
           == (has_lead and has_size and has_height)
-        expect not verdict("font", "{lead} {size}{height}")
+        expect not verdict("font", "normal {lead} {size}{height}")
       }
     }
   }
