@@ -267,6 +267,22 @@ test "a valid value competes, and so does one that isn't judged" {
   expect tester.rows("u") == []
 }
 
+test "an unknown pseudo-class or pseudo-element drops its whole rule" {
+  var tester = Tester.at_paragraph(`p{color:green} p, a:bogus{color:red} p, a::hover{color:red}`)
+  expect tester.rows()[0] == "color: green ██"
+  expect tester.rows("\r")[4..] == [
+    "p | malformed: it shares a list with a malformed selector | page.html:1",
+    "a:bogus | malformed: CSS has no :bogus | page.html:1",
+    "p | malformed: it shares a list with a malformed selector | page.html:1",
+    "a::hover | malformed: CSS has no ::hover | page.html:1",
+  ]
+}
+
+test "a known one leaves the rest of its list alone" {
+  var tester = Tester.at_paragraph(`p{color:green} p, a:HOVER, a:before, a::-webkit-x{color:red}`)
+  expect tester.rows()[0] == "color: red ██"
+}
+
 // The sentences below the list, without the line of keys.
 fn detail(frame: Frame) -> Text {
   lines = frame.text().lines().map(line => copy line)
