@@ -62,6 +62,11 @@ test "a malformed selector spoils its list even if it has a part that we lack" {
   expect verdicts("h1, {bad}").map(verdict => verdict.starts_with("malformed")) == [true, true]
 }
 
+test "what only looks like :root is malformed" {
+  expect verdicts(":rooted, ::root")
+    == ["malformed: CSS has no :rooted", "malformed: CSS has no ::root"]
+}
+
 test "any text is read without a panic" (text: Text) { expect parse(text).size > 0 }
 
 test "no form of CSS that we lack is supported, wherever it stands" {
@@ -73,7 +78,6 @@ test "no form of CSS that we lack is supported, wherever it stands" {
     ":link",
     ":scope",
     ":host",
-    ":rooted",
     ":not(a)",
     ":not(:root)",
     ":is(a, b)",
@@ -83,7 +87,6 @@ test "no form of CSS that we lack is supported, wherever it stands" {
     ":lang(en)",
     ":before",
     "::before",
-    "::root",
     ":root:hover",
     ":HOVER",
     `:\68over`,
@@ -213,4 +216,49 @@ test "an attribute takes only the operators and flags that CSS has" {
   char = Char(u8(each(33..127)))
   expect spoils_its_list("[a {char}='b']") != "~|^$*".contains("{char}")
   expect spoils_its_list("[a='b'{char}]") != "iIsS".contains("{char}")
+}
+
+// From memory of the standards, by where they're defined.
+const standard_pseudos = `
+  :link :visited :hover :active :focus :first-child :lang :first :left :right
+  :before :after :first-line :first-letter ::before ::after ::first-line ::first-letter
+
+  :root :target :enabled :disabled :checked :indeterminate :empty :not :last-child :only-child
+  :nth-child :nth-last-child :nth-of-type :nth-last-of-type :first-of-type :last-of-type :only-of-type
+
+  :is :where :has :dir :any-link :local-link :target-within :scope :focus-visible :focus-within
+  :current :past :future :playing :paused :seeking :buffering :stalled :muted :volume-locked :open
+  :modal :fullscreen :picture-in-picture :popover-open :read-only :read-write :placeholder-shown
+  :autofill :default :blank :valid :invalid :in-range :out-of-range :required :optional :user-valid
+  :user-invalid :defined :state :heading :nth-col :nth-last-col
+
+  ::selection ::target-text ::search-text ::spelling-error ::grammar-error ::highlight ::marker
+  ::placeholder ::file-selector-button ::details-content ::backdrop ::cue ::cue-region
+
+  :host :host-context :has-slotted ::slotted ::part
+
+  :active-view-transition :active-view-transition-type ::view-transition ::view-transition-group
+  ::view-transition-image-pair ::view-transition-old ::view-transition-new
+
+  :target-current ::scroll-marker ::scroll-marker-group ::scroll-button ::column
+  ::picker ::picker-icon ::checkmark
+  `
+
+test "a pseudo spoils its list unless a standard has that name with those colons" {
+  names = standard_pseudos.words().map(word => word.trim_chars(":"))
+  colons = each(":", "::")
+  for name in names {
+    for variant in ["{name}", "{name}x", "x{name}", "-moz-{name}", "-webkit-{name}", "--{name}"] {
+      pseudo = "{colons}{variant}"
+      is_known = standard_pseudos.words().has(pseudo) or pseudo.starts_with("::-webkit-")
+      expect spoils_its_list(pseudo) != is_known
+      expect spoils_its_list("a:hover + b{pseudo.upper_ascii()}.c d") != is_known
+    }
+  }
+}
+
+test "a pseudo is judged by its name, and by nothing inside parentheses" {
+  inside = each("", ":bogus", "::hover, 1 !", ":not(:bogus)")
+  expect not spoils_its_list("a{each(":not", ":hover", "::part", `:\69s`)}({inside})")
+  expect spoils_its_list("a{each(":bogus", "::not", `:is\ `, `:\:part`)}({inside})")
 }
