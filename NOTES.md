@@ -3,10 +3,9 @@
 ## Open questions about the spec
 - **Which selectors are in the "small set"?** We chose `*`, `tag`, `.class`, `#id`, `[name]`,
   `[name=value]` and `:root`, joined by a space or `>`, in lists with commas.
-- **Does an unsupported selector spoil the rest of its list?** We say no: `h1, a:hover` still styles
-  `h1`, as in a browser. A selector that breaks CSS's grammar drops its whole rule, as CSS says. But
-  we don't judge a pseudo-class or a pseudo-element, so `h1, a:bogus` styles `h1` too, where a browser
-  would drop the rule. The alternative is a list of those that browsers know.
+- **Does a pseudo-class count if a standard defines it, but browsers refuse it?** We go by the
+  standards, with their drafts. So `h1, a:local-link` styles `h1`, and so does `h1, a:first`, though
+  `:first` is only for `@page`. The alternative is to follow one browser.
 - **Should `oblique 100deg` be invalid?** CSS allows only -90 to 90 degrees, but the ticket on invalid
   values gives no range and forbids dropping what it calls valid. So any angle competes.
 - **Do a browser's default styles count?** The spec reads only the page and its sheets, so they
@@ -43,6 +42,10 @@
   In HTML, a `<style>` may still be wrapped in one CDATA section.
 - The tree is the page as written: no `<body>` or `<tbody>` is added. What's inside a `<template>` is
   left out.
+- An unsupported selector leaves the rest of its list alone, so `h1, a:hover` styles `h1`. A malformed
+  one drops its whole rule. That's one that breaks CSS's grammar, or has a pseudo-class or
+  pseudo-element that isn't in src/pseudos.stet. Only its name, in any case, and its colons are judged,
+  and nothing inside parentheses. Of the prefixed names, just those that begin `::-webkit-` are known.
 - Tag and attribute names match in any case. Ids, classes and attribute values match exactly.
 - A `style` attribute is more specific than any selector, and still loses to `!important`.
 - A link is relative to the page's folder, whatever `<base>` says, and may lead out of it. One that

@@ -1,4 +1,5 @@
 // The small set of selectors that we support, and how specific each is.
+import ./pseudos
 import ./small_set { State, finishes }
 import ./tokens { Kind, Token }
 
@@ -154,6 +155,10 @@ fn Parser.pseudo_class(edit self) -> Condition? {
   colons = if @eat(':') { "::" } else { ":" }
   some(:name(name)) = @next() else fail Problem.malformed("expected a name after {colons}")
   if colons == ":" and name.equals_no_case_ascii("root") { return :root }
+
+  is_known = if colons == ":" { pseudos.is_class(name) } else { pseudos.is_element(name) }
+  if not is_known { fail Problem.malformed("CSS has no {colons}{name}") }
+
   @lack("{colons}{name}")
   if @eat('(') {
     @rest = @rest[tokens.find_outside(@rest, token => token.is_symbol(')'))..]
