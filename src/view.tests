@@ -106,7 +106,7 @@ test "an element shows each property's winner above those it beat" {
   frame = tester.press("/.note\r\r")
   expect title(frame) == "html › body › div#main › p.note"
   expect body(frame) == [
-    "color: red ██",
+    "color: red ██ (1 left out)",
     "    ✓ red !important | (0,0,1) p | wins | a.css:4",
     "    ✗ navy | (1,0,1) #main p | not important | a.css:2",
     "    ✗ teal | (0,1,1) p.note | not important | a.css:3",
@@ -193,7 +193,7 @@ test "a property opens into every rule that competed, on the element and above i
     "    ✗ teal | (0,1,1) p.note | not important | a.css:3",
     "  body | page.html:2",
     "    · gray !important | (0,0,1) body | wins only there | a.css:1",
-    "Left out, though their rules set color",
+    "Left out, though they might have set color",
     "a:hover | :hover isn't supported | a.css:3",
   ]
 }
@@ -224,7 +224,7 @@ fn Tester.rows(edit self, keys: Str = "") -> List<Text> { body(@press(keys)) }
 test "an invalid value is listed, and the rest of its rule applies" {
   var tester = Tester.at_paragraph(`p{color:green} p{color:bluish; font-weight:bold}`)
   expect tester.rows() == [
-    "color: green ██",
+    "color: green ██ (1 left out)",
     "    ✓ green | (0,0,1) p | wins | page.html:1",
     "font-weight: bold",
     "    ✓ bold | (0,0,1) p | wins | page.html:1",
@@ -235,7 +235,7 @@ test "an invalid value is listed, and the rest of its rule applies" {
 test "an inherited value shows through invalid ones, even if they're important or inline" {
   var tester =
     Tester.at_paragraph(`body{color:green} p{color:#ff !important}`, `style="color:'red'"`)
-  expect tester.rows()[..2] == ["color: green ██", "  ↑ inherited from body"]
+  expect tester.rows()[..2] == ["color: green ██ (2 left out)", "  ↑ inherited from body"]
   frame = tester.press(down + "\r")
   expect title(frame) == "html › body" and body(frame)[0] == "color: green ██"
 }
@@ -245,8 +245,8 @@ test "an invalid font sets none of its longhands" {
     `p{font:bold 20px serif} p{font:12px} p{font-size:-1px; font-size:12; font-weight:1001}`
   )
   rows = tester.rows()
-  expect rows.has("font-size: 20px") and rows.has("font-weight: bold")
-  expect rows.has("font-family: serif")
+  expect rows.has("font-size: 20px (3 left out)") and rows.has("font-weight: bold (2 left out)")
+  expect rows.has("font-family: serif (1 left out)")
   expect tester.rows("u").size == 4
 }
 
@@ -269,7 +269,7 @@ test "a valid value competes, and so does one that isn't judged" {
 
 test "an unknown pseudo-class or pseudo-element drops its whole rule" {
   var tester = Tester.at_paragraph(`p{color:green} p, a:bogus{color:red} p, a::hover{color:red}`)
-  expect tester.rows()[0] == "color: green ██"
+  expect tester.rows()[0] == "color: green ██ (4 left out)"
   expect tester.rows("\r")[4..] == [
     "p | malformed: it shares a list with a malformed selector | page.html:1",
     "a:bogus | malformed: CSS has no :bogus | page.html:1",
@@ -280,7 +280,43 @@ test "an unknown pseudo-class or pseudo-element drops its whole rule" {
 
 test "a known one leaves the rest of its list alone" {
   var tester = Tester.at_paragraph(`p{color:green} p, a:HOVER, a:before, a::-webkit-x{color:red}`)
-  expect tester.rows()[0] == "color: red ██"
+  expect tester.rows()[0] == "color: red ██ (3 left out)"
+}
+
+test "a skipped block is left out of the properties that it declares, and adds none" {
+  var tester = Tester.at_paragraph(`
+    p{color:red; font-family:G; top:0}
+    @media screen{p{color:green} b{color:blue} @supports (top:0){p{font:12px serif}}}
+    @font-face{font-family:F}
+    `)
+  expect tester.rows().filter(row => not row.starts_with(" "))
+    == ["color: red ██ (1 left out)", "font-family: G (1 left out)", "top: 0"]
+  media = "@media screen | @media isn't supported | page.html:2"
+  expect tester.rows("\r")[3..] == ["Left out, though they might have set color", media]
+  expect tester.rows(escape + down + down + "\r")[4..] == [media]
+}
+
+test "an import, all and an unreadable link are left out of every property" {
+  var tester = Tester.at_paragraph(
+    `@import "x.css"; p{color:green; top:0} div{all:unset}`,
+    link: "<link rel=stylesheet href=gone.css>",
+  )
+  expect tester.rows().filter(row => not row.starts_with(" "))
+    == ["color: green ██ (3 left out)", "top: 0 (3 left out)"]
+  expect tester.rows(each("", down + down) + "\r")[4..] == [
+    `@import "x.css" | @import isn't supported | page.html:1`,
+    "all:unset | the all shorthand isn't supported | page.html:1",
+    "<link> gone.css | there are no files | page.html:1",
+  ]
+}
+
+test "no value or name pushes the mark off a narrow screen" {
+  long = each("a", "字").repeat(each(25, 50, 53, 54, 55, 500))
+  declaration = each("font-family: {long}", "--{long}: 0", "font: calc(1) {long} 1")
+  var tester = Tester.at_paragraph("@import 'a'; p \{ {declaration} }")
+  tester.session.resize((80, 24))
+  expect tester.rows()[0].contains(" (1 left out)")
+  expect tester.rows(down)[0].contains(" (1 left out)")
 }
 
 // The sentences below the list, without the line of keys.
