@@ -2,8 +2,8 @@
 // once. This draws crowded ones from a seed.
 import random { Rng }
 import ./model {
-  Above, Block, Class, Kind, Language, Name, Node, Pattern, Plan, Setting, Simple, Tag, Unsupported,
-  Value,
+  Above, Block, Class, Group, Kind, Language, Name, Node, Pattern, Plan, Setting, Simple, Tag,
+  Unsupported, Value, Wrapper,
 }
 
 fn pick<T: Copy>(edit rng: Rng, choices: [T]) -> T { choices[rng.below(choices.size)] }
@@ -35,17 +35,34 @@ pub fn pattern(edit rng: Rng) -> Pattern {
 
 fn settings(edit rng: Rng) -> List<Setting> {
   List.filled_by(rng.between(1, 3), _ => Setting {
-    name: pick(edit rng, Name.all),
+    // One `all` marks every property, so it's kept rare.
+    name: if rng.chance(0.02) {
+      :everything
+    } else {
+      pick(edit rng, Name.all.filter(name => name is not :everything))
+    },
     value: if rng.chance(0.5) { :own } else { pick(edit rng, Value.all) },
     is_important: rng.chance(0.2),
   })
 }
 
+fn group(edit rng: Rng) -> Group? {
+  if rng.chance(0.7) { return none }
+  Group {
+    outer: pick(edit rng, Wrapper.all),
+    inner: if rng.chance(0.6) { pick(edit rng, Wrapper.all) } else { none },
+    settings: settings(edit rng),
+  }
+}
+
 fn sheet(edit rng: Rng) -> List<Block> {
   List.filled_by(rng.between(1, 3), _ => Block {
+    has_import: rng.chance(0.03),
+    before: group(edit rng),
     first: pattern(edit rng),
     second: if rng.chance(0.3) { pattern(edit rng) } else { none },
     settings: settings(edit rng),
+    nested: group(edit rng),
   })
 }
 
@@ -53,6 +70,7 @@ fn node(edit rng: Rng) -> Node {
   kind: Kind = match rng.below(6) {
     0 => :style(sheet(edit rng))
     1 => :link(sheet(edit rng), rng.chance(0.3))
+    2 if rng.chance(0.2) => :broken_link
     else => :plain(pick(edit rng, Tag.all))
   }
 

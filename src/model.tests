@@ -22,6 +22,7 @@ pub table Name | text: Str    | sets: Str {
   font_size    | "font-size"  | "font-size"
   overflow     | "overflow"   | "overflow-x overflow-y"
   overflow_x   | "overflow-x" | "overflow-x"
+  everything   | "all"        | ""
 }
 
 // In the order that an element lists them.
@@ -57,10 +58,37 @@ pub type Simple =
 
 pub data Pattern { subject: Simple, above: Above }
 pub type Above = nothing | parent(Simple) | ancestor(Simple) | two(far: Simple, near: Simple)
-pub data Block { first: Pattern, second: Pattern?, settings: List<Setting> }
+
+pub table Wrapper | head: Str                | holds_styles: Bool {
+  rule            | "b:hover"                | true
+  media           | "@media screen"          | true
+  supports        | "@supports (color: red)" | true
+  layer           | "@layer base"            | true
+  container       | "@container (width > 0)" | true
+  scope           | "@scope (.z)"            | true
+  keyframes       | "@keyframes fade"        | false
+  font_face       | "@font-face"             | false
+}
+
+// A block that's skipped, perhaps with another inside it.
+pub data Group { outer: Wrapper, inner: Wrapper?, settings: List<Setting> }
+
+// A rule, and what's skipped before it and inside it.
+pub data Block {
+  has_import: Bool,
+  before: Group?,
+  first: Pattern,
+  second: Pattern?,
+  settings: List<Setting>,
+  nested: Group?,
+}
 
 // A <style> or a <link> has a sheet in place of children. A link's may also be on the command line.
-pub type Kind = plain(Tag) | style(List<Block>) | link(List<Block>, is_also_named: Bool)
+pub type Kind =
+  | plain(Tag)
+  | style(List<Block>)
+  | link(List<Block>, is_also_named: Bool)
+  | broken_link
 
 // An element goes inside the one before it, after `closes` of the open ones have been closed.
 pub data Node {
@@ -87,7 +115,12 @@ pub data Declared { location: Text, setting: Setting, value: Text }
 pub data Rule { location: Text, patterns: List<Pattern>, owner: Size?, declared: List<Declared> }
 
 // Why something takes no part. `rule` is a position in the world's rules.
-pub type Cause = refused(rule: Size) | invalid(Name, rule: Size)
+pub type Cause =
+  | refused(rule: Size)
+  | invalid(Name, rule: Size)
+  | declares(List<Name>)
+  | could_set_anything
+
 pub data Omission { text: Text, reason: Text, location: Text, cause: Cause }
 
 // `lines` has the line of each node, and `named` is the command line. `rules` and `omissions` are
@@ -121,7 +154,7 @@ pub fn Node.tag(self) -> Text {
   match @kind {
     :plain(tag) => tag.name
     :style(_) => "style"
-    :link(_, _) => "link"
+    :link(_, _) | :broken_link => "link"
   }
 }
 
@@ -259,6 +292,10 @@ fn World.write(edit self, file: Str, line: Str) -> Text {
   "{file}:{text.count("\n")}"
 }
 
+fn World.omit(edit self, text: Str, reason: Str, location: Str, take cause: Cause) {
+  @omissions.push(Omission { text, reason, location, cause })
+}
+
 fn World.write_settings(edit self, file: Str, settings: [Setting]) -> List<Declared> {
   var declared = List<Declared>()
   for setting in settings.first_items(max_settings) {
@@ -278,37 +315,54 @@ fn World.write_settings(edit self, file: Str, settings: [Setting]) -> List<Decla
     importance = if setting.is_important { " !important" } else { "" }
     text = "{setting.name.text}: {value}{importance}"
     location = @write(file, "{text};")
-    if setting.value is not :invalid {
+    if setting.name is :everything {
+      @omit(text, "the all shorthand isn't supported", location, :could_set_anything)
+    } else if setting.value is not :invalid {
       declared.push(Declared { location, setting, value })
     } else if setting.name is :overflow | :overflow_x {
       // These aren't judged.
       declared.push(Declared { location, setting: Setting { ..setting, value: :own }, value })
     } else {
-      cause: Cause = :invalid(setting.name, @rules.size)
-      @omissions.push(Omission { text, reason: "invalid value", location, cause })
+      @omit(text, "invalid value", location, :invalid(setting.name, @rules.size))
     }
   }
 
   declared
 }
 
+fn World.write_group(edit self, file: Str, group: Group, reason: Str) {
+  settings = group.settings.first_items(max_settings)
+  var body = settings.map(setting => "{setting.name.text}: {setting.value.name}").join("; ")
+  if group.inner is some(inner) { body = "{inner.head} \{ {body} }" }
+
+  location = @write(file, "{group.outer.head} \{ {body} }")
+  counts = group.outer.holds_styles and group.inner?.holds_styles != false
+  names: List<Name> = if counts { settings.map(setting => setting.name) } else { [] }
+  @omit(group.outer.head, reason, location, :declares(names))
+}
+
 fn World.write_sheet(edit self, file: Str, blocks: [Block]) {
   _ = @write(file, "")
   for block in blocks.first_items(max_blocks) {
+    if block.has_import {
+      line = @write(file, "@import 'a';")
+      @omit("@import 'a'", "@import isn't supported", line, :could_set_anything)
+    }
+
+    if block.before is some(group) and group.outer is not :rule {
+      @write_group(file, group, "{group.outer.head.cut(' ').0} isn't supported")
+    }
+
     var patterns: List<Pattern> = [block.first]
     if block.second is some(second) { patterns.push(second) }
     location = @write(file, patterns.map(pattern => pattern.text()).join(", ") + " \{")
     for pattern in patterns {
       reason = pattern.problem() else continue
-      @omissions.push(Omission {
-        text: pattern.text(),
-        reason,
-        location,
-        cause: :refused(@rules.size),
-      })
+      @omit(pattern.text(), reason, location, :refused(@rules.size))
     }
 
     declared = @write_settings(file, block.settings)
+    if block.nested is some(group) { @write_group(file, group, "nested rules aren't supported") }
     _ = @write(file, "}")
     @rules.push(Rule { location, patterns, owner: none, declared })
   }
@@ -320,7 +374,7 @@ fn World.write_element(edit self, at: Size) {
   if node.class is some(class) { start.add(" class={class.name}") }
   if node.has_id { start.add(" id=x") }
   if node.language is some(language) { start.add(" lang={language.name}") }
-  if node.kind is :link(_, _) { start.add(" rel=stylesheet href={at}.css") }
+  if node.kind is :link(_, _) | :broken_link { start.add(" rel=stylesheet href={at}.css") }
 
   location = @write("page.html", start + if node.style.is_empty() { ">" } else { " style='" })
   @lines.push(@files["page.html"].count("\n"))
@@ -335,6 +389,10 @@ fn World.write_element(edit self, at: Size) {
     :link(blocks, is_also_named) => {
       @write_sheet("{at}.css", blocks)
       if is_also_named { @named.push("{at}.css") }
+    }
+    :broken_link => {
+      reason = "can't read ./{at}.css: no such file or folder"
+      @omit("<link> {at}.css", reason, location, :could_set_anything)
     }
     :plain(_) => for child in @everyone().filter(other => @parent(other) == at) {
       @write_element(child)

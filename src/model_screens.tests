@@ -105,9 +105,11 @@ fn value(world: World, at: Size, property: Str) -> Text {
 
 fn property_lines(world: World, at: Size, property: Str) -> List<Line> {
   source = world.source(at, property)
+  count = left_out(world, at, property).size
+  mark = if count > 0 { " ({count} left out)" } else { "" }
   var lines: List<Line> = [
     Line {
-      text: "{property}: {value(world, at, property)}",
+      text: "{property}: {value(world, at, property)}{mark}",
       opens: :property(at, property),
       detail: match source {
         none => "No declaration gives"
@@ -171,11 +173,18 @@ fn omitted(world: World, omission: Omission) -> Line {
   }
 }
 
-fn left_out(world: World, property: Str) -> List<Omission> {
+fn sets(name: model.Name, property: Str) -> Bool {
+  name is :everything or name.sets.words().has(property)
+}
+
+fn left_out(world: World, at: Size, property: Str) -> List<Omission> {
   world.omissions.filter(omission => match omission.cause {
-    :refused(rule) =>
-      world.rules[rule].declared.any(each => each.setting.name.sets.words().has(property))
-    :invalid(_, _) => false
+    :refused(rule) => world.rules[rule].declared.any(each => sets(each.setting.name, property))
+    :invalid(name, rule) => sets(name, property)
+      and (world.applies(world.rules[rule], at)
+        or world.ancestors(at).any(up => world.applies(world.rules[rule], up)))
+    :declares(names) => names.any(name => sets(name, property))
+    :could_set_anything => true
   })
 }
 
@@ -190,9 +199,9 @@ fn whole_contest(world: World, at: Size, property: Str) -> List<Line> {
     lines += declared
   }
 
-  doubtful = left_out(world, property).map(omission => omitted(world, omission))
+  doubtful = left_out(world, at, property).map(omission => omitted(world, omission))
   if not doubtful.is_empty() {
-    lines.push(Line { text: "Left out, though their rules set {property}" })
+    lines.push(Line { text: "Left out, though they might have set {property}" })
   }
 
   lines + doubtful

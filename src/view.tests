@@ -310,6 +310,30 @@ test "an import, all and an unreadable link are left out of every property" {
   ]
 }
 
+table Doubt           | css: Str                                        | count: Int {
+  invalid_elsewhere   | `b { color: bluish }`                           | 0
+  invalid_twice_over  | `html, body, p { color: bluish }`               | 1
+  invalid_and_refused | `p:hover { color: bluish }`                     | 0
+  malformed           | `p { color: red !ie; color }`                   | 0
+  any_case            | `@MEDIA x { b { COLOR: red } }`                 | 1
+  after_a_block       | `@media x { a { top: 0 } @page { top: 0 } ; b { c { top: 0 } color: red } }` | 1
+  unclosed            | `@media x { b { color: red`                     | 1
+  invalid_inside      | `@media x { b { color: bluish } }`              | 1
+  only_in_a_head      | `@supports (color: red) { color:hover { top: 0 } }` | 0
+  only_in_a_value     | `@media x { b { content: "; color: red"; --a: { color: red }; top: (; color: red) } }` | 0
+  in_other_blocks     | `@media x { @keyframes a { to { color: red } } } @page { @media x { color: red } }` | 0
+  no_block            | `@layer color; @namespace color; @charset "a";` | 0
+  not_for_screens     | `</style><link rel=stylesheet media=print href=a.css><style>` | 0
+}
+
+test "only what declares a property is left out of it" {
+  doubt = each(Doubt.all)
+  var tester = Tester.at_paragraph("p \{ color: green } {doubt.css}")
+  expect tester.rows()[0]
+    == "color: green ██" + if doubt.count > 0 { " ({doubt.count} left out)" } else { "" }
+  expect tester.rows("\r").size == if doubt.count > 0 { 4 + doubt.count } else { 3 }
+}
+
 test "no value or name pushes the mark off a narrow screen" {
   long = each("a", "字").repeat(each(25, 50, 53, 54, 55, 500))
   declaration = each("font-family: {long}", "--{long}: 0", "font: calc(1) {long} 1")
