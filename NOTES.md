@@ -10,9 +10,10 @@
   values gives no range and forbids dropping what it calls valid. So any angle competes.
 - **Do a browser's default styles count?** The spec reads only the page and its sheets, so they
   don't. An `h1` isn't bold unless a sheet says so, and is shown inheriting the body's weight.
-- **Should a property's screen warn of all that was skipped?** It names only refused selectors. A color
-  set inside `@media screen`, by an `@import`, by a nested rule or by `all` is just on the `u` screen,
-  so the winner that's shown may not be a browser's. The alternative is to warn there, or apply them.
+- **Should a sheet that's skipped for its `media` be left out of the properties that it declares?** The
+  ticket on skipped rules doesn't name it, so `<style media="(min-width: 1px)">` is only on the `u`
+  screen, though a browser may apply it. The same goes for a malformed declaration, such as
+  `color: red !ie`, which a browser drops too.
 - **Should the page be read just as a browser reads it?** It's read as written. So `table > tr` can
   match, `<base>` is ignored, and valid HTML that omits `<html>` or `</p>` is refused. `[type=text]`
   misses `type=TEXT`. In XHTML, `P` matches `<p>`, `rect` misses `<svg:rect>`, and a doctype's own
@@ -67,6 +68,14 @@
   - `font-style`: `normal`, `italic`, or `oblique` with an optional angle, which needs a unit.
   - `font`: a system font's keyword alone, or CSS's full form, with a size and then families. An
     unquoted family can't be `default`, or go on after a generic name, as `cursive serif` does.
+- A property's “Left out” list has these, in source order, each once, with its reason and line:
+  - each refused selector of a rule that has a valid declaration of the property or a shorthand for it;
+  - each invalid declaration of one of those, if its rule or `style` attribute applies to the element
+    or an ancestor, even if the property isn't inherited;
+  - each skipped nested rule, `@media`, `@supports`, `@layer`, `@container` or `@scope` that declares
+    one of those or `all`, at any depth, whatever its selectors and even with an invalid value. Nothing
+    inside another block, such as `@font-face` or `@keyframes`, counts;
+  - each `all`, `@import` and link that can't be read or isn't relative, for every property.
 - `inherit` takes the parent's value for any property, as does `color: currentcolor`. `initial` stops
   inheritance. `unset`, `revert` and `revert-layer` inherit only if the property is inherited.
 - Custom properties are inherited, and so are the standard ones in src/properties.stet. No other is.

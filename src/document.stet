@@ -1,6 +1,6 @@
 // A page together with all of its styles, in source order.
 import ./page { Element, Page, Syntax }
-import ./sheets { Location, Styles }
+import ./sheets { Bearing, Location, Styles }
 
 pub data Document { name: Text, page: Page, styles: Styles }
 
@@ -63,21 +63,23 @@ fn without_cdata(css: Str) -> Text {
   css.replace("<![CDATA[", "").replace("]]>", "")
 }
 
+fn Collector.skip(edit self, element: Element, left_out: LeftOut, take bearing: Bearing) {
+  href = if element.attribute("href") is some(target) { " {target}" } else { "" }
+  @styles.skip(@at_line(element.line), "<{element.tag}>{href}", left_out.reason, bearing)
+}
+
 // Adds the sheet that the element holds or links to, or else lists why that's left out.
 fn Collector.add_sheet_of(edit self, element: Element, read_link: fn(Str) -> Text fails LeftOut) {
-  {
-    if element.tag == "style" {
-      @check_applies(element)
-      @styles.add_sheet(@at_line(element.text_line), without_cdata(element.text))
-    } else if is_link_to_sheet(element) {
-      @check_applies(element)
-      href = (element.attribute("href") else "").trim()
-      @styles.add_sheet(Location { file: href, line: 1 }, read_link(href))
-    }
-  } catch left_out {
-    href = if element.attribute("href") is some(target) { " {target}" } else { "" }
-    @styles.skip(@at_line(element.line), "<{element.tag}>{href}", left_out.reason)
+  if element.tag != "style" and not is_link_to_sheet(element) { return }
+
+  @check_applies(element) catch left_out { return @skip(element, left_out, :nothing) }
+  if element.tag == "style" {
+    return @styles.add_sheet(@at_line(element.text_line), without_cdata(element.text))
   }
+
+  href = (element.attribute("href") else "").trim()
+  css = read_link(href) catch left_out { return @skip(element, left_out, :every_property) }
+  @styles.add_sheet(Location { file: href, line: 1 }, css)
 }
 
 // A browser goes by a file's name too, whatever the page says of itself.

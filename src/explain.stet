@@ -127,6 +127,16 @@ fn applications(page: Page, rule: Rule, position: Size, lineage: [Size]) -> List
   entries
 }
 
+pub fn applies_along(page: Page, rule: Rule, lineage: [Size]) -> Bool {
+  proved require page.is_lineage(lineage)
+  claim result == standard.applies_along(page, rule, lineage)
+
+  match rule.subject {
+    :selectors(list) => list.any(selector => matching.along(page, selector, lineage).has(true))
+    :attribute_of(element) => lineage.has(element)
+  }
+}
+
 type ByProperty = Map<Text, List<Entry>>
 
 spec fn times_gathered(by_property: ByProperty, property: Str, entry: Entry) -> Int {

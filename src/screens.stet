@@ -2,6 +2,7 @@
 import ./cascade { Entry }
 import ./document { Document }
 import ./explain { Contest }
+import ./left_out
 import ./matching
 import ./page { Page }
 import ./properties
@@ -50,7 +51,7 @@ pub fn Row.target(self) -> Place? {
     :inheritance(passed) => :element(passed.ancestor, passed.property)
     :competitor(competitor) => :rule(competitor.entry.rule)
     :rule(at) => :rule(at)
-    :skipped(item) => :rule(try item.rule)
+    :skipped(item) => :rule(try item.rule())
     :property(at, name, _) => :property(at, name)
     :heading(_) | :selector(_) | :declaration(_) => none
   }
@@ -262,14 +263,9 @@ fn property_rows(document: Document, element: Size, property: Str) -> List<Row> 
     rows += declared
   }
 
-  // A browser that supports these selectors may disagree with us, so the tester should see them.
-  doubtful = document.styles.skipped.filter(item => {
-    item.rule is some(at)
-      and document.styles.rules[at].declarations.any(each => each.longhand(property) is not none)
-  })
-
+  doubtful = left_out.list(document, explanation.lineage, property)
   if not doubtful.is_empty() {
-    rows.push(:heading("Left out, though their rules set {property}"))
+    rows.push(:heading("Left out, though they might have set {property}"))
   }
 
   rows + doubtful.map(item => Row.skipped(item))

@@ -28,8 +28,21 @@ pub type Subject = selectors(List<Selector>) | attribute_of(element: Size)
 
 pub data Rule { location: Location, subject: Subject, declarations: List<Declaration> }
 
-// Something that takes no part in the cascade. `rule` is the rule of a refused selector.
-pub data Skipped { location: Location, text: Text, reason: Text, rule: Size? = none }
+// Which properties something that's skipped might have set.
+pub type Bearing =
+  | nothing
+  | refused_selector(rule: Size)          // those that its rule sets
+  | invalid_value(rule: Size, Set<Text>)  // these, where its rule applies
+  | block(Set<Text>)                      // these, on any element
+  | every_property
+
+// Something that takes no part in the cascade.
+pub data Skipped { location: Location, text: Text, reason: Text, bearing: Bearing }
+
+// The rule of a refused selector.
+pub fn Skipped.rule(self) -> Size? {
+  if @bearing is :refused_selector(at) { at } else { none }
+}
 
 // Both lists are in source order.
 pub type Styles { pub readonly rules: List<Rule> = [], pub readonly skipped: List<Skipped> = [] }
@@ -40,7 +53,7 @@ pub spec fn is_listed(subject: Subject, position: Int, skipped: [Skipped]) -> Bo
   :selectors(list) = subject else return true
   every selector in list {
     if selector.form is :refused(_) {
-      any item in skipped { item.rule == position and item.text == selector.text }
+      any item in skipped { item.rule() == position and item.text == selector.text }
     }
   }
 }
@@ -51,12 +64,17 @@ pub fn Location.text(self) -> Text { "{@file}:{@line}" }
 
 pub fn is_custom(property: Str) -> Bool { property.starts_with("--") }
 
-pub fn Styles.skip(edit self, location: Location, text: Str, reason: Str) {
-  @skipped.push(Skipped { location, text, reason })
+pub fn Styles.skip(edit self, location: Location, text: Str, reason: Str, take bearing: Bearing) {
+  @skipped.push(Skipped { location, text, reason, bearing })
 }
 
 // A rule or a declaration: the tokens before its `{` or `;`, and those inside its braces.
 type Statement { line: Int, head: [Token], block: [Token]? }
+
+// Inside a block, only a custom property's value may have braces. Any others begin a block.
+fn is_custom_declaration(rest: [Token]) -> Bool {
+  rest.first()?.kind is some(:name(name)) and is_custom(name)
+}
 
 // At the top of a sheet, a semicolon ends only an at-rule. The end of the input closes a block.
 fn split_statements(written: [Token], is_top_level: Bool) -> List<Statement> {
@@ -69,7 +87,7 @@ fn split_statements(written: [Token], is_top_level: Bool) -> List<Statement> {
     }
 
     ends_at_semicolon = not is_top_level or first.kind is :at_rule(_)
-    ends_at_brace = is_top_level or not (first.kind is :name(name) and is_custom(name))
+    ends_at_brace = is_top_level or not is_custom_declaration(rest)
     head_end = tokens.find_outside(rest, token => {
       (ends_at_semicolon and token.is_symbol(';')) or (ends_at_brace and token.is_symbol('{'))
     })
@@ -93,12 +111,12 @@ fn split_statements(written: [Token], is_top_level: Bool) -> List<Statement> {
   statements
 }
 
-type Unusable { reason: Text }
+type Unusable { reason: Text, bearing: Bearing = :nothing }
 
-fn parse_declaration(statement: Statement) -> Declaration {
-  if statement.block is not none { fail Unusable { reason: "nested rules aren't supported" } }
+// A declaration that's well formed, though its value may be invalid.
+type Parts { property: Text, value: [Token], is_important: Bool }
 
-  head = statement.head
+fn split_declaration(head: [Token]) -> Parts {
   colon = head.find_where(token => token.is_symbol(':')) else head.size
   written_name = tokens.trim(head[..colon]).map(token => token.kind)
   [:name(name)] = written_name else fail Unusable { reason: "malformed: expected a property" }
@@ -115,21 +133,74 @@ fn parse_declaration(statement: Statement) -> Declaration {
     fail Unusable { reason: "malformed: a string isn't closed" }
   }
 
-  value = tokens.text_of(after[..bang])
+  value = tokens.trim(after[..bang])
   if value.is_empty() and not is_custom(name) {
     fail Unusable { reason: "malformed: expected a value" }
   }
 
   property = if is_custom(name) { copy name } else { name.lower_ascii() }
-  if property == "all" {
-    fail Unusable { reason: "the all shorthand isn't supported" }
+  Parts { property, value, is_important }
+}
+
+// A nested rule holds styles for elements, and so do some at-rules. Others, such as @font-face and
+// @keyframes, only borrow the properties' names.
+fn holds_styles(head: [Token]) -> Bool {
+  some(:at_rule(name)) = head.first()?.kind else return true
+  name is "media" | "supports" | "layer" | "container" | "scope"
+}
+
+// Finds what a skipped block declares. It steps into an inner block and doesn't recurse, so that
+// any depth takes one pass.
+fn bearing_of_block(head: [Token], block: [Token]) -> Bearing {
+  if not holds_styles(head) { return :nothing }
+
+  var properties = Set<Text>(), rest = tokens.trim(block)
+  while not rest.is_empty() {
+    ends_at_brace = not is_custom_declaration(rest)
+    end = tokens.find_outside(rest, token => {
+      token.is_symbol(';') or token.is_symbol('}') or (ends_at_brace and token.is_symbol('{'))
+    })
+
+    inner_head = rest[..end]
+    opens_block = rest.get(end) is some(stop) and stop.is_symbol('{')
+    rest = tokens.trim(rest[min(end + 1, rest.size)..])
+    if not opens_block {
+      parts = split_declaration(inner_head) catch Unusable(_) { continue }
+      if parts.property == "all" { return :every_property }
+      properties.extend(shorthands.properties_set_by(parts.property))
+    } else if not holds_styles(inner_head) {
+      rest = rest[tokens.find_outside(rest, token => token.is_symbol('}'))..]
+    }
   }
 
-  if values.is_invalid(property, after[..bang]) { fail Unusable { reason: "invalid value" } }
+  :block(properties)
+}
 
-  sets = shorthands.expand(property, tokens.trim(after[..bang]))
-  keyword = tokens.keyword_of(after[..bang])
-  Declaration { property, value, keyword, is_important, line: statement.line, sets }
+// `rule` is the position of the rule that it's in.
+fn parse_declaration(statement: Statement, rule: Size) -> Declaration {
+  if statement.block is some(block) {
+    bearing = bearing_of_block(statement.head, block)
+    fail Unusable { reason: "nested rules aren't supported", bearing }
+  }
+
+  Parts { property, value, is_important } = split_declaration(statement.head)
+  if property == "all" {
+    fail Unusable { reason: "the all shorthand isn't supported", bearing: :every_property }
+  }
+
+  if values.is_invalid(property, value) {
+    properties = Set.of(shorthands.properties_set_by(property))
+    fail Unusable { reason: "invalid value", bearing: :invalid_value(rule, properties) }
+  }
+
+  Declaration {
+    property,
+    value: tokens.text_of(value),
+    keyword: tokens.keyword_of(value),
+    is_important,
+    line: statement.line,
+    sets: shorthands.expand(property, value),
+  }
 }
 
 fn Styles.add_rule(edit self, location: Location, take subject: Subject, block: [Token]) {
@@ -137,11 +208,12 @@ fn Styles.add_rule(edit self, location: Location, take subject: Subject, block: 
 
   var declarations = List<Declaration>()
   for statement in split_statements(block, is_top_level: false) {
-    declaration = parse_declaration(statement) catch unusable {
+    declaration = parse_declaration(statement, @rules.size) catch unusable {
       @skip(
         Location { ..location, line: statement.line },
         tokens.text_of(statement.head),
         unusable.reason,
+        unusable.bearing,
       )
       continue
     }
@@ -155,11 +227,17 @@ fn Styles.add_rule(edit self, location: Location, take subject: Subject, block: 
 fn Styles.add_statement(edit self, location: Location, statement: Statement) {
   text = tokens.text_of(statement.head)
   if statement.head.first()?.kind is some(:at_rule(name)) {
-    if name != "charset" { @skip(location, text, "@{name} isn't supported") }
+    bearing: Bearing = match statement.block {
+      _ if name == "import" => :every_property
+      some(block) => bearing_of_block(statement.head, block)
+      none => :nothing
+    }
+
+    if name != "charset" { @skip(location, text, "@{name} isn't supported", bearing) }
     return
   }
 
-  block = statement.block else return @skip(location, text, "malformed: expected \{")
+  block = statement.block else return @skip(location, text, "malformed: expected \{", :nothing)
   list = selectors.parse_list(statement.head)
   for selector in list {
     if selector.form is :refused(problem) {
@@ -167,7 +245,7 @@ fn Styles.add_statement(edit self, location: Location, statement: Statement) {
         location,
         text: selector.text,
         reason: problem.text(),
-        rule: @rules.size,
+        bearing: :refused_selector(@rules.size),
       })
     }
   }

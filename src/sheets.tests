@@ -73,7 +73,7 @@ test "an at-rule is listed, and nothing in it applies" {
 
 test "each refused selector is listed, with its rule" {
   styles = read_sheet("p \{}\nh1, a:hover, b + i \{ a: b }")
-  expect styles.skipped.map(item => (item.text, item.rule)) == [("a:hover", 1), ("b + i", 1)]
+  expect styles.skipped.map(item => (item.text, item.rule())) == [("a:hover", 1), ("b + i", 1)]
 }
 
 test "a stray semicolon spoils the rule after it, as in a browser" {
@@ -107,6 +107,8 @@ test "in any sheet, the listed selectors are exactly the refused ones" (
     }
   }
 
-  expect styles.skipped.filter(item => item.rule is not none).map(item => (item.text, item.rule))
+  expect styles.skipped
+      .filter(item => item.rule() is not none)
+      .map(item => (item.text, item.rule()))
     == refused
 }

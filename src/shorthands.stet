@@ -71,6 +71,11 @@ fn longhands_of(property: Str) -> Names {
   }
 }
 
+pub fn properties_set_by(property: Str) -> List<Text> {
+  names = longhands_of(property)
+  if names.is_empty() { [property] } else { names }
+}
+
 // The values go clockwise from the top, and a missing one copies the opposite side's.
 fn split_sides(words: [Text]) -> List<Text>? {
   if words.any(word => word is "," | "/") { return none }

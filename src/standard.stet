@@ -7,12 +7,37 @@ import ./matching { matches }
 import ./page { Page }
 import ./properties
 import ./selectors { Selector, Specificity }
-import ./sheets { Rule }
+import ./sheets { Rule, Skipped }
 
 pub spec fn applies(page: Page, rule: Rule, element: Size) -> Bool {
   match rule.subject {
     :selectors(list) => any selector in list { matches(page, selector, element) }
     :attribute_of(owner) => owner == element
+  }
+}
+
+// The rule applies to the element or to an ancestor.
+pub spec fn applies_along(page: Page, rule: Rule, lineage: [Size]) -> Bool {
+  any element in lineage { applies(page, rule, element) }
+}
+
+pub spec fn sets(rule: Rule, property: Str) -> Bool {
+  any declaration in rule.declarations {
+    any longhand in declaration.sets { longhand.property == property }
+  }
+}
+
+// The item belongs in this property's “Left out” list.
+pub spec fn is_left_out(document: Document, lineage: [Size], property: Str, item: Skipped) -> Bool {
+  rules = document.styles.rules
+  match item.bearing {
+    :nothing => false
+    :refused_selector(at) => rules.get(at) is some(rule) and sets(rule, property)
+    :invalid_value(at, names) => names.has(property)
+      and rules.get(at) is some(rule)
+      and applies_along(document.page, rule, lineage)
+    :block(names) => names.has(property)
+    :every_property => true
   }
 }
 

@@ -177,7 +177,7 @@ pub spec fn list_refused(document: Document, rows: [Row]) -> Bool {
       every selector in list {
         if selector.form is :refused(_) {
           any row in rows {
-            row is :skipped(item) and item.rule == position and item.text == selector.text
+            row is :skipped(item) and item.rule() == position and item.text == selector.text
           }
         }
       }
