@@ -34,6 +34,7 @@
 6. An unsupported selector is listed, and never matches anything.
 7. An invalid declaration competes nowhere, so deleting it changes no winner on any element.
 8. A value that's valid by the rules below is never dropped.
+9. What's left out never competes, and a heading's count agrees with its property's list.
 
 ## Other rules
 - A well-formed page has one root, and closes each element in order, apart from void ones such as
@@ -76,6 +77,8 @@
     one of those or `all`, at any depth, whatever its selectors and even with an invalid value. Nothing
     inside another block, such as `@font-face` or `@keyframes`, counts;
   - each `all`, `@import` and link that can't be read or isn't relative, for every property.
+- A property's heading ends with `(N left out)` if that list has any rows, and a long value is cut short
+  to make room. What's left out adds no property to an element.
 - `inherit` takes the parent's value for any property, as does `color: currentcolor`. `initial` stops
   inheritance. `unset`, `revert` and `revert-layer` inherit only if the property is inherited.
 - Custom properties are inherited, and so are the standard ones in src/properties.stet. No other is.

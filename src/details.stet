@@ -73,7 +73,7 @@ fn start_tag(document: Document, at: Size) -> Text {
 pub fn of_row(document: Document, row: Row) -> Text {
   match row {
     :branch(at, _) | :element(at) => start_tag(document, at)
-    :property(_, name, source) => property(name, source)
+    :property(_, name, source, _) => property(name, source)
     :competitor(entry) => competitor(document, entry)
     :inheritance(passed) => inheritance(document, passed)
     :rule(at) => {

@@ -71,3 +71,32 @@ pub fn list(document: Document, lineage: [Size], property: Str) -> List<Skipped>
   reach = reach_of(document, lineage)
   document.styles.skipped.filter(item => scope_of(document, reach, item).has(property))
 }
+
+// How many items each property's list has. One pass counts them for all the properties.
+pub type Counts { everywhere: Size = 0, by_property: Map<Text, Size> = Map() }
+
+pub fn Counts.of(self, property: Str) -> Int { @everywhere + (@by_property.get(property) else 0) }
+
+pub spec fn Counts.are_right(self, document: Document, lineage: [Size]) -> Bool {
+  every property: Text {
+    @of(property) == standard.count_left_out(document, lineage, property)
+  }
+}
+
+pub fn count(document: Document, lineage: [Size]) -> Counts {
+  proved require document.page.is_lineage(lineage)
+  claim result.are_right(document, lineage)
+
+  reach = reach_of(document, lineage)
+  var counts = Counts {}
+  for item in document.styles.skipped {
+    match scope_of(document, reach, item) {
+      :every_property => counts.everywhere += 1
+      :only(properties) => for property in properties {
+        counts.by_property.get_or_insert(property, 0) += 1
+      }
+    }
+  }
+
+  counts
+}

@@ -31,7 +31,7 @@ pub type Row =
   | branch(element: Size, is_match: Bool)  // of the tree
   | heading(Text)
   | element(Size)
-  | property(element: Size, name: Text, source: Entry?)
+  | property(element: Size, name: Text, source: Entry?, left_out: Int)
   | competitor(Competitor)
   | inheritance(Inheritance)
   | rule(Size)
@@ -52,7 +52,7 @@ pub fn Row.target(self) -> Place? {
     :competitor(competitor) => :rule(competitor.entry.rule)
     :rule(at) => :rule(at)
     :skipped(item) => :rule(try item.rule())
-    :property(at, name, _) => :property(at, name)
+    :property(at, name, _, _) => :property(at, name)
     :heading(_) | :selector(_) | :declaration(_) => none
   }
 }
@@ -167,8 +167,14 @@ fn competitors(document: Document, lineage: [Size], contest: Contest, distance: 
   rows
 }
 
-fn contest_rows(document: Document, lineage: [Size], contest: Contest) -> List<Row> {
+fn contest_rows(
+  document: Document,
+  lineage: [Size],
+  contest: Contest,
+  left_out_count: Int,
+) -> List<Row> {
   proved require lineage.size > 0 and contest.is_complete(document, lineage)
+  proved require left_out_count == standard.count_left_out(document, lineage, contest.property)
   claim every row in result {
     is_about(row, contest.property) and is_true(document, lineage, row)
   }
@@ -182,7 +188,7 @@ fn contest_rows(document: Document, lineage: [Size], contest: Contest) -> List<R
   proof explain.finds_the_source(document, lineage, contest)
   proof standard.comes_from_the_parent(document, lineage, contest.property)
   source = contest.source()
-  var rows: List<Row> = [:property(lineage[0], contest.property, source)]
+  var rows: List<Row> = [:property(lineage[0], contest.property, source, left_out_count)]
   rows += competitors(document, lineage, contest, 0)
 
   is_used = source is some(used) and used.distance > 0
@@ -203,6 +209,7 @@ fn rows_of_properties(document: Document, element: Size, first: Text?) -> List<R
   explanation = explain.explain(document, element)
   lineage = explanation.lineage
   contests = explanation.contests.sorted_by(contest => first != contest.property)
+  counts = left_out.count(document, lineage)
   var rows = List<Row>()
   for at, contest in contests {
     invariant every row in rows, later in at..contests.size {
@@ -213,7 +220,7 @@ fn rows_of_properties(document: Document, element: Size, first: Text?) -> List<R
     invariant are_own_first(rows)
     invariant every done in 0..at { cover(document, lineage, rows, contests[done].property) }
 
-    more = contest_rows(document, lineage, contest)
+    more = contest_rows(document, lineage, contest, counts.of(contest.property))
     rows += more
   }
 

@@ -41,6 +41,10 @@ pub spec fn is_left_out(document: Document, lineage: [Size], property: Str, item
   }
 }
 
+pub spec fn count_left_out(document: Document, lineage: [Size], property: Str) -> Int {
+  document.styles.skipped.count(item => is_left_out(document, lineage, property, item))
+}
+
 // Spelled out, so that it doesn't depend on the order of Specificity's fields as the code's `>`
 // does.
 spec fn is_less_specific(a: Specificity, b: Specificity) -> Bool {

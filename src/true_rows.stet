@@ -31,9 +31,11 @@ spec fn is_true_inheritance(document: Document, lineage: [Size], row: Inheritanc
 
 pub spec fn is_true(document: Document, lineage: [Size], row: Row) -> Bool {
   match row {
-    :property(element, name, source) => lineage.first() == element and every entry: Entry {
-      (source == entry) == reaches(document, lineage, name, entry, 0)
-    }
+    :property(element, name, source, left_out) => lineage.first() == element
+      and left_out == standard.count_left_out(document, lineage, name)
+      and every entry: Entry {
+        (source == entry) == reaches(document, lineage, name, entry, 0)
+      }
     :competitor(competitor) => is_true_competitor(document, lineage, competitor)
     :inheritance(passed) => is_true_inheritance(document, lineage, passed)
     else => true
@@ -64,7 +66,7 @@ pub spec fn are_own_first(rows: [Row]) -> Bool {
 
 pub spec fn is_about(row: Row, property: Str) -> Bool {
   match row {
-    :property(_, name, _) => name == property
+    :property(_, name, _, _) => name == property
     :competitor(competitor) => competitor.property == property
     :inheritance(passed) => passed.property == property
     else => false

@@ -75,9 +75,17 @@ fn row_list(edit app: App) {
 }
 
 // The selection is in reverse video, where colors would make it a patchwork.
+fn draw_runs(runs: [Run], width: ui.Length, is_selected: Bool) {
+  shown = runs.map(run => if is_selected { Run { text: run.text } } else { run })
+  ui.styled_text(shown, wraps: false, width: width)
+}
+
 fn draw_cell(cell: Cell, is_selected: Bool) {
-  runs = if is_selected { cell.runs.map(run => Run { text: run.text }) } else { cell.runs }
-  ui.styled_text(runs, wraps: false, width: cell.width)
+  mark = cell.mark else return draw_runs(cell.runs, cell.width, is_selected)
+  ui.row(width: cell.width, () => {
+    draw_runs(cell.runs, :fit, is_selected)
+    draw_runs([mark], :fixed(mark.text.size), is_selected)
+  })
 }
 
 fn typing_keys(edit app: App) {

@@ -10,7 +10,8 @@ import ./screens { Competitor, Inheritance, Place, Row }
 import ./selectors { Selector }
 import ./sheets { Declaration, Location, Rule, Skipped }
 
-pub data Cell { runs: List<Run>, width: Length = :fill }
+// `mark` follows the runs, and stays in sight even if they're cut short.
+pub data Cell { runs: List<Run>, width: Length = :fill, mark: Run? = none }
 
 pub const muted = Style { dim: true }
 pub const warning = Style { color: :yellow }
@@ -98,6 +99,10 @@ fn property(document: Document, name: Str, source: Entry?) -> List<Run> {
   }
 
   [start, run("its initial value", muted)]
+}
+
+fn left_out_mark(count: Int) -> Run? {
+  if count == 0 { none } else { run(" ({count} left out)", warning) }
 }
 
 table defeat(criterion: cascade.Criterion) -> Str {
@@ -197,7 +202,9 @@ pub fn cells_of(document: Document, row: Row) -> List<Cell> {
     :branch(at, is_match) => whole(branch(document.page.elements[at], is_match))
     :heading(text) => whole([run(text, Style { underline: true })])
     :element(at) => element_cells(document, at)
-    :property(_, name, source) => whole(property(document, name, source))
+    :property(_, name, source, left_out) => [
+      Cell { runs: property(document, name, source), mark: left_out_mark(left_out) },
+    ]
     :competitor(entry) => competitor(document, entry)
     :inheritance(passed) => whole(inheritance(document, passed))
     :rule(at) => rule_cells(document, document.styles.rules[at])

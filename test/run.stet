@@ -1,5 +1,6 @@
 // Types into the built program, PROGRAM, on a terminal of its own. The page has 100,000 elements,
-// a branch that's 2,000 deep, and 10,000 rules in a linked sheet.
+// a branch that's 2,000 deep, and 10,000 rules in a linked sheet, each with an invalid declaration.
+// One skipped block is 100,000 deep.
 import exec
 import io
 import net
@@ -18,8 +19,10 @@ fn write_files() {
 
   var css = `body { color: teal } div { margin: 0 } a:hover { color: red }`
   for class in 0..10_000 {
-    css.add("\nbody .c{class} > b \{ color: navy; top: {class}px }")
+    css.add("\nbody .c{class} > b \{ color: navy; top: {class}px; color: bluish }")
   }
+
+  css.add("@media screen \{".repeat(100_000) + "top: 0" + "}".repeat(100_000))
 
   io.save("big.css", css)
   io.save("last.css", `html > body { color: olive }`)
@@ -49,11 +52,11 @@ fn main() {
     exec.start("{program} page.html last.css", options) else panic("it didn't start")
   terminal = Exec.stream(child, :input) else panic("it has no terminal")
   var screen = tui.Pane.new(80, 24, 0)
-  press(terminal, edit screen, "", "1 unsupported")
+  press(terminal, edit screen, "", "10002 unsupported")
   press(terminal, edit screen, "/.c7 b", "5 matches")
-  press(terminal, edit screen, "\r\r", "top: 7px")
+  press(terminal, edit screen, "\r\r", "top: 7px (1 left out)")
   press(terminal, edit screen, "\x1b[B\r", "Matches 5 elements")
-  press(terminal, edit screen, "/\x15div em\r\r", "color: olive")
+  press(terminal, edit screen, "/\x15div em\r\r", "color: olive ██ (1 left out)")
   press(terminal, edit screen, "\x1b[B", "2,001 levels up")
   press(terminal, edit screen, "\r", "html › body")
   press(terminal, edit screen, "r", "10,004 rules")
