@@ -56,8 +56,8 @@ fn scope_of(document: Document, reach: Reach, item: Skipped) -> Scope {
   match item.bearing {
     :every_property => :every_property
     :refused_selector(at) => :only(properties_of(document.styles.rules[at]))
-    :invalid_value(at, properties) if reach[at] => :only(properties)
-    :block(properties) => :only(properties)
+    :invalid_value(at, properties) if reach[at] => :only(Set.of(properties))
+    :block(properties) => :only(Set.of(properties))
     :invalid_value(_, _) | :nothing => :only(Set())
   }
 }
@@ -77,6 +77,17 @@ pub type Counts { everywhere: Size = 0, by_property: Map<Text, Size> = Map() }
 
 pub fn Counts.of(self, property: Str) -> Int { @everywhere + (@by_property.get(property) else 0) }
 
+fn Counts.add(edit self, scope: Scope) {
+  claim every property: Text {
+    @of(property) == (old self).of(property) + if scope.has(property) { 1 } else { 0 }
+  }
+
+  match scope {
+    :every_property => @everywhere += 1
+    :only(properties) => for property in properties { @by_property.get_or_insert(property, 0) += 1 }
+  }
+}
+
 pub spec fn Counts.are_right(self, document: Document, lineage: [Size]) -> Bool {
   every property: Text {
     @of(property) == standard.count_left_out(document, lineage, property)
@@ -89,13 +100,14 @@ pub fn count(document: Document, lineage: [Size]) -> Counts {
 
   reach = reach_of(document, lineage)
   var counts = Counts {}
-  for item in document.styles.skipped {
-    match scope_of(document, reach, item) {
-      :every_property => counts.everywhere += 1
-      :only(properties) => for property in properties {
-        counts.by_property.get_or_insert(property, 0) += 1
-      }
+  for at, item in document.styles.skipped {
+    invariant every property: Text {
+      counts.of(property) == document.styles.skipped[..at].count(
+        done => is_left_out(document, lineage, property, done)
+      )
     }
+
+    counts.add(scope_of(document, reach, item))
   }
 
   counts

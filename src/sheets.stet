@@ -31,9 +31,9 @@ pub data Rule { location: Location, subject: Subject, declarations: List<Declara
 // Which properties something that's skipped might have set.
 pub type Bearing =
   | nothing
-  | refused_selector(rule: Size)          // those that its rule sets
-  | invalid_value(rule: Size, Set<Text>)  // these, where its rule applies
-  | block(Set<Text>)                      // these, on any element
+  | refused_selector(rule: Size)           // those that its rule sets
+  | invalid_value(rule: Size, List<Text>)  // these, where its rule applies
+  | block(List<Text>)                      // these, on any element
   | every_property
 
 // Something that takes no part in the cascade.
@@ -173,7 +173,7 @@ fn bearing_of_block(head: [Token], block: [Token]) -> Bearing {
     }
   }
 
-  :block(properties)
+  :block(properties.keys())
 }
 
 // `rule` is the position of the rule that it's in.
@@ -189,7 +189,7 @@ fn parse_declaration(statement: Statement, rule: Size) -> Declaration {
   }
 
   if values.is_invalid(property, value) {
-    properties = Set.of(shorthands.properties_set_by(property))
+    properties = shorthands.properties_set_by(property)
     fail Unusable { reason: "invalid value", bearing: :invalid_value(rule, properties) }
   }
 

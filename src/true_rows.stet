@@ -130,9 +130,24 @@ pub spec fn explain_property(
   (every row in rows { is_true(document, lineage, row) })
     and are_ranked(rows)
     and are_under_their_elements(lineage, rows, property)
+    and list_left_out(document, lineage, rows, property)
     and every entry: Entry {
       if competes(document, lineage, property, entry) { has_competitor(rows, property, entry) }
     }
+}
+
+// The rows end with just what's left out of the property, in the order that it was skipped.
+pub spec fn list_left_out(document: Document, lineage: [Size], rows: [Row], property: Str) -> Bool {
+  items =
+    document.styles.skipped.filter(item => standard.is_left_out(document, lineage, property, item))
+  start = rows.size - items.size
+  start >= 0 and every at, row in rows {
+    if at < start {
+      row is not :skipped(_)
+    } else {
+      row is :skipped(item) and item == items[at - start]
+    }
+  }
 }
 
 // The declarations on each element of the lineage follow that element's row.
