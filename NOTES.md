@@ -1,28 +1,15 @@
 # Notes
 
 ## Open questions about the spec
-- **Which selectors are in the "small set"?** We chose `*`, `tag`, `.class`, `#id`, `[name]`,
-  `[name=value]` and `:root`, joined by a space or `>`, in lists with commas.
 - **Does a pseudo-class count if a standard defines it, but browsers refuse it?** We go by the
   standards, with their drafts. So `h1, a:local-link` styles `h1`, and so does `h1, a:first`, though
   `:first` is only for `@page`. The alternative is to follow one browser.
 - **Should `oblique 100deg` be invalid?** CSS allows only -90 to 90 degrees, but the ticket on invalid
   values gives no range and forbids dropping what it calls valid. So any angle competes.
-- **Do a browser's default styles count?** The spec reads only the page and its sheets, so they
-  don't. An `h1` isn't bold unless a sheet says so, and is shown inheriting the body's weight.
 - **Should a sheet that's skipped for its `media` be left out of the properties that it declares?** The
   ticket on skipped rules doesn't name it, so `<style media="(min-width: 1px)">` is only on the `u`
   screen, though a browser may apply it. The same goes for a malformed declaration, such as
   `color: red !ie`, which a browser drops too.
-- **Should the page be read just as a browser reads it?** It's read as written. So `table > tr` can
-  match, `<base>` is ignored, and valid HTML that omits `<html>` or `</p>` is refused. `[type=text]`
-  misses `type=TEXT`. In XHTML, `P` matches `<p>`, `rect` misses `<svg:rect>`, and a doctype's own
-  entities aren't expanded. A file that isn't UTF-8 isn't read.
-- **Should every shorthand, alias and logical property compete with what it overrides?** Only the
-  shorthands listed below do. So `columns` and `column-count`, `word-wrap` and `overflow-wrap`, or
-  `margin-inline` and `margin-left` are both shown as winning. The alternative is a table of them all.
-- **Should `revert-layer` in a `style` attribute go back to the sheets' winner?** It does in CSS. Layers
-  aren't supported, so here it's `unset`.
 
 ## Rules that must always hold
 1. Importance, then specificity, then source order decide which declaration wins.
@@ -42,13 +29,18 @@
 - As in a browser, a page is XHTML if its name ends in `.xht`, `.xhtml`, `.xml` or `.svg`. It then has
   no void elements, its `<style>`s are read as XML, and `<?xml-stylesheet?>` before the root is a link.
   In HTML, a `<style>` may still be wrapped in one CDATA section.
-- The tree is the page as written: no `<body>` or `<tbody>` is added. What's inside a `<template>` is
-  left out.
+- The page is read as written: no `<body>` or `<tbody>` is added, so `table > tr` can match, and HTML
+  that omits `</p>` is refused. What's inside a `<template>` is left out. A doctype's own entities
+  aren't expanded, and a file that isn't UTF-8 isn't read.
+- There are no default styles. An `h1` isn't bold unless a sheet says so.
+- The small set of selectors is `*`, `tag`, `.class`, `#id`, `[name]`, `[name=value]` and `:root`,
+  joined by a space or `>`, in lists with commas.
 - An unsupported selector leaves the rest of its list alone, so `h1, a:hover` styles `h1`. A malformed
   one drops its whole rule. That's one that breaks CSS's grammar, or has a pseudo-class or
   pseudo-element that isn't in src/pseudos.stet. Only its name, in any case, and its colons are judged,
   and nothing inside parentheses. Of the prefixed names, just those that begin `::-webkit-` are known.
-- Tag and attribute names match in any case. Ids, classes and attribute values match exactly.
+- Tag and attribute names match in any case, even in XHTML, and a prefix is part of the name, so `rect`
+  misses `<svg:rect>`. Ids, classes and attribute values match exactly, so `[type=text]` misses `TEXT`.
 - A `style` attribute is more specific than any selector, and still loses to `!important`.
 - A link is relative to the page's folder, whatever `<base>` says, and may lead out of it. One that
   can't be read is listed as skipped. A sheet on the command line that can't be read is an error.
@@ -80,14 +72,15 @@
 - A property's heading ends with `(N left out)` if that list has any rows, and a long value is cut short
   to make room. What's left out adds no property to an element.
 - `inherit` takes the parent's value for any property, as does `color: currentcolor`. `initial` stops
-  inheritance. `unset`, `revert` and `revert-layer` inherit only if the property is inherited.
+  inheritance. `unset`, `revert` and `revert-layer` inherit only if the property is inherited. In a
+  `style` attribute too, `revert-layer` is `unset`, and doesn't go back to the sheets' winner.
 - Custom properties are inherited, and so are the standard ones in src/properties.stet. No other is.
 - Values are shown as written: `2em` and `var(--x)` aren't worked out.
 - A shorthand competes for each of its longhands, even those that it can only reset. That covers
   `font`, `font-variant`, `font-synthesis`, `background`, `background-position`, `margin`, `padding`,
   `inset`, the borders, `outline`, `column-rule`, `list-style`, `text-decoration`, `overflow`, `gap`,
-  `flex` and `flex-flow`. Any other, and a logical property such as `margin-inline`, competes only
-  under its own name.
+  `flex` and `flex-flow`. Any other, an alias such as `word-wrap`, and a logical property such as
+  `margin-inline` compete only under their own names.
 - If a shorthand's value can't be split, the longhand is shown "as set by" the whole of it.
 - An element lists the properties that are declared on it or that it could inherit: color, the main
   font properties, the rest by name, finer ones such as `font-kerning`, and then custom ones. If an

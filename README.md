@@ -10,7 +10,7 @@ Type `/`, `.note`, Enter and Enter, and the screen begins:
 
     html › body › main#content › p.note
     ────────────────────────────────────────────────────────────────────────────────
-    color: royalblue ██
+    color: royalblue ██ (2 left out)
         ✓ royalblue         (1,0,1) #content p      wins             base.css:4
         ✗ orange            (0,3,1) main > .note.…  fewer ids        base.css:6
         ✗ olive             (0,1,0) .note           fewer ids        page.html:7
@@ -33,9 +33,27 @@ then any other sheets that you name.
 | `r`, `u` | List every rule, or the unsupported selectors and all else that was skipped |
 | `q` | Quit |
 
-The supported selectors are `*`, `tag`, `.class`, `#id`, `[name]`, `[name=value]` and `:root`, joined
-by a space or `>`, in lists with commas. Any other is listed and never matches. At-rules such as
-`@media` and `@import` are listed and never apply. NOTES.md has the finer points.
+As in a browser, an invalid color or font is thrown away, and so is a whole rule with a selector such
+as `a:bogus`. `(2 left out)` warns that two things were skipped that might have set the property, such
+as an invalid value, a refused selector or an `@media`. Open the property to see them.
+
+## Limits
+- The supported selectors are `*`, `tag`, `.class`, `#id`, `[name]`, `[name=value]` and `:root`, joined
+  by a space or `>`, in lists with commas. Any other is listed and never matches. What's inside a
+  pseudo-class's parentheses isn't judged.
+- Nested rules, `all` and at-rules such as `@media` and `@import` are listed and never apply. A sheet
+  that's skipped for its `media` attribute is only on the `u` screen, and marks no property.
+- Only the values of `color`, `background-color`, `font`, `font-size`, `font-weight` and `font-style`
+  are judged, and not if they have a function in them. So `width: bluish`, `background: bluish` and
+  `color: rgb(1,2)` can win.
+- There are no default styles, so an `h1` isn't bold unless a sheet says so.
+- The page is read as written: no `<tbody>` is added, `<base>` is ignored, and every element that
+  isn't void has to be closed.
+- Only the shorthands in NOTES.md compete with their longhands. Others, such as `columns`, don't, and
+  nor do aliases or logical properties.
+- `revert-layer` is the same as `unset`, even in a `style` attribute.
+
+NOTES.md has the finer points.
 
 ## What's proved
 The proofs begin once the page and its sheets have been read into elements and rules, and end at each
@@ -59,6 +77,11 @@ screen's rows, before those are put into words. They don't rule out a panic.
 - **What's refused.** A selector is supported only if its tokens spell one of the small set, as
   src/small_set.stet defines it, and a list of only those is never refused. A rule's refused selectors
   match nothing, and are all on the `u` screen.
+- **What's left out.** A property's screen ends with just the skipped items that bear on it, each once,
+  in the order that they were skipped, and its heading's count is the number of those. A refused
+  selector bears on what its rule sets, and an invalid declaration counts just where its rule applies
+  to the element or an ancestor. Which properties an item names, and which rule an invalid declaration
+  is in, are only tested.
 - **The narrowed tree** is exactly the matches and their ancestors, in order, with just the matches
   marked.
 
@@ -67,23 +90,28 @@ That a shorthand never names a longhand twice is checked on every call, and the 
 ## What's only tested
 - Reading: the page's tree and classes, CSS's tokens, splitting a sheet into rules and a list at its
   commas, what each part of a supported selector stands for, whether a refused one spoils its list,
-  reading `!important`, and line numbers.
-- Which sheets apply, that their rules are put in source order, and listing all else that's skipped.
+  which pseudo-classes and pseudo-elements are known, reading `!important`, and line numbers.
+- Which values are invalid, and that those are kept out of their rules, so deleting one changes nothing.
+- Which sheets apply, that their rules and what's skipped are put in source order, listing all else
+  that's skipped, and which properties that might have set.
 - What each shorthand sets and how its value is split, which properties are inherited, and what
   `inherit`, `initial` and `unset` mean. The claims take those from the code.
-- The words on the screen, including those for a reason, the order of properties, and the keys.
+- The words on the screen, including those for a reason, that a mark stays in sight, the order of
+  properties, and the keys.
 
 Generated pages with `<style>`, linked and named sheets are compared with a plain model of the cascade,
 and so is every row on a walk through their screens. test/run.stet types into the built program with
 100,000 elements and 10,000 rules. Nothing has been compared with a browser, and the tables of
-properties and their tests were written from memory of the standards.
+properties, keywords and pseudo-classes, and their tests, were written from memory of the standards.
 
 ## Where things are
 | In src/ | What they have |
 |-|-|
 | page, tokens, selectors, sheets, shorthands | Reading HTML and CSS |
+| values, pseudos | Which values are invalid, and which pseudo-classes and pseudo-elements exist |
 | document, load | A page with its sheets in source order, and reading those from files |
 | matching, cascade, properties, explain | Which rules apply, which wins, and what's inherited |
+| left_out | What was skipped but might have set a property |
 | screens, app | Each screen's rows, and the way between screens |
 | wording, details, view, main | The text, the layout and keys, and the terminal |
 | standard, small_set, true_rows, proofs/ | The definitions and lemmas that only claims use |
