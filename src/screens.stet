@@ -259,6 +259,7 @@ fn property_rows(document: Document, element: Size, property: Str) -> List<Row> 
       if row is :competitor(listed) { listed.entry.distance < distance }
     }
 
+    // The only skipped rows are those that are added at the end.
     invariant every row in rows { row is not :skipped(_) }
     invariant are_ranked(rows)
     invariant true_rows.are_under_their_elements(explanation.lineage, rows, property)
