@@ -1,15 +1,13 @@
 # Notes
 
 ## Open questions about the spec
-- **Does a pseudo-class count if a standard defines it, but browsers refuse it?** We go by the
-  standards, with their drafts. So `h1, a:local-link` styles `h1`, and so does `h1, a:first`, though
-  `:first` is only for `@page`. The alternative is to follow one browser.
-- **Should `oblique 100deg` be invalid?** CSS allows only -90 to 90 degrees, but the ticket on invalid
-  values gives no range and forbids dropping what it calls valid. So any angle competes.
-- **Should a sheet that's skipped for its `media` be left out of the properties that it declares?** The
-  ticket on skipped rules doesn't name it, so `<style media="(min-width: 1px)">` is only on the `u`
-  screen, though a browser may apply it. The same goes for a malformed declaration, such as
-  `color: red !ie`, which a browser drops too.
+- **Is a supported pseudo-class malformed if its parentheses are missing or unwanted?** We take it to
+  be, as CSS does, so `:not`, `:nth-child` and `:empty()` drop their rules. Before they were
+  supported, only their names were judged.
+- **Is the list in `:nth-child(2 of S)` judged?** We judge it as that of `:not()`, as CSS does. So
+  `2 of p:hover` is unsupported, and `2 of :bogus` is malformed.
+- **Does `a[xlink|href]` count as a step that has a namespace?** We take it to, so it warns on every
+  element. A namespace inside parentheses doesn't count, so `a:not(svg|b)` warns only where there's an `a`.
 
 ## Rules that must always hold
 1. Importance, then specificity, then source order decide which declaration wins.
@@ -17,11 +15,15 @@
    beats a class.
 3. A declaration on the element always beats an inherited value, even an important one.
 4. An inherited value leads to the ancestor that is responsible for it.
-5. A rule competes on exactly the elements that it matches, and opens into those same elements.
-6. An unsupported selector is listed, and never matches anything.
+5. A rule competes on exactly the elements that it opens into, which are those that typing its
+   selector finds.
+6. An unsupported selector is listed. One with an unsupported part never matches, even through
+   `:not()`, and never loses its warning on an element that it could match.
 7. An invalid declaration competes nowhere, so deleting it changes no winner on any element.
 8. A value that's valid by the rules below is never dropped.
 9. What's left out never competes, and a heading's count agrees with its property's list.
+10. For any supported list S, `:is(S)` and `:where(S)` match just the elements that S does, and
+    `:not(S)` matches just the others.
 
 ## Other rules
 - A well-formed page has one root, and closes each element in order, apart from void ones such as
@@ -33,18 +35,40 @@
   that omits `</p>` is refused. What's inside a `<template>` is left out. A doctype's own entities
   aren't expanded, and a file that isn't UTF-8 isn't read.
 - There are no default styles. An `h1` isn't bold unless a sheet says so.
-- The small set of selectors is `*`, `tag`, `.class`, `#id`, `[name]`, `[name=value]` and `:root`,
-  joined by a space or `>`, in lists with commas.
+- The small set of selectors is these, as CSS defines them, joined by a space, `>`, `+` or `~`, in
+  lists with commas. Only elements are siblings.
+  - `*`, `tag`, `.class`, `#id` and `:root`.
+  - `[name]`, and `[name=value]` with `=`, `~=`, `|=`, `^=`, `$=` or `*=`, and perhaps the flag `i` or `s`.
+    An empty value matches nothing, except with `=` and `|=`.
+  - `:first-child`, `:last-child`, `:only-child`, `:nth-child()`, `:nth-last-child()` and the five
+    `-of-type` forms. The root is an only child. The argument is An+B, `odd` or `even`, and an A or a
+    B that doesn't fit in 64 bits counts as the nearest that does. `:nth-child(2 of p)` and its `-last-`
+    form are unsupported, and any other argument is malformed.
+  - `:empty`, for no child element and no text, not even a space. Comments don't count, and nor does
+    what's inside a `<template>`.
+  - `:link` and `:any-link`, for an `a` or `area` that has an `href`.
+  - `:not()`, `:is()` and `:where()`, of lists of whole selectors. They nest 32 deep. A deeper one is
+    unsupported, whatever is inside it.
+- `:is()` and `:not()` are as specific as their most specific member, whether it matches or not, and
+  `:where()` adds nothing. Any other pseudo-class or attribute test counts as a class.
+- Inside those three, a member that's malformed or has a pseudo-element is bad. `:is()` and `:where()`
+  ignore it without listing it, and match nothing if no member is left. A bad member or an empty list
+  makes `:not()` malformed. Otherwise an unsupported member makes its whole selector unsupported.
 - An unsupported selector leaves the rest of its list alone, so `h1, a:hover` styles `h1`. A malformed
   one drops its whole rule. That's one that breaks CSS's grammar, or has a pseudo-class or
-  pseudo-element that isn't in src/pseudos.stet. Only its name, in any case, and its colons are judged,
-  and nothing inside parentheses. Of the prefixed names, just those that begin `::-webkit-` are known.
+  pseudo-element that isn't in src/pseudos.stet. Of an unsupported one, only its name, in any case,
+  and its colons are judged, and nothing inside its parentheses.
+- A pseudo-class or pseudo-element is known if a standard or a draft defines it, even if browsers
+  refuse it. So `h1, a:local-link` and `h1, a:first` style `h1`. Of the prefixed names, just those that
+  begin `::-webkit-` are known.
 - Tag and attribute names match in any case, even in XHTML, and a prefix is part of the name, so `rect`
-  misses `<svg:rect>`. Ids, classes and attribute values match exactly, so `[type=text]` misses `TEXT`.
+  misses `<svg:rect>`. Ids, classes and attribute values match exactly, so `[type=text]` misses `TEXT`
+  unless it has the flag `i`, which ignores only ASCII case.
 - A `style` attribute is more specific than any selector, and still loses to `!important`.
 - A link is relative to the page's folder, whatever `<base>` says, and may lead out of it. One that
   can't be read is listed as skipped. A sheet on the command line that can't be read is an error.
-- A sheet that's both linked and named on the command line counts once, where it's linked.
+- A sheet that's both linked and named on the command line counts once, where it's linked. If that
+  link is skipped, it counts where it's named.
 - A `<style>` or `<link>` is skipped if its `media` lists neither plain `all` nor plain `screen`, if
   its `type` isn't CSS, if it's an alternate or disabled link, or if its `title` isn't the first one
   that a sheet has.
@@ -58,17 +82,24 @@
     `currentcolor`, or `#` with 3, 4, 6 or 8 hex digits.
   - `font-size`: a size keyword, or a length or percentage that isn't negative. Only zero needs no unit.
   - `font-weight`: `normal`, `bold`, `bolder`, `lighter`, or a number from 1 to 1000.
-  - `font-style`: `normal`, `italic`, or `oblique` with an optional angle, which needs a unit.
+  - `font-style`: `normal`, `italic`, or `oblique` with an optional angle, which needs a unit. In any
+    unit, it's from -90 to 90 degrees, and so it is in `font`.
   - `font`: a system font's keyword alone, or CSS's full form, with a size and then families. An
     unquoted family can't be `default`, or go on after a generic name, as `cursive serif` does.
 - A property's “Left out” list has these, in source order, each once, with its reason and line:
-  - each refused selector of a rule that has a valid declaration of the property or a shorthand for it;
+  - each refused selector of a rule that has a valid declaration of the property or a shorthand for it.
+    Unless the rule is malformed, the element or an ancestor must have the tag and all the ids and
+    classes that the selector's last step names outside parentheses. A step that names none, or has a
+    namespace, could be any element;
   - each invalid declaration of one of those, if its rule or `style` attribute applies to the element
     or an ancestor, even if the property isn't inherited;
   - each skipped nested rule, `@media`, `@supports`, `@layer`, `@container` or `@scope` that declares
     one of those or `all`, at any depth, whatever its selectors and even with an invalid value. Nothing
     inside another block, such as `@font-face` or `@keyframes`, counts;
+  - each sheet that's skipped only for its `media`, in one row, as an `@media` around it would be. If it
+    can't be read or has an `@import` outside its blocks, that's for every property;
   - each `all`, `@import` and link that can't be read or isn't relative, for every property.
+- A malformed declaration, such as `color: red !ie`, is only on the `u` screen.
 - A property's heading ends with `(N left out)` if that list has any rows, and a long value is cut short
   to make room. What's left out adds no property to an element.
 - `inherit` takes the parent's value for any property, as does `color: currentcolor`. `initial` stops
