@@ -1,5 +1,6 @@
 // Judges the values of colors and fonts, as a browser does before it lets a declaration compete.
 import colors
+import math { pi }
 import ./tokens { Kind, Token, is_one_of }
 
 const system_colors = `
@@ -21,7 +22,6 @@ const length_units = `
   cqw cqh cqi cqb cqmin cqmax
   `
 
-const angle_units = "deg grad rad turn"
 const sizes = "xx-small x-small small medium large x-large xx-large xxx-large smaller larger math"
 const system_fonts = "caption icon menu message-box small-caption status-bar"
 const generic_families = "serif sans-serif monospace cursive fantasy system-ui"
@@ -79,14 +79,28 @@ fn is_weight(kind: Kind) -> Bool {
     or (kind is :number(number) and number.to_float() is some(weight) and 1.0 <= weight <= 1000.0)
 }
 
+table right_angle(unit: Str) -> F64? {
+  "deg"  => 90.0
+  "grad" => 100.0
+  "rad"  => pi / 2.0
+  "turn" => 0.25
+  else   => none
+}
+
+// An angle from -90 to 90 degrees.
+fn is_slant(kind: Kind) -> Bool {
+  kind is :dimension(number, unit)
+    and right_angle(unit) is some(limit)
+    and number.to_float() is some(angle)
+    and angle.abs() <= limit
+}
+
 // Returns what follows the font style that the value begins with, if it begins with one.
 fn after_style(value: [Kind]) -> [Kind]? {
   first = try value.first()
   if not is_keyword(first, "normal italic oblique") { return none }
 
-  has_angle = is_keyword(first, "oblique")
-    and value.get(1) is some(:dimension(_, unit))
-    and is_one_of(unit, angle_units)
+  has_angle = is_keyword(first, "oblique") and value.get(1) is some(next) and is_slant(next)
   if has_angle { value[2..] } else { value[1..] }
 }
 

@@ -95,19 +95,22 @@ test "a hex color has 3, 4, 6 or 8 hex digits" (digits: [Digit; 9]) {
   }
 }
 
-table Number    | text: Str | sign: Int | is_weight: Bool {
-  zero          | "0"       | 0         | false
-  long_zero     | "+0.00e5" | 0         | false
-  negative_zero | "-0"      | 0         | false
-  fraction      | ".99"     | 1         | false
-  one           | "1"       | 1         | true
-  signed        | "+550.5"  | 1         | true
-  thousand      | "1e3"     | 1         | true
-  over          | "1000.01" | 1         | false
-  huge          | "1e999"   | 1         | false
-  tiny          | "1e-999"  | 1         | false
-  negative      | "-400"    | -1        | false
-  just_negative | "-.01"    | -1        | false
+const angles = "deg grad rad turn"
+
+// `slants` has the units in which it's no more than a right angle.
+table Number    | text: Str | sign: Int | is_weight: Bool | slants: Str {
+  zero          | "0"       | 0         | false           | angles
+  long_zero     | "+0.00e5" | 0         | false           | angles
+  negative_zero | "-0"      | 0         | false           | angles
+  fraction      | ".99"     | 1         | false           | "deg grad rad"
+  one           | "1"       | 1         | true            | "deg grad rad"
+  signed        | "+550.5"  | 1         | true            | ""
+  thousand      | "1e3"     | 1         | true            | ""
+  over          | "1000.01" | 1         | false           | ""
+  huge          | "1e999"   | 1         | false           | ""
+  tiny          | "1e-999"  | 1         | false           | angles
+  negative      | "-400"    | -1        | false           | ""
+  just_negative | "-.01"    | -1        | false           | angles
 }
 
 const lengths = `
@@ -115,8 +118,6 @@ const lengths = `
   svi lvi dvi vb svb lvb dvb vmin svmin lvmin dvmin vmax svmax lvmax dvmax cqw cqh cqi cqb cqmin
   cqmax \70x
   `
-
-const angles = "deg grad rad turn"
 
 test "a number is valid only in its range, and with the right kind of unit" {
   number = each(Number.all)
@@ -130,11 +131,25 @@ test "a number is valid only in its range, and with the right kind of unit" {
 
     expect verdict("font-size", value) == is_size
     expect verdict("font-weight", value) == (unit == "" and number.is_weight)
-    expect verdict("font-style", "oblique {value}") == angles.words().has(unit)
+    expect verdict("font-style", "oblique {value}") == number.slants.words().has(unit)
     expect not verdict("font-style", value) and not verdict("font-style", "italic {value}")
     expect verdict("font", "1em/{value} a")
       == (is_size or (unit is "" | " px" and number.sign >= 0))
   }
+}
+
+test "an oblique angle goes as far as a right angle, either way and in any unit" {
+  sign = each("", "+", "-")
+  (inside, outside) = each(
+    ("90deg", "90.001deg"),
+    ("9e1deg", "360deg"),
+    ("100grad", "100.001grad"),
+    ("1.5707963rad", "1.5707964rad"),
+    (".25turn", ".2501turn"),
+  )
+  (property, rest) = each(("font-style", ""), ("font", " 1em serif"))
+  expect verdict(property, "oblique {sign}{inside}{rest}")
+  expect not verdict(property, "oblique {sign}{outside}{rest}")
 }
 
 // What may come before a font's size. There are four slots, and `normal` fills any of them.
