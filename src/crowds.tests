@@ -76,6 +76,7 @@ fn node(edit rng: Rng) -> Node {
 
   Node {
     kind,
+    is_for_print: rng.chance(0.15),
     class: if rng.chance(0.6) { pick(edit rng, Class.all) } else { none },
     has_id: rng.chance(0.3),
     language: if rng.chance(0.4) { pick(edit rng, Language.all) } else { none },

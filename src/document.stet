@@ -2,7 +2,8 @@
 import ./page { Element, Page, Syntax }
 import ./sheets { Bearing, Location, Styles }
 
-pub data Document { name: Text, page: Page, styles: Styles }
+// `links` has the href of each linked sheet that applies.
+pub data Document { name: Text, page: Page, styles: Styles, links: List<Text> }
 
 // Why a sheet that the page asks for takes no part.
 pub data LeftOut { reason: Text }
@@ -31,7 +32,7 @@ fn is_css(element: Element, kind: Str) -> Bool {
 }
 
 // `title` is that of the first sheet to have one. Sheets with any other are alternates.
-type Collector { name: Str, styles: Styles, title: Text? = none }
+type Collector { name: Str, styles: Styles, links: List<Text> = [], title: Text? = none }
 
 fn Collector.check_applies(edit self, element: Element) {
   if element.attribute("type") is some(kind) and not is_css(element, kind) {
@@ -48,11 +49,16 @@ fn Collector.check_applies(edit self, element: Element) {
       fail LeftOut { reason: "an earlier sheet has another title" }
     }
   }
+}
 
+// Unlike a sheet that's left out for another reason, a browser may well apply this one.
+fn unsupported_media(element: Element) -> LeftOut? {
   media = (element.attribute("media") else "").lower_ascii()
-  if not media.is_blank() and not media.split(',').any(query => query.trim() is "all" | "screen") {
-    fail LeftOut { reason: "media=“{media}” isn't supported" }
+  if media.is_blank() or media.split(',').any(query => query.trim() is "all" | "screen") {
+    return none
   }
+
+  LeftOut { reason: "media=“{media}” isn't supported" }
 }
 
 fn Collector.at_line(self, line: Int) -> Location { Location { file: @name, line } }
@@ -73,13 +79,24 @@ fn Collector.add_sheet_of(edit self, element: Element, read_link: fn(Str) -> Tex
   if element.tag != "style" and not is_link_to_sheet(element) { return }
 
   @check_applies(element) catch left_out { return @skip(element, left_out, :nothing) }
-  if element.tag == "style" {
-    return @styles.add_sheet(@at_line(element.text_line), without_cdata(element.text))
+  for_media = unsupported_media(element)
+  href = (element.attribute("href") else "").trim()
+  css = if element.tag == "style" {
+    without_cdata(element.text)
+  } else {
+    read_link(href) catch unread {
+      return @skip(element, for_media else unread, :every_property)
+    }
   }
 
-  href = (element.attribute("href") else "").trim()
-  css = read_link(href) catch left_out { return @skip(element, left_out, :every_property) }
-  @styles.add_sheet(Location { file: href, line: 1 }, css)
+  if for_media is some(left_out) {
+    @skip(element, left_out, sheets.bearing_of_sheet(css))
+  } else if element.tag == "style" {
+    @styles.add_sheet(@at_line(element.text_line), css)
+  } else {
+    @styles.add_sheet(Location { file: href, line: 1 }, css)
+    @links.push(href)
+  }
 }
 
 // A browser goes by a file's name too, whatever the page says of itself.
@@ -102,5 +119,5 @@ pub fn parse(name: Str, source: Str, read_link: fn(Str) -> Text fails LeftOut) -
     found.add_sheet_of(element, read_link)
   }
 
-  Document { name, page: tree, styles: found.styles }
+  Document { name, page: tree, styles: found.styles, links: found.links }
 }

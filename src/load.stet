@@ -31,19 +31,19 @@ fn read_linked(path: Path) -> Text {
   }
 }
 
-// `sheet_paths` come after all of the page's own sheets. One that the page has already linked to
+// `sheet_paths` come after all of the page's own sheets. One that the page has already applied
 // keeps the place that the page gave it.
 pub fn from_files(page_path: Path, folder: Path, sheet_paths: [Path]) -> Document {
-  var linked = List<Path>()
+  var paths = Map<Text, Path>()
   var loaded = document.parse(short_name(page_path), io.read_text(page_path), href => {
     path = path_of_link(folder, href)
     css = read_linked(path)
-    linked.push(path)
+    paths[href] = path
     css
   })
 
   for path in sheet_paths {
-    if linked.any(other => io.is_same_file(path, other)) { continue }
+    if loaded.links.any(href => io.is_same_file(path, paths[href])) { continue }
     loaded.styles.add_sheet(Location { file: path.display(), line: 1 }, io.read_text(path))
   }
 

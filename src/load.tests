@@ -32,6 +32,13 @@ test "a sheet that's both linked and named keeps the place of its link" {
   expect sources(loaded) == ["a.css:1", "page.html:1"]
 }
 
+test "a named sheet applies even if its link is skipped" {
+  run_as_written()
+  attribute = each("media=print", "disabled")
+  loaded = load_page("<link rel=stylesheet href=a.css {attribute}>", ["t/a.css"])
+  expect sources(loaded) == ["t/a.css:1"] and reasons(loaded).size == 1
+}
+
 test "a link that can't be followed is listed" {
   run_as_written()
   hrefs = ["gone.css", "../shared", "https://example.com/a.css", "/a.css"]

@@ -93,6 +93,7 @@ pub type Kind =
 // An element goes inside the one before it, after `closes` of the open ones have been closed.
 pub data Node {
   kind: Kind,
+  is_for_print: Bool,
   class: Class?,
   has_id: Bool,
   language: Language?,
@@ -330,15 +331,21 @@ fn World.write_settings(edit self, file: Str, settings: [Setting]) -> List<Decla
   declared
 }
 
+fn names_of(settings: [Setting]) -> List<Name> {
+  settings.first_items(max_settings).map(setting => setting.name)
+}
+
+fn Group.names(self) -> List<Name> {
+  if @outer.holds_styles and @inner?.holds_styles != false { names_of(@settings) } else { [] }
+}
+
 fn World.write_group(edit self, file: Str, group: Group, reason: Str) {
   settings = group.settings.first_items(max_settings)
   var body = settings.map(setting => "{setting.name.text}: {setting.value.name}").join("; ")
   if group.inner is some(inner) { body = "{inner.head} \{ {body} }" }
 
   location = @write(file, "{group.outer.head} \{ {body} }")
-  counts = group.outer.holds_styles and group.inner?.holds_styles != false
-  names: List<Name> = if counts { settings.map(setting => setting.name) } else { [] }
-  @omit(group.outer.head, reason, location, :declares(names))
+  @omit(group.outer.head, reason, location, :declares(group.names()))
 }
 
 fn World.write_sheet(edit self, file: Str, blocks: [Block]) {
@@ -368,6 +375,23 @@ fn World.write_sheet(edit self, file: Str, blocks: [Block]) {
   }
 }
 
+// Writes a sheet that takes no part, and says what it might have set.
+fn World.write_unused_sheet(edit self, file: Str, blocks: [Block]) -> Cause {
+  var used = copy self
+  used.write_sheet(file, blocks)
+  @files = used.files
+
+  var names = List<Name>()
+  for block in blocks.first_items(max_blocks) {
+    if block.has_import { return :could_set_anything }
+    if block.before is some(group) and group.outer is not :rule { names += group.names() }
+    names += names_of(block.settings)
+    if block.nested is some(group) { names += group.names() }
+  }
+
+  :declares(names)
+}
+
 fn World.write_element(edit self, at: Size) {
   node = @nodes[at]
   var start = "<{node.tag()}"
@@ -375,6 +399,7 @@ fn World.write_element(edit self, at: Size) {
   if node.has_id { start.add(" id=x") }
   if node.language is some(language) { start.add(" lang={language.name}") }
   if node.kind is :link(_, _) | :broken_link { start.add(" rel=stylesheet href={at}.css") }
+  if node.is_for_print { start.add(" media=print") }
 
   location = @write("page.html", start + if node.style.is_empty() { ">" } else { " style='" })
   @lines.push(@files["page.html"].count("\n"))
@@ -384,7 +409,18 @@ fn World.write_element(edit self, at: Size) {
     @rules.push(Rule { location, patterns: [], owner: at, declared })
   }
 
+  for_print = "media=“print” isn't supported"
   match node.kind {
+    :style(blocks) if node.is_for_print => {
+      cause = @write_unused_sheet("page.html", blocks)
+      @omit("<style>", for_print, location, cause)
+    }
+    :link(blocks, _) if node.is_for_print => {
+      cause = @write_unused_sheet("{at}.css", blocks)
+      @omit("<link> {at}.css", for_print, location, cause)
+    }
+    :broken_link if node.is_for_print =>
+      @omit("<link> {at}.css", for_print, location, :could_set_anything)
     :style(blocks) => @write_sheet("page.html", blocks)
     :link(blocks, is_also_named) => {
       @write_sheet("{at}.css", blocks)

@@ -149,11 +149,13 @@ fn holds_styles(head: [Token]) -> Bool {
   name is "media" | "supports" | "layer" | "container" | "scope"
 }
 
+fn bearing_of_block(head: [Token], block: [Token]) -> Bearing {
+  if holds_styles(head) { bearing_of_styles(block) } else { :nothing }
+}
+
 // Finds what a skipped block declares. It steps into an inner block and doesn't recurse, so that
 // any depth takes one pass.
-fn bearing_of_block(head: [Token], block: [Token]) -> Bearing {
-  if not holds_styles(head) { return :nothing }
-
+fn bearing_of_styles(block: [Token]) -> Bearing {
   var properties = Set<Text>(), rest = tokens.trim(block)
   while not rest.is_empty() {
     ends_at_brace = not is_custom_declaration(rest)
@@ -174,6 +176,20 @@ fn bearing_of_block(head: [Token], block: [Token]) -> Bearing {
   }
 
   :block(properties.keys())
+}
+
+fn read_tokens(css: Str, first_line: Int = 1) -> List<Token> {
+  tokens.read(css.trim_prefix("\u{feff}"), first_line)
+}
+
+// What a whole sheet that's skipped might have set.
+pub fn bearing_of_sheet(css: Str) -> Bearing {
+  var written = read_tokens(css)
+  written.retain(token => token.kind is not :html_comment_marker)
+  has_import = split_statements(written, is_top_level: true)
+    .any(statement => { statement.head.first()?.kind is some(:at_rule("import")) })
+
+  if has_import { :every_property } else { bearing_of_styles(written) }
 }
 
 // `rule` is the position of the rule that it's in.
@@ -255,7 +271,7 @@ fn Styles.add_statement(edit self, location: Location, statement: Statement) {
 
 // Adds a sheet after all the earlier ones. `start` is where its text begins.
 pub fn Styles.add_sheet(edit self, start: Location, css: Str) {
-  written = tokens.read(css.trim_prefix("\u{feff}"), start.line)
+  written = read_tokens(css, start.line)
   for statement in split_statements(written, is_top_level: true) {
     @add_statement(Location { ..start, line: statement.line }, statement)
   }

@@ -310,6 +310,17 @@ test "an import, all and an unreadable link are left out of every property" {
   ]
 }
 
+test "a sheet that's skipped for its media, and a steep angle, are left out" {
+  var tester = Tester.at_paragraph(
+    `p{color:red; top:0; font-style:oblique 90deg; font-style:oblique 0.3turn}`,
+    link: `<style media="(min-width:1px)">p{color:green}</style>`,
+  )
+  expect tester.rows().filter(row => not row.starts_with(" "))
+    == ["color: red ██ (1 left out)", "font-style: oblique 90deg (1 left out)", "top: 0"]
+  expect tester.rows("\r")[4..]
+    == ["<style> | media=“(min-width:1px)” isn't supported | page.html:1"]
+}
+
 table Doubt           | css: Str                                        | count: Int {
   invalid_elsewhere   | `b { color: bluish }`                           | 0
   invalid_twice_over  | `html, body, p { color: bluish }`               | 1
@@ -323,7 +334,11 @@ table Doubt           | css: Str                                        | count:
   only_in_a_value     | `@media x { b { content: "; color: red"; --a: { color: red }; top: (; color: red) } }` | 0
   in_other_blocks     | `@media x { @keyframes a { to { color: red } } } @page { @media x { color: red } }` | 0
   no_block            | `@layer color; @namespace color; @charset "a";` | 0
-  not_for_screens     | `</style><link rel=stylesheet media=print href=a.css><style>` | 0
+  unread_for_media    | `</style><link rel=stylesheet media=print href=a.css><style>` | 1
+  not_css_for_media   | `</style><style media=print type=text/less>p { color: red }` | 0
+  hidden_for_media    | `</style><style media=print><!-- @page { color: red } -->` | 0
+  import_for_media    | `</style><style media=print><![CDATA[<!-- @IMPORT "a"; -->]]>` | 1
+  quoted_for_media    | `</style><style media=print>p { content: "@import" } /* @import */` | 0
 }
 
 test "only what declares a property is left out of it" {
