@@ -2,11 +2,19 @@
 // once. This draws crowded ones from a seed.
 import random { Rng }
 import ./model {
-  Above, Block, Class, Group, Kind, Language, Name, Node, Pattern, Plan, Setting, Simple, Tag,
-  Unsupported, Value, Wrapper,
+  Above, Block, Class, Group, Kind, Language, Name, Names, Node, Pattern, Plan, Setting, Simple,
+  Tag, Unsupported, Value, Wrapper,
 }
 
 fn pick<T: Copy>(edit rng: Rng, choices: [T]) -> T { choices[rng.below(choices.size)] }
+
+fn names(edit rng: Rng) -> Names {
+  Names {
+    tag: if rng.chance(0.5) { pick(edit rng, Tag.all) } else { none },
+    has_id: rng.chance(0.2),
+    class: if rng.chance(0.4) { pick(edit rng, Class.all) } else { none },
+  }
+}
 
 fn simple(edit rng: Rng) -> Simple {
   match rng.below(12) {
@@ -18,7 +26,7 @@ fn simple(edit rng: Rng) -> Simple {
     8 => :has_language
     9 => :language(pick(edit rng, Language.all))
     10 => :root
-    else => :unsupported(pick(edit rng, Unsupported.all))
+    else => :unsupported(pick(edit rng, Unsupported.all), names(edit rng))
   }
 }
 

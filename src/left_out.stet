@@ -1,6 +1,8 @@
 // Finds what was skipped but might have set a property, so that a tester can doubt its winner.
 import ./document { Document }
 import ./explain
+import ./matching
+import ./selectors { Outline }
 import ./sheets { Rule, Skipped }
 import ./standard { applies_along, is_left_out }
 
@@ -52,13 +54,18 @@ fn properties_of(rule: Rule) -> Set<Text> {
   properties
 }
 
-fn scope_of(document: Document, reach: Reach, item: Skipped) -> Scope {
+fn could_reach(document: Document, lineage: [Size], outline: Outline) -> Bool {
+  lineage.any(at => matching.could_match(document.page.elements[at], outline))
+}
+
+fn scope_of(document: Document, lineage: [Size], reach: Reach, item: Skipped) -> Scope {
   match item.bearing {
     :every_property => :every_property
-    :refused_selector(at) => :only(properties_of(document.styles.rules[at]))
+    :refused_selector(at, outline) if could_reach(document, lineage, outline) =>
+      :only(properties_of(document.styles.rules[at]))
     :invalid_value(at, properties) if reach[at] => :only(Set.of(properties))
     :block(properties) => :only(Set.of(properties))
-    :invalid_value(_, _) | :nothing => :only(Set())
+    :refused_selector(_, _) | :invalid_value(_, _) | :nothing => :only(Set())
   }
 }
 
@@ -69,7 +76,7 @@ pub fn list(document: Document, lineage: [Size], property: Str) -> List<Skipped>
     == document.styles.skipped.filter(item => is_left_out(document, lineage, property, item))
 
   reach = reach_of(document, lineage)
-  document.styles.skipped.filter(item => scope_of(document, reach, item).has(property))
+  document.styles.skipped.filter(item => scope_of(document, lineage, reach, item).has(property))
 }
 
 // How many items each property's list has. One pass counts them for all the properties.
@@ -107,7 +114,7 @@ pub fn count(document: Document, lineage: [Size]) -> Counts {
       )
     }
 
-    counts.add(scope_of(document, reach, item))
+    counts.add(scope_of(document, lineage, reach, item))
   }
 
   counts

@@ -1,7 +1,7 @@
 // Decides which elements a selector matches. It works down from the root and never backtracks, so
 // each element costs one test for each of the selector's steps.
 import ./page { Element, Page }
-import ./selectors { Condition, Selector, Step }
+import ./selectors { Condition, Outline, Selector, Step }
 
 // What CSS means by matching. The functions below are proved to agree with this, so it calls none
 // of them.
@@ -53,6 +53,23 @@ spec fn has_value(element: Element, name: Str, value: Str) -> Bool {
       and attribute.1 == value
       and every earlier in 0..at { element.attributes[earlier].0 != name }
   }
+}
+
+pub spec fn has_outline(element: Element, outline: Outline) -> Bool {
+  (if outline.tag is some(tag) { element.tag == tag })
+    and (every id in outline.ids { has_value(element, "id", id) })
+    and every class in outline.classes {
+      any own in element.classes { own == class }
+    }
+}
+
+// Whether an unsupported selector with this outline might match the element in a browser.
+pub fn could_match(element: Element, outline: Outline) -> Bool {
+  claim result == has_outline(element, outline)
+
+  (outline.tag is none or outline.tag == element.tag)
+    and outline.ids.all(id => element.attribute("id") == id)
+    and outline.classes.all(class => element.classes.has(class))
 }
 
 fn meets(element: Element, condition: Condition) -> Bool {

@@ -33,17 +33,20 @@ pub fn is_inherited(property: Str) -> Bool { not property.starts_with("overflow"
 
 pub data Setting { name: Name, value: Value, is_important: Bool }
 
-pub table Unsupported | text: Str      | what: Str {
-  hover               | ":hover"       | ":hover"
-  first_child         | ":first-child" | ":first-child"
-  negation            | ":not(i, .z)"  | ":not"
-  before              | "*::before"    | "::before"
-  prefix              | "[lang^=e]"    | "[a^=b]"
-  any_case            | "[lang=en i]"  | "an attribute's flag"
-  namespace           | "*|*"          | "a namespace"
-  next                | "* + *"        | "the + combinator"
-  later               | "* ~ *"        | "the ~ combinator"
+// The _ stands for the step's names.
+pub table Unsupported | text: Str       | what: Str {
+  hover               | "_:hover"       | ":hover"
+  first_child         | "_:first-child" | ":first-child"
+  negation            | "_:not(i, .z)"  | ":not"
+  before              | "_::before"     | "::before"
+  prefix              | "_[lang^=e]"    | "[a^=b]"
+  any_case            | "_[lang=en i]"  | "an attribute's flag"
+  namespace           | "*|_"           | "a namespace"
+  next                | "* + _"         | "the + combinator"
+  later               | "* ~ _"         | "the ~ combinator"
 }
+
+pub data Names { tag: Tag?, has_id: Bool, class: Class? }
 
 pub type Simple =
   | anything
@@ -54,7 +57,7 @@ pub type Simple =
   | has_language
   | language(Language)
   | root
-  | unsupported(Unsupported)
+  | unsupported(Unsupported, Names)
 
 pub data Pattern { subject: Simple, above: Above }
 pub type Above = nothing | parent(Simple) | ancestor(Simple) | two(far: Simple, near: Simple)
@@ -117,7 +120,7 @@ pub data Rule { location: Text, patterns: List<Pattern>, owner: Size?, declared:
 
 // Why something takes no part. `rule` is a position in the world's rules.
 pub type Cause =
-  | refused(rule: Size)
+  | refused(rule: Size, subject: Simple)
   | invalid(Name, rule: Size)
   | declares(List<Name>)
   | could_set_anything
@@ -159,6 +162,12 @@ pub fn Node.tag(self) -> Text {
   }
 }
 
+fn Names.text(self) -> Text {
+  (@tag?.name else "*")
+    + (if @has_id { "#x" } else { "" })
+    + (@class.map(class => ".{class.name}") else "")
+}
+
 fn Simple.text(self) -> Text {
   match self {
     :anything => "*"
@@ -169,14 +178,14 @@ fn Simple.text(self) -> Text {
     :has_language => "[lang]"
     :language(language) => "[lang={language.name}]"
     :root => ":root"
-    :unsupported(form) => form.text
+    :unsupported(form, names) => form.text.replace("_", names.text())
   }
 }
 
 // No pattern has ten of anything, so the digits of one number can stand for the three parts.
 fn Simple.weight(self) -> Int {
   match self {
-    :anything | :unsupported(_) => 0
+    :anything | :unsupported(_, _) => 0
     :tag(_) => 1
     :class(_) | :has_language | :language(_) | :root => 10
     :both(_, _) => 11
@@ -195,7 +204,20 @@ fn World.fits(self, simple: Simple, at: Size) -> Bool {
     :has_language => node.language is not none
     :language(language) => node.language == language
     :root => at == 0
-    :unsupported(_) => false
+    :unsupported(_, _) => false
+  }
+}
+
+// The element has the tag, the id and the class that the last step names.
+pub fn World.could_be(self, subject: Simple, at: Size) -> Bool {
+  node = @nodes[at]
+  match subject {
+    :tag(_) | :class(_) | :both(_, _) | :id => @fits(subject, at)
+    :unsupported(:namespace, _) => true
+    :unsupported(_, names) => (names.tag is none or names.tag?.name == node.tag())
+      and (node.has_id or not names.has_id)
+      and (names.class is none or names.class == node.class)
+    else => true
   }
 }
 
@@ -220,7 +242,7 @@ pub fn Pattern.parts(self) -> List<Simple> {
 
 pub fn Pattern.problem(self) -> Text? {
   for part in @parts() {
-    if part is :unsupported(form) { return "{form.what} isn't supported" }
+    if part is :unsupported(form, _) { return "{form.what} isn't supported" }
   }
 
   none
@@ -365,7 +387,7 @@ fn World.write_sheet(edit self, file: Str, blocks: [Block]) {
     location = @write(file, patterns.map(pattern => pattern.text()).join(", ") + " \{")
     for pattern in patterns {
       reason = pattern.problem() else continue
-      @omit(pattern.text(), reason, location, :refused(@rules.size))
+      @omit(pattern.text(), reason, location, :refused(@rules.size, pattern.subject))
     }
 
     declared = @write_settings(file, block.settings)

@@ -169,7 +169,7 @@ fn element(world: World, at: Size, first: Text?) -> List<Line> {
 fn omitted(world: World, omission: Omission) -> Line {
   Line {
     text: "{omission.text} | {omission.reason} | {omission.location}",
-    opens: if omission.cause is :refused(rule) { :rule(world.rules[rule]) } else { none },
+    opens: if omission.cause is :refused(rule, _) { :rule(world.rules[rule]) } else { none },
   }
 }
 
@@ -179,7 +179,11 @@ fn sets(name: model.Name, property: Str) -> Bool {
 
 fn left_out(world: World, at: Size, property: Str) -> List<Omission> {
   world.omissions.filter(omission => match omission.cause {
-    :refused(rule) => world.rules[rule].declared.any(each => sets(each.setting.name, property))
+    :refused(rule, subject) => world.rules[rule].declared.any(
+      each => sets(each.setting.name, property)
+    )
+      and (world.could_be(subject, at)
+        or world.ancestors(at).any(up => world.could_be(subject, up)))
     :invalid(name, rule) => sets(name, property)
       and (world.applies(world.rules[rule], at)
         or world.ancestors(at).any(up => world.applies(world.rules[rule], up)))

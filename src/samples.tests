@@ -6,6 +6,15 @@ import ./load
 import ./model { World }
 import ./sheets { Location }
 
+pub const list_page = `
+  <html><style>CSS</style><body><h1>t</h1><ul>
+  <li id=a class="x y" title=en-GB>1</li> text
+  <li id=b title=EN><!-- c --></li>
+  <li id=c class=x> </li>
+  <li id=d><a id=e href="f.PDF">l</a></li>
+  </ul><p id=f>x</p></body></html>
+  `
+
 // The page is named page.html, and `css` is a sheet named a.css that comes after the page's own.
 pub fn document_of(source: Str, css: Str = "") -> Document {
   var sample =

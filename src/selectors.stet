@@ -22,10 +22,16 @@ pub type Problem = unsupported(Text) | malformed(Text)
 
 pub type Form = supported(List<Step>) | refused(Problem)
 
+// The tag, ids and classes that a step names outside parentheses. An element that lacks one of them
+// can't match the step, whatever the rest of it means. Every element has the empty outline.
+pub data Outline { tag: Text? = none, ids: List<Text> = [], classes: List<Text> = [] }
+
+// `outline` is that of an unsupported selector's last step. It's empty if the list is malformed.
 pub type Selector {
   pub readonly text: Text,
   pub readonly form: Form,
   pub readonly specificity: Specificity = Specificity {},
+  pub readonly outline: Outline = Outline {},
 }
   claim if @form is :supported(steps) { is_specificity_of(steps, @specificity) }
 
@@ -58,6 +64,20 @@ fn specificity_of(steps: [Step]) -> Specificity {
   total
 }
 
+fn outline_of(step: Step) -> Outline {
+  var outline = Outline {}
+  for condition in step.conditions {
+    match condition {
+      :tag(tag) => outline.tag = copy tag
+      :id(id) => outline.ids.push(id)
+      :class(class) => outline.classes.push(class)
+      else => {}
+    }
+  }
+
+  outline
+}
+
 pub fn Problem.text(self) -> Text {
   match self {
     :unsupported(what) => "{what} isn't supported"
@@ -66,7 +86,7 @@ pub fn Problem.text(self) -> Text {
 }
 
 // The parser reads on past what we lack, since a mistake after that still spoils the list.
-type Parser { rest: [Token], first_lacked: Text? = none }
+type Parser { rest: [Token], first_lacked: Text? = none, step_has_namespace: Bool = false }
 
 // Nothing has been lacked, and the rest finishes a selector of the small set from this state.
 spec fn Parser.can_finish(self, state: State) -> Bool {
@@ -115,6 +135,7 @@ fn Parser.skip_namespace(edit self) {
   bar = if @is_at_name_or_star(0) { 1 } else { 0 }
   if @is_at('|', bar) and @is_at_name_or_star(bar + 1) {
     @lack("a namespace")
+    @step_has_namespace = true
     @rest = @rest[bar + 1..]
   }
 }
@@ -209,6 +230,7 @@ fn Parser.step(edit self, combinator: Combinator) -> Step {
   if @is_at_step_end() { fail Problem.malformed("expected a tag, a class or an id") }
 
   var conditions = List<Condition>()
+  @step_has_namespace = false
   @skip_namespace()
   if @rest[0].kind is :name(tag) {
     conditions.push(:tag(tag.lower_ascii()))
@@ -244,19 +266,17 @@ fn Parser.combinator(edit self) -> Combinator {
   if is_child { :child } else { :descendant }
 }
 
-fn parse_steps(written: [Token]) -> List<Step> {
-  claim succeeds == small_set.has(written)
+fn Parser.steps(edit self) -> List<Step> {
+  claim (old self).can_finish(:nothing) == (succeeds and @first_lacked is none)
 
-  var parser = Parser { rest: written }
-  var steps: List<Step> = [parser.step(:descendant)]
-  while not parser.rest.is_empty() {
-    invariant small_set.has(written) == parser.can_finish(:step)
+  var steps: List<Step> = [@step(:descendant)]
+  while not @rest.is_empty() {
+    invariant (old self).can_finish(:nothing) == @can_finish(:step)
 
-    combinator = parser.combinator()
-    steps.push(parser.step(combinator))
+    combinator = @combinator()
+    steps.push(@step(combinator))
   }
 
-  if parser.first_lacked is some(what) { fail Problem.unsupported(what) }
   steps
 }
 
@@ -264,7 +284,14 @@ fn parse_one(written: [Token]) -> Selector {
   claim (result.form is :supported(_)) == small_set.has(written)
 
   text = tokens.text_of(written)
-  steps = parse_steps(written) catch problem { return Selector { text, form: :refused(problem) } }
+  var parser = Parser { rest: written }
+  steps = parser.steps() catch problem { return Selector { text, form: :refused(problem) } }
+  if parser.first_lacked is some(what) {
+    // With a namespace, we can't tell which elements the step's names stand for.
+    outline = if parser.step_has_namespace { Outline {} } else { outline_of(steps[steps.size - 1]) }
+    return Selector { text, form: :refused(:unsupported(what)), outline }
+  }
+
   Selector { text, specificity: specificity_of(steps), form: :supported(steps) }
 }
 
@@ -289,6 +316,7 @@ pub fn parse_list(written: [Token]) -> List<Selector> {
   var list = split_list(written).map(parse_one)
   if list.any(selector => selector.form is :refused(:malformed(_))) {
     for edit selector in list {
+      selector.outline = Outline {}
       if selector.form is :supported(_) {
         selector.form = :refused(:malformed("it shares a list with a malformed selector"))
       }

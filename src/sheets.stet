@@ -1,5 +1,5 @@
 // Reads style sheets and style attributes into rules, and lists whatever it can't use.
-import ./selectors { Selector }
+import ./selectors { Outline, Selector }
 import ./shorthands { Longhand }
 import ./tokens { Token }
 import ./values
@@ -31,7 +31,7 @@ pub data Rule { location: Location, subject: Subject, declarations: List<Declara
 // Which properties something that's skipped might have set.
 pub type Bearing =
   | nothing
-  | refused_selector(rule: Size)           // those that its rule sets
+  | refused_selector(rule: Size, Outline)  // those that its rule sets, where it could match
   | invalid_value(rule: Size, List<Text>)  // these, where its rule applies
   | block(List<Text>)                      // these, on any element
   | every_property
@@ -41,7 +41,7 @@ pub data Skipped { location: Location, text: Text, reason: Text, bearing: Bearin
 
 // The rule of a refused selector.
 pub fn Skipped.rule(self) -> Size? {
-  if @bearing is :refused_selector(at) { at } else { none }
+  if @bearing is :refused_selector(at, _) { at } else { none }
 }
 
 // Both lists are in source order.
@@ -261,7 +261,7 @@ fn Styles.add_statement(edit self, location: Location, statement: Statement) {
         location,
         text: selector.text,
         reason: problem.text(),
-        bearing: :refused_selector(@rules.size),
+        bearing: :refused_selector(@rules.size, selector.outline),
       })
     }
   }

@@ -32,7 +32,12 @@ pub spec fn is_left_out(document: Document, lineage: [Size], property: Str, item
   rules = document.styles.rules
   match item.bearing {
     :nothing => false
-    :refused_selector(at) => rules.get(at) is some(rule) and sets(rule, property)
+    :refused_selector(at, outline) => rules.get(at) is some(rule)
+      and sets(rule, property)
+      and any member in lineage {
+        document.page.elements.get(member) is some(element)
+          and matching.has_outline(element, outline)
+      }
     :invalid_value(at, names) => names.has(property)
       and rules.get(at) is some(rule)
       and applies_along(document.page, rule, lineage)

@@ -106,7 +106,7 @@ test "an element shows each property's winner above those it beat" {
   frame = tester.press("/.note\r\r")
   expect title(frame) == "html › body › div#main › p.note"
   expect body(frame) == [
-    "color: red ██ (1 left out)",
+    "color: red ██",
     "    ✓ red !important | (0,0,1) p | wins | a.css:4",
     "    ✗ navy | (1,0,1) #main p | not important | a.css:2",
     "    ✗ teal | (0,1,1) p.note | not important | a.css:3",
@@ -181,7 +181,7 @@ test "unsupported selectors are counted and listed, and lead to their rules" {
 }
 
 test "a property opens into every rule that competed, on the element and above it" {
-  var tester = Tester.new()
+  var tester = Tester.new(css: sample_css.replace("a:hover", "p:hover"))
   frame = tester.press("/em\r\r\r")
   expect title(frame) == "color of … › body › div#main › p.note › em"
   expect body(frame) == [
@@ -194,7 +194,7 @@ test "a property opens into every rule that competed, on the element and above i
     "  body | page.html:2",
     "    · gray !important | (0,0,1) body | wins only there | a.css:1",
     "Left out, though they might have set color",
-    "a:hover | :hover isn't supported | a.css:3",
+    "p:hover | :hover isn't supported | a.css:3",
   ]
 }
 
@@ -280,7 +280,7 @@ test "an unknown pseudo-class or pseudo-element drops its whole rule" {
 
 test "a known one leaves the rest of its list alone" {
   var tester = Tester.at_paragraph(`p{color:green} p, a:HOVER, a:before, a::-webkit-x{color:red}`)
-  expect tester.rows()[0] == "color: red ██ (3 left out)"
+  expect tester.rows()[0] == "color: red ██" and tester.rows("u").size == 3
 }
 
 test "a skipped block is left out of the properties that it declares, and adds none" {
@@ -347,6 +347,64 @@ test "only what declares a property is left out of it" {
   expect tester.rows()[0]
     == "color: green ██" + if doubt.count > 0 { " ({doubt.count} left out)" } else { "" }
   expect tester.rows("\r").size == if doubt.count > 0 { 4 + doubt.count } else { 3 }
+}
+
+table Warning            | selectors: Str        | count: Int {
+  all_names              | "P#a.b.c:hover"       | 1
+  other_tag              | "a#a.b.c:hover"       | 0
+  second_id              | "p#a#z:hover"         | 0
+  other_class            | "p.b.C:hover"         | 0
+  after_the_pseudo       | "p:hover.z"           | 0
+  ancestor               | "body::before"        | 1
+  on_two_elements        | "body.b:hover"        | 0
+  sibling_of_an_ancestor | "style:hover"         | 0
+  no_names               | "[z]:root:hover"      | 1
+  earlier_step           | "z:hover > p"         | 1
+  not_last_step          | "p:hover > z"         | 0
+  after_a_column         | "p || z"              | 0
+  in_parentheses         | "p:has(z#z.z)"        | 1
+  namespace              | "n|z.z"               | 1
+  attribute_namespace    | "z[n|z]"              | 1
+  earlier_namespace      | "n|p z"               | 0
+  inner_namespace        | "z:not(n|p)"          | 0
+  malformed_rule         | "z, z:hover, z:bogus" | 3
+}
+
+test "an unsupported selector warns just where its last step could be" {
+  warning = each(Warning.all)
+  var tester = Tester.at_paragraph(
+    "p \{ color: green } {warning.selectors} \{ color: red }",
+    "id=a class='b c'",
+  )
+  expect tester.rows()[0]
+    == "color: green ██" + if warning.count > 0 { " ({warning.count} left out)" } else { "" }
+  expect tester.rows("u").size == max(warning.count, 1)
+}
+
+// Opens the element that a selector finds on the page of a list.
+fn Tester.in_list(css: Str, selector: Str) -> Tester {
+  var tester = Tester.new(samples.list_page.replace("CSS", css), "")
+  tester.session.resize((160, 100))
+  _ = tester.press("/{selector}\r\r")
+  tester
+}
+
+test "a hover warns on the elements that it names, and inside them" {
+  (id, doubts): (Text, List<Text>) = each(
+    ("#f", []),
+    ("#b", ["ul:hover"]),
+    ("#a", ["li.x:focus", "ul:hover"]),
+    ("#e", ["a:hover", "ul:hover"]),
+  )
+  var tester = Tester.in_list(
+    `body{color:black} a:hover{color:red} li.x:focus{color:red} ul:hover{color:red}`,
+    id,
+  )
+  expect tester.rows()[0]
+    == "color: black ██" + if doubts.is_empty() { "" } else { " ({doubts.size} left out)" }
+  expect tester.rows("\r").filter(row => row.contains("isn't")).map(row => copy row.cut(' ').0)
+    == doubts
+  expect tester.rows("u").size == 3
 }
 
 test "no value or name pushes the mark off a narrow screen" {

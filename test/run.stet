@@ -17,7 +17,7 @@ fn write_files() {
   markup.add("<div>".repeat(2000) + "<em>deep</em>" + "</div>".repeat(2000) + "</body></html>")
   io.save("page.html", markup)
 
-  var css = `body { color: teal } div { margin: 0 } a:hover { color: red }`
+  var css = `body { color: teal } div { margin: 0 } div:hover { color: red }`
   for class in 0..10_000 {
     css.add("\nbody .c{class} > b \{ color: navy; top: {class}px; color: bluish }")
   }
