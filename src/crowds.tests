@@ -23,7 +23,8 @@ fn simple(edit rng: Rng) -> Simple {
     5 => :class(pick(edit rng, Class.all))
     6 => :both(pick(edit rng, Tag.all), pick(edit rng, Class.all))
     7 => :id
-    8 => :has_language
+    8 => if rng.chance(0.5) { :has_language } else { :language_prefix }
+    9 if rng.chance(0.5) => :language_in_any_case(pick(edit rng, Language.all))
     9 => :language(pick(edit rng, Language.all))
     10 => :root
     else => :unsupported(pick(edit rng, Unsupported.all), names(edit rng))

@@ -41,17 +41,23 @@ spec fn is_true_of(element: Element, condition: Condition) -> Bool {
     :id(id) => has_value(element, "id", id)
     :class(class) => any own in element.classes { own == class }
     :has_attribute(name) => any attribute in element.attributes { attribute.0 == name }
-    :attribute_is(name, value) => has_value(element, name, value)
+    :attribute_is(name, comparison) => any at, attribute in element.attributes {
+      is_first_named(element, at, name) and comparison.accepts(attribute.1)
+    }
     :root => element.parent is none
   }
 }
 
 // As in HTML, only the first attribute with a name counts.
+spec fn is_first_named(element: Element, at: Int, name: Str) -> Bool {
+  element.attributes.get(at) is some(attribute)
+    and attribute.0 == name
+    and every earlier in 0..at { element.attributes[earlier].0 != name }
+}
+
 spec fn has_value(element: Element, name: Str, value: Str) -> Bool {
   any at, attribute in element.attributes {
-    attribute.0 == name
-      and attribute.1 == value
-      and every earlier in 0..at { element.attributes[earlier].0 != name }
+    is_first_named(element, at, name) and attribute.1 == value
   }
 }
 
@@ -80,7 +86,8 @@ fn meets(element: Element, condition: Condition) -> Bool {
     :id(id) => element.attribute("id") == id
     :class(class) => element.classes.has(class)
     :has_attribute(name) => element.attribute(name) is not none
-    :attribute_is(name, value) => element.attribute(name) == value
+    :attribute_is(name, comparison) =>
+      element.attribute(name) is some(value) and comparison.accepts(value)
     :root => element.parent is none
   }
 }

@@ -1,4 +1,5 @@
 import ./page as pages
+import ./samples { list_page }
 
 const sample = `
   <html id=html>
@@ -56,4 +57,62 @@ test "an empty value is a value, and a class is a whole word" {
   source = "<p id=a><b id=b x class='c\td\ne'></b><i id=c x=' ' class='c\u{a0}d'></i></p>"
   expect found("[x]", source) == "b c" and found("[x='']", source) == "b"
   expect found(".c", source) == "b" and found(".d.e", source) == "b"
+}
+
+test "an attribute's value is compared by its operator and its flag" {
+  expect found(each("[class~=y]", "[title|=en]", "[title*=n-G s]"), list_page) == "a"
+  expect found("[title|=en i]", list_page) == "a b"
+  expect found(`[href$=".pdf" i]`, list_page) == "e"
+  expect found(each(`[href$=".pdf"]`, `[href$=".pdf" s]`, `[title^=""]`), list_page) == ""
+}
+
+test "the flag i ignores only ASCII case" {
+  expect found("[x=aÉ i]", "<p><b id=a x=AÉ></b><b id=b x=aé></b></p>") == "a"
+}
+
+// Every text of up to `size` of these characters.
+fn texts_up_to(size: Int) -> List<Text> {
+  if size == 0 { return [""] }
+  longer = texts_up_to(size - 1).flat_map(start => ["a", "A", "-", " "].map(end => start + end))
+  longer + [""]
+}
+
+// CSS's definitions, by the places where `wanted` occurs.
+fn is_accepted(own: Str, sign: Str, wanted: Str) -> Bool {
+  for start in 0..=own.size - wanted.size {
+    end = start + wanted.size
+    if own[start..end] != wanted { continue }
+    (is_first, is_last) = (start == 0, end == own.size)
+    is_in_place = match sign {
+      "" => is_first and is_last
+      "|" => is_first and (is_last or own[end] == '-')
+      "~" => wanted != ""
+        and not wanted.has(' ')
+        and (is_first or own[start - 1] == ' ')
+        and (is_last or own[end] == ' ')
+      "^" => wanted != "" and is_first
+      "$" => wanted != "" and is_last
+      else => wanted != ""
+    }
+
+    if is_in_place { return true }
+  }
+
+  false
+}
+
+test "each operator accepts just the values that CSS says, among all short ones" {
+  (sign, flag) = (each("", "|", "~", "^", "$", "*"), each("", "s", "i"))
+  values = texts_up_to(4)
+  tree = pages.parse("<p>" + values.map(value => "<b x='{value}'/>").join("") + "</p>")
+  for wanted in texts_up_to(2) {
+    expected = values.filter(own => if flag == "i" {
+      is_accepted(own.lower_ascii(), sign, wanted.lower_ascii())
+    } else {
+      is_accepted(own, sign, wanted)
+    })
+
+    matched = select(tree, selectors.parse("[x{sign}='{wanted}'{flag}]"))
+    expect matched.map(at => values[at - 1]) == expected
+  }
 }

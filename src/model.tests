@@ -39,8 +39,6 @@ pub table Unsupported | text: Str       | what: Str {
   first_child         | "_:first-child" | ":first-child"
   negation            | "_:not(i, .z)"  | ":not"
   before              | "_::before"     | "::before"
-  prefix              | "_[lang^=e]"    | "[a^=b]"
-  any_case            | "_[lang=en i]"  | "an attribute's flag"
   namespace           | "*|_"           | "a namespace"
   next                | "* + _"         | "the + combinator"
   later               | "* ~ _"         | "the ~ combinator"
@@ -56,6 +54,8 @@ pub type Simple =
   | id
   | has_language
   | language(Language)
+  | language_prefix
+  | language_in_any_case(Language)
   | root
   | unsupported(Unsupported, Names)
 
@@ -177,6 +177,8 @@ fn Simple.text(self) -> Text {
     :id => "#x"
     :has_language => "[lang]"
     :language(language) => "[lang={language.name}]"
+    :language_prefix => "[lang^=e]"
+    :language_in_any_case(language) => "[lang={language.name.upper_ascii()} i]"
     :root => ":root"
     :unsupported(form, names) => form.text.replace("_", names.text())
   }
@@ -188,6 +190,7 @@ fn Simple.weight(self) -> Int {
     :anything | :unsupported(_, _) => 0
     :tag(_) => 1
     :class(_) | :has_language | :language(_) | :root => 10
+    :language_prefix | :language_in_any_case(_) => 10
     :both(_, _) => 11
     :id => 100
   }
@@ -202,7 +205,8 @@ fn World.fits(self, simple: Simple, at: Size) -> Bool {
     :both(tag, class) => node.tag() == tag.name and node.class == class
     :id => node.has_id
     :has_language => node.language is not none
-    :language(language) => node.language == language
+    :language(language) | :language_in_any_case(language) => node.language == language
+    :language_prefix => node.language == :en
     :root => at == 0
     :unsupported(_, _) => false
   }

@@ -1,4 +1,5 @@
 // The small set of selectors that we support, and how specific each is.
+import ./comparisons { Comparison, Operator }
 import ./pseudos
 import ./small_set { State, finishes }
 import ./tokens { Kind, Token }
@@ -8,7 +9,7 @@ pub type Condition =
   | id(Text)
   | class(Text)
   | has_attribute(Text)
-  | attribute_is(Text, Text)
+  | attribute_is(Text, Comparison)
   | root
 
 pub type Combinator = descendant | child
@@ -140,6 +141,23 @@ fn Parser.skip_namespace(edit self) {
   }
 }
 
+// Reads what follows an attribute's name, such as `^= "a" i`.
+fn Parser.comparison(edit self) -> Comparison? {
+  signed = Operator.all.first_where(each => each.sign is some(sign) and @is_at(sign))
+  if signed is not none { @rest = @rest[1..] }
+  if not @eat('=') { return none }
+  @skip_spaces()
+  some(:name(value) | :string(value)) = @next() else return none
+  @skip_spaces()
+  ignores_case = @rest.first()?.kind is some(:name("i" | "I"))
+  if ignores_case or @rest.first()?.kind is some(:name("s" | "S")) {
+    @rest = @rest[1..]
+    @skip_spaces()
+  }
+
+  Comparison { operator: signed else :equals, value, ignores_case }
+}
+
 // Reads what follows `[`.
 fn Parser.attribute(edit self) -> Condition {
   claim (old self).can_finish(:bracket) == (succeeds and @can_finish(:step))
@@ -150,23 +168,10 @@ fn Parser.attribute(edit self) -> Condition {
   some(:name(name)) = @next() else fail malformed
   @skip_spaces()
   if @eat(']') { return :has_attribute(name.lower_ascii()) }
-  if @rest.first()?.kind is some(:symbol('~' | '|' | '^' | '$' | '*')) {
-    @lack("[a{@rest[0].source}=b]")
-    @rest = @rest[1..]
-  }
 
-  if not @eat('=') { fail malformed }
-  @skip_spaces()
-  some(:name(value) | :string(value)) = @next() else fail malformed
-  @skip_spaces()
-  if @rest.first()?.kind is some(:name("i" | "I" | "s" | "S")) {
-    @lack("an attribute's flag")
-    @rest = @rest[1..]
-    @skip_spaces()
-  }
-
+  comparison = @comparison() else fail malformed
   if not @eat(']') { fail malformed }
-  :attribute_is(name.lower_ascii(), value)
+  :attribute_is(name.lower_ascii(), comparison)
 }
 
 // Reads what follows `:`. Returns none for one that we lack.

@@ -12,7 +12,11 @@ test "a selector is read into steps" {
     Step { combinator: :child, conditions: [:tag("div"), :class("A")] },
     Step {
       combinator: :descendant,
-      conditions: [:id("b"), :attribute_is("lang", "en"), :has_attribute("x")],
+      conditions: [
+        :id("b"),
+        :attribute_is("lang", Comparison { value: "en" }),
+        :has_attribute("x"),
+      ],
     },
   ])
 }
@@ -31,11 +35,7 @@ test "an unsupported selector says what we lack, and leaves the rest of its list
     == [":hover isn't supported", "::before isn't supported", ":is isn't supported", "(0,0,1)"]
   expect verdicts("a + b, a~b")
     == ["the + combinator isn't supported", "the ~ combinator isn't supported"]
-  expect verdicts("[a^=b], [a=b i], svg|a") == [
-    "[a^=b] isn't supported",
-    "an attribute's flag isn't supported",
-    "a namespace isn't supported",
-  ]
+  expect verdicts("svg|a, [a^=b i]") == ["a namespace isn't supported", "(0,1,0)"]
 }
 
 test "a malformed selector spoils its list" {
@@ -91,18 +91,11 @@ test "no form of CSS that we lack is supported, wherever it stands" {
     ":HOVER",
     `:\68over`,
     "&",
-    "[a~=b]",
-    "[a|=b]",
-    "[a^=b]",
-    "[a$=b]",
-    "[a*=b]",
-    "[a *= 'b']",
-    "[a=b i]",
-    "[a='b's]",
     "[n|a]",
     "[*|a]",
     "[|a]",
     "[n|a=b]",
+    "[n|a|=b i]",
     " |b",
     " *|b",
     " n|*",
@@ -136,15 +129,19 @@ table Joint    | text: Str     | combinator: Combinator {
 }
 
 type Start = tag | star | none_written
-type Part = id | class | attribute | bare_value | quoted_value | root
+type Part = id | class | attribute | bare_value | quoted_value | flagged_value | root
 
 fn spelling(part: Part) -> (Text, Condition) {
   match part {
     :id => ("#A", :id("A"))
     :class => (`.B\:c`, :class("B:c"))
     :attribute => ("[ D ]", :has_attribute("d"))
-    :bare_value => ("[E=F]", :attribute_is("e", "F"))
-    :quoted_value => ("[g = '], > h']", :attribute_is("g", "], > h"))
+    :bare_value => ("[E=F]", :attribute_is("e", Comparison { value: "F" }))
+    :quoted_value => ("[g = '], > h']", :attribute_is("g", Comparison { value: "], > h" }))
+    :flagged_value => (
+      "[ i |= I I ]",
+      :attribute_is("i", Comparison { operator: :has_language, value: "I", ignores_case: true }),
+    )
     :root => (":Root", :root)
   }
 }
