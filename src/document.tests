@@ -97,6 +97,7 @@ test "an XHTML page has the elements and the text that were written, however the
       :open(tag) | :empty(tag) => {
         source.add(if step is :open(_) { "<{tag.name}>" } else { "<{tag.name}/>" })
         written.push(Element { tag: tag.name, parent: inner, depth: open.size })
+        written[inner].is_empty = false
         if step is :open(_) { open.push(written.size - 1) }
       }
       :close => if open.size > 1 {
@@ -106,6 +107,7 @@ test "an XHTML page has the elements and the text that were written, however the
       :text(words, spelling) => {
         source.add(spelled(words.text, spelling))
         written[inner].text.add(words.text)
+        written[inner].is_empty = false
       }
       :comment(words) => source.add("<!--{words.text.replace("--", "")}-->")
       :instruction(words) => source.add("<?note {words.text}?>")

@@ -45,6 +45,9 @@ spec fn is_true_of(element: Element, condition: Condition) -> Bool {
       is_first_named(element, at, name) and comparison.accepts(attribute.1)
     }
     :root => element.parent is none
+    :empty => element.is_empty
+    :link => element.tag is "a" | "area"
+      and any attribute in element.attributes { attribute.0 == "href" }
   }
 }
 
@@ -89,6 +92,8 @@ fn meets(element: Element, condition: Condition) -> Bool {
     :attribute_is(name, comparison) =>
       element.attribute(name) is some(value) and comparison.accepts(value)
     :root => element.parent is none
+    :empty => element.is_empty
+    :link => element.tag is "a" | "area" and element.attribute("href") is not none
   }
 }
 

@@ -59,6 +59,33 @@ test "an empty value is a value, and a class is a whole word" {
   expect found(".c", source) == "b" and found(".d.e", source) == "b"
 }
 
+test "a link is an a or an area that has an href" {
+  source = "<p id=a href=a><a id=b href></a><a id=c name=a></a><AREA id=d HREF=a><link href=a></p>"
+  expect found(each(":link", ":ANY-link"), source) == "b d" and found(":link", list_page) == "e"
+}
+
+table Content   | source: Str                      | in_html: Bool | in_xml: Bool {
+  nothing       | "<p/>"                           | true          | true
+  comments      | "<p><!-- a\n b --><?c\n?></p>"   | true          | true
+  empty_section | "<p><![CDATA[]]></p>"            | true          | true
+  section       | "<p><![CDATA[ ]]></p>"           | true          | false
+  space         | "<p> </p>"                       | false         | false
+  reference     | "<p>&#32;</p>"                   | false         | false
+  line          | "<textarea>\n</textarea>"        | false         | false
+  invisible     | "<p>\u{feff}</p>"                | false         | false
+  child         | "<p><br/></p>"                   | false         | false
+  sheet         | "<style><!--\n--></style>"       | false         | true
+  template      | "<template>a<b>c</b></template>" | true          | true
+}
+
+test "an element is empty if it has no child element and no text" {
+  content = each(Content.all)
+  (syntax, is_empty) =
+    each((pages.Syntax.html, content.in_html), (pages.Syntax.xml, content.in_xml))
+  expect select(pages.parse(content.source, syntax), selectors.parse(":empty")).has(0) == is_empty
+  expect found("li:empty", list_page) == "b"
+}
+
 test "an attribute's value is compared by its operator and its flag" {
   expect found(each("[class~=y]", "[title|=en]", "[title*=n-G s]"), list_page) == "a"
   expect found("[title|=en i]", list_page) == "a b"

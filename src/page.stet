@@ -9,10 +9,11 @@ pub data Element {
   classes: List<Text> = [],
   parent: Size? = none,
   depth: Size = 0,
-  line: Int = 1,        // where its start tag begins
-  text_line: Int = 1,   // where its start tag ends
-  style_line: Int = 1,  // where its style attribute's value begins
-  text: Text = "",      // without the text of its children
+  line: Int = 1,          // where its start tag begins
+  text_line: Int = 1,     // where its start tag ends
+  style_line: Int = 1,    // where its style attribute's value begins
+  text: Text = "",        // without the text of its children
+  is_empty: Bool = true,  // It has no child element and no text.
 }
 
 // The elements are in document order, and each is known by its position.
@@ -77,6 +78,7 @@ fn lines_of_tag(written: Str, first: Int) -> TagLines {
 fn Page.add(edit self, tag: html.Tag, parent: Size?, lines: TagLines) -> Size {
   require if parent is some(at) { at < @elements.size }
 
+  if parent is some(at) { @elements[at].is_empty = false }
   @elements.push(Element {
     tag: tag.name,
     attributes: tag.attributes,
@@ -91,7 +93,10 @@ fn Page.add(edit self, tag: html.Tag, parent: Size?, lines: TagLines) -> Size {
   @elements.size - 1
 }
 
-fn Page.add_text(edit self, at: Size, text: Str) { @elements[at].text.add(text) }
+fn Page.add_text(edit self, at: Size, text: Str, is_content: Bool) {
+  @elements[at].text.add(text)
+  if is_content { @elements[at].is_empty = false }
+}
 
 // `position` is none for what's inside a <template>, which is no part of the tree.
 type OpenTag { name: Text, line: Int, position: Size? }
@@ -130,8 +135,10 @@ fn Builder.end(edit self, name: Str, line: Int) {
   }
 }
 
-fn Builder.text(edit self, text: Str) {
-  if @open.last()?.position is some(at) { @page.add_text(at, text) }
+fn Builder.text(edit self, text: Str, is_padding: Bool = false) {
+  inner = @open.last() else return
+  is_content = not (text.is_empty() or is_padding or inner.name == "template")
+  if inner.position is some(at) { @page.add_text(at, text, is_content) }
 }
 
 // The parts of XML that HTML's tokenizer would misread.
@@ -149,10 +156,18 @@ fn Builder.section(edit self, section: Section, rest: Str, line: Int) -> Int {
     :cdata => @text(inside)
     :instruction if @page.elements.is_empty() => @page.add_instruction(inside, line)
     // The rules that follow it in a <style> stay on their lines.
-    :comment | :instruction => @text("\n".repeat(inside.count("\n")))
+    :comment | :instruction => @text("\n".repeat(inside.count("\n")), is_padding: true)
   }
 
   rest.size - after.size
+}
+
+// A new tokenizer skips a byte order mark, but inside a page that's text like any other.
+fn Builder.tokens_afresh(edit self, rest: Str) -> html.Tokenizer {
+  from rest
+
+  if rest.starts_with("\u{feff}") { @text("\u{feff}") }
+  html.tokenizer(rest)
 }
 
 fn Builder.finish(take self) -> Page {
@@ -179,7 +194,7 @@ pub fn parse(written: Str, syntax: Syntax = :html) -> Page {
         and Section.all.first_where(each => source[at..].starts_with(each.opener))
           is some(section) {
       start = at + builder.section(section, source[at..], line)
-      tokens = html.tokenizer(source[start..])
+      tokens = builder.tokens_afresh(source[start..])
       continue
     }
 
@@ -192,7 +207,7 @@ pub fn parse(written: Str, syntax: Syntax = :html) -> Page {
         // Starting afresh keeps HTML's tokenizer from taking what follows <script/> for a script.
         if syntax is :xml or (tag.is_self_closing and not tag.foreign) {
           start = end
-          tokens = html.tokenizer(source[start..])
+          tokens = builder.tokens_afresh(source[start..])
         }
       }
       :end(name) => builder.end(name, line)

@@ -11,6 +11,8 @@ pub type Condition =
   | has_attribute(Text)
   | attribute_is(Text, Comparison)
   | root
+  | empty
+  | link
 
 pub type Combinator = descendant | child
 
@@ -36,7 +38,7 @@ pub type Selector {
 }
   claim if @form is :supported(steps) { is_specificity_of(steps, @specificity) }
 
-// `classes` counts attributes and `:root` too.
+// `classes` counts attributes and pseudo-classes too.
 pub data Specificity { ids: Size = 0, classes: Size = 0, tags: Size = 0 }
 
 Specificity is Ordered
@@ -47,7 +49,7 @@ pub fn Specificity.text(self) -> Text { "({@ids},{@classes},{@tags})" }
 spec fn is_specificity_of(steps: [Step], specificity: Specificity) -> Bool {
   specificity.ids == steps.sum(step => step.conditions.count(each => each is :id(_)))
     and specificity.classes == steps.sum(step => step.conditions.count(each => {
-      each is :class(_) | :has_attribute(_) | :attribute_is(_, _) | :root
+      each is :class(_) | :has_attribute(_) | :attribute_is(_, _) | :root | :empty | :link
     }))
     and specificity.tags == steps.sum(step => step.conditions.count(each => each is :tag(_)))
 }
@@ -174,13 +176,23 @@ fn Parser.attribute(edit self) -> Condition {
   :attribute_is(name.lower_ascii(), comparison)
 }
 
+// The supported pseudo-classes that take no argument.
+table plain_pseudo_class(name: Str) -> Condition? {
+  "root"               => :root
+  "empty"              => :empty
+  "link" or "any-link" => :link
+  else                 => none
+}
+
 // Reads what follows `:`. Returns none for one that we lack.
 fn Parser.pseudo_class(edit self) -> Condition? {
   claim (old self).can_finish(:colon) == (succeeds and @can_finish(:step))
 
   colons = if @eat(':') { "::" } else { ":" }
   some(:name(name)) = @next() else fail Problem.malformed("expected a name after {colons}")
-  if colons == ":" and name.equals_no_case_ascii("root") { return :root }
+  if colons == ":" and plain_pseudo_class(name.lower_ascii()) is some(condition) {
+    return condition
+  }
 
   is_known = if colons == ":" { pseudos.is_class(name) } else { pseudos.is_element(name) }
   if not is_known { fail Problem.malformed("CSS has no {colons}{name}") }

@@ -74,8 +74,8 @@ test "no form of CSS that we lack is supported, wherever it stands" {
     ":hover",
     ":first-child",
     ":only-child",
-    ":empty",
-    ":link",
+    ":visited",
+    ":local-link",
     ":scope",
     ":host",
     ":not(a)",
