@@ -1,5 +1,6 @@
-// Decides which elements a selector matches. It works down from the root and never backtracks, so
-// each element costs one test for each of the selector's steps.
+// Decides which elements a selector matches. It takes a step at a time for all the elements that
+// matter and never backtracks, so an element costs at most one test for each of the steps.
+import ./combinators { are_joined }
 import ./page { Element, Page }
 import ./selectors { Condition, Outline, Selector, Step }
 
@@ -9,26 +10,14 @@ pub spec fn matches(page: Page, selector: Selector, at: Size) -> Bool {
   selector.form is :supported(steps) and matches_up_to(page, steps, steps.size - 1, at)
 }
 
-// The element fits step `last`, and the steps before that are matched above it.
+// The element fits step `last`, and the steps before that match one that it's joined to.
 spec fn matches_up_to(page: Page, steps: [Step], last: Int, at: Size) -> Bool {
-  decreases (at, 0)
-
   if not (0 <= last < steps.size and at < page.elements.size) { return false }
-  if not is_described_by(page.elements[at], steps[last]) { return false }
-  if last == 0 { return true }
-  parent = page.elements[at].parent else return false
-  match steps[last].combinator {
-    :child => matches_up_to(page, steps, last - 1, parent)
-    :descendant => matches_at_or_above(page, steps, last - 1, parent)
-  }
-}
-
-spec fn matches_at_or_above(page: Page, steps: [Step], last: Int, at: Size) -> Bool {
-  decreases (at, 1)
-
-  if at >= page.elements.size { return false }
-  if matches_up_to(page, steps, last, at) { return true }
-  page.elements[at].parent is some(parent) and matches_at_or_above(page, steps, last, parent)
+  is_described_by(page.elements[at], steps[last])
+    and (last == 0 or any left: Size {
+      are_joined(page, left, steps[last].combinator, at)
+        and matches_up_to(page, steps, last - 1, left)
+    })
 }
 
 spec fn is_described_by(element: Element, step: Step) -> Bool {
@@ -103,41 +92,24 @@ fn fits(element: Element, step: Step) -> Bool {
   step.conditions.all(condition => meets(element, condition))
 }
 
-// An element's progress has one of these for each step. It says where the selector is matched as
-// far as that step: at the element, only at an ancestor, or at neither.
-type Reach = here | above | nowhere
-
-// `at` is none for the parent that the root doesn't have.
-spec fn is_progress(progress: [Reach], page: Page, steps: [Step], at: Size?) -> Bool {
-  progress.size == steps.size and every last, reach in progress {
-    (reach is :here) == (at is some(element) and matches_up_to(page, steps, last, element))
-      and (reach is not :nowhere)
-        == (at is some(element) and matches_at_or_above(page, steps, last, element))
-  }
-}
-
-fn no_progress(steps: [Step]) -> List<Reach> { List.filled(steps.size, Reach.nowhere) }
-
-fn progress_at(page: Page, steps: [Step], at: Size, of_parent: [Reach]) -> List<Reach> {
-  require at < page.elements.size
-  proved require is_progress(of_parent, page, steps, page.elements[at].parent)
-  claim is_progress(result, page, steps, at)
-
-  var progress = List<Reach>()
-  for last, step in steps {
-    is_in_place = last == 0 or match step.combinator {
-      :child => of_parent[last - 1] is :here
-      :descendant => of_parent[last - 1] is not :nowhere
-    }
-
-    if is_in_place and fits(page.elements[at], step) {
-      progress.push(:here)
-    } else {
-      progress.push(if of_parent[last] is :nowhere { :nowhere } else { :above })
+// Returns those of the elements that the steps match.
+fn keep_matching(page: Page, steps: [Step], elements: [Size]) -> List<Size> {
+  // From the right, find the elements that fit each step and could matter to the next.
+  var kept = List.filled(steps.size, List<Size>()), wanted = copy elements
+  for at, step in reverse steps {
+    kept[at] = wanted.filter(element => fits(page.elements[element], step))
+    if kept[at].is_empty() { return [] }
+    if at > 0 {
+      wanted = combinators.left_of(page, step.combinator, kept[at])
     }
   }
 
-  progress
+  // From the left, keep those that are joined to a match of the steps before.
+  for at in 1..steps.size {
+    kept[at] = combinators.keep_joined(page, kept[at - 1], steps[at].combinator, kept[at])
+  }
+
+  kept.pop() else []
 }
 
 // Says whether the selector matches each element of the page.
@@ -147,21 +119,12 @@ pub fn everywhere(page: Page, selector: Selector) -> List<Bool> {
   claim if selector.form is :refused(_) { not result.has(true) }
 
   :supported(steps) = selector.form else return List.filled(page.elements.size, false)
-  var known = List<List<Reach>>()
-  for at, element in page.elements {
-    invariant known.size == at
-    invariant every done, progress in known { is_progress(progress, page, steps, done) }
-
-    known.push(match element.parent {
-      some(parent) => progress_at(page, steps, at, known[parent])
-      none => progress_at(page, steps, at, no_progress(steps))
-    })
-  }
-
-  known.map(progress => progress.last() is some(:here))
+  var found = List.filled(page.elements.size, false)
+  for at in keep_matching(page, steps, List.filled_by(found.size, at => at)) { found[at] = true }
+  found
 }
 
-// Says whether the selector matches each element of a lineage, and looks at no others.
+// Says whether the selector matches each element of a lineage, and looks at no more than it must.
 pub fn along(page: Page, selector: Selector, lineage: [Size]) -> List<Bool> {
   proved require page.is_lineage(lineage)
   claim result.size == lineage.size
@@ -171,15 +134,9 @@ pub fn along(page: Page, selector: Selector, lineage: [Size]) -> List<Bool> {
 
   claim if selector.form is :refused(_) { not result.has(true) }
 
-  var found = List.filled(lineage.size, false)
-  :supported(steps) = selector.form else return found
-  var progress = no_progress(steps)
-  for distance in reverse 0..lineage.size {
-    progress = progress_at(page, steps, lineage[distance], progress)
-    found[distance] = progress.last() is some(:here)
-  }
-
-  found
+  :supported(steps) = selector.form else return List.filled(lineage.size, false)
+  found = Set.of(keep_matching(page, steps, lineage))
+  lineage.map(at => found.has(at))
 }
 
 // Returns the elements that any of the selectors matches, in document order.

@@ -1,4 +1,5 @@
 // The small set of selectors that we support, and how specific each is.
+import ./combinators { Combinator }
 import ./comparisons { Comparison, Operator }
 import ./pseudos
 import ./small_set { State, finishes }
@@ -13,8 +14,6 @@ pub type Condition =
   | root
   | empty
   | link
-
-pub type Combinator = descendant | child
 
 // What one element has to be like, such as `p.note`. `combinator` joins it to the step before, so
 // it means nothing in the first step. `*` has no conditions.
