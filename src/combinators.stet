@@ -1,10 +1,13 @@
 // Follows a combinator from many elements at once, and passes no element twice.
 import ./page { Page }
+import ./siblings
 
 // `is_far` says whether it reaches past the nearest element.
 pub table Combinator | is_far: Bool {
   descendant         | true
   child              | false
+  later_sibling      | true
+  next_sibling       | false
 }
 
 // What CSS means by a combinator, with `left` and `right` on either side of it.
@@ -13,6 +16,8 @@ pub spec fn are_joined(page: Page, left: Size, combinator: Combinator, right: Si
   match combinator {
     :descendant => element.parent is some(parent) and page.is_within(parent, left)
     :child => element.parent == left
+    :later_sibling => left < right and page.elements[left].parent == element.parent
+    :next_sibling => siblings.is_previous(page.elements, right, left)
   }
 }
 
@@ -20,6 +25,7 @@ pub spec fn are_joined(page: Page, left: Size, combinator: Combinator, right: Si
 fn nearest(page: Page, combinator: Combinator, right: Size) -> Size? {
   match combinator {
     :descendant | :child => page.elements[right].parent
+    :later_sibling | :next_sibling => page.previous[right]
   }
 }
 

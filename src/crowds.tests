@@ -2,7 +2,7 @@
 // once. This draws crowded ones from a seed.
 import random { Rng }
 import ./model {
-  Above, Block, Class, Group, Kind, Language, Name, Names, Node, Pattern, Plan, Setting, Simple,
+  Block, Class, Group, Joint, Kind, Language, Name, Names, Node, Pattern, Plan, Setting, Simple,
   Tag, Unsupported, Value, Wrapper,
 }
 
@@ -32,14 +32,12 @@ fn simple(edit rng: Rng) -> Simple {
 }
 
 pub fn pattern(edit rng: Rng) -> Pattern {
-  above: Above = match rng.below(6) {
-    0 => :parent(simple(edit rng))
-    1 => :ancestor(simple(edit rng))
-    2 => :two(simple(edit rng), simple(edit rng))
-    else => :nothing
+  var drawn = Pattern { subject: simple(edit rng), before: :nothing }
+  for _ in 0..pick(edit rng, [0, 0, 0, 1, 1, 2]) {
+    drawn = Pattern { subject: simple(edit rng), before: :joined(drawn, pick(edit rng, Joint.all)) }
   }
 
-  Pattern { subject: simple(edit rng), above }
+  drawn
 }
 
 fn settings(edit rng: Rng) -> List<Setting> {
@@ -92,6 +90,18 @@ fn node(edit rng: Rng) -> Node {
     closes: if rng.chance(0.7) { 0 } else { rng.between(1, 2) },
     style: if rng.chance(0.2) { settings(edit rng) } else { [] },
   }
+}
+
+// A page with no styles, where an element is likelier to have siblings.
+pub fn bare_plan(edit rng: Rng) -> Plan {
+  nodes = List.filled_by(9, _ => Node {
+    ..node(edit rng),
+    kind: :plain(pick(edit rng, Tag.all)),
+    closes: pick(edit rng, [0, 0, 1, 1, 1, 2]),
+    style: [],
+  })
+
+  Plan { root: nodes[0], nodes: nodes[1..], named: [] }
 }
 
 pub fn plan(seed: u64) -> Plan {

@@ -1,3 +1,6 @@
+import random
+import ./crowds
+import ./model { World }
 import ./page as pages
 import ./samples { list_page }
 
@@ -37,14 +40,24 @@ test "a child is one level down, and a descendant is any number" {
   expect found("html > div p") == "deep shallow"
 }
 
+test "only elements are siblings" {
+  expect found(".x+li", list_page) == "b d" and found("#b ~ li", list_page) == "c d"
+  expect found("h1 ~ * > li + li a", list_page) == "e" and found("h1 ~ p", list_page) == "f"
+  expect found("h1 + p, li ~ a, li + p, * ~ html", list_page) == ""
+
+  // The nearest li before #d doesn't follow #a, but a farther one does.
+  expect found("#a + li ~ li", list_page) == "c d"
+}
+
 test "a list matches each element once, and an unsupported selector adds nothing" {
   expect found("p, #deep, section") == "section deep shallow"
-  expect found("p:hover, div + p, p:not(a), section") == "section"
+  expect found("p:hover, div || p, p:not(a), section") == "section"
 }
 
 test "a selector that would make a backtracking matcher hang is quick" {
   nested = "<div>".repeat(200) + "</div>".repeat(200)
   expect found("p " + "div ".repeat(50), nested) == ""
+  expect found("p ~ " + "b ~ ".repeat(50) + "b", "<p>" + "<b/>".repeat(200) + "</p>") == ""
 }
 
 test "names match in any case, even in SVG, and only the first of two attributes counts" {
@@ -141,5 +154,23 @@ test "each operator accepts just the values that CSS says, among all short ones"
 
     matched = select(tree, selectors.parse("[x{sign}='{wanted}'{flag}]"))
     expect matched.map(at => values[at - 1]) == expected
+  }
+}
+
+test "a selector matches what the model's does, on the whole page and along each lineage" (
+  seed: u64,
+) {
+  var rng = random.new(seed)
+  world = World.new(crowds.bare_plan(edit rng))
+  tree = pages.parse(world.files["page.html"])
+  for _ in 0..30 {
+    pattern = crowds.pattern(edit rng)
+    list = selectors.parse(pattern.text())
+    expected = world.everyone().filter(at => world.matches(pattern, at))
+    expect select(tree, list) == expected
+    for at in world.everyone() {
+      lineage = tree.lineage(at)
+      expect along(tree, list[0], lineage) == lineage.map(member => expected.has(member))
+    }
   }
 }

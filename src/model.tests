@@ -40,8 +40,7 @@ pub table Unsupported | text: Str       | what: Str {
   negation            | "_:not(i, .z)"  | ":not"
   before              | "_::before"     | "::before"
   namespace           | "*|_"           | "a namespace"
-  next                | "* + _"         | "the + combinator"
-  later               | "* ~ _"         | "the ~ combinator"
+  column              | "* || _"        | "the || combinator"
 }
 
 pub data Names { tag: Tag?, has_id: Bool, class: Class? }
@@ -59,8 +58,15 @@ pub type Simple =
   | root
   | unsupported(Unsupported, Names)
 
-pub data Pattern { subject: Simple, above: Above }
-pub type Above = nothing | parent(Simple) | ancestor(Simple) | two(far: Simple, near: Simple)
+pub table Joint | text: Str {
+  inside        | " "
+  child         | " > "
+  next          | " + "
+  later         | " ~ "
+}
+
+pub data Pattern { subject: Simple, before: Before }
+pub type Before = nothing | joined(Pattern, Joint)
 
 pub table Wrapper | head: Str                | holds_styles: Bool {
   rule            | "b:hover"                | true
@@ -184,15 +190,20 @@ fn Simple.text(self) -> Text {
   }
 }
 
-// No pattern has ten of anything, so the digits of one number can stand for the three parts.
+// No pattern has a thousand of anything, so one number can stand for the three parts.
+pub const class_weight = 1000
+pub const id_weight = 1000 * class_weight
+pub const attribute_weight = 1000 * id_weight
+pub const important_weight = 10 * attribute_weight
+
 fn Simple.weight(self) -> Int {
   match self {
     :anything | :unsupported(_, _) => 0
     :tag(_) => 1
-    :class(_) | :has_language | :language(_) | :root => 10
-    :language_prefix | :language_in_any_case(_) => 10
-    :both(_, _) => 11
-    :id => 100
+    :class(_) | :has_language | :language(_) | :root => class_weight
+    :language_prefix | :language_in_any_case(_) => class_weight
+    :both(_, _) => class_weight + 1
+    :id => id_weight
   }
 }
 
@@ -226,22 +237,13 @@ pub fn World.could_be(self, subject: Simple, at: Size) -> Bool {
 }
 
 pub fn Pattern.text(self) -> Text {
-  start = match @above {
-    :nothing => ""
-    :parent(simple) => "{simple.text()} > "
-    :ancestor(simple) => "{simple.text()} "
-    :two(far, near) => "{far.text()} > {near.text()} "
-  }
-
-  start + @subject.text()
+  :joined(start, joint) = @before else return @subject.text()
+  start.text() + joint.text + @subject.text()
 }
 
 pub fn Pattern.parts(self) -> List<Simple> {
-  match @above {
-    :nothing => [@subject]
-    :parent(simple) | :ancestor(simple) => [simple, @subject]
-    :two(far, near) => [far, near, @subject]
-  }
+  :joined(start, _) = @before else return [@subject]
+  start.parts() + [@subject]
 }
 
 pub fn Pattern.problem(self) -> Text? {
@@ -254,17 +256,21 @@ pub fn Pattern.problem(self) -> Text? {
 
 pub fn Pattern.weight(self) -> Int { @parts().sum(simple => simple.weight()) }
 
-pub fn World.matches(self, pattern: Pattern, at: Size) -> Bool {
-  @fits(pattern.subject, at) and match pattern.above {
-    :nothing => true
-    :parent(simple) => @has_parent(at, simple)
-    :ancestor(simple) => @ancestors(at).any(up => @fits(simple, up))
-    :two(far, near) => @ancestors(at).any(up => @fits(near, up) and @has_parent(up, far))
-  }
+// It includes the element itself.
+fn World.siblings(self, at: Size) -> List<Size> {
+  @everyone().filter(other => @parent(other) == @parent(at))
 }
 
-fn World.has_parent(self, at: Size, simple: Simple) -> Bool {
-  @parent(at) is some(parent) and @fits(simple, parent)
+pub fn World.matches(self, pattern: Pattern, at: Size) -> Bool {
+  if not @fits(pattern.subject, at) { return false }
+  :joined(start, joint) = pattern.before else return true
+  candidates = match joint {
+    :inside | :child => @ancestors(at)
+    :next | :later => @siblings(at).filter(other => other < at).reversed()
+  }
+
+  count = if joint is :child | :next { 1 } else { candidates.size }
+  candidates.first_items(count).any(other => @matches(start, other))
 }
 
 pub fn World.applies(self, rule: Rule, at: Size) -> Bool {
@@ -276,7 +282,8 @@ pub data Candidate { rule: Rule, pattern: Pattern?, declared: Declared }
 
 // The digits are importance, a style attribute, ids, classes and tags.
 pub fn Candidate.strength(self) -> Int {
-  (@pattern?.weight() else 1000) + if @declared.setting.is_important { 10_000 } else { 0 }
+  (@pattern?.weight() else attribute_weight)
+    + if @declared.setting.is_important { important_weight } else { 0 }
 }
 
 // The winner is first.

@@ -1,5 +1,8 @@
 // What each screen should say of a model's world. Like the model, it calls none of the program.
-import ./model { Candidate, Omission, Pattern, Rule, World }
+import ./model {
+  Candidate, Omission, Pattern, Rule, World, attribute_weight, class_weight, id_weight,
+  important_weight,
+}
 
 pub type Screen =
   | tree(filter: List<Pattern>)
@@ -24,7 +27,7 @@ fn element_line(world: World, at: Size) -> Line {
 
 fn specificity(pattern: Pattern) -> Text {
   weight = pattern.weight()
-  "({weight / 100},{weight / 10 % 10},{weight % 10})"
+  "({weight / id_weight},{weight % id_weight / class_weight},{weight % class_weight})"
 }
 
 fn importance(setting: model.Setting) -> Str {
@@ -42,16 +45,19 @@ fn selector(candidate: Candidate) -> Text { candidate.pattern?.text() else "styl
 // The first digit of their strengths that differs is the reason, in brief and in full.
 fn reason(winner: Candidate, loser: Candidate) -> (Text, Text) {
   (high, low) = (winner.strength(), loser.strength())
-  if high / 10_000 > low / 10_000 { return ("not important", "is important") }
-  if high / 1000 > low / 1000 { return ("not inline", "is more specific than any selector") }
+  if high / important_weight > low / important_weight { return ("not important", "is important") }
+  if high / attribute_weight > low / attribute_weight {
+    return ("not inline", "is more specific than any selector")
+  }
+
   if high == low {
     return ("earlier", "is as important and as specific, and comes later")
   }
 
   (some(upper), some(lower)) = (winner.pattern, loser.pattern) else panic("both are selectors")
   parts = "{specificity(upper)} beats {specificity(lower)}"
-  if high / 100 > low / 100 { return ("fewer ids", "has more ids: {parts}") }
-  if high / 10 > low / 10 {
+  if high / id_weight > low / id_weight { return ("fewer ids", "has more ids: {parts}") }
+  if high / class_weight > low / class_weight {
     return ("fewer classes", "has as many ids and more classes: {parts}")
   }
 

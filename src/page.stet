@@ -2,6 +2,7 @@
 import html
 import scan
 import html/scan as html_scan
+import ./siblings
 
 pub data Element {
   tag: Text,
@@ -19,12 +20,23 @@ pub data Element {
 // The elements are in document order, and each is known by its position.
 pub type Page {
   pub readonly elements: List<Element>,
-  pub readonly instructions: List<Element> = [],  // XML's, before the root. Each tag begins with ?.
+  pub readonly instructions: List<Element>,  // XML's, before the root. Each tag begins with ?.
+  pub readonly previous: List<Size?>,        // each element's previous sibling
 }
-  // A parent comes before its children, so following parents always ends at the root.
-  claim every at, element in @elements {
+  claim are_parents_first(@elements)
+  claim @previous.size == @elements.size
+  claim every at, previous in @previous { siblings.is_previous(@elements, at, previous) }
+
+// A parent comes before its children, so following parents always ends at the root.
+spec fn are_parents_first(elements: [Element]) -> Bool {
+  every at, element in elements {
     if element.parent is some(parent) { parent < at }
   }
+}
+
+// As much of a page as has been read.
+type Draft { elements: List<Element> = [], instructions: List<Element> = [] }
+  claim are_parents_first(@elements)
 
 // Unlike HTML, XML has no void elements, and reads a <style> or a <script> like any other.
 pub type Syntax = html | xml
@@ -75,7 +87,7 @@ fn lines_of_tag(written: Str, first: Int) -> TagLines {
 }
 
 // Returns the new element's position.
-fn Page.add(edit self, tag: html.Tag, parent: Size?, lines: TagLines) -> Size {
+fn Draft.add(edit self, tag: html.Tag, parent: Size?, lines: TagLines) -> Size {
   require if parent is some(at) { at < @elements.size }
 
   if parent is some(at) { @elements[at].is_empty = false }
@@ -93,7 +105,7 @@ fn Page.add(edit self, tag: html.Tag, parent: Size?, lines: TagLines) -> Size {
   @elements.size - 1
 }
 
-fn Page.add_text(edit self, at: Size, text: Str, is_content: Bool) {
+fn Draft.add_text(edit self, at: Size, text: Str, is_content: Bool) {
   @elements[at].text.add(text)
   if is_content { @elements[at].is_empty = false }
 }
@@ -102,13 +114,13 @@ fn Page.add_text(edit self, at: Size, text: Str, is_content: Bool) {
 type OpenTag { name: Text, line: Int, position: Size? }
 
 // An instruction such as <?xml-stylesheet href="a.css"?> is written like a start tag.
-fn Page.add_instruction(edit self, written: Str, line: Int) {
+fn Draft.add_instruction(edit self, written: Str, line: Int) {
   if html.tokenizer("<{written}>").first() is some(:start(tag)) {
     @instructions.push(Element { tag: "?{tag.name}", attributes: tag.attributes, line })
   }
 }
 
-type Builder { syntax: Syntax, page: Page, open: List<OpenTag> = [] }
+type Builder { syntax: Syntax, page: Draft = Draft {}, open: List<OpenTag> = [] }
 
 fn Builder.is_void(self, name: Str) -> Bool { @syntax is :html and html.is_void(name) }
 
@@ -179,13 +191,14 @@ fn Builder.finish(take self) -> Page {
     fail NotWellFormed { line: 1, message: "there are no elements" }
   }
 
-  @page
+  Draft { elements, instructions } = take @page
+  Page { previous: siblings.previous_of(elements), elements, instructions }
 }
 
 pub fn parse(written: Str, syntax: Syntax = :html) -> Page {
   source = html_scan.normalize_text(written)  // Every line now ends in LF.
   lines = scan.LineIndex.new(source)
-  var builder = Builder { syntax, page: Page { elements: [] } }
+  var builder = Builder { syntax }
   var tokens = html.tokenizer(source), start = 0
   loop {
     at = start + tokens.position

@@ -228,15 +228,10 @@ fn Parser.condition(edit self) -> Condition? {
   }
 }
 
-// Returns the combinator that comes next, if it's one that we lack.
-fn Parser.lacked_combinator(self) -> Text? {
-  if @is_at('+') { return "+" }
-  if @is_at('~') { return "~" }
-  if @is_at('|') and @is_at('|', 1) { "||" } else { none }
-}
+fn Parser.is_at_column(self) -> Bool { @is_at('|') and @is_at('|', 1) }
 
 fn Parser.is_at_step_end(self) -> Bool {
-  @rest.first()?.kind is none | some(:space | :symbol('>')) or @lacked_combinator() is not none
+  @rest.first()?.kind is none | some(:space | :symbol('>' | '+' | '~')) or @is_at_column()
 }
 
 fn Parser.step(edit self, combinator: Combinator) -> Step {
@@ -270,16 +265,23 @@ fn Parser.combinator(edit self) -> Combinator {
   claim (old self).can_finish(:step) == @can_finish(:nothing)
 
   @skip_spaces()
-  is_child = @is_at('>')
-  if @lacked_combinator() is some(signs) {
-    @lack("the {signs} combinator")
-    @rest = @rest[signs.size..]
-  } else if is_child {
-    @rest = @rest[1..]
+  combinator: Combinator = if @eat('>') {
+    :child
+  } else if @eat('+') {
+    :next_sibling
+  } else if @eat('~') {
+    :later_sibling
+  } else {
+    :descendant
+  }
+
+  if combinator is :descendant and @is_at_column() {
+    @lack("the || combinator")
+    @rest = @rest[2..]
   }
 
   @skip_spaces()
-  if is_child { :child } else { :descendant }
+  combinator
 }
 
 fn Parser.steps(edit self) -> List<Step> {

@@ -33,8 +33,7 @@ test "a comment doesn't count as a space" {
 test "an unsupported selector says what we lack, and leaves the rest of its list alone" {
   expect verdicts("a:hover, p::before, :is(a, b), h1")
     == [":hover isn't supported", "::before isn't supported", ":is isn't supported", "(0,0,1)"]
-  expect verdicts("a + b, a~b")
-    == ["the + combinator isn't supported", "the ~ combinator isn't supported"]
+  expect verdicts("a || b, a + b") == ["the || combinator isn't supported", "(0,0,2)"]
   expect verdicts("svg|a, [a^=b i]") == ["a namespace isn't supported", "(0,1,0)"]
 }
 
@@ -99,10 +98,8 @@ test "no form of CSS that we lack is supported, wherever it stands" {
     " |b",
     " *|b",
     " n|*",
-    "+b",
-    " + b",
-    "~b",
-    " ~ b",
+    ":hover + b",
+    "||b",
     " || b",
   )
   (before, after) = each(("a", ""), ("*", ".c"), ("#c > a", " d"), (":root [c]", " > d"))
@@ -126,6 +123,10 @@ table Joint    | text: Str     | combinator: Combinator {
   long_space   | "\t/* > */\n" | :descendant
   child        | ">"           | :child
   spaced_child | " > "         | :child
+  next         | "+"           | :next_sibling
+  spaced_next  | " + "         | :next_sibling
+  later        | "~"           | :later_sibling
+  spaced_later | " ~ "         | :later_sibling
 }
 
 type Start = tag | star | none_written
@@ -180,6 +181,7 @@ table Piece | lacked: Str    | supported: Str {
   nesting   | "&"            | "[a]"
   next      | "+"            | ">"
   later     | "~ "           | "> "
+  column    | " || "         | " > "
   namespace | " n|b.c"       | " b.c"
   prefixed  | "[*|a"         | "[a"
   operator  | "^="           | "="

@@ -72,8 +72,8 @@ test "an at-rule is listed, and nothing in it applies" {
 }
 
 test "each refused selector is listed, with its rule" {
-  styles = read_sheet("p \{}\nh1, a:hover, b + i \{ a: b }")
-  expect styles.skipped.map(item => (item.text, item.rule())) == [("a:hover", 1), ("b + i", 1)]
+  styles = read_sheet("p \{}\nh1, a:hover, b || i \{ a: b }")
+  expect styles.skipped.map(item => (item.text, item.rule())) == [("a:hover", 1), ("b || i", 1)]
 }
 
 test "a stray semicolon spoils the rule after it, as in a browser" {
