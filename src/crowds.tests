@@ -2,8 +2,8 @@
 // once. This draws crowded ones from a seed.
 import random { Rng }
 import ./model {
-  Block, Class, Group, Joint, Kind, Language, Name, Names, Node, Pattern, Plan, Setting, Simple,
-  Tag, Unsupported, Value, Wrapper,
+  Block, Class, Group, Joint, Kind, Language, Name, Names, Node, Pattern, Plan, Position, Setting,
+  Simple, Tag, Unsupported, Value, Wrapper,
 }
 
 fn pick<T: Copy>(edit rng: Rng, choices: [T]) -> T { choices[rng.below(choices.size)] }
@@ -16,8 +16,13 @@ fn names(edit rng: Rng) -> Names {
   }
 }
 
+fn position(edit rng: Rng) -> Position {
+  (a, b) = (rng.between(-3, 3), rng.between(-3, 3))
+  pick(edit rng, [Position.first, :last, :only, :nth(a, b), :nth_last(a, b)])
+}
+
 fn simple(edit rng: Rng) -> Simple {
-  match rng.below(12) {
+  match rng.below(14) {
     0..=2 => :anything
     3 | 4 => :tag(pick(edit rng, Tag.all))
     5 => :class(pick(edit rng, Class.all))
@@ -27,6 +32,7 @@ fn simple(edit rng: Rng) -> Simple {
     9 if rng.chance(0.5) => :language_in_any_case(pick(edit rng, Language.all))
     9 => :language(pick(edit rng, Language.all))
     10 => :root
+    11 | 12 => :position(position(edit rng), rng.chance(0.5))
     else => :unsupported(pick(edit rng, Unsupported.all), names(edit rng))
   }
 }

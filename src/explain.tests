@@ -46,7 +46,7 @@ test "a list competes once, as its most specific selector that matches" {
 
 test "an unsupported selector never competes" {
   expect ranked(
-    `p:first-child { color: red !important } p:hover, p { color: blue } p, .1 { color: teal }`
+    `p:first-line { color: red !important } p:hover, p { color: blue } p, .1 { color: teal }`
   ) == ["blue"]
 }
 

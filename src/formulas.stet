@@ -8,7 +8,7 @@ pub spec fn Formula.gives(self, position: Int) -> Bool {
   any n in 0..=max(position - @offset, @offset - position) { @step * n + @offset == position }
 }
 
-pub fn Formula.picks(self, position: Size) -> Bool {
+pub fn Formula.picks(self, position: Int) -> Bool {
   claim result == @gives(position)
 
   (step, distance) = (i128(@step), i128(position) - i128(@offset))

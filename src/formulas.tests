@@ -1,8 +1,8 @@
 fn read(text: Str) -> Formula? { parse(tokens.read(text)) }
 
-fn picked(text: Str) -> List<Size> {
+fn picked(text: Str) -> List<Int> {
   formula = read(text) else panic("it's malformed")
-  List.filled_by(8, at => Size(at + 1)).filter(position => formula.picks(position))
+  List.filled_by(8, at => at + 1).filter(position => formula.picks(position))
 }
 
 test "An+B is read however CSS lets it be spelled" {

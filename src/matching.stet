@@ -3,6 +3,7 @@
 import ./combinators { are_joined }
 import ./page { Element, Page }
 import ./selectors { Condition, Outline, Selector, Step }
+import ./siblings { position_of }
 
 // What CSS means by matching. The functions below are proved to agree with this, so it calls none
 // of them.
@@ -13,30 +14,34 @@ pub spec fn matches(page: Page, selector: Selector, at: Size) -> Bool {
 // The element fits step `last`, and the steps before that match one that it's joined to.
 spec fn matches_up_to(page: Page, steps: [Step], last: Int, at: Size) -> Bool {
   if not (0 <= last < steps.size and at < page.elements.size) { return false }
-  is_described_by(page.elements[at], steps[last])
+  is_described_by(page, at, steps[last])
     and (last == 0 or any left: Size {
       are_joined(page, left, steps[last].combinator, at)
         and matches_up_to(page, steps, last - 1, left)
     })
 }
 
-spec fn is_described_by(element: Element, step: Step) -> Bool {
-  every condition in step.conditions { is_true_of(element, condition) }
+spec fn is_described_by(page: Page, at: Size, step: Step) -> Bool {
+  every condition in step.conditions { is_true_of(page, at, condition) }
 }
 
-spec fn is_true_of(element: Element, condition: Condition) -> Bool {
+spec fn is_true_of(page: Page, at: Size, condition: Condition) -> Bool {
+  element = page.elements.get(at) else return false
   match condition {
     :tag(tag) => element.tag == tag
     :id(id) => has_value(element, "id", id)
     :class(class) => any own in element.classes { own == class }
     :has_attribute(name) => any attribute in element.attributes { attribute.0 == name }
-    :attribute_is(name, comparison) => any at, attribute in element.attributes {
-      is_first_named(element, at, name) and comparison.accepts(attribute.1)
+    :attribute_is(name, comparison) => any place, attribute in element.attributes {
+      is_first_named(element, place, name) and comparison.accepts(attribute.1)
     }
     :root => element.parent is none
     :empty => element.is_empty
     :link => element.tag is "a" | "area"
       and any attribute in element.attributes { attribute.0 == "href" }
+    :nth(among, end, formula) => formula.gives(position_of(page.elements, at, among, end))
+    :only(among) => position_of(page.elements, at, among, :first) == 1
+      and position_of(page.elements, at, among, :last) == 1
   }
 }
 
@@ -70,9 +75,10 @@ pub fn could_match(element: Element, outline: Outline) -> Bool {
     and outline.classes.all(class => element.classes.has(class))
 }
 
-fn meets(element: Element, condition: Condition) -> Bool {
-  claim result == is_true_of(element, condition)
+fn meets(page: Page, at: Size, condition: Condition) -> Bool {
+  claim result == is_true_of(page, at, condition)
 
+  element = page.elements[at]
   match condition {
     :tag(tag) => element.tag == tag
     :id(id) => element.attribute("id") == id
@@ -83,13 +89,15 @@ fn meets(element: Element, condition: Condition) -> Bool {
     :root => element.parent is none
     :empty => element.is_empty
     :link => element.tag is "a" | "area" and element.attribute("href") is not none
+    :nth(among, end, formula) => formula.picks(page.position(at, among, end))
+    :only(among) => page.position(at, among, :first) == 1 and page.position(at, among, :last) == 1
   }
 }
 
-fn fits(element: Element, step: Step) -> Bool {
-  claim result == is_described_by(element, step)
+fn fits(page: Page, at: Size, step: Step) -> Bool {
+  claim result == is_described_by(page, at, step)
 
-  step.conditions.all(condition => meets(element, condition))
+  step.conditions.all(condition => meets(page, at, condition))
 }
 
 // Returns those of the elements that the steps match.
@@ -97,7 +105,7 @@ fn keep_matching(page: Page, steps: [Step], elements: [Size]) -> List<Size> {
   // From the right, find the elements that fit each step and could matter to the next.
   var kept = List.filled(steps.size, List<Size>()), wanted = copy elements
   for at, step in reverse steps {
-    kept[at] = wanted.filter(element => fits(page.elements[element], step))
+    kept[at] = wanted.filter(element => fits(page, element, step))
     if kept[at].is_empty() { return [] }
     if at > 0 {
       wanted = combinators.left_of(page, step.combinator, kept[at])

@@ -13,11 +13,11 @@ const sample = `
   </html>
   `
 
-// Returns the ids of the elements that are matched.
+// Returns the ids of the elements that are matched, or the tag of one that has none.
 fn found(selector: Str, source: Str = sample) -> Text {
   tree = pages.parse(source)
   select(tree, selectors.parse(selector))
-    .map(at => tree.elements[at].attribute("id") else "?")
+    .map(at => tree.elements[at].attribute("id") else tree.elements[at].tag)
     .join(" ")
 }
 
@@ -47,6 +47,14 @@ test "only elements are siblings" {
 
   // The nearest li before #d doesn't follow #a, but a farther one does.
   expect found("#a + li ~ li", list_page) == "c d"
+}
+
+test "a position counts elements, or just those of one type, from either end" {
+  expect found("li:nth-child(odd)", list_page) == "a c"
+  expect found("li:nth-child(-n + 2)", list_page) == "a b"
+  expect found("li:nth-last-child(3n+1)", list_page) == "a d"
+  expect found("body > :only-of-type", list_page) == "h1 ul f"
+  expect found(":only-child", list_page) == "html e"
 }
 
 test "a list matches each element once, and an unsupported selector adds nothing" {

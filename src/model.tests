@@ -34,16 +34,20 @@ pub fn is_inherited(property: Str) -> Bool { not property.starts_with("overflow"
 pub data Setting { name: Name, value: Value, is_important: Bool }
 
 // The _ stands for the step's names.
-pub table Unsupported | text: Str       | what: Str {
-  hover               | "_:hover"       | ":hover"
-  first_child         | "_:first-child" | ":first-child"
-  negation            | "_:not(i, .z)"  | ":not"
-  before              | "_::before"     | "::before"
-  namespace           | "*|_"           | "a namespace"
-  column              | "* || _"        | "the || combinator"
+pub table Unsupported | text: Str              | what: Str {
+  hover               | "_:hover"              | ":hover"
+  nth_of              | "_:nth-child(1 of .a)" | ":nth-child(… of …)"
+  negation            | "_:not(i, .z)"         | ":not"
+  before              | "_::before"            | "::before"
+  namespace           | "*|_"                  | "a namespace"
+  column              | "* || _"               | "the || combinator"
 }
 
 pub data Names { tag: Tag?, has_id: Bool, class: Class? }
+
+type Term = Int where -3 <= it <= 3
+
+pub type Position = first | last | only | nth(a: Term, b: Term) | nth_last(a: Term, b: Term)
 
 pub type Simple =
   | anything
@@ -56,6 +60,7 @@ pub type Simple =
   | language_prefix
   | language_in_any_case(Language)
   | root
+  | position(Position, of_type: Bool)
   | unsupported(Unsupported, Names)
 
 pub table Joint | text: Str {
@@ -174,6 +179,16 @@ fn Names.text(self) -> Text {
     + (@class.map(class => ".{class.name}") else "")
 }
 
+fn Position.text(self, kind: Str) -> Text {
+  match self {
+    :first => ":first-{kind}"
+    :last => ":last-{kind}"
+    :only => ":only-{kind}"
+    :nth(a, b) => ":nth-{kind}({a}n+{b})".replace("+-", "-")
+    :nth_last(a, b) => ":nth-last-{kind}({a}n+{b})".replace("+-", "-")
+  }
+}
+
 fn Simple.text(self) -> Text {
   match self {
     :anything => "*"
@@ -186,6 +201,7 @@ fn Simple.text(self) -> Text {
     :language_prefix => "[lang^=e]"
     :language_in_any_case(language) => "[lang={language.name.upper_ascii()} i]"
     :root => ":root"
+    :position(position, of_type) => position.text(if of_type { "of-type" } else { "child" })
     :unsupported(form, names) => form.text.replace("_", names.text())
   }
 }
@@ -201,9 +217,19 @@ fn Simple.weight(self) -> Int {
     :anything | :unsupported(_, _) => 0
     :tag(_) => 1
     :class(_) | :has_language | :language(_) | :root => class_weight
-    :language_prefix | :language_in_any_case(_) => class_weight
+    :language_prefix | :language_in_any_case(_) | :position(_, _) => class_weight
     :both(_, _) => class_weight + 1
     :id => id_weight
+  }
+}
+
+fn Position.picks(self, row: [Size], at: Size) -> Bool {
+  match self {
+    :first => row.first() == at
+    :last => row.last() == at
+    :only => row.size == 1
+    :nth(a, b) => List.filled_by(2 * max_nodes, n => a * n + b).any(nth => row.get(nth - 1) == at)
+    :nth_last(a, b) => Position.nth(a, b).picks(row.reversed(), at)
   }
 }
 
@@ -219,6 +245,10 @@ fn World.fits(self, simple: Simple, at: Size) -> Bool {
     :language(language) | :language_in_any_case(language) => node.language == language
     :language_prefix => node.language == :en
     :root => at == 0
+    :position(position, of_type) => position.picks(
+      @siblings(at).filter(other => not of_type or @nodes[other].tag() == node.tag()),
+      at,
+    )
     :unsupported(_, _) => false
   }
 }

@@ -2,7 +2,7 @@
 import html
 import scan
 import html/scan as html_scan
-import ./siblings
+import ./siblings { Among, End, Rank }
 
 pub data Element {
   tag: Text,
@@ -22,10 +22,14 @@ pub type Page {
   pub readonly elements: List<Element>,
   pub readonly instructions: List<Element>,  // XML's, before the root. Each tag begins with ?.
   pub readonly previous: List<Size?>,        // each element's previous sibling
+  child_ranks: List<Rank>,
+  type_ranks: List<Rank>,
 }
   claim are_parents_first(@elements)
   claim @previous.size == @elements.size
   claim every at, previous in @previous { siblings.is_previous(@elements, at, previous) }
+  claim siblings.are_ranks(@child_ranks, @elements, :children)
+  claim siblings.are_ranks(@type_ranks, @elements, :of_type)
 
 // A parent comes before its children, so following parents always ends at the root.
 spec fn are_parents_first(elements: [Element]) -> Bool {
@@ -192,7 +196,13 @@ fn Builder.finish(take self) -> Page {
   }
 
   Draft { elements, instructions } = take @page
-  Page { previous: siblings.previous_of(elements), elements, instructions }
+  Page {
+    previous: siblings.previous_of(elements),
+    child_ranks: siblings.ranks_of(elements, :children),
+    type_ranks: siblings.ranks_of(elements, :of_type),
+    elements,
+    instructions,
+  }
 }
 
 pub fn parse(written: Str, syntax: Syntax = :html) -> Page {
@@ -228,6 +238,14 @@ pub fn parse(written: Str, syntax: Syntax = :html) -> Page {
       :comment(_) => {}
     }
   }
+}
+
+pub fn Page.position(self, element: Size, among: Among, end: End) -> Int {
+  require element < @elements.size
+  claim result == siblings.position_of(@elements, element, among, end)
+
+  rank = if among is :children { @child_ranks[element] } else { @type_ranks[element] }
+  if end is :first { rank.from_first } else { rank.from_last }
 }
 
 // Returns the element and then its ancestors, so the root is last.

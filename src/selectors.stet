@@ -1,7 +1,9 @@
 // The small set of selectors that we support, and how specific each is.
 import ./combinators { Combinator }
 import ./comparisons { Comparison, Operator }
+import ./formulas { Formula }
 import ./pseudos
+import ./siblings { Among, End }
 import ./small_set { State, finishes }
 import ./tokens { Kind, Token }
 
@@ -14,6 +16,8 @@ pub type Condition =
   | root
   | empty
   | link
+  | nth(Among, End, Formula)
+  | only(Among)
 
 // What one element has to be like, such as `p.note`. `combinator` joins it to the step before, so
 // it means nothing in the first step. `*` has no conditions.
@@ -49,6 +53,7 @@ spec fn is_specificity_of(steps: [Step], specificity: Specificity) -> Bool {
   specificity.ids == steps.sum(step => step.conditions.count(each => each is :id(_)))
     and specificity.classes == steps.sum(step => step.conditions.count(each => {
       each is :class(_) | :has_attribute(_) | :attribute_is(_, _) | :root | :empty | :link
+        or each is :nth(_, _, _) | :only(_)
     }))
     and specificity.tags == steps.sum(step => step.conditions.count(each => each is :tag(_)))
 }
@@ -175,12 +180,58 @@ fn Parser.attribute(edit self) -> Condition {
   :attribute_is(name.lower_ascii(), comparison)
 }
 
+const first_only = Formula { step: 0, offset: 1 }
+
 // The supported pseudo-classes that take no argument.
 table plain_pseudo_class(name: Str) -> Condition? {
   "root"               => :root
   "empty"              => :empty
   "link" or "any-link" => :link
+  "first-child"        => :nth(:children, :first, first_only)
+  "last-child"         => :nth(:children, :last, first_only)
+  "only-child"         => :only(:children)
+  "first-of-type"      => :nth(:of_type, :first, first_only)
+  "last-of-type"       => :nth(:of_type, :last, first_only)
+  "only-of-type"       => :only(:of_type)
   else                 => none
+}
+
+table nth_pseudo_class(name: Str) -> (Among, End)? {
+  "nth-child"        => (:children, :first)
+  "nth-last-child"   => (:children, :last)
+  "nth-of-type"      => (:of_type, :first)
+  "nth-last-of-type" => (:of_type, :last)
+  else               => none
+}
+
+// Reads what follows `(`, and returns what's inside the parentheses.
+fn Parser.enclosed(edit self) -> [Token] {
+  inside = @rest[..tokens.find_outside(@rest, token => token.is_symbol(')'))]
+  @rest = @rest[inside.size..]
+  if not @eat(')') { fail Problem.malformed("( isn't closed") }
+  inside
+}
+
+// Reads what follows the name of a pseudo-class that must have an argument.
+fn Parser.argument(edit self, name: Str) -> [Token] {
+  if not @is_at('(') or @rest[0].follows_comment {
+    fail Problem.malformed("expected ( after :{name}")
+  }
+
+  @rest = @rest[1..]
+  @enclosed()
+}
+
+// Reads what follows a name such as `nth-child`. Returns none for a form that we lack.
+fn Parser.nth(edit self, name: Str, among: Among, end: End) -> Condition? {
+  inside = @argument(name)
+  of = inside.find_where(token => token.kind is :name(word) and word.equals_no_case_ascii("of"))
+  malformed = Problem.malformed("expected An+B, odd or even in :{name}()")
+  formula = formulas.parse(inside[..of else inside.size]) else fail malformed
+  at = of else return :nth(among, end, formula)
+  if among is :of_type or tokens.trim(inside[at + 1..]).is_empty() { fail malformed }
+  @lack(":{name}(… of …)")
+  none
 }
 
 // Reads what follows `:`. Returns none for one that we lack.
@@ -189,19 +240,17 @@ fn Parser.pseudo_class(edit self) -> Condition? {
 
   colons = if @eat(':') { "::" } else { ":" }
   some(:name(name)) = @next() else fail Problem.malformed("expected a name after {colons}")
-  if colons == ":" and plain_pseudo_class(name.lower_ascii()) is some(condition) {
-    return condition
+  if colons == ":" {
+    lower = name.lower_ascii()
+    if plain_pseudo_class(lower) is some(condition) { return condition }
+    if nth_pseudo_class(lower) is some((among, end)) { return @nth(name, among, end) }
   }
 
   is_known = if colons == ":" { pseudos.is_class(name) } else { pseudos.is_element(name) }
   if not is_known { fail Problem.malformed("CSS has no {colons}{name}") }
 
   @lack("{colons}{name}")
-  if @eat('(') {
-    @rest = @rest[tokens.find_outside(@rest, token => token.is_symbol(')'))..]
-    if not @eat(')') { fail Problem.malformed("( isn't closed") }
-  }
-
+  if @eat('(') { _ = @enclosed() }
   none
 }
 

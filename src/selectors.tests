@@ -61,6 +61,29 @@ test "a malformed selector spoils its list even if it has a part that we lack" {
   expect verdicts("h1, {bad}").map(verdict => verdict.starts_with("malformed")) == [true, true]
 }
 
+test "a position counts as a class, and takes just the argument that CSS gives it" {
+  expect verdicts("a:FIRST-child:only-of-type, :nth-last-child( -n + 2 ):empty:link")
+    == ["(0,2,1)", "(0,3,0)"]
+  expect verdicts(":nth-child(2 of p)") == [":nth-child(… of …) isn't supported"]
+  expect spoils_its_list(
+    each(
+      ":first-child(1)",
+      ":empty()",
+      ":nth-child",
+      ":nth-child()",
+      ":nth-child (1)",
+      ":nth-child/**/(1)",
+      ":nth-child(1",
+      ":nth-child(2 n)",
+      ":nth-child(of p)",
+      ":nth-child(2 of )",
+      ":nth-child(2 n of p)",
+      ":nth-of-type(2 of p)",
+      ":nth-last-of-type(2 of p)",
+    )
+  )
+}
+
 test "what only looks like :root is malformed" {
   expect verdicts(":rooted, ::root")
     == ["malformed: CSS has no :rooted", "malformed: CSS has no ::root"]
@@ -71,8 +94,8 @@ test "any text is read without a panic" (text: Text) { expect parse(text).size >
 test "no form of CSS that we lack is supported, wherever it stands" {
   form = each(
     ":hover",
-    ":first-child",
-    ":only-child",
+    ":first",
+    ":nth-col(1)",
     ":visited",
     ":local-link",
     ":scope",
@@ -82,7 +105,8 @@ test "no form of CSS that we lack is supported, wherever it stands" {
     ":is(a, b)",
     ":where(a)",
     ":has(> a)",
-    ":nth-child(1)",
+    ":nth-child(1 of a)",
+    ":nth-last-child(odd OF.a, b)",
     ":lang(en)",
     ":before",
     "::before",
@@ -243,6 +267,11 @@ const standard_pseudos = `
   ::picker ::picker-icon ::checkmark
   `
 
+// What a supported pseudo-class can't do without.
+fn argument_for(name: Str) -> Str {
+  if name.starts_with("nth-") and not name.ends_with("-col") { "(1)" } else { "" }
+}
+
 test "a pseudo spoils its list unless a standard has that name with those colons" {
   names = standard_pseudos.words().map(word => word.trim_chars(":"))
   colons = each(":", "::")
@@ -250,8 +279,9 @@ test "a pseudo spoils its list unless a standard has that name with those colons
     for variant in ["{name}", "{name}x", "x{name}", "-moz-{name}", "-webkit-{name}", "--{name}"] {
       pseudo = "{colons}{variant}"
       is_known = standard_pseudos.words().has(pseudo) or pseudo.starts_with("::-webkit-")
-      expect spoils_its_list(pseudo) != is_known
-      expect spoils_its_list("a:hover + b{pseudo.upper_ascii()}.c d") != is_known
+      written = pseudo + argument_for(name)
+      expect spoils_its_list(written) != is_known
+      expect spoils_its_list("a:hover + b{written.upper_ascii()}.c d") != is_known
     }
   }
 }

@@ -24,3 +24,53 @@ pub fn previous_of(elements: [Element]) -> List<Size?> {
 
   found
 }
+
+// Which siblings a position counts, and which end it counts them from.
+pub type Among = children | of_type
+pub type End = first | last
+
+// An element's position from each end, beginning at 1.
+pub data Rank { from_first: Int, from_last: Int }
+
+spec fn is_peer(other: Element, element: Element, among: Among) -> Bool {
+  other.parent == element.parent and (among is :children or other.tag == element.tag)
+}
+
+// One more than the number of peers between the element and that end.
+pub spec fn position_of(elements: [Element], at: Int, among: Among, end: End) -> Int {
+  element = elements.get(at) else return 0
+  match end {
+    :first => 1 + elements[..at].count(other => is_peer(other, element, among))
+    :last => 1 + elements[at + 1..].count(other => is_peer(other, element, among))
+  }
+}
+
+pub spec fn are_ranks(ranks: [Rank], elements: [Element], among: Among) -> Bool {
+  ranks.size == elements.size and every at, rank in ranks {
+    rank.from_first == position_of(elements, at, among, :first)
+      and rank.from_last == position_of(elements, at, among, :last)
+  }
+}
+
+// Peers have the same group.
+type Group = (Size?, Text)
+
+fn group_of(element: Element, among: Among) -> Group {
+  (element.parent, if among is :of_type { element.tag } else { "" })
+}
+
+pub fn ranks_of(elements: [Element], among: Among) -> List<Rank> {
+  claim are_ranks(result, elements, among)
+
+  var sizes = Map<Group, Int>(), positions = List<Int>()
+  for element in elements {
+    edit size = sizes.get_or_insert(group_of(element, among), 0)
+    size += 1
+    positions.push(size)
+  }
+
+  List.filled_by(elements.size, at => Rank {
+    from_first: positions[at],
+    from_last: sizes[group_of(elements[at], among)] - positions[at] + 1,
+  })
+}
