@@ -2,7 +2,7 @@
 // matter and never backtracks, so an element costs at most one test for each of the steps.
 import ./combinators { are_joined }
 import ./page { Element, Page }
-import ./selectors { Condition, Outline, Selector, Step }
+import ./selectors { Condition, Logic, Outline, Selector, Step }
 import ./siblings { position_of }
 
 // What CSS means by matching. The functions below are proved to agree with this, so it calls none
@@ -22,7 +22,16 @@ spec fn matches_up_to(page: Page, steps: [Step], last: Int, at: Size) -> Bool {
 }
 
 spec fn is_described_by(page: Page, at: Size, step: Step) -> Bool {
-  every condition in step.conditions { is_true_of(page, at, condition) }
+  (every condition in step.conditions { is_true_of(page, at, condition) })
+    and every logic in step.logic { satisfies(page, at, logic) }
+}
+
+spec fn satisfies(page: Page, at: Size, logic: Logic) -> Bool {
+  has_match = any steps in logic.members { matches_up_to(page, steps, steps.size - 1, at) }
+  match logic.connective {
+    :any_of | :weightless => has_match
+    :none_of => not has_match
+  }
 }
 
 spec fn is_true_of(page: Page, at: Size, condition: Condition) -> Bool {
@@ -94,10 +103,16 @@ fn meets(page: Page, at: Size, condition: Condition) -> Bool {
   }
 }
 
-fn fits(page: Page, at: Size, step: Step) -> Bool {
-  claim result == is_described_by(page, at, step)
+fn keep_satisfying(page: Page, logic: Logic, elements: [Size]) -> List<Size> {
+  var found = Set<Size>()
+  for steps in logic.members { found.extend(keep_matching(page, steps, elements)) }
+  elements.filter(at => found.has(at) != (logic.connective is :none_of))
+}
 
-  step.conditions.all(condition => meets(page, at, condition))
+fn keep_fitting(page: Page, step: Step, elements: [Size]) -> List<Size> {
+  var kept = elements.filter(at => step.conditions.all(condition => meets(page, at, condition)))
+  for logic in step.logic { kept = keep_satisfying(page, logic, kept) }
+  kept
 }
 
 // Returns those of the elements that the steps match.
@@ -105,7 +120,7 @@ fn keep_matching(page: Page, steps: [Step], elements: [Size]) -> List<Size> {
   // From the right, find the elements that fit each step and could matter to the next.
   var kept = List.filled(steps.size, List<Size>()), wanted = copy elements
   for at, step in reverse steps {
-    kept[at] = wanted.filter(element => fits(page, element, step))
+    kept[at] = keep_fitting(page, step, wanted)
     if kept[at].is_empty() { return [] }
     if at > 0 {
       wanted = combinators.left_of(page, step.combinator, kept[at])

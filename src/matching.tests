@@ -57,15 +57,25 @@ test "a position counts elements, or just those of one type, from either end" {
   expect found(":only-child", list_page) == "html e"
 }
 
+test "logic takes whole selectors, whose steps may be outside the rest of the selector" {
+  expect found("li:not(.q, ul > #b)", list_page) == "a c d"
+  expect found("ul :is(h1 + * > .x + li, body a)", list_page) == "b d e"
+  expect found(":where(#a, #c) ~ :not(:not(:empty), .x)", list_page) == "b"
+  expect found(":is(), :where(:bogus, li::before)", list_page) == ""
+  expect found("li:not(:is())", list_page) == "a b c d"
+}
+
 test "a list matches each element once, and an unsupported selector adds nothing" {
   expect found("p, #deep, section") == "section deep shallow"
-  expect found("p:hover, div || p, p:not(a), section") == "section"
+  expect found("p:hover, div || p, p:not(a:hover), section") == "section"
 }
 
 test "a selector that would make a backtracking matcher hang is quick" {
   nested = "<div>".repeat(200) + "</div>".repeat(200)
   expect found("p " + "div ".repeat(50), nested) == ""
   expect found("p ~ " + "b ~ ".repeat(50) + "b", "<p>" + "<b/>".repeat(200) + "</p>") == ""
+  expect found(":is(div ".repeat(32) + "p div" + ") div".repeat(32), nested) == ""
+  expect found("div :not(".repeat(32) + "p" + ")".repeat(32) + ":is(p *)", nested) == ""
 }
 
 test "names match in any case, even in SVG, and only the first of two attributes counts" {

@@ -37,7 +37,7 @@ pub data Setting { name: Name, value: Value, is_important: Bool }
 pub table Unsupported | text: Str              | what: Str {
   hover               | "_:hover"              | ":hover"
   nth_of              | "_:nth-child(1 of .a)" | ":nth-child(… of …)"
-  negation            | "_:not(i, .z)"         | ":not"
+  has                 | "_:has(i, .z)"         | ":has"
   before              | "_::before"            | "::before"
   namespace           | "*|_"                  | "a namespace"
   column              | "* || _"               | "the || combinator"

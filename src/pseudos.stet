@@ -24,14 +24,12 @@ const elements = `
   view-transition-old
   `
 
-// CSS 2 wrote these pseudo-elements with one colon, so they take one or two.
-const old_elements = "before after first-line first-letter"
+pub fn is_class(name: Str) -> Bool { is_one_of(name, classes) }
 
-pub fn is_class(name: Str) -> Bool { is_one_of(name, classes) or is_one_of(name, old_elements) }
+// CSS 2 wrote these pseudo-elements with one colon, so they take one or two.
+pub fn is_old_element(name: Str) -> Bool { is_one_of(name, "before after first-line first-letter") }
 
 // Selectors 4 has every browser accept any name that begins with -webkit-.
 pub fn is_element(name: Str) -> Bool {
-  is_one_of(name, elements)
-    or is_one_of(name, old_elements)
-    or name.lower_ascii().starts_with("-webkit-")
+  is_one_of(name, elements) or is_old_element(name) or name.lower_ascii().starts_with("-webkit-")
 }

@@ -21,7 +21,23 @@ pub type Condition =
 
 // What one element has to be like, such as `p.note`. `combinator` joins it to the step before, so
 // it means nothing in the first step. `*` has no conditions.
-pub data Step { combinator: Combinator, conditions: List<Condition> }
+pub data Step { combinator: Combinator, conditions: List<Condition>, logic: List<Logic> = [] }
+
+// `:is()`, `:not()` and `:where()`.
+pub type Connective = any_of | none_of | weightless
+
+// Each member is the steps of a whole selector.
+pub type Logic {
+  pub readonly connective: Connective,
+  pub readonly members: List<List<Step>>,
+  pub readonly specificity: Specificity,
+}
+  claim if @connective is :weightless or @members.is_empty() {
+    @specificity == Specificity {}
+  } else {
+    (any steps in @members { @specificity.parts() == parts_of(steps) })
+      and every steps in @members { @specificity.parts() >= parts_of(steps) }
+  }
 
 // `unsupported` may be good CSS that a browser would match, and `malformed` isn't.
 pub type Problem = unsupported(Text) | malformed(Text)
@@ -39,7 +55,7 @@ pub type Selector {
   pub readonly specificity: Specificity = Specificity {},
   pub readonly outline: Outline = Outline {},
 }
-  claim if @form is :supported(steps) { is_specificity_of(steps, @specificity) }
+  claim if @form is :supported(steps) { @specificity.parts() == parts_of(steps) }
 
 // `classes` counts attributes and pseudo-classes too.
 pub data Specificity { ids: Size = 0, classes: Size = 0, tags: Size = 0 }
@@ -48,27 +64,55 @@ Specificity is Ordered
 
 pub fn Specificity.text(self) -> Text { "({@ids},{@classes},{@tags})" }
 
+spec fn Specificity.parts(self) -> (Int, Int, Int) { (@ids, @classes, @tags) }
+
+spec fn counts_as_class(condition: Condition) -> Bool {
+  condition is :class(_) | :has_attribute(_) | :attribute_is(_, _)
+    or condition is :root | :empty | :link | :nth(_, _, _) | :only(_)
+}
+
 // CSS's definition. Each condition of each step counts once, and `*` and the combinators don't.
-spec fn is_specificity_of(steps: [Step], specificity: Specificity) -> Bool {
-  specificity.ids == steps.sum(step => step.conditions.count(each => each is :id(_)))
-    and specificity.classes == steps.sum(step => step.conditions.count(each => {
-      each is :class(_) | :has_attribute(_) | :attribute_is(_, _) | :root | :empty | :link
-        or each is :nth(_, _, _) | :only(_)
-    }))
-    and specificity.tags == steps.sum(step => step.conditions.count(each => each is :tag(_)))
+spec fn parts_of(steps: [Step]) -> (Int, Int, Int) {
+  (
+    steps.sum(step => {
+      step.conditions.count(each => each is :id(_)) + step.logic.sum(each => each.specificity.ids)
+    }),
+    steps.sum(step => {
+      step.conditions.count(each => counts_as_class(each))
+        + step.logic.sum(each => each.specificity.classes)
+    }),
+    steps.sum(step => {
+      step.conditions.count(each => each is :tag(_)) + step.logic.sum(each => each.specificity.tags)
+    }),
+  )
 }
 
 fn specificity_of(steps: [Step]) -> Specificity {
-  claim is_specificity_of(steps, result)
+  claim result.parts() == parts_of(steps)
 
   var total = Specificity {}
   for step in steps {
     total.ids += step.conditions.count(condition => condition is :id(_))
     total.classes += step.conditions.count(condition => condition is not :id(_) | :tag(_))
     total.tags += step.conditions.count(condition => condition is :tag(_))
+    total.ids += step.logic.sum(logic => logic.specificity.ids)
+    total.classes += step.logic.sum(logic => logic.specificity.classes)
+    total.tags += step.logic.sum(logic => logic.specificity.tags)
   }
 
   total
+}
+
+fn Logic.new(connective: Connective, take members: List<List<Step>>) -> Logic {
+  var specificity = Specificity {}
+  if connective is not :weightless {
+    for steps in members {
+      own = specificity_of(steps)
+      if own > specificity { specificity = own }
+    }
+  }
+
+  Logic { connective, members, specificity }
 }
 
 fn outline_of(step: Step) -> Outline {
@@ -92,8 +136,19 @@ pub fn Problem.text(self) -> Text {
   }
 }
 
-// The parser reads on past what we lack, since a mistake after that still spoils the list.
-type Parser { rest: [Token], first_lacked: Text? = none, step_has_namespace: Bool = false }
+const max_nesting = 32
+
+// The parser reads on past what we lack, since a mistake after that still spoils the list. Each
+// member of a list in parentheses has a parser of its own, one `depth` further in.
+type Parser {
+  rest: [Token],
+  depth: Size = 0,
+  first_lacked: Text? = none,
+  step_has_namespace: Bool = false,
+}
+
+// What follows a step's tag is a run of these.
+type Component = condition(Condition) | logic(Logic) | lacked
 
 // Nothing has been lacked, and the rest finishes a selector of the small set from this state.
 spec fn Parser.can_finish(self, state: State) -> Bool {
@@ -204,6 +259,13 @@ table nth_pseudo_class(name: Str) -> (Among, End)? {
   else               => none
 }
 
+table logical_pseudo_class(name: Str) -> Connective? {
+  "is"    => :any_of
+  "not"   => :none_of
+  "where" => :weightless
+  else    => none
+}
+
 // Reads what follows `(`, and returns what's inside the parentheses.
 fn Parser.enclosed(edit self) -> [Token] {
   inside = @rest[..tokens.find_outside(@rest, token => token.is_symbol(')'))]
@@ -222,55 +284,93 @@ fn Parser.argument(edit self, name: Str) -> [Token] {
   @enclosed()
 }
 
-// Reads what follows a name such as `nth-child`. Returns none for a form that we lack.
-fn Parser.nth(edit self, name: Str, among: Among, end: End) -> Condition? {
+// Reads a list of selectors that's inside parentheses. One that forgives leaves out its bad
+// members.
+fn Parser.members(edit self, list: [Token], forgives: Bool) -> List<List<Step>> fails Problem {
+  if @depth >= max_nesting {
+    @lack("nesting more than {max_nesting} deep")
+    return []
+  }
+
+  var members = List<List<Step>>()
+  for written in split_list(list) {
+    var inner = Parser { rest: written, depth: @depth + 1 }
+    steps = inner.steps() catch problem {
+      if forgives { continue }
+      fail problem
+    }
+
+    if inner.first_lacked is some(what) { @lack(what) }
+    members.push(steps)
+  }
+
+  members
+}
+
+// Reads what follows a name such as `nth-child`.
+fn Parser.nth(edit self, name: Str, among: Among, end: End) -> Component {
   inside = @argument(name)
   of = inside.find_where(token => token.kind is :name(word) and word.equals_no_case_ascii("of"))
   malformed = Problem.malformed("expected An+B, odd or even in :{name}()")
   formula = formulas.parse(inside[..of else inside.size]) else fail malformed
-  at = of else return :nth(among, end, formula)
-  if among is :of_type or tokens.trim(inside[at + 1..]).is_empty() { fail malformed }
+  at = of else return :condition(:nth(among, end, formula))
+  if among is :of_type { fail malformed }
   @lack(":{name}(… of …)")
-  none
+  _ = @members(inside[at + 1..], forgives: false)
+  :lacked
 }
 
-// Reads what follows `:`. Returns none for one that we lack.
-fn Parser.pseudo_class(edit self) -> Condition? {
+// Reads what follows the name of a pseudo-class or pseudo-element that we lack.
+fn Parser.skip_pseudo(edit self, colons: Str, name: Str) {
+  is_element = if colons == ":" { pseudos.is_old_element(name) } else { pseudos.is_element(name) }
+  if not (is_element or (colons == ":" and pseudos.is_class(name))) {
+    fail Problem.malformed("CSS has no {colons}{name}")
+  }
+
+  if is_element and @depth > 0 {
+    fail Problem.malformed("{colons}{name} can't be inside parentheses")
+  }
+
+  @lack("{colons}{name}")
+  if @eat('(') { _ = @enclosed() }
+}
+
+// Reads what follows `:`.
+fn Parser.pseudo(edit self) -> Component {
   claim (old self).can_finish(:colon) == (succeeds and @can_finish(:step))
 
   colons = if @eat(':') { "::" } else { ":" }
   some(:name(name)) = @next() else fail Problem.malformed("expected a name after {colons}")
   if colons == ":" {
     lower = name.lower_ascii()
-    if plain_pseudo_class(lower) is some(condition) { return condition }
+    if plain_pseudo_class(lower) is some(condition) { return :condition(condition) }
     if nth_pseudo_class(lower) is some((among, end)) { return @nth(name, among, end) }
+    if logical_pseudo_class(lower) is some(connective) {
+      list = @argument(name)
+      return :logic(Logic.new(connective, @members(list, forgives: connective is not :none_of)))
+    }
   }
 
-  is_known = if colons == ":" { pseudos.is_class(name) } else { pseudos.is_element(name) }
-  if not is_known { fail Problem.malformed("CSS has no {colons}{name}") }
-
-  @lack("{colons}{name}")
-  if @eat('(') { _ = @enclosed() }
-  none
+  @skip_pseudo(colons, name)
+  :lacked
 }
 
-// Returns none for one that we lack.
-fn Parser.condition(edit self) -> Condition? {
+fn Parser.component(edit self) -> Component {
   require not @is_at_step_end()
   claim (old self).can_finish(:step) == (succeeds and @can_finish(:step))
 
   written = @rest[0].source
   match @next() {
-    some(:id(id)) => :id(id)
+    some(:id(id)) => :condition(:id(id))
     some(:symbol('.')) => {
       some(:name(class)) = @next() else fail Problem.malformed("expected a class after .")
-      :class(class)
+      :condition(:class(class))
     }
-    some(:symbol('[')) => @attribute()
-    some(:symbol(':')) => @pseudo_class()
+    some(:symbol('[')) => :condition(@attribute())
+    some(:symbol(':')) => @pseudo()
     some(:symbol('&')) => {
       @lack("&")
-      none
+      :lacked
     }
     some(:symbol('#')) => fail Problem.malformed("expected an id after #")
     else => fail Problem.malformed("didn't expect {written}")
@@ -289,7 +389,7 @@ fn Parser.step(edit self, combinator: Combinator) -> Step {
 
   if @is_at_step_end() { fail Problem.malformed("expected a tag, a class or an id") }
 
-  var conditions = List<Condition>()
+  var conditions = List<Condition>(), logic = List<Logic>()
   @step_has_namespace = false
   @skip_namespace()
   if @rest[0].kind is :name(tag) {
@@ -302,10 +402,14 @@ fn Parser.step(edit self, combinator: Combinator) -> Step {
   while not @is_at_step_end() {
     invariant (old self).can_finish(:nothing) == @can_finish(:step)
 
-    if @condition() is some(condition) { conditions.push(condition) }
+    match @component() {
+      :condition(condition) => conditions.push(condition)
+      :logic(list) => logic.push(list)
+      :lacked => {}
+    }
   }
 
-  Step { combinator, conditions }
+  Step { combinator, conditions, logic }
 }
 
 // Reads what's between two steps.

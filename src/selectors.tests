@@ -31,8 +31,8 @@ test "a comment doesn't count as a space" {
 }
 
 test "an unsupported selector says what we lack, and leaves the rest of its list alone" {
-  expect verdicts("a:hover, p::before, :is(a, b), h1")
-    == [":hover isn't supported", "::before isn't supported", ":is isn't supported", "(0,0,1)"]
+  expect verdicts("a:hover, p::before, :has(a, b), h1")
+    == [":hover isn't supported", "::before isn't supported", ":has isn't supported", "(0,0,1)"]
   expect verdicts("a || b, a + b") == ["the || combinator isn't supported", "(0,0,2)"]
   expect verdicts("svg|a, [a^=b i]") == ["a namespace isn't supported", "(0,1,0)"]
 }
@@ -77,6 +77,7 @@ test "a position counts as a class, and takes just the argument that CSS gives i
       ":nth-child(2 n)",
       ":nth-child(of p)",
       ":nth-child(2 of )",
+      ":nth-child(2 of :bogus)",
       ":nth-child(2 n of p)",
       ":nth-of-type(2 of p)",
       ":nth-last-of-type(2 of p)",
@@ -100,10 +101,10 @@ test "no form of CSS that we lack is supported, wherever it stands" {
     ":local-link",
     ":scope",
     ":host",
-    ":not(a)",
-    ":not(:root)",
-    ":is(a, b)",
-    ":where(a)",
+    ":not(a:hover)",
+    ":not(:root, :not(&))",
+    ":is(a, b || c)",
+    ":where(a, :bogus, :is(n|a))",
     ":has(> a)",
     ":nth-child(1 of a)",
     ":nth-last-child(odd OF.a, b)",
@@ -201,7 +202,8 @@ test "any selector of the small set is read as it was meant" (
 // CSS's grammar allows `lacked` just where it allows `supported`. The rest are the same in both.
 table Piece | lacked: Str    | supported: Str {
   hover     | ":hover"       | ":root"
-  function  | ":not(a, [b])" | "[a]"
+  function  | ":has(a, [b])" | "[a]"
+  logic     | ":not(a, &)"   | ":not(a, b)"
   nesting   | "&"            | "[a]"
   next      | "+"            | ">"
   later     | "~ "           | "> "
@@ -269,6 +271,7 @@ const standard_pseudos = `
 
 // What a supported pseudo-class can't do without.
 fn argument_for(name: Str) -> Str {
+  if name is "is" | "not" | "where" { return "(a)" }
   if name.starts_with("nth-") and not name.ends_with("-col") { "(1)" } else { "" }
 }
 
@@ -286,8 +289,48 @@ test "a pseudo spoils its list unless a standard has that name with those colons
   }
 }
 
-test "a pseudo is judged by its name, and by nothing inside parentheses" {
+test "a pseudo that we lack is judged by its name, and by nothing inside parentheses" {
   inside = each("", ":bogus", "::hover, 1 !", ":not(:bogus)")
-  expect not spoils_its_list("a{each(":not", ":hover", "::part", `:\69s`)}({inside})")
+  expect not spoils_its_list("a{each(":has", ":hover", "::part", `:\68 as`)}({inside})")
   expect spoils_its_list("a{each(":bogus", "::not", `:is\ `, `:\:part`)}({inside})")
+}
+
+test ":is() and :not() are as specific as their most specific member, and :where() adds nothing" {
+  expect verdicts("li:IS(.a.b, #c, d), :not(a b, .c), a:where(#b), :is(a):not(b > :is(.c, d))")
+    == ["(1,0,1)", "(0,1,0)", "(0,0,1)", "(0,1,2)"]
+  expect verdicts(":is(:where(#a), b), :where(:not(#a)), :is(), :where( )")
+    == ["(0,0,1)", "(0,0,0)", "(0,0,0)", "(0,0,0)"]
+}
+
+test ":is() and :where() ignore a bad member, which makes :not() malformed" {
+  bad = each(
+    "",
+    "#a:bogus",
+    "#a >",
+    "> #a",
+    "#a::before",
+    "#a:AFTER b",
+    "#a:hover::-webkit-x",
+    "#a:hover..b",
+    "#a:not()",
+    ":not(:not(#a::before))",
+    "#a:nth-child(x)",
+  )
+  name = each("is", "where")
+  expect parse(":{name}(b, {bad}, c)")[0].form == parse(":{name}(b, c)")[0].form
+  expect parse(":not(:{name}({bad}))")[0].form == parse(":not(:{name}())")[0].form
+  expect verdicts(":{name}(:hover, {bad})") == [":hover isn't supported"]
+  expect spoils_its_list(":not({bad})") and spoils_its_list(":not(:hover, b, {bad})")
+}
+
+test "logic needs its parentheses" {
+  expect spoils_its_list(each(":is", ":not", ":where") + each("", " (a)", "/**/(a)", "(a", "(a))"))
+}
+
+test "logic nests 32 deep, and no deeper" {
+  opener = each(":is(", ":not(b, ", "a > :where(")
+  expect parse(opener.repeat(32) + "a" + ")".repeat(32))[0].form is :supported(_)
+  depth = each(33, 1000)
+  expect verdicts(opener.repeat(depth) + "a" + ")".repeat(depth))
+    == ["nesting more than 32 deep isn't supported"]
 }

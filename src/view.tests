@@ -389,6 +389,54 @@ fn Tester.in_list(css: Str, selector: Str) -> Tester {
   tester
 }
 
+test "logic competes with its own specificity, and opens into what it matches" {
+  var tester = Tester.in_list(
+    `li:is(#zz, .x){color:green} li.x.y{color:red} :where(#a){color:blue} li:not(.q, ul > #b){top:0}`,
+    "#a",
+  )
+  tester.session.resize((200, 100))
+  expect tester.rows() == [
+    "color: green ██",
+    "    ✓ green | (1,0,1) li:is(#zz, .x) | wins | page.html:1",
+    "    ✗ red | (0,2,1) li.x.y | fewer ids | page.html:1",
+    "    ✗ blue | (0,0,0) :where(#a) | fewer ids | page.html:1",
+    "top: 0",
+    "    ✓ 0 | (1,0,2) li:not(.q, ul > #b) | wins | page.html:1",
+  ]
+  expect tester.rows(down.repeat(5) + "\r")[..4].map(row => copy row.cut_text(" | ").0)
+    == ["Matches 3 elements", "  li#a.x.y", "  li#c.x", "  li#d"]
+  expect tester.rows("u") == []
+}
+
+test "an unsupported member warns, and doesn't match even through :not()" {
+  (selector, count) = each(("#f", 2), ("h1", 1))
+  var tester =
+    Tester.in_list(`body{color:green} p:not(:hover), :is(p, :has(a)){color:red}`, selector)
+  expect tester.rows()[..2] == ["color: green ██ ({count} left out)", "  ↑ inherited from body"]
+  expect tester.rows("\r").last() == ":is(p, :has(a)) | :has isn't supported | page.html:1"
+  expect tester.rows("r" + down + "\r")[0] == "Matches 0 elements"
+}
+
+test "a bad member is ignored by :is(), and drops the rule of a :not()" {
+  var tester = Tester.in_list(
+    `p:is(p, :bogus, #f::before){color:green} p, :not(:bogus){color:red} p, li:nth-child(2 n){color:red}`,
+    "#f",
+  )
+  tester.session.resize((200, 100))
+  expect tester.rows() == [
+    "color: green ██ (4 left out)",
+    "    ✓ green | (0,0,2) p:is(p, :bogus, #f::before) | wins | page.html:1",
+  ]
+  expect tester.rows("u").map(row => copy row.cut_text(" | ").0)
+    == ["p", ":not(:bogus)", "p", "li:nth-child(2 n)"]
+}
+
+test "a supported filter that finds nothing has no complaint" {
+  var tester = Tester.new(samples.list_page.replace("CSS", ""), "")
+  text = tester.press("/h1 + p").text()
+  expect text.contains("0 matches") and not text.contains("matches nothing")
+}
+
 test "a hover warns on the elements that it names, and inside them" {
   (id, doubts): (Text, List<Text>) = each(
     ("#f", []),
