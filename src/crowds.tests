@@ -2,8 +2,8 @@
 // once. This draws crowded ones from a seed.
 import random { Rng }
 import ./model {
-  Block, Class, Group, Joint, Kind, Language, Name, Names, Node, Pattern, Plan, Position, Setting,
-  Simple, Tag, Unsupported, Value, Wrapper,
+  Block, Class, Connective, Group, Joint, Kind, Language, Name, Names, Node, Pattern, Plan,
+  Position, Setting, Simple, Tag, Unsupported, Value, Wrapper,
 }
 
 fn pick<T: Copy>(edit rng: Rng, choices: [T]) -> T { choices[rng.below(choices.size)] }
@@ -21,7 +21,20 @@ fn position(edit rng: Rng) -> Position {
   pick(edit rng, [Position.first, :last, :only, :nth(a, b), :nth_last(a, b)])
 }
 
-fn simple(edit rng: Rng) -> Simple {
+fn simple(edit rng: Rng, depth: Int) -> Simple {
+  if depth > 0 and rng.chance(0.2) {
+    return :logic(
+      pick(edit rng, Connective.all),
+      if rng.chance(0.3) {
+        names(edit rng)
+      } else {
+        Names { tag: none, has_id: false, class: none }
+      },
+      pattern(edit rng, depth - 1),
+      if rng.chance(0.4) { pattern(edit rng, depth - 1) } else { none },
+    )
+  }
+
   match rng.below(14) {
     0..=2 => :anything
     3 | 4 => :tag(pick(edit rng, Tag.all))
@@ -37,10 +50,14 @@ fn simple(edit rng: Rng) -> Simple {
   }
 }
 
-pub fn pattern(edit rng: Rng) -> Pattern {
-  var drawn = Pattern { subject: simple(edit rng), before: :nothing }
+// Its logic nests at most `depth` deep.
+pub fn pattern(edit rng: Rng, depth: Int = 1) -> Pattern {
+  var drawn = Pattern { subject: simple(edit rng, depth), before: :nothing }
   for _ in 0..pick(edit rng, [0, 0, 0, 1, 1, 2]) {
-    drawn = Pattern { subject: simple(edit rng), before: :joined(drawn, pick(edit rng, Joint.all)) }
+    drawn = Pattern {
+      subject: simple(edit rng, depth),
+      before: :joined(drawn, pick(edit rng, Joint.all)),
+    }
   }
 
   drawn

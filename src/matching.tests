@@ -182,13 +182,48 @@ test "a selector matches what the model's does, on the whole page and along each
   world = World.new(crowds.bare_plan(edit rng))
   tree = pages.parse(world.files["page.html"])
   for _ in 0..30 {
-    pattern = crowds.pattern(edit rng)
+    pattern = crowds.pattern(edit rng, depth: 3)
     list = selectors.parse(pattern.text())
     expected = world.everyone().filter(at => world.matches(pattern, at))
     expect select(tree, list) == expected
     for at in world.everyone() {
       lineage = tree.lineage(at)
       expect along(tree, list[0], lineage) == lineage.map(member => expected.has(member))
+    }
+  }
+}
+
+test "logic matches just what its list does, or just the others, unless it's unsupported" (
+  seed: u64,
+) {
+  var rng = random.new(seed)
+  world = World.new(crowds.bare_plan(edit rng))
+  tree = pages.parse(world.files["page.html"])
+  for _ in 0..10 {
+    text =
+      List.filled_by(rng.between(1, 3), _ => crowds.pattern(edit rng, depth: 2).text()).join(", ")
+    list = selectors.parse(text)
+    matched = select(tree, list)
+    [either, quietly, neither] = selectors.parse(":is({text}), :where({text}), :is(:not({text}))")
+      else panic("there are three selectors")
+    if list.all(selector => selector.form is :supported(_)) {
+      expect select(tree, [either]) == matched and select(tree, [quietly]) == matched
+      expect select(tree, [neither]) == world.everyone().filter(at => not matched.has(at))
+    } else {
+      expect select(tree, selectors.parse(":not({text})")) == []
+    }
+  }
+}
+
+test "an unsupported selector could match wherever it would if the user hovered" (seed: u64) {
+  var rng = random.new(seed)
+  tree = pages.parse(World.new(crowds.bare_plan(edit rng)).files["page.html"])
+  for _ in 0..30 {
+    text = crowds.pattern(edit rng, depth: 2).text()
+    unsupported = selectors.parse(text + ":hover")[0]
+    known = text.replace(":hover", [":is(*)", ":is()", ":first-child"][rng.below(3)])
+    for at in select(tree, selectors.parse(known)) {
+      expect could_match(tree.elements[at], unsupported.outline)
     }
   }
 }

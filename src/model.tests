@@ -49,6 +49,12 @@ type Term = Int where -3 <= it <= 3
 
 pub type Position = first | last | only | nth(a: Term, b: Term) | nth_last(a: Term, b: Term)
 
+pub table Connective | text: Str {
+  either             | ":is"
+  neither            | ":not"
+  quietly            | ":where"
+}
+
 pub type Simple =
   | anything
   | tag(Tag)
@@ -61,6 +67,7 @@ pub type Simple =
   | language_in_any_case(Language)
   | root
   | position(Position, of_type: Bool)
+  | logic(Connective, Names, first: Pattern, second: Pattern?)
   | unsupported(Unsupported, Names)
 
 pub table Joint | text: Str {
@@ -189,6 +196,19 @@ fn Position.text(self, kind: Str) -> Text {
   }
 }
 
+// What's written inside the parentheses.
+fn Simple.listed(self) -> List<Pattern> {
+  :logic(_, _, first, second) = self else return []
+  if second is some(other) { [first, other] } else { [first] }
+}
+
+// Those of them that have no pseudo-element.
+fn Simple.members(self) -> List<Pattern> {
+  @listed().filter(member => not member.parts().any(part => part is :unsupported(:before, _)))
+}
+
+fn list_text(patterns: [Pattern]) -> Text { patterns.map(pattern => pattern.text()).join(", ") }
+
 fn Simple.text(self) -> Text {
   match self {
     :anything => "*"
@@ -202,6 +222,10 @@ fn Simple.text(self) -> Text {
     :language_in_any_case(language) => "[lang={language.name.upper_ascii()} i]"
     :root => ":root"
     :position(position, of_type) => position.text(if of_type { "of-type" } else { "child" })
+    // The model has no malformed rules, so only :is() gets to see a bad member.
+    :logic(:neither, names, _, _) if @members().size < @listed().size =>
+      "{names.text()}:not(:is({list_text(@listed())}))"
+    :logic(connective, names, _, _) => "{names.text()}{connective.text}({list_text(@listed())})"
     :unsupported(form, names) => form.text.replace("_", names.text())
   }
 }
@@ -212,6 +236,12 @@ pub const id_weight = 1000 * class_weight
 pub const attribute_weight = 1000 * id_weight
 pub const important_weight = 10 * attribute_weight
 
+fn Names.weight(self) -> Int {
+  (if @tag is none { 0 } else { 1 })
+    + (if @class is none { 0 } else { class_weight })
+    + (if @has_id { id_weight } else { 0 })
+}
+
 fn Simple.weight(self) -> Int {
   match self {
     :anything | :unsupported(_, _) => 0
@@ -220,6 +250,8 @@ fn Simple.weight(self) -> Int {
     :language_prefix | :language_in_any_case(_) | :position(_, _) => class_weight
     :both(_, _) => class_weight + 1
     :id => id_weight
+    :logic(:quietly, names, _, _) => names.weight()
+    :logic(_, names, _, _) => names.weight() + (@members().map(each => each.weight()).max() else 0)
   }
 }
 
@@ -231,6 +263,12 @@ fn Position.picks(self, row: [Size], at: Size) -> Bool {
     :nth(a, b) => List.filled_by(2 * max_nodes, n => a * n + b).any(nth => row.get(nth - 1) == at)
     :nth_last(a, b) => Position.nth(a, b).picks(row.reversed(), at)
   }
+}
+
+fn Node.has_names(self, names: Names) -> Bool {
+  (names.tag is none or names.tag?.name == @tag())
+    and (@has_id or not names.has_id)
+    and (names.class is none or names.class == @class)
 }
 
 fn World.fits(self, simple: Simple, at: Size) -> Bool {
@@ -249,6 +287,8 @@ fn World.fits(self, simple: Simple, at: Size) -> Bool {
       @siblings(at).filter(other => not of_type or @nodes[other].tag() == node.tag()),
       at,
     )
+    :logic(connective, names, _, _) => node.has_names(names)
+      and simple.members().any(member => @matches(member, at)) != (connective is :neither)
     :unsupported(_, _) => false
   }
 }
@@ -259,9 +299,7 @@ pub fn World.could_be(self, subject: Simple, at: Size) -> Bool {
   match subject {
     :tag(_) | :class(_) | :both(_, _) | :id => @fits(subject, at)
     :unsupported(:namespace, _) => true
-    :unsupported(_, names) => (names.tag is none or names.tag?.name == node.tag())
-      and (node.has_id or not names.has_id)
-      and (names.class is none or names.class == node.class)
+    :unsupported(_, names) | :logic(_, names, _, _) => node.has_names(names)
     else => true
   }
 }
@@ -279,6 +317,9 @@ pub fn Pattern.parts(self) -> List<Simple> {
 pub fn Pattern.problem(self) -> Text? {
   for part in @parts() {
     if part is :unsupported(form, _) { return "{form.what} isn't supported" }
+    for member in part.members() {
+      if member.problem() is some(problem) { return problem }
+    }
   }
 
   none
@@ -292,7 +333,7 @@ fn World.siblings(self, at: Size) -> List<Size> {
 }
 
 pub fn World.matches(self, pattern: Pattern, at: Size) -> Bool {
-  if not @fits(pattern.subject, at) { return false }
+  if pattern.problem() is not none or not @fits(pattern.subject, at) { return false }
   :joined(start, joint) = pattern.before else return true
   candidates = match joint {
     :inside | :child => @ancestors(at)
@@ -425,7 +466,7 @@ fn World.write_sheet(edit self, file: Str, blocks: [Block]) {
 
     var patterns: List<Pattern> = [block.first]
     if block.second is some(second) { patterns.push(second) }
-    location = @write(file, patterns.map(pattern => pattern.text()).join(", ") + " \{")
+    location = @write(file, list_text(patterns) + " \{")
     for pattern in patterns {
       reason = pattern.problem() else continue
       @omit(pattern.text(), reason, location, :refused(@rules.size, pattern.subject))

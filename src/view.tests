@@ -497,7 +497,8 @@ test "no run of keys panics, at any size" (choices: List<u8>, columns: u8, rows:
 // Presses the keys, on a terminal with room for all that the model expects, and compares the two.
 fn Tester.expect_screen(edit self, keys: Str, world: World, screen: Screen) {
   lines = model_screens.lines_of(world, screen)
-  @session.resize((200, lines.size + 10))
+  longest = lines.map(line => line.text.size).max() else 0
+  @session.resize((max(200, 3 * longest), lines.size + 10))  // A selector has a third of a row.
   expect body(@press(keys)) == lines.map(line => line.text)
   for at, line in lines {
     expect details.of_row(@app.document.value, @app.screen.rows[at]).contains(line.detail)
