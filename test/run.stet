@@ -1,6 +1,6 @@
 // Types into the built program, PROGRAM, on a terminal of its own. The page has 100,000 elements,
 // a branch that's 2,000 deep, and 10,000 rules in a linked sheet, each with an invalid declaration.
-// One skipped block is 100,000 deep.
+// One skipped block is 100,000 deep. A second page has 100,000 siblings.
 import exec
 import io
 import net
@@ -37,8 +37,14 @@ fn press(terminal: net.Conn, edit screen: tui.Pane, keys: Str, text: Str) {
   }
 }
 
-fn main() {
-  write_files()
+fn press_quickly(terminal: net.Conn, edit screen: tui.Pane, keys: Str, text: Str) {
+  start = Clock.monotonic()
+  press(terminal, edit screen, keys, text)
+  if Clock.monotonic() - start >= 1s { panic("it took a second or more to show {text}") }
+}
+
+// Starts the program on page.html and last.css, lets `use` type into it, and then quits.
+fn with_program<E>(use: fn(net.Conn, edit tui.Pane) fails E) {
   program = settings.program("PROGRAM") else panic("PROGRAM isn't set")
   options = exec.Start {
     input: :terminal,
@@ -52,6 +58,15 @@ fn main() {
     exec.start("{program} page.html last.css", options) else panic("it didn't start")
   terminal = Exec.stream(child, :input) else panic("it has no terminal")
   var screen = tui.Pane.new(80, 24, 0)
+  use(terminal, edit screen)
+  terminal.add("q".bytes)
+
+  // Read to the end, since it can't end while the terminal's buffer is full.
+  while tasks.limit_waits(10s, () => terminal.next()) is not none {}
+  if not exec.wait_for_end(child) is :exited(0) { panic("it didn't end cleanly") }
+}
+
+fn browse_large_page(terminal: net.Conn, edit screen: tui.Pane) {
   press(terminal, edit screen, "", "10002 unsupported")
   press(terminal, edit screen, "/.c7 b", "5 matches")
   press(terminal, edit screen, "\r\r", "top: 7px (1 left out)")
@@ -61,9 +76,26 @@ fn main() {
   press(terminal, edit screen, "\r", "html › body")
   press(terminal, edit screen, "r", "10,004 rules")
   press(terminal, edit screen, "u", ":hover isn't supported")
-  terminal.add("q".bytes)
+}
 
-  // Read to the end, since it can't end while the terminal's buffer is full.
-  while tasks.limit_waits(10s, () => terminal.next()) is not none {}
-  if not exec.wait_for_end(child) is :exited(0) { panic("it didn't end cleanly") }
+// The selector has to narrow the tree, open its last match and open its rule in a second each.
+fn browse_siblings(selector: Str, matches: Str) {
+  io.save("page.html", "<ul>" + "<li></li>".repeat(99_998) + "<li id=y></li><li id=z></li></ul>")
+  io.save("last.css", "{selector} \{ color: teal }")
+  with_program((terminal, edit screen) => {
+    (start, last) = (selector[..selector.size - 1], selector[selector.size - 1..])
+    press(terminal, edit screen, "", "Selector:")
+    press(terminal, edit screen, "/{start}", start)
+    press_quickly(terminal, edit screen, last, "{matches} matches")
+    press(terminal, edit screen, "\r\x1b[F", "li#y")
+    press_quickly(terminal, edit screen, "\r", "color: teal")
+    press_quickly(terminal, edit screen, "\x1b[B\r", "Matches {matches} elements")
+  })
+}
+
+fn main() {
+  write_files()
+  with_program(browse_large_page)
+  browse_siblings("li ~ li", "99,999")
+  browse_siblings("li:nth-last-of-type(2n)", "50,000")
 }
