@@ -4,7 +4,7 @@ import ./comparisons { Comparison, Operator }
 import ./formulas { Formula }
 import ./pseudos
 import ./siblings { Among, End }
-import ./small_set { State, finishes }
+import ./small_set { Argument, State, Verdict, judge, worse }
 import ./tokens { Kind, Token }
 
 pub type Condition =
@@ -150,9 +150,13 @@ type Parser {
 // What follows a step's tag is a run of these.
 type Component = condition(Condition) | logic(Logic) | lacked
 
-// Nothing has been lacked, and the rest finishes a selector of the small set from this state.
-spec fn Parser.can_finish(self, state: State) -> Bool {
-  @first_lacked is none and finishes(state, @rest)
+spec fn Parser.so_far(self) -> Verdict {
+  if @first_lacked is none { :supported } else { :unsupported }
+}
+
+// What the whole selector is, if the rest is read from this state.
+spec fn Parser.outlook(self, state: State) -> Verdict {
+  worse(@so_far(), judge(state, @rest, @depth))
 }
 
 fn Parser.lack(edit self, what: Str) {
@@ -181,7 +185,7 @@ fn Parser.skip_spaces(edit self) {
   claim @rest.first()?.kind is not some(:space)
   claim every state: State {
     if small_set.state_after(state, :space) == state {
-      finishes(state, @rest) == finishes(state, old @rest)
+      judge(state, @rest, @depth) == judge(state, old @rest, @depth)
     }
   }
 
@@ -204,6 +208,10 @@ fn Parser.skip_namespace(edit self) {
 
 // Reads what follows an attribute's name, such as `^= "a" i`.
 fn Parser.comparison(edit self) -> Comparison? {
+  require @rest.first()?.kind is not some(:space | :symbol(']'))
+  claim (old self).outlook(:attribute) == if result is none { :malformed } else { @outlook(:flag) }
+  claim if result is not none { @rest.first()?.kind is not some(:space) }
+
   signed = Operator.all.first_where(each => each.sign is some(sign) and @is_at(sign))
   if signed is not none { @rest = @rest[1..] }
   if not @eat('=') { return none }
@@ -221,7 +229,7 @@ fn Parser.comparison(edit self) -> Comparison? {
 
 // Reads what follows `[`.
 fn Parser.attribute(edit self) -> Condition {
-  claim (old self).can_finish(:bracket) == (succeeds and @can_finish(:step))
+  claim (old self).outlook(:bracket) == if succeeds { @outlook(:step) } else { :malformed }
 
   malformed = Problem.malformed("expected [name] or [name=value]")
   @skip_spaces()
@@ -268,9 +276,9 @@ table logical_pseudo_class(name: Str) -> Connective? {
 
 // Reads what follows `(`, and returns what's inside the parentheses.
 fn Parser.enclosed(edit self) -> [Token] {
-  inside = @rest[..tokens.find_outside(@rest, token => token.is_symbol(')'))]
-  @rest = @rest[inside.size..]
-  if not @eat(')') { fail Problem.malformed("( isn't closed") }
+  size = tokens.find_closer(@rest) else fail Problem.malformed("( isn't closed")
+  inside = @rest[..size]
+  @rest = @rest[size + 1..]
   inside
 }
 
@@ -287,13 +295,24 @@ fn Parser.argument(edit self, name: Str) -> [Token] {
 // Reads a list of selectors that's inside parentheses. One that forgives leaves out its bad
 // members.
 fn Parser.members(edit self, list: [Token], forgives: Bool) -> List<List<Step>> fails Problem {
+  claim @rest == old @rest and @depth == old @depth
+  claim worse((old self).so_far(), small_set.judge_list(list, forgives, @depth))
+    == if succeeds { @so_far() } else { :malformed }
+
   if @depth >= max_nesting {
     @lack("nesting more than {max_nesting} deep")
     return []
   }
 
   var members = List<List<Step>>()
-  for written in split_list(list) {
+  listed = tokens.split_list(list)
+  for at, written in listed {
+    invariant forgives
+      or every done in 0..at { judge(:nothing, listed[done], @depth + 1) is not :malformed }
+    invariant (@first_lacked is not none)
+      == (old @first_lacked is not none
+        or any done in 0..at { judge(:nothing, listed[done], @depth + 1) is :unsupported })
+
     var inner = Parser { rest: written, depth: @depth + 1 }
     steps = inner.steps() catch problem {
       if forgives { continue }
@@ -307,9 +326,13 @@ fn Parser.members(edit self, list: [Token], forgives: Bool) -> List<List<Step>> 
   members
 }
 
-// Reads what follows a name such as `nth-child`.
-fn Parser.nth(edit self, name: Str, among: Among, end: End) -> Component {
-  inside = @argument(name)
+// Reads the argument of a pseudo-class such as `:nth-child`.
+fn Parser.nth(edit self, name: Str, among: Among, end: End, inside: [Token]) -> Component {
+  spec argument = if among is :children { Argument.formula_or_of } else { Argument.formula }
+  claim @rest == old @rest and @depth == old @depth
+  claim worse((old self).so_far(), small_set.judge_argument(argument, inside, @depth))
+    == if succeeds { @so_far() } else { :malformed }
+
   of = inside.find_where(token => token.kind is :name(word) and word.equals_no_case_ascii("of"))
   malformed = Problem.malformed("expected An+B, odd or even in :{name}()")
   formula = formulas.parse(inside[..of else inside.size]) else fail malformed
@@ -337,14 +360,19 @@ fn Parser.skip_pseudo(edit self, colons: Str, name: Str) {
 
 // Reads what follows `:`.
 fn Parser.pseudo(edit self) -> Component {
-  claim (old self).can_finish(:colon) == (succeeds and @can_finish(:step))
+  claim (old self).outlook(:colon) == if succeeds { @outlook(:step) } else { :malformed }
+  claim @depth == old @depth
 
   colons = if @eat(':') { "::" } else { ":" }
   some(:name(name)) = @next() else fail Problem.malformed("expected a name after {colons}")
   if colons == ":" {
     lower = name.lower_ascii()
     if plain_pseudo_class(lower) is some(condition) { return :condition(condition) }
-    if nth_pseudo_class(lower) is some((among, end)) { return @nth(name, among, end) }
+    if nth_pseudo_class(lower) is some((among, end)) {
+      inside = @argument(name)
+      return @nth(name, among, end, inside)
+    }
+
     if logical_pseudo_class(lower) is some(connective) {
       list = @argument(name)
       return :logic(Logic.new(connective, @members(list, forgives: connective is not :none_of)))
@@ -357,7 +385,8 @@ fn Parser.pseudo(edit self) -> Component {
 
 fn Parser.component(edit self) -> Component {
   require not @is_at_step_end()
-  claim (old self).can_finish(:step) == (succeeds and @can_finish(:step))
+  claim (old self).outlook(:step) == if succeeds { @outlook(:step) } else { :malformed }
+  claim @depth == old @depth
 
   written = @rest[0].source
   match @next() {
@@ -384,7 +413,8 @@ fn Parser.is_at_step_end(self) -> Bool {
 }
 
 fn Parser.step(edit self, combinator: Combinator) -> Step {
-  claim (old self).can_finish(:nothing) == (succeeds and @can_finish(:step))
+  claim (old self).outlook(:nothing) == if succeeds { @outlook(:step) } else { :malformed }
+  claim @depth == old @depth
   claim if succeeds { @is_at_step_end() }
 
   if @is_at_step_end() { fail Problem.malformed("expected a tag, a class or an id") }
@@ -400,7 +430,7 @@ fn Parser.step(edit self, combinator: Combinator) -> Step {
   }
 
   while not @is_at_step_end() {
-    invariant (old self).can_finish(:nothing) == @can_finish(:step)
+    invariant (old self).outlook(:nothing) == @outlook(:step)
 
     match @component() {
       :condition(condition) => conditions.push(condition)
@@ -415,7 +445,7 @@ fn Parser.step(edit self, combinator: Combinator) -> Step {
 // Reads what's between two steps.
 fn Parser.combinator(edit self) -> Combinator {
   require @is_at_step_end() and not @rest.is_empty()
-  claim (old self).can_finish(:step) == @can_finish(:nothing)
+  claim (old self).outlook(:step) == @outlook(:nothing)
 
   @skip_spaces()
   combinator: Combinator = if @eat('>') {
@@ -438,11 +468,12 @@ fn Parser.combinator(edit self) -> Combinator {
 }
 
 fn Parser.steps(edit self) -> List<Step> {
-  claim (old self).can_finish(:nothing) == (succeeds and @first_lacked is none)
+  claim (old self).outlook(:nothing) == if succeeds { @so_far() } else { :malformed }
+  claim @depth == old @depth
 
   var steps: List<Step> = [@step(:descendant)]
   while not @rest.is_empty() {
-    invariant (old self).can_finish(:nothing) == @can_finish(:step)
+    invariant (old self).outlook(:nothing) == @outlook(:step)
 
     combinator = @combinator()
     steps.push(@step(combinator))
@@ -466,13 +497,9 @@ fn parse_one(written: [Token]) -> Selector {
   Selector { text, specificity: specificity_of(steps), form: :supported(steps) }
 }
 
-fn split_list(written: [Token]) -> List<[Token]> {
-  tokens.split_outside(written, token => token.is_symbol(','))
-}
-
 // Reads selectors that are separated by commas. As in CSS, a malformed one spoils them all.
 pub fn parse_list(written: [Token]) -> List<Selector> {
-  spec parts = split_list(written)
+  spec parts = tokens.split_list(written)
   claim result.size == parts.size
 
   // Nothing outside the small set is taken for something in it.
@@ -484,7 +511,7 @@ pub fn parse_list(written: [Token]) -> List<Selector> {
     every selector in result { selector.form is :supported(_) }
   }
 
-  var list = split_list(written).map(parse_one)
+  var list = tokens.split_list(written).map(parse_one)
   if list.any(selector => selector.form is :refused(:malformed(_))) {
     for edit selector in list {
       selector.outline = Outline {}

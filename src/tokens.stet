@@ -271,3 +271,15 @@ pub fn split_outside(tokens: [Token], is_separator: fn(Token) -> Bool) -> List<[
     rest = rest[end + 1..]
   }
 }
+
+pub fn split_list(tokens: [Token]) -> List<[Token]> {
+  split_outside(tokens, token => token.is_symbol(','))
+}
+
+// Given what follows a `(`, returns the position of the `)` that closes it.
+pub fn find_closer(tokens: [Token]) -> Size? {
+  claim if result is some(at) { at < tokens.size }
+
+  at = find_outside(tokens, token => token.is_symbol(')'))
+  if at < tokens.size { at } else { none }
+}
