@@ -295,9 +295,11 @@ pub proof fn competes_where_it_opens(
   require any longhand in rule.declarations[declaration].sets { longhand.property == property }
 
   claim if explain(document, element) returns explanation {
-    elements_of(document.page, rule).has(element) == any contest in explanation.contests {
-      contest.property == property and any entry in contest.ranking.entries {
-        entry.distance == 0 and entry.rule == position and entry.declaration == declaration
+    if elements_of(document.page, rule) returns opened {
+      opened.has(element) == any contest in explanation.contests {
+        contest.property == property and any entry in contest.ranking.entries {
+          entry.distance == 0 and entry.rule == position and entry.declaration == declaration
+        }
       }
     }
   }

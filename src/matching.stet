@@ -104,35 +104,120 @@ fn meets(page: Page, at: Size, condition: Condition) -> Bool {
 }
 
 fn keep_satisfying(page: Page, logic: Logic, elements: [Size]) -> List<Size> {
+  proved require page.has_all(elements)
+  claim every at: Size {
+    result.has(at) == (elements.has(at) and satisfies(page, at, logic))
+  }
+
   var found = Set<Size>()
-  for steps in logic.members { found.extend(keep_matching(page, steps, elements)) }
+  for place, steps in logic.members {
+    invariant every at: Size {
+      found.has(at)
+        == (elements.has(at) and any done in 0..place {
+          matches_up_to(page, logic.members[done], logic.members[done].size - 1, at)
+        })
+    }
+
+    found.extend(keep_matching(page, steps, elements))
+  }
+
   elements.filter(at => found.has(at) != (logic.connective is :none_of))
 }
 
 fn keep_fitting(page: Page, step: Step, elements: [Size]) -> List<Size> {
+  proved require page.has_all(elements)
+  claim every at: Size {
+    result.has(at) == (elements.has(at) and is_described_by(page, at, step))
+  }
+
   var kept = elements.filter(at => step.conditions.all(condition => meets(page, at, condition)))
-  for logic in step.logic { kept = keep_satisfying(page, logic, kept) }
+  for place, logic in step.logic {
+    invariant every at: Size {
+      kept.has(at)
+        == (elements.has(at)
+          and (every condition in step.conditions { is_true_of(page, at, condition) })
+          and every done in 0..place { satisfies(page, at, step.logic[done]) })
+    }
+
+    kept = keep_satisfying(page, logic, kept)
+  }
+
   kept
+}
+
+spec fn has_all_left_of(page: Page, lefts: [Size], step: Step, rights: [Size]) -> Bool {
+  every right in rights, left: Size {
+    if are_joined(page, left, step.combinator, right) { lefts.has(left) }
+  }
+}
+
+// The list for step `last` has just elements that fit it, and all of those that could matter.
+spec fn are_candidates(
+  page: Page,
+  steps: [Step],
+  elements: [Size],
+  fitting: [List<Size>],
+  last: Int,
+) -> Bool {
+  0 <= last < steps.size
+    and fitting.size == steps.size
+    and page.has_all(fitting[last])
+    and (every at in fitting[last] { is_described_by(page, at, steps[last]) })
+    and if last == steps.size - 1 {
+      every at: Size {
+        fitting[last].has(at) == (elements.has(at) and is_described_by(page, at, steps[last]))
+      }
+    } else {
+      every right in fitting[last + 1], left: Size {
+        if are_joined(page, left, steps[last + 1].combinator, right)
+            and is_described_by(page, left, steps[last]) {
+          fitting[last].has(left)
+        }
+      }
+    }
 }
 
 // Returns those of the elements that the steps match.
 fn keep_matching(page: Page, steps: [Step], elements: [Size]) -> List<Size> {
+  proved require page.has_all(elements)
+  claim every at: Size {
+    result.has(at) == (elements.has(at) and matches_up_to(page, steps, steps.size - 1, at))
+  }
+
   // From the right, find the elements that fit each step and could matter to the next.
-  var kept = List.filled(steps.size, List<Size>()), wanted = copy elements
-  for at, step in reverse steps {
-    kept[at] = keep_fitting(page, step, wanted)
-    if kept[at].is_empty() { return [] }
-    if at > 0 {
-      wanted = combinators.left_of(page, step.combinator, kept[at])
+  var fitting = List.filled(steps.size, List<Size>()), wanted = copy elements
+  for last, step in reverse steps {
+    invariant fitting.size == steps.size and page.has_all(wanted)
+    invariant if last == steps.size { wanted == elements }
+    invariant if 0 < last < steps.size { has_all_left_of(page, wanted, steps[last], fitting[last]) }
+    invariant every done in last..steps.size {
+      are_candidates(page, steps, elements, fitting, done)
+    }
+
+    invariant every at in elements {
+      if last < steps.size and matches_up_to(page, steps, steps.size - 1, at) {
+        any member in fitting[last] { matches_up_to(page, steps, last, member) }
+      }
+    }
+
+    fitting[last] = keep_fitting(page, step, wanted)
+    if fitting[last].is_empty() { return [] }
+    if last > 0 {
+      wanted = combinators.left_of(page, step.combinator, fitting[last])
     }
   }
 
   // From the left, keep those that are joined to a match of the steps before.
-  for at in 1..steps.size {
-    kept[at] = combinators.keep_joined(page, kept[at - 1], steps[at].combinator, kept[at])
+  var matched = fitting.first() else return []
+  for last in 1..steps.size {
+    invariant every at: Size {
+      matched.has(at) == (fitting[last - 1].has(at) and matches_up_to(page, steps, last - 1, at))
+    }
+
+    matched = combinators.keep_joined(page, matched, steps[last].combinator, fitting[last])
   }
 
-  kept.pop() else []
+  matched
 }
 
 // Says whether the selector matches each element of the page.
@@ -178,4 +263,22 @@ pub fn select(page: Page, list: [Selector]) -> List<Size> {
   }
 
   selected
+}
+
+// `:is(S)` and `:where(S)` find just the elements that S does, and `:not(S)` just the others.
+pub proof fn logic_follows_its_list(page: Page, list: [Selector], whole: Selector, logic: Logic) {
+  require list.size == logic.members.size
+  require every at, member in list {
+    member.form is :supported(steps) and steps == logic.members[at]
+  }
+
+  require whole.form is :supported([step]) and step.conditions.is_empty() and step.logic == [logic]
+  claim if select(page, list) returns inner {
+    if select(page, [whole]) returns outer {
+      every at in 0..page.elements.size {
+        outer.has(at)
+          == if logic.connective is :none_of { not inner.has(at) } else { inner.has(at) }
+      }
+    }
+  }
 }

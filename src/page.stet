@@ -265,6 +265,10 @@ pub fn Page.lineage(self, element: Size) -> List<Size> {
   lineage
 }
 
+pub spec fn Page.has_all(self, positions: [Size]) -> Bool {
+  every at in positions { at < @elements.size }
+}
+
 // Each one is the parent of the one before, and the last has no parent.
 pub spec fn Page.is_lineage(self, lineage: [Size]) -> Bool {
   every at, member in lineage {

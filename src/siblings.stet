@@ -18,6 +18,14 @@ pub fn previous_of(elements: [Element]) -> List<Size?> {
 
   var found = List<Size?>(), last_child = Map<Size?, Size>()
   for at, element in elements {
+    invariant found.size == at
+    invariant every done, previous in found { is_previous(elements, done, previous) }
+    invariant every done in 0..at {
+      last_child.get(elements[done].parent) is some(last) and done <= last
+    }
+
+    invariant every parent, last in last_child { last < at and elements[last].parent == parent }
+
     found.push(last_child.get(element.parent))
     last_child[element.parent] = at
   }
@@ -63,7 +71,16 @@ pub fn ranks_of(elements: [Element], among: Among) -> List<Rank> {
   claim are_ranks(result, elements, among)
 
   var sizes = Map<Group, Int>(), positions = List<Int>()
-  for element in elements {
+  for at, element in elements {
+    invariant every group: Group {
+      (sizes.get(group) else 0) == elements[..at].count(other => group_of(other, among) == group)
+    }
+
+    invariant positions.size == at
+    invariant every done, position in positions {
+      position == position_of(elements, done, among, :first)
+    }
+
     edit size = sizes.get_or_insert(group_of(element, among), 0)
     size += 1
     positions.push(size)
