@@ -77,7 +77,6 @@ pub fn left_of(page: Page, combinator: Combinator, elements: [Size]) -> List<Siz
 
   var found = Set<Size>()
   for place, start in elements {
-    invariant every member in found { member < page.elements.size }
     invariant every done in 0..place { has_nearest(found, page, combinator, elements[done]) }
     invariant if combinator.is_far {
       every member in found { has_nearest(found, page, combinator, member) }

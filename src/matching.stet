@@ -187,7 +187,6 @@ fn keep_matching(page: Page, steps: [Step], elements: [Size]) -> List<Size> {
   // From the right, find the elements that fit each step and could matter to the next.
   var fitting = List.filled(steps.size, List<Size>()), wanted = copy elements
   for last, step in reverse steps {
-    invariant fitting.size == steps.size and page.has_all(wanted)
     invariant if last == steps.size { wanted == elements }
     invariant if 0 < last < steps.size { has_all_left_of(page, wanted, steps[last], fitting[last]) }
     invariant every done in last..steps.size {

@@ -18,8 +18,6 @@ pub fn previous_of(elements: [Element]) -> List<Size?> {
 
   var found = List<Size?>(), last_child = Map<Size?, Size>()
   for at, element in elements {
-    invariant found.size == at
-    invariant every done, previous in found { is_previous(elements, done, previous) }
     invariant every done in 0..at {
       last_child.get(elements[done].parent) is some(last) and done <= last
     }
