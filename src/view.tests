@@ -3,6 +3,7 @@ import random
 import system { FakeDisk }
 import extra/tui { Frame }
 import ./crowds
+import ./explain
 import ./model { World }
 import ./model_screens { Screen }
 import ./samples
@@ -536,5 +537,17 @@ test "every screen on a walk through a crowded page says what the model does" (s
     } else {
       screen = next
     }
+  }
+}
+
+test "typing a rule's selector finds just the elements that it opens into" (seed: u64) {
+  run_as_written()
+  var app = App.new(samples.load_world(World.new(crowds.plan(seed))))
+  loaded = app.document
+  for rule in loaded.styles.rules {
+    if rule.subject is :attribute_of(_) { continue }
+    app.set_filter(wording.subject_of(loaded.value, rule))
+    expect app.screen.rows.filter_map(row => if row is :branch(at, true) { at } else { none })
+      == explain.elements_of(loaded.page, rule)
   }
 }
