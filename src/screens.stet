@@ -277,7 +277,12 @@ fn property_rows(document: Document, element: Size, property: Str) -> List<Row> 
     rows.push(:heading("Left out, though they might have set {property}"))
   }
 
-  rows + doubtful.map(item => Row.skipped(item))
+  prove every row in rows { row is not :skipped(_) }
+  rows += doubtful.map(item => Row.skipped(item))
+
+  // Proving this part by itself keeps the search for the rest short.
+  prove true_rows.list_left_out(document, explanation.lineage, rows, property)
+  rows
 }
 
 fn rule_rows(document: Document, position: Size) -> List<Row> {
