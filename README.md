@@ -10,7 +10,7 @@ Type `/`, `.note`, Enter and Enter, and the screen begins:
 
     html › body › main#content › p.note
     ────────────────────────────────────────────────────────────────────────────────
-    color: royalblue ██ (2 left out)
+    color: royalblue ██ (1 left out)
         ✓ royalblue         (1,0,1) #content p      wins             base.css:4
         ✗ orange            (0,3,1) main > .note.…  fewer ids        base.css:6
         ✗ olive             (0,1,0) .note           fewer ids        page.html:7
@@ -34,15 +34,26 @@ then any other sheets that you name.
 | `q` | Quit |
 
 As in a browser, an invalid color or font is thrown away, and so is a whole rule with a selector such
-as `a:bogus`. `(2 left out)` warns that two things were skipped that might have set the property, such
-as an invalid value, a refused selector or an `@media`. Open the property to see them.
+as `a:bogus`. `(1 left out)` warns that something was skipped that might have set the property, such
+as an invalid value, a refused selector or an `@media`. Open the property to see it. An unsupported
+selector such as `a:hover` warns only on an `a`, and on what's inside one.
+
+## Selectors
+| Kind | What's supported |
+|-|-|
+| Names | `*`, `tag`, `.class`, `#id` |
+| Combinators | a space, `>`, `+`, `~`, and lists with commas |
+| Attributes | `[name]`, and a value after `=`, `~=`, `\|=`, `^=`, `$=` or `*=`, with the flag `i` or `s` |
+| Position | `:root`, `:first-child`, `:last-child`, `:only-child`, `:nth-child()`, `:nth-last-child()`, and the five `-of-type` forms |
+| Content and links | `:empty`, `:link`, `:any-link` |
+| Logic | `:not()`, `:is()` and `:where()`, of whole selectors, up to 32 deep |
 
 ## Limits
-- The supported selectors are `*`, `tag`, `.class`, `#id`, `[name]`, `[name=value]` and `:root`, joined
-  by a space or `>`, in lists with commas. Any other is listed and never matches. What's inside a
-  pseudo-class's parentheses isn't judged.
-- Nested rules, `all` and at-rules such as `@media` and `@import` are listed and never apply. A sheet
-  that's skipped for its `media` attribute is only on the `u` screen, and marks no property.
+- Any other selector, such as `:hover`, `:has()`, `:nth-child(2 of p)` or a pseudo-element, is listed
+  and never matches, even inside `:not()`.
+- Nested rules, `all`, at-rules such as `@media` and `@import`, and a sheet whose `media` lists neither
+  plain `all` nor plain `screen` are listed and never apply.
+- A malformed declaration is only on the `u` screen, and marks no property.
 - Only the values of `color`, `background-color`, `font`, `font-size`, `font-weight` and `font-style`
   are judged, and not if they have a function in them. So `width: bluish`, `background: bluish` and
   `color: rgb(1,2)` can win.
@@ -71,17 +82,22 @@ screen's rows, before those are put into words. They don't rule out a panic.
   value is traced to the nearest ancestor whose winner doesn't ask to, if every element in between
   passes it down, and its row leads to that ancestor. A value that's shown as beaten is the one that
   the element would have inherited, and is shown whenever there is one.
-- **What matches.** Tags, ids, classes, attributes, `:root`, spaces and `>`s match as defined at the
-  top of src/matching.stet. Specificity counts each id, each class, attribute or `:root`, and each
-  tag. A list competes as its most specific selector that matches.
+- **What matches.** A supported selector matches as defined at the top of src/matching.stet, with its
+  combinators, positions, An+B and attribute operators. `:is()` and `:where()` find just the elements
+  that their members do, and `:not()` just the others. Specificity counts each id, each class,
+  attribute or pseudo-class, and each tag, but `:is()` and `:not()` count as their most specific member
+  and `:where()` as nothing. A list competes as its most specific selector that matches. Which elements
+  are empty, and splitting a value into words for `~=`, are only tested.
 - **What's refused.** A selector is supported only if its tokens spell one of the small set, as
-  src/small_set.stet defines it, and a list of only those is never refused. A rule's refused selectors
-  match nothing, and are all on the `u` screen.
+  src/small_set.stet defines it, and a list of only those is never refused. So an unsupported member
+  makes its whole selector unsupported, at any depth, unless it's in a bad one that's ignored. A rule's
+  refused selectors match nothing, and are all on the `u` screen.
 - **What's left out.** A property's screen ends with just the skipped items that bear on it, each once,
   in the order that they were skipped, and its heading's count is the number of those. A refused
-  selector bears on what its rule sets, and an invalid declaration counts just where its rule applies
-  to the element or an ancestor. Which properties an item names, and which rule an invalid declaration
-  is in, are only tested.
+  selector bears on what its rule sets, just where the element or an ancestor has the tag, ids and
+  classes that were noted for it. An invalid declaration counts just where its rule applies to the
+  element or an ancestor. Noting the right names, so that no warning is lost, is only tested. So are
+  which properties an item names, and which rule an invalid declaration is in.
 - **The narrowed tree** is exactly the matches and their ancestors, in order, with just the matches
   marked.
 
@@ -89,8 +105,10 @@ That a shorthand never names a longhand twice is checked on every call, and the 
 
 ## What's only tested
 - Reading: the page's tree and classes, CSS's tokens, splitting a sheet into rules and a list at its
-  commas, what each part of a supported selector stands for, whether a refused one spoils its list,
-  which pseudo-classes and pseudo-elements are known, reading `!important`, and line numbers.
+  commas, finding a closing parenthesis, An+B's spellings, what each part of a supported selector
+  stands for, which members a list in parentheses ends up with, whether a refused selector spoils its
+  list, which pseudo-classes and pseudo-elements are known, reading `!important`, and line numbers.
+- That typing a rule's selector reads as the same selector, and so finds the same elements.
 - Which values are invalid, and that those are kept out of their rules, so deleting one changes nothing.
 - Which sheets apply, that their rules and what's skipped are put in source order, listing all else
   that's skipped, and which properties that might have set.
@@ -101,13 +119,15 @@ That a shorthand never names a longhand twice is checked on every call, and the 
 
 Generated pages with `<style>`, linked and named sheets are compared with a plain model of the cascade,
 and so is every row on a walk through their screens. test/run.stet types into the built program with
-100,000 elements and 10,000 rules. Nothing has been compared with a browser, and the tables of
+100,000 elements and 10,000 rules, and gives `li ~ li` and `:nth-last-of-type(2n)` a second for each
+screen on 100,000 siblings. Nothing has been compared with a browser, and the tables of
 properties, keywords and pseudo-classes, and their tests, were written from memory of the standards.
 
 ## Where things are
 | In src/ | What they have |
 |-|-|
 | page, tokens, selectors, sheets, shorthands | Reading HTML and CSS |
+| combinators, siblings, formulas, comparisons | What the parts of a selector mean: relatives, positions, An+B and attribute values |
 | values, pseudos | Which values are invalid, and which pseudo-classes and pseudo-elements exist |
 | document, load | A page with its sheets in source order, and reading those from files |
 | matching, cascade, properties, explain | Which rules apply, which wins, and what's inherited |
