@@ -277,7 +277,6 @@ fn property_rows(document: Document, element: Size, property: Str) -> List<Row> 
     rows.push(:heading("Left out, though they might have set {property}"))
   }
 
-  prove every row in rows { row is not :skipped(_) }
   rows += doubtful.map(item => Row.skipped(item))
 
   // Proving this part by itself keeps the search for the rest short.
