@@ -1,13 +1,7 @@
 # Notes
 
 ## Open questions about the spec
-- **Is a supported pseudo-class malformed if its parentheses are missing or unwanted?** We take it to
-  be, as CSS does, so `:not`, `:nth-child` and `:empty()` drop their rules. Before they were
-  supported, only their names were judged.
-- **Is the list in `:nth-child(2 of S)` judged?** We judge it as that of `:not()`, as CSS does. So
-  `2 of p:hover` is unsupported, and `2 of :bogus` is malformed.
-- **Does `a[xlink|href]` count as a step that has a namespace?** We take it to, so it warns on every
-  element. A namespace inside parentheses doesn't count, so `a:not(svg|b)` warns only where there's an `a`.
+None.
 
 ## Rules that must always hold
 1. Importance, then specificity, then source order decide which declaration wins.
@@ -58,6 +52,10 @@
   one drops its whole rule. That's one that breaks CSS's grammar, or has a pseudo-class or
   pseudo-element that isn't in src/pseudos.stet. Of an unsupported one, only its name, in any case,
   and its colons are judged, and nothing inside its parentheses.
+- A supported pseudo-class is malformed if its parentheses are missing or unwanted, so `:not`,
+  `:nth-child` and `:empty()` drop their rules.
+- The list in `:nth-child(2 of S)` is judged as that of `:not()` is. So `2 of p:hover` is unsupported,
+  and `2 of :bogus` is malformed.
 - A pseudo-class or pseudo-element is known if a standard or a draft defines it, even if browsers
   refuse it. So `h1, a:local-link` and `h1, a:first` style `h1`. Of the prefixed names, just those that
   begin `::-webkit-` are known.
@@ -90,7 +88,8 @@
   - each refused selector of a rule that has a valid declaration of the property or a shorthand for it.
     Unless the rule is malformed, the element or an ancestor must have the tag and all the ids and
     classes that the selector's last step names outside parentheses. A step that names none, or has a
-    namespace, could be any element;
+    namespace, could be any element. `a[xlink|href]` has one, but one inside parentheses doesn't count,
+    so `a:not(svg|b)` warns only where there's an `a`;
   - each invalid declaration of one of those, if its rule or `style` attribute applies to the element
     or an ancestor, even if the property isn't inherited;
   - each skipped nested rule, `@media`, `@supports`, `@layer`, `@container` or `@scope` that declares
