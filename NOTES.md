@@ -1,7 +1,14 @@
 # Notes
 
 ## Open questions about the spec
-None.
+- **Should a reset be hidden even when it's the winner of a property that's still listed?** We keep it,
+  with its “inherited from” row, because of rules 4 and 11. Otherwise `p{font-weight:bold; font:12px serif}`
+  would show a loser and no winner, and `body{font:12px serif} p{font-style:inherit}` would show an
+  inherited value that leads nowhere.
+- **Should a property that's only reset be hidden even when an unsupported selector might set it?** We
+  keep it on an element that the selector could match, because of rule 6. So with
+  `body{font:12px serif} a:hover{font-weight:bold}`, an `a` lists font-weight and its warning. Any other
+  warning, such as that of an `@media` or an invalid value, is hidden with its property until `a` is pressed.
 
 ## Rules that must always hold
 1. Importance, then specificity, then source order decide which declaration wins.
@@ -18,6 +25,10 @@ None.
 9. What's left out never competes, and a heading's count agrees with its property's list.
 10. For any supported list S, `:is(S)` and `:where(S)` match just the elements that S does, and
     `:not(S)` matches just the others.
+11. A property that an element lists shows its winning declaration above those it beat.
+12. Hiding resets changes only an element's screen, and only if a reset is on it. With resets shown,
+    nothing is hidden.
+13. The number in the `Only reset` row is the number of properties that `a` adds.
 
 ## Other rules
 - A well-formed page has one root, and closes each element in order, apart from void ones such as
@@ -114,4 +125,17 @@ None.
 - If a shorthand's value can't be split, the longhand is shown "as set by" the whole of it.
 - An element lists the properties that are declared on it or that it could inherit: color, the main
   font properties, the rest by name, finer ones such as `font-kerning`, and then custom ones. If an
-  inherited value led there, that property is first.
+  inherited value led there, that property is first, unless it's hidden as only reset.
+- `font`, `background`, `border` and its four sides *only reset* a longhand that their value has no word
+  for. A `normal` before `font`'s size is for no longhand. A keyword such as `inherit` resets nothing,
+  and nor does a value that can't be split, or any other shorthand.
+- An element's screen begins with resets hidden. A shorthand isn't listed under a property that it only
+  resets, whether it's on the element or an ancestor, and nor is the row that says it's inherited. A
+  property that this leaves with no declaration isn't listed, and one row after the last that is says
+  how many aren't. A beaten inherited value counts as a declaration. There are two exceptions:
+  - a property stays listed if an unsupported selector could match the element itself, and its rule
+    does more than reset that property;
+  - a property that's listed keeps its winner, and the row that says it's inherited from there.
+- On an element's screen, `a` shows the resets or hides them again, even if that screen has none. The
+  choice holds for every element, even one that's gone back to. The selection stays on its row if that's
+  still there, and otherwise goes to the top. The line of keys doesn't name `a`.
