@@ -3,8 +3,16 @@
 import colors
 import ./tokens { Token, is_one_of }
 
-// `value` is none if we can't tell which words of the shorthand are this property's.
-pub data Longhand { property: Text, value: Text? }
+// `value` is none if we can't tell which words of the shorthand are this property's. `is_reset`
+// says that a font, a background or a border has no word for it, and so only resets it.
+pub data Longhand { property: Text, value: Text?, is_reset: Bool = false }
+
+// A longhand's share of a shorthand's value.
+data Part { value: Text, is_reset: Bool }
+
+fn given(value: Str) -> Part { Part { value, is_reset: false } }
+
+fn reset_to(value: Str) -> Part { Part { value, is_reset: true } }
 
 const sides: List<Text> = ["top", "right", "bottom", "left"]
 const line_parts: List<Text> = ["width", "style", "color"]
@@ -106,18 +114,18 @@ fn line_part_of(word: Str) -> Size? {
 
 // Gives each word to its part, and the defaults to the others. Returns none if a word has no part,
 // or two have the same one.
-fn assign(words: [Text], defaults: [Text], part_of: fn(Str) -> Size?) -> List<Text>? {
-  var given = List<Text?>.filled(defaults.size, none)
+fn assign(words: [Text], defaults: [Text], part_of: fn(Str) -> Size?) -> List<Part>? {
+  var parts = defaults.map(value => reset_to(value))
   for word in words {
-    part = try part_of(word)
-    if given[part] is not none { return none }
-    given[part] = word
+    at = try part_of(word)
+    if not parts[at].is_reset { return none }
+    parts[at] = given(word)
   }
 
-  List.filled_by(defaults.size, part => given[part] else defaults[part])
+  parts
 }
 
-fn split_line(words: [Text]) -> List<Text>? {
+fn split_line(words: [Text]) -> List<Part>? {
   assign(words, ["medium", "none", "currentcolor"], line_part_of)
 }
 
@@ -152,25 +160,25 @@ fn is_family(written: [Token]) -> Bool {
 }
 
 // Reads: style, variant, weight and stretch in any order, then size, `/` line height and family.
-fn split_font(written: [Token], words: [Text]) -> List<Text>? {
+fn split_font(written: [Token], words: [Text]) -> List<Part>? {
   size_at =
     try words.find_where(word => font_part_of(word) is none and not is_one_of(word, "normal"))
   if not is_font_size(words[size_at], words[size_at + 1..]) { return none }
 
   has_line_height = words.get(size_at + 1) == "/"
-  line_height = if has_line_height { try words.get(size_at + 2) } else { "normal" }
+  line_height = if has_line_height { given(try words.get(size_at + 2)) } else { reset_to("normal") }
   family = tokens.after_words(written, size_at + if has_line_height { 3 } else { 1 })
   if not is_family(family) { return none }
 
   keywords = words[..size_at].filter(word => not is_one_of(word, "normal"))
   parts = try assign(keywords, ["normal", "normal", "normal", "normal"], font_part_of)
   parts
-    + [words[size_at], tokens.text_of(family), line_height]
-    + reset_by_font.map(reset => reset.1)
+    + [given(words[size_at]), given(tokens.text_of(family)), line_height]
+    + reset_by_font.map(reset => reset_to(reset.1))
 }
 
-// Returns a value for each longhand, in the order of `longhands_of`.
-fn split(property: Str, written: [Token]) -> List<Text>? {
+// Returns a part for each longhand, in the order of `longhands_of`.
+fn split(property: Str, written: [Token]) -> List<Part>? {
   // What var() stands for could be any of the parts, or several.
   if written.any(token => token.kind is :name(name) and is_one_of(name, "var")) { return none }
 
@@ -178,17 +186,18 @@ fn split(property: Str, written: [Token]) -> List<Text>? {
   match property {
     "font" => split_font(written, words)
     "font-variant" if words is [caps] and is_one_of(caps, "normal small-caps") =>
-      words + other_variants.map(_ => "normal")
+      [given(caps)] + other_variants.map(_ => given("normal"))
     "margin" | "padding" | "inset" | "border-width" | "border-style" | "border-color" =>
-      split_sides(words)
-    "border-top" | "border-right" | "border-bottom" | "border-left" | "column-rule" =>
-      split_line(words)
+      (try split_sides(words)).map(value => given(value))
+    "border-top" | "border-right" | "border-bottom" | "border-left" => split_line(words)
+    "column-rule" => (try split_line(words)).map(part => given(part.value))
     "border" => {
       line = try split_line(words)
-      sides.flat_map(_ => line) + reset_by_border.map(reset => reset.1)
+      sides.flat_map(_ => line) + reset_by_border.map(reset => reset_to(reset.1))
     }
     "background" if words is [color] and is_color(color) => {
-      [color, "none", "0%", "0%", "auto", "repeat", "scroll", "padding-box", "border-box"]
+      initial = ["none", "0%", "0%", "auto", "repeat", "scroll", "padding-box", "border-box"]
+      [given(color)] + initial.map(value => reset_to(value))
     }
     else => none
   }
@@ -212,7 +221,11 @@ pub fn expand(property: Str, written: [Token]) -> List<Longhand> {
     return names.map(name => Longhand { property: name, value })
   }
 
-  values =
+  parts =
     split(property, written) else return names.map(name => Longhand { property: name, value: none })
-  List.filled_by(names.size, at => Longhand { property: names[at], value: values[at] })
+  List.filled_by(names.size, at => Longhand {
+    property: names[at],
+    value: parts[at].value,
+    is_reset: parts[at].is_reset,
+  })
 }

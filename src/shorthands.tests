@@ -116,6 +116,50 @@ test "a keyword such as inherit goes to every longhand" {
   expect values("list-style", keyword) == "{keyword}|{keyword}|{keyword}"
 }
 
+// The longhands that a declaration does more than reset.
+fn worded(property: Str, value: Str) -> Text {
+  longhands = expand(property, tokens.read(value)).filter(each => not each.is_reset)
+  longhands.map(longhand => longhand.property).join(" ")
+}
+
+test "a font only resets what it has no word for, and a normal before its size is for nothing" {
+  expect worded("font", each("12px serif", "normal NORMAL normal normal 12px normal"))
+    == "font-size font-family"
+  expect worded("font", "italic normal 12px/normal serif")
+    == "font-style font-size font-family line-height"
+  expect worded("font", "condensed 400 small-caps medium a")
+    == "font-variant-caps font-weight font-stretch font-size font-family"
+}
+
+test "a background or a border only resets what it has no word for, whatever the word's value" {
+  expect worded("background", each("white", "transparent")) == "background-color"
+  side = each("border-top", "border-right", "border-bottom", "border-left")
+  expect worded(side, "none") == "{side}-style"
+  expect worded(side, "currentcolor medium") == "{side}-width {side}-color"
+  expect worded("border", "0") == names("border-width")
+  expect worded("border", "1px solid red") + " " + names("border-image") == names("border")
+}
+
+test "a keyword, a value that can't be split and any other shorthand reset nothing" {
+  (property, value) = each(
+    ("font", "inherit"),
+    ("font", "caption"),
+    ("font", "oblique 9deg 1em a"),
+    ("background", "initial"),
+    ("background", "url(a.png)"),
+    ("border", "unset"),
+    ("border", "var(--a) solid"),
+    ("border-top", "1px 2px"),
+    ("border-width", "0"),
+    ("column-rule", "solid"),
+    ("font-variant", "small-caps"),
+    ("outline", "solid"),
+    ("margin", "0"),
+    ("font-weight", "normal"),
+  )
+  expect worded(property, value) == names(property)
+}
+
 type Gap = space | comment | nothing
 
 // CSS needs no gap after a bracket, a quote or a `%`, or before a quote, a `#` or a `+`.
