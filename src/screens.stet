@@ -34,6 +34,7 @@ pub type Row =
   | property(element: Size, name: Text, source: Entry?, left_out: Int)
   | competitor(Competitor)
   | inheritance(Inheritance)
+  | only_reset(count: Size)  // of the properties that aren't listed
   | rule(Size)
   | selector(Selector)
   | declaration(Declaration)
@@ -53,7 +54,7 @@ pub fn Row.target(self) -> Place? {
     :rule(at) => :rule(at)
     :skipped(item) => :rule(try item.rule())
     :property(at, name, _, _) => :property(at, name)
-    :heading(_) | :selector(_) | :declaration(_) => none
+    :heading(_) | :only_reset(_) | :selector(_) | :declaration(_) => none
   }
 }
 
