@@ -1,13 +1,18 @@
 // What the tester is looking at. This module knows nothing about the terminal.
 import ./document { Document }
+import ./resets
 import ./screens { Place, Row }
 import ./selectors { Selector }
 
 // The selector that narrows the tree.
 pub data Filter { text: Text = "", selectors: List<Selector> = [], match_count: Size = 0 }
 
-// `place` is none for the tree.
-pub data Screen { place: Place? = none, rows: Frozen<List<Row>>, selected: Size = 0 }
+pub data Screen {
+  place: Place? = none,  // none for the tree
+  rows: Frozen<List<Row>>,
+  selected: Size = 0,
+  with_resets: Frozen<List<Row>>? = none,  // all of an element's rows, while its resets are hidden
+}
 
 // The event loop copies this for each key, so what's large is Frozen.
 pub type App {
@@ -16,6 +21,7 @@ pub type App {
   pub readonly trail: List<Screen> = [],  // the screens to go back to, beginning with the tree
   pub readonly filter: Filter = Filter {},
   pub is_typing: Bool = false,
+  shows_resets: Bool = false,
 }
 
 pub fn App.new(take document: Document) -> App {
@@ -27,14 +33,37 @@ pub fn App.select(edit self, row: Size) { @screen.selected = row }
 
 pub fn App.selected_row(self) -> read Row? { @screen.rows.get(@screen.selected) }
 
+// Shows or hides the resets on an element's screen, to agree with the tester's choice.
+fn App.follow_choice(edit self) {
+  some(:element(at, _)) = @screen.place else return
+  if @shows_resets == (@screen.with_resets is none) { return }
+
+  selected = copy @screen.rows[@screen.selected]
+  if @screen.with_resets.take() is some(all) {
+    @screen.rows = all
+  } else {
+    fewer = Frozen.of(resets.hide(@document.value, at, @screen.rows.value))
+    @screen.with_resets = replace(edit @screen.rows, fewer)
+  }
+
+  @screen.selected = @screen.rows.find(selected) else 0
+}
+
+pub fn App.toggle_resets(edit self) {
+  @shows_resets = not @shows_resets
+  @follow_choice()
+}
+
 pub fn App.open(edit self, place: Place) {
   rows = Frozen.of(screens.rows_of(@document.value, place))
   selected = if rows.value is [:heading(_), :element(_), ..] { 1 } else { 0 }
   @trail.push(replace(edit @screen, Screen { place, rows, selected }))
+  @follow_choice()
 }
 
 pub fn App.go_back(edit self) {
   if @trail.pop() is some(earlier) { @screen = earlier }
+  @follow_choice()
 }
 
 pub fn App.go_to_tree(edit self) {

@@ -16,13 +16,14 @@ const finer_font_parts = `
   `
 
 // What a declaration may name, and the properties that it then sets.
-pub table Name | text: Str    | sets: Str {
-  color        | "color"      | "color"
-  font         | "font"       | "{main_font_parts} {finer_font_parts}"
-  font_size    | "font-size"  | "font-size"
-  overflow     | "overflow"   | "overflow-x overflow-y"
-  overflow_x   | "overflow-x" | "overflow-x"
-  everything   | "all"        | ""
+pub table Name | text: Str     | sets: Str {
+  color        | "color"       | "color"
+  font         | "font"        | "{main_font_parts} {finer_font_parts}"
+  font_size    | "font-size"   | "font-size"
+  line_height  | "line-height" | "line-height"
+  overflow     | "overflow"    | "overflow-x overflow-y"
+  overflow_x   | "overflow-x"  | "overflow-x"
+  everything   | "all"         | ""
 }
 
 // In the order that an element lists them.
@@ -32,6 +33,11 @@ pub const all_properties: List<Text> =
 pub fn is_inherited(property: Str) -> Bool { not property.starts_with("overflow") }
 
 pub data Setting { name: Name, value: Value, is_important: Bool }
+
+// A font's own value has words for just its size and its family.
+pub fn Setting.only_resets(self, property: Str) -> Bool {
+  @name is :font and @value is :own and property is not "font-size" | "font-family"
+}
 
 // The _ stands for the step's names.
 pub table Unsupported | text: Str              | what: Str {
@@ -424,7 +430,7 @@ fn World.write_settings(edit self, file: Str, settings: [Setting]) -> List<Decla
       @omit(text, "the all shorthand isn't supported", location, :could_set_anything)
     } else if setting.value is not :invalid {
       declared.push(Declared { location, setting, value })
-    } else if setting.name is :overflow | :overflow_x {
+    } else if setting.name is :line_height | :overflow | :overflow_x {
       // These aren't judged.
       declared.push(Declared { location, setting: Setting { ..setting, value: :own }, value })
     } else {

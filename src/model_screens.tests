@@ -12,7 +12,12 @@ pub type Screen =
   | skipped
 
 // `text` has " | " between its columns, and `detail` is part of the sentences below the list.
-pub data Line { text: Text, opens: Screen? = none, detail: Text = "" }
+pub data Line {
+  text: Text,
+  opens: Screen? = none,
+  detail: Text = "",
+  is_reset: Bool = false,  // It's for a shorthand that only resets the property that it's under.
+}
 
 fn label(world: World, at: Size) -> Text {
   node = world.nodes[at]
@@ -89,7 +94,12 @@ fn contest(world: World, subject: Size, owner: Size, property: Str) -> List<Line
       outcome,
       candidate.declared.location,
     ]
-    Line { text: "    {mark} {columns.join(" | ")}", opens: :rule(candidate.rule), detail }
+    Line {
+      text: "    {mark} {columns.join(" | ")}",
+      opens: :rule(candidate.rule),
+      detail,
+      is_reset: candidate.declared.setting.only_resets(property),
+    }
   })
 }
 
@@ -134,11 +144,13 @@ fn property_lines(world: World, at: Size, property: Str) -> List<Line> {
   name = label(world, ancestor)
   levels = world.ancestors(at).size - world.ancestors(ancestor).size
   opens: Screen = :element(ancestor, property)
+  is_reset = world.ranked(ancestor, property)[0].declared.setting.only_resets(property)
   if source == ancestor {
     lines.push(Line {
       text: "  ↑ inherited from {name}",
       opens,
       detail: "responsible for {property} is {name}, {levels} level",
+      is_reset,
     })
 
     lines += contest(world, at, ancestor, property)
@@ -147,13 +159,29 @@ fn property_lines(world: World, at: Size, property: Str) -> List<Line> {
       text: "    ✗ {written(world.ranked(ancestor, property)[0])} | only inherited from {name}",
       opens,
       detail: "so this one, from {name}, {levels} level",
+      is_reset,
     })
   }
 
   lines
 }
 
-fn element(world: World, at: Size, first: Text?) -> List<Line> {
+// What's left of a property's lines while resets are hidden.
+fn without_resets(world: World, at: Size, property: Str) -> List<Line> {
+  lines = property_lines(world, at, property)
+  is_doubted = world.omissions.any(omission => {
+    omission.cause is :refused(rule, subject)
+      and world.could_be(subject, at)
+      and world.rules[rule].declared.any(each => {
+        sets(each.setting.name, property) and not each.setting.only_resets(property)
+      })
+  })
+
+  if lines.size > 1 and lines[1..].all(line => line.is_reset) and not is_doubted { return [] }
+  lines.filter(line => not (line.is_reset and line.text.starts_with("    ✗")))
+}
+
+fn element(world: World, at: Size, first: Text?, shows_resets: Bool) -> List<Line> {
   listed = model.all_properties.filter(property => {
     not world.ranked(at, property).is_empty()
       or (model.is_inherited(property)
@@ -162,7 +190,18 @@ fn element(world: World, at: Size, first: Text?) -> List<Line> {
 
   in_order =
     listed.filter(property => first == property) + listed.filter(property => first != property)
-  var lines = in_order.flat_map(property => property_lines(world, at, property))
+  groups = in_order.map(property => if shows_resets {
+    property_lines(world, at, property)
+  } else {
+    without_resets(world, at, property)
+  })
+
+  var lines = groups.flat_map(group => group)
+  unlisted = groups.count(group => group.is_empty())
+  if unlisted > 0 {
+    lines.push(Line { text: "Only reset: {unlisted} more (press a)" })
+  }
+
   if lines.is_empty() {
     lines.push(Line { text: "No declaration reaches this element." })
   }
@@ -250,10 +289,10 @@ fn tree(world: World, filter: [Pattern]) -> List<Line> {
   })
 }
 
-pub fn lines_of(world: World, screen: Screen) -> List<Line> {
+pub fn lines_of(world: World, screen: Screen, shows_resets: Bool) -> List<Line> {
   match screen {
     :tree(filter) => tree(world, filter)
-    :element(at, first) => element(world, at, first)
+    :element(at, first) => element(world, at, first, shows_resets)
     :property(at, property) => whole_contest(world, at, property)
     :rule(rule) => opened_rule(world, rule)
     :skipped => world.omissions.map(omission => omitted(world, omission))

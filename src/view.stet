@@ -116,6 +116,9 @@ fn browsing_keys(edit app: App) {
     app.open(:element(parent, none))
   }
 
+  // The “Only reset” row names this key, so that a page with no resets has no mention of it.
+  if app.screen.place is some(:element(_, _)) and ui.is_pressed(:char('a')) { app.toggle_resets() }
+
   if ui.is_pressed(:char('/'), help: "find") {
     app.go_to_tree()
     app.is_typing = true

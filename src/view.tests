@@ -465,6 +465,113 @@ test "no value or name pushes the mark off a narrow screen" {
   expect tester.rows(down)[0].contains(" (1 left out)")
 }
 
+const body_font = `body{font:16px/1.5 Georgia, serif}`
+
+// The names of the properties that the rows list.
+fn headings(rows: [Text]) -> List<Text> {
+  rows.filter_map(row => {
+    (name, value) = row.cut(':')
+    if value is none or name.contains(" ") { none } else { copy name }
+  })
+}
+
+test "what a font only resets is counted in one row, after the properties and before the children" {
+  var tester = Tester.at_paragraph(body_font)
+  font = "    ✓ font: 16px/1.5 Georgia, serif | (0,0,1) body | wins | page.html:1"
+  titles: List<Text> = ["font-family: Georgia, serif", "font-size: 16px", "line-height: 1.5"]
+  more = "Only reset: 16 more (press a)"
+  expect tester.rows()
+    == titles.flat_map(heading => [heading, "  ↑ inherited from body", font]) + [more]
+  expect tester.rows("p")
+    == titles.flat_map(heading => [heading, font]) + [more, "Children", "  p | “x” | page.html:1"]
+}
+
+test "a shows the resets on every element, even one that's gone back to, and hides them again" {
+  var tester = Tester.at_paragraph(body_font)
+  var frame = tester.press(down.repeat(3) + "a")
+  expect headings(body(frame)).size == 19 and body(frame).size == 57
+  expect not frame.text().contains("Only reset") and selection(frame) == "font-size: 16px"
+  expect headings(tester.rows("p")).size == 19
+  frame = tester.press("a" + escape)
+  expect title(frame) == "html › body › p" and selection(frame) == "font-size: 16px"
+  expect headings(body(frame)) == ["font-family", "font-size", "line-height"]
+}
+
+test "the selection stays on its row if that's still there, and otherwise goes to the top" {
+  var tester = Tester.at_paragraph(body_font)
+  top = "font-family: Georgia, serif"
+  expect selection(tester.press(down.repeat(9))) == "Only reset: 16 more (press a)"
+  expect selection(tester.press("\ra")) == top
+  expect selection(tester.press(down.repeat(6))) == "font-stretch: normal"
+  expect selection(tester.press("paa" + escape)) == "font-stretch: normal"
+  expect selection(tester.press(each("a", "pa" + escape))) == top
+
+  // Each property has this same row, so it's known by the heading above it.
+  expect selection(tester.press(down.repeat(7) + "a")) == "↑ inherited from body"
+  expect selection(tester.press(up)) == "line-height: 1.5"
+}
+
+table Resets | css: Str                                     | listed: Str                                    | unlisted: Int {
+  normal     | `p{font:italic normal 12px/normal serif}`    | "font-family font-size font-style line-height" | 15
+  beaten     | `p{font:12px serif; font-weight:bold}`       | "font-family font-size font-weight"            | 16
+  overridden | `body{font:12px serif} p{font-style:italic}` | "font-family font-size font-style"             | 16
+  side       | `p{border-top:none}`                         | "border-top-style"                             | 2
+}
+
+test "a property is listed if a shorthand has a word for it, or it has another declaration" {
+  resets = each(Resets.all)
+  var tester = Tester.at_paragraph(resets.css)
+  expect headings(tester.rows()).join(" ") == resets.listed
+  expect tester.rows().last() == "Only reset: {resets.unlisted} more (press a)"
+  expect headings(tester.rows("a")).size == resets.listed.words().count() + resets.unlisted
+}
+
+test "a background and a border list what they have words for" {
+  var tester = Tester.at_paragraph(`p{background:white; border:1px solid; margin:0}`)
+  sides = ["bottom", "left", "right", "top"]
+  expect headings(tester.rows())
+    == ["background-color"]
+      + sides.flat_map(side => ["border-{side}-style", "border-{side}-width"])
+      + sides.map(side => "margin-{side}")
+  expect tester.rows().last() == "Only reset: 17 more (press a)"
+}
+
+test "a reset that lost isn't under its property, until that's opened" {
+  var tester = Tester.at_paragraph(`p{font:12px serif; font-weight:bold}`)
+  bold = "    ✓ bold | (0,0,1) p | wins | page.html:1"
+  expect tester.rows()[4..] == ["font-weight: bold", bold, "Only reset: 16 more (press a)"]
+  expect tester.rows(down.repeat(4) + "\r" + each("", "a"))[2..]
+    == [bold, "    ✗ font: 12px serif | (0,0,1) p | earlier | page.html:1"]
+
+  // Only an element's screen takes the key.
+  expect tester.rows(escape).size == 7
+}
+
+test "an inherited reset that lost isn't under its property" {
+  var tester = Tester.at_paragraph(`body{font:12px serif} p{font-style:italic}`)
+  expect tester.rows()[6..] == [
+    "font-style: italic",
+    "    ✓ italic | (0,0,1) p | wins | page.html:1",
+    "Only reset: 16 more (press a)",
+  ]
+}
+
+test "a changes nothing where nothing is reset" {
+  (css, count) =
+    each((`p{font:inherit}`, 19), (`p{font:caption}`, 19), (`p{background:url(a.png)}`, 9))
+  var tester = Tester.at_paragraph(css)
+  frame = tester.press(down)
+  expect headings(body(frame)).size == count and not frame.text().contains("Only reset")
+  after = tester.press("a")
+  expect after.text() == frame.text() and selection(after) == selection(frame)
+}
+
+test "a is a letter while a selector is being typed" {
+  var tester = Tester.at_paragraph(`p{border-top:none}`)
+  expect title(tester.press("/a")).starts_with("Selector: pa")
+  expect tester.rows("\x7f\r\r").last() == "Only reset: 2 more (press a)"
+}
+
 // The sentences below the list, without the line of keys.
 fn detail(frame: Frame) -> Text {
   lines = frame.text().lines().map(line => copy line)
@@ -484,9 +591,26 @@ test "the selected row is explained in full" {
 }
 
 test "no run of keys panics, at any size" (choices: List<u8>, columns: u8, rows: u8) {
-  var tester = Tester.new()
+  var tester = Tester.new(css: sample_css + `div { font: 1em a }`)
   tester.session.resize((Int(columns), Int(rows) % 40))
-  keys = ["\r", "\r", down, down, down, up, "\x1b[F", escape, "p", "r", "u", "t", "/", "*", ">"]
+  keys = [
+    "\r",
+    "\r",
+    down,
+    down,
+    down,
+    up,
+    "\x1b[F",
+    escape,
+    "p",
+    "r",
+    "u",
+    "t",
+    "/",
+    "*",
+    ">",
+    "a",
+  ]
   for choice in choices.first_items(40) {
     _ = tester.press(keys[choice % keys.size])
     screen = tester.app.screen
@@ -496,8 +620,14 @@ test "no run of keys panics, at any size" (choices: List<u8>, columns: u8, rows:
 }
 
 // Presses the keys, on a terminal with room for all that the model expects, and compares the two.
-fn Tester.expect_screen(edit self, keys: Str, world: World, screen: Screen) {
-  lines = model_screens.lines_of(world, screen)
+fn Tester.expect_screen(
+  edit self,
+  keys: Str,
+  world: World,
+  screen: Screen,
+  shows_resets: Bool = false,
+) {
+  lines = model_screens.lines_of(world, screen, shows_resets)
   longest = lines.map(line => line.text.size).max() else 0
   @session.resize((max(200, 3 * longest), lines.size + 10))  // A selector has a third of a row.
   expect body(@press(keys)) == lines.map(line => line.text)
@@ -523,17 +653,22 @@ test "every screen on a walk through a crowded page says what the model does" (s
   tester.expect_screen(escape, world, :tree(filter))
   tester.expect_screen(escape, world, :tree([]))
 
-  var screen: Screen = :tree([])
+  var screen: Screen = :tree([]), shows_resets = false
   for _ in 0..12 {
-    lines = model_screens.lines_of(world, screen)
+    lines = model_screens.lines_of(world, screen, shows_resets)
     row = rng.below(lines.size)
     next = lines[row].opens else screen
     tester.app.select(row)
-    tester.expect_screen("\r", world, next)
+    tester.expect_screen("\r", world, next, shows_resets)
+
+    if rng.chance(0.4) {
+      if next is :element(_, _) { shows_resets = not shows_resets }
+      tester.expect_screen("a", world, next, shows_resets)
+    }
 
     // Some rules lead nowhere, so it sometimes goes back.
     if next != screen and rng.chance(0.3) {
-      tester.expect_screen(escape, world, screen)
+      tester.expect_screen(escape, world, screen, shows_resets)
     } else {
       screen = next
     }
