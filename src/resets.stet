@@ -6,6 +6,7 @@ import ./matching
 import ./page { Element }
 import ./screens { Row }
 import ./sheets { Rule }
+import ./true_rows { count_properties, explains_value, is_about, is_hidden }
 
 fn property_of(row: Row) -> Str? {
   match row {
@@ -23,6 +24,8 @@ fn only_resets(document: Document, entry: Entry, property: Str) -> Bool {
 
 // The row lists a reset, or says that one is inherited.
 fn is_reset(document: Document, row: Row) -> Bool {
+  claim result == true_rows.is_reset(document, row)
+
   match row {
     :competitor(listed) => only_resets(document, listed.entry, listed.property)
     :inheritance(passed) => only_resets(document, passed.entry, passed.property)
@@ -50,6 +53,10 @@ fn warns_on(rule: Rule, element: Element) -> Bool {
 
 // The properties that an unsupported selector might do more than reset on the element.
 fn doubted(document: Document, element: Size) -> Set<Text> {
+  claim every property: Text {
+    result.has(property) == true_rows.is_doubted(document, element, property)
+  }
+
   var properties = Set<Text>()
   for rule in document.styles.rules {
     if not warns_on(rule, document.page.elements[element]) { continue }
@@ -65,8 +72,27 @@ fn doubted(document: Document, element: Size) -> Set<Text> {
 
 // The properties that have nothing but resets under them, and no warning to keep.
 fn unlisted(document: Document, element: Size, rows: [Row]) -> Set<Text> {
+  claim every property: Text {
+    result.has(property) == true_rows.is_only_reset(document, element, rows, property)
+  }
+
   var reset = Set<Text>(), kept = doubted(document, element)
-  for row in rows {
+  for at, row in rows {
+    invariant every property: Text {
+      reset.has(property) == any done in 0..at {
+        is_about(rows[done], property) and true_rows.is_reset(document, rows[done])
+      }
+    }
+
+    invariant every property: Text {
+      kept.has(property)
+        == (true_rows.is_doubted(document, element, property) or any done in 0..at {
+          is_about(rows[done], property)
+            and rows[done] is not :property(_, _, _, _)
+            and not true_rows.is_reset(document, rows[done])
+        })
+    }
+
     property = property_of(row) else continue
     if is_reset(document, row) {
       reset.add(property)
@@ -80,18 +106,66 @@ fn unlisted(document: Document, element: Size, rows: [Row]) -> Set<Text> {
 
 // A property that stays listed keeps its winner, and the way to the ancestor that has it, even if
 // that's a reset. Nothing else would explain its value, or what the others lost to.
-pub fn hide(document: Document, element: Size, rows: [Row]) -> List<Row> {
+fn rows_to_show(document: Document, element: Size, rows: [Row]) -> List<Row> {
+  claim result == rows.filter(row => not is_hidden(document, element, rows, row))
+
   hidden = unlisted(document, element, rows)
-  var shown = rows.filter(row => {
+  rows.filter(row => {
     property = property_of(row) else return true
     not hidden.has(property) and not (is_reset(document, row) and has_lost(row))
   })
+}
 
-  count = rows.count(row => row is :property(_, name, _, _) and hidden.has(name))
-  if count > 0 {
-    end = shown.find_where(row => property_of(row) is none) else shown.size
-    shown.insert(end, :only_reset(count))
+fn count_headings(rows: [Row]) -> Size { rows.count(row => row is :property(_, _, _, _)) }
+
+// Adds the row that has the count, after those that are about properties.
+fn with_count(rows: [Row], count: Size) -> List<Row> {
+  proved require every row in rows { row is not :only_reset(_) }
+  claim result.filter(row => row is not :only_reset(_)) == rows
+  claim every row in rows { result.has(row) }
+  claim every row in result { row == :only_reset(count) or rows.has(row) }
+  claim result.count(row => row is :only_reset(_)) == 1
+  claim count_properties(result) == count_properties(rows)
+
+  end = rows.find_where(row => property_of(row) is none) else rows.size
+  proof filter_all(rows[..end], row => row is not :only_reset(_))
+  proof filter_all(rows[end..], row => row is not :only_reset(_))
+  rows[..end] + [:only_reset(count)] + rows[end..]
+}
+
+// Takes all of an element's rows, and returns those that it lists while resets are hidden.
+pub fn hide(document: Document, element: Size, rows: [Row]) -> List<Row> {
+  require rows.all(row => row is not :only_reset(_))
+
+  // Just the hidden rows go, and the others stay in order.
+  claim result.filter(row => row is not :only_reset(_))
+    == rows.filter(row => not is_hidden(document, element, rows, row))
+
+  // One row says how many properties went, if any did.
+  spec missing = count_properties(rows) - count_properties(result)
+  claim result.count(row => row is :only_reset(_)) == if missing > 0 { 1 } else { 0 }
+  claim every row in result {
+    if row is :only_reset(count) { count == missing }
   }
 
-  shown
+  // The harms. A screen with no resets is as it was, and no other declaration is ever hidden.
+  claim if (every row in rows { not true_rows.is_reset(document, row) }) { result == rows }
+  claim every row in rows {
+    if row is not :property(_, _, _, _) and not true_rows.is_reset(document, row) {
+      result.has(row)
+    }
+  }
+
+  // Nothing about a property is listed without its heading, its winner and the way to its ancestor.
+  claim every listed in result, row in rows, property: Text {
+    if is_about(listed, property)
+        and is_about(row, property)
+        and (row is :property(_, _, _, _) or explains_value(row)) {
+      result.has(row)
+    }
+  }
+
+  shown = rows_to_show(document, element, rows)
+  count = count_headings(rows) - count_headings(shown)
+  if count == 0 { shown } else { with_count(shown, count) }
 }

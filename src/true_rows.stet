@@ -1,6 +1,7 @@
 // What it means for a screen's rows to be true. Only claims use this.
 import ./cascade { Entry, beats }
 import ./document { Document }
+import ./matching
 import ./page { Page }
 import ./properties
 import ./screens { Competitor, Inheritance, Row }
@@ -171,6 +172,61 @@ pub spec fn explain_element(document: Document, lineage: [Size], rows: [Row]) ->
     and are_grouped(rows)
     and every property: Text { cover(document, lineage, rows, property) }
 }
+
+spec fn only_resets(document: Document, entry: Entry, property: Str) -> Bool {
+  rule = document.styles.rules.get(entry.rule) else return false
+  declaration = rule.declarations.get(entry.declaration) else return false
+  any longhand in declaration.sets { longhand.property == property and longhand.is_reset }
+}
+
+// The row lists a shorthand under a property that it only resets, or says that one is inherited.
+pub spec fn is_reset(document: Document, row: Row) -> Bool {
+  (row is :competitor(listed) and only_resets(document, listed.entry, listed.property))
+    or (row is :inheritance(passed) and only_resets(document, passed.entry, passed.property))
+}
+
+// The row has the winner on an element, or leads to the ancestor that the value comes from.
+pub spec fn explains_value(row: Row) -> Bool {
+  (row is :competitor(listed) and listed.lost_to is none)
+    or (row is :inheritance(passed) and passed.is_used)
+}
+
+// The rule isn't malformed, and has an unsupported selector that could match the element.
+pub spec fn warns_on(page: Page, rule: Rule, at: Size) -> Bool {
+  :selectors(list) = rule.subject else return false
+  element = page.elements.get(at) else return false
+  (every selector in list { selector.form is not :refused(:malformed(_)) })
+    and any selector in list {
+      selector.form is :refused(:unsupported(_)) and matching.has_outline(element, selector.outline)
+    }
+}
+
+// Such a rule does more than reset the property.
+pub spec fn is_doubted(document: Document, element: Size, property: Str) -> Bool {
+  any rule in document.styles.rules {
+    warns_on(document.page, rule, element) and any declaration in rule.declarations {
+      any longhand in declaration.sets { longhand.property == property and not longhand.is_reset }
+    }
+  }
+}
+
+// There's a reset under the property, and nothing else, and it has no warning to keep.
+pub spec fn is_only_reset(document: Document, element: Size, rows: [Row], property: Str) -> Bool {
+  (any row in rows { is_about(row, property) and is_reset(document, row) })
+    and (every row in rows {
+      if is_about(row, property) { row is :property(_, _, _, _) or is_reset(document, row) }
+    })
+    and not is_doubted(document, element, property)
+}
+
+// The row, which is one of the element's, isn't listed while resets are hidden.
+pub spec fn is_hidden(document: Document, element: Size, rows: [Row], row: Row) -> Bool {
+  (is_reset(document, row) and not explains_value(row)) or any property: Text {
+    is_about(row, property) and is_only_reset(document, element, rows, property)
+  }
+}
+
+pub spec fn count_properties(rows: [Row]) -> Int { rows.count(row => row is :property(_, _, _, _)) }
 
 // The elements in the rows are just those that the rule applies to.
 pub spec fn list_matches(page: Page, rows: [Row], rule: Rule) -> Bool {
