@@ -50,6 +50,9 @@ pub data Explanation { lineage: List<Size>, contests: List<Contest> }
 
 // Returns the elements that a rule applies to, in document order.
 pub fn elements_of(page: Page, rule: Rule) -> List<Size> {
+  // This doesn't rule out a full stack, so tests open rules that are nested to the limit.
+  claim never panics except ["deep recursion"]
+  claim terminates
   claim every at in 0..page.elements.size { result.has(at) == applies(page, rule, at) }
   claim every later in 1..result.size { result[later - 1] < result[later] }
 
@@ -295,11 +298,9 @@ pub proof fn competes_where_it_opens(
   require any longhand in rule.declarations[declaration].sets { longhand.property == property }
 
   claim if explain(document, element) returns explanation {
-    if elements_of(document.page, rule) returns opened {
-      opened.has(element) == any contest in explanation.contests {
-        contest.property == property and any entry in contest.ranking.entries {
-          entry.distance == 0 and entry.rule == position and entry.declaration == declaration
-        }
+    elements_of(document.page, rule).has(element) == any contest in explanation.contests {
+      contest.property == property and any entry in contest.ranking.entries {
+        entry.distance == 0 and entry.rule == position and entry.declaration == declaration
       }
     }
   }

@@ -154,6 +154,21 @@ test "it agrees with the model on crowded pages too" (seed: u64) {
   check_against_model(crowds.plan(seed))
 }
 
+test "a rule that's nested to the limit competes just where it opens" {
+  // Used an even number of times, each of these finds just what the selector inside it does.
+  opener = each(":is(", ":where(", ":not(", ":not(:root, ", ":is(b, ", "ul > li:where(")
+  (inner, ids) = each((".x", "a c"), (".x + li", "b d"), (".q", ""))
+  selector = opener.repeat(32) + inner + ")".repeat(32)
+  loaded = samples.document_of(samples.list_page.replace("CSS", ""), "{selector} \{ top: 0 }")
+  expect loaded.styles.skipped == []
+
+  opened = elements_of(loaded.page, loaded.styles.rules[0])
+  expect opened.filter_map(at => loaded.page.elements[at].attribute("id")).join(" ") == ids
+  for at in 0..loaded.page.elements.size {
+    expect explain(loaded, at).contests.any(contest => contest.property == "top") == opened.has(at)
+  }
+}
+
 // Every element's contests, each with its declarations' locations and the position of its winner.
 fn outcomes(world: World) -> List<(Size, Text, List<Text>, Size?)> {
   loaded = samples.load_world(world)

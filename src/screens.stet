@@ -286,6 +286,9 @@ fn property_rows(document: Document, element: Size, property: Str) -> List<Row> 
 }
 
 fn rule_rows(document: Document, position: Size) -> List<Row> {
+  require position < document.styles.rules.size
+  claim never panics except ["deep recursion"]
+  claim terminates
   claim true_rows.list_matches(document.page, result, document.styles.rules[position])
   claim true_rows.are_in_document_order(result)
 

@@ -1,6 +1,7 @@
 // Types into the built program, PROGRAM, on a terminal of its own. The page has 100,000 elements,
 // a branch that's 2,000 deep, and 10,000 rules in a linked sheet, each with an invalid declaration.
-// One skipped block is 100,000 deep. A second page has 100,000 siblings.
+// One skipped block is 100,000 deep. Other pages have a selector that's 32 deep, and 100,000
+// siblings.
 import exec
 import io
 import net
@@ -93,9 +94,24 @@ fn browse_siblings(selector: Str, matches: Str) {
   })
 }
 
+// The rule's selector is nested as deep as one can be, which is the most stack that matching takes.
+fn browse_nested() {
+  io.save("page.html", "<div>".repeat(2000) + "<em></em>" + "</div>".repeat(2000))
+  io.save(
+    "last.css",
+    ":is(div :not(:not(div :where(".repeat(8) + "em" + "))))".repeat(8) + ` { top: 1px }`,
+  )
+  with_program((terminal, edit screen) => {
+    press(terminal, edit screen, "", "Selector:")
+    press(terminal, edit screen, "/em\r\r", "top: 1px")
+    press(terminal, edit screen, "\x1b[B\r", "Matches 1 element")
+  })
+}
+
 fn main() {
   write_files()
   with_program(browse_large_page)
+  browse_nested()
   browse_siblings("li ~ li", "99,999")
   browse_siblings("li:nth-last-of-type(2n)", "50,000")
 }
