@@ -1,7 +1,7 @@
 // Types into the built program, PROGRAM, on a terminal of its own. The page has 100,000 elements,
 // a branch that's 2,000 deep, and 10,000 rules in a linked sheet, each with an invalid declaration.
-// One skipped block is 100,000 deep. Other pages have a selector that's 32 deep, and 100,000
-// siblings.
+// One skipped block is 100,000 deep. Other pages have a selector that's 32 deep, 10,000 fonts
+// and 100,000 siblings.
 import exec
 import io
 import net
@@ -108,10 +108,25 @@ fn browse_nested() {
   })
 }
 
+// The list has 100,000 children, and 10,000 fonts that compete for each of 19 properties.
+fn browse_resets() {
+  io.save("page.html", "<ul>" + "<li></li>".repeat(100_000) + "</ul>")
+  io.save("last.css", `ul, ul:hover { font: 1em a }`.repeat(10_000) + `li { font: 2em b }`)
+  with_program((terminal, edit screen) => {
+    press(terminal, edit screen, "", "Selector:")
+    press(terminal, edit screen, "\r", "font-family: a (10000 left out)")
+    press(terminal, edit screen, "\x1b[F\r", "Only reset: 17 more")
+    press(terminal, edit screen, "a", "font-stretch: normal")
+    press(terminal, edit screen, "\x1b[D", "<li> at page.html:1")
+    press(terminal, edit screen, "a\r", "Only reset: 17 more")
+  })
+}
+
 fn main() {
   write_files()
   with_program(browse_large_page)
   browse_nested()
+  browse_resets()
   browse_siblings("li ~ li", "99,999")
   browse_siblings("li:nth-last-of-type(2n)", "50,000")
 }
