@@ -11,7 +11,7 @@ pub data Screen {
   place: Place? = none,  // none for the tree
   rows: Frozen<List<Row>>,
   selected: Size = 0,
-  with_resets: Frozen<List<Row>>? = none,  // all of an element's rows, while its resets are hidden
+  with_resets: Frozen<List<Row>>? = none,  // all of an element's rows, while it has resets hidden
 }
 
 // The event loop copies this for each key, so what's large is Frozen.
@@ -37,6 +37,11 @@ pub fn App.selected_row(self) -> read Row? { @screen.rows.get(@screen.selected) 
 fn App.follow_choice(edit self) {
   some(:element(at, _)) = @screen.place else return
   if @shows_resets == (@screen.with_resets is none) { return }
+
+  // Hiding copies the rows, and an element may have 100,000 children.
+  if not @shows_resets and not @screen.rows.any(row => resets.is_reset(@document.value, row)) {
+    return
+  }
 
   selected = copy @screen.rows[@screen.selected]
   if @screen.with_resets.take() is some(all) {

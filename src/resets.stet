@@ -23,7 +23,7 @@ fn only_resets(document: Document, entry: Entry, property: Str) -> Bool {
 }
 
 // The row lists a reset, or says that one is inherited.
-fn is_reset(document: Document, row: Row) -> Bool {
+pub fn is_reset(document: Document, row: Row) -> Bool {
   claim result == true_rows.is_reset(document, row)
 
   match row {
