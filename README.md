@@ -30,6 +30,7 @@ then any other sheets that you name.
 | Enter or → | Open an element into its properties, a property into all its rules, an inherited value into the ancestor responsible, or a rule into the elements that it matches |
 | Esc or ← | Go back |
 | `p`, `t` | Open the element's parent, or return to the tree |
+| `a` | On an element, show what a shorthand only resets, or hide it again. The choice holds for every element |
 | `r`, `u` | List every rule, or the unsupported selectors and all else that was skipped |
 | `q` | Quit |
 
@@ -37,6 +38,12 @@ As in a browser, an invalid color or font is thrown away, and so is a whole rule
 as `a:bogus`. `(1 left out)` warns that something was skipped that might have set the property, such
 as an invalid value, a refused selector or an `@media`. Open the property to see it. An unsupported
 selector such as `a:hover` warns only on an `a`, and on what's inside one.
+
+A `font`, a `background` or a border *only resets* the longhands that its value has no word for, as
+`font: 12px serif` does `font-kerning`. An element's screen hides those, and counts the properties that
+went in a row such as `Only reset: 16 more (press a)`. A reset is still shown if it's the winner of a
+property that's listed anyway, as in `font-weight: bold; font: 12px serif`. A property also stays if an
+unsupported selector might give it a value on that element. Opening a property always lists everything.
 
 ## Selectors
 | Kind | What's supported |
@@ -54,6 +61,7 @@ selector such as `a:hover` warns only on an `a`, and on what's inside one.
 - Nested rules, `all`, at-rules such as `@media` and `@import`, and a sheet whose `media` lists neither
   plain `all` nor plain `screen` are listed and never apply.
 - A malformed declaration is only on the `u` screen, and marks no property.
+- While a property is hidden as only reset, so is its `(1 left out)`, such as that of an `@media`.
 - Only the values of `color`, `background-color`, `font`, `font-size`, `font-weight` and `font-style`
   are judged, and not if they have a function in them. So `width: bluish`, `background: bluish` and
   `color: rgb(1,2)` can win.
@@ -68,20 +76,29 @@ NOTES.md has the finer points.
 
 ## What's proved
 The proofs begin once the page and its sheets have been read into elements and rules, and end at each
-screen's rows, before those are put into words. They don't rule out a panic.
+screen's rows, before those are put into words. They don't rule out a panic, except in opening a rule.
 
 - **What competes.** A property's contest has every declaration of it from every rule that matches the
   element or an ancestor, once, and no other, with its own importance, specificity and place. A rule
   competes on exactly the elements that it opens into, and lists each once, in order.
-- **What wins.** An element's screen has all the declarations on it and on the ancestor that it
-  inherits from, and a property's has every ancestor's. Each is below those that beat it: the nearer
-  element, then importance, then a `style` attribute, then specificity part by part, then source order.
-  An inherited value is below all of the element's own. A loser names the real winner on its element,
-  and the reason that's picked is the first of those on which they differ.
+- **Opening a rule** always ends, and never crashes unless memory or the stack runs out. Those two
+  couldn't be ruled out, since matching recurses, so they're all that's assumed when a rule is said to
+  compete where it opens. That the stack is enough is only tested, on selectors nested to the limit of
+  32.
+- **What wins.** With resets shown, an element's screen has all the declarations on it and on the
+  ancestor that it inherits from, and a property's has every ancestor's. Each is below those that beat
+  it: the nearer element, then importance, then a `style` attribute, then specificity part by part,
+  then source order. An inherited value is below all of the element's own. A loser names the real
+  winner on its element, and the reason that's picked is the first of those on which they differ.
 - **What's inherited.** The element's own winner is used unless it asks to inherit. Otherwise the
   value is traced to the nearest ancestor whose winner doesn't ask to, if every element in between
   passes it down, and its row leads to that ancestor. A value that's shown as beaten is the one that
-  the element would have inherited, and is shown whenever there is one.
+  the element would have inherited, and with resets shown, it's there whenever there is one.
+- **What's hidden.** Hiding resets takes out just the resets that lost, and the properties that have
+  only resets under them and no unsupported selector's warning to keep. The other rows stay, in order,
+  so a screen with no resets is unchanged. A property that's listed keeps its winner and the row that
+  leads to its ancestor. If any properties went, one row has their number. Which longhands a value
+  only resets, where that row goes, and that `a` switches between the two lists are only tested.
 - **What matches.** A supported selector matches as defined at the top of src/matching.stet, with its
   combinators, positions, An+B and attribute operators. `:is()` and `:where()` find just the elements
   that their members do, and `:not()` just the others. Specificity counts each id, each class,
@@ -101,7 +118,8 @@ screen's rows, before those are put into words. They don't rule out a panic.
 - **The narrowed tree** is exactly the matches and their ancestors, in order, with just the matches
   marked.
 
-That a shorthand never names a longhand twice is checked on every call, and the first proof relies on it.
+That a shorthand never names a longhand twice is checked on every call, and the first proof relies on
+it.
 
 ## What's only tested
 - Reading: the page's tree and classes, CSS's tokens, splitting a sheet into rules and a list at its
@@ -117,11 +135,12 @@ That a shorthand never names a longhand twice is checked on every call, and the 
 - The words on the screen, including those for a reason, that a mark stays in sight, the order of
   properties, and the keys.
 
-Generated pages with `<style>`, linked and named sheets are compared with a plain model of the cascade,
-and so is every row on a walk through their screens. test/run.stet types into the built program with
-100,000 elements and 10,000 rules, and gives `li ~ li` and `:nth-last-of-type(2n)` a second for each
-screen on 100,000 siblings. Nothing has been compared with a browser, and the tables of
-properties, keywords and pseudo-classes, and their tests, were written from memory of the standards.
+Generated pages with `<style>`, linked and named sheets are compared with a plain model of the
+cascade, and so is every row on a walk through their screens, with resets shown and hidden.
+test/run.stet types into the built program with 100,000 elements and 10,000 rules, and gives `li ~ li`
+and `:nth-last-of-type(2n)` a second for each screen on 100,000 siblings. It also presses `a` under
+10,000 fonts. Nothing has been compared with a browser, and the tables of properties, keywords and
+pseudo-classes, and their tests, were written from memory of the standards.
 
 ## Where things are
 | In src/ | What they have |
@@ -132,7 +151,7 @@ properties, keywords and pseudo-classes, and their tests, were written from memo
 | document, load | A page with its sheets in source order, and reading those from files |
 | matching, cascade, properties, explain | Which rules apply, which wins, and what's inherited |
 | left_out | What was skipped but might have set a property |
-| screens, app | Each screen's rows, and the way between screens |
+| screens, resets, app | Each screen's rows, which of them are hidden, and the way between screens |
 | wording, details, view, main | The text, the layout and keys, and the terminal |
 | standard, small_set, true_rows, proofs/ | The definitions and lemmas that only claims use |
 | model, model_screens and crowds (.tests) | The plain model, what it expects on screen, and pages to try |
