@@ -82,9 +82,9 @@ screen's rows, before those are put into words. They don't rule out a panic, exc
   element or an ancestor, once, and no other, with its own importance, specificity and place. A rule
   competes on exactly the elements that it opens into, and lists each once, in order.
 - **Opening a rule** always ends, and never crashes unless memory or the stack runs out. Those two
-  couldn't be ruled out, since matching recurses, so they're all that's assumed when a rule is said to
-  compete where it opens. That the stack is enough is only tested, on selectors nested to the limit of
-  32.
+  couldn't be ruled out, since matching recurses and fills sets. So the proof that a rule competes where
+  it opens still supposes that there's enough of both, and that the element's own screen opens. That the
+  stack is enough is only tested, on selectors nested to the limit of 32.
 - **What wins.** With resets shown, an element's screen has all the declarations on it and on the
   ancestor that it inherits from, and a property's has every ancestor's. Each is below those that beat
   it: the nearer element, then importance, then a `style` attribute, then specificity part by part,
@@ -118,8 +118,7 @@ screen's rows, before those are put into words. They don't rule out a panic, exc
 - **The narrowed tree** is exactly the matches and their ancestors, in order, with just the matches
   marked.
 
-That a shorthand never names a longhand twice is checked on every call, and the first proof relies on
-it.
+That a shorthand never names a longhand twice is checked on every call, and the first proof relies on it.
 
 ## What's only tested
 - Reading: the page's tree and classes, CSS's tokens, splitting a sheet into rules and a list at its
