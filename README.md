@@ -75,64 +75,63 @@ unsupported selector might give it a value on that element. Opening a property a
 NOTES.md has the finer points.
 
 ## What's proved
-The proofs begin once the page and its sheets have been read into elements and rules, and end at each
-screen's rows, before those are put into words. They don't rule out a panic, except in opening a rule.
+The proofs cover the work from the page and its rules, as they were read, to each screen's rows. Reading
+them and putting the rows into words are only tested, so a page or a selector that's misread can still get
+a wrong winner. REVIEWS.md has known cases. What's skipped, such as a rule inside `@media`, isn't a rule here.
 
-- **What competes.** A property's contest has every declaration of it from every rule that matches the
-  element or an ancestor, once, and no other, with its own importance, specificity and place. A rule
-  competes on exactly the elements that it opens into, and lists each once, in order.
-- **Opening a rule** always ends, and never crashes unless memory or the stack runs out. Those two
-  couldn't be ruled out, since matching recurses and fills sets. So the proof that a rule competes where
-  it opens still supposes that there's enough of both, and that the element's own screen opens. That the
-  stack is enough is only tested, on selectors nested to the limit of 32.
-- **What wins.** With resets shown, an element's screen has all the declarations on it and on the
-  ancestor that it inherits from, and a property's has every ancestor's. Each is below those that beat
-  it: the nearer element, then importance, then a `style` attribute, then specificity part by part,
-  then source order. An inherited value is below all of the element's own. A loser names the real
-  winner on its element, and the reason that's picked is the first of those on which they differ.
-- **What's inherited.** The element's own winner is used unless it asks to inherit. Otherwise the
-  value is traced to the nearest ancestor whose winner doesn't ask to, if every element in between
-  passes it down, and its row leads to that ancestor. A value that's shown as beaten is the one that
-  the element would have inherited, and with resets shown, it's there whenever there is one.
-- **What's hidden.** Hiding resets takes out just the resets that lost, and the properties that have
-  only resets under them and no unsupported selector's warning to keep. The other rows stay, in order,
-  so a screen with no resets is unchanged. A property that's listed keeps its winner and the row that
-  leads to its ancestor. If any properties went, one row has their number. Which longhands a value
-  only resets, where that row goes, and that `a` switches between the two lists are only tested.
-- **What matches.** A supported selector matches as defined at the top of src/matching.stet, with its
-  combinators, positions, An+B and attribute operators. `:is()` and `:where()` find just the elements
-  that their members do, and `:not()` just the others. Specificity counts each id, each class,
-  attribute or pseudo-class, and each tag, but `:is()` and `:not()` count as their most specific member
-  and `:where()` as nothing. A list competes as its most specific selector that matches. Which elements
-  are empty, and splitting a value into words for `~=`, are only tested.
-- **What's refused.** A selector is supported only if its tokens spell one of the small set, as
-  src/small_set.stet defines it, and a list of only those is never refused. So an unsupported member
-  makes its whole selector unsupported, at any depth, unless it's in a bad one that's ignored. A rule's
-  refused selectors match nothing, and are all on the `u` screen.
-- **What's left out.** A property's screen ends with just the skipped items that bear on it, each once,
-  in the order that they were skipped, and its heading's count is the number of those. A refused
-  selector bears on what its rule sets, just where the element or an ancestor has the tag, ids and
-  classes that were noted for it. An invalid declaration counts just where its rule applies to the
-  element or an ancestor. Noting the right names, so that no warning is lost, is only tested. So are
-  which properties an item names, and which rule an invalid declaration is in.
-- **The narrowed tree** is exactly the matches and their ancestors, in order, with just the matches
-  marked.
+- **What competes.** Every declaration of a property competes, once, if its rule matches the element or
+  an ancestor, and no other does. A rule competes on exactly the elements that it opens into, and lists
+  each once, in order.
+- **What wins.** A declaration is listed below those that beat it. The nearer element counts first, then
+  importance, a `style` attribute, specificity part by part, and source order. A loser names the real winner
+  on its element, and its reason is the first of those on which they differ. A property's screen has the
+  declarations on the element and on every ancestor. With resets shown, an element's screen has its own,
+  and below them those on the ancestor responsible.
+- **What's inherited.** The element's own winner is used unless it asks to inherit. Otherwise the value
+  comes from the nearest ancestor whose winner doesn't ask to, if every element in between passes it down,
+  and its row opens that ancestor. An inherited value that's shown as beaten is the one that the element
+  would have had. With resets shown, it's there whenever there is one.
+- **What's hidden.** Hiding takes out just the resets that lost, and the properties that have only resets
+  under them. Such a property stays if an unsupported selector might give it a value on that very element,
+  but no other warning keeps it. The other rows stay, in order, so a listed property keeps its winner and
+  the row that opens its ancestor. If any properties went, one row has their number.
+- **What matches.** Once a supported selector has been read into parts, it matches as the top of
+  src/matching.stet defines. `:is()` and `:where()` find just the elements that their members do, and
+  `:not()` just the others. That each part is read as the right one, such as `+` and not `~`, is only tested.
+- **How specific it is.** Specificity counts the ids, then the classes, attributes and pseudo-classes, and
+  then the tags. `:is()` and `:not()` count as their most specific member, and `:where()` as nothing. A
+  list competes as its most specific selector that matches.
+- **What's refused.** A selector is supported only if it's in the small set that src/small_set.stet
+  defines, and a list of only those is never refused. An unsupported part gets its whole selector refused,
+  even inside `:not()`, unless it's in a bad member that `:is()` or `:where()` ignores. A rule's refused
+  selectors match nothing, and are all on the `u` screen. Whether one also drops the rest of its rule, which
+  can change the winner, is only tested.
+- **What's left out.** As an item is skipped, the program notes which properties and elements it might
+  affect. A property's screen ends with just the items that were noted for it, on that element or an
+  ancestor, each once, and its heading has their number. That those notes are right, so that no warning is
+  lost, is only tested.
+- **The narrowed tree** is exactly the matches and their ancestors, in order, with just the matches marked.
+- **Working out a rule's rows** always ends, and never crashes unless memory or the stack runs out. That the
+  stack is enough is only tested, on selectors nested to the limit of 32. A crash anywhere else, even in
+  drawing those rows, isn't ruled out, and the rules above hold when there's none.
 
-That a shorthand never names a longhand twice is checked on every call, and the first proof relies on it.
+“What competes” relies on a shorthand never naming a longhand twice, which is checked on every call.
 
 ## What's only tested
 - Reading: the page's tree and classes, CSS's tokens, splitting a sheet into rules and a list at its
   commas, finding a closing parenthesis, An+B's spellings, what each part of a supported selector
   stands for, which members a list in parentheses ends up with, whether a refused selector spoils its
   list, which pseudo-classes and pseudo-elements are known, reading `!important`, and line numbers.
+- Which elements are empty, and splitting a value into words for `~=`.
 - That typing a rule's selector reads as the same selector, and so finds the same elements.
-- Which values are invalid, and that those are kept out of their rules, so deleting one changes nothing.
+- Which values are invalid, which rule each is in, and that it's kept out, so deleting it changes nothing.
 - Which sheets apply, that their rules and what's skipped are put in source order, listing all else
   that's skipped, and which properties that might have set.
 - What each shorthand sets and how its value is split, which properties are inherited, and what
-  `inherit`, `initial` and `unset` mean. The claims take those from the code.
+  `inherit`, `initial` and `unset` mean. The proofs take those from the code.
+- Which longhands a value only resets, where the `Only reset` row goes, and that `a` shows and hides them.
 - The words on the screen, including those for a reason, that a mark stays in sight, the order of
-  properties, and the keys.
+  properties, an element's list of children, a rule's lists of selectors and declarations, and the keys.
 
 Generated pages with `<style>`, linked and named sheets are compared with a plain model of the
 cascade, and so is every row on a walk through their screens, with resets shown and hidden.
