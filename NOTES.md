@@ -1,14 +1,7 @@
 # Notes
 
 ## Open questions about the spec
-- **Should a reset be hidden even when it's the winner of a property that's still listed?** We keep it,
-  with its “inherited from” row, because of rules 4 and 11. Otherwise `p{font-weight:bold; font:12px serif}`
-  would show a loser and no winner, and `body{font:12px serif} p{font-style:inherit}` would show an
-  inherited value that leads nowhere.
-- **Should a property that's only reset be hidden even when an unsupported selector might set it?** We
-  keep it on an element that the selector could match, because of rule 6. So with
-  `body{font:12px serif} a:hover{font-weight:bold}`, an `a` lists font-weight and its warning. Any other
-  warning, such as that of an `@media` or an invalid value, is hidden with its property until `a` is pressed.
+None.
 
 ## Rules that must always hold
 1. Importance, then specificity, then source order decide which declaration wins.
@@ -132,10 +125,12 @@
 - An element's screen begins with resets hidden. A shorthand isn't listed under a property that it only
   resets, whether it's on the element or an ancestor, and nor is the row that says it's inherited. A
   property that this leaves with no declaration isn't listed, and one row after the last that is says
-  how many aren't. A beaten inherited value counts as a declaration. There are two exceptions:
+  how many aren't. A beaten inherited value counts as a declaration. These are the exceptions:
   - a property stays listed if an unsupported selector could match the element itself, and its rule
-    does more than reset that property;
-  - a property that's listed keeps its winner, and the row that says it's inherited from there.
+    does more than reset that property. So with `body{font:12px serif} a:hover{font-weight:bold}`, an
+    `a` lists font-weight and its warning. No other warning keeps a property listed;
+  - a property that's listed keeps its winner, and the row that says it's inherited from there, even
+    if that's a reset, as in `p{font-weight:bold; font:12px serif}`.
 - On an element's screen, `a` shows the resets or hides them again, even if that screen has none. The
   choice holds for every element, even one that's gone back to. The selection stays on its row if that's
   still there, and otherwise goes to the top. The line of keys doesn't name `a`.
