@@ -284,6 +284,38 @@ test "a known one leaves the rest of its list alone" {
   expect tester.rows()[0] == "color: red ██" and tester.rows("u").size == 3
 }
 
+test "a class, an id, an attribute or a combinator after a pseudo-element drops its rule" {
+  selector = each(
+    "a::before.x",
+    "a::before#x",
+    "a:before[x]",
+    "a::before:hover.x",
+    "a:first-line b",
+    "a::after > b",
+  )
+  var tester = Tester.at_paragraph("p\{color:green} p, {selector}\{color:red}")
+  expect tester.rows()
+    == ["color: green ██ (2 left out)", "    ✓ green | (0,0,1) p | wins | page.html:1"]
+  skipped = tester.rows("u")
+  expect skipped.size == 2 and skipped[1].starts_with("{selector} | malformed: ")
+}
+
+test "a pseudo-class or a pseudo-element after one leaves the rest of its list alone" {
+  var tester = Tester.at_paragraph(
+    `p{color:red} p, a::before:hover, a::before::marker, a > b::after {color:green}`
+  )
+  expect tester.rows() == [
+    "color: green ██",
+    "    ✓ green | (0,0,1) p | wins | page.html:1",
+    "    ✗ red | (0,0,1) p | earlier | page.html:1",
+  ]
+  expect tester.rows("u") == [
+    "a::before:hover | ::before isn't supported | page.html:1",
+    "a::before::marker | ::before isn't supported | page.html:1",
+    "a > b::after | ::after isn't supported | page.html:1",
+  ]
+}
+
 test "a skipped block is left out of the properties that it declares, and adds none" {
   var tester = Tester.at_paragraph(`
     p{color:red; font-family:G; top:0}
