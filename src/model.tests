@@ -228,7 +228,7 @@ fn Simple.text(self) -> Text {
     :language_in_any_case(language) => "[lang={language.name.upper_ascii()} i]"
     :root => ":root"
     :position(position, of_type) => position.text(if of_type { "of-type" } else { "child" })
-    // The model has no malformed rules, so only :is() gets to see a bad member.
+    // The model has no malformed :not(), so only :is() gets to see a bad member.
     :logic(:neither, names, _, _) if @members().size < @listed().size =>
       "{names.text()}:not(:is({list_text(@listed())}))"
     :logic(connective, names, _, _) => "{names.text()}{connective.text}({list_text(@listed())})"
@@ -320,7 +320,23 @@ pub fn Pattern.parts(self) -> List<Simple> {
   start.parts() + [@subject]
 }
 
-pub fn Pattern.problem(self) -> Text? {
+// A combinator follows a pseudo-element.
+fn Pattern.is_malformed(self) -> Bool {
+  @before is :joined(start, _) and start.parts().any(part => part is :unsupported(:before, _))
+}
+
+pub fn is_dropped(list: [Pattern]) -> Bool { list.any(pattern => pattern.is_malformed()) }
+
+pub fn Pattern.problem_in(self, list: [Pattern]) -> Text? {
+  if @is_malformed() {
+    return "malformed: only pseudo-classes and pseudo-elements may follow ::before"
+  }
+
+  if @problem() is some(problem) { return problem }
+  if is_dropped(list) { "malformed: it shares a list with a malformed selector" } else { none }
+}
+
+fn Pattern.problem(self) -> Text? {
   for part in @parts() {
     if part is :unsupported(form, _) { return "{form.what} isn't supported" }
     for member in part.members() {
@@ -350,8 +366,12 @@ pub fn World.matches(self, pattern: Pattern, at: Size) -> Bool {
   candidates.first_items(count).any(other => @matches(start, other))
 }
 
+pub fn World.matches_list(self, list: [Pattern], at: Size) -> Bool {
+  not is_dropped(list) and list.any(pattern => @matches(pattern, at))
+}
+
 pub fn World.applies(self, rule: Rule, at: Size) -> Bool {
-  rule.owner == at or rule.patterns.any(pattern => @matches(pattern, at))
+  rule.owner == at or @matches_list(rule.patterns, at)
 }
 
 // A declaration on one element. `pattern` is none for a style attribute.
@@ -474,8 +494,9 @@ fn World.write_sheet(edit self, file: Str, blocks: [Block]) {
     if block.second is some(second) { patterns.push(second) }
     location = @write(file, list_text(patterns) + " \{")
     for pattern in patterns {
-      reason = pattern.problem() else continue
-      @omit(pattern.text(), reason, location, :refused(@rules.size, pattern.subject))
+      reason = pattern.problem_in(patterns) else continue
+      subject: Simple = if is_dropped(patterns) { :anything } else { pattern.subject }
+      @omit(pattern.text(), reason, location, :refused(@rules.size, subject))
     }
 
     declared = @write_settings(file, block.settings)

@@ -171,6 +171,7 @@ fn without_resets(world: World, at: Size, property: Str) -> List<Line> {
   lines = property_lines(world, at, property)
   is_doubted = world.omissions.any(omission => {
     omission.cause is :refused(rule, subject)
+      and not model.is_dropped(world.rules[rule].patterns)
       and world.could_be(subject, at)
       and world.rules[rule].declared.any(each => {
         sets(each.setting.name, property) and not each.setting.only_resets(property)
@@ -264,7 +265,8 @@ fn opened_rule(world: World, rule: Rule) -> List<Line> {
   lines += matched.map(at => element_line(world, at))
   if rule.owner is none { lines.push(Line { text: "Selectors" }) }
   for pattern in rule.patterns {
-    verdict = pattern.problem().map(why => "never matches: {why}") else specificity(pattern)
+    verdict =
+      pattern.problem_in(rule.patterns).map(why => "never matches: {why}") else specificity(pattern)
     lines.push(Line { text: "  {pattern.text()} | {verdict}" })
   }
 
@@ -275,7 +277,7 @@ fn opened_rule(world: World, rule: Rule) -> List<Line> {
 }
 
 fn tree(world: World, filter: [Pattern]) -> List<Line> {
-  found = world.everyone().filter(at => filter.any(pattern => world.matches(pattern, at)))
+  found = world.everyone().filter(at => world.matches_list(filter, at))
   shown = world.everyone().filter(at => {
     filter.is_empty() or found.has(at) or found.any(inner => world.ancestors(inner).has(at))
   })

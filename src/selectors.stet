@@ -138,6 +138,9 @@ pub fn Problem.text(self) -> Text {
 
 const max_nesting = 32
 
+// The parser's only failure.
+type Malformed { why: Text }
+
 // The parser reads on past what we lack, since a mistake after that still spoils the list. Each
 // member of a list in parentheses has a parser of its own, one `depth` further in.
 type Parser {
@@ -156,7 +159,7 @@ spec fn Parser.so_far(self) -> Verdict {
 
 // What the whole selector is, if the rest is read from this state.
 spec fn Parser.outlook(self, state: State) -> Verdict {
-  worse(@so_far(), judge(state, @rest, @depth))
+  worse(@so_far(), judge(state, @rest, @depth, false))
 }
 
 fn Parser.lack(edit self, what: Str) {
@@ -185,7 +188,7 @@ fn Parser.skip_spaces(edit self) {
   claim @rest.first()?.kind is not some(:space)
   claim every state: State {
     if small_set.state_after(state, :space) == state {
-      judge(state, @rest, @depth) == judge(state, old @rest, @depth)
+      judge(state, @rest, @depth, false) == judge(state, old @rest, @depth, false)
     }
   }
 
@@ -231,7 +234,7 @@ fn Parser.comparison(edit self) -> Comparison? {
 fn Parser.attribute(edit self) -> Condition {
   claim (old self).outlook(:bracket) == if succeeds { @outlook(:step) } else { :malformed }
 
-  malformed = Problem.malformed("expected [name] or [name=value]")
+  malformed = Malformed { why: "expected [name] or [name=value]" }
   @skip_spaces()
   @skip_namespace()
   some(:name(name)) = @next() else fail malformed
@@ -276,7 +279,7 @@ table logical_pseudo_class(name: Str) -> Connective? {
 
 // Reads what follows `(`, and returns what's inside the parentheses.
 fn Parser.enclosed(edit self) -> [Token] {
-  size = tokens.find_closer(@rest) else fail Problem.malformed("( isn't closed")
+  size = tokens.find_closer(@rest) else fail Malformed { why: "( isn't closed" }
   inside = @rest[..size]
   @rest = @rest[size + 1..]
   inside
@@ -285,7 +288,7 @@ fn Parser.enclosed(edit self) -> [Token] {
 // Reads what follows the name of a pseudo-class that must have an argument.
 fn Parser.argument(edit self, name: Str) -> [Token] {
   if not @is_at('(') or @rest[0].follows_comment {
-    fail Problem.malformed("expected ( after :{name}")
+    fail Malformed { why: "expected ( after :{name}" }
   }
 
   @rest = @rest[1..]
@@ -294,7 +297,7 @@ fn Parser.argument(edit self, name: Str) -> [Token] {
 
 // Reads a list of selectors that's inside parentheses. One that forgives leaves out its bad
 // members.
-fn Parser.members(edit self, list: [Token], forgives: Bool) -> List<List<Step>> fails Problem {
+fn Parser.members(edit self, list: [Token], forgives: Bool) -> List<List<Step>> fails Malformed {
   claim @rest == old @rest and @depth == old @depth
   claim worse((old self).so_far(), small_set.judge_list(list, forgives, @depth))
     == if succeeds { @so_far() } else { :malformed }
@@ -307,11 +310,14 @@ fn Parser.members(edit self, list: [Token], forgives: Bool) -> List<List<Step>> 
   var members = List<List<Step>>()
   listed = tokens.split_list(list)
   for at, written in listed {
-    invariant forgives
-      or every done in 0..at { judge(:nothing, listed[done], @depth + 1) is not :malformed }
+    invariant forgives or every done in 0..at {
+      judge(:nothing, listed[done], @depth + 1, false) is not :malformed
+    }
+
     invariant (@first_lacked is not none)
-      == (old @first_lacked is not none
-        or any done in 0..at { judge(:nothing, listed[done], @depth + 1) is :unsupported })
+      == (old @first_lacked is not none or any done in 0..at {
+        judge(:nothing, listed[done], @depth + 1, false) is :unsupported
+      })
 
     var inner = Parser { rest: written, depth: @depth + 1 }
     steps = inner.steps() catch problem {
@@ -334,7 +340,7 @@ fn Parser.nth(edit self, name: Str, among: Among, end: End, inside: [Token]) -> 
     == if succeeds { @so_far() } else { :malformed }
 
   of = inside.find_where(token => token.kind is :name(word) and word.equals_no_case_ascii("of"))
-  malformed = Problem.malformed("expected An+B, odd or even in :{name}()")
+  malformed = Malformed { why: "expected An+B, odd or even in :{name}()" }
   formula = formulas.parse(inside[..of else inside.size]) else fail malformed
   at = of else return :condition(:nth(among, end, formula))
   if among is :of_type { fail malformed }
@@ -347,11 +353,11 @@ fn Parser.nth(edit self, name: Str, among: Among, end: End, inside: [Token]) -> 
 fn Parser.skip_pseudo(edit self, colons: Str, name: Str) {
   is_element = if colons == ":" { pseudos.is_old_element(name) } else { pseudos.is_element(name) }
   if not (is_element or (colons == ":" and pseudos.is_class(name))) {
-    fail Problem.malformed("CSS has no {colons}{name}")
+    fail Malformed { why: "CSS has no {colons}{name}" }
   }
 
   if is_element and @depth > 0 {
-    fail Problem.malformed("{colons}{name} can't be inside parentheses")
+    fail Malformed { why: "{colons}{name} can't be inside parentheses" }
   }
 
   @lack("{colons}{name}")
@@ -364,7 +370,7 @@ fn Parser.pseudo(edit self) -> Component {
   claim @depth == old @depth
 
   colons = if @eat(':') { "::" } else { ":" }
-  some(:name(name)) = @next() else fail Problem.malformed("expected a name after {colons}")
+  some(:name(name)) = @next() else fail Malformed { why: "expected a name after {colons}" }
   if colons == ":" {
     lower = name.lower_ascii()
     if plain_pseudo_class(lower) is some(condition) { return :condition(condition) }
@@ -392,7 +398,7 @@ fn Parser.component(edit self) -> Component {
   match @next() {
     some(:id(id)) => :condition(:id(id))
     some(:symbol('.')) => {
-      some(:name(class)) = @next() else fail Problem.malformed("expected a class after .")
+      some(:name(class)) = @next() else fail Malformed { why: "expected a class after ." }
       :condition(:class(class))
     }
     some(:symbol('[')) => :condition(@attribute())
@@ -401,8 +407,8 @@ fn Parser.component(edit self) -> Component {
       @lack("&")
       :lacked
     }
-    some(:symbol('#')) => fail Problem.malformed("expected an id after #")
-    else => fail Problem.malformed("didn't expect {written}")
+    some(:symbol('#')) => fail Malformed { why: "expected an id after #" }
+    else => fail Malformed { why: "didn't expect {written}" }
   }
 }
 
@@ -417,7 +423,7 @@ fn Parser.step(edit self, combinator: Combinator) -> Step {
   claim @depth == old @depth
   claim if succeeds { @is_at_step_end() }
 
-  if @is_at_step_end() { fail Problem.malformed("expected a tag, a class or an id") }
+  if @is_at_step_end() { fail Malformed { why: "expected a tag, a class or an id" } }
 
   var conditions = List<Condition>(), logic = List<Logic>()
   @step_has_namespace = false
@@ -484,10 +490,14 @@ fn Parser.steps(edit self) -> List<Step> {
 
 fn parse_one(written: [Token]) -> Selector {
   claim (result.form is :supported(_)) == small_set.has(written)
+  claim (result.form is :refused(:malformed(_))) == small_set.is_malformed(written)
 
   text = tokens.text_of(written)
   var parser = Parser { rest: written }
-  steps = parser.steps() catch problem { return Selector { text, form: :refused(problem) } }
+  steps = parser.steps() catch problem {
+    return Selector { text, form: :refused(:malformed(problem.why)) }
+  }
+
   if parser.first_lacked is some(what) {
     // With a namespace, we can't tell which elements the step's names stand for.
     outline = if parser.step_has_namespace { Outline {} } else { outline_of(steps[steps.size - 1]) }
@@ -509,6 +519,12 @@ pub fn parse_list(written: [Token]) -> List<Selector> {
 
   claim if every part in parts { small_set.has(part) } {
     every selector in result { selector.form is :supported(_) }
+  }
+
+  // A list that CSS drops matches nothing, and any other keeps all that's in the small set.
+  spec is_dropped = any part in parts { small_set.is_malformed(part) }
+  claim every at, selector in result {
+    (selector.form is :supported(_)) == (small_set.has(parts[at]) and not is_dropped)
   }
 
   var list = tokens.split_list(written).map(parse_one)

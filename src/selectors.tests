@@ -109,8 +109,6 @@ test "no form of CSS that we lack is supported, wherever it stands" {
     ":nth-child(1 of a)",
     ":nth-last-child(odd OF.a, b)",
     ":lang(en)",
-    ":before",
-    "::before",
     ":root:hover",
     ":HOVER",
     `:\68over`,
@@ -131,6 +129,42 @@ test "no form of CSS that we lack is supported, wherever it stands" {
 
   [refused, other] = parse("{before}{form}{after}, h1") else panic("there are two selectors")
   expect refused.form is :refused(:unsupported(_)) and other.form is :supported(_)
+}
+
+table Sequel      | text: Str      | is_pseudo: Bool {
+  nothing         | ""             | true
+  lacked_class    | ":hover"       | true
+  supported_class | ":first-child" | true
+  logic           | ":not(.c > d)" | true
+  other_argument  | ":has(#c [d])" | true
+  element         | "::marker"     | true
+  old_element     | ":after"       | true
+  class           | ".c"           | false
+  id              | "#c"           | false
+  attribute       | "[c]"          | false
+  nesting         | "&"            | false
+  descendant      | " d"           | false
+  bare_descendant | " :hover"      | false
+  child           | " > d"         | false
+  next            | "+:root"       | false
+  later           | "~*"           | false
+  column          | "||d"          | false
+}
+
+test "a pseudo-element is unsupported if only pseudos follow it, and otherwise spoils its list" {
+  start = each("", "a", "*", "#c > a", ":root [c]")
+  element = each(":before", "::before", ":FIRST-line", "::part(a b)", "::-webkit-x")
+  for first in Sequel.all {
+    for second in Sequel.all {
+      [refused, other] = parse("{start}{element}{first.text}{second.text} , h1")
+        else panic("there are two selectors")
+      if first.is_pseudo and second.is_pseudo {
+        expect refused.form is :refused(:unsupported(_)) and other.form is :supported(_)
+      } else {
+        expect refused.form is :refused(:malformed(_)) and other.form is :refused(_)
+      }
+    }
+  }
 }
 
 test "a namespace is a name or a star, at the start of a step" {
@@ -284,7 +318,10 @@ test "a pseudo spoils its list unless a standard has that name with those colons
       is_known = standard_pseudos.words().has(pseudo) or pseudo.starts_with("::-webkit-")
       written = pseudo + argument_for(name)
       expect spoils_its_list(written) != is_known
-      expect spoils_its_list("a:hover + b{written.upper_ascii()}.c d") != is_known
+      expect spoils_its_list("a:hover + b{written.upper_ascii()}:hover") != is_known
+
+      is_class = is_known and not standard_pseudos.words().has("::{variant}") and colons == ":"
+      expect spoils_its_list("a:hover + b{written.upper_ascii()}.c d") != is_class
     }
   }
 }

@@ -70,22 +70,25 @@ spec fn lacked_next(state: State, rest: [Token]) -> (State, Size)? {
   }
 }
 
-// Judges the rest of a selector that's inside `depth` lists.
-pub spec fn judge(state: State, rest: [Token], depth: Int) -> Verdict {
+// Judges the rest of a selector that's inside `depth` lists. Once a selector has had a
+// pseudo-element, all that's left of it has to be pseudo-classes and pseudo-elements.
+pub spec fn judge(state: State, rest: [Token], depth: Int, had_element: Bool) -> Verdict {
   decreases (32 - depth, rest.size, 2)
 
   token = rest.first() else return if state is :step { :supported } else { :malformed }
+  if had_element and state is :step and token.kind is not :symbol(':') { return :malformed }
   if lacked_next(state, rest) is some((next, size)) {
-    return worse(:unsupported, judge(next, rest[size..], depth))
+    return worse(:unsupported, judge(next, rest[size..], depth, had_element))
   }
 
   if state is :colon | :two_colons and token.kind is :name(name) {
-    return judge_pseudo(state is :colon, name, rest[1..], depth)
+    has_element = had_element or is_element(state is :colon, name)
+    return judge_pseudo(state is :colon, name, rest[1..], depth, has_element)
   }
 
   next = state_after(state, token.kind) else return :malformed
   own: Verdict = if token.kind is :symbol('&') { :unsupported } else { :supported }
-  worse(own, judge(next, rest[1..], depth))
+  worse(own, judge(next, rest[1..], depth, had_element))
 }
 
 // What a supported pseudo-class takes in parentheses.
@@ -105,15 +108,21 @@ pub spec fn argument_of(name: Str) -> Argument? {
 }
 
 // `rest` follows the name.
-pub spec fn judge_pseudo(has_one_colon: Bool, name: Str, rest: [Token], depth: Int) -> Verdict {
+pub spec fn judge_pseudo(
+  has_one_colon: Bool,
+  name: Str,
+  rest: [Token],
+  depth: Int,
+  had_element: Bool,
+) -> Verdict {
   decreases (32 - depth, rest.size, 3)
 
   argument = if has_one_colon { argument_of(name) } else { none }
-  if argument is some(:nothing) { return judge(:step, rest, depth) }
+  if argument is some(:nothing) { return judge(:step, rest, depth, had_element) }
   if argument is none and not is_known(has_one_colon, name, depth) { return :malformed }
   if rest.first()?.kind is not some(:symbol('(')) {
     return if argument is none {
-      worse(:unsupported, judge(:step, rest, depth))
+      worse(:unsupported, judge(:step, rest, depth, had_element))
     } else {
       :malformed
     }
@@ -126,13 +135,20 @@ pub spec fn judge_pseudo(has_one_colon: Bool, name: Str, rest: [Token], depth: I
     some(kind) => judge_argument(kind, rest[1..size + 1], depth)
   }
 
-  worse(own, judge(:step, rest[size + 2..], depth))
+  worse(own, judge(:step, rest[size + 2..], depth, had_element))
+}
+
+spec fn is_element(has_one_colon: Bool, name: Str) -> Bool {
+  if has_one_colon { pseudos.is_old_element(name) } else { pseudos.is_element(name) }
 }
 
 // A pseudo-element can't be inside a list.
 pub spec fn is_known(has_one_colon: Bool, name: Str, depth: Int) -> Bool {
-  is_element = if has_one_colon { pseudos.is_old_element(name) } else { pseudos.is_element(name) }
-  if is_element { depth == 0 } else { has_one_colon and pseudos.is_class(name) }
+  if is_element(has_one_colon, name) {
+    depth == 0
+  } else {
+    has_one_colon and pseudos.is_class(name)
+  }
 }
 
 pub spec fn judge_argument(argument: Argument, inside: [Token], depth: Int) -> Verdict {
@@ -154,12 +170,20 @@ pub spec fn judge_list(inside: [Token], forgives: Bool, depth: Int) -> Verdict {
 
   if depth >= 32 { return :unsupported }
   members = tokens.split_list(inside)
-  if not forgives and any member in members { judge(:nothing, member, depth + 1) is :malformed } {
+  if not forgives
+      and any member in members { judge(:nothing, member, depth + 1, false) is :malformed } {
     return :malformed
   }
 
-  has_unsupported = any member in members { judge(:nothing, member, depth + 1) is :unsupported }
+  has_unsupported = any member in members {
+    judge(:nothing, member, depth + 1, false) is :unsupported
+  }
+
   if has_unsupported { :unsupported } else { :supported }
 }
 
-pub spec fn has(written: [Token]) -> Bool { judge(:nothing, written, 0) is :supported }
+pub spec fn has(written: [Token]) -> Bool { judge(:nothing, written, 0, false) is :supported }
+
+pub spec fn is_malformed(written: [Token]) -> Bool {
+  judge(:nothing, written, 0, false) is :malformed
+}
