@@ -56,6 +56,9 @@ None.
   one drops its whole rule. That's one that breaks CSS's grammar, or has a pseudo-class or
   pseudo-element that isn't in src/pseudos.stet. Of an unsupported one, only its name, in any case,
   and its colons are judged, and nothing inside its parentheses.
+- Only pseudo-classes and pseudo-elements may follow a pseudo-element, whether it has one colon or two.
+  A class, an id, an attribute test, `&` or a combinator anywhere after it, outside parentheses, makes
+  the selector malformed. `a::before:hover` and `a::before::marker` are just unsupported.
 - A supported pseudo-class is malformed if its parentheses are missing or unwanted, so `:not`,
   `:nth-child` and `:empty()` drop their rules.
 - The list in `:nth-child(2 of S)` is judged as that of `:not()` is. So `2 of p:hover` is unsupported,

@@ -148,6 +148,7 @@ type Parser {
   depth: Size = 0,
   first_lacked: Text? = none,
   step_has_namespace: Bool = false,
+  pseudo_element: Text? = none,  // the latest, as it was written
 }
 
 // What follows a step's tag is a run of these.
@@ -159,7 +160,7 @@ spec fn Parser.so_far(self) -> Verdict {
 
 // What the whole selector is, if the rest is read from this state.
 spec fn Parser.outlook(self, state: State) -> Verdict {
-  worse(@so_far(), judge(state, @rest, @depth, false))
+  worse(@so_far(), judge(state, @rest, @depth, @pseudo_element is not none))
 }
 
 fn Parser.lack(edit self, what: Str) {
@@ -186,9 +187,9 @@ fn Parser.eat(edit self, char: Char) -> Bool {
 
 fn Parser.skip_spaces(edit self) {
   claim @rest.first()?.kind is not some(:space)
-  claim every state: State {
+  claim every state: State, had_element: Bool {
     if small_set.state_after(state, :space) == state {
-      judge(state, @rest, @depth, false) == judge(state, old @rest, @depth, false)
+      judge(state, @rest, @depth, had_element) == judge(state, old @rest, @depth, had_element)
     }
   }
 
@@ -298,7 +299,7 @@ fn Parser.argument(edit self, name: Str) -> [Token] {
 // Reads a list of selectors that's inside parentheses. One that forgives leaves out its bad
 // members.
 fn Parser.members(edit self, list: [Token], forgives: Bool) -> List<List<Step>> fails Malformed {
-  claim @rest == old @rest and @depth == old @depth
+  claim @rest == old @rest and @depth == old @depth and @pseudo_element == old @pseudo_element
   claim worse((old self).so_far(), small_set.judge_list(list, forgives, @depth))
     == if succeeds { @so_far() } else { :malformed }
 
@@ -335,7 +336,7 @@ fn Parser.members(edit self, list: [Token], forgives: Bool) -> List<List<Step>> 
 // Reads the argument of a pseudo-class such as `:nth-child`.
 fn Parser.nth(edit self, name: Str, among: Among, end: End, inside: [Token]) -> Component {
   spec argument = if among is :children { Argument.formula_or_of } else { Argument.formula }
-  claim @rest == old @rest and @depth == old @depth
+  claim @rest == old @rest and @depth == old @depth and @pseudo_element == old @pseudo_element
   claim worse((old self).so_far(), small_set.judge_argument(argument, inside, @depth))
     == if succeeds { @so_far() } else { :malformed }
 
@@ -361,6 +362,7 @@ fn Parser.skip_pseudo(edit self, colons: Str, name: Str) {
   }
 
   @lack("{colons}{name}")
+  if is_element { @pseudo_element = "{colons}{name}" }
   if @eat('(') { _ = @enclosed() }
 }
 
@@ -389,11 +391,19 @@ fn Parser.pseudo(edit self) -> Component {
   :lacked
 }
 
+// Call this before reading a component or a combinator.
+fn Parser.check_may_follow(self) {
+  if @pseudo_element is some(element) and not @is_at(':') {
+    fail Malformed { why: "only pseudo-classes and pseudo-elements may follow {element}" }
+  }
+}
+
 fn Parser.component(edit self) -> Component {
   require not @is_at_step_end()
   claim (old self).outlook(:step) == if succeeds { @outlook(:step) } else { :malformed }
   claim @depth == old @depth
 
+  @check_may_follow()
   written = @rest[0].source
   match @next() {
     some(:id(id)) => :condition(:id(id))
@@ -419,6 +429,7 @@ fn Parser.is_at_step_end(self) -> Bool {
 }
 
 fn Parser.step(edit self, combinator: Combinator) -> Step {
+  require @pseudo_element is none
   claim (old self).outlook(:nothing) == if succeeds { @outlook(:step) } else { :malformed }
   claim @depth == old @depth
   claim if succeeds { @is_at_step_end() }
@@ -451,8 +462,10 @@ fn Parser.step(edit self, combinator: Combinator) -> Step {
 // Reads what's between two steps.
 fn Parser.combinator(edit self) -> Combinator {
   require @is_at_step_end() and not @rest.is_empty()
-  claim (old self).outlook(:step) == @outlook(:nothing)
+  claim (old self).outlook(:step) == if succeeds { @outlook(:nothing) } else { :malformed }
+  claim if succeeds { @pseudo_element is none }
 
+  @check_may_follow()
   @skip_spaces()
   combinator: Combinator = if @eat('>') {
     :child
@@ -474,6 +487,7 @@ fn Parser.combinator(edit self) -> Combinator {
 }
 
 fn Parser.steps(edit self) -> List<Step> {
+  require @pseudo_element is none
   claim (old self).outlook(:nothing) == if succeeds { @so_far() } else { :malformed }
   claim @depth == old @depth
 

@@ -82,8 +82,7 @@ pub spec fn judge(state: State, rest: [Token], depth: Int, had_element: Bool) ->
   }
 
   if state is :colon | :two_colons and token.kind is :name(name) {
-    has_element = had_element or is_element(state is :colon, name)
-    return judge_pseudo(state is :colon, name, rest[1..], depth, has_element)
+    return judge_pseudo(state is :colon, name, rest[1..], depth, had_element)
   }
 
   next = state_after(state, token.kind) else return :malformed
@@ -120,9 +119,10 @@ pub spec fn judge_pseudo(
   argument = if has_one_colon { argument_of(name) } else { none }
   if argument is some(:nothing) { return judge(:step, rest, depth, had_element) }
   if argument is none and not is_known(has_one_colon, name, depth) { return :malformed }
+  has_element = had_element or (argument is none and is_element(has_one_colon, name))
   if rest.first()?.kind is not some(:symbol('(')) {
     return if argument is none {
-      worse(:unsupported, judge(:step, rest, depth, had_element))
+      worse(:unsupported, judge(:step, rest, depth, has_element))
     } else {
       :malformed
     }
@@ -135,7 +135,7 @@ pub spec fn judge_pseudo(
     some(kind) => judge_argument(kind, rest[1..size + 1], depth)
   }
 
-  worse(own, judge(:step, rest[size + 2..], depth, had_element))
+  worse(own, judge(:step, rest[size + 2..], depth, has_element))
 }
 
 spec fn is_element(has_one_colon: Bool, name: Str) -> Bool {
