@@ -15,10 +15,9 @@ pub const list_page = `
   </ul><p id=f>x</p></body></html>
   `
 
-// The page is named page.html, and `css` is a sheet named a.css that comes after the page's own.
-pub fn document_of(source: Str, css: Str = "") -> Document {
-  var sample =
-    document.parse("page.html", source, _ => fail LeftOut { reason: "there are no files" })
+// `css` is a sheet named a.css that comes after the page's own.
+pub fn document_of(source: Str, css: Str = "", name: Str = "page.html") -> Document {
+  var sample = document.parse(name, source, _ => fail LeftOut { reason: "there are no files" })
   sample.styles.add_sheet(Location { file: "a.css", line: 1 }, css)
   sample
 }

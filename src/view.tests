@@ -35,8 +35,11 @@ const sample_css = `
 
 type Tester { app: App, session: ui.Session }
 
-fn Tester.new(source: Str = sample, css: Str = sample_css) -> Tester {
-  Tester { app: App.new(samples.document_of(source, css)), session: ui.Session.new((100, 30)) }
+fn Tester.new(source: Str = sample, css: Str = sample_css, name: Str = "page.html") -> Tester {
+  Tester {
+    app: App.new(samples.document_of(source, css, name)),
+    session: ui.Session.new((100, 30)),
+  }
 }
 
 fn Tester.press(edit self, keys: Str) -> Frame {
@@ -495,6 +498,70 @@ test "no value or name pushes the mark off a narrow screen" {
   tester.session.resize((80, 24))
   expect tester.rows()[0].contains(" (1 left out)")
   expect tester.rows(down)[0].contains(" (1 left out)")
+}
+
+// Opens the paragraph of a whole page.
+fn Tester.in_file(name: Str, source: Str) -> Tester {
+  var tester = Tester.new(source, "", name)
+  _ = tester.press("/p\r\r")
+  tester
+}
+
+table Wrapping | file: Str | gap: Str | is_one_space: Bool {
+  lf           | "p.xht"   | "\n"     | true
+  cr_lf        | "p.xht"   | "\r\n"   | true
+  tab          | "p.xht"   | "\t"     | true
+  reference    | "p.xht"   | "&#10;"  | false
+  indented     | "p.xht"   | "\n "    | false
+  in_html      | "p.html"  | "\n"     | false
+}
+
+test "in XHTML, a line break or a tab that's written in an attribute is one space" {
+  wrapping = each(Wrapping.all)
+  (file, css) = (wrapping.file, `p{color:red} [title="a b"]{color:green}`)
+  var tester =
+    Tester.in_file(file, "<html><style>{css}</style><p title=\"a{wrapping.gap}b\">x</p></html>")
+  if wrapping.is_one_space {
+    expect tester.rows() == [
+      "color: green ██",
+      "    ✓ green | (0,1,0) [title=\"a b\"] | wins | {file}:1",
+      "    ✗ red | (0,0,1) p | fewer classes | {file}:1",
+    ]
+  } else {
+    expect tester.rows() == ["color: red ██", "    ✓ red | (0,0,1) p | wins | {file}:1"]
+  }
+}
+
+test "in XHTML, a style attribute that's wrapped in a string keeps its declarations and lines" {
+  var tester = Tester.in_file(
+    "p.xht",
+    `
+      <html><style>body{color:red}</style><body><p style="font-family:'Times New
+      Roman'; color:green">x</p>
+      <b>y</b></body></html>
+      `,
+  )
+  expect tester.rows() == [
+    "color: green ██",
+    "    ✓ green | style attribute | wins | p.xht:2",
+    "    ✗ red | only inherited from body",
+    "font-family: 'Times New Roman'",
+    "    ✓ 'Times New Roman' | style attribute | wins | p.xht:1",
+  ]
+  expect tester.rows("u") == []
+  expect detail(tester.press("/\x7fb\r")) == "<b> at p.xht:3"
+}
+
+test "in XHTML, a reference is the character that it numbers, and no attribute hides another" {
+  (selector, attributes) = each(
+    (`[title="\85"]`, `title="&#133;"`),
+    (`[title=b]`, `TITLE="a" title="b"`),
+    (`[TITLE=a]`, `TITLE="a" title="b"`),
+    (`.b`, `CLASS="a" class="b"`),
+  )
+  var tester =
+    Tester.in_file("p.xht", "<html><style>{selector}\{color:green}</style><p {attributes}/></html>")
+  expect tester.rows()[0] == "color: green ██"
 }
 
 const body_font = `body{font:16px/1.5 Georgia, serif}`
