@@ -118,6 +118,87 @@ test "an XHTML page has the elements and the text that were written, however the
   expect xhtml(source).page.elements == written
 }
 
+// Some of these differ only in case, which makes them different attributes in XML.
+table XmlAttribute | text: Str {
+  title            | "title"
+  upper_title      | "TITLE"
+  mixed_title      | "Title"
+  prefixed         | "xml:lang"
+  accented         | "_é"
+}
+
+// Each is some of a value as it's written, and what XML 1.0 (3.3.3) reads that as.
+table Literal       | written: Str              | read: Str {
+  space             | " "                       | " "
+  tab               | "\t"                      | " "
+  lf                | "a\n"                     | "a "
+  cr_lf             | "\r\n"                    | " "
+  cr                | "\r"                      | " "
+  markup            | "/>= é"                   | "/>= é"
+  other_breaks      | "\u{85}\u{2028}\u{feff}"  | "\u{85}\u{2028}\u{feff}"
+  named             | "&lt;&gt;&quot;&apos;"    | "<>\"'"
+  escaped_reference | "&amp;#10;&#38;lt;"       | "&#10;&lt;"
+  references        | "&#9;&#13;&#10;&#x1F600;" | "\t\r\n\u{1f600}"
+}
+
+type Code = u8 where it >= 32
+type ValuePart = literal(Literal) | decimal(Code) | hex(Code)
+
+// Returns the value as it's written, and as it should be read.
+fn value_of(parts: [ValuePart]) -> (Text, Text) {
+  var written = "", read = ""
+  for part in parts {
+    written.add(match part {
+      :literal(literal) => literal.written
+      :decimal(code) => "&#0{code};"
+      :hex(code) => "&#x{Int(code).hex(2)};"
+    })
+
+    match part {
+      :literal(literal) => read.add(literal.read)
+      :decimal(code) | :hex(code) => read.push_char(Char(code))
+    }
+  }
+
+  (written, read)
+}
+
+test "an XHTML element has the attribute values that XML gives it" (
+  drawn: Map<XmlAttribute, List<ValuePart>>,
+  gap: Gap,
+) {
+  quote = each(`"`, "'")
+  var source = "<p", expected = List<(Text, Text)>()
+  for name, parts in drawn {
+    (written, read) = value_of(parts)
+    source.add("{gap.text}{name.text}{gap.text}={gap.text}{quote}{written}{quote}")
+    expected.push((name.text.lower_ascii(), read))
+  }
+
+  expect xhtml("{source}/>").page.elements[0].attributes.sorted() == expected.sorted()
+}
+
+test "in XHTML, a number is the same character in an attribute and in text" {
+  code = u8(each(32..256))
+  element = xhtml("<p title='&#{code};'>&#x{Int(code).hex(2)};</p>").page.elements[0]
+  expect element.attribute("title") == "{Char(code)}" and element.text == "{Char(code)}"
+}
+
+test "in XHTML, a style attribute's declarations are on the file's lines, whatever precedes them" (
+  comments: List<List<ValuePart>>,
+) {
+  var source = "<p\nSTYLE='' style='", lines = List<Int>()
+  for parts in comments {
+    // No * is left in the comment to end it early.
+    written = value_of(parts).0.replace("&#042;", "").replace("&#x2a;", "")
+    source.add("/*{written}*/top: 0;")
+    lines.push(source.replace("\r\n", "\n").replace("\r", "\n").count("\n") + 1)
+  }
+
+  declarations = xhtml("{source}'/>").styles.rules[0].declarations
+  expect declarations.map(declaration => declaration.line) == lines
+}
+
 type Title = light | dark
 
 table Kind    | start_tag: Str                        | is_used: Bool {

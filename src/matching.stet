@@ -41,8 +41,8 @@ spec fn is_true_of(page: Page, at: Size, condition: Condition) -> Bool {
     :id(id) => has_value(element, "id", id)
     :class(class) => any own in element.classes { own == class }
     :has_attribute(name) => any attribute in element.attributes { attribute.0 == name }
-    :attribute_is(name, comparison) => any place, attribute in element.attributes {
-      is_first_named(element, place, name) and comparison.accepts(attribute.1)
+    :attribute_is(name, comparison) => any attribute in element.attributes {
+      attribute.0 == name and comparison.accepts(attribute.1)
     }
     :root => element.parent is none
     :empty => element.is_empty
@@ -54,7 +54,7 @@ spec fn is_true_of(page: Page, at: Size, condition: Condition) -> Bool {
   }
 }
 
-// As in HTML, only the first attribute with a name counts.
+// An element in XHTML may have both `id` and `ID`, and only the first is its id.
 spec fn is_first_named(element: Element, at: Int, name: Str) -> Bool {
   element.attributes.get(at) is some(attribute)
     and attribute.0 == name
