@@ -29,6 +29,11 @@ None.
 - As in a browser, a page is XHTML if its name ends in `.xht`, `.xhtml`, `.xml` or `.svg`. It then has
   no void elements, its `<style>`s are read as XML, and `<?xml-stylesheet?>` before the root is a link.
   In HTML, a `<style>` may still be wrapped in one CDATA section.
+- In XHTML, each line break or tab that's written in an attribute's value is one space, and CR LF is one
+  break. One written as a reference, such as `&#10;`, stays what it is. A `style` attribute's declarations
+  keep their lines in the file. A numeric reference is always the character with that number.
+- In XHTML, attributes whose names differ only in case are all kept, and an attribute test tries each. For
+  the element's id, classes and style, the one in lower case counts, or else the first.
 - The page is read as written: no `<body>` or `<tbody>` is added, so `table > tr` can match, and HTML
   that omits `</p>` is refused. What's inside a `<template>` is left out. A doctype's own entities
   aren't expanded, and a file that isn't UTF-8 isn't read.

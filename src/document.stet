@@ -113,7 +113,7 @@ pub fn parse(name: Str, source: Str, read_link: fn(Str) -> Text fails LeftOut) -
   for instruction in tree.instructions { found.add_sheet_of(instruction, read_link) }
   for at, element in tree.elements {
     if element.attribute("style") is some(css) {
-      found.styles.add_attribute(found.at_line(element.style_line), at, css)
+      found.styles.add_attribute(found.at_line(element.style_line), at, css, element.style_breaks)
     }
 
     found.add_sheet_of(element, read_link)

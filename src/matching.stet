@@ -94,7 +94,7 @@ fn meets(page: Page, at: Size, condition: Condition) -> Bool {
     :class(class) => element.classes.has(class)
     :has_attribute(name) => element.attribute(name) is not none
     :attribute_is(name, comparison) =>
-      element.attribute(name) is some(value) and comparison.accepts(value)
+      element.attributes.any(((key, value)) => key == name and comparison.accepts(value))
     :root => element.parent is none
     :empty => element.is_empty
     :link => element.tag is "a" | "area" and element.attribute("href") is not none

@@ -3,6 +3,7 @@ import html
 import scan
 import html/scan as html_scan
 import ./siblings { Among, End, Rank }
+import ./xml
 
 pub data Element {
   tag: Text,
@@ -10,11 +11,12 @@ pub data Element {
   classes: List<Text> = [],
   parent: Size? = none,
   depth: Size = 0,
-  line: Int = 1,          // where its start tag begins
-  text_line: Int = 1,     // where its start tag ends
-  style_line: Int = 1,    // where its style attribute's value begins
-  text: Text = "",        // without the text of its children
-  is_empty: Bool = true,  // It has no child element and no text.
+  line: Int = 1,                     // where its start tag begins
+  text_line: Int = 1,                // where its start tag ends
+  style_line: Int = 1,               // where its style attribute's value begins
+  style_breaks: List<Size>? = none,  // in XML, where the file's lines end in that value
+  text: Text = "",                   // without the text of its children
+  is_empty: Bool = true,             // It has no child element and no text.
 }
 
 // The elements are in document order, and each is known by its position.
@@ -74,7 +76,7 @@ pub fn words_of(value: Str) -> List<Text> {
 }
 
 // The lines on which a start tag begins, has its style attribute's value, and ends.
-data TagLines { first: Int, style: Int, last: Int }
+data TagLines { first: Int, style: Int, last: Int, style_breaks: List<Size>? = none }
 
 fn lines_of_tag(written: Str, first: Int) -> TagLines {
   last = first + written.count("\n")
@@ -104,6 +106,7 @@ fn Draft.add(edit self, tag: html.Tag, parent: Size?, lines: TagLines) -> Size {
     line: lines.first,
     text_line: lines.last,
     style_line: lines.style,
+    style_breaks: lines.style_breaks,
   })
 
   @elements.size - 1
@@ -157,7 +160,7 @@ fn Builder.text(edit self, text: Str, is_padding: Bool = false) {
   if inner.position is some(at) { @page.add_text(at, text, is_content) }
 }
 
-// The parts of XML that HTML's tokenizer would misread.
+// The parts of XML that hold no tags, whatever is in them.
 table Section | opener: Str | closer: Str {
   cdata       | "<![CDATA[" | "]]>"
   comment     | "<!--"      | "-->"
@@ -178,12 +181,91 @@ fn Builder.section(edit self, section: Section, rest: Str, line: Int) -> Int {
   rest.size - after.size
 }
 
+// Reads the tag that `rest` begins with, and returns its size.
+fn Builder.xml_tag(edit self, rest: Str, line: Int) -> Int {
+  is_end = rest.starts_with("</")
+  name_start = if is_end { 2 } else { 1 }
+  var as_in_html = List<html_scan.Attribute>()
+  found = html_scan.tag(rest.bytes, name_start, edit as_in_html) else return rest.size
+  name = rest[name_start..found.name_end].lower_ascii()
+  if is_end {
+    @end(name, line)
+    return found.end
+  }
+
+  written = rest[..found.end]
+  attributes = xml.attributes_of(written, found.name_end)
+  style = attributes.first_where(each => each.name.equals_no_case_ascii("style"))
+  tag = html.Tag {
+    name,
+    attributes: attributes.map(each => (each.name.lower_ascii(), each.value())),
+    is_self_closing: found.is_self_closing,
+  }
+
+  @start(tag, TagLines {
+    first: line,
+    style: line + written[..style?.start else 0].count("\n"),
+    last: line + written.count("\n"),
+    style_breaks: style?.breaks(),
+  })
+
+  found.end
+}
+
+// Reads the markup or the text that `rest` begins with, and returns its size.
+fn Builder.xml_piece(edit self, rest: Str, line: Int) -> Int {
+  if Section.all.first_where(each => rest.starts_with(each.opener)) is some(section) {
+    return @section(section, rest, line)
+  }
+
+  match html_scan.markup_at(rest.bytes, 0) {
+    :start_tag | :end_tag => @xml_tag(rest, line)
+    :comment | :empty_end_tag => rest.size - (rest.cut('>').1 else "").size
+    :text => {
+      size = 1 + rest.bytes[1..].find_or_end('<')
+      @text(xml.unescape(rest[..size]))
+      size
+    }
+  }
+}
+
+fn Builder.read_xml(edit self, source: Str) {
+  lines = scan.LineIndex.new(source)
+  var at = 0
+  while at < source.size { at += @xml_piece(source[at..], lines.line_at(at)) }
+}
+
 // A new tokenizer skips a byte order mark, but inside a page that's text like any other.
 fn Builder.tokens_afresh(edit self, rest: Str) -> html.Tokenizer {
   from rest
 
   if rest.starts_with("\u{feff}") { @text("\u{feff}") }
   html.tokenizer(rest)
+}
+
+fn Builder.read_html(edit self, source: Str) {
+  lines = scan.LineIndex.new(source)
+  var tokens = html.tokenizer(source), start = 0
+  loop {
+    at = start + tokens.position
+    line = lines.line_at(at)
+    token = tokens.next() else return
+    end = start + tokens.position
+    match token {
+      :start(tag) => {
+        @start(tag, lines_of_tag(source[at..end], line))
+
+        // Starting afresh keeps the tokenizer from taking what follows <script/> for a script.
+        if tag.is_self_closing and not tag.foreign {
+          start = end
+          tokens = @tokens_afresh(source[start..])
+        }
+      }
+      :end(name) => @end(name, line)
+      :text(text) => @text(text)
+      :comment(_) => {}
+    }
+  }
 }
 
 fn Builder.finish(take self) -> Page {
@@ -207,37 +289,13 @@ fn Builder.finish(take self) -> Page {
 
 pub fn parse(written: Str, syntax: Syntax = :html) -> Page {
   source = html_scan.normalize_text(written)  // Every line now ends in LF.
-  lines = scan.LineIndex.new(source)
   var builder = Builder { syntax }
-  var tokens = html.tokenizer(source), start = 0
-  loop {
-    at = start + tokens.position
-    line = lines.line_at(at)
-    if syntax is :xml
-        and Section.all.first_where(each => source[at..].starts_with(each.opener))
-          is some(section) {
-      start = at + builder.section(section, source[at..], line)
-      tokens = builder.tokens_afresh(source[start..])
-      continue
-    }
-
-    token = tokens.next() else return builder.finish()
-    end = start + tokens.position
-    match token {
-      :start(tag) => {
-        builder.start(tag, lines_of_tag(source[at..end], line))
-
-        // Starting afresh keeps HTML's tokenizer from taking what follows <script/> for a script.
-        if syntax is :xml or (tag.is_self_closing and not tag.foreign) {
-          start = end
-          tokens = builder.tokens_afresh(source[start..])
-        }
-      }
-      :end(name) => builder.end(name, line)
-      :text(text) => builder.text(text)
-      :comment(_) => {}
-    }
+  match syntax {
+    :html => builder.read_html(source)
+    :xml => builder.read_xml(source)
   }
+
+  builder.finish()
 }
 
 pub fn Page.position(self, element: Size, among: Among, end: End) -> Int {

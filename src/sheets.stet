@@ -277,6 +277,13 @@ pub fn Styles.add_sheet(edit self, start: Location, css: Str) {
   }
 }
 
-pub fn Styles.add_attribute(edit self, start: Location, element: Size, css: Str) {
-  @add_rule(start, :attribute_of(element), tokens.read(css, start.line))
+// `breaks` is as for `tokens.read`.
+pub fn Styles.add_attribute(
+  edit self,
+  start: Location,
+  element: Size,
+  css: Str,
+  breaks: [Size]? = none,
+) {
+  @add_rule(start, :attribute_of(element), tokens.read(css, start.line, breaks))
 }

@@ -159,8 +159,9 @@ fn line_ends(css: Str, start: Size, end: Size) -> Int {
   count
 }
 
-// Comments leave no token. `first_line` is the line of its file that `css` begins on.
-pub fn read(css: Str, first_line: Int = 1) -> List<Token> {
+// Comments leave no token. `first_line` is the line of its file that `css` begins on. If its own
+// line breaks aren't the file's, `breaks` has the positions of those that are, in order.
+pub fn read(css: Str, first_line: Int = 1, breaks: [Size]? = none) -> List<Token> {
   var reader = Reader { css, input: scan.new(css) }, tokens = List<Token>(), line = first_line
   var follows_comment = false
   loop {
@@ -175,7 +176,11 @@ pub fn read(css: Str, first_line: Int = 1) -> List<Token> {
       follows_comment = false
     }
 
-    line += line_ends(css, start, reader.input.offset())
+    end = reader.input.offset()
+    line = match breaks {
+      none => line + line_ends(css, start, end)
+      some(positions) => first_line + positions.partition_point(at => at < end)
+    }
   }
 }
 

@@ -1,0 +1,83 @@
+// The rules of XML that differ from HTML's. Every line of what's passed here ends in LF.
+import html
+import html/scan as html_scan
+
+// The character that a reference such as `&#10;` or `&#xA;` stands for, given what's inside it.
+fn numbered(reference: Str) -> Char? {
+  digits = try reference.strip_prefix("#")
+  code = try if digits.strip_prefix("x") is some(hex) {
+    hex.parse_digits(16)
+  } else {
+    digits.parse_digits(10)
+  }
+
+  if code == 0 { none } else { Char.of(try u32.of(code)) }
+}
+
+// HTML reads some numbers as other characters, such as `&#133;` as an ellipsis. Its names are kept,
+// since XHTML's doctypes declare them.
+pub fn unescape(written: Str) -> Text {
+  var text = ""
+  for at, piece in written.split('&') {
+    if at == 0 {
+      text.add(piece)
+    } else if piece.cut(';') is (reference, some(after)) and numbered(reference) is some(char) {
+      text.push_char(char)
+      text.add(after)
+    } else {
+      text.add(html.unescape_attribute("&{piece}"))
+    }
+  }
+
+  text
+}
+
+// The name and the value are as written, and `start` is where the value begins in its tag.
+pub data Attribute { name: Str, written: Str, start: Size }
+
+// A line break or a tab is a space, unless it's written as a reference.
+fn value_of(written: Str) -> Text { unescape(written.replace("\n", " ").replace("\t", " ")) }
+
+pub fn Attribute.value(self) -> Text { value_of(@written) }
+
+// The positions in the value of the spaces that were written as line breaks.
+pub fn Attribute.breaks(self) -> List<Size> {
+  (wrapped, some(_)) = @written.cut_last('\n') else return []
+  var breaks = List<Size>(), start = 0
+  for line in wrapped.split('\n') {
+    end = start + value_of(line).size
+    breaks.push(end)
+    start = end + 1
+  }
+
+  breaks
+}
+
+const between_attributes = ascii_set(" \t\n\x0c/")
+
+// Reads the attributes of a whole start tag. Unlike HTML, XML keeps both `id` and `ID`. The one in
+// lower case is the one that means something to a browser, so it's then put first.
+pub fn attributes_of(tag: Str, name_end: Size) -> List<Attribute> {
+  var attributes = List<Attribute>(), names = Set<Text>()
+  var at = tag.skip(name_end, between_attributes)
+  while at < tag.size - 1 {
+    (found, end) = html_scan.attribute(tag.bytes, at)
+    name = tag[found.name_start..found.name_end]
+    if names.add(name) {
+      attributes.push(Attribute {
+        name,
+        written: tag[found.value_start..found.value_end],
+        start: found.value_start,
+      })
+    }
+
+    at = tag.skip(end, between_attributes)
+  }
+
+  if attributes.size > 1
+      and Set.of(attributes.map(each => each.name.lower_ascii())).size < attributes.size {
+    attributes.sort_by(each => each.name != each.name.lower_ascii())
+  }
+
+  attributes
+}
