@@ -46,6 +46,11 @@ test "XHTML may have a byte order mark and a doctype, but has to close all that 
   expect xhtml("<html>{unclosed}</html>") fails page.NotWellFormed { line: 1, .. }
 }
 
+test "in XHTML, markup inside a doctype makes no elements" {
+  subset = each(`<!ENTITY a "<b>x</b>">`, `<!ENTITY a "<b/><i/>">`, `<!-- x > <p> -->`)
+  expect tags_of(xhtml("<!DOCTYPE html [{subset}]><html><p>x</p></html>")) == ["html", "p"]
+}
+
 fn lines_of_declarations(source: Str, linked: Str = "") -> List<Int> {
   rules = parse("page.html", source, _ => linked).styles.rules
   rules.flat_map(rule => rule.declarations.map(declaration => declaration.line))

@@ -564,6 +564,28 @@ test "in XHTML, a reference is the character that it numbers, and no attribute h
   expect tester.rows()[0] == "color: green ██"
 }
 
+test "in XHTML, an element's name needn't begin with an ASCII letter" {
+  name = each("élève", "_a", "名前")
+  css = "doc\{color:red} {name}\{color:green}"
+  var tester = Tester.in_file("p.xml", "<doc><style>{css}</style><{name}><p>x</p></{name}></doc>")
+  expect title(tester.press("")) == "doc › {name} › p"
+  expect tester.rows()[..2] == ["color: green ██", "  ↑ inherited from {name}"]
+  expect title(tester.press("/\x7f{name}")).ends_with(" 1 match")
+}
+
+test "in XHTML, nor need the root's" {
+  var tester = Tester.in_file("p.xml", `<名前><style>名前{color:green}</style><p>x</p></名前>`)
+  expect tester.rows()[..2] == ["color: green ██", "  ↑ inherited from 名前"]
+}
+
+test "in HTML, such a name is only text" {
+  var tester = Tester.in_file(
+    "p.html",
+    `<html><style>html{color:green} élève{color:red}</style><élève><p>x</p></élève></html>`,
+  )
+  expect tester.rows()[..2] == ["color: green ██", "  ↑ inherited from html"]
+}
+
 const body_font = `body{font:16px/1.5 Georgia, serif}`
 
 // The names of the properties that the rows list.
