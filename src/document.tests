@@ -62,7 +62,26 @@ test "a style attribute is located on its own line, and a lone CR ends one" {
 }
 
 // Most of these mean something special to HTML, and none does to XML.
-type XmlTag = p | style | script | title | textarea | iframe | noframes | br | svg
+type HtmlTag = p | style | script | title | textarea | iframe | noframes | br | svg
+
+// The ends of each range of characters that a name can begin with, from XML 1.0 (2.3).
+const name_starts: List<Char> = (
+  ":_AZaz\u{c0}\u{d6}\u{d8}\u{f6}\u{f8}\u{2ff}\u{370}\u{37d}\u{37f}\u{1fff}"
+    + "\u{200c}\u{200d}\u{2070}\u{218f}\u{2c00}\u{2fef}\u{3001}\u{d7ff}\u{f900}\u{fdcf}\u{fdf0}\u{fffd}"
+    + "\u{10000}\u{effff}"
+).char_list()
+
+const name_chars: List<Char> = name_starts + "-.09\u{b7}\u{300}\u{36f}\u{203f}\u{2040}".char_list()
+
+type XmlTag = known(HtmlTag) | made_up(first: u8, rest: List<u8>)
+
+fn XmlTag.name(self) -> Text {
+  match self {
+    :known(tag) => tag.name
+    :made_up(first, rest) => "{name_starts[first % name_starts.size]}"
+      + rest.map(each => "{name_chars[each % name_chars.size]}").join("")
+  }
+}
 
 table Words | text: Str {
   plain     | "a é"
@@ -91,22 +110,59 @@ type XmlStep =
   | comment(Words)
   | instruction(Words)
 
+// What a doctype may hold. Each _ stands for some of `Trap`.
+table Declared  | text: Str {
+  entity        | `<!ENTITY a "'_">`
+  single_quoted | `<!ENTITY b '"_'>`
+  parameter     | `<!ENTITY % c SYSTEM "_">`
+  element       | `<!ELEMENT a (#PCDATA|b)*>`
+  attributes    | `<!ATTLIST unused b CDATA "]>">`
+  comment       | `<!-- " _ -->`
+  instruction   | `<?note ' _?>`
+}
+
+table Trap  | text: Str {
+  ends      | "]>"
+  opens     | "["
+  start_tag | "<b>"
+  empty_tag | "><b/>"
+  end_tag   | "></b>"
+  section   | "><![CDATA["
+}
+
+data Doctype { address: Trap?, subset: List<(Declared, Trap)>? }
+
+fn Doctype.text(self) -> Text {
+  var text = "<!DOCTYPE html"
+  if @address is some(trap) { text.add(" SYSTEM '{trap.text}'") }
+  if @subset is some(subset) {
+    text.add(
+      " [{subset.map(((declared, trap)) => declared.text.replace("_", trap.text)).join("")} ]"
+    )
+  }
+
+  text + ">"
+}
+
 test "an XHTML page has the elements and the text that were written, however they're spelled" (
+  doctype: Doctype?,
+  root: XmlTag,
   steps: List<XmlStep>,
 ) {
-  var source = "<html>", open: List<Size> = [0]
-  var written: List<Element> = [Element { tag: "html" }]
+  var source = "{doctype?.text() else ""}<{root.name()}>"
+  var open: List<(Size, XmlTag)> = [(0, root)]
+  var written: List<Element> = [Element { tag: root.name().lower_ascii() }]
   for step in steps {
-    inner = open[open.size - 1]
+    (inner, inner_tag) = open[open.size - 1]
     match step {
       :open(tag) | :empty(tag) => {
-        source.add(if step is :open(_) { "<{tag.name}>" } else { "<{tag.name}/>" })
-        written.push(Element { tag: tag.name, parent: inner, depth: open.size })
+        source.add(if step is :open(_) { "<{tag.name()}>" } else { "<{tag.name()}/>" })
+        written.push(Element { tag: tag.name().lower_ascii(), parent: inner, depth: open.size })
         written[inner].is_empty = false
-        if step is :open(_) { open.push(written.size - 1) }
+        if step is :open(_) { open.push((written.size - 1, tag)) }
       }
       :close => if open.size > 1 {
-        source.add("</{written[inner].tag}>")
+        source.add("</{inner_tag.name()}>")
         _ = open.pop()
       }
       :text(words, spelling) => {
@@ -119,8 +175,15 @@ test "an XHTML page has the elements and the text that were written, however the
     }
   }
 
-  for at in open.reversed() { source.add("</{written[at].tag}>") }
+  for (_, tag) in open.reversed() { source.add("</{tag.name()} >") }
   expect xhtml(source).page.elements == written
+}
+
+test "in XHTML, a < begins a tag just if a name follows it" {
+  for char in name_starts { expect tags_of(xhtml("<p>a<{char}/></p>")).size == 2 }
+  others = " -.9;@[^`\{\u{bf}\u{d7}\u{f7}\u{300}\u{36f}\u{37e}\u{2000}\u{200b}\u{200e}\u{206f}"
+    + "\u{2190}\u{2bff}\u{2ff0}\u{3000}\u{e000}\u{f8ff}\u{fdd0}\u{fdef}\u{fffe}\u{f0000}"
+  for char in others.chars { expect tags_of(xhtml("<p>a<{char}/></p>")) == ["p"] }
 }
 
 // Some of these differ only in case, which makes them different attributes in XML.
