@@ -22,6 +22,8 @@ None.
 12. Hiding resets changes only an element's screen, and only if a reset is on it. With resets shown,
     nothing is hidden.
 13. The number in the `Only reset` row is the number of properties that `a` adds.
+14. A well-formed XHTML page has the elements and attribute values that XML gives it, apart from what's
+    inside a `<template>` or declared by its doctype.
 
 ## Other rules
 - A well-formed page has one root, and closes each element in order, apart from void ones such as
@@ -29,6 +31,8 @@ None.
 - As in a browser, a page is XHTML if its name ends in `.xht`, `.xhtml`, `.xml` or `.svg`. It then has
   no void elements, its `<style>`s are read as XML, and `<?xml-stylesheet?>` before the root is a link.
   In HTML, a `<style>` may still be wrapped in one CDATA section.
+- In XHTML, any name that XML allows makes an element, and nothing inside a doctype does. In HTML, a
+  tag's name begins with an ASCII letter, so `<élève>` is text.
 - In XHTML, each line break or tab that's written in an attribute's value is one space, and CR LF is one
   break. One written as a reference, such as `&#10;`, stays what it is. A `style` attribute's declarations
   keep their lines in the file. A numeric reference is always the character with that number.
@@ -71,9 +75,9 @@ None.
 - A pseudo-class or pseudo-element is known if a standard or a draft defines it, even if browsers
   refuse it. So `h1, a:local-link` and `h1, a:first` style `h1`. Of the prefixed names, just those that
   begin `::-webkit-` are known.
-- Tag and attribute names match in any case, even in XHTML, and a prefix is part of the name, so `rect`
-  misses `<svg:rect>`. Ids, classes and attribute values match exactly, so `[type=text]` misses `TEXT`
-  unless it has the flag `i`, which ignores only ASCII case.
+- Tag and attribute names match in any ASCII case, even in XHTML, so `élève` misses `<Élève>`. A prefix is
+  part of the name, so `rect` misses `<svg:rect>`. Ids, classes and attribute values match exactly, so
+  `[type=text]` misses `TEXT` unless it has the flag `i`, which ignores only ASCII case.
 - A `style` attribute is more specific than any selector, and still loses to `!important`.
 - A link is relative to the page's folder, whatever `<base>` says, and may lead out of it. One that
   can't be read is listed as skipped. A sheet on the command line that can't be read is an error.

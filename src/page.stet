@@ -218,15 +218,23 @@ fn Builder.xml_piece(edit self, rest: Str, line: Int) -> Int {
     return @section(section, rest, line)
   }
 
-  match html_scan.markup_at(rest.bytes, 0) {
-    :start_tag | :end_tag => @xml_tag(rest, line)
-    :comment | :empty_end_tag => rest.size - (rest.cut('>').1 else "").size
-    :text => {
-      size = 1 + rest.bytes[1..].find_or_end('<')
-      @text(xml.unescape(rest[..size]))
-      size
-    }
+  if (rest.strip_prefix("</") else rest.strip_prefix("<")) is some(name) and xml.starts_name(name) {
+    return @xml_tag(rest, line)
   }
+
+  if rest.starts_with("<!") and @page.elements.is_empty() {
+    return xml.declaration_size(rest)
+      else fail NotWellFormed { line, message: "<! is never closed" }
+  }
+
+  // XML has no other markup that begins so. It's passed over, as in HTML.
+  if rest.starts_with("<!") or rest.starts_with("</") {
+    return rest.size - (rest.cut('>').1 else "").size
+  }
+
+  size = 1 + rest.bytes[1..].find_or_end('<')
+  @text(xml.unescape(rest[..size]))
+  size
 }
 
 fn Builder.read_xml(edit self, source: Str) {

@@ -2,6 +2,33 @@
 import html
 import html/scan as html_scan
 
+// XML 1.0 (2.3) lists these.
+pub fn starts_name(text: Str) -> Bool {
+  (char, _) = text.decode_char(0) else return false
+  char is ':' | 'A'..='Z' | '_' | 'a'..='z'
+    or char is '\u{c0}'..='\u{d6}' | '\u{d8}'..='\u{f6}' | '\u{f8}'..='\u{2ff}'
+    or char is '\u{370}'..='\u{37d}' | '\u{37f}'..='\u{1fff}' | '\u{200c}'..='\u{200d}'
+    or char is '\u{2070}'..='\u{218f}' | '\u{2c00}'..='\u{2fef}' | '\u{3001}'..='\u{d7ff}'
+    or char is '\u{f900}'..='\u{fdcf}' | '\u{fdf0}'..='\u{fffd}' | '\u{10000}'..='\u{effff}'
+}
+
+// The size of the declaration that `rest` begins with, such as <!ENTITY a "<b>">, or none if it
+// isn't closed. A doctype is cut off at its `[`, so that what it holds can be read a piece at a
+// time.
+pub fn declaration_size(rest: Str) -> Size? {
+  var quote: u8? = none
+  for at, byte in rest.bytes {
+    match (quote, byte) {
+      (none, '>' | '[') => return at + 1
+      (none, '"' | '\'') => quote = byte
+      (some(opener), _) if byte == opener => quote = none
+      else => {}
+    }
+  }
+
+  none
+}
+
 // The character that a reference such as `&#10;` or `&#xA;` stands for, given what's inside it.
 fn numbered(reference: Str) -> Char? {
   digits = try reference.strip_prefix("#")
