@@ -687,6 +687,34 @@ test "a changes nothing where nothing is reset" {
   expect after.text() == frame.text() and selection(after) == selection(frame)
 }
 
+// The headings that have a mark.
+fn marked(rows: [Text]) -> List<Text> { headings(rows.filter(row => row.ends_with(" left out)"))) }
+
+test "the Only reset row says that a property that it counts has something left out" {
+  var tester = Tester.at_paragraph(`body{font:12px serif} @media screen{p{font-weight:bold}}`)
+  expect headings(tester.rows()) == ["font-family", "font-size"] and marked(tester.rows()) == []
+  expect tester.rows().last() == "Only reset: 17 more, 1 with something left out (press a)"
+  expect marked(tester.rows("a")) == ["font-weight"]
+}
+
+test "it doesn't count a listed property's mark" {
+  var tester = Tester.at_paragraph(`body{font:12px serif} @media screen{p{font-size:9px}}`)
+  expect tester.rows().has("font-size: 12px (1 left out)")
+  expect tester.rows().last() == "Only reset: 17 more (press a)"
+}
+
+test "it counts each property once, whatever is left out of it" {
+  (css, count) = each(
+    (
+      `body{font:12px serif} body:hover{font-weight:bold; font-style:italic} p{font-weight:heavy}`,
+      2,
+    ),
+    (`@import "x.css"; body{font:12px serif}`, 17),
+  )
+  var tester = Tester.at_paragraph(css)
+  expect tester.rows().last() == "Only reset: 17 more, {count} with something left out (press a)"
+}
+
 test "a is a letter while a selector is being typed" {
   var tester = Tester.at_paragraph(`p{border-top:none}`)
   expect title(tester.press("/a")).starts_with("Selector: pa")
