@@ -76,7 +76,7 @@ pub fn of_row(document: Document, row: Row) -> Text {
     :property(_, name, source, _) => property(name, source)
     :competitor(entry) => competitor(document, entry)
     :inheritance(passed) => inheritance(document, passed)
-    :only_reset(_) => "A shorthand has no word for these properties, and only resets them."
+    :only_reset(_, _) => "A shorthand has no word for these properties, and only resets them."
     :rule(at) => {
       rule = document.styles.rules[at]
       "{wording.subject_of(document, rule)} at {rule.location.text()}"

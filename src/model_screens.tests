@@ -198,9 +198,16 @@ fn element(world: World, at: Size, first: Text?, shows_resets: Bool) -> List<Lin
   })
 
   var lines = groups.flat_map(group => group)
-  unlisted = groups.count(group => group.is_empty())
+  var unlisted = 0, marked = 0
+  for place, property in in_order {
+    if not groups[place].is_empty() { continue }
+    unlisted += 1
+    if not left_out(world, at, property).is_empty() { marked += 1 }
+  }
+
   if unlisted > 0 {
-    lines.push(Line { text: "Only reset: {unlisted} more (press a)" })
+    warning = if marked > 0 { ", {marked} with something left out" } else { "" }
+    lines.push(Line { text: "Only reset: {unlisted} more{warning} (press a)" })
   }
 
   if lines.is_empty() {

@@ -6,7 +6,7 @@ import ./matching
 import ./page { Element }
 import ./screens { Row }
 import ./sheets { Rule }
-import ./true_rows { count_properties, explains_value, is_about, is_hidden }
+import ./true_rows { count_marked, count_properties, explains_value, is_about, is_hidden }
 
 fn property_of(row: Row) -> Str? {
   match row {
@@ -119,33 +119,41 @@ fn rows_to_show(document: Document, element: Size, rows: [Row]) -> List<Row> {
 fn count_headings(rows: [Row]) -> Size { rows.count(row => row is :property(_, _, _, _)) }
 
 // Adds the row that has the count, after those that are about properties.
-fn with_count(rows: [Row], count: Size) -> List<Row> {
-  proved require every row in rows { row is not :only_reset(_) }
-  claim result.filter(row => row is not :only_reset(_)) == rows
+fn with_count(rows: [Row], count: Size, marked: Size) -> List<Row> {
+  proved require every row in rows { row is not :only_reset(_, _) }
+  claim result.filter(row => row is not :only_reset(_, _)) == rows
   claim every row in rows { result.has(row) }
-  claim every row in result { row == :only_reset(count) or rows.has(row) }
-  claim result.count(row => row is :only_reset(_)) == 1
+  claim every row in result { row == :only_reset(count, marked) or rows.has(row) }
+  claim result.count(row => row is :only_reset(_, _)) == 1
   claim count_properties(result) == count_properties(rows)
+  claim count_marked(result) == count_marked(rows)
 
   end = rows.find_where(row => property_of(row) is none) else rows.size
-  proof filter_all(rows[..end], row => row is not :only_reset(_))
-  proof filter_all(rows[end..], row => row is not :only_reset(_))
-  rows[..end] + [:only_reset(count)] + rows[end..]
+  proof filter_all(rows[..end], row => row is not :only_reset(_, _))
+  proof filter_all(rows[end..], row => row is not :only_reset(_, _))
+  rows[..end] + [:only_reset(count, marked)] + rows[end..]
 }
 
 // Takes all of an element's rows, and returns those that it lists while resets are hidden.
 pub fn hide(document: Document, element: Size, rows: [Row]) -> List<Row> {
-  require rows.all(row => row is not :only_reset(_))
+  require rows.all(row => row is not :only_reset(_, _))
 
   // Just the hidden rows go, and the others stay in order.
-  claim result.filter(row => row is not :only_reset(_))
+  claim result.filter(row => row is not :only_reset(_, _))
     == rows.filter(row => not is_hidden(document, element, rows, row))
 
   // One row says how many properties went, if any did.
   spec missing = count_properties(rows) - count_properties(result)
-  claim result.count(row => row is :only_reset(_)) == if missing > 0 { 1 } else { 0 }
+  claim result.count(row => row is :only_reset(_, _)) == if missing > 0 { 1 } else { 0 }
   claim every row in result {
-    if row is :only_reset(count) { count == missing }
+    if row is :only_reset(count, _) { count == missing }
+  }
+
+  // No warning goes unsaid: each mark is still on its heading, or is counted in that row.
+  spec unsaid = count_marked(rows) - count_marked(result)
+  claim unsaid == 0 or any row in result { row is :only_reset(_, _) }
+  claim every row in result {
+    if row is :only_reset(_, marked) { marked == unsaid }
   }
 
   // The harms. A screen with no resets is as it was, and no other declaration is ever hidden.
@@ -167,5 +175,5 @@ pub fn hide(document: Document, element: Size, rows: [Row]) -> List<Row> {
 
   shown = rows_to_show(document, element, rows)
   count = count_headings(rows) - count_headings(shown)
-  if count == 0 { shown } else { with_count(shown, count) }
+  if count == 0 { shown } else { with_count(shown, count, 0) }
 }

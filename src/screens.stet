@@ -34,7 +34,7 @@ pub type Row =
   | property(element: Size, name: Text, source: Entry?, left_out: Int)
   | competitor(Competitor)
   | inheritance(Inheritance)
-  | only_reset(count: Size)  // of the properties that aren't listed
+  | only_reset(count: Size, marked: Size)  // properties that aren't listed, and those with a mark
   | rule(Size)
   | selector(Selector)
   | declaration(Declaration)
@@ -54,7 +54,7 @@ pub fn Row.target(self) -> Place? {
     :rule(at) => :rule(at)
     :skipped(item) => :rule(try item.rule())
     :property(at, name, _, _) => :property(at, name)
-    :heading(_) | :only_reset(_) | :selector(_) | :declaration(_) => none
+    :heading(_) | :only_reset(_, _) | :selector(_) | :declaration(_) => none
   }
 }
 

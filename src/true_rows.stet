@@ -228,6 +228,11 @@ pub spec fn is_hidden(document: Document, element: Size, rows: [Row], row: Row) 
 
 pub spec fn count_properties(rows: [Row]) -> Int { rows.count(row => row is :property(_, _, _, _)) }
 
+// The properties whose headings say that something is left out.
+pub spec fn count_marked(rows: [Row]) -> Int {
+  rows.count(row => row is :property(_, _, _, left_out) and left_out > 0)
+}
+
 // The elements in the rows are just those that the rule applies to.
 pub spec fn list_matches(page: Page, rows: [Row], rule: Rule) -> Bool {
   every at in 0..page.elements.size {

@@ -207,7 +207,7 @@ pub fn cells_of(document: Document, row: Row) -> List<Cell> {
     ]
     :competitor(entry) => competitor(document, entry)
     :inheritance(passed) => whole(inheritance(document, passed))
-    :only_reset(count) => whole([run("Only reset: {count} more (press a)", muted)])
+    :only_reset(count, _) => whole([run("Only reset: {count} more (press a)", muted)])
     :rule(at) => rule_cells(document, document.styles.rules[at])
     :selector(selector) => whole(selector_runs(selector))
     :declaration(declaration) => whole([run("  " + declaration_text(declaration))])
