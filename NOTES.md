@@ -21,7 +21,8 @@ None.
 11. A property that an element lists shows its winning declaration above those it beat.
 12. Hiding resets changes only an element's screen, and only if a reset is on it. With resets shown,
     nothing is hidden.
-13. The number in the `Only reset` row is the number of properties that `a` adds.
+13. Hiding resets never takes away a warning without saying so, and the first number in the
+    `Only reset` row is the number of properties that `a` adds.
 14. A well-formed XHTML page has the elements and attribute values that XML gives it, apart from what's
     inside a `<template>` or declared by its doctype.
 
@@ -143,6 +144,9 @@ None.
     `a` lists font-weight and its warning. No other warning keeps a property listed;
   - a property that's listed keeps its winner, and the row that says it's inherited from there, even
     if that's a reset, as in `p{font-weight:bold; font:12px serif}`.
+- If any of the properties that the `Only reset` row counts has something left out, the row says how many
+  do, as in `Only reset: 17 more, 1 with something left out (press a)`. That's the number of them that have
+  a mark once `a` is pressed.
 - On an element's screen, `a` shows the resets or hides them again, even if that screen has none. The
   choice holds for every element, even one that's gone back to. The selection stays on its row if that's
   still there, and otherwise goes to the top. The line of keys doesn't name `a`.

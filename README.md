@@ -61,7 +61,7 @@ unsupported selector might give it a value on that element. Opening a property a
 - Nested rules, `all`, at-rules such as `@media` and `@import`, and a sheet whose `media` lists neither
   plain `all` nor plain `screen` are listed and never apply.
 - A malformed declaration is only on the `u` screen, and marks no property.
-- While a property is hidden as only reset, so is its `(1 left out)`, such as that of an `@media`.
+- The `Only reset` row says how many of its properties have something left out. Press `a` to see which.
 - Only the values of `color`, `background-color`, `font`, `font-size`, `font-weight` and `font-style`
   are judged, and not if they have a function in them. So `width: bluish`, `background: bluish` and
   `color: rgb(1,2)` can win.

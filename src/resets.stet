@@ -118,7 +118,11 @@ fn rows_to_show(document: Document, element: Size, rows: [Row]) -> List<Row> {
 
 fn count_headings(rows: [Row]) -> Size { rows.count(row => row is :property(_, _, _, _)) }
 
-// Adds the row that has the count, after those that are about properties.
+fn count_marks(rows: [Row]) -> Size {
+  rows.count(row => row is :property(_, _, _, left_out) and left_out > 0)
+}
+
+// Adds the row that has the counts, after those that are about properties.
 fn with_count(rows: [Row], count: Size, marked: Size) -> List<Row> {
   proved require every row in rows { row is not :only_reset(_, _) }
   claim result.filter(row => row is not :only_reset(_, _)) == rows
@@ -175,5 +179,6 @@ pub fn hide(document: Document, element: Size, rows: [Row]) -> List<Row> {
 
   shown = rows_to_show(document, element, rows)
   count = count_headings(rows) - count_headings(shown)
-  if count == 0 { shown } else { with_count(shown, count, 0) }
+  if count == 0 { return shown }
+  with_count(shown, count, count_marks(rows) - count_marks(shown))
 }

@@ -105,6 +105,14 @@ fn left_out_mark(count: Int) -> Run? {
   if count == 0 { none } else { run(" ({count} left out)", warning) }
 }
 
+fn only_reset(count: Size, marked: Size) -> List<Run> {
+  [
+    run("Only reset: {count} more", muted),
+    run(if marked > 0 { ", {marked} with something left out" } else { "" }, warning),
+    run(" (press a)", muted),
+  ]
+}
+
 table defeat(criterion: cascade.Criterion) -> Str {
   :nearness        => "inherited"
   :importance      => "not important"
@@ -207,7 +215,7 @@ pub fn cells_of(document: Document, row: Row) -> List<Cell> {
     ]
     :competitor(entry) => competitor(document, entry)
     :inheritance(passed) => whole(inheritance(document, passed))
-    :only_reset(count, _) => whole([run("Only reset: {count} more (press a)", muted)])
+    :only_reset(count, marked) => whole(only_reset(count, marked))
     :rule(at) => rule_cells(document, document.styles.rules[at])
     :selector(selector) => whole(selector_runs(selector))
     :declaration(declaration) => whole([run("  " + declaration_text(declaration))])
