@@ -715,6 +715,25 @@ test "it counts each property once, whatever is left out of it" {
   expect tester.rows().last() == "Only reset: 17 more, {count} with something left out (press a)"
 }
 
+test "the property whose inherited value led to a screen is listed, even if it's only reset" {
+  var tester = Tester.at_paragraph(`body{font:12px serif} p{font-style:inherit}`)
+  expect tester.rows()[6..9].map(row => copy row.cut_text(" | ").0)
+    == ["font-style: normal", "    ✓ inherit", "  ↑ inherited from body"]
+
+  font = "    ✓ font: 12px serif | (0,0,1) body | wins | page.html:1"
+  titles: List<Text> = ["font-style: normal", "font-family: serif", "font-size: 12px"]
+  expected = titles.flat_map(heading => [heading, font])
+    + ["Only reset: 16 more (press a)", "Children", "  p | “x” | page.html:1"]
+  expect tester.rows(down.repeat(8) + "\r") == expected
+  expect tester.rows("a")[..2] == expected[..2] and tester.rows("a") == expected
+  expect title(tester.press(down + "\r")) == "Rule at page.html:1: body"
+  expect tester.rows(escape) == expected
+
+  rows = tester.rows(each(escape + "p", "t" + up + "\r"))
+  expect title(tester.press("")) == "html › body" and headings(rows) == ["font-family", "font-size"]
+  expect rows.has("Only reset: 17 more (press a)")
+}
+
 test "a is a letter while a selector is being typed" {
   var tester = Tester.at_paragraph(`p{border-top:none}`)
   expect title(tester.press("/a")).starts_with("Selector: pa")
