@@ -167,7 +167,7 @@ fn property_lines(world: World, at: Size, property: Str) -> List<Line> {
 }
 
 // What's left of a property's lines while resets are hidden.
-fn without_resets(world: World, at: Size, property: Str) -> List<Line> {
+fn without_resets(world: World, at: Size, property: Str, led_here: Bool) -> List<Line> {
   lines = property_lines(world, at, property)
   is_doubted = world.omissions.any(omission => {
     omission.cause is :refused(rule, subject)
@@ -178,7 +178,8 @@ fn without_resets(world: World, at: Size, property: Str) -> List<Line> {
       })
   })
 
-  if lines.size > 1 and lines[1..].all(line => line.is_reset) and not is_doubted { return [] }
+  is_only_reset = lines.size > 1 and lines[1..].all(line => line.is_reset)
+  if is_only_reset and not is_doubted and not led_here { return [] }
   lines.filter(line => not (line.is_reset and line.text.starts_with("    ✗")))
 }
 
@@ -194,7 +195,7 @@ fn element(world: World, at: Size, first: Text?, shows_resets: Bool) -> List<Lin
   groups = in_order.map(property => if shows_resets {
     property_lines(world, at, property)
   } else {
-    without_resets(world, at, property)
+    without_resets(world, at, property, led_here: first == property)
   })
 
   var lines = groups.flat_map(group => group)

@@ -7,6 +7,7 @@ import ./explain
 import ./model { World }
 import ./model_screens { Screen }
 import ./samples
+import ./screens { Inheritance }
 
 with Fs, Disk, FileInfo, FileControl = FakeDisk.new()
 
@@ -839,6 +840,38 @@ test "every screen on a walk through a crowded page says what the model does" (s
       tester.expect_screen(escape, world, screen, shows_resets)
     } else {
       screen = next
+    }
+  }
+}
+
+// The screen begins with the property, and the very declaration that was said to be inherited.
+fn App.shows_source_of(self, passed: Inheritance) -> Bool {
+  [:property(element, name, _, _), :competitor(winner), ..] = @screen.rows.value else return false
+  (element, name) == (passed.ancestor, passed.property)
+    and winner.is_source
+    and (winner.entry.rule, winner.entry.declaration)
+      == (passed.entry.rule, passed.entry.declaration)
+}
+
+test "every inherited value opens into the declaration that's responsible for it" (seed: u64) {
+  run_as_written()
+  var app = App.new(samples.load_world(World.new(crowds.plan(seed))))
+  loaded = app.document
+  for at in 0..loaded.page.elements.size {
+    for row in screens.rows_of(loaded.value, :element(at, none)) {
+      :inheritance(passed) = row else continue
+      app.open(try row.target())
+      expect app.shows_source_of(passed)
+
+      // The choice is changed here, on the way back, and for the next one that's opened.
+      app.toggle_resets()
+      expect app.shows_source_of(passed)
+      app.open(:element(at, none))
+      app.toggle_resets()
+      app.go_back()
+      expect app.shows_source_of(passed)
+      app.toggle_resets()
+      app.go_back()
     }
   }
 }
