@@ -8,7 +8,8 @@ None.
 2. Specificity is compared part by part: no number of classes beats an id, and no number of tags
    beats a class.
 3. A declaration on the element always beats an inherited value, even an important one.
-4. An inherited value leads to the ancestor that is responsible for it.
+4. An inherited value leads to the ancestor that is responsible for it, and opening it always shows the
+   declaration that's responsible.
 5. A rule competes on exactly the elements that it opens into, which are those that typing its
    selector finds.
 6. An unsupported selector is listed. One with an unsupported part never matches, even through
@@ -131,7 +132,7 @@ None.
 - If a shorthand's value can't be split, the longhand is shown "as set by" the whole of it.
 - An element lists the properties that are declared on it or that it could inherit: color, the main
   font properties, the rest by name, finer ones such as `font-kerning`, and then custom ones. If an
-  inherited value led there, that property is first, unless it's hidden as only reset.
+  inherited value led there, that property is first.
 - `font`, `background`, `border` and its four sides *only reset* a longhand that their value has no word
   for. A `normal` before `font`'s size is for no longhand. A keyword such as `inherit` resets nothing,
   and nor does a value that can't be split, or any other shorthand.
@@ -142,6 +143,8 @@ None.
   - a property stays listed if an unsupported selector could match the element itself, and its rule
     does more than reset that property. So with `body{font:12px serif} a:hover{font-weight:bold}`, an
     `a` lists font-weight and its warning. No other warning keeps a property listed;
+  - the property whose inherited value led to the screen stays listed, and isn't counted. That holds
+    after `a` and on going back, but not when the same element is opened in any other way;
   - a property that's listed keeps its winner, and the row that says it's inherited from there, even
     if that's a reset, as in `p{font-weight:bold; font:12px serif}`.
 - If any of the properties that the `Only reset` row counts has something left out, the row says how many

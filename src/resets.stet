@@ -70,10 +70,10 @@ fn doubted(document: Document, element: Size) -> Set<Text> {
   properties
 }
 
-// The properties that have nothing but resets under them, and no warning to keep.
-fn unlisted(document: Document, element: Size, rows: [Row]) -> Set<Text> {
+// The properties that have nothing but resets under them, and no other reason to be listed.
+fn unlisted(document: Document, element: Size, first: Text?, rows: [Row]) -> Set<Text> {
   claim every property: Text {
-    result.has(property) == true_rows.is_only_reset(document, element, rows, property)
+    result.has(property) == true_rows.is_only_reset(document, element, first, rows, property)
   }
 
   var reset = Set<Text>(), kept = doubted(document, element)
@@ -101,15 +101,16 @@ fn unlisted(document: Document, element: Size, rows: [Row]) -> Set<Text> {
     }
   }
 
+  if first is some(property) { kept.add(property) }
   reset.difference(kept)
 }
 
 // A property that stays listed keeps its winner, and the way to the ancestor that has it, even if
 // that's a reset. Nothing else would explain its value, or what the others lost to.
-fn rows_to_show(document: Document, element: Size, rows: [Row]) -> List<Row> {
-  claim result == rows.filter(row => not is_hidden(document, element, rows, row))
+fn rows_to_show(document: Document, element: Size, first: Text?, rows: [Row]) -> List<Row> {
+  claim result == rows.filter(row => not is_hidden(document, element, first, rows, row))
 
-  hidden = unlisted(document, element, rows)
+  hidden = unlisted(document, element, first, rows)
   rows.filter(row => {
     property = property_of(row) else return true
     not hidden.has(property) and not (is_reset(document, row) and has_lost(row))
@@ -139,12 +140,13 @@ fn with_count(rows: [Row], count: Size, marked: Size) -> List<Row> {
 }
 
 // Takes all of an element's rows, and returns those that it lists while resets are hidden.
-pub fn hide(document: Document, element: Size, rows: [Row]) -> List<Row> {
+// `first` is the property whose inherited value led here, if one did.
+pub fn hide(document: Document, element: Size, first: Text?, rows: [Row]) -> List<Row> {
   require rows.all(row => row is not :only_reset(_, _))
 
   // Just the hidden rows go, and the others stay in order.
   claim result.filter(row => row is not :only_reset(_, _))
-    == rows.filter(row => not is_hidden(document, element, rows, row))
+    == rows.filter(row => not is_hidden(document, element, first, rows, row))
 
   // One row says how many properties went, if any did.
   spec missing = count_properties(rows) - count_properties(result)
@@ -177,7 +179,16 @@ pub fn hide(document: Document, element: Size, rows: [Row]) -> List<Row> {
     }
   }
 
-  shown = rows_to_show(document, element, rows)
+  // The property that the tester came for is never lost, and nor is its winner.
+  claim every row in rows {
+    if first is some(property)
+        and is_about(row, property)
+        and (row is :property(_, _, _, _) or explains_value(row)) {
+      result.has(row)
+    }
+  }
+
+  shown = rows_to_show(document, element, first, rows)
   count = count_headings(rows) - count_headings(shown)
   if count == 0 { return shown }
   with_count(shown, count, count_marks(rows) - count_marks(shown))

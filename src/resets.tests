@@ -4,7 +4,7 @@ import ./wording
 // The first column of the paragraph's rows about one property, with resets hidden.
 fn listed(css: Str, property: Str) -> List<Text> {
   loaded = samples.document_of("<html><body><p>x</p></body></html>", css)
-  rows = hide(loaded, 2, screens.rows_of(loaded, :element(2, none)))
+  rows = hide(loaded, 2, none, screens.rows_of(loaded, :element(2, none)))
   rows.filter(row => property_of(row) == property).map(row => {
     cell = wording.cells_of(loaded, row)[0]
     cell.runs.map(run => run.text).join("").trim() + (cell.mark?.text else "")

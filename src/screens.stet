@@ -15,7 +15,7 @@ import ./true_rows {
 
 // What a row opens into.
 pub type Place =
-  | element(Size, first: Text?)  // `first` is a property to list before the others.
+  | element(Size, first: Text?)  // `first` is the property whose inherited value led here.
   | property(element: Size, name: Text)
   | rule(Size)
   | all_rules
@@ -42,7 +42,7 @@ pub type Row =
 
 pub fn Row.target(self) -> Place? {
   claim if self is :inheritance(passed) {
-    result is some(:element(at, _)) and at == passed.ancestor
+    result is some(:element(at, first)) and at == passed.ancestor and first == passed.property
   }
 
   claim if self is :competitor(listed) { result is some(:rule(at)) and at == listed.entry.rule }

@@ -210,19 +210,33 @@ pub spec fn is_doubted(document: Document, element: Size, property: Str) -> Bool
   }
 }
 
-// There's a reset under the property, and nothing else, and it has no warning to keep.
-pub spec fn is_only_reset(document: Document, element: Size, rows: [Row], property: Str) -> Bool {
+// There's a reset under the property, and nothing else. It has no warning to keep, and it isn't
+// `first`, whose inherited value led here.
+pub spec fn is_only_reset(
+  document: Document,
+  element: Size,
+  first: Text?,
+  rows: [Row],
+  property: Str,
+) -> Bool {
   (any row in rows { is_about(row, property) and is_reset(document, row) })
     and (every row in rows {
       if is_about(row, property) { row is :property(_, _, _, _) or is_reset(document, row) }
     })
     and not is_doubted(document, element, property)
+    and first != property
 }
 
 // The row, which is one of the element's, isn't listed while resets are hidden.
-pub spec fn is_hidden(document: Document, element: Size, rows: [Row], row: Row) -> Bool {
+pub spec fn is_hidden(
+  document: Document,
+  element: Size,
+  first: Text?,
+  rows: [Row],
+  row: Row,
+) -> Bool {
   (is_reset(document, row) and not explains_value(row)) or any property: Text {
-    is_about(row, property) and is_only_reset(document, element, rows, property)
+    is_about(row, property) and is_only_reset(document, element, first, rows, property)
   }
 }
 
