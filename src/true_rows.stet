@@ -300,3 +300,38 @@ pub proof fn never_misleads(
     own.is_source and not passed.is_used
   }
 }
+
+// The rows that an inherited value opens into have the declaration that it named, as their winner.
+pub proof fn leads_to_its_declaration(
+  document: Document,
+  lineage: [Size],
+  passed: Inheritance,
+  above: [Size],
+  rows: [Row],
+) {
+  require is_true_inheritance(document, lineage, passed)
+  require above.first() == passed.ancestor and explain_element(document, above, rows)
+
+  spec own = Entry { ..passed.entry, distance: 0 }
+  claim any row in rows {
+    row is :competitor(listed)
+      and listed.property == passed.property
+      and listed.entry == own
+      and listed.lost_to is none
+  }
+
+  prove competes(document, above, passed.property, own)
+  prove every other: Entry {
+    if other.distance == 0 and competes(document, above, passed.property, other) {
+      not beats(other, own)
+    }
+  } by {
+    prove competes(document, lineage, passed.property, Entry {
+      ..other,
+      distance: passed.entry.distance,
+    })
+  }
+
+  prove cover(document, above, rows, passed.property)
+  prove has_competitor(rows, passed.property, own)
+}
