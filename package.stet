@@ -8,6 +8,6 @@ limits src/main.stet
 
 // The script writes its own page and sheets.
 limits test/run.stet
-  may edit page.html, big.css, last.css
+  may edit page.html, page.xht, big.css, last.css
   may run $PROGRAM *
   only test/run may use files

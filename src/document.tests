@@ -246,6 +246,10 @@ test "an XHTML element has the attribute values that XML gives it" (
   expect xhtml("{source}/>").page.elements[0].attributes.sorted() == expected.sorted()
 }
 
+test "in XHTML, an attribute that's repeated exactly has its first value" {
+  expect xhtml("<p a='1' A='2' a='3'/>").page.elements[0].attributes == [("a", "1"), ("a", "2")]
+}
+
 test "in XHTML, a number is the same character in an attribute and in text" {
   code = u8(each(32..256))
   element = xhtml("<p title='&#{code};'>&#x{Int(code).hex(2)};</p>").page.elements[0]

@@ -194,7 +194,7 @@ fn Builder.xml_tag(edit self, rest: Str, line: Int) -> Int {
   }
 
   written = rest[..found.end]
-  attributes = xml.attributes_of(written, found.name_end)
+  attributes = xml.attributes_of(written, found.name_end, distinct: as_in_html.size)
   style = attributes.first_where(each => each.name.equals_no_case_ascii("style"))
   tag = html.Tag {
     name,

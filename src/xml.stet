@@ -62,8 +62,13 @@ pub fn unescape(written: Str) -> Text {
 // The name and the value are as written, and `start` is where the value begins in its tag.
 pub data Attribute { name: Str, written: Str, start: Size }
 
+const special_in_value = ascii_set("\n\t&")
+
 // A line break or a tab is a space, unless it's written as a reference.
-fn value_of(written: Str) -> Text { unescape(written.replace("\n", " ").replace("\t", " ")) }
+fn value_of(written: Str) -> Text {
+  if written.find_in(special_in_value) is none { return written }
+  unescape(written.replace("\n", " ").replace("\t", " "))
+}
 
 pub fn Attribute.value(self) -> Text { value_of(@written) }
 
@@ -82,28 +87,29 @@ pub fn Attribute.breaks(self) -> List<Size> {
 
 const between_attributes = ascii_set(" \t\n\x0c/")
 
+fn has_capital(attribute: Attribute) -> Bool { attribute.name.bytes.any(byte => byte is 'A'..='Z') }
+
 // Reads the attributes of a whole start tag. Unlike HTML, XML keeps both `id` and `ID`. The one in
 // lower case is the one that means something to a browser, so it's then put first.
-pub fn attributes_of(tag: Str, name_end: Size) -> List<Attribute> {
-  var attributes = List<Attribute>(), names = Set<Text>()
-  var at = tag.skip(name_end, between_attributes)
+// `distinct` is how many names there are if case is ignored.
+pub fn attributes_of(tag: Str, name_end: Size, distinct: Size) -> List<Attribute> {
+  var attributes = List<Attribute>(), at = tag.skip(name_end, between_attributes)
   while at < tag.size - 1 {
     (found, end) = html_scan.attribute(tag.bytes, at)
-    name = tag[found.name_start..found.name_end]
-    if names.add(name) {
-      attributes.push(Attribute {
-        name,
-        written: tag[found.value_start..found.value_end],
-        start: found.value_start,
-      })
-    }
+    attributes.push(Attribute {
+      name: tag[found.name_start..found.name_end],
+      written: tag[found.value_start..found.value_end],
+      start: found.value_start,
+    })
 
     at = tag.skip(end, between_attributes)
   }
 
-  if attributes.size > 1
-      and Set.of(attributes.map(each => each.name.lower_ascii())).size < attributes.size {
-    attributes.sort_by(each => each.name != each.name.lower_ascii())
+  if attributes.size > distinct {
+    // A name that's repeated exactly isn't well formed. As in HTML, the first is kept.
+    var names = Set<Text>()
+    attributes.retain(attribute => names.add(attribute.name))
+    attributes.sort_by(has_capital)
   }
 
   attributes

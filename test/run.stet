@@ -1,7 +1,7 @@
 // Types into the built program, PROGRAM, on a terminal of its own. The page has 100,000 elements,
 // a branch that's 2,000 deep, and 10,000 rules in a linked sheet, each with an invalid declaration.
-// One skipped block is 100,000 deep. Other pages have a selector that's 32 deep, 10,000 fonts
-// and 100,000 siblings.
+// One skipped block is 100,000 deep. Other pages have a selector that's 32 deep, 10,000 fonts,
+// 100,000 siblings, and as many elements, attributes and wrapped lines in XHTML.
 import exec
 import io
 import net
@@ -44,8 +44,8 @@ fn press_quickly(terminal: net.Conn, edit screen: tui.Pane, keys: Str, text: Str
   if Clock.monotonic() - start >= 1s { panic("it took a second or more to show {text}") }
 }
 
-// Starts the program on page.html and last.css, lets `use` type into it, and then quits.
-fn with_program<E>(use: fn(net.Conn, edit tui.Pane) fails E) {
+// Starts the program on the page and last.css, lets `use` type into it, and then quits.
+fn with_program<E>(use: fn(net.Conn, edit tui.Pane) fails E, is_xhtml: Bool = false) {
   program = settings.program("PROGRAM") else panic("PROGRAM isn't set")
   options = exec.Start {
     input: :terminal,
@@ -55,8 +55,13 @@ fn with_program<E>(use: fn(net.Conn, edit tui.Pane) fails E) {
     input_permit: exec.any_input(),
   }
 
-  :started(child) =
-    exec.start("{program} page.html last.css", options) else panic("it didn't start")
+  outcome = if is_xhtml {
+    exec.start("{program} page.xht last.css", options)
+  } else {
+    exec.start("{program} page.html last.css", options)
+  }
+
+  :started(child) = outcome else panic("it didn't start")
   terminal = Exec.stream(child, :input) else panic("it has no terminal")
   var screen = tui.Pane.new(80, 24, 0)
   use(terminal, edit screen)
@@ -115,11 +120,27 @@ fn browse_resets() {
   with_program((terminal, edit screen) => {
     press(terminal, edit screen, "", "Selector:")
     press(terminal, edit screen, "\r", "font-family: a (10000 left out)")
-    press(terminal, edit screen, "\x1b[F\r", "Only reset: 17 more")
+    press(terminal, edit screen, "\x1b[F\r", "Only reset: 17 more, 17 with something left out")
     press(terminal, edit screen, "a", "font-stretch: normal")
     press(terminal, edit screen, "\x1b[D", "<li> at page.html:1")
     press(terminal, edit screen, "a\r", "Only reset: 17 more")
   })
+}
+
+// The last element has 100,000 attributes, and its style is wrapped over 100,000 lines.
+fn browse_xhtml() {
+  attributes = List.filled_by(100_000, at => " a{at}='&#133;\t'").join("")
+  style = "top: 0;\n".repeat(100_000) + "color: teal"
+  io.save(
+    "page.xht",
+    "<名前>" + "<élève a='b\tc'/>".repeat(100_000) + "<_z{attributes} style='{style}'/></名前>",
+  )
+  io.save("last.css", "")
+  with_program((terminal, edit screen) => {
+    press(terminal, edit screen, "", "Selector:")
+    press(terminal, edit screen, "/élève[a='b c']", "100,000 matches")
+    press(terminal, edit screen, "\x15_z\r\r\x1b[B", "color: teal } at page.xht:100001")
+  }, is_xhtml: true)
 }
 
 fn main() {
@@ -127,6 +148,7 @@ fn main() {
   with_program(browse_large_page)
   browse_nested()
   browse_resets()
+  browse_xhtml()
   browse_siblings("li ~ li", "99,999")
   browse_siblings("li:nth-last-of-type(2n)", "50,000")
 }
