@@ -1,7 +1,10 @@
 # Notes
 
 ## Open questions about the spec
-None.
+- **Does rule 14 cover XHTML that isn't in UTF-8?** XML allows UTF-16, and whatever encoding a page
+  declares. We take it not to: such a page is still refused, and a declared encoding is ignored.
+- **Does rule 14 make names in XHTML case-sensitive?** We take it not to, so they still match in any ASCII
+  case, and `<TEMPLATE>` and `<Style>` count as `<template>` and `<style>`.
 
 ## Rules that must always hold
 1. Importance, then specificity, then source order decide which declaration wins.

@@ -34,16 +34,18 @@ then any other sheets that you name.
 | `r`, `u` | List every rule, or the unsupported selectors and all else that was skipped |
 | `q` | Quit |
 
-As in a browser, an invalid color or font is thrown away, and so is a whole rule with a selector such
-as `a:bogus`. `(1 left out)` warns that something was skipped that might have set the property, such
-as an invalid value, a refused selector or an `@media`. Open the property to see it. An unsupported
-selector such as `a:hover` warns only on an `a`, and on what's inside one.
+As in a browser, an invalid color or font is thrown away, and so is a whole rule with a selector such as
+`a:bogus` or `a::before.x`. `(1 left out)` warns that something was skipped that might have set the
+property, such as an invalid value, a refused selector or an `@media`. Open the property to see it. An
+unsupported selector such as `a:hover` warns only on an `a`, and on what's inside one.
 
 A `font`, a `background` or a border *only resets* the longhands that its value has no word for, as
 `font: 12px serif` does `font-kerning`. An element's screen hides those, and counts the properties that
-went in a row such as `Only reset: 16 more (press a)`. A reset is still shown if it's the winner of a
+went in a row such as `Only reset: 16 more (press a)`. If some of those have a warning, it says so, as in
+`Only reset: 16 more, 1 with something left out (press a)`. A reset is still shown if it's the winner of a
 property that's listed anyway, as in `font-weight: bold; font: 12px serif`. A property also stays if an
-unsupported selector might give it a value on that element. Opening a property always lists everything.
+unsupported selector might give it a value on that element, or if you came by opening its inherited value.
+Opening a property always lists everything.
 
 ## Selectors
 | Kind | What's supported |
@@ -61,13 +63,15 @@ unsupported selector might give it a value on that element. Opening a property a
 - Nested rules, `all`, at-rules such as `@media` and `@import`, and a sheet whose `media` lists neither
   plain `all` nor plain `screen` are listed and never apply.
 - A malformed declaration is only on the `u` screen, and marks no property.
-- The `Only reset` row says how many of its properties have something left out. Press `a` to see which.
+- The `Only reset` row says only how many of its properties have something left out. Press `a` to see which.
 - Only the values of `color`, `background-color`, `font`, `font-size`, `font-weight` and `font-style`
   are judged, and not if they have a function in them. So `width: bluish`, `background: bluish` and
   `color: rgb(1,2)` can win.
 - There are no default styles, so an `h1` isn't bold unless a sheet says so.
 - The page is read as written: no `<tbody>` is added, `<base>` is ignored, and every element that
   isn't void has to be closed.
+- XHTML has to be in UTF-8 too. The entities and default attributes that its doctype declares aren't used,
+  and its names match in any ASCII case, as HTML's do.
 - Only the shorthands in NOTES.md compete with their longhands. Others, such as `columns`, don't, and
   nor do aliases or logical properties.
 - `revert-layer` is the same as `unset`, even in a `style` attribute.
@@ -76,8 +80,9 @@ NOTES.md has the finer points.
 
 ## What's proved
 The proofs cover the work from the page and its rules, as they were read, to each screen's rows. Reading
-them and putting the rows into words are only tested, so a page or a selector that's misread can still get
-a wrong winner. REVIEWS.md has known cases. What's skipped, such as a rule inside `@media`, isn't a rule here.
+them and putting the rows into words are only tested, so a page or a selector that's misread can still get a
+wrong winner. REVIEWS.md has known cases, and says which are fixed. What's skipped, such as a rule inside
+`@media`, isn't a rule here.
 
 - **What competes.** Every declaration of a property competes, once, if its rule matches the element or
   an ancestor, and no other does. A rule competes on exactly the elements that it opens into, and lists
@@ -89,12 +94,14 @@ a wrong winner. REVIEWS.md has known cases. What's skipped, such as a rule insid
   and below them those on the ancestor responsible.
 - **What's inherited.** The element's own winner is used unless it asks to inherit. Otherwise the value
   comes from the nearest ancestor whose winner doesn't ask to, if every element in between passes it down,
-  and its row opens that ancestor. An inherited value that's shown as beaten is the one that the element
-  would have had. With resets shown, it's there whenever there is one.
+  and its row opens that ancestor, which lists that same declaration as its winner. An inherited value
+  that's shown as beaten is the one that the element would have had. With resets shown, it's there whenever
+  there is one.
 - **What's hidden.** Hiding takes out just the resets that lost, and the properties that have only resets
-  under them. Such a property stays if an unsupported selector might give it a value on that very element,
-  but no other warning keeps it. The other rows stay, in order, so a listed property keeps its winner and
-  the row that opens its ancestor. If any properties went, one row has their number.
+  under them. Such a property stays if its inherited value led to the screen, or if an unsupported selector
+  might give it a value on that very element, but no other warning keeps it. The other rows stay, in order,
+  so a listed property keeps its winner and the row that opens its ancestor. If any properties went, one row
+  has their number, and how many of them had something left out.
 - **What matches.** Once a supported selector has been read into parts, it matches as the top of
   src/matching.stet defines. `:is()` and `:where()` find just the elements that their members do, and
   `:not()` just the others. That each part is read as the right one, such as `+` and not `~`, is only tested.
@@ -104,8 +111,8 @@ a wrong winner. REVIEWS.md has known cases. What's skipped, such as a rule insid
 - **What's refused.** A selector is supported only if it's in the small set that src/small_set.stet
   defines, and a list of only those is never refused. An unsupported part gets its whole selector refused,
   even inside `:not()`, unless it's in a bad member that `:is()` or `:where()` ignores. A rule's refused
-  selectors match nothing, and are all on the `u` screen. Whether one also drops the rest of its rule, which
-  can change the winner, is only tested.
+  selectors match nothing, and are all on the `u` screen. The rest of its list is refused too just if one
+  is malformed by that file's grammar, as `a::before.x` is.
 - **What's left out.** As an item is skipped, the program notes which properties and elements it might
   affect. A property's screen ends with just the items that were noted for it, on that element or an
   ancestor, each once, and its heading has their number. That those notes are right, so that no warning is
@@ -118,10 +125,10 @@ a wrong winner. REVIEWS.md has known cases. What's skipped, such as a rule insid
 “What competes” relies on a shorthand never naming a longhand twice, which is checked on every call.
 
 ## What's only tested
-- Reading: the page's tree and classes, CSS's tokens, splitting a sheet into rules and a list at its
-  commas, finding a closing parenthesis, An+B's spellings, what each part of a supported selector
-  stands for, which members a list in parentheses ends up with, whether a refused selector spoils its
-  list, which pseudo-classes and pseudo-elements are known, reading `!important`, and line numbers.
+- Reading: the page's tree, attributes and classes, CSS's tokens, splitting a sheet into rules and a list
+  at its commas, finding a closing parenthesis, An+B's spellings, what each part of a supported selector
+  stands for, which members a list in parentheses ends up with, which pseudo-classes and pseudo-elements
+  are known, reading `!important`, and line numbers.
 - Which elements are empty, and splitting a value into words for `~=`.
 - That typing a rule's selector reads as the same selector, and so finds the same elements.
 - Which values are invalid, which rule each is in, and that it's kept out, so deleting it changes nothing.
@@ -130,20 +137,22 @@ a wrong winner. REVIEWS.md has known cases. What's skipped, such as a rule insid
 - What each shorthand sets and how its value is split, which properties are inherited, and what
   `inherit`, `initial` and `unset` mean. The proofs take those from the code.
 - Which longhands a value only resets, where the `Only reset` row goes, and that `a` shows and hides them.
+- That a screen remembers which property led to it, after `a` and on going back, and lists that one first.
 - The words on the screen, including those for a reason, that a mark stays in sight, the order of
   properties, an element's list of children, a rule's lists of selectors and declarations, and the keys.
 
-Generated pages with `<style>`, linked and named sheets are compared with a plain model of the
-cascade, and so is every row on a walk through their screens, with resets shown and hidden.
-test/run.stet types into the built program with 100,000 elements and 10,000 rules, and gives `li ~ li`
-and `:nth-last-of-type(2n)` a second for each screen on 100,000 siblings. It also presses `a` under
-10,000 fonts. Nothing has been compared with a browser, and the tables of properties, keywords and
-pseudo-classes, and their tests, were written from memory of the standards.
+Generated pages with `<style>`, linked and named sheets are compared with a plain model of the cascade, and
+so is every row on a walk through their screens, with resets shown and hidden. test/run.stet types into the
+built program with 100,000 elements and 10,000 rules, and gives `li ~ li` and `:nth-last-of-type(2n)` a
+second for each screen on 100,000 siblings. It also presses `a` under 10,000 fonts, and opens an XHTML page
+with 100,000 elements, attributes and wrapped lines. Generated XHTML pages are expected to have the names
+and values that they were written from. Nothing has been compared with a browser, and the tables of
+properties, keywords and pseudo-classes, and their tests, were written from memory of the standards.
 
 ## Where things are
 | In src/ | What they have |
 |-|-|
-| page, tokens, selectors, sheets, shorthands | Reading HTML and CSS |
+| page, xml, tokens, selectors, sheets, shorthands | Reading HTML and CSS |
 | combinators, siblings, formulas, comparisons | What the parts of a selector mean: relatives, positions, An+B and attribute values |
 | values, pseudos | Which values are invalid, and which pseudo-classes and pseudo-elements exist |
 | document, load | A page with its sheets in source order, and reading those from files |

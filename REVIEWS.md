@@ -1,5 +1,8 @@
 # Reviews
 
+Fixed since these were written: the first review's bugs 1, 2 and 3, the second's bug 1, and of the gaps, the
+warning that a hidden reset hid, `a:first-line b`, and the inherited row that led to a screen without its property.
+
 ## 2027-01-09, of ed89ec7
 
 I read the code and typed into the built program on a terminal. I tried XML prologs and names, SVG in
