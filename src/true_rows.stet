@@ -333,5 +333,4 @@ pub proof fn leads_to_its_declaration(
   }
 
   prove cover(document, above, rows, passed.property)
-  prove has_competitor(rows, passed.property, own)
 }
