@@ -68,10 +68,10 @@ Opening a property always lists everything.
   are judged, and not if they have a function in them. So `width: bluish`, `background: bluish` and
   `color: rgb(1,2)` can win.
 - There are no default styles, so an `h1` isn't bold unless a sheet says so.
-- The page is read as written: no `<tbody>` is added, `<base>` is ignored, and every element that
-  isn't void has to be closed.
-- XHTML has to be in UTF-8 too. The entities and default attributes that its doctype declares aren't used,
-  and its names match in any ASCII case, as HTML's do.
+- The page is read as written: no `<body>` or `<tbody>` is added, `<base>` is ignored, and every element
+  that isn't void has to be closed.
+- XHTML and sheets have to be in UTF-8 too, whatever encoding they declare. The entities and default
+  attributes that XHTML's doctype declares aren't used, and its names match in any ASCII case, as HTML's do.
 - Only the shorthands in NOTES.md compete with their longhands. Others, such as `columns`, don't, and
   nor do aliases or logical properties.
 - `revert-layer` is the same as `unset`, even in a `style` attribute.
