@@ -5,7 +5,7 @@ import ./app { App }
 import ./details
 import ./wording { Cell }
 
-const detail_rows = 3
+pub const detail_rows = 3
 
 // This runs again after every key, so change the state only inside a handler.
 pub fn show(edit app: App) {

@@ -1,19 +1,17 @@
-// A Session runs the view with no terminal.
 import random
 import system { FakeDisk }
-import extra/tui { Frame }
 import ./crowds
 import ./explain
 import ./model { World }
 import ./model_screens { Screen }
+import ./on_screen/tester {
+  Tester, body, detail, down, escape, first_columns, headings, marked_names, paragraph_page,
+  property_names, selection, title, up, with_mark,
+}
 import ./samples
 import ./screens { Inheritance }
 
 with Fs, Disk, FileInfo, FileControl = FakeDisk.new()
-
-const up = "\x1b[A"
-const down = "\x1b[B"
-const escape = "\x1b"
 
 const sample = `
   <html>
@@ -34,37 +32,10 @@ const sample_css = `
   html body { font-size: 16px }
   `
 
-type Tester { app: App, session: ui.Session }
-
-fn Tester.new(source: Str = sample, css: Str = sample_css, name: Str = "page.html") -> Tester {
-  Tester {
-    app: App.new(samples.document_of(source, css, name)),
-    session: ui.Session.new((100, 30)),
-  }
-}
-
-fn Tester.press(edit self, keys: Str) -> Frame {
-  @session.send_keys(keys, uses_alt: false)
-  @session.render((edit provider) => with ui.View = edit provider { show(edit @app) })
-}
-
-// The rows between the two separators, with each wide gap inside a row written as " | ".
-fn body(frame: Frame) -> List<Text> {
-  lines = frame.text().lines().map(line => copy line)
-  var rows = List<Text>()
-  for line in lines.split_where(line => line.starts_with("──"))[1] {
-    indent = line[..line.size - line.trim_start().size]
-    cells = line.split_text("  ").map(cell => cell.trim()).filter(cell => not cell.is_empty())
-    if not cells.is_empty() { rows.push(indent + cells.join(" | ")) }
-  }
-
-  rows
-}
-
-fn selection(frame: Frame) -> Text { ui.highlighted_text(frame).words().list().join(" ") }
+fn on_sample(css: Str = sample_css) -> Tester { Tester.new(samples.document_of(sample, css)) }
 
 test "the page is shown as a tree, and the arrows move through it" {
-  var tester = Tester.new()
+  var tester = on_sample()
   frame = tester.press(down + down)
   expect body(frame) == [
     "html",
@@ -78,7 +49,7 @@ test "the page is shown as a tree, and the arrows move through it" {
 }
 
 test "the tree narrows to the matches and their ancestors as a selector is typed" {
-  var tester = Tester.new()
+  var tester = on_sample()
   expect tester.press("/p").text().contains("2 matches")
   frame = tester.press(".note")
   expect body(frame) == ["html", "  body", "    div#main", "      p.note ● | “Read”"]
@@ -88,26 +59,24 @@ test "the tree narrows to the matches and their ancestors as a selector is typed
 }
 
 test "q is a letter while a selector is being typed" {
-  var tester = Tester.new()
+  var tester = on_sample()
   expect tester.press("/q").text().contains("0 matches") and not tester.session.has_quit()
   expect body(tester.press(escape + "q")).size == 6 and tester.session.has_quit()
 }
 
 test "an unsupported filter says so, and matches nothing" {
-  var tester = Tester.new()
+  var tester = on_sample()
   frame = tester.press("/p:hover")
   expect body(frame) == [] and frame.text().contains("matches nothing: :hover isn't supported")
 }
 
 test "a deep element stays on the screen" {
-  var tester = Tester.new("<b>".repeat(99) + "<i></i>" + "</b>".repeat(99))
+  var tester = Tester.new(samples.document_of("<b>".repeat(99) + "<i></i>" + "</b>".repeat(99)))
   expect selection(tester.press("/i\r")).starts_with("99: i ●")
 }
 
-fn title(frame: Frame) -> Text { frame.text().lines()[0].trim() }
-
 test "an element shows each property's winner above those it beat" {
-  var tester = Tester.new()
+  var tester = on_sample()
   frame = tester.press("/.note\r\r")
   expect title(frame) == "html › body › div#main › p.note"
   expect body(frame) == [
@@ -130,7 +99,7 @@ test "an element shows each property's winner above those it beat" {
 }
 
 test "an inherited value leads to the ancestor responsible, and Esc leads back" {
-  var tester = Tester.new()
+  var tester = on_sample()
   expect selection(tester.press("/em\r\r" + down.repeat(7))) == "↑ inherited from body"
   frame = tester.press("\r")
   expect title(frame) == "html › body" and selection(frame) == "font-size: 16px"
@@ -139,7 +108,7 @@ test "an inherited value leads to the ancestor responsible, and Esc leads back" 
 }
 
 test "an element leads to its children and its parent" {
-  var tester = Tester.new()
+  var tester = on_sample()
   expect body(tester.press("\r"))[0] == "No declaration reaches this element."
   expect title(tester.press(down + down + "\r")) == "html › body"
   expect title(tester.press("p")) == "html"
@@ -148,7 +117,7 @@ test "an element leads to its children and its parent" {
 }
 
 test "a declaration opens into its rule, and that into the elements that it matches" {
-  var tester = Tester.new()
+  var tester = on_sample()
   frame = tester.press("/.note\r\r" + down + "\r")
   expect title(frame) == "Rule at a.css:4: p"
   expect body(frame) == [
@@ -165,7 +134,7 @@ test "a declaration opens into its rule, and that into the elements that it matc
 }
 
 test "every rule can be opened, even a style attribute or one that matches nothing" {
-  var tester = Tester.new(`<p style="top: 0"></p>`, `b { top: 1px }`)
+  var tester = Tester.new(samples.document_of(`<p style="top: 0"></p>`, `b { top: 1px }`))
   expect body(tester.press("r"))
     == [`style attribute of p { top: 0 } | page.html:1`, `b { top: 1px } | a.css:1`]
   expect body(tester.press("\r"))[..2] == ["Matches 1 element", "  p | page.html:1"]
@@ -173,7 +142,7 @@ test "every rule can be opened, even a style attribute or one that matches nothi
 }
 
 test "unsupported selectors are counted and listed, and lead to their rules" {
-  var tester = Tester.new()
+  var tester = on_sample()
   expect tester.press("").text().contains("1 unsupported or skipped")
   expect body(tester.press("u")) == ["a:hover | :hover isn't supported | a.css:3"]
   expect body(tester.press("\r"))[..5] == [
@@ -186,7 +155,7 @@ test "unsupported selectors are counted and listed, and lead to their rules" {
 }
 
 test "a property opens into every rule that competed, on the element and above it" {
-  var tester = Tester.new(css: sample_css.replace("a:hover", "p:hover"))
+  var tester = on_sample(sample_css.replace("a:hover", "p:hover"))
   frame = tester.press("/em\r\r\r")
   expect title(frame) == "color of … › body › div#main › p.note › em"
   expect body(frame) == [
@@ -204,7 +173,9 @@ test "a property opens into every rule that competed, on the element and above i
 }
 
 test "a shorthand is shown as written, below the part of it that won" {
-  var tester = Tester.new("<p></p>", `p { font-weight: bold; font: 1em a; outline: auto }`)
+  var tester = Tester.new(
+    samples.document_of("<p></p>", `p { font-weight: bold; font: 1em a; outline: auto }`)
+  )
   tester.session.resize((100, 60))
   rows = body(tester.press("\r"))
   at = try rows.find("font-weight: normal")
@@ -214,17 +185,6 @@ test "a shorthand is shown as written, below the part of it that won" {
   ]
   expect rows.has("outline-color: as set by outline: auto")
 }
-
-// Opens the paragraph of a page that has this sheet, on a terminal with room for all its rows.
-fn Tester.at_paragraph(css: Str, attributes: Str = "", link: Str = "") -> Tester {
-  source = "<html><style>{css}</style>{link}<body><p {attributes}>x</p></body></html>"
-  var tester = Tester.new(source, "")
-  tester.session.resize((160, 100))
-  _ = tester.press("/p\r\r")
-  tester
-}
-
-fn Tester.rows(edit self, keys: Str = "") -> List<Text> { body(@press(keys)) }
 
 test "an invalid value is listed, and the rest of its rule applies" {
   var tester = Tester.at_paragraph(`p{color:green} p{color:bluish; font-weight:bold}`)
@@ -238,8 +198,8 @@ test "an invalid value is listed, and the rest of its rule applies" {
 }
 
 test "an inherited value shows through invalid ones, even if they're important or inline" {
-  var tester =
-    Tester.at_paragraph(`body{color:green} p{color:#ff !important}`, `style="color:'red'"`)
+  page = paragraph_page(`body{color:green} p{color:#ff !important}`, `style="color:'red'"`)
+  var tester = Tester.at("p", page)
   expect tester.rows()[..2] == ["color: green ██ (2 left out)", "  ↑ inherited from body"]
   frame = tester.press(down + "\r")
   expect title(frame) == "html › body" and body(frame)[0] == "color: green ██"
@@ -261,7 +221,7 @@ test "a valid value competes, and so does one that isn't judged" {
     font-size:0; font-size:1.5REM; font-weight:550.5; font-style:oblique 10deg; width:bluish}
     `)
   rows = tester.rows()
-  expect rows[..5].map(row => copy row.cut_text(" | ").0) == [
+  expect first_columns(rows[..5]) == [
     "color: rgb(1,2)",
     "    ✓ rgb(1,2)",
     "    ✗ ButtonFace",
@@ -326,7 +286,7 @@ test "a skipped block is left out of the properties that it declares, and adds n
     @media screen{p{color:green} b{color:blue} @supports (top:0){p{font:12px serif}}}
     @font-face{font-family:F}
     `)
-  expect tester.rows().filter(row => not row.starts_with(" "))
+  expect headings(tester.rows())
     == ["color: red ██ (1 left out)", "font-family: G (1 left out)", "top: 0"]
   media = "@media screen | @media isn't supported | page.html:2"
   expect tester.rows("\r")[3..] == ["Left out, though they might have set color", media]
@@ -334,12 +294,12 @@ test "a skipped block is left out of the properties that it declares, and adds n
 }
 
 test "an import, all and an unreadable link are left out of every property" {
-  var tester = Tester.at_paragraph(
+  page = paragraph_page(
     `@import "x.css"; p{color:green; top:0} div{all:unset}`,
-    link: "<link rel=stylesheet href=gone.css>",
+    after_style: "<link rel=stylesheet href=gone.css>",
   )
-  expect tester.rows().filter(row => not row.starts_with(" "))
-    == ["color: green ██ (3 left out)", "top: 0 (3 left out)"]
+  var tester = Tester.at("p", page)
+  expect headings(tester.rows()) == ["color: green ██ (3 left out)", "top: 0 (3 left out)"]
   expect tester.rows(each("", down + down) + "\r")[4..] == [
     `@import "x.css" | @import isn't supported | page.html:1`,
     "all:unset | the all shorthand isn't supported | page.html:1",
@@ -348,11 +308,12 @@ test "an import, all and an unreadable link are left out of every property" {
 }
 
 test "a sheet that's skipped for its media, and a steep angle, are left out" {
-  var tester = Tester.at_paragraph(
+  page = paragraph_page(
     `p{color:red; top:0; font-style:oblique 90deg; font-style:oblique 0.3turn}`,
-    link: `<style media="(min-width:1px)">p{color:green}</style>`,
+    after_style: `<style media="(min-width:1px)">p{color:green}</style>`,
   )
-  expect tester.rows().filter(row => not row.starts_with(" "))
+  var tester = Tester.at("p", page)
+  expect headings(tester.rows())
     == ["color: red ██ (1 left out)", "font-style: oblique 90deg (1 left out)", "top: 0"]
   expect tester.rows("\r")[4..]
     == ["<style> | media=“(min-width:1px)” isn't supported | page.html:1"]
@@ -381,8 +342,7 @@ table Doubt           | css: Str                                        | count:
 test "only what declares a property is left out of it" {
   doubt = each(Doubt.all)
   var tester = Tester.at_paragraph("p \{ color: green } {doubt.css}")
-  expect tester.rows()[0]
-    == "color: green ██" + if doubt.count > 0 { " ({doubt.count} left out)" } else { "" }
+  expect tester.rows()[0] == with_mark("color: green ██", doubt.count)
   expect tester.rows("\r").size == if doubt.count > 0 { 4 + doubt.count } else { 3 }
 }
 
@@ -409,29 +369,17 @@ table Warning            | selectors: Str        | count: Int {
 
 test "an unsupported selector warns just where its last step could be" {
   warning = each(Warning.all)
-  var tester = Tester.at_paragraph(
-    "p \{ color: green } {warning.selectors} \{ color: red }",
-    "id=a class='b c'",
-  )
-  expect tester.rows()[0]
-    == "color: green ██" + if warning.count > 0 { " ({warning.count} left out)" } else { "" }
+  css = "p \{ color: green } {warning.selectors} \{ color: red }"
+  var tester = Tester.at("p", paragraph_page(css, "id=a class='b c'"))
+  expect tester.rows()[0] == with_mark("color: green ██", warning.count)
   expect tester.rows("u").size == max(warning.count, 1)
 }
 
-// Opens the element that a selector finds on the page of a list.
-fn Tester.in_list(css: Str, selector: Str) -> Tester {
-  var tester = Tester.new(samples.list_page.replace("CSS", css), "")
-  tester.session.resize((160, 100))
-  _ = tester.press("/{selector}\r\r")
-  tester
-}
+fn list_with(css: Str) -> Text { samples.list_page.replace("CSS", css) }
 
 test "logic competes with its own specificity, and opens into what it matches" {
-  var tester = Tester.in_list(
-    `li:is(#zz, .x){color:green} li.x.y{color:red} :where(#a){color:blue} li:not(.q, ul > #b){top:0}`,
-    "#a",
-  )
-  tester.session.resize((200, 100))
+  css = `li:is(#zz, .x){color:green} li.x.y{color:red} :where(#a){color:blue} li:not(.q, ul > #b){top:0}`
+  var tester = Tester.at("#a", list_with(css))
   expect tester.rows() == [
     "color: green ██",
     "    ✓ green | (1,0,1) li:is(#zz, .x) | wins | page.html:1",
@@ -440,36 +388,32 @@ test "logic competes with its own specificity, and opens into what it matches" {
     "top: 0",
     "    ✓ 0 | (1,0,2) li:not(.q, ul > #b) | wins | page.html:1",
   ]
-  expect tester.rows(down.repeat(5) + "\r")[..4].map(row => copy row.cut_text(" | ").0)
+  expect first_columns(tester.rows(down.repeat(5) + "\r")[..4])
     == ["Matches 3 elements", "  li#a.x.y", "  li#c.x", "  li#d"]
   expect tester.rows("u") == []
 }
 
 test "an unsupported member warns, and doesn't match even through :not()" {
   (selector, count) = each(("#f", 2), ("h1", 1))
-  var tester =
-    Tester.in_list(`body{color:green} p:not(:hover), :is(p, :has(a)){color:red}`, selector)
-  expect tester.rows()[..2] == ["color: green ██ ({count} left out)", "  ↑ inherited from body"]
+  css = `body{color:green} p:not(:hover), :is(p, :has(a)){color:red}`
+  var tester = Tester.at(selector, list_with(css))
+  expect tester.rows()[..2] == [with_mark("color: green ██", count), "  ↑ inherited from body"]
   expect tester.rows("\r").last() == ":is(p, :has(a)) | :has isn't supported | page.html:1"
   expect tester.rows("r" + down + "\r")[0] == "Matches 0 elements"
 }
 
 test "a bad member is ignored by :is(), and drops the rule of a :not()" {
-  var tester = Tester.in_list(
-    `p:is(p, :bogus, #f::before){color:green} p, :not(:bogus){color:red} p, li:nth-child(2 n){color:red}`,
-    "#f",
-  )
-  tester.session.resize((200, 100))
+  css = `p:is(p, :bogus, #f::before){color:green} p, :not(:bogus){color:red} p, li:nth-child(2 n){color:red}`
+  var tester = Tester.at("#f", list_with(css))
   expect tester.rows() == [
     "color: green ██ (4 left out)",
     "    ✓ green | (0,0,2) p:is(p, :bogus, #f::before) | wins | page.html:1",
   ]
-  expect tester.rows("u").map(row => copy row.cut_text(" | ").0)
-    == ["p", ":not(:bogus)", "p", "li:nth-child(2 n)"]
+  expect first_columns(tester.rows("u")) == ["p", ":not(:bogus)", "p", "li:nth-child(2 n)"]
 }
 
 test "a supported filter that finds nothing has no complaint" {
-  var tester = Tester.new(samples.list_page.replace("CSS", ""), "")
+  var tester = Tester.new(samples.document_of(list_with("")))
   text = tester.press("/h1 + p").text()
   expect text.contains("0 matches") and not text.contains("matches nothing")
 }
@@ -481,14 +425,10 @@ test "a hover warns on the elements that it names, and inside them" {
     ("#a", ["li.x:focus", "ul:hover"]),
     ("#e", ["a:hover", "ul:hover"]),
   )
-  var tester = Tester.in_list(
-    `body{color:black} a:hover{color:red} li.x:focus{color:red} ul:hover{color:red}`,
-    id,
-  )
-  expect tester.rows()[0]
-    == "color: black ██" + if doubts.is_empty() { "" } else { " ({doubts.size} left out)" }
-  expect tester.rows("\r").filter(row => row.contains("isn't")).map(row => copy row.cut(' ').0)
-    == doubts
+  css = `body{color:black} a:hover{color:red} li.x:focus{color:red} ul:hover{color:red}`
+  var tester = Tester.at(id, list_with(css))
+  expect tester.rows()[0] == with_mark("color: black ██", doubts.size)
+  expect first_columns(tester.rows("\r").filter(row => row.contains("isn't"))) == doubts
   expect tester.rows("u").size == 3
 }
 
@@ -499,13 +439,6 @@ test "no value or name pushes the mark off a narrow screen" {
   tester.session.resize((80, 24))
   expect tester.rows()[0].contains(" (1 left out)")
   expect tester.rows(down)[0].contains(" (1 left out)")
-}
-
-// Opens the paragraph of a whole page.
-fn Tester.in_file(name: Str, source: Str) -> Tester {
-  var tester = Tester.new(source, "", name)
-  _ = tester.press("/p\r\r")
-  tester
 }
 
 table Wrapping | file: Str | gap: Str | is_one_space: Bool {
@@ -520,8 +453,8 @@ table Wrapping | file: Str | gap: Str | is_one_space: Bool {
 test "in XHTML, a line break or a tab that's written in an attribute is one space" {
   wrapping = each(Wrapping.all)
   (file, css) = (wrapping.file, `p{color:red} [title="a b"]{color:green}`)
-  var tester =
-    Tester.in_file(file, "<html><style>{css}</style><p title=\"a{wrapping.gap}b\">x</p></html>")
+  page = "<html><style>{css}</style><p title=\"a{wrapping.gap}b\">x</p></html>"
+  var tester = Tester.at("p", page, file)
   if wrapping.is_one_space {
     expect tester.rows() == [
       "color: green ██",
@@ -534,14 +467,12 @@ test "in XHTML, a line break or a tab that's written in an attribute is one spac
 }
 
 test "in XHTML, a style attribute that's wrapped in a string keeps its declarations and lines" {
-  var tester = Tester.in_file(
-    "p.xht",
+  page = `
+    <html><style>body{color:red}</style><body><p style="font-family:'Times New
+    Roman'; color:green">x</p>
+    <b>y</b></body></html>
     `
-      <html><style>body{color:red}</style><body><p style="font-family:'Times New
-      Roman'; color:green">x</p>
-      <b>y</b></body></html>
-      `,
-  )
+  var tester = Tester.at("p", page, "p.xht")
   expect tester.rows() == [
     "color: green ██",
     "    ✓ green | style attribute | wins | p.xht:2",
@@ -560,42 +491,34 @@ test "in XHTML, a reference is the character that it numbers, and no attribute h
     (`[TITLE=a]`, `TITLE="a" title="b"`),
     (`.b`, `CLASS="a" class="b"`),
   )
-  var tester =
-    Tester.in_file("p.xht", "<html><style>{selector}\{color:green}</style><p {attributes}/></html>")
+  page = "<html><style>{selector}\{color:green}</style><p {attributes}/></html>"
+  var tester = Tester.at("p", page, "p.xht")
   expect tester.rows()[0] == "color: green ██"
 }
 
 test "in XHTML, an element's name needn't begin with an ASCII letter" {
   name = each("élève", "_a", "名前")
   css = "doc\{color:red} {name}\{color:green}"
-  var tester = Tester.in_file("p.xml", "<doc><style>{css}</style><{name}><p>x</p></{name}></doc>")
+  page = "<doc><style>{css}</style><{name}><p>x</p></{name}></doc>"
+  var tester = Tester.at("p", page, "p.xml")
   expect title(tester.press("")) == "doc › {name} › p"
   expect tester.rows()[..2] == ["color: green ██", "  ↑ inherited from {name}"]
   expect title(tester.press("/\x7f{name}")).ends_with(" 1 match")
 }
 
 test "in XHTML, nor need the root's" {
-  var tester = Tester.in_file("p.xml", `<名前><style>名前{color:green}</style><p>x</p></名前>`)
+  page = `<名前><style>名前{color:green}</style><p>x</p></名前>`
+  var tester = Tester.at("p", page, "p.xml")
   expect tester.rows()[..2] == ["color: green ██", "  ↑ inherited from 名前"]
 }
 
 test "in HTML, such a name is only text" {
-  var tester = Tester.in_file(
-    "p.html",
-    `<html><style>html{color:green} élève{color:red}</style><élève><p>x</p></élève></html>`,
-  )
+  page = `<html><style>html{color:green} élève{color:red}</style><élève><p>x</p></élève></html>`
+  var tester = Tester.at("p", page, "p.html")
   expect tester.rows()[..2] == ["color: green ██", "  ↑ inherited from html"]
 }
 
 const body_font = `body{font:16px/1.5 Georgia, serif}`
-
-// The names of the properties that the rows list.
-fn headings(rows: [Text]) -> List<Text> {
-  rows.filter_map(row => {
-    (name, value) = row.cut(':')
-    if value is none or name.contains(" ") { none } else { copy name }
-  })
-}
 
 test "what a font only resets is counted in one row, after the properties and before the children" {
   var tester = Tester.at_paragraph(body_font)
@@ -611,12 +534,12 @@ test "what a font only resets is counted in one row, after the properties and be
 test "a shows the resets on every element, even one that's gone back to, and hides them again" {
   var tester = Tester.at_paragraph(body_font)
   var frame = tester.press(down.repeat(3) + "a")
-  expect headings(body(frame)).size == 19 and body(frame).size == 57
+  expect property_names(body(frame)).size == 19 and body(frame).size == 57
   expect not frame.text().contains("Only reset") and selection(frame) == "font-size: 16px"
-  expect headings(tester.rows("p")).size == 19
+  expect property_names(tester.rows("p")).size == 19
   frame = tester.press("a" + escape)
   expect title(frame) == "html › body › p" and selection(frame) == "font-size: 16px"
-  expect headings(body(frame)) == ["font-family", "font-size", "line-height"]
+  expect property_names(body(frame)) == ["font-family", "font-size", "line-height"]
 }
 
 test "the selection stays on its row if that's still there, and otherwise goes to the top" {
@@ -643,15 +566,15 @@ table Resets | css: Str                                     | listed: Str       
 test "a property is listed if a shorthand has a word for it, or it has another declaration" {
   resets = each(Resets.all)
   var tester = Tester.at_paragraph(resets.css)
-  expect headings(tester.rows()).join(" ") == resets.listed
+  expect property_names(tester.rows()).join(" ") == resets.listed
   expect tester.rows().last() == "Only reset: {resets.unlisted} more (press a)"
-  expect headings(tester.rows("a")).size == resets.listed.words().count() + resets.unlisted
+  expect property_names(tester.rows("a")).size == resets.listed.words().count() + resets.unlisted
 }
 
 test "a background and a border list what they have words for" {
   var tester = Tester.at_paragraph(`p{background:white; border:1px solid; margin:0}`)
   sides = ["bottom", "left", "right", "top"]
-  expect headings(tester.rows())
+  expect property_names(tester.rows())
     == ["background-color"]
       + sides.flat_map(side => ["border-{side}-style", "border-{side}-width"])
       + sides.map(side => "margin-{side}")
@@ -683,19 +606,17 @@ test "a changes nothing where nothing is reset" {
     each((`p{font:inherit}`, 19), (`p{font:caption}`, 19), (`p{background:url(a.png)}`, 9))
   var tester = Tester.at_paragraph(css)
   frame = tester.press(down)
-  expect headings(body(frame)).size == count and not frame.text().contains("Only reset")
+  expect property_names(body(frame)).size == count and not frame.text().contains("Only reset")
   after = tester.press("a")
   expect after.text() == frame.text() and selection(after) == selection(frame)
 }
 
-// The headings that have a mark.
-fn marked(rows: [Text]) -> List<Text> { headings(rows.filter(row => row.ends_with(" left out)"))) }
-
 test "the Only reset row says that a property that it counts has something left out" {
   var tester = Tester.at_paragraph(`body{font:12px serif} @media screen{p{font-weight:bold}}`)
-  expect headings(tester.rows()) == ["font-family", "font-size"] and marked(tester.rows()) == []
+  expect property_names(tester.rows()) == ["font-family", "font-size"]
+    and marked_names(tester.rows()) == []
   expect tester.rows().last() == "Only reset: 17 more, 1 with something left out (press a)"
-  expect marked(tester.rows("a")) == ["font-weight"]
+  expect marked_names(tester.rows("a")) == ["font-weight"]
 }
 
 test "it doesn't count a listed property's mark" {
@@ -718,7 +639,7 @@ test "it counts each property once, whatever is left out of it" {
 
 test "the property whose inherited value led to a screen is listed, even if it's only reset" {
   var tester = Tester.at_paragraph(`body{font:12px serif} p{font-style:inherit}`)
-  expect tester.rows()[6..9].map(row => copy row.cut_text(" | ").0)
+  expect first_columns(tester.rows()[6..9])
     == ["font-style: normal", "    ✓ inherit", "  ↑ inherited from body"]
 
   font = "    ✓ font: 12px serif | (0,0,1) body | wins | page.html:1"
@@ -731,7 +652,8 @@ test "the property whose inherited value led to a screen is listed, even if it's
   expect tester.rows(escape) == expected
 
   rows = tester.rows(each(escape + "p", "t" + up + "\r"))
-  expect title(tester.press("")) == "html › body" and headings(rows) == ["font-family", "font-size"]
+  expect title(tester.press("")) == "html › body"
+    and property_names(rows) == ["font-family", "font-size"]
   expect rows.has("Only reset: 17 more (press a)")
 }
 
@@ -741,15 +663,8 @@ test "a is a letter while a selector is being typed" {
   expect tester.rows("\x7f\r\r").last() == "Only reset: 2 more (press a)"
 }
 
-// The sentences below the list, without the line of keys.
-fn detail(frame: Frame) -> Text {
-  lines = frame.text().lines().map(line => copy line)
-  below = lines.split_where(line => line.starts_with("──"))[2]
-  below[..detail_rows].join(" ").words().list().join(" ")
-}
-
 test "the selected row is explained in full" {
-  var tester = Tester.new()
+  var tester = on_sample()
   expect detail(tester.press("/.note\r")) == `<p class="note"> at page.html:3`
   expect detail(tester.press("\r" + down + down))
     == `It lost to p, whose declaration is important, which counts before specificity. #main p { color: navy } at a.css:2`
@@ -760,7 +675,7 @@ test "the selected row is explained in full" {
 }
 
 test "no run of keys panics, at any size" (choices: List<u8>, columns: u8, rows: u8) {
-  var tester = Tester.new(css: sample_css + `div { font: 1em a }`)
+  var tester = on_sample(sample_css + `div { font: 1em a }`)
   tester.session.resize((Int(columns), Int(rows) % 40))
   keys = [
     "\r",
@@ -808,11 +723,7 @@ fn Tester.expect_screen(
 test "every screen on a walk through a crowded page says what the model does" (seed: u64) {
   run_as_written()
   world = World.new(crowds.plan(seed))
-  var tester = Tester {
-    app: App.new(samples.load_world(world)),
-    session: ui.Session.new((200, 20)),
-  }
-
+  var tester = Tester.new(samples.load_world(world))
   var rng = random.new(~seed)
 
   filter = List.filled_by(rng.between(1, 2), _ => crowds.pattern(edit rng))
