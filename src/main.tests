@@ -50,6 +50,19 @@ test "a page that isn't well formed is refused before the screen opens" {
   expect Log.lines == ["which-rule: page.html:2: not well formed: <p> is never closed"]
 }
 
+test "an XHTML page is refused if its doctype has a quote that isn't closed" {
+  run_as_written()
+  page = `
+    <?xml version="1.0"?>
+    <!DOCTYPE html SYSTEM "a>
+    <html/>
+    `
+  Fs.files["p.xht"] = copy page.bytes
+  Env.arguments = ["p.xht"]
+  expect main() == 1
+  expect Log.lines == ["which-rule: p.xht:2: not well formed: <! is never closed"]
+}
+
 test "it says so if the page is missing" {
   run_as_written()
   Fs.files.clear()

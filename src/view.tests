@@ -1,6 +1,8 @@
 // The layout of each screen, and the keys that lead between them. on_screen/ has the tests of what
 // the screens say about each topic.
-import ./on_screen/tester { Tester, body, detail, down, escape, selection, title, up }
+import ./on_screen/tester {
+  Tester, body, detail, down, escape, left, paragraph_page, right, selection, title, up,
+}
 import ./samples
 
 const sample = `
@@ -65,6 +67,13 @@ test "a deep element stays on the screen" {
   expect selection(tester.press("/i\r")).starts_with("99: i ●")
 }
 
+test "the tree shows up to 60 bytes of an element's text, in whole characters" {
+  (text, shown) =
+    each(("é".repeat(30), "é".repeat(30)), ("a" + "é".repeat(30), "a" + "é".repeat(29) + "…"))
+  var tester = Tester.new(samples.document_of("<p>{text}</p>"))
+  expect tester.rows() == ["p | “{shown}”"]
+}
+
 test "an element shows each property's winner above those it beat" {
   var tester = on_sample()
   frame = tester.press("/.note\r\r")
@@ -88,6 +97,11 @@ test "an element shows each property's winner above those it beat" {
   ]
 }
 
+test "a transparent color has no swatch" {
+  var tester = Tester.at_paragraph(`p{color:transparent}`)
+  expect tester.rows()[0] == "color: transparent"
+}
+
 test "an inherited value leads to the ancestor responsible, and Esc leads back" {
   var tester = on_sample()
   expect selection(tester.press("/em\r\r" + down.repeat(7))) == "↑ inherited from body"
@@ -104,6 +118,18 @@ test "an element leads to its children and its parent" {
   expect title(tester.press("p")) == "html"
   expect title(tester.press("t")).words().list().join(" ") == "Selector: 1 unsupported or skipped"
   expect title(tester.press("/em\r\rp")) == "html › body › div#main › p.note"
+}
+
+test "the right arrow opens a row, the left goes back a screen, and the root has no parent" {
+  var tester = Tester.new(samples.document_of(paragraph_page(`body{color:green}`)))
+  expect selection(tester.press(down.repeat(3))) == "p “x”"
+  expect title(tester.press(right)) == "html › body › p"
+  expect title(tester.press(down + right)) == "html › body"
+  expect title(tester.press("p")) == "html" and title(tester.press("p")) == "html"
+  expect title(tester.press(left)) == "html › body"
+  frame = tester.press(left)
+  expect title(frame) == "html › body › p" and selection(frame) == "↑ inherited from body"
+  expect title(tester.press(left)) == "Selector:"
 }
 
 test "a declaration opens into its rule, and that into the elements that it matches" {

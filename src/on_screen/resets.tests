@@ -1,6 +1,7 @@
 // Hiding what a shorthand only resets, and showing it with `a`.
 import ./tester {
-  Tester, body, down, escape, first_columns, marked_names, property_names, selection, title, up,
+  Tester, body, down, escape, first_columns, headings, marked_names, property_names, selection,
+  title, up,
 }
 
 const body_font = `body{font:16px/1.5 Georgia, serif}`
@@ -140,6 +141,21 @@ test "the property whose inherited value led to a screen is listed, even if it's
   expect title(tester.press("")) == "html › body"
     and property_names(rows) == ["font-family", "font-size"]
   expect rows.has("Only reset: 17 more (press a)")
+}
+
+test "a beaten inherited reset leads to its property, which stays when resets are hidden again" {
+  var tester = Tester.at_paragraph(`body{font:12px serif} p{font-style:italic}`)
+  beaten = (try tester.rows("a").find("font-style: italic")) + 2
+  expect selection(tester.press(down.repeat(beaten))).ends_with("only inherited from body")
+  frame = tester.press("\r")
+  expect title(frame) == "html › body" and body(frame)[0] == "font-style: normal"
+  expect headings(tester.rows("a")) == [
+    "font-style: normal",
+    "font-family: serif",
+    "font-size: 12px",
+    "Only reset: 16 more (press a)",
+    "Children",
+  ]
 }
 
 test "the key a is a letter while a selector is being typed" {

@@ -1,5 +1,6 @@
 // What the screens show of an XHTML page, where that differs from HTML.
-import ./tester { Tester, detail, title }
+import ../document
+import ./tester { Tester, detail, headings, property_names, title }
 
 table Wrapping | file: Str | gap: Str | is_one_space: Bool {
   lf           | "p.xht"   | "\n"     | true
@@ -76,4 +77,22 @@ test "in HTML, a tag whose name doesn't begin with an ASCII letter is only text"
   page = `<html><style>html{color:green} élève{color:red}</style><élève><p>x</p></élève></html>`
   var tester = Tester.at("p", page, "p.html")
   expect tester.rows()[..2] == ["color: green ██", "  ↑ inherited from html"]
+}
+
+test "of ID and id, XHTML goes by the one in lower case and keeps both, and HTML has just the first" {
+  page = `<html><style>#a{top:1px} #b{left:1px} [id=a]{right:1px}</style><p ID="a" id="b"/></html>`
+  (file, path, listed) =
+    each(("p.xht", "html › p#b", "left right"), ("p.html", "html › p#a", "right top"))
+  var tester = Tester.at("p", page, file)
+  expect title(tester.press("")) == path and property_names(tester.rows()).join(" ") == listed
+}
+
+test "an xml-stylesheet instruction that's skipped for its media is left out of what it declares" {
+  page = `
+    <?xml-stylesheet href="a.css" media="print"?>
+    <html><style>p{color:green; top:0}</style><p/></html>
+    `
+  var tester = Tester.new(document.parse("p.xht", page, _ => `p{color:red}`))
+  expect headings(tester.rows("/p\r\r")) == ["color: green ██ (1 left out)", "top: 0"]
+  expect tester.rows("u") == ["<?xml-stylesheet> a.css | media=“print” isn't supported | p.xht:1"]
 }
