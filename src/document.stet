@@ -1,6 +1,8 @@
 // A page together with all of its styles, in source order.
-import ./page { Element, Page, Syntax }
+import ./html_reader
+import ./page { Element, Page }
 import ./sheets { Bearing, Location, Styles }
+import ./xml_reader
 
 // `links` has the href of each linked sheet that applies.
 pub data Document { name: Text, page: Page, styles: Styles, links: List<Text> }
@@ -100,15 +102,15 @@ fn Collector.add_sheet_of(edit self, element: Element, read_link: fn(Str) -> Tex
 }
 
 // A browser goes by a file's name too, whatever the page says of itself.
-fn syntax_of(name: Str) -> Syntax {
+fn is_xhtml(name: Str) -> Bool {
   extension = (name.cut_last('.').1 else "").lower_ascii()
-  if extension is "xht" | "xhtml" | "xml" | "svg" { :xml } else { :html }
+  extension is "xht" | "xhtml" | "xml" | "svg"
 }
 
 // Reads the page in `source`, with the styles that it holds or links to. `read_link` is given an
 // href.
 pub fn parse(name: Str, source: Str, read_link: fn(Str) -> Text fails LeftOut) -> Document {
-  tree = page.parse(source, syntax_of(name))
+  tree = if is_xhtml(name) { xml_reader.parse(source) } else { html_reader.parse(source) }
   var found = Collector { name, styles: Styles.new() }
   for instruction in tree.instructions { found.add_sheet_of(instruction, read_link) }
   for at, element in tree.elements {

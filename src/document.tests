@@ -1,3 +1,5 @@
+import ./page_builder { NotWellFormed }
+
 // The page is named page.xht, and each sheet that it links to has one rule, for `linked`.
 fn xhtml(source: Str) -> Document { parse("page.xht", source, _ => `linked {}`) }
 
@@ -43,7 +45,7 @@ test "XHTML may have a byte order mark and a doctype, but has to close all that 
   prolog = "\u{feff}<?xml-stylesheet href='a.css'?><!DOCTYPE html [<!ENTITY a 'b'>]>"
   expect rules_of(xhtml("{prolog}<html>&nbsp;</html>")) == ["a.css:1 linked"]
   unclosed = each("<br>", "<!-- a", "<![CDATA[ a", "<?a >")
-  expect xhtml("<html>{unclosed}</html>") fails page.NotWellFormed { line: 1, .. }
+  expect xhtml("<html>{unclosed}</html>") fails NotWellFormed { line: 1, .. }
 }
 
 test "in XHTML, markup inside a doctype makes no elements" {

@@ -9,7 +9,7 @@ import terminal
 import extra/term_ui as ui
 import ./app { App }
 import ./load
-import ./page
+import ./page_builder { NotWellFormed }
 import ./view
 
 // Shows which style rule won each property of a page's elements, and why.
@@ -43,7 +43,7 @@ fn main() -> u8 {
   loaded = load.from_files(options.page.path(), folder, sheet_paths) catch e {
     return match e {
       io.Error(problem) => io.report(1, "which-rule: {problem}")
-      page.NotWellFormed(problem) => {
+      NotWellFormed(problem) => {
         message = system.unquoted_line(problem.message)
         io.report(1, "which-rule: {options.page}:{problem.line}: not well formed: {message}")
       }

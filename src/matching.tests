@@ -1,8 +1,9 @@
 import random
 import ./crowds
+import ./html_reader
 import ./model { World }
-import ./page as pages
 import ./samples { list_page }
+import ./xml_reader
 
 const sample = `
   <html id=html>
@@ -15,7 +16,7 @@ const sample = `
 
 // Returns the ids of the elements that are matched, or the tag of one that has none.
 fn found(selector: Str, source: Str = sample) -> Text {
-  tree = pages.parse(source)
+  tree = html_reader.parse(source)
   select(tree, selectors.parse(selector))
     .map(at => tree.elements[at].attribute("id") else tree.elements[at].tag)
     .join(" ")
@@ -111,9 +112,9 @@ table Content   | source: Str                      | in_html: Bool | in_xml: Boo
 
 test "an element is empty if it has no child element and no text" {
   content = each(Content.all)
-  (syntax, is_empty) =
-    each((pages.Syntax.html, content.in_html), (pages.Syntax.xml, content.in_xml))
-  expect select(pages.parse(content.source, syntax), selectors.parse(":empty")).has(0) == is_empty
+  empty = selectors.parse(":empty")
+  expect select(html_reader.parse(content.source), empty).has(0) == content.in_html
+  expect select(xml_reader.parse(content.source), empty).has(0) == content.in_xml
   expect found("li:empty", list_page) == "b"
 }
 
@@ -162,7 +163,7 @@ fn is_accepted(own: Str, sign: Str, wanted: Str) -> Bool {
 test "each operator accepts just the values that CSS says, among all short ones" {
   (sign, flag) = (each("", "|", "~", "^", "$", "*"), each("", "s", "i"))
   values = texts_up_to(4)
-  tree = pages.parse("<p>" + values.map(value => "<b x='{value}'/>").join("") + "</p>")
+  tree = html_reader.parse("<p>" + values.map(value => "<b x='{value}'/>").join("") + "</p>")
   for wanted in texts_up_to(2) {
     expected = values.filter(own => if flag == "i" {
       is_accepted(own.lower_ascii(), sign, wanted.lower_ascii())
@@ -180,7 +181,7 @@ test "a selector matches what the model's does, on the whole page and along each
 ) {
   var rng = random.new(seed)
   world = World.new(crowds.bare_plan(edit rng))
-  tree = pages.parse(world.files["page.html"])
+  tree = html_reader.parse(world.files["page.html"])
   for _ in 0..30 {
     pattern = crowds.pattern(edit rng, depth: 3)
     list = selectors.parse(pattern.text())
@@ -198,7 +199,7 @@ test "logic matches just what its list does, or just the others, unless it's uns
 ) {
   var rng = random.new(seed)
   world = World.new(crowds.bare_plan(edit rng))
-  tree = pages.parse(world.files["page.html"])
+  tree = html_reader.parse(world.files["page.html"])
   for _ in 0..10 {
     text =
       List.filled_by(rng.between(1, 3), _ => crowds.pattern(edit rng, depth: 2).text()).join(", ")
@@ -217,7 +218,7 @@ test "logic matches just what its list does, or just the others, unless it's uns
 
 test "an unsupported selector could match wherever it would if the user hovered" (seed: u64) {
   var rng = random.new(seed)
-  tree = pages.parse(World.new(crowds.bare_plan(edit rng)).files["page.html"])
+  tree = html_reader.parse(World.new(crowds.bare_plan(edit rng)).files["page.html"])
   for _ in 0..30 {
     text = crowds.pattern(edit rng, depth: 2).text()
     unsupported = selectors.parse(text + ":hover")[0]

@@ -1,3 +1,5 @@
+import ./page_builder { NotWellFormed }
+
 // Lists each element's label after a dash for each of its ancestors.
 fn outline(source: Str) -> Text {
   parse(source).elements.map(element => "-".repeat(element.depth) + element.label()).join(" ")
