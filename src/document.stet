@@ -1,6 +1,6 @@
 // A page together with all of its styles, in source order.
 import ./html_reader
-import ./page { Element, Page }
+import ./page { Element, Instruction, Page }
 import ./sheets { Bearing, Location, Styles }
 import ./xml_reader
 
@@ -10,42 +10,80 @@ pub data Document { name: Text, page: Page, styles: Styles, links: List<Text> }
 // Why a sheet that the page asks for takes no part.
 pub data LeftOut { reason: Text }
 
-fn has_relation(link: Element, relation: Str) -> Bool {
-  page.words_of(link.attribute("rel") else "").any(word => word.equals_no_case_ascii(relation))
+// Something in the page that holds a sheet or links to one.
+type Source { kind: SourceKind, attributes: [(Text, Text)], line: Int }
+
+// A <style>, a <link> or <?xml-stylesheet?>. `css_line` is where a <style>'s text begins.
+type SourceKind = style(css: Str, css_line: Int) | link | instruction
+
+fn has_relation(attributes: [(Text, Text)], relation: Str) -> Bool {
+  page.words_of(page.value_in(attributes, "rel") else "")
+    .any(word => word.equals_no_case_ascii(relation))
 }
 
-fn is_link_to_sheet(element: Element) -> Bool {
-  element.tag == "?xml-stylesheet"
-    or (element.tag == "link" and has_relation(element, "stylesheet"))
+fn source_in_element(element: Element) -> Source? {
+  from element
+
+  kind: SourceKind = match element.tag {
+    "style" => :style(element.text, element.text_line)
+    "link" if has_relation(element.attributes, "stylesheet") => :link
+    else => return none
+  }
+
+  Source { kind, attributes: element.attributes, line: element.line }
 }
 
-fn is_switched_off(element: Element) -> Bool {
-  match element.tag {
-    "link" => has_relation(element, "alternate") or element.attribute("disabled") is not none
-    "?xml-stylesheet" => element.attribute("alternate") == "yes"
-    else => false
+fn source_in_instruction(instruction: Instruction) -> Source? {
+  from instruction
+
+  if instruction.target != "xml-stylesheet" { return none }
+  Source { kind: :instruction, attributes: instruction.attributes, line: instruction.line }
+}
+
+fn Source.attribute(self, name: Str) -> Str? {
+  from self
+
+  page.value_in(@attributes, name)
+}
+
+// Names it in the list of what was skipped.
+fn Source.label(self) -> Text {
+  markup = match @kind {
+    :style(..) => "<style>"
+    :link => "<link>"
+    :instruction => "<?xml-stylesheet>"
+  }
+
+  if @attribute("href") is some(href) { "{markup} {href}" } else { markup }
+}
+
+fn Source.is_switched_off(self) -> Bool {
+  match @kind {
+    :style(..) => false
+    :link => has_relation(@attributes, "alternate") or @attribute("disabled") is not none
+    :instruction => @attribute("alternate") == "yes"
   }
 }
 
 // A link's type may have parameters, such as a charset, but a <style>'s may not.
-fn is_css(element: Element, kind: Str) -> Bool {
-  essence = if element.tag == "style" { kind } else { kind.cut(';').0.trim() }
-  kind.is_empty() or essence.equals_no_case_ascii("text/css")
+fn is_css(kind: SourceKind, mime_type: Str) -> Bool {
+  essence = if kind is :style(..) { mime_type } else { mime_type.cut(';').0.trim() }
+  mime_type.is_empty() or essence.equals_no_case_ascii("text/css")
 }
 
 // `title` is that of the first sheet to have one. Sheets with any other are alternates.
 type Collector { name: Str, styles: Styles, links: List<Text> = [], title: Text? = none }
 
-fn Collector.check_applies(edit self, element: Element) {
-  if element.attribute("type") is some(kind) and not is_css(element, kind) {
-    fail LeftOut { reason: "type=“{kind}” isn't CSS" }
+fn Collector.check_applies(edit self, source: Source) {
+  if source.attribute("type") is some(mime_type) and not is_css(source.kind, mime_type) {
+    fail LeftOut { reason: "type=“{mime_type}” isn't CSS" }
   }
 
-  if is_switched_off(element) {
+  if source.is_switched_off() {
     fail LeftOut { reason: "it's an alternate or disabled sheet" }
   }
 
-  if element.attribute("title") is some(title) and not title.is_empty() {
+  if source.attribute("title") is some(title) and not title.is_empty() {
     if @title is none { @title = copy title }
     if @title != title {
       fail LeftOut { reason: "an earlier sheet has another title" }
@@ -54,8 +92,8 @@ fn Collector.check_applies(edit self, element: Element) {
 }
 
 // Unlike a sheet that's left out for another reason, a browser may well apply this one.
-fn unsupported_media(element: Element) -> LeftOut? {
-  media = (element.attribute("media") else "").lower_ascii()
+fn unsupported_media(source: Source) -> LeftOut? {
+  media = (source.attribute("media") else "").lower_ascii()
   if media.is_blank() or media.split(',').any(query => query.trim() is "all" | "screen") {
     return none
   }
@@ -71,30 +109,25 @@ fn without_cdata(css: Str) -> Text {
   css.replace("<![CDATA[", "").replace("]]>", "")
 }
 
-fn Collector.skip(edit self, element: Element, left_out: LeftOut, take bearing: Bearing) {
-  href = if element.attribute("href") is some(target) { " {target}" } else { "" }
-  @styles.skip(@at_line(element.line), "<{element.tag}>{href}", left_out.reason, bearing)
+fn Collector.skip(edit self, source: Source, why: LeftOut, take bearing: Bearing) {
+  @styles.skip(@at_line(source.line), source.label(), why.reason, bearing)
 }
 
-// Adds the sheet that the element holds or links to, or else lists why that's left out.
-fn Collector.add_sheet_of(edit self, element: Element, read_link: fn(Str) -> Text fails LeftOut) {
-  if element.tag != "style" and not is_link_to_sheet(element) { return }
-
-  @check_applies(element) catch left_out { return @skip(element, left_out, :nothing) }
-  for_media = unsupported_media(element)
-  href = (element.attribute("href") else "").trim()
-  css = if element.tag == "style" {
-    without_cdata(element.text)
+// Adds the source's sheet, or else lists why that's skipped.
+fn Collector.add_sheet_of(edit self, source: Source, read_link: fn(Str) -> Text fails LeftOut) {
+  @check_applies(source) catch why { return @skip(source, why, :nothing) }
+  for_media = unsupported_media(source)
+  href = (source.attribute("href") else "").trim()
+  css = if source.kind is :style(written, _) {
+    without_cdata(written)
   } else {
-    read_link(href) catch unread {
-      return @skip(element, for_media else unread, :every_property)
-    }
+    read_link(href) catch unread { return @skip(source, for_media else unread, :every_property) }
   }
 
-  if for_media is some(left_out) {
-    @skip(element, left_out, sheets.bearing_of_sheet(css))
-  } else if element.tag == "style" {
-    @styles.add_sheet(@at_line(element.text_line), css)
+  if for_media is some(why) {
+    @skip(source, why, sheets.bearing_of_sheet(css))
+  } else if source.kind is :style(_, css_line) {
+    @styles.add_sheet(@at_line(css_line), css)
   } else {
     @styles.add_sheet(Location { file: href, line: 1 }, css)
     @links.push(href)
@@ -107,18 +140,21 @@ fn is_xhtml(name: Str) -> Bool {
   extension is "xht" | "xhtml" | "xml" | "svg"
 }
 
-// Reads the page in `source`, with the styles that it holds or links to. `read_link` is given an
+// Reads the page in `markup`, with the styles that it holds or links to. `read_link` is given an
 // href.
-pub fn parse(name: Str, source: Str, read_link: fn(Str) -> Text fails LeftOut) -> Document {
-  tree = if is_xhtml(name) { xml_reader.parse(source) } else { html_reader.parse(source) }
+pub fn parse(name: Str, markup: Str, read_link: fn(Str) -> Text fails LeftOut) -> Document {
+  tree = if is_xhtml(name) { xml_reader.parse(markup) } else { html_reader.parse(markup) }
   var found = Collector { name, styles: Styles.new() }
-  for instruction in tree.instructions { found.add_sheet_of(instruction, read_link) }
+  for instruction in tree.instructions {
+    if source_in_instruction(instruction) is some(source) { found.add_sheet_of(source, read_link) }
+  }
+
   for at, element in tree.elements {
     if element.attribute("style") is some(css) {
       found.styles.add_attribute(found.at_line(element.style_line), at, css, element.style_breaks)
     }
 
-    found.add_sheet_of(element, read_link)
+    if source_in_element(element) is some(source) { found.add_sheet_of(source, read_link) }
   }
 
   Document { name, page: tree, styles: found.styles, links: found.links }

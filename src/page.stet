@@ -15,11 +15,14 @@ pub data Element {
   is_empty: Bool = true,             // It has no child element and no text.
 }
 
+// XML's processing instruction, such as <?xml-stylesheet href="a.css"?>. `target` is in lower case.
+pub data Instruction { target: Text, attributes: List<(Text, Text)>, line: Int }
+
 // The elements are in document order, and each is known by its position.
 pub type Page {
   pub readonly elements: List<Element>,
-  pub readonly instructions: List<Element>,  // XML's, before the root. Each tag begins with ?.
-  pub readonly previous: List<Size?>,        // each element's previous sibling
+  pub readonly instructions: List<Instruction>,  // those before the root
+  pub readonly previous: List<Size?>,            // each element's previous sibling
   child_ranks: List<Rank>,
   type_ranks: List<Rank>,
 }
@@ -36,7 +39,7 @@ pub spec fn are_parents_first(elements: [Element]) -> Bool {
   }
 }
 
-pub fn Page.new(take elements: List<Element>, take instructions: List<Element>) -> Page {
+pub fn Page.new(take elements: List<Element>, take instructions: List<Instruction>) -> Page {
   proved require are_parents_first(elements)
 
   Page {
@@ -50,10 +53,16 @@ pub fn Page.new(take elements: List<Element>, take instructions: List<Element>) 
 
 const whitespace = ascii_set(" \t\n\r\x0c")
 
+pub fn value_in(attributes: [(Text, Text)], name: Str) -> Str? {
+  from attributes
+
+  (try attributes.first_where(((key, _)) => key == name)).1
+}
+
 pub fn Element.attribute(self, name: Str) -> Str? {
   from self
 
-  (try @attributes.first_where(((key, _)) => key == name)).1
+  value_in(@attributes, name)
 }
 
 // Names the element as a selector would, as in `p#intro.note`.

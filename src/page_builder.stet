@@ -1,6 +1,6 @@
 // Builds a page from the tags and the text that a reader finds, and checks that they nest.
 import html
-import ./page { Element, Page }
+import ./page { Element, Instruction, Page }
 
 pub data NotWellFormed { line: Int, message: Text }
 
@@ -17,7 +17,7 @@ pub fn lines_of(tag: Str, first: Int, find_style: fn() -> Size?) -> TagLines {
 }
 
 // As much of a page as has been read.
-type Draft { elements: List<Element> = [], instructions: List<Element> = [] }
+type Draft { elements: List<Element> = [], instructions: List<Instruction> = [] }
   claim page.are_parents_first(@elements)
 
 // Returns the new element's position.
@@ -54,7 +54,7 @@ pub fn Builder.new() -> Builder { Builder {} }
 
 pub fn Builder.is_before_root(self) -> Bool { @draft.elements.is_empty() }
 
-pub fn Builder.instruction(edit self, take instruction: Element) {
+pub fn Builder.instruction(edit self, take instruction: Instruction) {
   @draft.instructions.push(instruction)
 }
 

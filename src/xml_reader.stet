@@ -3,7 +3,7 @@
 import html
 import scan
 import html/scan as html_scan
-import ./page { Page }
+import ./page { Instruction, Page }
 import ./page_builder { Builder, NotWellFormed, TagLines }
 
 // XML 1.0 (2.3) lists these.
@@ -157,7 +157,7 @@ fn read_tag(edit builder: Builder, rest: Str, line: Int) -> Int {
 // An instruction such as <?xml-stylesheet href="a.css"?> is written like a start tag.
 fn read_instruction(edit builder: Builder, inside: Str, line: Int) {
   if html.tokenizer("<{inside}>").first() is some(:start(tag)) {
-    builder.instruction(page.Element { tag: "?{tag.name}", attributes: tag.attributes, line })
+    builder.instruction(Instruction { target: tag.name, attributes: tag.attributes, line })
   }
 }
 
