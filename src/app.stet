@@ -35,7 +35,7 @@ pub fn App.selected_row(self) -> read Row? { @screen.rows.get(@screen.selected) 
 
 // Shows or hides the resets on an element's screen, to agree with the tester's choice.
 fn App.follow_choice(edit self) {
-  some(:element(at, first)) = @screen.place else return
+  some(:element(at, led_here_by)) = @screen.place else return
   if @shows_resets == (@screen.with_resets is none) { return }
 
   // Hiding copies the rows, and an element may have 100,000 children.
@@ -47,7 +47,7 @@ fn App.follow_choice(edit self) {
   if @screen.with_resets.take() is some(all) {
     @screen.rows = all
   } else {
-    fewer = Frozen.of(resets.hide(@document.value, at, first, @screen.rows.value))
+    fewer = Frozen.of(resets.hide(@document.value, at, led_here_by, @screen.rows.value))
     @screen.with_resets = replace(edit @screen.rows, fewer)
   }
 

@@ -8,7 +8,7 @@ import ./xml_reader
 pub data Document { name: Text, page: Page, styles: Styles, links: List<Text> }
 
 // Why a sheet that the page asks for takes no part.
-pub data LeftOut { reason: Text }
+pub data SkippedSheet { reason: Text }
 
 // Something in the page that holds a sheet or links to one.
 type Source { kind: SourceKind, attributes: [(Text, Text)], line: Int }
@@ -76,29 +76,29 @@ type Collector { name: Str, styles: Styles, links: List<Text> = [], title: Text?
 
 fn Collector.check_applies(edit self, source: Source) {
   if source.attribute("type") is some(mime_type) and not is_css(source.kind, mime_type) {
-    fail LeftOut { reason: "type=“{mime_type}” isn't CSS" }
+    fail SkippedSheet { reason: "type=“{mime_type}” isn't CSS" }
   }
 
   if source.is_switched_off() {
-    fail LeftOut { reason: "it's an alternate or disabled sheet" }
+    fail SkippedSheet { reason: "it's an alternate or disabled sheet" }
   }
 
   if source.attribute("title") is some(title) and not title.is_empty() {
     if @title is none { @title = copy title }
     if @title != title {
-      fail LeftOut { reason: "an earlier sheet has another title" }
+      fail SkippedSheet { reason: "an earlier sheet has another title" }
     }
   }
 }
 
 // Unlike a sheet that's left out for another reason, a browser may well apply this one.
-fn unsupported_media(source: Source) -> LeftOut? {
+fn unsupported_media(source: Source) -> SkippedSheet? {
   media = (source.attribute("media") else "").lower_ascii()
   if media.is_blank() or media.split(',').any(query => query.trim() is "all" | "screen") {
     return none
   }
 
-  LeftOut { reason: "media=“{media}” isn't supported" }
+  SkippedSheet { reason: "media=“{media}” isn't supported" }
 }
 
 fn Collector.at_line(self, line: Int) -> Location { Location { file: @name, line } }
@@ -109,12 +109,16 @@ fn without_cdata(css: Str) -> Text {
   css.replace("<![CDATA[", "").replace("]]>", "")
 }
 
-fn Collector.skip(edit self, source: Source, why: LeftOut, take bearing: Bearing) {
+fn Collector.skip(edit self, source: Source, why: SkippedSheet, take bearing: Bearing) {
   @styles.skip(@at_line(source.line), source.label(), why.reason, bearing)
 }
 
 // Adds the source's sheet, or else lists why that's skipped.
-fn Collector.add_sheet_of(edit self, source: Source, read_link: fn(Str) -> Text fails LeftOut) {
+fn Collector.add_sheet_of(
+  edit self,
+  source: Source,
+  read_link: fn(Str) -> Text fails SkippedSheet,
+) {
   @check_applies(source) catch why { return @skip(source, why, :nothing) }
   for_media = unsupported_media(source)
   href = (source.attribute("href") else "").trim()
@@ -142,7 +146,7 @@ fn is_xhtml(name: Str) -> Bool {
 
 // Reads the page in `markup`, with the styles that it holds or links to. `read_link` is given an
 // href.
-pub fn parse(name: Str, markup: Str, read_link: fn(Str) -> Text fails LeftOut) -> Document {
+pub fn parse(name: Str, markup: Str, read_link: fn(Str) -> Text fails SkippedSheet) -> Document {
   tree = if is_xhtml(name) { xml_reader.parse(markup) } else { html_reader.parse(markup) }
   var found = Collector { name, styles: Styles.new() }
   for instruction in tree.instructions {

@@ -2,19 +2,19 @@
 import io
 import system
 import url
-import ./document { Document, LeftOut }
+import ./document { Document, SkippedSheet }
 import ./sheets { Location }
 
 // The page chooses this file. Test suites share sheets between folders, so it may lead upward.
 fn path_of_link(folder: Path, href: Str) -> Path {
   target = href.cut('#').0.cut('?').0
   if target.starts_with("/") or url.parse(target)?.raw_scheme is not none {
-    fail LeftOut { reason: "only relative links are followed" }
+    fail SkippedSheet { reason: "only relative links are followed" }
   }
 
   // As in a browser, a % that begins no escape stands for itself.
   name = (url.repair(target) else copy target).percent_decode()
-    else fail LeftOut { reason: "its address isn't UTF-8" }
+    else fail SkippedSheet { reason: "its address isn't UTF-8" }
   system.any_path("{folder.display()}/{name}")
 }
 
@@ -22,12 +22,12 @@ fn path_of_link(folder: Path, href: Str) -> Path {
 fn read_linked(path: Path) -> Text {
   {
     if io.stat(path) is some(stat) and stat.kind is not :file {
-      fail LeftOut { reason: "can't read {path.display()}: not a regular file" }
+      fail SkippedSheet { reason: "can't read {path.display()}: not a regular file" }
     }
 
     io.read_text(path)
   } catch io.Error(e) {
-    fail LeftOut { reason: "can't read {e.unquoted()}" }
+    fail SkippedSheet { reason: "can't read {e.unquoted()}" }
   }
 }
 

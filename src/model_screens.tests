@@ -6,7 +6,7 @@ import ./model {
 
 pub type Screen =
   | tree(filter: List<Pattern>)
-  | element(Size, first: Text?)
+  | element(Size, led_here_by: Text?)
   | property(Size, Text)
   | rule(Rule)
   | skipped
@@ -169,7 +169,7 @@ fn property_lines(world: World, at: Size, property: Str) -> List<Line> {
 // What's left of a property's lines while resets are hidden.
 fn without_resets(world: World, at: Size, property: Str, led_here: Bool) -> List<Line> {
   lines = property_lines(world, at, property)
-  is_doubted = world.omissions.any(omission => {
+  unsupported_might_set = world.omissions.any(omission => {
     omission.cause is :refused(rule, subject)
       and not model.is_dropped(world.rules[rule].patterns)
       and world.could_be(subject, at)
@@ -179,23 +179,23 @@ fn without_resets(world: World, at: Size, property: Str, led_here: Bool) -> List
   })
 
   is_only_reset = lines.size > 1 and lines[1..].all(line => line.is_reset)
-  if is_only_reset and not is_doubted and not led_here { return [] }
+  if is_only_reset and not unsupported_might_set and not led_here { return [] }
   lines.filter(line => not (line.is_reset and line.text.starts_with("    ✗")))
 }
 
-fn element(world: World, at: Size, first: Text?, shows_resets: Bool) -> List<Line> {
+fn element(world: World, at: Size, led_here_by: Text?, shows_resets: Bool) -> List<Line> {
   listed = model.all_properties.filter(property => {
     not world.ranked(at, property).is_empty()
       or (model.is_inherited(property)
         and world.ancestors(at).any(up => not world.ranked(up, property).is_empty()))
   })
 
-  in_order =
-    listed.filter(property => first == property) + listed.filter(property => first != property)
+  in_order = listed.filter(property => led_here_by == property)
+    + listed.filter(property => led_here_by != property)
   groups = in_order.map(property => if shows_resets {
     property_lines(world, at, property)
   } else {
-    without_resets(world, at, property, led_here: first == property)
+    without_resets(world, at, property, led_here: led_here_by == property)
   })
 
   var lines = groups.flat_map(group => group)
@@ -257,12 +257,12 @@ fn whole_contest(world: World, at: Size, property: Str) -> List<Line> {
     lines += declared
   }
 
-  doubtful = left_out(world, at, property).map(omission => omitted(world, omission))
-  if not doubtful.is_empty() {
+  left_out_items = left_out(world, at, property).map(omission => omitted(world, omission))
+  if not left_out_items.is_empty() {
     lines.push(Line { text: "Left out, though they might have set {property}" })
   }
 
-  lines + doubtful
+  lines + left_out_items
 }
 
 fn opened_rule(world: World, rule: Rule) -> List<Line> {
@@ -302,7 +302,7 @@ fn tree(world: World, filter: [Pattern]) -> List<Line> {
 pub fn lines_of(world: World, screen: Screen, shows_resets: Bool) -> List<Line> {
   match screen {
     :tree(filter) => tree(world, filter)
-    :element(at, first) => element(world, at, first, shows_resets)
+    :element(at, led_here_by) => element(world, at, led_here_by, shows_resets)
     :property(at, property) => whole_contest(world, at, property)
     :rule(rule) => opened_rule(world, rule)
     :skipped => world.omissions.map(omission => omitted(world, omission))

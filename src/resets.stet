@@ -52,9 +52,9 @@ fn warns_on(rule: Rule, element: Element) -> Bool {
 }
 
 // The properties that an unsupported selector might do more than reset on the element.
-fn doubted(document: Document, element: Size) -> Set<Text> {
+fn set_by_unsupported(document: Document, element: Size) -> Set<Text> {
   claim every property: Text {
-    result.has(property) == true_rows.is_doubted(document, element, property)
+    result.has(property) == true_rows.unsupported_might_set(document, element, property)
   }
 
   var properties = Set<Text>()
@@ -71,12 +71,12 @@ fn doubted(document: Document, element: Size) -> Set<Text> {
 }
 
 // The properties that have nothing but resets under them, and no other reason to be listed.
-fn unlisted(document: Document, element: Size, first: Text?, rows: [Row]) -> Set<Text> {
+fn unlisted(document: Document, element: Size, led_here_by: Text?, rows: [Row]) -> Set<Text> {
   claim every property: Text {
-    result.has(property) == true_rows.is_only_reset(document, element, first, rows, property)
+    result.has(property) == true_rows.is_only_reset(document, element, led_here_by, rows, property)
   }
 
-  var reset = Set<Text>(), kept = doubted(document, element)
+  var reset = Set<Text>(), kept = set_by_unsupported(document, element)
   for at, row in rows {
     invariant every property: Text {
       reset.has(property) == any done in 0..at {
@@ -86,7 +86,7 @@ fn unlisted(document: Document, element: Size, first: Text?, rows: [Row]) -> Set
 
     invariant every property: Text {
       kept.has(property)
-        == (true_rows.is_doubted(document, element, property) or any done in 0..at {
+        == (true_rows.unsupported_might_set(document, element, property) or any done in 0..at {
           is_about(rows[done], property)
             and rows[done] is not :property(_, _, _, _)
             and not true_rows.is_reset(document, rows[done])
@@ -101,16 +101,16 @@ fn unlisted(document: Document, element: Size, first: Text?, rows: [Row]) -> Set
     }
   }
 
-  if first is some(property) { kept.add(property) }
+  if led_here_by is some(property) { kept.add(property) }
   reset.difference(kept)
 }
 
 // A property that stays listed keeps its winner, and the way to the ancestor that has it, even if
 // that's a reset. Nothing else would explain its value, or what the others lost to.
-fn rows_to_show(document: Document, element: Size, first: Text?, rows: [Row]) -> List<Row> {
-  claim result == rows.filter(row => not is_hidden(document, element, first, rows, row))
+fn rows_to_show(document: Document, element: Size, led_here_by: Text?, rows: [Row]) -> List<Row> {
+  claim result == rows.filter(row => not is_hidden(document, element, led_here_by, rows, row))
 
-  hidden = unlisted(document, element, first, rows)
+  hidden = unlisted(document, element, led_here_by, rows)
   rows.filter(row => {
     property = property_of(row) else return true
     not hidden.has(property) and not (is_reset(document, row) and has_lost(row))
@@ -140,13 +140,13 @@ fn with_count(rows: [Row], count: Size, marked: Size) -> List<Row> {
 }
 
 // Takes all of an element's rows, and returns those that it lists while resets are hidden.
-// `first` is the property whose inherited value led here, if one did.
-pub fn hide(document: Document, element: Size, first: Text?, rows: [Row]) -> List<Row> {
+// `led_here_by` is the property whose inherited value was opened to get here, if one was.
+pub fn hide(document: Document, element: Size, led_here_by: Text?, rows: [Row]) -> List<Row> {
   require rows.all(row => row is not :only_reset(_, _))
 
   // Just the hidden rows go, and the others stay in order.
   claim result.filter(row => row is not :only_reset(_, _))
-    == rows.filter(row => not is_hidden(document, element, first, rows, row))
+    == rows.filter(row => not is_hidden(document, element, led_here_by, rows, row))
 
   // One row says how many properties went, if any did.
   spec missing = count_properties(rows) - count_properties(result)
@@ -181,14 +181,14 @@ pub fn hide(document: Document, element: Size, first: Text?, rows: [Row]) -> Lis
 
   // The property that the tester came for is never lost, and nor is its winner.
   claim every row in rows {
-    if first is some(property)
+    if led_here_by is some(property)
         and is_about(row, property)
         and (row is :property(_, _, _, _) or explains_value(row)) {
       result.has(row)
     }
   }
 
-  shown = rows_to_show(document, element, first, rows)
+  shown = rows_to_show(document, element, led_here_by, rows)
   count = count_headings(rows) - count_headings(shown)
   if count == 0 { return shown }
   with_count(shown, count, count_marks(rows) - count_marks(shown))

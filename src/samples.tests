@@ -1,7 +1,7 @@
 // Helpers that the tests of several modules share.
 import io
 import system
-import ./document { Document, LeftOut }
+import ./document { Document, SkippedSheet }
 import ./load
 import ./model { World }
 import ./sheets { Location }
@@ -17,7 +17,7 @@ pub const list_page = `
 
 // `css` is a sheet named a.css that comes after the page's own.
 pub fn document_of(source: Str, css: Str = "", name: Str = "page.html") -> Document {
-  var sample = document.parse(name, source, _ => fail LeftOut { reason: "there are no files" })
+  var sample = document.parse(name, source, _ => fail SkippedSheet { reason: "there are no files" })
   sample.styles.add_sheet(Location { file: "a.css", line: 1 }, css)
   sample
 }

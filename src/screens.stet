@@ -13,9 +13,9 @@ import ./true_rows {
   are_grouped, are_own_first, are_ranked, cover, has_competitor, is_about, is_true,
 }
 
-// What a row opens into.
+// What a row opens into. If the row was an inherited value, `led_here_by` is its property.
 pub type Place =
-  | element(Size, first: Text?)  // `first` is the property whose inherited value led here.
+  | element(Size, led_here_by: Text?)
   | property(element: Size, name: Text)
   | rule(Size)
   | all_rules
@@ -42,7 +42,9 @@ pub type Row =
 
 pub fn Row.target(self) -> Place? {
   claim if self is :inheritance(passed) {
-    result is some(:element(at, first)) and at == passed.ancestor and first == passed.property
+    result is some(:element(at, led_here_by))
+      and at == passed.ancestor
+      and led_here_by == passed.property
   }
 
   claim if self is :competitor(listed) { result is some(:rule(at)) and at == listed.entry.rule }
@@ -70,7 +72,7 @@ pub fn rows_of(document: Document, place: Place) -> List<Row> {
   }
 
   match place {
-    :element(at, first) => element_rows(document, at, first)
+    :element(at, led_here_by) => element_rows(document, at, led_here_by)
     :property(at, name) => property_rows(document, at, name)
     :rule(at) => rule_rows(document, at)
     :all_rules => List.filled_by(document.styles.rules.size, at => Row.rule(at))
@@ -204,12 +206,14 @@ fn contest_rows(
   rows
 }
 
-fn rows_of_properties(document: Document, element: Size, first: Text?) -> List<Row> {
+fn rows_of_properties(document: Document, element: Size, led_here_by: Text?) -> List<Row> {
   claim true_rows.explain_element(document, document.page.lineage(element), result)
 
   explanation = explain.explain(document, element)
   lineage = explanation.lineage
-  contests = explanation.contests.sorted_by(contest => first != contest.property)
+
+  // The property that led here is listed first, and the others stay in order.
+  contests = explanation.contests.sorted_by(contest => led_here_by != contest.property)
   counts = left_out.count(document, lineage)
   var rows = List<Row>()
   for at, contest in contests {
@@ -230,10 +234,10 @@ fn rows_of_properties(document: Document, element: Size, first: Text?) -> List<R
   rows
 }
 
-fn element_rows(document: Document, element: Size, first: Text?) -> List<Row> {
+fn element_rows(document: Document, element: Size, led_here_by: Text?) -> List<Row> {
   claim true_rows.explain_element(document, document.page.lineage(element), result)
 
-  var rows = rows_of_properties(document, element, first)
+  var rows = rows_of_properties(document, element, led_here_by)
   if rows.is_empty() { rows.push(:heading("No declaration reaches this element.")) }
 
   var children = List<Row>()
@@ -273,12 +277,12 @@ fn property_rows(document: Document, element: Size, property: Str) -> List<Row> 
     rows += declared
   }
 
-  doubtful = left_out.list(document, explanation.lineage, property)
-  if not doubtful.is_empty() {
+  left_out_items = left_out.list(document, explanation.lineage, property)
+  if not left_out_items.is_empty() {
     rows.push(:heading("Left out, though they might have set {property}"))
   }
 
-  rows += doubtful.map(item => Row.skipped(item))
+  rows += left_out_items.map(item => Row.skipped(item))
 
   // Proving this part by itself keeps the search for the rest short.
   prove true_rows.list_left_out(document, explanation.lineage, rows, property)

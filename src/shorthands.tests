@@ -1,11 +1,12 @@
-fn is_only_reset(shorthand: Str, longhand: Longhand) -> Bool {
+fn never_has_a_word(shorthand: Str, longhand: Longhand) -> Bool {
   shorthand is "font" | "border"
     and (reset_by_font + reset_by_border).any(reset => reset.0 == longhand.property)
 }
 
 // Leaves out the longhands that a shorthand has no words for, which have a test of their own.
 fn values(property: Str, value: Str) -> Text {
-  longhands = expand(property, tokens.read(value)).filter(each => not is_only_reset(property, each))
+  longhands =
+    expand(property, tokens.read(value)).filter(each => not never_has_a_word(property, each))
   longhands.map(longhand => longhand.value else "?").join("|")
 }
 
@@ -54,7 +55,7 @@ test "what a shorthand has no words for gets its initial value" {
     ("font", "1em a", "normal auto normal auto none" + " normal".repeat(7)),
     ("border", "0", "none 100% 1 0 stretch"),
   )
-  resets = expand(property, tokens.read(value)).filter(each => is_only_reset(property, each))
+  resets = expand(property, tokens.read(value)).filter(each => never_has_a_word(property, each))
   expect resets.map(longhand => longhand.value else "?").join(" ") == expected
 }
 

@@ -201,8 +201,8 @@ pub spec fn warns_on(page: Page, rule: Rule, at: Size) -> Bool {
     }
 }
 
-// Such a rule does more than reset the property.
-pub spec fn is_doubted(document: Document, element: Size, property: Str) -> Bool {
+// A rule that warns on the element does more than reset the property.
+pub spec fn unsupported_might_set(document: Document, element: Size, property: Str) -> Bool {
   any rule in document.styles.rules {
     warns_on(document.page, rule, element) and any declaration in rule.declarations {
       any longhand in declaration.sets { longhand.property == property and not longhand.is_reset }
@@ -211,11 +211,11 @@ pub spec fn is_doubted(document: Document, element: Size, property: Str) -> Bool
 }
 
 // There's a reset under the property, and nothing else. It has no warning to keep, and it isn't
-// `first`, whose inherited value led here.
+// the one whose inherited value led here.
 pub spec fn is_only_reset(
   document: Document,
   element: Size,
-  first: Text?,
+  led_here_by: Text?,
   rows: [Row],
   property: Str,
 ) -> Bool {
@@ -223,20 +223,20 @@ pub spec fn is_only_reset(
     and (every row in rows {
       if is_about(row, property) { row is :property(_, _, _, _) or is_reset(document, row) }
     })
-    and not is_doubted(document, element, property)
-    and first != property
+    and not unsupported_might_set(document, element, property)
+    and led_here_by != property
 }
 
 // The row, which is one of the element's, isn't listed while resets are hidden.
 pub spec fn is_hidden(
   document: Document,
   element: Size,
-  first: Text?,
+  led_here_by: Text?,
   rows: [Row],
   row: Row,
 ) -> Bool {
   (is_reset(document, row) and not explains_value(row)) or any property: Text {
-    is_about(row, property) and is_only_reset(document, element, first, rows, property)
+    is_about(row, property) and is_only_reset(document, element, led_here_by, rows, property)
   }
 }
 
