@@ -73,7 +73,7 @@ fn start_tag(document: Document, at: Size) -> Text {
 pub fn of_row(document: Document, row: Row) -> Text {
   match row {
     :branch(at, _) | :element(at) => start_tag(document, at)
-    :property(_, name, source, _) => property(name, source)
+    :property(heading) => property(heading.name, heading.source)
     :competitor(entry) => competitor(document, entry)
     :inheritance(passed) => inheritance(document, passed)
     :only_reset(_, _) => "A shorthand has no word for these properties, and only resets them."

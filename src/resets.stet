@@ -10,7 +10,7 @@ import ./true_rows { count_marked, count_properties, explains_value, is_about, i
 
 fn property_of(row: Row) -> Str? {
   match row {
-    :property(_, name, _, _) => name
+    :property(heading) => heading.name
     :competitor(listed) => listed.property
     :inheritance(passed) => passed.property
     else => none
@@ -88,7 +88,7 @@ fn unlisted(document: Document, element: Size, led_here_by: Text?, rows: [Row]) 
       kept.has(property)
         == (true_rows.unsupported_might_set(document, element, property) or any done in 0..at {
           is_about(rows[done], property)
-            and rows[done] is not :property(_, _, _, _)
+            and rows[done] is not :property(_)
             and not true_rows.is_reset(document, rows[done])
         })
     }
@@ -96,7 +96,7 @@ fn unlisted(document: Document, element: Size, led_here_by: Text?, rows: [Row]) 
     property = property_of(row) else continue
     if is_reset(document, row) {
       reset.add(property)
-    } else if row is not :property(_, _, _, _) {
+    } else if row is not :property(_) {
       kept.add(property)
     }
   }
@@ -117,10 +117,10 @@ fn rows_to_show(document: Document, element: Size, led_here_by: Text?, rows: [Ro
   })
 }
 
-fn count_headings(rows: [Row]) -> Size { rows.count(row => row is :property(_, _, _, _)) }
+fn count_headings(rows: [Row]) -> Size { rows.count(row => row is :property(_)) }
 
 fn count_marks(rows: [Row]) -> Size {
-  rows.count(row => row is :property(_, _, _, left_out) and left_out > 0)
+  rows.count(row => row is :property(heading) and heading.left_out > 0)
 }
 
 // Adds the row that has the counts, after those that are about properties.
@@ -165,16 +165,14 @@ pub fn hide(document: Document, element: Size, led_here_by: Text?, rows: [Row]) 
   // The harms. A screen with no resets is as it was, and no other declaration is ever hidden.
   claim if (every row in rows { not true_rows.is_reset(document, row) }) { result == rows }
   claim every row in rows {
-    if row is not :property(_, _, _, _) and not true_rows.is_reset(document, row) {
-      result.has(row)
-    }
+    if row is not :property(_) and not true_rows.is_reset(document, row) { result.has(row) }
   }
 
   // Nothing about a property is listed without its heading, its winner and the way to its ancestor.
   claim every listed in result, row in rows, property: Text {
     if is_about(listed, property)
         and is_about(row, property)
-        and (row is :property(_, _, _, _) or explains_value(row)) {
+        and (row is :property(_) or explains_value(row)) {
       result.has(row)
     }
   }
@@ -183,7 +181,7 @@ pub fn hide(document: Document, element: Size, led_here_by: Text?, rows: [Row]) 
   claim every row in rows {
     if led_here_by is some(property)
         and is_about(row, property)
-        and (row is :property(_, _, _, _) or explains_value(row)) {
+        and (row is :property(_) or explains_value(row)) {
       result.has(row)
     }
   }

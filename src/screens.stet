@@ -21,6 +21,10 @@ pub type Place =
   | all_rules
   | skipped
 
+// A property's heading. `source` is the declaration that gives it its value, and `left_out` is how
+// many skipped items might have set it.
+pub data Property { element: Size, name: Text, source: Entry?, left_out: Int }
+
 // `lost_to` is the winner on the same element, if that's another entry.
 pub data Competitor { property: Text, entry: Entry, lost_to: Entry?, is_source: Bool }
 
@@ -31,7 +35,7 @@ pub type Row =
   | branch(element: Size, is_match: Bool)  // of the tree
   | heading(Text)
   | element(Size)
-  | property(element: Size, name: Text, source: Entry?, left_out: Int)
+  | property(Property)
   | competitor(Competitor)
   | inheritance(Inheritance)
   | only_reset(count: Size, marked: Size)  // properties that aren't listed, and those with a mark
@@ -55,7 +59,7 @@ pub fn Row.target(self) -> Place? {
     :competitor(competitor) => :rule(competitor.entry.rule)
     :rule(at) => :rule(at)
     :skipped(item) => :rule(try item.rule())
-    :property(at, name, _, _) => :property(at, name)
+    :property(heading) => :property(heading.element, heading.name)
     :heading(_) | :only_reset(_, _) | :selector(_) | :declaration(_) => none
   }
 }
@@ -191,7 +195,14 @@ fn contest_rows(
   proof explain.finds_the_source(document, lineage, contest)
   proof standard.comes_from_the_parent(document, lineage, contest.property)
   source = contest.source()
-  var rows: List<Row> = [:property(lineage[0], contest.property, source, left_out_count)]
+  heading = Property {
+    element: lineage[0],
+    name: contest.property,
+    source,
+    left_out: left_out_count,
+  }
+
+  var rows: List<Row> = [:property(heading)]
   rows += competitors(document, lineage, contest, 0)
 
   is_used = source is some(used) and used.distance > 0

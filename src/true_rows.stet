@@ -4,9 +4,18 @@ import ./document { Document }
 import ./matching
 import ./page { Page }
 import ./properties
-import ./screens { Competitor, Inheritance, Row }
+import ./screens { Competitor, Inheritance, Property, Row }
 import ./sheets { Rule }
 import ./standard { competes, reaches, wins }
+
+// A heading is the element's, and has the declaration that reaches it and the number left out.
+spec fn is_true_property(document: Document, lineage: [Size], row: Property) -> Bool {
+  lineage.first() == row.element
+    and row.left_out == standard.count_left_out(document, lineage, row.name)
+    and every entry: Entry {
+      (row.source == entry) == reaches(document, lineage, row.name, entry, 0)
+    }
+}
 
 // A declaration is marked as its element's winner only if it is. Otherwise it names the one that
 // is, and really lost to it.
@@ -32,11 +41,7 @@ spec fn is_true_inheritance(document: Document, lineage: [Size], row: Inheritanc
 
 pub spec fn is_true(document: Document, lineage: [Size], row: Row) -> Bool {
   match row {
-    :property(element, name, source, left_out) => lineage.first() == element
-      and left_out == standard.count_left_out(document, lineage, name)
-      and every entry: Entry {
-        (source == entry) == reaches(document, lineage, name, entry, 0)
-      }
+    :property(heading) => is_true_property(document, lineage, heading)
     :competitor(competitor) => is_true_competitor(document, lineage, competitor)
     :inheritance(passed) => is_true_inheritance(document, lineage, passed)
     else => true
@@ -67,7 +72,7 @@ pub spec fn are_own_first(rows: [Row]) -> Bool {
 
 pub spec fn is_about(row: Row, property: Str) -> Bool {
   match row {
-    :property(_, name, _, _) => name == property
+    :property(heading) => heading.name == property
     :competitor(competitor) => competitor.property == property
     :inheritance(passed) => passed.property == property
     else => false
@@ -221,7 +226,7 @@ pub spec fn is_only_reset(
 ) -> Bool {
   (any row in rows { is_about(row, property) and is_reset(document, row) })
     and (every row in rows {
-      if is_about(row, property) { row is :property(_, _, _, _) or is_reset(document, row) }
+      if is_about(row, property) { row is :property(_) or is_reset(document, row) }
     })
     and not unsupported_might_set(document, element, property)
     and led_here_by != property
@@ -240,11 +245,11 @@ pub spec fn is_hidden(
   }
 }
 
-pub spec fn count_properties(rows: [Row]) -> Int { rows.count(row => row is :property(_, _, _, _)) }
+pub spec fn count_properties(rows: [Row]) -> Int { rows.count(row => row is :property(_)) }
 
 // The properties whose headings say that something is left out.
 pub spec fn count_marked(rows: [Row]) -> Int {
-  rows.count(row => row is :property(_, _, _, left_out) and left_out > 0)
+  rows.count(row => row is :property(heading) and heading.left_out > 0)
 }
 
 // The elements in the rows are just those that the rule applies to.

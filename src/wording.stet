@@ -210,8 +210,11 @@ pub fn cells_of(document: Document, row: Row) -> List<Cell> {
     :branch(at, is_match) => whole(branch(document.page.elements[at], is_match))
     :heading(text) => whole([run(text, Style { underline: true })])
     :element(at) => element_cells(document, at)
-    :property(_, name, source, left_out) => [
-      Cell { runs: property(document, name, source), mark: left_out_mark(left_out) },
+    :property(heading) => [
+      Cell {
+        runs: property(document, heading.name, heading.source),
+        mark: left_out_mark(heading.left_out),
+      },
     ]
     :competitor(entry) => competitor(document, entry)
     :inheritance(passed) => whole(inheritance(document, passed))

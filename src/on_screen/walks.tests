@@ -33,8 +33,8 @@ fn Tester.expect_screen(
 
 // The screen begins with the property, and the very declaration that was said to be inherited.
 fn App.shows_source_of(self, passed: Inheritance) -> Bool {
-  [:property(element, name, _, _), :competitor(winner), ..] = @screen.rows.value else return false
-  (element, name) == (passed.ancestor, passed.property)
+  [:property(heading), :competitor(winner), ..] = @screen.rows.value else return false
+  (heading.element, heading.name) == (passed.ancestor, passed.property)
     and winner.is_source
     and (winner.entry.rule, winner.entry.declaration)
       == (passed.entry.rule, passed.entry.declaration)
