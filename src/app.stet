@@ -7,11 +7,15 @@ import ./selectors { Selector }
 // The selector that narrows the tree.
 pub data Filter { text: Text = "", selectors: List<Selector> = [], match_count: Size = 0 }
 
+// Every screen opens with all its rows shown. Hiding an element's resets leads to one of the
+// others.
+pub type Resets = shown | hidden(all_rows: Frozen<List<Row>>) | nothing_to_hide
+
 pub data Screen {
   place: Place? = none,  // none for the tree
   rows: Frozen<List<Row>>,
   selected: Size = 0,
-  with_resets: Frozen<List<Row>>? = none,  // all of an element's rows, while it has resets hidden
+  resets: Resets = :shown,
 }
 
 // The event loop copies this for each key, so what's large is Frozen.
@@ -33,25 +37,35 @@ pub fn App.select(edit self, row: Size) { @screen.selected = row }
 
 pub fn App.selected_row(self) -> read Row? { @screen.rows.get(@screen.selected) }
 
-// Shows or hides the resets on an element's screen, to agree with the tester's choice.
-fn App.follow_choice(edit self) {
-  some(:element(at, led_here_by)) = @screen.place else return
-  if @shows_resets == (@screen.with_resets is none) { return }
+// The selection stays on its row if that's still there, and otherwise goes to the top.
+fn Screen.replace_rows(edit self, take rows: Frozen<List<Row>>) {
+  @selected = rows.find(@rows[@selected]) else 0
+  @rows = rows
+}
+
+fn Screen.hide_resets(edit self, document: Document) {
+  some(:element(at, led_here_by)) = @place else return
+  if @resets is not :shown { return }
 
   // Hiding copies the rows, and an element may have 100,000 children.
-  if not @shows_resets and not @screen.rows.any(row => resets.is_reset(@document.value, row)) {
+  if not @rows.any(row => resets.is_reset(document, row)) {
+    @resets = :nothing_to_hide
     return
   }
 
-  selected = copy @screen.rows[@screen.selected]
-  if @screen.with_resets.take() is some(all) {
-    @screen.rows = all
-  } else {
-    fewer = Frozen.of(resets.hide(@document.value, at, led_here_by, @screen.rows.value))
-    @screen.with_resets = replace(edit @screen.rows, fewer)
-  }
+  @resets = :hidden(@rows)
+  @replace_rows(Frozen.of(resets.hide(document, at, led_here_by, @rows.value)))
+}
 
-  @screen.selected = @screen.rows.find(selected) else 0
+fn Screen.show_resets(edit self) {
+  :hidden(all_rows) = @resets else return
+  @replace_rows(all_rows)
+  @resets = :shown
+}
+
+// Makes the screen agree with the tester's choice about resets.
+fn App.follow_choice(edit self) {
+  if @shows_resets { @screen.show_resets() } else { @screen.hide_resets(@document.value) }
 }
 
 pub fn App.toggle_resets(edit self) {
