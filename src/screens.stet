@@ -8,7 +8,7 @@ import ./page { Page }
 import ./properties
 import ./selectors { Selector }
 import ./sheets { Declaration, Skipped }
-import ./standard { competes, reaches }
+import ./standard
 import ./true_rows {
   are_grouped, are_own_first, are_ranked, cover, has_competitor, is_about, is_true,
 }

@@ -266,19 +266,15 @@ pub fn words_of(tokens: [Token]) -> List<Text> {
   words
 }
 
-// Splits at the separators that are outside all brackets, and trims each part.
-pub fn split_outside(tokens: [Token], is_separator: fn(Token) -> Bool) -> List<[Token]> {
+// Splits at the commas that are outside all brackets, and trims each part.
+pub fn split_list(tokens: [Token]) -> List<[Token]> {
   var parts = List<[Token]>(), rest = tokens
   loop {
-    end = find_outside(rest, is_separator)
+    end = find_outside(rest, token => token.is_symbol(','))
     parts.push(trim(rest[..end]))
     if end == rest.size { return parts }
     rest = rest[end + 1..]
   }
-}
-
-pub fn split_list(tokens: [Token]) -> List<[Token]> {
-  split_outside(tokens, token => token.is_symbol(','))
 }
 
 // Given what follows a `(`, returns the position of the `)` that closes it.

@@ -36,7 +36,7 @@ test "lines are counted through comments" {
 }
 
 test "a list is split only outside brackets" {
-  parts = split_outside(read(" a  /**/ b , :is(c, [d)]) ,"), token => token.is_symbol(','))
+  parts = split_list(read(" a  /**/ b , :is(c, [d)]) ,"))
   expect parts.map(part => text_of(part)) == ["a b", ":is(c, [d)])", ""]
 }
 

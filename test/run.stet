@@ -44,9 +44,10 @@ fn press_quickly(terminal: net.Conn, edit screen: tui.Pane, keys: Str, text: Str
   if Clock.monotonic() - start >= 1s { panic("it took a second or more to show {text}") }
 }
 
-// Starts the program on the page and last.css, lets `use` type into it, and then quits.
-fn with_program<E>(use: fn(net.Conn, edit tui.Pane) fails E, is_xhtml: Bool = false) {
-  program = settings.program("PROGRAM") else panic("PROGRAM isn't set")
+fn program() -> Command { settings.program("PROGRAM") else panic("PROGRAM isn't set") }
+
+// Starts the program, lets `use` type into it, and then quits.
+fn with_program<E>(command: Command, use: fn(net.Conn, edit tui.Pane) fails E) {
   options = exec.Start {
     input: :terminal,
     output: :terminal,
@@ -55,13 +56,7 @@ fn with_program<E>(use: fn(net.Conn, edit tui.Pane) fails E, is_xhtml: Bool = fa
     input_permit: exec.any_input(),
   }
 
-  outcome = if is_xhtml {
-    exec.start("{program} page.xht last.css", options)
-  } else {
-    exec.start("{program} page.html last.css", options)
-  }
-
-  :started(child) = outcome else panic("it didn't start")
+  :started(child) = exec.start(command, options) else panic("it didn't start")
   terminal = Exec.stream(child, :input) else panic("it has no terminal")
   var screen = tui.Pane.new(80, 24, 0)
   use(terminal, edit screen)
@@ -88,7 +83,7 @@ fn browse_large_page(terminal: net.Conn, edit screen: tui.Pane) {
 fn browse_siblings(selector: Str, matches: Str) {
   io.save("page.html", "<ul>" + "<li></li>".repeat(99_998) + "<li id=y></li><li id=z></li></ul>")
   io.save("last.css", "{selector} \{ color: teal }")
-  with_program((terminal, edit screen) => {
+  with_program("{program()} page.html last.css", (terminal, edit screen) => {
     (start, last) = (selector[..selector.size - 1], selector[selector.size - 1..])
     press(terminal, edit screen, "", "Selector:")
     press(terminal, edit screen, "/{start}", start)
@@ -106,7 +101,7 @@ fn browse_nested() {
     "last.css",
     ":is(div :not(:not(div :where(".repeat(8) + "em" + "))))".repeat(8) + ` { top: 1px }`,
   )
-  with_program((terminal, edit screen) => {
+  with_program("{program()} page.html last.css", (terminal, edit screen) => {
     press(terminal, edit screen, "", "Selector:")
     press(terminal, edit screen, "/em\r\r", "top: 1px")
     press(terminal, edit screen, "\x1b[B\r", "Matches 1 element")
@@ -117,7 +112,7 @@ fn browse_nested() {
 fn browse_resets() {
   io.save("page.html", "<ul>" + "<li></li>".repeat(100_000) + "</ul>")
   io.save("last.css", `ul, ul:hover { font: 1em a }`.repeat(10_000) + `li { font: 2em b }`)
-  with_program((terminal, edit screen) => {
+  with_program("{program()} page.html last.css", (terminal, edit screen) => {
     press(terminal, edit screen, "", "Selector:")
     press(terminal, edit screen, "\r", "font-family: a (10000 left out)")
     press(terminal, edit screen, "\x1b[F\r", "Only reset: 17 more, 17 with something left out")
@@ -136,16 +131,16 @@ fn browse_xhtml() {
     "<名前>" + "<élève a='b\tc'/>".repeat(100_000) + "<_z{attributes} style='{style}'/></名前>",
   )
   io.save("last.css", "")
-  with_program((terminal, edit screen) => {
+  with_program("{program()} page.xht last.css", (terminal, edit screen) => {
     press(terminal, edit screen, "", "Selector:")
     press(terminal, edit screen, "/élève[a='b c']", "100,000 matches")
     press(terminal, edit screen, "\x15_z\r\r\x1b[B", "color: teal } at page.xht:100001")
-  }, is_xhtml: true)
+  })
 }
 
 fn main() {
   write_files()
-  with_program(browse_large_page)
+  with_program("{program()} page.html last.css", browse_large_page)
   browse_nested()
   browse_resets()
   browse_xhtml()
