@@ -2,6 +2,7 @@
 import ./document { Document }
 import ./resets
 import ./screens { Place, Row }
+import ./selector_parser
 import ./selectors { Selector }
 
 // The selector that narrows the tree.
@@ -93,7 +94,7 @@ pub fn App.go_to_tree(edit self) {
 pub fn App.set_filter(edit self, text: Str) {
   require @trail.is_empty()
 
-  list: List<Selector> = if text.is_blank() { [] } else { selectors.parse(text) }
+  list: List<Selector> = if text.is_blank() { [] } else { selector_parser.parse(text) }
   rows = screens.tree(@document.page, list)
   @filter = Filter {
     text,

@@ -1,5 +1,5 @@
 // Decides between the declarations of one property, on an element and on its ancestors.
-import ./selectors { Specificity }
+import ./specificities { Specificity }
 
 // What a declaration does if it wins on its element.
 pub type Effect = sets_value | takes_parents | takes_initial

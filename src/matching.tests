@@ -3,6 +3,7 @@ import ./crowds
 import ./html_reader
 import ./model { World }
 import ./samples { list_page }
+import ./selector_parser
 import ./xml_reader
 
 const sample = `
@@ -17,7 +18,7 @@ const sample = `
 // Returns the ids of the elements that are matched, or the tag of one that has none.
 fn found(selector: Str, source: Str = sample) -> Text {
   tree = html_reader.parse(source)
-  select(tree, selectors.parse(selector))
+  select(tree, selector_parser.parse(selector))
     .map(at => tree.elements[at].attribute("id") else tree.elements[at].tag)
     .join(" ")
 }
@@ -112,7 +113,7 @@ table Content   | source: Str                      | in_html: Bool | in_xml: Boo
 
 test "an element is empty if it has no child element and no text" {
   content = each(Content.all)
-  empty = selectors.parse(":empty")
+  empty = selector_parser.parse(":empty")
   expect select(html_reader.parse(content.source), empty).has(0) == content.in_html
   expect select(xml_reader.parse(content.source), empty).has(0) == content.in_xml
   expect found("li:empty", list_page) == "b"
@@ -171,7 +172,7 @@ test "each operator accepts just the values that CSS says, among all short ones"
       is_accepted(own, sign, wanted)
     })
 
-    matched = select(tree, selectors.parse("[x{sign}='{wanted}'{flag}]"))
+    matched = select(tree, selector_parser.parse("[x{sign}='{wanted}'{flag}]"))
     expect matched.map(at => values[at - 1]) == expected
   }
 }
@@ -184,7 +185,7 @@ test "a selector matches what the model's does, on the whole page and along each
   tree = html_reader.parse(world.files["page.html"])
   for _ in 0..30 {
     pattern = crowds.pattern(edit rng, depth: 3)
-    list = selectors.parse(pattern.text())
+    list = selector_parser.parse(pattern.text())
     expected = world.everyone().filter(at => world.matches(pattern, at))
     expect select(tree, list) == expected
     for at in world.everyone() {
@@ -203,15 +204,16 @@ test "logic matches just what its list does, or just the others, unless it's uns
   for _ in 0..10 {
     text =
       List.filled_by(rng.between(1, 3), _ => crowds.pattern(edit rng, depth: 2).text()).join(", ")
-    list = selectors.parse(text)
+    list = selector_parser.parse(text)
     matched = select(tree, list)
-    [either, quietly, neither] = selectors.parse(":is({text}), :where({text}), :is(:not({text}))")
-      else panic("there are three selectors")
+    [either, quietly, neither] = selector_parser.parse(
+      ":is({text}), :where({text}), :is(:not({text}))"
+    ) else panic("there are three selectors")
     if list.all(selector => selector.form is :supported(_)) {
       expect select(tree, [either]) == matched and select(tree, [quietly]) == matched
       expect select(tree, [neither]) == world.everyone().filter(at => not matched.has(at))
     } else {
-      expect select(tree, selectors.parse(":not({text})")) == []
+      expect select(tree, selector_parser.parse(":not({text})")) == []
     }
   }
 }
@@ -221,9 +223,9 @@ test "an unsupported selector could match wherever it would if the user hovered"
   tree = html_reader.parse(World.new(crowds.bare_plan(edit rng)).files["page.html"])
   for _ in 0..30 {
     text = crowds.pattern(edit rng, depth: 2).text()
-    unsupported = selectors.parse(text + ":hover")[0]
+    unsupported = selector_parser.parse(text + ":hover")[0]
     known = text.replace(":hover", [":is(*)", ":is()", ":first-child"][rng.below(3)])
-    for at in select(tree, selectors.parse(known)) {
+    for at in select(tree, selector_parser.parse(known)) {
       expect could_match(tree.elements[at], unsupported.outline)
     }
   }

@@ -1,4 +1,5 @@
 // Reads style sheets and style attributes into rules, and lists whatever it can't use.
+import ./selector_parser
 import ./selectors { Outline, Selector }
 import ./shorthands { Longhand }
 import ./tokens { Token }
@@ -254,7 +255,7 @@ fn Styles.add_statement(edit self, location: Location, statement: Statement) {
   }
 
   block = statement.block else return @skip(location, text, "malformed: expected \{", :nothing)
-  list = selectors.parse_list(statement.head)
+  list = selector_parser.parse_list(statement.head)
   for selector in list {
     if selector.form is :refused(problem) {
       @skipped.push(Skipped {

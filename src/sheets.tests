@@ -17,7 +17,7 @@ fn skipped_in(css: Str) -> List<Text> {
 test "rules and declarations keep their order and their lines" {
   rules = read_sheet("\u{feff}p \{ color: red }\n\n/* b */ b \{\n  top: 0;;\n  top: 1px\n}").rules
   expect rules.map(rule => rule.location.text()) == ["a.css:1", "a.css:3"]
-  expect rules[0].subject == :selectors(selectors.parse("p"))
+  expect rules[0].subject == :selectors(selector_parser.parse("p"))
   expect rules[1].declarations.map(
     each => (each.property, each.value, each.is_important, each.line)
   ) == [("top", "0", false, 4), ("top", "1px", false, 5)]

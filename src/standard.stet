@@ -6,8 +6,9 @@ import ./document { Document }
 import ./matching { matches }
 import ./page { Page }
 import ./properties
-import ./selectors { Selector, Specificity }
+import ./selectors { Selector }
 import ./sheets { Rule, Skipped }
+import ./specificities { Specificity }
 
 pub spec fn applies(page: Page, rule: Rule, element: Size) -> Bool {
   match rule.subject {

@@ -1,0 +1,430 @@
+// Reads selectors, and tells those that we support from those that are unsupported or malformed.
+import ./combinators { Combinator }
+import ./comparisons { Comparison, Operator }
+import ./formulas { Formula }
+import ./pseudos
+import ./selectors { Condition, Connective, Logic, Outline, Problem, Selector, Step, outline_of }
+import ./siblings { Among, End }
+import ./small_set { Argument, State, Verdict, judge, worse }
+import ./tokens { Kind, Token }
+
+const max_nesting = 32
+
+// The parser's only failure.
+type Malformed { why: Text }
+
+// The parser reads on past what we lack, since a mistake after that still spoils the list. Each
+// member of a list in parentheses has a parser of its own, one `depth` further in.
+type Parser {
+  rest: [Token],
+  depth: Size = 0,
+  first_lacked: Text? = none,
+  step_has_namespace: Bool = false,
+  pseudo_element: Text? = none,  // the latest, as it was written
+}
+
+// What follows a step's tag is a run of these.
+type Component = condition(Condition) | logic(Logic) | lacked
+
+spec fn Parser.so_far(self) -> Verdict {
+  if @first_lacked is none { :supported } else { :unsupported }
+}
+
+// What the whole selector is, if the rest is read from this state.
+spec fn Parser.outlook(self, state: State) -> Verdict {
+  worse(@so_far(), judge(state, @rest, @depth, @pseudo_element is not none))
+}
+
+fn Parser.lack(edit self, what: Str) {
+  claim @first_lacked is not none
+
+  if @first_lacked is none { @first_lacked = copy what }
+}
+
+fn Parser.next(edit self) -> Kind? {
+  kind = (try @rest.first()).kind
+  @rest = @rest[1..]
+  kind
+}
+
+fn Parser.is_at(self, char: Char, ahead: Size = 0) -> Bool {
+  @rest.get(ahead) is some(token) and token.is_symbol(char)
+}
+
+fn Parser.eat(edit self, char: Char) -> Bool {
+  is_next = @is_at(char)
+  if is_next { @rest = @rest[1..] }
+  is_next
+}
+
+fn Parser.skip_spaces(edit self) {
+  claim @rest.first()?.kind is not some(:space)
+  claim every state: State, had_element: Bool {
+    if small_set.state_after(state, :space) == state {
+      judge(state, @rest, @depth, had_element) == judge(state, old @rest, @depth, had_element)
+    }
+  }
+
+  while @rest.first()?.kind is some(:space) { @rest = @rest[1..] }
+}
+
+fn Parser.is_at_name_or_star(self, ahead: Size) -> Bool {
+  @rest.get(ahead)?.kind is some(:name(_) | :symbol('*'))
+}
+
+// Passes over `svg|`, `*|` or `|` before a tag or an attribute.
+fn Parser.skip_namespace(edit self) {
+  bar = if @is_at_name_or_star(0) { 1 } else { 0 }
+  if @is_at('|', bar) and @is_at_name_or_star(bar + 1) {
+    @lack("a namespace")
+    @step_has_namespace = true
+    @rest = @rest[bar + 1..]
+  }
+}
+
+// Reads what follows an attribute's name, such as `^= "a" i`.
+fn Parser.comparison(edit self) -> Comparison? {
+  require @rest.first()?.kind is not some(:space | :symbol(']'))
+  claim (old self).outlook(:attribute) == if result is none { :malformed } else { @outlook(:flag) }
+  claim if result is not none { @rest.first()?.kind is not some(:space) }
+
+  signed = Operator.all.first_where(each => each.sign is some(sign) and @is_at(sign))
+  if signed is not none { @rest = @rest[1..] }
+  if not @eat('=') { return none }
+  @skip_spaces()
+  some(:name(value) | :string(value)) = @next() else return none
+  @skip_spaces()
+  ignores_case = @rest.first()?.kind is some(:name("i" | "I"))
+  if ignores_case or @rest.first()?.kind is some(:name("s" | "S")) {
+    @rest = @rest[1..]
+    @skip_spaces()
+  }
+
+  Comparison { operator: signed else :equals, value, ignores_case }
+}
+
+// Reads what follows `[`.
+fn Parser.attribute(edit self) -> Condition {
+  claim (old self).outlook(:bracket) == if succeeds { @outlook(:step) } else { :malformed }
+
+  malformed = Malformed { why: "expected [name] or [name=value]" }
+  @skip_spaces()
+  @skip_namespace()
+  some(:name(name)) = @next() else fail malformed
+  @skip_spaces()
+  if @eat(']') { return :has_attribute(name.lower_ascii()) }
+
+  comparison = @comparison() else fail malformed
+  if not @eat(']') { fail malformed }
+  :attribute_is(name.lower_ascii(), comparison)
+}
+
+const first_only = Formula { step: 0, offset: 1 }
+
+// The supported pseudo-classes that take no argument.
+table plain_pseudo_class(name: Str) -> Condition? {
+  "root"               => :root
+  "empty"              => :empty
+  "link" or "any-link" => :link
+  "first-child"        => :nth(:children, :first, first_only)
+  "last-child"         => :nth(:children, :last, first_only)
+  "only-child"         => :only(:children)
+  "first-of-type"      => :nth(:of_type, :first, first_only)
+  "last-of-type"       => :nth(:of_type, :last, first_only)
+  "only-of-type"       => :only(:of_type)
+  else                 => none
+}
+
+table nth_pseudo_class(name: Str) -> (Among, End)? {
+  "nth-child"        => (:children, :first)
+  "nth-last-child"   => (:children, :last)
+  "nth-of-type"      => (:of_type, :first)
+  "nth-last-of-type" => (:of_type, :last)
+  else               => none
+}
+
+table logical_pseudo_class(name: Str) -> Connective? {
+  "is"    => :any_of
+  "not"   => :none_of
+  "where" => :weightless
+  else    => none
+}
+
+// Reads what follows `(`, and returns what's inside the parentheses.
+fn Parser.enclosed(edit self) -> [Token] {
+  size = tokens.find_closer(@rest) else fail Malformed { why: "( isn't closed" }
+  inside = @rest[..size]
+  @rest = @rest[size + 1..]
+  inside
+}
+
+// Reads what follows the name of a pseudo-class that must have an argument.
+fn Parser.argument(edit self, name: Str) -> [Token] {
+  if not @is_at('(') or @rest[0].follows_comment {
+    fail Malformed { why: "expected ( after :{name}" }
+  }
+
+  @rest = @rest[1..]
+  @enclosed()
+}
+
+// Reads a list of selectors that's inside parentheses. One that forgives leaves out its bad
+// members.
+fn Parser.members(edit self, list: [Token], forgives: Bool) -> List<List<Step>> fails Malformed {
+  claim @rest == old @rest and @depth == old @depth and @pseudo_element == old @pseudo_element
+  claim worse((old self).so_far(), small_set.judge_list(list, forgives, @depth))
+    == if succeeds { @so_far() } else { :malformed }
+
+  if @depth >= max_nesting {
+    @lack("nesting more than {max_nesting} deep")
+    return []
+  }
+
+  var members = List<List<Step>>()
+  listed = tokens.split_list(list)
+  for at, written in listed {
+    invariant forgives or every done in 0..at {
+      judge(:nothing, listed[done], @depth + 1, false) is not :malformed
+    }
+
+    invariant (@first_lacked is not none)
+      == (old @first_lacked is not none or any done in 0..at {
+        judge(:nothing, listed[done], @depth + 1, false) is :unsupported
+      })
+
+    var inner = Parser { rest: written, depth: @depth + 1 }
+    steps = inner.steps() catch problem {
+      if forgives { continue }
+      fail problem
+    }
+
+    if inner.first_lacked is some(what) { @lack(what) }
+    members.push(steps)
+  }
+
+  members
+}
+
+// Reads the argument of a pseudo-class such as `:nth-child`.
+fn Parser.nth(edit self, name: Str, among: Among, end: End, inside: [Token]) -> Component {
+  spec argument = if among is :children { Argument.formula_or_of } else { Argument.formula }
+  claim @rest == old @rest and @depth == old @depth and @pseudo_element == old @pseudo_element
+  claim worse((old self).so_far(), small_set.judge_argument(argument, inside, @depth))
+    == if succeeds { @so_far() } else { :malformed }
+
+  of = inside.find_where(token => token.kind is :name(word) and word.equals_no_case_ascii("of"))
+  malformed = Malformed { why: "expected An+B, odd or even in :{name}()" }
+  formula = formulas.parse(inside[..of else inside.size]) else fail malformed
+  at = of else return :condition(:nth(among, end, formula))
+  if among is :of_type { fail malformed }
+  @lack(":{name}(… of …)")
+  _ = @members(inside[at + 1..], forgives: false)
+  :lacked
+}
+
+// Reads what follows the name of a pseudo-class or pseudo-element that we lack.
+fn Parser.skip_pseudo(edit self, colons: Str, name: Str) {
+  is_element = if colons == ":" { pseudos.is_old_element(name) } else { pseudos.is_element(name) }
+  if not (is_element or (colons == ":" and pseudos.is_class(name))) {
+    fail Malformed { why: "CSS has no {colons}{name}" }
+  }
+
+  if is_element and @depth > 0 {
+    fail Malformed { why: "{colons}{name} can't be inside parentheses" }
+  }
+
+  @lack("{colons}{name}")
+  if is_element { @pseudo_element = "{colons}{name}" }
+  if @eat('(') { _ = @enclosed() }
+}
+
+// Reads what follows `:`.
+fn Parser.pseudo(edit self) -> Component {
+  claim (old self).outlook(:colon) == if succeeds { @outlook(:step) } else { :malformed }
+  claim @depth == old @depth
+
+  colons = if @eat(':') { "::" } else { ":" }
+  some(:name(name)) = @next() else fail Malformed { why: "expected a name after {colons}" }
+  if colons == ":" {
+    lower = name.lower_ascii()
+    if plain_pseudo_class(lower) is some(condition) { return :condition(condition) }
+    if nth_pseudo_class(lower) is some((among, end)) {
+      inside = @argument(name)
+      return @nth(name, among, end, inside)
+    }
+
+    if logical_pseudo_class(lower) is some(connective) {
+      list = @argument(name)
+      return :logic(Logic.new(connective, @members(list, forgives: connective is not :none_of)))
+    }
+  }
+
+  @skip_pseudo(colons, name)
+  :lacked
+}
+
+// Call this before reading a component or a combinator.
+fn Parser.check_may_follow(self) {
+  if @pseudo_element is some(element) and not @is_at(':') {
+    fail Malformed { why: "only pseudo-classes and pseudo-elements may follow {element}" }
+  }
+}
+
+fn Parser.component(edit self) -> Component {
+  require not @is_at_step_end()
+  claim (old self).outlook(:step) == if succeeds { @outlook(:step) } else { :malformed }
+  claim @depth == old @depth
+
+  @check_may_follow()
+  written = @rest[0].source
+  match @next() {
+    some(:id(id)) => :condition(:id(id))
+    some(:symbol('.')) => {
+      some(:name(class)) = @next() else fail Malformed { why: "expected a class after ." }
+      :condition(:class(class))
+    }
+    some(:symbol('[')) => :condition(@attribute())
+    some(:symbol(':')) => @pseudo()
+    some(:symbol('&')) => {
+      @lack("&")
+      :lacked
+    }
+    some(:symbol('#')) => fail Malformed { why: "expected an id after #" }
+    else => fail Malformed { why: "didn't expect {written}" }
+  }
+}
+
+fn Parser.is_at_column(self) -> Bool { @is_at('|') and @is_at('|', 1) }
+
+fn Parser.is_at_step_end(self) -> Bool {
+  @rest.first()?.kind is none | some(:space | :symbol('>' | '+' | '~')) or @is_at_column()
+}
+
+fn Parser.step(edit self, combinator: Combinator) -> Step {
+  require @pseudo_element is none
+  claim (old self).outlook(:nothing) == if succeeds { @outlook(:step) } else { :malformed }
+  claim @depth == old @depth
+  claim if succeeds { @is_at_step_end() }
+
+  if @is_at_step_end() { fail Malformed { why: "expected a tag, a class or an id" } }
+
+  var conditions = List<Condition>(), logic = List<Logic>()
+  @step_has_namespace = false
+  @skip_namespace()
+  if @rest[0].kind is :name(tag) {
+    conditions.push(:tag(tag.lower_ascii()))
+    @rest = @rest[1..]
+  } else {
+    _ = @eat('*')
+  }
+
+  while not @is_at_step_end() {
+    invariant (old self).outlook(:nothing) == @outlook(:step)
+
+    match @component() {
+      :condition(condition) => conditions.push(condition)
+      :logic(list) => logic.push(list)
+      :lacked => {}
+    }
+  }
+
+  Step { combinator, conditions, logic }
+}
+
+// Reads what's between two steps.
+fn Parser.combinator(edit self) -> Combinator {
+  require @is_at_step_end() and not @rest.is_empty()
+  claim (old self).outlook(:step) == if succeeds { @outlook(:nothing) } else { :malformed }
+  claim if succeeds { @pseudo_element is none }
+
+  @check_may_follow()
+  @skip_spaces()
+  combinator: Combinator = if @eat('>') {
+    :child
+  } else if @eat('+') {
+    :next_sibling
+  } else if @eat('~') {
+    :later_sibling
+  } else {
+    :descendant
+  }
+
+  if combinator is :descendant and @is_at_column() {
+    @lack("the || combinator")
+    @rest = @rest[2..]
+  }
+
+  @skip_spaces()
+  combinator
+}
+
+fn Parser.steps(edit self) -> List<Step> {
+  require @pseudo_element is none
+  claim (old self).outlook(:nothing) == if succeeds { @so_far() } else { :malformed }
+  claim @depth == old @depth
+
+  var steps: List<Step> = [@step(:descendant)]
+  while not @rest.is_empty() {
+    invariant (old self).outlook(:nothing) == @outlook(:step)
+
+    combinator = @combinator()
+    steps.push(@step(combinator))
+  }
+
+  steps
+}
+
+fn parse_one(written: [Token]) -> Selector {
+  claim (result.form is :supported(_)) == small_set.has(written)
+  claim (result.form is :refused(:malformed(_))) == small_set.is_malformed(written)
+
+  text = tokens.text_of(written)
+  var parser = Parser { rest: written }
+  steps = parser.steps() catch problem { return Selector.refused(text, :malformed(problem.why)) }
+
+  if parser.first_lacked is some(what) {
+    // With a namespace, we can't tell which elements the step's names stand for.
+    outline = if parser.step_has_namespace { Outline {} } else { outline_of(steps[steps.size - 1]) }
+    return Selector.refused(text, :unsupported(what), outline)
+  }
+
+  Selector.supported(text, steps)
+}
+
+// Reads selectors that are separated by commas. As in CSS, a malformed one spoils them all.
+pub fn parse_list(written: [Token]) -> List<Selector> {
+  spec parts = tokens.split_list(written)
+  claim result.size == parts.size
+
+  // Nothing outside the small set is taken for something in it.
+  claim every at, selector in result {
+    if selector.form is :supported(_) { small_set.has(parts[at]) }
+  }
+
+  claim if every part in parts { small_set.has(part) } {
+    every selector in result { selector.form is :supported(_) }
+  }
+
+  // A list that CSS drops matches nothing, and any other keeps all that's in the small set.
+  spec is_dropped = any part in parts { small_set.is_malformed(part) }
+  claim every at, selector in result {
+    (selector.form is :supported(_)) == (small_set.has(parts[at]) and not is_dropped)
+  }
+
+  var list = tokens.split_list(written).map(parse_one)
+  if list.any(selector => selector.form is :refused(:malformed(_))) {
+    for edit selector in list {
+      problem: Problem = match selector.form {
+        :refused(own) => own
+        :supported(_) => :malformed("it shares a list with a malformed selector")
+      }
+
+      // The outline goes, since a rule that's dropped warns on every element.
+      selector = Selector.refused(selector.text, problem)
+    }
+  }
+
+  list
+}
+
+pub fn parse(text: Str) -> List<Selector> { parse_list(tokens.read(text)) }
