@@ -3,7 +3,7 @@ import ./combinators { Combinator }
 import ./comparisons { Comparison, Operator }
 import ./formulas { Formula }
 import ./pseudos
-import ./selectors { Condition, Connective, Logic, Outline, Problem, Selector, Step, outline_of }
+import ./selectors { Condition, Connective, Logic, Selector, Step, outline_of }
 import ./siblings { Among, End }
 import ./small_set { Argument, State, Verdict, judge, worse }
 import ./tokens { Kind, Token }
@@ -15,25 +15,28 @@ type Malformed { why: Text }
 
 // The parser reads on past what we lack, since a mistake after that still spoils the list. Each
 // member of a list in parentheses has a parser of its own, one `depth` further in.
-type Parser {
-  rest: [Token],
-  depth: Size = 0,
-  first_lacked: Text? = none,
-  step_has_namespace: Bool = false,
-  pseudo_element: Text? = none,  // the latest, as it was written
-}
+type Parser { rest: [Token], depth: Size = 0, first_lacked: Text? = none }
 
-// What follows a step's tag is a run of these.
-type Component = condition(Condition) | logic(Logic) | lacked
+// What follows a step's tag is a run of these. We lack the last three.
+type Component =
+  | condition(Condition)
+  | logic(Logic)
+  | namespaced_attribute
+  | pseudo_element(written: Text)
+  | other_lacked
 
 spec fn Parser.so_far(self) -> Verdict {
   if @first_lacked is none { :supported } else { :unsupported }
 }
 
-// What the whole selector is, if the rest is read from this state.
-spec fn Parser.outlook(self, state: State) -> Verdict {
-  worse(@so_far(), judge(state, @rest, @depth, @pseudo_element is not none))
+// What the whole selector is, if the rest is read from this state. `had_element` says whether a
+// pseudo-element has been read.
+spec fn Parser.outlook_given(self, state: State, had_element: Bool) -> Verdict {
+  worse(@so_far(), judge(state, @rest, @depth, had_element))
 }
+
+// Most of the parser only runs before any pseudo-element.
+spec fn Parser.outlook(self, state: State) -> Verdict { @outlook_given(state, had_element: false) }
 
 fn Parser.lack(edit self, what: Str) {
   claim @first_lacked is not none
@@ -72,14 +75,16 @@ fn Parser.is_at_name_or_star(self, ahead: Size) -> Bool {
   @rest.get(ahead)?.kind is some(:name(_) | :symbol('*'))
 }
 
-// Passes over `svg|`, `*|` or `|` before a tag or an attribute.
-fn Parser.skip_namespace(edit self) {
+// Passes over `svg|`, `*|` or `|` before a tag or an attribute, and says whether there was one.
+fn Parser.eat_namespace(edit self) -> Bool {
   bar = if @is_at_name_or_star(0) { 1 } else { 0 }
-  if @is_at('|', bar) and @is_at_name_or_star(bar + 1) {
+  is_next = @is_at('|', bar) and @is_at_name_or_star(bar + 1)
+  if is_next {
     @lack("a namespace")
-    @step_has_namespace = true
     @rest = @rest[bar + 1..]
   }
+
+  is_next
 }
 
 // Reads what follows an attribute's name, such as `^= "a" i`.
@@ -104,19 +109,23 @@ fn Parser.comparison(edit self) -> Comparison? {
 }
 
 // Reads what follows `[`.
-fn Parser.attribute(edit self) -> Condition {
+fn Parser.attribute(edit self) -> Component {
   claim (old self).outlook(:bracket) == if succeeds { @outlook(:step) } else { :malformed }
+  claim if succeeds { result is not :pseudo_element(_) }
 
   malformed = Malformed { why: "expected [name] or [name=value]" }
   @skip_spaces()
-  @skip_namespace()
+  has_namespace = @eat_namespace()
   some(:name(name)) = @next() else fail malformed
   @skip_spaces()
-  if @eat(']') { return :has_attribute(name.lower_ascii()) }
+  condition: Condition = if @is_at(']') {
+    :has_attribute(name.lower_ascii())
+  } else {
+    :attribute_is(name.lower_ascii(), @comparison() else fail malformed)
+  }
 
-  comparison = @comparison() else fail malformed
   if not @eat(']') { fail malformed }
-  :attribute_is(name.lower_ascii(), comparison)
+  if has_namespace { :namespaced_attribute } else { :condition(condition) }
 }
 
 const first_only = Formula { step: 0, offset: 1 }
@@ -171,7 +180,7 @@ fn Parser.argument(edit self, name: Str) -> [Token] {
 // Reads a list of selectors that's inside parentheses. One that forgives leaves out its bad
 // members.
 fn Parser.members(edit self, list: [Token], forgives: Bool) -> List<List<Step>> fails Malformed {
-  claim @rest == old @rest and @depth == old @depth and @pseudo_element == old @pseudo_element
+  claim @rest == old @rest and @depth == old @depth
   claim worse((old self).so_far(), small_set.judge_list(list, forgives, @depth))
     == if succeeds { @so_far() } else { :malformed }
 
@@ -208,7 +217,8 @@ fn Parser.members(edit self, list: [Token], forgives: Bool) -> List<List<Step>> 
 // Reads the argument of a pseudo-class such as `:nth-child`.
 fn Parser.nth(edit self, name: Str, among: Among, end: End, inside: [Token]) -> Component {
   spec argument = if among is :children { Argument.formula_or_of } else { Argument.formula }
-  claim @rest == old @rest and @depth == old @depth and @pseudo_element == old @pseudo_element
+  claim if succeeds { result is not :pseudo_element(_) }
+  claim @rest == old @rest and @depth == old @depth
   claim worse((old self).so_far(), small_set.judge_argument(argument, inside, @depth))
     == if succeeds { @so_far() } else { :malformed }
 
@@ -219,11 +229,11 @@ fn Parser.nth(edit self, name: Str, among: Among, end: End, inside: [Token]) -> 
   if among is :of_type { fail malformed }
   @lack(":{name}(… of …)")
   _ = @members(inside[at + 1..], forgives: false)
-  :lacked
+  :other_lacked
 }
 
 // Reads what follows the name of a pseudo-class or pseudo-element that we lack.
-fn Parser.skip_pseudo(edit self, colons: Str, name: Str) {
+fn Parser.lacked_pseudo(edit self, colons: Str, name: Str) -> Component {
   is_element = if colons == ":" { pseudos.is_old_element(name) } else { pseudos.is_element(name) }
   if not (is_element or (colons == ":" and pseudos.is_class(name))) {
     fail Malformed { why: "CSS has no {colons}{name}" }
@@ -234,13 +244,21 @@ fn Parser.skip_pseudo(edit self, colons: Str, name: Str) {
   }
 
   @lack("{colons}{name}")
-  if is_element { @pseudo_element = "{colons}{name}" }
   if @eat('(') { _ = @enclosed() }
+  if is_element { :pseudo_element("{colons}{name}") } else { :other_lacked }
 }
 
 // Reads what follows `:`.
 fn Parser.pseudo(edit self) -> Component {
-  claim (old self).outlook(:colon) == if succeeds { @outlook(:step) } else { :malformed }
+  claim every had_element: Bool {
+    (old self).outlook_given(:colon, had_element)
+      == if succeeds {
+        @outlook_given(:step, had_element or result is :pseudo_element(_))
+      } else {
+        :malformed
+      }
+  }
+
   claim @depth == old @depth
 
   colons = if @eat(':') { "::" } else { ":" }
@@ -259,23 +277,40 @@ fn Parser.pseudo(edit self) -> Component {
     }
   }
 
-  @skip_pseudo(colons, name)
-  :lacked
+  @lacked_pseudo(colons, name)
 }
 
-// Call this before reading a component or a combinator.
-fn Parser.check_may_follow(self) {
-  if @pseudo_element is some(element) and not @is_at(':') {
-    fail Malformed { why: "only pseudo-classes and pseudo-elements may follow {element}" }
+// Reads the rest of the selector, which may have only pseudo-classes and pseudo-elements.
+fn Parser.after_pseudo_element(edit self, element: Str) {
+  claim (old self).outlook_given(:step, had_element: true)
+    == if succeeds { @so_far() } else { :malformed }
+  claim @depth == old @depth
+  claim if succeeds { @rest.is_empty() }
+
+  var latest = copy element
+  while not @rest.is_empty() {
+    invariant (old self).outlook_given(:step, had_element: true)
+      == @outlook_given(:step, had_element: true)
+
+    if not @eat(':') {
+      fail Malformed { why: "only pseudo-classes and pseudo-elements may follow {latest}" }
+    }
+
+    if @pseudo() is :pseudo_element(next) { latest = next }
   }
 }
 
 fn Parser.component(edit self) -> Component {
   require not @is_at_step_end()
-  claim (old self).outlook(:step) == if succeeds { @outlook(:step) } else { :malformed }
+  claim (old self).outlook(:step)
+    == if succeeds {
+      @outlook_given(:step, had_element: result is :pseudo_element(_))
+    } else {
+      :malformed
+    }
+
   claim @depth == old @depth
 
-  @check_may_follow()
   written = @rest[0].source
   match @next() {
     some(:id(id)) => :condition(:id(id))
@@ -283,11 +318,11 @@ fn Parser.component(edit self) -> Component {
       some(:name(class)) = @next() else fail Malformed { why: "expected a class after ." }
       :condition(:class(class))
     }
-    some(:symbol('[')) => :condition(@attribute())
+    some(:symbol('[')) => @attribute()
     some(:symbol(':')) => @pseudo()
     some(:symbol('&')) => {
       @lack("&")
-      :lacked
+      :other_lacked
     }
     some(:symbol('#')) => fail Malformed { why: "expected an id after #" }
     else => fail Malformed { why: "didn't expect {written}" }
@@ -301,7 +336,6 @@ fn Parser.is_at_step_end(self) -> Bool {
 }
 
 fn Parser.step(edit self, combinator: Combinator) -> Step {
-  require @pseudo_element is none
   claim (old self).outlook(:nothing) == if succeeds { @outlook(:step) } else { :malformed }
   claim @depth == old @depth
   claim if succeeds { @is_at_step_end() }
@@ -309,8 +343,7 @@ fn Parser.step(edit self, combinator: Combinator) -> Step {
   if @is_at_step_end() { fail Malformed { why: "expected a tag, a class or an id" } }
 
   var conditions = List<Condition>(), logic = List<Logic>()
-  @step_has_namespace = false
-  @skip_namespace()
+  var has_namespace = @eat_namespace()
   if @rest[0].kind is :name(tag) {
     conditions.push(:tag(tag.lower_ascii()))
     @rest = @rest[1..]
@@ -324,10 +357,15 @@ fn Parser.step(edit self, combinator: Combinator) -> Step {
     match @component() {
       :condition(condition) => conditions.push(condition)
       :logic(list) => logic.push(list)
-      :lacked => {}
+      :namespaced_attribute => has_namespace = true
+      :pseudo_element(element) => @after_pseudo_element(element)
+      :other_lacked => {}
     }
   }
 
+  // With a namespace, we can't tell which elements the step's names stand for, so it keeps none.
+  // Its selector is unsupported, and then has an outline that any element fits.
+  if has_namespace { conditions.clear() }
   Step { combinator, conditions, logic }
 }
 
@@ -335,9 +373,7 @@ fn Parser.step(edit self, combinator: Combinator) -> Step {
 fn Parser.combinator(edit self) -> Combinator {
   require @is_at_step_end() and not @rest.is_empty()
   claim (old self).outlook(:step) == if succeeds { @outlook(:nothing) } else { :malformed }
-  claim if succeeds { @pseudo_element is none }
 
-  @check_may_follow()
   @skip_spaces()
   combinator: Combinator = if @eat('>') {
     :child
@@ -359,7 +395,6 @@ fn Parser.combinator(edit self) -> Combinator {
 }
 
 fn Parser.steps(edit self) -> List<Step> {
-  require @pseudo_element is none
   claim (old self).outlook(:nothing) == if succeeds { @so_far() } else { :malformed }
   claim @depth == old @depth
 
@@ -383,9 +418,7 @@ fn parse_one(written: [Token]) -> Selector {
   steps = parser.steps() catch problem { return Selector.refused(text, :malformed(problem.why)) }
 
   if parser.first_lacked is some(what) {
-    // With a namespace, we can't tell which elements the step's names stand for.
-    outline = if parser.step_has_namespace { Outline {} } else { outline_of(steps[steps.size - 1]) }
-    return Selector.refused(text, :unsupported(what), outline)
+    return Selector.refused(text, :unsupported(what), outline_of(steps[steps.size - 1]))
   }
 
   Selector.supported(text, steps)
@@ -413,15 +446,7 @@ pub fn parse_list(written: [Token]) -> List<Selector> {
 
   var list = tokens.split_list(written).map(parse_one)
   if list.any(selector => selector.form is :refused(:malformed(_))) {
-    for edit selector in list {
-      problem: Problem = match selector.form {
-        :refused(own) => own
-        :supported(_) => :malformed("it shares a list with a malformed selector")
-      }
-
-      // The outline goes, since a rule that's dropped warns on every element.
-      selector = Selector.refused(selector.text, problem)
-    }
+    for edit selector in list { selector.drop_with_its_list() }
   }
 
   list

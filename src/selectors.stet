@@ -99,3 +99,11 @@ pub fn Selector.refused(
 ) -> Selector {
   Selector { text, form: :refused(problem), outline }
 }
+
+// This is for each selector of a list that has a malformed one. It then warns on every element.
+pub fn Selector.drop_with_its_list(edit self) {
+  @outline = Outline {}
+  if @form is :supported(_) {
+    @form = :refused(:malformed("it shares a list with a malformed selector"))
+  }
+}
