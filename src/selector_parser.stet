@@ -5,7 +5,7 @@ import ./formulas { Formula }
 import ./pseudos
 import ./selectors { Condition, Connective, Logic, Selector, Step, outline_of }
 import ./siblings { Among, End }
-import ./small_set { Argument, State, Verdict, judge, worse }
+import ./small_set { Argument, State, Verdict, judge, judge_selector, worse }
 import ./tokens { Kind, Token }
 
 const max_nesting = 32
@@ -192,14 +192,12 @@ fn Parser.members(edit self, list: [Token], forgives: Bool) -> List<List<Step>> 
   var members = List<List<Step>>()
   listed = tokens.split_list(list)
   for at, written in listed {
-    invariant forgives or every done in 0..at {
-      judge(:nothing, listed[done], @depth + 1, false) is not :malformed
-    }
+    invariant forgives
+      or every done in 0..at { judge_selector(listed[done], @depth + 1) is not :malformed }
 
     invariant (@first_lacked is not none)
-      == (old @first_lacked is not none or any done in 0..at {
-        judge(:nothing, listed[done], @depth + 1, false) is :unsupported
-      })
+      == (old @first_lacked is not none
+        or any done in 0..at { judge_selector(listed[done], @depth + 1) is :unsupported })
 
     var inner = Parser { rest: written, depth: @depth + 1 }
     steps = inner.steps() catch problem {
@@ -429,16 +427,7 @@ pub fn parse_list(written: [Token]) -> List<Selector> {
   spec parts = tokens.split_list(written)
   claim result.size == parts.size
 
-  // Nothing outside the small set is taken for something in it.
-  claim every at, selector in result {
-    if selector.form is :supported(_) { small_set.has(parts[at]) }
-  }
-
-  claim if every part in parts { small_set.has(part) } {
-    every selector in result { selector.form is :supported(_) }
-  }
-
-  // A list that CSS drops matches nothing, and any other keeps all that's in the small set.
+  // A list that CSS drops matches nothing, and any other keeps just what's in the small set.
   spec is_dropped = any part in parts { small_set.is_malformed(part) }
   claim every at, selector in result {
     (selector.form is :supported(_)) == (small_set.has(parts[at]) and not is_dropped)

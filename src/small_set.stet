@@ -6,6 +6,9 @@ import ./formulas
 import ./pseudos
 import ./tokens { Kind, Token }
 
+// How deep lists may nest. The parser has a limit of its own, which is proved to agree with this.
+const max_depth = 32
+
 pub type Verdict = supported | unsupported | malformed
 
 pub spec fn worse(a: Verdict, b: Verdict) -> Verdict {
@@ -70,10 +73,17 @@ spec fn lacked_next(state: State, rest: [Token]) -> (State, Size)? {
   }
 }
 
+// Judges a whole selector that's inside `depth` lists.
+pub spec fn judge_selector(written: [Token], depth: Int) -> Verdict {
+  decreases (max_depth - depth, written.size, 3)
+
+  judge(:nothing, written, depth, had_element: false)
+}
+
 // Judges the rest of a selector that's inside `depth` lists. Once a selector has had a
 // pseudo-element, all that's left of it has to be pseudo-classes and pseudo-elements.
 pub spec fn judge(state: State, rest: [Token], depth: Int, had_element: Bool) -> Verdict {
-  decreases (32 - depth, rest.size, 2)
+  decreases (max_depth - depth, rest.size, 2)
 
   token = rest.first() else return if state is :step { :supported } else { :malformed }
   if had_element and state is :step and token.kind is not :symbol(':') { return :malformed }
@@ -114,7 +124,7 @@ pub spec fn judge_pseudo(
   depth: Int,
   had_element: Bool,
 ) -> Verdict {
-  decreases (32 - depth, rest.size, 3)
+  decreases (max_depth - depth, rest.size, 3)
 
   argument = if has_one_colon { argument_of(name) } else { none }
   if argument is some(:nothing) { return judge(:step, rest, depth, had_element) }
@@ -152,7 +162,7 @@ pub spec fn is_known(has_one_colon: Bool, name: Str, depth: Int) -> Bool {
 }
 
 pub spec fn judge_argument(argument: Argument, inside: [Token], depth: Int) -> Verdict {
-  decreases (32 - depth, inside.size, 1)
+  decreases (max_depth - depth, inside.size, 1)
 
   if argument is :list | :forgiving_list {
     return judge_list(inside, argument is :forgiving_list, depth)
@@ -162,28 +172,25 @@ pub spec fn judge_argument(argument: Argument, inside: [Token], depth: Int) -> V
   if formulas.parse(inside[..of else inside.size]) is none { return :malformed }
   at = of else return :supported
   if argument is not :formula_or_of { return :malformed }
-  worse(:unsupported, judge_list(inside[at + 1..], false, depth))
+  worse(:unsupported, judge_list(inside[at + 1..], forgives: false, depth: depth))
 }
 
 pub spec fn judge_list(inside: [Token], forgives: Bool, depth: Int) -> Verdict {
-  decreases (32 - depth, inside.size, 0)
+  decreases (max_depth - depth, inside.size, 0)
 
-  if depth >= 32 { return :unsupported }
+  if depth >= max_depth { return :unsupported }
   members = tokens.split_list(inside)
-  if not forgives
-      and any member in members { judge(:nothing, member, depth + 1, false) is :malformed } {
+  if not forgives and any member in members { judge_selector(member, depth + 1) is :malformed } {
     return :malformed
   }
 
-  has_unsupported = any member in members {
-    judge(:nothing, member, depth + 1, false) is :unsupported
-  }
+  has_unsupported = any member in members { judge_selector(member, depth + 1) is :unsupported }
 
   if has_unsupported { :unsupported } else { :supported }
 }
 
-pub spec fn has(written: [Token]) -> Bool { judge(:nothing, written, 0, false) is :supported }
+pub spec fn has(written: [Token]) -> Bool { judge_selector(written, depth: 0) is :supported }
 
 pub spec fn is_malformed(written: [Token]) -> Bool {
-  judge(:nothing, written, 0, false) is :malformed
+  judge_selector(written, depth: 0) is :malformed
 }
