@@ -1,6 +1,6 @@
 // A shorthand such as `font` competes for each of the longhands that it sets, even those that it
-// doesn't mention.
-import colors
+// doesn't mention. keywords.stet says how splitting a value differs from judging it.
+import ./keywords { Slot }
 import ./tokens { Token, is_one_of }
 
 // `value` is none if we can't tell which words of the shorthand are this property's. `is_reset`
@@ -96,10 +96,7 @@ fn split_sides(words: [Text]) -> List<Text>? {
   }
 }
 
-fn is_color(word: Str) -> Bool {
-  colors.parse(word) is not none or is_one_of(word, "currentcolor")
-}
-
+// One that has a sign doesn't count.
 fn is_number_or_length(word: Str) -> Bool { word.get(0) is some('0'..='9' | '.') }
 
 // Returns the position in `line_parts` that this word is for.
@@ -109,7 +106,7 @@ fn line_part_of(word: Str) -> Size? {
     return 1
   }
 
-  if is_color(word) { 2 } else { none }
+  if keywords.is_color(word) { 2 } else { none }
 }
 
 // Gives each word to its part, and the defaults to the others. Returns none if a word has no part,
@@ -129,49 +126,45 @@ fn split_line(words: [Text]) -> List<Part>? {
   assign(words, ["medium", "none", "currentcolor"], line_part_of)
 }
 
-// Returns the position among `font`'s longhands of a word that may come before the size.
-fn font_part_of(word: Str) -> Size? {
-  if is_one_of(word, "italic oblique") { return 0 }
-  if is_one_of(word, "small-caps") { return 1 }
-  if is_one_of(word, "bold bolder lighter")
-      or (word.to_float() is some(weight) and 1.0 <= weight <= 1000.0) {
-    return 2
-  }
+// Any word that ends as a width's keyword does is taken for one.
+fn slot_of(word: Str) -> Slot? {
+  if keywords.slot_of(word) is some(slot) { return slot }
+  if keywords.is_numeric_weight(word) { return :weight }
 
   lower = word.lower_ascii()
-  if lower.ends_with("condensed") or lower.ends_with("expanded") { 3 } else { none }
-}
-
-fn is_size_keyword(word: Str) -> Bool {
-  is_one_of(word, "xx-small x-small small medium large x-large xx-large xxx-large smaller larger")
+  if lower.ends_with("condensed") or lower.ends_with("expanded") { :width } else { none }
 }
 
 // An angle is an oblique style's. A call such as calc() may be a weight, if a size could follow it.
 fn is_font_size(word: Str, later: [Text]) -> Bool {
   is_angle = ["deg", "rad", "turn"].any(unit => word.lower_ascii().ends_with(unit))
   (is_number_or_length(word) and not is_angle)
-    or (word.ends_with(")") and not later.any(other => is_size_keyword(other)))
-    or is_size_keyword(word)
+    or (word.ends_with(")") and not later.any(other => keywords.is_font_size(other)))
+    or keywords.is_font_size(word)
 }
 
-fn is_family(written: [Token]) -> Bool {
+// This is looser than the test in values.stet, which a font that has a call in it never gets.
+fn could_be_families(written: [Token]) -> Bool {
   not written.is_empty()
     and written.all(token => token.kind is :name(_) | :string(_) | :symbol(',') | :space)
 }
 
 // Reads: style, variant, weight and stretch in any order, then size, `/` line height and family.
 fn split_font(written: [Token], words: [Text]) -> List<Part>? {
-  size_at =
-    try words.find_where(word => font_part_of(word) is none and not is_one_of(word, "normal"))
+  size_at = try words.find_where(word => slot_of(word) is none and not is_one_of(word, "normal"))
   if not is_font_size(words[size_at], words[size_at + 1..]) { return none }
 
   has_line_height = words.get(size_at + 1) == "/"
   line_height = if has_line_height { given(try words.get(size_at + 2)) } else { reset_to("normal") }
   family = tokens.after_words(written, size_at + if has_line_height { 3 } else { 1 })
-  if not is_family(family) { return none }
+  if not could_be_families(family) { return none }
 
-  keywords = words[..size_at].filter(word => not is_one_of(word, "normal"))
-  parts = try assign(keywords, ["normal", "normal", "normal", "normal"], font_part_of)
+  slotted = words[..size_at].filter(word => not is_one_of(word, "normal"))
+  parts = try assign(
+    slotted,
+    ["normal", "normal", "normal", "normal"],
+    word => Size(Int(try slot_of(word))),
+  )
   parts
     + [given(words[size_at]), given(tokens.text_of(family)), line_height]
     + reset_by_font.map(reset => reset_to(reset.1))
@@ -195,7 +188,7 @@ fn split(property: Str, written: [Token]) -> List<Part>? {
       line = try split_line(words)
       sides.flat_map(_ => line) + reset_by_border.map(reset => reset_to(reset.1))
     }
-    "background" if words is [color] and is_color(color) => {
+    "background" if words is [color] and keywords.is_color(color) => {
       initial = ["none", "0%", "0%", "auto", "repeat", "scroll", "padding-box", "border-box"]
       [given(color)] + initial.map(value => reset_to(value))
     }
@@ -216,8 +209,7 @@ pub fn expand(property: Str, written: [Token]) -> List<Longhand> {
   value = tokens.text_of(written)
   names = longhands_of(property)
   if names.is_empty() { return [Longhand { property, value }] }
-  if tokens.keyword_of(written)
-      is some("inherit" | "initial" | "unset" | "revert" | "revert-layer") {
+  if tokens.keyword_of(written) is some(keyword) and keywords.is_css_wide(keyword) {
     return names.map(name => Longhand { property: name, value })
   }
 

@@ -1,3 +1,5 @@
+import ./values as judged
+
 fn never_has_a_word(shorthand: Str, longhand: Longhand) -> Bool {
   shorthand is "font" | "border"
     and (reset_by_font + reset_by_border).any(reset => reset.0 == longhand.property)
@@ -88,6 +90,27 @@ test "a shorthand's parts needn't have spaces between them" {
 test "a font's weight or slant isn't taken for its size" {
   expect values("font", "550.5 12px serif") == "normal|normal|550.5|normal|12px|serif|normal"
   expect values("font", each("oblique 0.1rad 12px a", "calc(400) large a")) == "?|?|?|?|?|?|?"
+}
+
+test "a value with an escaped keyword, a system color, math or a signed size is valid but unsplit" {
+  (property, value) = each(
+    ("font", `\69talic 1em a`),
+    ("font", "math a"),
+    ("font", "+1em a"),
+    ("background", `r\65 d`),
+    ("background", "Canvas"),
+  )
+  judged_as = if property == "font" { "font" } else { "background-color" }
+  expect not judged.is_invalid(judged_as, tokens.read(value))
+  expect values(property, value).starts_with("?|?|")
+}
+
+test "a font that isn't judged is split even if its size, its width or its family is wrong" {
+  (width, size, family) =
+    each(("x-condensed", "1em", "a"), ("normal", "1zz", "a"), ("normal", "1em", "default,,a"))
+  expect judged.is_invalid("font", tokens.read("{width} {size}/1 {family}"))
+  expect values("font", "{width} {size}/calc(1) {family}")
+    == "normal|normal|normal|{width}|{size}|{family}|calc(1)"
 }
 
 test "a comment doesn't join two words into one" {

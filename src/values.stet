@@ -1,6 +1,7 @@
 // Judges the values of colors and fonts, as a browser does before it lets a declaration compete.
-import colors
+// keywords.stet says how this differs from splitting a shorthand's value.
 import math { pi }
+import ./keywords { Slot }
 import ./tokens { Kind, Token, is_one_of }
 
 const system_colors = `
@@ -22,20 +23,13 @@ const length_units = `
   cqw cqh cqi cqb cqmin cqmax
   `
 
-const sizes = "xx-small x-small small medium large x-large xx-large xxx-large smaller larger math"
 const system_fonts = "caption icon menu message-box small-caption status-bar"
 const generic_families = "serif sans-serif monospace cursive fantasy system-ui"
 
-const widths = `
-  ultra-condensed extra-condensed condensed semi-condensed
-  ultra-expanded extra-expanded expanded semi-expanded
-  `
+fn is_keyword(kind: Kind, list: Str) -> Bool { kind is :name(name) and is_one_of(name, list) }
 
-// Every property takes these, but only alone.
-const wide_keywords = "inherit initial unset revert revert-layer"
-
-fn is_keyword(kind: Kind, keywords: Str) -> Bool {
-  kind is :name(name) and is_one_of(name, keywords)
+fn is_css_wide(kind: Kind) -> Bool {
+  kind is :name(name) and keywords.is_css_wide(name.lower_ascii())
 }
 
 fn is_color(kind: Kind) -> Bool {
@@ -43,8 +37,9 @@ fn is_color(kind: Kind) -> Bool {
     :id(digits) | :hash(digits) =>
       digits.size is 3 | 4 | 6 | 8 and digits.bytes.all(byte => byte.to_digit(16) is not none)
     // With escapes, a name could spell something else that the library takes, such as #fff.
-    :name(name) => (name.bytes.all(byte => byte.is_letter()) and colors.parse(name) is not none)
-      or ["currentcolor", system_colors, deprecated_colors].any(list => is_keyword(kind, list))
+    :name(name) => (name.bytes.all(byte => byte.is_letter()) and keywords.is_color(name))
+      or is_one_of(name, system_colors)
+      or is_one_of(name, deprecated_colors)
     else => false
   }
 }
@@ -66,7 +61,11 @@ fn is_extent(kind: Kind) -> Bool {
   }
 }
 
-fn is_size(kind: Kind) -> Bool { is_extent(kind) or is_keyword(kind, sizes) }
+fn is_size(kind: Kind) -> Bool {
+  is_extent(kind)
+    or (kind is :name(name) and keywords.is_font_size(name))
+    or is_keyword(kind, "math")
+}
 
 fn is_line_height(kind: Kind) -> Bool {
   is_extent(kind)
@@ -74,10 +73,16 @@ fn is_line_height(kind: Kind) -> Bool {
     or (kind is :number(number) and not is_negative(number))
 }
 
-fn is_weight(kind: Kind) -> Bool {
-  is_keyword(kind, "normal bold bolder lighter")
-    or (kind is :number(number) and number.to_float() is some(weight) and 1.0 <= weight <= 1000.0)
+fn slot_of(kind: Kind) -> Slot? {
+  match kind {
+    :name(name) => keywords.slot_of(name)
+    :number(number) if keywords.is_numeric_weight(number) => :weight
+    else => none
+  }
 }
+
+// `normal` fits every slot.
+fn fits_slot(kind: Kind, slot: Slot) -> Bool { is_keyword(kind, "normal") or slot_of(kind) == slot }
 
 table right_angle(unit: Str) -> F64? {
   "deg"  => 90.0
@@ -98,7 +103,7 @@ fn is_slant(kind: Kind) -> Bool {
 // Returns what follows the font style that the value begins with, if it begins with one.
 fn after_style(value: [Kind]) -> [Kind]? {
   first = try value.first()
-  if not is_keyword(first, "normal italic oblique") { return none }
+  if not fits_slot(first, :style) { return none }
 
   has_angle = is_keyword(first, "oblique") and value.get(1) is some(next) and is_slant(next)
   if has_angle { value[2..] } else { value[1..] }
@@ -110,7 +115,7 @@ fn is_family(words: [Kind]) -> Bool {
     [:string(_)] => true
     [only] if is_keyword(only, "default") => false  // CSS reserves it.
     [first, _, ..] if is_keyword(first, generic_families) => false
-    else => words.all(word => word is :name(_) and not is_keyword(word, wide_keywords))
+    else => words.all(word => word is :name(_) and not is_css_wide(word))
   }
 }
 
@@ -123,16 +128,6 @@ fn is_size_and_families(value: [Kind]) -> Bool {
   }
 
   families.split_where(kind => kind is :symbol(',')).all(family => is_family(family))
-}
-
-// These may come before a font's size, once each and in any order. `normal` stands for any of them.
-type Slot = style | variant | weight | width
-
-fn slot_of(kind: Kind) -> Slot? {
-  if is_keyword(kind, "italic oblique") { return :style }
-  if is_keyword(kind, "small-caps") { return :variant }
-  if is_keyword(kind, widths) { return :width }
-  if is_weight(kind) { :weight } else { none }
 }
 
 fn is_font(value: [Kind]) -> Bool {
@@ -170,11 +165,11 @@ pub fn is_invalid(property: Str, written: [Token]) -> Bool {
   fits = match property {
     "color" | "background-color" => value is [only] and is_color(only)
     "font-size" => value is [only] and is_size(only)
-    "font-weight" => value is [only] and is_weight(only)
+    "font-weight" => value is [only] and fits_slot(only, :weight)
     "font-style" => after_style(value) is some([])
     "font" => is_font(value)
     else => return false
   }
 
-  not (fits or (value is [only] and is_keyword(only, wide_keywords)) or has_function(written))
+  not (fits or (value is [only] and is_css_wide(only)) or has_function(written))
 }
