@@ -7,13 +7,6 @@ import ./tokens { Token, is_one_of }
 // says that a font, a background or a border has no word for it, and so only resets it.
 pub data Longhand { property: Text, value: Text?, is_reset: Bool = false }
 
-// A longhand's share of a shorthand's value.
-data Part { value: Text, is_reset: Bool }
-
-fn given(value: Str) -> Part { Part { value, is_reset: false } }
-
-fn reset_to(value: Str) -> Part { Part { value, is_reset: true } }
-
 const sides: List<Text> = ["top", "right", "bottom", "left"]
 const line_parts: List<Text> = ["width", "style", "color"]
 
@@ -23,22 +16,12 @@ const other_variants: List<Text> =
 fn prefixed(prefix: Str, parts: Str) -> List<Text> { parts.words().map(part => "{prefix}-{part}") }
 
 // A shorthand has no words for these, but sets them to their initial values.
-const reset_by_font: List<(Text, Text)> = [
-  ("font-feature-settings", "normal"),
-  ("font-kerning", "auto"),
-  ("font-language-override", "normal"),
-  ("font-optical-sizing", "auto"),
-  ("font-size-adjust", "none"),
-  ("font-variation-settings", "normal"),
-] + other_variants.map(name => (name, "normal"))
+const reset_by_font: List<Text> = prefixed(
+  "font",
+  "feature-settings kerning language-override optical-sizing size-adjust variation-settings",
+) + other_variants
 
-const reset_by_border: List<(Text, Text)> = [
-  ("border-image-source", "none"),
-  ("border-image-slice", "100%"),
-  ("border-image-width", "1"),
-  ("border-image-outset", "0"),
-  ("border-image-repeat", "stretch"),
-]
+const reset_by_border: List<Text> = prefixed("border-image", "source slice width outset repeat")
 
 // A name that was repeated would have its declaration compete with itself.
 type Names = List<Text>
@@ -46,19 +29,21 @@ type Names = List<Text>
     every earlier in 0..later { it[earlier] != it[later] }
   }
 
+const border_longhands: Names =
+  sides.flat_map(side => line_parts.map(part => "border-{side}-{part}")) + reset_by_border
+
 // Returns an empty list for a property that isn't a shorthand.
 fn longhands_of(property: Str) -> Names {
   match property {
     "font" => prefixed("font", "style variant-caps weight stretch size family")
       + ["line-height"]
-      + reset_by_font.map(reset => reset.0)
+      + reset_by_font
     "font-variant" => prefixed(property, "caps") + other_variants
     "font-synthesis" => prefixed(property, "weight style small-caps position")
     "margin" | "padding" => sides.map(side => "{property}-{side}")
     "inset" => sides
-    "border" => sides.flat_map(side => line_parts.map(part => "border-{side}-{part}"))
-      + reset_by_border.map(reset => reset.0)
-    "border-image" => reset_by_border.map(reset => reset.0)
+    "border" => border_longhands
+    "border-image" => reset_by_border
     "border-width" | "border-style" | "border-color" =>
       sides.map(side => property.replace("-", "-{side}-"))
     "border-top" | "border-right" | "border-bottom" | "border-left" | "outline" | "column-rule" => {
@@ -84,46 +69,90 @@ pub fn properties_set_by(property: Str) -> List<Text> {
   if names.is_empty() { [property] } else { names }
 }
 
-// The values go clockwise from the top, and a missing one copies the opposite side's.
-fn split_sides(words: [Text]) -> List<Text>? {
-  if words.any(word => word is "," | "/") { return none }
-  match words {
-    [all] => [all, all, all, all]
-    [vertical, horizontal] => [vertical, horizontal, vertical, horizontal]
-    [top, horizontal, bottom] => [top, horizontal, bottom, horizontal]
-    [top, right, bottom, left] => [top, right, bottom, left]
-    else => none
+// What a longhand gets if its shorthand's value is split, and has no word for it.
+fn initial_value(longhand: Str) -> Str {
+  match longhand {
+    "font-kerning" | "font-optical-sizing" | "background-size" => "auto"
+    "font-size-adjust" | "background-image" | "border-image-source" => "none"
+    "background-position-x" | "background-position-y" => "0%"
+    "background-repeat" => "repeat"
+    "background-attachment" => "scroll"
+    "background-origin" => "padding-box"
+    "background-clip" => "border-box"
+    "border-image-slice" => "100%"
+    "border-image-width" => "1"
+    "border-image-outset" => "0"
+    "border-image-repeat" => "stretch"
+    _ if longhand.starts_with("font-") or longhand == "line-height" => "normal"
+    _ if longhand.ends_with("-width") => "medium"
+    _ if longhand.ends_with("-style") => "none"
+    _ if longhand.ends_with("-color") => "currentcolor"
+    else => panic("each longhand that a split can leave out has an initial value here")
   }
+}
+
+// The part of a shorthand's value that's for one longhand.
+data Share { longhand: Text, value: Text }
+
+// The values go clockwise from the top, and a missing one copies the opposite side's.
+fn split_sides(words: [Text], longhand_for: fn(Str) -> Text) -> List<Share>? {
+  if words.size > 4 or words.any(word => word is "," | "/") { return none }
+  top = try words.first()
+  right = words.get(1) else top
+  bottom = words.get(2) else top
+  left = words.get(3) else right
+  [
+    Share { longhand: longhand_for("top"), value: top },
+    Share { longhand: longhand_for("right"), value: right },
+    Share { longhand: longhand_for("bottom"), value: bottom },
+    Share { longhand: longhand_for("left"), value: left },
+  ]
+}
+
+// Gives each word to its longhand. Returns none if a word has none, or two have the same one.
+fn assign(words: [Text], longhand_for: fn(Str) -> Text?) -> List<Share>? {
+  var shares = List<Share>()
+  for word in words {
+    longhand = try longhand_for(word)
+    if shares.any(share => share.longhand == longhand) { return none }
+    shares.push(Share { longhand, value: word })
+  }
+
+  shares
 }
 
 // One that has a sign doesn't count.
 fn is_number_or_length(word: Str) -> Bool { word.get(0) is some('0'..='9' | '.') }
 
-// Returns the position in `line_parts` that this word is for.
-fn line_part_of(word: Str) -> Size? {
-  if is_number_or_length(word) or is_one_of(word, "thin medium thick") { return 0 }
+// Returns the one of `line_parts` that this word is for.
+fn line_part_of(word: Str) -> Str? {
+  if is_number_or_length(word) or is_one_of(word, "thin medium thick") { return "width" }
   if is_one_of(word, "none hidden dotted dashed solid double groove ridge inset outset") {
-    return 1
+    return "style"
   }
 
-  if keywords.is_color(word) { 2 } else { none }
+  if keywords.is_color(word) { "color" } else { none }
 }
 
-// Gives each word to its part, and the defaults to the others. Returns none if a word has no part,
-// or two have the same one.
-fn assign(words: [Text], defaults: [Text], part_of: fn(Str) -> Size?) -> List<Part>? {
-  var parts = defaults.map(value => reset_to(value))
-  for word in words {
-    at = try part_of(word)
-    if not parts[at].is_reset { return none }
-    parts[at] = given(word)
-  }
-
-  parts
+// `line` is a shorthand such as border-top.
+fn split_line(line: Str, words: [Text]) -> List<Share>? {
+  assign(words, word => "{line}-{try line_part_of(word)}")
 }
 
-fn split_line(words: [Text]) -> List<Part>? {
-  assign(words, ["medium", "none", "currentcolor"], line_part_of)
+// The words are read once, as a width, a style and a color, and every side gets those.
+fn split_border(words: [Text]) -> List<Share>? {
+  parts = try assign(words, word => copy try line_part_of(word))
+  sides.flat_map(side => parts.map(part => Share {
+    ..part,
+    longhand: "border-{side}-{part.longhand}",
+  }))
+}
+
+table longhand_in(slot: Slot) -> Str {
+  :style   => "font-style"
+  :variant => "font-variant-caps"
+  :weight  => "font-weight"
+  :width   => "font-stretch"
 }
 
 // Any word that ends as a width's keyword does is taken for one.
@@ -150,50 +179,54 @@ fn could_be_families(written: [Token]) -> Bool {
 }
 
 // Reads: style, variant, weight and stretch in any order, then size, `/` line height and family.
-fn split_font(written: [Token], words: [Text]) -> List<Part>? {
+fn split_font(written: [Token], words: [Text]) -> List<Share>? {
   size_at = try words.find_where(word => slot_of(word) is none and not is_one_of(word, "normal"))
   if not is_font_size(words[size_at], words[size_at + 1..]) { return none }
 
   has_line_height = words.get(size_at + 1) == "/"
-  line_height = if has_line_height { given(try words.get(size_at + 2)) } else { reset_to("normal") }
   family = tokens.after_words(written, size_at + if has_line_height { 3 } else { 1 })
   if not could_be_families(family) { return none }
 
   slotted = words[..size_at].filter(word => not is_one_of(word, "normal"))
-  parts = try assign(
-    slotted,
-    ["normal", "normal", "normal", "normal"],
-    word => Size(Int(try slot_of(word))),
-  )
-  parts
-    + [given(words[size_at]), given(tokens.text_of(family)), line_height]
-    + reset_by_font.map(reset => reset_to(reset.1))
+  var shares = try assign(slotted, word => copy longhand_in(try slot_of(word)))
+  shares.push(Share { longhand: "font-size", value: words[size_at] })
+  if has_line_height {
+    shares.push(Share { longhand: "line-height", value: words[size_at + 2] })
+  }
+
+  shares.push(Share { longhand: "font-family", value: tokens.text_of(family) })
+  shares
 }
 
-// Returns a part for each longhand, in the order of `longhands_of`.
-fn split(property: Str, written: [Token]) -> List<Part>? {
+// Returns a share for each longhand that the value has a word for, in any order.
+fn split(property: Str, written: [Token]) -> List<Share>? {
   // What var() stands for could be any of the parts, or several.
   if written.any(token => token.kind is :name(name) and is_one_of(name, "var")) { return none }
 
   words = tokens.words_of(written)
   match property {
     "font" => split_font(written, words)
-    "font-variant" if words is [caps] and is_one_of(caps, "normal small-caps") =>
-      [given(caps)] + other_variants.map(_ => given("normal"))
-    "margin" | "padding" | "inset" | "border-width" | "border-style" | "border-color" =>
-      (try split_sides(words)).map(value => given(value))
-    "border-top" | "border-right" | "border-bottom" | "border-left" => split_line(words)
-    "column-rule" => (try split_line(words)).map(part => given(part.value))
-    "border" => {
-      line = try split_line(words)
-      sides.flat_map(_ => line) + reset_by_border.map(reset => reset_to(reset.1))
-    }
-    "background" if words is [color] and keywords.is_color(color) => {
-      initial = ["none", "0%", "0%", "auto", "repeat", "scroll", "padding-box", "border-box"]
-      [given(color)] + initial.map(value => reset_to(value))
-    }
+    "font-variant" if words is [caps] and is_one_of(caps, "normal small-caps") => [
+      Share { longhand: "font-variant-caps", value: caps },
+    ]
+    "margin" | "padding" => split_sides(words, side => "{property}-{side}")
+    "inset" => split_sides(words, side => side)
+    "border-width" | "border-style" | "border-color" =>
+      split_sides(words, side => "border-{side}-{property.trim_prefix("border-")}")
+    "border-top" | "border-right" | "border-bottom" | "border-left" | "column-rule" =>
+      split_line(property, words)
+    "border" => split_border(words)
+    "background" if words is [color] and keywords.is_color(color) => [
+      Share { longhand: "background-color", value: color },
+    ]
     else => none
   }
+}
+
+// These are said to only reset a longhand that they have no word for. Any other is said to set it.
+fn can_only_reset(shorthand: Str) -> Bool {
+  shorthand is "font" | "background" | "border"
+    or shorthand is "border-top" | "border-right" | "border-bottom" | "border-left"
 }
 
 pub spec fn has_no_repeats(longhands: [Longhand]) -> Bool {
@@ -206,18 +239,21 @@ pub spec fn has_no_repeats(longhands: [Longhand]) -> Bool {
 pub fn expand(property: Str, written: [Token]) -> List<Longhand> {
   claim result.size > 0 and has_no_repeats(result)
 
-  value = tokens.text_of(written)
   names = longhands_of(property)
-  if names.is_empty() { return [Longhand { property, value }] }
+  if names.is_empty() {
+    return [Longhand { property, value: tokens.text_of(written) }]
+  }
+
   if tokens.keyword_of(written) is some(keyword) and keywords.is_css_wide(keyword) {
+    value = tokens.text_of(written)
     return names.map(name => Longhand { property: name, value })
   }
 
-  parts =
+  shares =
     split(property, written) else return names.map(name => Longhand { property: name, value: none })
-  List.filled_by(names.size, at => Longhand {
-    property: names[at],
-    value: parts[at].value,
-    is_reset: parts[at].is_reset,
+  is_reset = can_only_reset(property)
+  names.map(name => match shares.first_where(share => share.longhand == name) {
+    some(share) => Longhand { property: name, value: share.value }
+    none => Longhand { property: name, value: copy initial_value(name), is_reset }
   })
 }

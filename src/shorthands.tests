@@ -1,8 +1,7 @@
 import ./values as judged
 
 fn never_has_a_word(shorthand: Str, longhand: Longhand) -> Bool {
-  shorthand is "font" | "border"
-    and (reset_by_font + reset_by_border).any(reset => reset.0 == longhand.property)
+  shorthand is "font" | "border" and (reset_by_font + reset_by_border).has(longhand.property)
 }
 
 // Leaves out the longhands that a shorthand has no words for, which have a test of their own.
@@ -128,6 +127,12 @@ test "a border's parts come in any order" {
   expect values("border-top", "red thin") == "thin|none|red"
   expect values("border", "solid 1px") == "1px|solid|currentcolor|".repeat(4).trim_suffix("|")
   expect values("border-top", "1px 2px") == "?|?|?"
+}
+
+test "a border's widths, styles and colors go clockwise, and a column's rule is like a side" {
+  expect values(each("border-width", "border-style", "border-color"), "a b c") == "a|b|c|b"
+  expect values("column-rule", "red thin") == "thin|none|red"
+  expect values("column-rule", "solid") == "medium|solid|currentcolor"
 }
 
 test "a background is split only if it's just a color" {
