@@ -58,30 +58,61 @@ Opening a property always lists everything.
 | Logic | `:not()`, `:is()` and `:where()`, of whole selectors, up to 32 deep |
 
 ## Limits
-- Any other selector, such as `:hover`, `:has()`, `:nth-child(2 of p)` or a pseudo-element, is listed
-  and never matches, even inside `:not()`.
+### What's listed on the `u` screen, but never applies
+- Any other selector, such as `:hover`, `:has()`, `:nth-child(2 of p)` or a pseudo-element, never matches,
+  even inside `:not()`.
 - Nested rules, `all`, at-rules such as `@media` and `@import`, and a sheet whose `media` lists neither
-  plain `all` nor plain `screen` are listed and never apply.
-- A malformed declaration is only on the `u` screen, and marks no property.
-- The `Only reset` row says only how many of its properties have something left out. Press `a` to see which.
-- Only the values of `color`, `background-color`, `font`, `font-size`, `font-weight` and `font-style`
-  are judged, and not if they have a function in them. So `width: bluish`, `background: bluish` and
-  `color: rgb(1,2)` can win.
-- There are no default styles, so an `h1` isn't bold unless a sheet says so.
-- The page is read as written: no `<body>` or `<tbody>` is added, `<base>` is ignored, and every element
-  that isn't void has to be closed.
-- XHTML and sheets have to be in UTF-8 too, whatever encoding they declare. The entities and default
-  attributes that XHTML's doctype declares aren't used, and its names match in any ASCII case, as HTML's do.
-- Only the shorthands in NOTES.md compete with their longhands. Others, such as `columns`, don't, and
-  nor do aliases or logical properties.
-- `revert-layer` is the same as `unset`, even in a `style` attribute.
+  plain `all` nor plain `screen` are skipped.
+- A sheet that isn't in UTF-8 is skipped whole, whatever its `@charset` says. So is a link such as
+  `css\a.css` or `gone/../a.css`, which a browser would follow.
+- Some skipped things put no warning on an element's screen: a malformed declaration such as
+  `color: red !ie`, `@namespace`, `@property`, and an alternate sheet, even one that a browser would pick.
+  A property that only skipped rules set isn't listed at all.
 
-NOTES.md has the finer points.
+### Where the winner may not be a browser's
+- There are no default styles, so an `h1` isn't bold unless a sheet says so. Attributes that style an
+  element, as in `<font color=green>`, are ignored.
+- Only the values of `color`, `background-color`, `font`, `font-size`, `font-weight` and `font-style` are
+  judged, and not if they have a function in them. So `width: bluish`, `background: bluish`, `top: 2px]` and
+  `color: rgb(1,2)` can win. A `(` that's never closed takes the rest of its sheet into the value.
+- Only the shorthands in NOTES.md compete with their longhands. Others, such as `columns`, compete only under
+  their own names, as do aliases such as `word-wrap` and logical properties such as `margin-inline`.
+- A few inherited properties aren't passed down, such as `interpolate-size` and `-webkit-hyphens`.
+  `revert-layer` is the same as `unset`, even in a `style` attribute.
+- A few selectors that a browser refuses leave the rest of their list alone, as in `p, x|a` with no
+  `@namespace` for `x`.
+- There's no quirks mode, so the case of a class or an id matters even in a page with no doctype.
+- The page is read as written. No `<body>` or `<tbody>` is added, and nothing is rearranged, so `p > div` can
+  match. Every element that isn't void has to be closed.
+- A `<style>` applies even in `<noscript>` or `<math>`, or in another XML namespace, and so does a `<link>` in
+  `<svg>`. One with a prefix, such as `<h:style>`, isn't read.
+- `<base>` is ignored, and `..` in a link starts from where a symlinked folder really is.
+- XHTML has to be in UTF-8, whatever encoding it declares, and the entities and default attributes that its
+  doctype declares aren't used. Its names match in any ASCII case, so `<Style>` and `STYLE=` apply. Some XHTML
+  that a browser would refuse, such as `<p a=1 a=2>`, is explained anyway.
+- **A bug:** in HTML, `<br/>` in a `<foreignObject>` gets the rest of that SVG misread, so `&gt;` or a CDATA
+  section in its `<style>` can lose a rule. Write `<br>` there.
+
+### Where the winner is right, but its row misleads
+- **A bug:** a `font` isn't split if a family has the word `var`, as in `16px Inter var`, so all 19 of its
+  properties are listed. Put the name in quotes.
+- **A bug:** after a comment of several lines in an inline SVG's `<style>`, rules are given too early a line.
+- **A bug:** in an XHTML `<style>`, each `&#10;` moves the later rules down a line.
+- **A bug:** if a link's query has a slash, as in `a.css?v=1/2`, its rows name the sheet `2`.
+- At 80 columns, an ancestor's long list of classes can push the element's own name out of the title, and a
+  file name as long as `stylesheet.css` cuts off a row's line number. Open the rule to see it.
+- The `Only reset` row says only how many of its properties have something left out. Press `a` to see which.
+
+### What's slow
+On a page with 100,000 siblings, it can take from 20 seconds to a minute to open a rule that has 20,000
+selectors, or to open the last sibling under 10,000 rules like `.c1 ~ li`.
+
+NOTES.md has the finer points of the rules.
 
 ## What's proved
 The proofs cover the work from the page and its rules, as they were read, to each screen's rows. Reading
 them and putting the rows into words are only tested, so a page or a selector that's misread can still get a
-wrong winner. REVIEWS.md has known cases, and says which are fixed. What's skipped, such as a rule inside
+wrong winner. The limits above have the known cases. What's skipped, such as a rule inside
 `@media`, isn't a rule here.
 
 - **What competes.** Every declaration of a property competes, once, if its rule matches the element or
