@@ -1,12 +1,17 @@
 # Which Style Rule Won
 
-A full-screen terminal program that explains why an element of a page has a given color or font.
-It opens each style property into the rules that competed to set it, without using a browser.
+This is a full-screen terminal program for people who test pages against the CSS standards. It explains why
+an element has a given color or font, without using a browser. You pick an element, and for each of its
+properties you see the declaration that won, the ones that it beat, and why.
+
+## Running it
+From the project's folder, build the program and start it on the sample page:
 
     stet build
     tmp/main demo/page.html
 
-Type `/`, `.note`, Enter and Enter, and the screen begins:
+It shows the page's elements as a tree. Type `/.note` to narrow the tree to that class, press Enter to keep
+the selector, and press Enter again to open the first match. At 80 columns, the screen begins:
 
     html › body › main#content › p.note
     ────────────────────────────────────────────────────────────────────────────────
@@ -19,9 +24,13 @@ Type `/`, `.note`, Enter and Enter, and the screen begins:
     font-family: Georgia, serif
       ↑ inherited from body
 
-The arguments are `PAGE [SHEET...]`. The page is well-formed HTML in UTF-8, or XHTML if it has a name
-such as `page.xht`. Its `<style>` elements, relative `<link>`s and `style` attributes are read, and
-then any other sheets that you name.
+This paragraph is royal blue, because `#content p` has an id and the other selectors don't. The three numbers
+are a selector's specificity: its ids, its classes and its tags. Body's gray loses even though it's important,
+because it's only inherited. Press `q` to quit.
+
+To look at a page of your own, run `tmp/main PAGE [SHEET...]`. The page has to be well-formed HTML in UTF-8, or
+XHTML if it has a name such as `page.xht`. The program reads its `<style>` elements, relative `<link>`s and
+`style` attributes, and then any other sheets that you name.
 
 | Key | What it does |
 |-|-|
@@ -34,18 +43,23 @@ then any other sheets that you name.
 | `r`, `u` | List every rule, or the unsupported selectors and all else that was skipped |
 | `q` | Quit |
 
+### What's left out
 As in a browser, an invalid color or font is thrown away, and so is a whole rule with a selector such as
-`a:bogus` or `a::before.x`. `(1 left out)` warns that something was skipped that might have set the
-property, such as an invalid value, a refused selector or an `@media`. Open the property to see it. An
-unsupported selector such as `a:hover` warns only on an `a`, and on what's inside one.
+`a:bogus` or `a::before.x`. The program also skips what it doesn't support. A mark such as `(1 left out)` warns
+you that one of these might have set the property. In the sample, it's a rule inside `@media print`. Open the
+property to see what it was. An unsupported selector such as `a:hover` warns only on an `a`, and on what's
+inside one.
 
+### What's only reset
 A `font`, a `background` or a border *only resets* the longhands that its value has no word for, as
-`font: 12px serif` does `font-kerning`. An element's screen hides those, and counts the properties that
-went in a row such as `Only reset: 16 more (press a)`. If some of those have a warning, it says so, as in
-`Only reset: 16 more, 1 with something left out (press a)`. A reset is still shown if it's the winner of a
-property that's listed anyway, as in `font-weight: bold; font: 12px serif`. A property also stays if an
-unsupported selector might give it a value on that element, or if you came by opening its inherited value.
-Opening a property always lists everything.
+`font: 12px serif` does `font-kerning`. Until you press `a`, an element's screen hides those, and counts the
+hidden properties in a row such as `Only reset: 16 more (press a)`. If some of them have a warning, the row
+says so, as in `Only reset: 16 more, 1 with something left out (press a)`.
+
+There are three exceptions. A property that's listed anyway always shows its winner and the row that says where
+it's inherited from, even if that's a reset, as in `font-weight: bold; font: 12px serif`. A property stays if an
+unsupported selector might give it a value on that element. It also stays if you came to the screen by opening
+its inherited value. Opening a property always lists everything.
 
 ## Selectors
 | Kind | What's supported |
@@ -110,82 +124,99 @@ selectors, or to open the last sibling under 10,000 rules like `.c1 ~ li`.
 NOTES.md has the finer points of the rules.
 
 ## What's proved
-The proofs cover the work from the page and its rules, as they were read, to each screen's rows. Reading
-them and putting the rows into words are only tested, so a page or a selector that's misread can still get a
-wrong winner. The limits above have the known cases. What's skipped, such as a rule inside
-`@media`, isn't a rule here.
+A proof holds for every page and sheet, and not just for those that someone tried. The proofs here cover the
+middle of the job. They begin once the page and its rules have been read, and end with the rows that a screen
+will list. Reading the files and putting the rows into words are only tested, so a page or a selector that's
+misread can still get a wrong winner, as one of the bugs above does. Below, a “rule” is one that was read,
+and not one that was skipped, such as a rule inside `@media`.
 
-- **What competes.** Every declaration of a property competes, once, if its rule matches the element or
-  an ancestor, and no other does. A rule competes on exactly the elements that it opens into, and lists
-  each once, in order.
-- **What wins.** A declaration is listed below those that beat it. The nearer element counts first, then
-  importance, a `style` attribute, specificity part by part, and source order. A loser names the real winner
-  on its element, and its reason is the first of those on which they differ. A property's screen has the
-  declarations on the element and on every ancestor. With resets shown, an element's screen has its own,
-  and below them those on the ancestor responsible.
-- **What's inherited.** The element's own winner is used unless it asks to inherit. Otherwise the value
-  comes from the nearest ancestor whose winner doesn't ask to, if every element in between passes it down,
-  and its row opens that ancestor, which lists that same declaration as its winner. An inherited value
-  that's shown as beaten is the one that the element would have had. With resets shown, it's there whenever
-  there is one.
-- **What's hidden.** Hiding takes out just the resets that lost, and the properties that have only resets
-  under them. Such a property stays if its inherited value led to the screen, or if an unsupported selector
-  might give it a value on that very element, but no other warning keeps it. The other rows stay, in order,
-  so a listed property keeps its winner and the row that opens its ancestor. If any properties went, one row
-  has their number, and how many of them had something left out.
-- **What matches.** Once a supported selector has been read into parts, it matches as the top of
-  src/matching.stet defines. `:is()` and `:where()` find just the elements that their members do, and
-  `:not()` just the others. That each part is read as the right one, such as `+` and not `~`, is only tested.
-- **How specific it is.** Specificity counts the ids, then the classes, attributes and pseudo-classes, and
-  then the tags. `:is()` and `:not()` count as their most specific member, and `:where()` as nothing. A
-  list competes as its most specific selector that matches.
-- **What's refused.** A selector is supported only if it's in the small set that src/small_set.stet
-  defines, and a list of only those is never refused. An unsupported part gets its whole selector refused,
-  even inside `:not()`, unless it's in a bad member that `:is()` or `:where()` ignores. A rule's refused
-  selectors match nothing, and are all on the `u` screen. The rest of its list is refused too just if one
-  is malformed by that file's grammar, as `a::before.x` is.
-- **What's left out.** As an item is skipped, the program notes which properties and elements it might
-  affect. A property's screen ends with just the items that were noted for it, on that element or an
-  ancestor, each once, and its heading has their number. That those notes are right, so that no warning is
-  lost, is only tested.
-- **The narrowed tree** is exactly the matches and their ancestors, in order, with just the matches marked.
-- **Working out a rule's rows** always ends, and never crashes unless memory or the stack runs out. That the
-  stack is enough is only tested, on selectors nested to the limit of 32. A crash anywhere else, even in
-  drawing those rows, isn't ruled out, and the rules above hold when there's none.
+**When you open an element or a property**
+- A declaration competes just if its rule matches the element or an ancestor, and it competes only once.
+- Each declaration is listed below those that beat it. The nearer element counts first, then importance, then
+  being in a `style` attribute, then specificity part by part, and then source order.
+- A loser names the real winner on its element, and its reason is the first of those on which they differ.
+- A property's screen has every declaration on the element and on its ancestors. With resets shown, an
+  element's screen has its own declarations, and below them those on the ancestor responsible for the value.
 
-“What competes” relies on a shorthand never naming a longhand twice, which is checked on every call.
+**When a value is inherited**
+- The element's own winner is used, unless it asks to inherit. Otherwise the value comes from the nearest
+  ancestor whose winner doesn't ask to inherit, so long as every element in between passes it down.
+- The inherited row opens that ancestor, which lists the same declaration as its winner.
+- An inherited value that's shown as beaten is the one that the element would otherwise have had. With resets
+  shown, it's listed whenever there is one.
+
+**When resets are hidden**
+- Just two things are hidden: resets that lost, and properties that have nothing but resets under them. All the
+  other rows stay, in order, so a listed property keeps its winner and the row that opens its ancestor.
+- Such a property stays if its inherited value led to the screen, or if an unsupported selector might give it a
+  value on that very element. No other warning keeps it.
+- If any properties are hidden, one row says how many, and how many of them have something left out.
+
+**When you type a selector or open a rule**
+- The narrowed tree has just the matches and their ancestors, in order, and only the matches are marked.
+- A rule lists exactly the elements on which it competes, each once and in order.
+- A supported selector matches by a plain definition of CSS's rules, which is at the top of src/matching.stet.
+  `:is()` and `:where()` find just the elements that their members do, and `:not()` finds just the others.
+- Specificity counts the ids, then the classes, attributes and pseudo-classes, and then the tags. `:is()` and
+  `:not()` count as their most specific member, and `:where()` counts as nothing. A rule with a list of
+  selectors competes as the most specific one that matches.
+- Working out a rule's rows always ends, and doesn't crash unless memory or the stack runs out.
+
+**When something is unsupported**
+- A selector is supported just if it fits the grammar in src/small_set.stet, and no selector in its list is
+  malformed by that grammar, as `a::before.x` is.
+- One unsupported part gets its whole selector refused, even inside `:not()`. The exception is a part of a bad
+  member, which `:is()` and `:where()` ignore.
+- A rule's refused selectors match nothing, and all of them are on the `u` screen.
+- When the program skips something, it notes which properties and elements that might affect. A property's
+  “Left out” list has just the items that were noted for it, on the element or an ancestor, each once. The
+  number in its heading is the length of that list.
+
+These statements hold if the program doesn't crash, and a crash is only ruled out where they say so. That a
+declaration competes only once also relies on no shorthand naming a longhand twice. The program checks that
+whenever it makes a shorthand's list, so it isn't proved.
 
 ## What's only tested
-- Reading: the page's tree, attributes and classes, CSS's tokens, splitting a sheet into rules and a list
-  at its commas, finding a closing parenthesis, An+B's spellings, what each part of a supported selector
-  stands for, which members a list in parentheses ends up with, which pseudo-classes and pseudo-elements
-  are known, reading `!important`, and line numbers.
-- Which elements are empty, and splitting a value into words for `~=`.
-- That typing a rule's selector reads as the same selector, and so finds the same elements.
-- Which values are invalid, which rule each is in, and that it's kept out, so deleting it changes nothing.
-- Which sheets apply, that their rules and what's skipped are put in source order, listing all else
-  that's skipped, and which properties that might have set.
-- What each shorthand sets and how its value is split, which properties are inherited, and what
-  `inherit`, `initial` and `unset` mean. The proofs take those from the code.
-- Which longhands a value only resets, where the `Only reset` row goes, and that `a` shows and hides them.
-- That a screen remembers which property led to it, after `a` and on going back, and lists that one first.
-- The words on the screen, including those for a reason, that a mark stays in sight, the order of
-  properties, an element's list of children, a rule's lists of selectors and declarations, and the keys.
+- **Reading the page.** That covers its tree, attributes, classes and line numbers, and which elements are empty.
+- **Reading CSS.** That covers splitting a sheet into tokens and rules, finding `!important`, and counting lines.
+  It also covers which sheets apply, and that rules and skipped items are put in source order.
+- **Reading a selector.** It's only tested that each part is read as the right one, such as `+` and not `~`, and
+  that a list in parentheses ends up with the right members. So are finding a list's commas and a closing
+  parenthesis, the spellings of An+B, splitting a value into words for `~=`, and which pseudo-classes and
+  pseudo-elements exist. So is that typing a rule's selector finds the same elements as the rule.
+- **Invalid values.** The tests check which values are invalid, which rule each belongs to, and that deleting one
+  changes no winner.
+- **Warnings.** The tests check that everything else that's skipped is listed, and that the notes on what it might
+  affect are right, so that no warning is lost.
+- **What CSS says of each property.** The proofs take it on trust which properties are inherited, what `inherit`,
+  `initial` and `unset` mean, what a shorthand sets, how its value is split, and what it only resets.
+- **The screen and the keys.** That covers all the wording, including a loser's reason, and that a mark stays in
+  sight. It covers the order of properties, where the `Only reset` row goes, an element's children, and a rule's
+  selectors and declarations. It also covers that `a` shows and hides resets, and that a screen remembers which
+  property led to it and lists that one first.
+- **Having enough stack.** The tests try selectors that are nested to the limit of 32.
 
-Generated pages with `<style>`, linked and named sheets are compared with a plain model of the cascade, and
-so is every row on a walk through their screens, with resets shown and hidden. test/run.stet types into the
-built program with 100,000 elements and 10,000 rules, and gives `li ~ li` and `:nth-last-of-type(2n)` a
-second for each screen on 100,000 siblings. It also presses `a` under 10,000 fonts, and opens an XHTML page
-with 100,000 elements, attributes and wrapped lines. Generated XHTML pages are expected to have the names
-and values that they were written from. Nothing has been compared with a browser, and the tables of
-properties, keywords and pseudo-classes, and their tests, were written from memory of the standards.
+Besides fixed examples, the tests generate pages and sheets, and compare the winners with those of a slow, plain
+model of the cascade. They also walk through those pages' screens, with resets shown and hidden, and compare every
+row. Generated XHTML pages have to come back with the names and values that they were written from.
+
+A script, test/run.stet, types into the built program on very large inputs, such as 100,000 elements with 10,000
+rules, 10,000 fonts on one element, and XHTML with 100,000 attributes and wrapped lines. It allows `li ~ li` and
+`:nth-last-of-type(2n)` a second for each screen on 100,000 siblings.
+
+Nothing has been compared with a browser. The tables of properties, keywords and pseudo-classes, and their tests,
+were written from memory of the standards.
+
+To check it all, run `stet prove --thorough` and then `stet test --thorough --scripts`.
 
 ## Where things are
 | In src/ | What they have |
 |-|-|
-| page, xml, tokens, selectors, sheets, shorthands | Reading HTML and CSS |
+| page, page_builder, html_reader, xml_reader | The tree of elements, and reading one from HTML or XHTML |
+| tokens, sheets | Reading CSS into rules |
+| selectors, specificities, selector_parser, pseudos | What a selector is, how specific it is, reading one, and which pseudo-classes and pseudo-elements exist |
 | combinators, siblings, formulas, comparisons | What the parts of a selector mean: relatives, positions, An+B and attribute values |
-| values, pseudos | Which values are invalid, and which pseudo-classes and pseudo-elements exist |
+| values, shorthands, keywords | Which values are invalid, what a shorthand sets, and the words that those two share |
 | document, load | A page with its sheets in source order, and reading those from files |
 | matching, cascade, properties, explain | Which rules apply, which wins, and what's inherited |
 | left_out | What was skipped but might have set a property |
@@ -193,3 +224,4 @@ properties, keywords and pseudo-classes, and their tests, were written from memo
 | wording, details, view, main | The text, the layout and keys, and the terminal |
 | standard, small_set, true_rows, proofs/ | The definitions and lemmas that only claims use |
 | model, model_screens and crowds (.tests) | The plain model, what it expects on screen, and pages to try |
+| on_screen/ | Tests that press keys and read the screen, by topic. tester.tests has their helpers |
