@@ -77,7 +77,7 @@ its inherited value. Opening a property always lists everything.
   even inside `:not()`.
 - Nested rules, `all`, at-rules such as `@media` and `@import`, and a sheet whose `media` lists neither
   plain `all` nor plain `screen` are skipped.
-- A sheet that isn't in UTF-8 is skipped whole, whatever its `@charset` says. So is a link such as
+- A linked sheet that isn't in UTF-8 is skipped whole, whatever its `@charset` says. So is a link such as
   `css\a.css` or `gone/../a.css`, which a browser would follow.
 - Some skipped things put no warning on an element's screen: a malformed declaration such as
   `color: red !ie`, `@namespace`, `@property`, and an alternate sheet, even one that a browser would pick.

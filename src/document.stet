@@ -91,7 +91,7 @@ fn Collector.check_applies(edit self, source: Source) {
   }
 }
 
-// Unlike a sheet that's left out for another reason, a browser may well apply this one.
+// Unlike a sheet that's skipped for another reason, a browser may well apply this one.
 fn unsupported_media(source: Source) -> SkippedSheet? {
   media = (source.attribute("media") else "").lower_ascii()
   if media.is_blank() or media.split(',').any(query => query.trim() is "all" | "screen") {

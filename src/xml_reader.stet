@@ -134,9 +134,10 @@ fn read_tag(edit builder: Builder, rest: Str, line: Int) -> Int {
   written = rest[..found.end]
   var attributes = attributes_of(written, found.name_end)
 
-  // This test is for speed, since comparing the names in every tag makes loading much slower. While
+  // Counting is for speed, since comparing the names in every tag makes loading much slower. While
   // HTML's scanner looked for the tag's end, it kept one attribute of each name, ignoring case. So
-  // it has fewer just if a name is repeated.
+  // it has fewer just if a name is repeated. Any other tag keeps its attributes as they were
+  // written.
   if one_per_name.size < attributes.size { settle_repeats(edit attributes) }
 
   style = attributes.first_where(each => each.name.equals_no_case_ascii("style"))
